@@ -1,0 +1,90 @@
+// A season's prices, and the store's rules for cutting them.
+import ./calendar { Day }
+import ./money { Price }
+
+// The opening price and seven cuts are as many as the chart can label.
+pub const max_steps = 8
+
+pub type MinDays = Int where 1 <= it <= 28, "Enter 1 to 28 days."
+pub data Rules { floor: Price, min_days: MinDays }
+
+// A price, and the day on which it starts. It lasts until the next step.
+pub data Step { day: Day, price: Price }
+
+// Other files can't write these fields, so there's no staircase anywhere that breaks its rules.
+pub type Staircase { pub readonly steps: List<Step>, pub readonly rules: Rules }
+  claim keeps_rules(@steps, @rules)
+
+// The season opens with a price. No price is under the floor, and each later one is a cut that
+// leaves the price before it, even the opening one, in place for the minimum number of days.
+pub fn keeps_rules(steps: [Step], rules: Rules) -> Bool {
+  claim result
+    == (1 <= steps.size <= max_steps
+      and steps[0].day == 0
+      and (every step in steps { step.price >= rules.floor })
+      and (every i in 1..steps.size { steps[i].price < steps[i - 1].price })
+      and (every i in 1..steps.size { steps[i].day - steps[i - 1].day >= rules.min_days }))
+
+  if steps.is_empty() or steps.size > max_steps or steps[0].day != 0 { return false }
+  for i in 1..steps.size {
+    if not may_follow(steps[i - 1], steps[i], rules) { return false }
+  }
+
+  steps.all(step => step.price >= rules.floor)
+}
+
+fn may_follow(earlier: Step, later: Step, rules: Rules) -> Bool {
+  later.price < earlier.price and later.day - earlier.day >= rules.min_days
+}
+
+pub fn Staircase.of(take steps: List<Step>, rules: Rules) -> Staircase? {
+  claim (result is not none) == keeps_rules(steps, rules)
+  claim if result is some(stairs) { stairs.steps == steps and stairs.rules == rules }
+
+  if not keeps_rules(steps, rules) { return none }
+  Staircase { steps, rules }
+}
+
+// The index of the step that's in force on a day.
+pub fn Staircase.index_on(self, day: Day) -> Size {
+  claim result < @steps.size and @steps[result].day <= day
+  claim every later in result + 1..@steps.size { @steps[later].day > day }
+
+  @steps.find_last_where(step => step.day <= day) else panic("the first step is on the first day")
+}
+
+pub fn Staircase.step_on(self, day: Day) -> Step { @steps[@index_on(day)] }
+
+// The day after a step's last.
+pub fn Staircase.end_of(self, index: Size) -> Int { @steps.get(index + 1)?.day else calendar.days }
+
+// A change to a single step. An added step goes in before the one that now has its index.
+pub type Change = move(index: Size, to: Step) | add(index: Size, step: Step) | remove(index: Size)
+
+// Returns none if the change names a step that isn't there, or would break a rule.
+pub fn Staircase.after(self, change: Change) -> Staircase? {
+  claim if result is some(changed) {
+    changed.rules == @rules and changed.steps == steps_after(@steps, change)
+  }
+
+  claim (result is not none) == keeps_rules(steps_after(@steps, change), @rules)
+
+  var steps = copy @steps
+  match change {
+    :move(index, to) if index < steps.size => steps[index] = to
+    :add(index, step) if index <= steps.size => steps.insert(index, step)
+    :remove(index) if index < steps.size => _ = steps.remove(index)
+    else => return none
+  }
+
+  Staircase.of(steps, @rules)
+}
+
+spec fn steps_after(steps: [Step], change: Change) -> [Step] {
+  match change {
+    :move(index, to) if index < steps.size => steps[..index] + [to] + steps[index + 1..]
+    :add(index, step) if index <= steps.size => steps[..index] + [step] + steps[index..]
+    :remove(index) if index < steps.size => steps[..index] + steps[index + 1..]
+    else => []
+  }
+}
