@@ -1,0 +1,47 @@
+// Seasons for the other tests: one that's easy to work by hand, and any at all from plain values.
+import ./demand { Curve, Percent }
+import ./money { Price }
+import ./shoppers { Market, Visitors, Waiting }
+import ./staircase { Rules, Staircase, Step }
+
+// A hundred people visit each day. A tenth would pay $200, and another tenth for each $20 off.
+pub fn round_market(come_back: Percent = 50, hold_out: Percent = 20) -> Market {
+  Market {
+    traffic: List.filled(8, 700),
+    curve: Curve.of([90, 80, 70, 60, 50, 40, 30, 20, 10]) else panic("this curve falls"),
+    waiting: Waiting { come_back, hold_out, days: 7 },
+  }
+}
+
+// The floor is $80, and cuts are a week apart.
+pub fn stairs_of(steps: [(Int, Price)]) -> Staircase {
+  Staircase.of(steps.map(((day, price)) => Step { day, price }), Rules { floor: 80, min_days: 7 })
+    else panic("these steps break the rules")
+}
+
+pub fn round_stairs() -> Staircase { stairs_of([(0, 200), (20, 160), (40, 120)]) }
+
+// Generated curves seldom fall and generated steps seldom keep the rules, so these are generated
+// instead, and put in order.
+pub data MarketParts { traffic: [Visitors; 8], percents: [Percent; 9], waiting: Waiting }
+pub data StairsParts { rules: Rules, steps: List<Step> }
+
+pub fn MarketParts.build(self) -> Market {
+  Market {
+    traffic: @traffic.map(visitors => visitors),
+    curve: Curve.of(@percents.sorted().reversed()) else panic("a sorted curve falls"),
+    waiting: @waiting,
+  }
+}
+
+pub fn StairsParts.build(self) -> Staircase {
+  days = @steps.map(step => step.day).sorted()
+  prices = @steps.map(step => max(step.price, @rules.floor)).sorted().reversed()
+  opening = Step { day: 0, price: prices.first() else money.highest_price }
+  var stairs = Staircase.of([opening], @rules) else panic("one price over the floor is allowed")
+  for i, day in days {
+    stairs = stairs.after(:add(stairs.steps.size, Step { day, price: prices[i] })) else continue
+  }
+
+  stairs
+}

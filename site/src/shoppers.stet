@@ -1,0 +1,71 @@
+// Who comes to the shelf each day wanting to buy, whether or not there's any stock.
+import ./calendar { Day }
+import ./demand { Curve, Percent }
+import ./staircase { Staircase }
+
+pub const max_traffic = 3000
+pub const max_wait = 28
+
+pub type Visitors = Int where 0 <= it <= max_traffic
+pub type WaitDays = Int where 0 <= it <= max_wait
+
+// A shopper who waits looks `days` ahead, and comes back on the day of the deepest cut in that
+// time. If no cut is due, nobody waits.
+pub data Waiting {
+  // Of those who can't pay today's price and could pay that one, how many come back.
+  come_back: Percent,
+  // Of those who could pay today's price, how many hold out for that one.
+  hold_out: Percent,
+  days: WaitDays,
+}
+
+// A week's visitors are spread evenly over its days.
+pub data Market { traffic: List<Visitors>, curve: Curve, waiting: Waiting }
+  where traffic.size == calendar.weeks
+
+pub type Count = Int where it >= 0
+
+// One day's would-be buyers, or those of them who got a unit.
+pub data Crowd { walked_in: Count = 0, came_back: Count = 0, held_out: Count = 0 }
+
+pub fn Crowd.total(self) -> Int { @walked_in + @came_back + @held_out }
+
+// Turns fractions of shoppers into whole ones. What's left over is carried to the next day, so that
+// rounding loses less than one shopper in the whole season.
+type Tally { parts_per_shopper: Int, carried: Int = 0 }
+
+fn Tally.add(edit self, parts: Int) -> Int {
+  total = @carried + parts
+  @carried = total % @parts_per_shopper
+  total / @parts_per_shopper
+}
+
+// The crowd on each day of the season.
+pub fn crowds(market: Market, stairs: Staircase) -> List<Crowd> {
+  claim result.size == calendar.days
+
+  // A week's visitors times a share is a day's shoppers, in these parts.
+  parts = 7 * demand.whole_share
+  var willing = Tally { parts_per_shopper: parts }
+  var holding_out = Tally { parts_per_shopper: 100 }
+  var coming_back = Tally { parts_per_shopper: 100 * parts }
+
+  var crowds = List.filled(calendar.days, Crowd {})
+  for day in 0..calendar.days {
+    visitors = market.traffic[day / 7]
+    share = market.curve.share_at(stairs.step_on(day).price)
+    crowds[day].walked_in = willing.add(visitors * share)
+
+    awaited = stairs.step_on(min(day + market.waiting.days, calendar.last_day))
+    if awaited.day <= day { continue }
+
+    holdouts = holding_out.add(crowds[day].walked_in * market.waiting.hold_out)
+    crowds[day].walked_in -= holdouts
+    crowds[awaited.day].held_out += holdouts
+
+    priced_out = visitors * (market.curve.share_at(awaited.price) - share)
+    crowds[awaited.day].came_back += coming_back.add(priced_out * market.waiting.come_back)
+  }
+
+  crowds
+}
