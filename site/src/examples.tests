@@ -1,6 +1,7 @@
 // Seasons for the other tests: one that's easy to work by hand, and any at all from plain values.
 import ./demand { Curve, Percent }
 import ./money { Price }
+import ./season { Season, Shipment, Units }
 import ./shoppers { Market, Visitors, Waiting }
 import ./staircase { Rules, Staircase, Step }
 
@@ -44,4 +45,19 @@ pub fn StairsParts.build(self) -> Staircase {
   }
 
   stairs
+}
+
+// With enough stock it sells 186 at $200, 642 at $160 and 912 at $120, which is 1,740 in all.
+pub fn round_season(units: Units = 2000) -> Season {
+  Season {
+    shipment: Shipment { units, cost: 70, clearance: 30 },
+    market: round_market(),
+    stairs: round_stairs(),
+  }
+}
+
+pub data SeasonParts { shipment: Shipment, market: MarketParts, stairs: StairsParts }
+
+pub fn SeasonParts.build(self) -> Season {
+  Season { shipment: @shipment, market: @market.build(), stairs: @stairs.build() }
 }

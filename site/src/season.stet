@@ -1,0 +1,93 @@
+// Plays a season out, a day at a time, and adds up what it earns.
+import ./calendar { Day }
+import ./money { Price, Usd }
+import ./shoppers { Count, Crowd, Market }
+import ./staircase { Staircase }
+
+pub type Units = Int where 1 <= it <= 20_000, "Enter 1 to 20,000 units."
+pub type UnitValue = Usd where 0 <= it <= money.highest_price, "Enter an amount from $0 to $200."
+
+// Every unit is paid for at `cost`, and each that's left at New Year fetches `clearance`.
+pub data Shipment { units: Units, cost: UnitValue, clearance: UnitValue }
+
+// All that the planner chooses.
+pub data Season { shipment: Shipment, market: Market, stairs: Staircase }
+
+// `left` is the stock at closing time.
+pub data SalesDay { price: Price, wanted: Crowd, sold: Crowd, left: Count }
+
+pub fn SalesDay.units(self) -> Int { @sold.total() }
+pub fn SalesDay.revenue(self) -> Usd { @price * @units() }
+pub fn SalesDay.turned_away(self) -> Int { @wanted.total() - @units() }
+
+pub data Forecast { days: List<SalesDay>, sold: Count, left: Count, revenue: Usd, margin: Usd }
+
+// Those who waited are at the door when it opens, so on the day that stock runs out they're first.
+fn serve(wanted: Crowd, stock: Count) -> Crowd {
+  claim result.total() == min(wanted.total(), stock)
+
+  held_out = min(wanted.held_out, stock)
+  came_back = min(wanted.came_back, stock - held_out)
+  walked_in = min(wanted.walked_in, stock - held_out - came_back)
+  Crowd { walked_in, came_back, held_out }
+}
+
+pub fn Season.forecast(self) -> Forecast {
+  spec days = result.days
+
+  // Units sold plus units left equal the shipment, at New Year and at the close of every day.
+  claim result.sold + result.left == @shipment.units
+  claim result.sold == days.sum(day => day.units())
+  claim days.size == calendar.days
+  claim every i in 0..days.size {
+    days[..i + 1].sum(day => day.units()) + days[i].left == @shipment.units
+  }
+
+  // Revenue is each day's units at the price that the staircase has for that day.
+  claim every i in 0..calendar.days { days[i].price == @stairs.step_on(i).price }
+  claim result.revenue == days.sum(day => day.price * day.units())
+  claim result.margin
+    == result.revenue + @shipment.clearance * result.left - @shipment.cost * @shipment.units
+
+  // Nothing is sold to nobody or under the floor, and nobody is turned away from a stocked shelf.
+  claim every day in days { day.turned_away() >= 0 and day.price >= @stairs.rules.floor }
+  claim every day in days { day.turned_away() == 0 or day.left == 0 }
+
+  var sales = List<SalesDay>(), left: Count = @shipment.units, revenue: Usd = 0
+  for day, wanted in shoppers.crowds(@market, @stairs) {
+    price = @stairs.step_on(day).price
+    sold = serve(wanted, left)
+    left -= sold.total()
+    revenue += price * sold.total()
+    sales.push(SalesDay { price, wanted, sold, left })
+  }
+
+  margin = revenue + @shipment.clearance * left - @shipment.cost * @shipment.units
+  Forecast { days: sales, sold: @shipment.units - left, left, revenue, margin }
+}
+
+pub fn Season.margin(self) -> Usd { @forecast().margin }
+
+// The day on which the last unit goes, if it does.
+pub fn Forecast.sold_out_on(self) -> Day? { Day.of(try @days.find_where(day => day.left == 0)) }
+
+pub fn Forecast.turned_away(self) -> Int { @days.sum(day => day.turned_away()) }
+
+// What each kind of waiting does to the margin, found by playing the season again without it.
+pub data WaitingBill { if_nobody_waited: Usd, comeback_gain: Usd, holdout_cost: Usd }
+
+pub fn Season.waiting_bill(self) -> WaitingBill {
+  claim result.if_nobody_waited + result.comeback_gain - result.holdout_cost == @margin()
+
+  var imagined = copy self
+  imagined.market.waiting.hold_out = 0
+  without_holdouts = imagined.margin()
+  imagined.market.waiting.come_back = 0
+  if_nobody_waited = imagined.margin()
+
+  WaitingBill {
+    if_nobody_waited,
+    comeback_gain: without_holdouts - if_nobody_waited,
+    holdout_cost: without_holdouts - @margin(),
+  }
+}

@@ -1,0 +1,43 @@
+import ./examples { SeasonParts, round_season, stairs_of }
+
+test "a season with stock to spare" {
+  forecast = round_season().forecast()
+  expect forecast.sold == 1740 and forecast.left == 260
+  expect forecast.revenue == Usd.units(100 * (186 * 200 + 642 * 160 + 912 * 120))
+  expect forecast.margin == 249_360 + 7_800 - 140_000
+  expect forecast.sold_out_on() is none and forecast.turned_away() == 0
+}
+
+test "when the stock runs out on the day of a cut, those who waited are served first" {
+  forecast = round_season(units: 186 + 642 + 50).forecast()
+  expect forecast.sold_out_on() == 40 and forecast.turned_away() == 862
+  expect forecast.days[40].sold == Crowd { held_out: 42, came_back: 8 }
+}
+
+test "selling the last unit to the last shopper is selling out" {
+  forecast = round_season(units: 1740).forecast()
+  expect forecast.sold_out_on() == 55 and forecast.turned_away() == 0
+}
+
+test "odd cents aren't lost" {
+  season = Season { ..round_season(units: 333), stairs: stairs_of([(0, 149.99)]) }
+  expect season.forecast().revenue == 49_946.67
+}
+
+test "an empty store loses the cost of the shipment, less its clearance" {
+  var season = round_season()
+  season.market.traffic = List.filled(8, 0)
+  expect season.margin() == -80_000
+}
+
+test "holdouts cost the cut that they waited for, and comebacks save units from clearance" {
+  expect round_season().waiting_bill() == WaitingBill {
+    if_nobody_waited: Usd.units(100 * (200 * 200 + 600 * 160 + 800 * 120 + 400 * 30 - 140_000)),
+    comeback_gain: Usd.units(100 * (70 * (160 - 30) + 70 * (120 - 30))),
+    holdout_cost: Usd.units(100 * (14 + 42) * 40),
+  }
+}
+
+test "shoppers who hold out never raise the margin" (parts: SeasonParts) {
+  expect parts.build().waiting_bill().holdout_cost >= 0
+}
