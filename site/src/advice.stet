@@ -1,0 +1,137 @@
+// Finds the one change to the staircase that raises the margin most, by trying them all.
+import ./calendar
+import ./ladder
+import ./money { Price, Usd }
+import ./season { Season }
+import ./staircase { Change, Staircase, Step }
+
+// `stairs` is the staircase once the change has been made.
+pub data Suggestion { change: Change, stairs: Staircase, gain: Usd }
+
+pub fn margin_with(season: Season, stairs: Staircase) -> Usd {
+  Season { ..season, stairs }.margin()
+}
+
+// Returns none if the rules don't allow the change.
+pub fn gain_from(season: Season, change: Change) -> Usd? {
+  margin_with(season, try season.stairs.after(change)) - season.margin()
+}
+
+pub fn suggest(season: Season) -> Suggestion? {
+  // It's one change, it keeps the planner's rules, and it raises the margin by just what it says.
+  claim if result is some(best) {
+    season.stairs.after(best.change) == best.stairs
+      and staircase.keeps_rules(best.stairs.steps, season.stairs.rules)
+      and margin_with(season, best.stairs) == season.margin() + best.gain
+      and best.gain > 0
+  }
+
+  // No change that's in the running does better, and if there's no suggestion, none helps at all.
+  claim every change: Change {
+    if is_in_the_running(season.stairs, change) and season.stairs.after(change) is some(other) {
+      margin_with(season, other) <= season.margin() + (result?.gain else 0)
+    }
+  }
+
+  margin = season.margin()
+  var best: Suggestion? = none
+  candidates = changes(season.stairs)
+  for at, change in candidates {
+    invariant every tried in candidates[..at] {
+      if season.stairs.after(tried) is some(other) {
+        margin_with(season, other) <= margin + (best?.gain else 0)
+      }
+    }
+
+    stairs = season.stairs.after(change) else continue
+    gain = margin_with(season, stairs) - margin
+    if gain > (best?.gain else 0) { best = Suggestion { change, stairs, gain } }
+  }
+
+  best
+}
+
+// Any step may be removed, and one may be moved or added to any day at any price on the ladder.
+spec fn is_in_the_running(stairs: Staircase, change: Change) -> Bool {
+  match change {
+    :remove(_) => true
+    :move(_, step) | :add(_, step) => ladder.prices_for(stairs).has(step.price)
+  }
+}
+
+// A tie goes to the earlier change, so the list begins with those that keep the staircase simple.
+fn changes(stairs: Staircase) -> List<Change> {
+  claim every change: Change {
+    if is_in_the_running(stairs, change) and stairs.after(change) is not none { result.has(change) }
+  }
+
+  places = every_place(ladder.prices_for(stairs))
+  count = stairs.steps.size
+  changes = removals(count) + moves(count, places) + additions(count, places)
+  prove every change: Change {
+    if is_in_the_running(stairs, change) and stairs.after(change) is not none {
+      changes.has(change)
+    }
+  } by {
+    match change {
+      :remove(index) => { prove removals(count).has(:remove(index)) }
+      :move(index, step) => {
+        prove places.has(step)
+        prove moves(count, places).has(:move(index, step))
+      }
+      :add(index, step) => {
+        prove places.has(step)
+        prove 1 <= index <= count
+        prove additions(count, places).has(:add(index, step))
+      }
+    }
+  }
+
+  changes
+}
+
+fn removals(count: Size) -> List<Change> {
+  claim every index in 0..count { result.has(:remove(index)) }
+
+  var changes = List<Change>()
+  for index in 0..count { changes.push(:remove(index)) }
+  changes
+}
+
+fn moves(count: Size, places: [Step]) -> List<Change> {
+  claim every index in 0..count {
+    every step in places { result.has(:move(index, step)) }
+  }
+
+  var changes = List<Change>()
+  for index in 0..count { changes.append(places.map(step => Change.move(index, step))) }
+  changes
+}
+
+// Nothing can go in ahead of the opening price.
+fn additions(count: Size, places: [Step]) -> List<Change> {
+  claim every index in 1..=count {
+    every step in places { result.has(:add(index, step)) }
+  }
+
+  var changes = List<Change>()
+  for index in 1..count + 1 { changes.append(places.map(step => Change.add(index, step))) }
+  changes
+}
+
+fn every_place(prices: [Price]) -> List<Step> {
+  claim every step: Step {
+    if prices.has(step.price) { result.has(step) }
+  }
+
+  var places = List<Step>()
+  for day in 0..calendar.days {
+    invariant every step: Step {
+      if step.day < day and prices.has(step.price) { places.has(step) }
+    }
+
+    places.append(prices.map(price => Step { day, price }))
+  }
+
+  places
+}
