@@ -1,0 +1,31 @@
+// Converts between a chart's own units, such as days and cents, and places on the screen.
+import ./calendar
+
+pub data Point { x: F64, y: F64 }
+
+// A chart runs from zero to `right`, and from `bottom` up to `top`.
+pub data Frame { right: F64, bottom: F64 = 0.0, top: F64 }
+
+pub fn over_season(top: Int, bottom: Int = 0) -> Frame {
+  Frame { right: F64(calendar.days), bottom: F64(bottom), top: F64(top) }
+}
+
+pub fn Frame.height(self) -> F64 { @top - @bottom }
+pub fn Frame.percent_across(self, x: F64) -> F64 { 100.0 * x / @right }
+pub fn Frame.percent_up(self, y: F64) -> F64 { 100.0 * (y - @bottom) / @height() }
+
+// A round distance between grid lines, such that two of them reach `largest`.
+pub fn grid_spacing(largest: Int) -> Int {
+  var power = 1
+  loop {
+    for multiple in [1, 2, 3, 4, 5, 6, 8] {
+      if 2 * multiple * power >= largest { return multiple * power }
+    }
+
+    power *= 10
+  }
+}
+
+expect over_season(300, bottom: 100).percent_up(150.0) == 25.0
+expect over_season(300).percent_across(14.0) == 25.0
+expect grid_spacing(0) == 1 and grid_spacing(1200) == 600 and grid_spacing(1201) == 800

@@ -1,0 +1,47 @@
+// The parts that every chart is made of. Shapes are drawn in the chart's own units, in an SVG that
+// stretches to fit. Words and handles are HTML on top of it, so they keep their size on any screen.
+import ./calendar
+import ./frame { Frame }
+
+pub view Plot(frame: Frame, children: view(), ...div) {<div class="plot" ...>children()</div>}
+
+// The drawing is flipped, so that larger numbers are higher up.
+pub view Drawing(frame: Frame, label: Str, children: view()) {
+  <svg
+    viewBox="0 {-frame.top} {frame.right} {frame.height()}"
+    preserveAspectRatio="none"
+    role="img"
+    aria-label={label}
+  >
+    <g transform="scale(1 -1)">children()</g>
+  </svg>
+}
+
+// Puts something at a point of the chart.
+pub view Pin(frame: Frame, x: F64, y: F64, children: view(), ...div) {
+  <div
+    class="pin"
+    style.left="{frame.percent_across(x)}%"
+    style.bottom="{frame.percent_up(y)}%"
+    ...
+  >
+    children()
+  </div>
+}
+
+pub view GridLine(frame: Frame, y: Int, label: Str) {
+  <div class="grid-line" aria-hidden="true" style.bottom="{frame.percent_up(F64(y))}%">
+    <span>{label}</span>
+  </div>
+}
+
+// Rules a chart of the season into weeks.
+pub view Weeks(has_dates: Bool = true) {
+  <div class="weeks" aria-hidden="true">
+    for week in 0..calendar.weeks {
+      <div>
+        if has_dates { <span>{calendar.label(week * 7)}</span> }
+      </div>
+    }
+  </div>
+}

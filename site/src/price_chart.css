@@ -1,0 +1,57 @@
+.prices { --plot-height: var(--price-axis-height) }
+
+.stairs {
+  fill: none;
+  stroke: var(--price);
+  stroke-width: 3.5;
+  stroke-linejoin: round;
+}
+
+.under-stairs { fill: color-mix(in srgb, var(--price) 8%, transparent) }
+.under-floor { fill: color-mix(in srgb, var(--foreground) 7%, transparent) }
+.empty-shelf { fill: color-mix(in srgb, var(--card) 60%, transparent) }
+
+.floor {
+  stroke: var(--muted-foreground);
+  stroke-width: 1.5;
+  stroke-dasharray: 6 4;
+}
+
+.sell-out {
+  stroke: var(--stock);
+  stroke-dasharray: 2 3;
+}
+
+.holiday {
+  position: absolute;
+  bottom: 0;
+  display: grid;
+  justify-items: center;
+  color: var(--muted-foreground);
+}
+
+.holiday::after {
+  content: "";
+  height: 0.4rem;
+  border-left: 2px solid;
+}
+
+/* Each price hangs on a ticket with a pointed end, as it would in the shop. */
+.ticket {
+  position: absolute;
+  bottom: 0.4rem;
+  left: 0.55rem;
+  padding: 0.05rem 0.4rem 0.05rem 0.7rem;
+  clip-path: polygon(0 50%, 0.5rem 0, 100% 0, 100% 100%, 0.5rem 100%);
+  background: var(--price);
+  color: var(--card);
+  font-size: 0.8125rem;
+  font-weight: 600;
+}
+
+.ticket.near-end {
+  right: 0.55rem;
+  left: auto;
+  padding-inline: 0.4rem 0.7rem;
+  clip-path: polygon(0 0, calc(100% - 0.5rem) 0, 100% 50%, calc(100% - 0.5rem) 100%, 0 100%);
+}

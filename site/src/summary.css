@@ -1,0 +1,49 @@
+.summary {
+  position: sticky;
+  top: 0;
+  z-index: 5;
+  display: grid;
+  grid-template-columns: 1fr 1fr 1fr var(--side-width);
+  margin: 0;
+  border-radius: var(--radius) var(--radius) 0 0;
+  background: var(--spruce);
+  color: #f7f3e8;
+}
+
+.summary div { padding: 0.7rem var(--panel-padding) }
+.summary div + div { border-left: 1px solid #ffffff1f }
+
+dt,
+dd {
+  margin: 0;
+  color: #b9d2c6;
+  font-size: 0.8125rem;
+  font-weight: 400;
+  line-height: 1.3;
+}
+
+dt + dd {
+  color: inherit;
+  font-size: 1.75rem;
+  font-weight: 650;
+  letter-spacing: -0.02em;
+}
+
+.waiting dt + dd { color: #f6c861 }
+.loss dt + dd { color: #ffa9a9 }
+
+@media (width < 60rem) {
+  .summary { grid-template-columns: repeat(4, 1fr) }
+  dt + dd { font-size: 1.25rem }
+}
+
+@media (width < 40rem) {
+  .summary { grid-template-columns: 1fr 1fr }
+  .summary div { padding-block: 0.35rem }
+  dt, dd { font-size: 0.6875rem }
+  dt + dd { font-size: 1.0625rem }
+}
+
+@media (height < 32rem) {
+  .summary { position: static }
+}
