@@ -1,4 +1,7 @@
+import json
 import test_tabs { css, open_tab }
+import ./examples { round_season }
+import ./pages { open_with }
 
 with test_tabs
 
@@ -9,4 +12,12 @@ test "the page opens on a staircase that sells out before Christmas" {
     == "M 0 18999 H 18 V 14999 H 35 V 11499 H 49 V 8999 H 56"
   expect tab.texts(css(".summary .sell-out dd"))[0] == "Dec 23"
   expect tab.texts(css(".summary .leftovers dd")) == ["0 units", "1,600 of 1,600 sold"]
+}
+
+test "a saved season that breaks its own floor isn't loaded" {
+  tab = open_with(round_season())
+  expect tab.texts(css(".ticket")) == ["$200.00", "$160.00", "$120.00"]
+  tab.store(:local, "season", json.encode(round_season()).replace("120.00", "79.00"))
+  tab.reload()
+  expect tab.texts(css(".ticket")) == ["$189.99", "$149.99", "$114.99", "$89.99"]
 }

@@ -1,4 +1,5 @@
 // The demand curve, which is the share of shoppers who would pay each price.
+import json { Json }
 import ./money { Price, Usd }
 
 // The curve is shaped at a knot every $20, and runs straight from one to the next.
@@ -17,6 +18,8 @@ pub type Curve { pub readonly percents: List<Percent> }
   claim @percents.size == knots
   // Whoever would pay a price would pay less, too.
   claim every knot in 1..knots { @percents[knot] <= @percents[knot - 1] }
+
+pub Curve is Json
 
 pub fn Curve.of(take percents: List<Percent>) -> Curve? {
   if percents.size != knots { return none }

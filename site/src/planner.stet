@@ -1,6 +1,9 @@
-// The page's state: the season that's being planned.
+// The page's state: the season that's being planned, which is saved in the browser.
+import storage
 import ./presets
 
-pub var current = presets.early_cuts()
+live store = storage.slot("season", presets.early_cuts())
+
+pub live current = @store.value
 pub live forecast = @current.forecast()
 pub live waiting_bill = @current.waiting_bill()

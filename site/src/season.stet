@@ -1,4 +1,5 @@
 // Plays a season out, a day at a time, and adds up what it earns.
+import json { Json }
 import ./calendar { Day }
 import ./money { Price, Usd }
 import ./shoppers { Count, Crowd, Market }
@@ -12,6 +13,7 @@ pub data Shipment { units: Units, cost: UnitValue, clearance: UnitValue }
 
 // All that the planner chooses.
 pub data Season { shipment: Shipment, market: Market, stairs: Staircase }
+pub Season is Json
 
 // `left` is the stock at closing time.
 pub data SalesDay { price: Price, wanted: Crowd, sold: Crowd, left: Count }

@@ -1,4 +1,5 @@
 // A season's prices, and the store's rules for cutting them.
+import json { Json }
 import ./calendar { Day }
 import ./money { Price }
 
@@ -14,6 +15,8 @@ pub data Step { day: Day, price: Price }
 // Other files can't write these fields, so there's no staircase anywhere that breaks its rules.
 pub type Staircase { pub readonly steps: List<Step>, pub readonly rules: Rules }
   claim keeps_rules(@steps, @rules)
+
+pub Staircase is Json
 
 // The season opens with a price. No price is under the floor, and each later one is a cut that
 // leaves the price before it, even the opening one, in place for the minimum number of days.
