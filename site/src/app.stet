@@ -1,6 +1,7 @@
 // A planner for a season of markdowns on one shipment of headphones.
 import icons { Icon }
 import ./price_chart { PriceChart }
+import ./stock_chart { StockChart }
 import ./summary { Summary }
 
 view Page() {
@@ -16,6 +17,7 @@ view Page() {
       <Summary/>
       <div class="panels">
         <PriceChart/>
+        <StockChart/>
       </div>
     </div>
   </main>

@@ -1,0 +1,133 @@
+// What happens to the shipment: the stock that's left, and who buys it each day.
+import ./calendar { Day }
+import ./frame { Frame }
+import ./money { dollars }
+import ./planner
+import ./plot { Drawing, GridLine, Pin, Plot, Weeks }
+import ./season { Forecast, SalesDay }
+
+pub view StockChart() {
+  var pointed_at: Day? = none
+
+  fn point(event: PointerEvent) {
+    @pointed_at = (F64(calendar.days) * event.x / event.width).to_int_clamped(0, calendar.last_day)
+  }
+
+  <section class="panel stock">
+    <header>
+      <hgroup>
+        <h2>"Stock and daily sales"</h2>
+        <p class="readout">
+          if @pointed_at is some(day) {
+            {describe(day, planner.forecast.days[day])}
+          } else {
+            "Point at a day to read it."
+          }
+        </p>
+      </hgroup>
+    </header>
+    <div class="plots">
+      <StockLeft/>
+      <DailySales/>
+      <div
+        class="pointing"
+        on.pointermove={point(event)}
+        on.click={point(event)}
+        on.pointerleave={@pointed_at = none}
+      >
+        if @pointed_at is some(day) {
+          <div class="cursor" style.left="{100.0 * F64(day) / F64(calendar.days)}%"></div>
+        }
+      </div>
+    </div>
+    <ul class="legend">
+      for part in Part.all { <li class={part.name}>{part.label}</li> }
+    </ul>
+  </section>
+}
+
+fn describe(day: Day, sales: SalesDay) -> Text {
+  waited = sales.sold.came_back + sales.sold.held_out
+  var text = "{calendar.label(day)} at {dollars(sales.price)}: {sales.units().with_commas()} sold"
+  if waited > 0 { text += " ({waited.with_commas()} had waited)" }
+  if sales.turned_away() > 0 { text += ", {sales.turned_away().with_commas()} turned away" }
+  "{text}, {sales.left.with_commas()} left"
+}
+
+view StockLeft() {
+  live units = planner.current.shipment.units
+  live area = frame.over_season(@units)
+
+  <Plot frame={@area} class="stock-left">
+    <Weeks has_dates={false}/>
+    <GridLine frame={@area} y={0} label="0"/>
+    <GridLine frame={@area} y={@units} label={@units.with_commas()}/>
+    <Drawing frame={@area} label="The units in stock at the end of each day">
+      <path class="under-stock" d="{stock_line(planner.forecast)} V 0 H 0 Z"/>
+      <path class="stock-line" d={stock_line(planner.forecast)}/>
+    </Drawing>
+    if planner.forecast.sold_out_on() is some(day) {
+      <Ending frame={@area} x={day + 1} y={0} label="Sold out {calendar.label(day)}"/>
+    } else {
+      left = planner.forecast.left
+      <Ending frame={@area} x={calendar.days} y={left} label="{left.with_commas()} left"/>
+    }
+  </Plot>
+}
+
+fn stock_line(forecast: Forecast) -> Text {
+  var path = "M 0 {forecast.sold + forecast.left}"
+  for day, sales in forecast.days { path += " L {day + 1} {sales.left}" }
+  path
+}
+
+view Ending(frame: Frame, x: Int, y: Int, label: Str) {
+  <Pin frame={frame} x={F64(x)} y={F64(y)}>
+    <span class="ending" class.near-end={x > 46}>{label}</span>
+  </Pin>
+}
+
+// The parts of a day's bar, from the bottom up.
+table Part    | label: Str {
+  walked_in   | "Bought at once"
+  came_back   | "Came back when they could afford it"
+  held_out    | "Held out for a cut"
+  turned_away | "Found it sold out"
+}
+
+fn Part.count(self, sales: SalesDay) -> Int {
+  match self {
+    :walked_in => sales.sold.walked_in
+    :came_back => sales.sold.came_back
+    :held_out => sales.sold.held_out
+    :turned_away => sales.turned_away()
+  }
+}
+
+// One part of every day's bar, as a single shape.
+fn Part.bars(self, days: [SalesDay]) -> Text {
+  var path = ""
+  for day, sales in days {
+    if @count(sales) == 0 { continue }
+    base = Part.all[..Int(self)].sum(below => below.count(sales))
+    path += "M {day}.1 {base} v {@count(sales)} h 0.8 V {base} Z "
+  }
+
+  path
+}
+
+view DailySales() {
+  live days = planner.forecast.days
+  live spacing = frame.grid_spacing(@days.map(day => day.wanted.total()).max() else 0)
+  live area = frame.over_season(2 * @spacing)
+
+  <Plot frame={@area} class="daily-sales">
+    <Weeks/>
+    for line in 0..=2 {
+      <GridLine frame={@area} y={line * @spacing} label={(line * @spacing).with_commas()}/>
+    }
+    <Drawing frame={@area} label="The buyers on each day">
+      for part in Part.all { <path class="bars {part.name}" d={part.bars(@days)}/> }
+    </Drawing>
+  </Plot>
+}

@@ -1,0 +1,41 @@
+import test_tabs { css }
+import ./examples { round_season }
+import ./pages { open_with, shape }
+
+with test_tabs
+
+test "the stock line falls by each day's sales, and ends at the leftovers" {
+  tab = open_with(round_season())
+  line = shape(tab, ".stock-line")
+  expect line.starts_with("M 0 2000 L 1 1990 L 2 1980 ") and line.ends_with(" L 55 310 L 56 260")
+  expect line.contains(" L 20 1814 L 21 1700 ")
+  expect tab.texts(css(".ending")) == ["260 left"]
+  expect tab.count(css("path.sell-out")) == 0
+}
+
+test "a day's bar stacks its kinds of buyer" {
+  tab = open_with(round_season())
+  expect shape(tab, ".bars.walked_in").contains("M 19.1 0 v 8 h 0.8 V 0 Z M 20.1 0 v 30 ")
+  expect shape(tab, ".bars.came_back") == "M 20.1 30 v 70 h 0.8 V 30 Z M 40.1 50 v 70 h 0.8 V 50 Z "
+  expect shape(tab, ".bars.held_out")
+    == "M 20.1 100 v 14 h 0.8 V 100 Z M 40.1 120 v 42 h 0.8 V 120 Z "
+  expect shape(tab, ".bars.turned_away") == ""
+}
+
+test "selling out is marked on both charts, and later buyers are turned away" {
+  tab = open_with(round_season(units: 500))
+  expect tab.texts(css(".ending")) == ["Sold out Dec 3"]
+  expect shape(tab, "path.sell-out") == "M 28 4000 V 20000"
+  expect shape(tab, ".bars.turned_away").starts_with("M 27.1 20 v 10 h 0.8 V 20 Z M 28.1 0 v 30 ")
+}
+
+test "pointing at a day reads it out, until the pointer leaves" {
+  tab = open_with(round_season(units: 500))
+  day_width = tab.bounding_box(css(".pointing")).width / 56.0
+  tab.point_at(css(".pointing"), 20.5 * day_width, 10.0)
+  expect tab.texts(css(".readout")) == ["Nov 26 at $160.00: 114 sold (84 had waited), 200 left"]
+  tab.point_at(css(".pointing"), 27.5 * day_width, 10.0)
+  expect tab.texts(css(".readout")) == ["Dec 3 at $160.00: 20 sold, 10 turned away, 0 left"]
+  tab.hover(css("h1"))
+  expect tab.texts(css(".readout")) == ["Point at a day to read it."]
+}
