@@ -91,3 +91,20 @@ spec fn steps_after(steps: [Step], change: Change) -> [Step] {
     else => []
   }
 }
+
+// Fits the staircase to new rules. Prices are lifted to the floor and cuts are put off until
+// they're far enough apart. A cut is dropped if it then cuts nothing or comes after New Year.
+pub fn Staircase.under(self, rules: Rules) -> Staircase {
+  claim result.rules == rules
+
+  opening = Step { day: 0, price: max(@steps[0].price, rules.floor) }
+  var fitted = Staircase { steps: [opening], rules }
+  for step in @steps[1..] {
+    count = fitted.steps.size
+    day = Day.of(max(step.day, fitted.steps[count - 1].day + rules.min_days)) else break
+    price = max(step.price, rules.floor)
+    fitted = fitted.after(:add(count, Step { day, price })) else continue
+  }
+
+  fitted
+}

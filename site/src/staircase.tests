@@ -1,3 +1,5 @@
+import ./examples { StairsParts, stairs_of }
+
 fn three_steps() -> Staircase {
   steps: List<Step> = [
     Step { day: 0, price: 199.99 },
@@ -35,4 +37,22 @@ test "a cut has to lower the price" {
 test "the opening price can't be removed or put off" {
   expect allows(:remove(1)) and not allows(:remove(0)) and not allows(:remove(3))
   expect not allows(:move(0, Step { day: 1, price: 199.99 }))
+}
+
+test "a higher floor lifts the first price under it, and drops the cuts after that" {
+  expect three_steps().under(Rules { floor: 150, min_days: 7 }).steps
+    == stairs_of([(0, 199.99), (20, 150)]).steps
+  expect three_steps().under(Rules { floor: 200, min_days: 7 }).steps == stairs_of([(0, 200)]).steps
+}
+
+test "a longer gap puts cuts off, and drops one that would come after New Year" {
+  expect three_steps().under(Rules { floor: 80, min_days: 27 }).steps
+    == stairs_of([(0, 199.99), (27, 149.99), (54, 99.99)]).steps
+  expect three_steps().under(Rules { floor: 80, min_days: 28 }).steps
+    == stairs_of([(0, 199.99), (28, 149.99)]).steps
+}
+
+test "rules that the steps already keep leave them alone" (parts: StairsParts, rules: Rules) {
+  stairs = parts.build()
+  expect (stairs.under(rules).steps == stairs.steps) == keeps_rules(stairs.steps, rules)
 }

@@ -1,0 +1,90 @@
+// The things on the charts that can be moved, and what moving them does to the season. A drag and
+// an arrow key both come down to a number of notches, so they can't disagree.
+import ./calendar { Day, Week }
+import ./demand { Knot }
+import ./ladder
+import ./money { Price, Usd }
+import ./season { Season }
+import ./shoppers
+import ./staircase { Rules, Staircase, Step }
+
+pub const traffic_notch = 25
+
+// A step's corner moves both ways. Its tread changes only the price, and its riser only the day.
+pub type Grip = corner(Size) | tread(Size) | riser(Size) | floor | week(Week) | knot(Knot)
+
+pub fn Grip.step(self) -> Size? {
+  match self {
+    :corner(index) | :tread(index) | :riser(index) => index
+    else => none
+  }
+}
+
+pub data Notches { right: Int = 0, up: Int = 0 }
+
+// How many notches a drag has covered, given its length in the units of the grip's chart.
+pub fn Grip.notches(self, x: F64, y: F64) -> Notches {
+  rungs = nearest(y / F64(ladder.spacing.units))
+  match self {
+    :corner(_) => Notches { right: nearest(x), up: rungs }
+    :riser(_) | :knot(_) => Notches { right: nearest(x) }
+    :tread(_) | :floor => Notches { up: rungs }
+    :week(_) => Notches { up: nearest(y / F64(traffic_notch)) }
+  }
+}
+
+// A thousand notches is past the edge of every chart.
+fn nearest(notches: F64) -> Int { notches.round().to_int_clamped(-1000, 1000) }
+
+// Moves a grip as far toward its goal as the rules allow.
+pub fn nudged(season: Season, grip: Grip, by: Notches) -> Season {
+  var moved = copy season
+
+  // A grip that moves along one line takes either pair of arrow keys.
+  more = by.right + by.up
+  match grip {
+    :corner(index) | :tread(index) | :riser(index) => {
+      moved.stairs = with_step_nudged(season.stairs, index, by)
+    }
+    :floor => moved.stairs = with_floor_nudged(season.stairs, more)
+    :week(week) => {
+      visitors = season.market.traffic[week] + more * traffic_notch
+      moved.market.traffic[week] = visitors.clamp(0, shoppers.max_traffic)
+    }
+    :knot(knot) => {
+      percent = season.market.curve.percents[knot] + more
+      moved.market.curve = season.market.curve.shaped(knot, percent.clamp(0, 100))
+    }
+  }
+
+  moved
+}
+
+// The days and the prices that a step could be moved to. Neither limits the other.
+pub fn days_open_to(stairs: Staircase, index: Size) -> List<Day> {
+  step = stairs.steps[index]
+  List
+    .filled_by(calendar.days, day => Day(day))
+    .filter(day => stairs.after(:move(index, Step { ..step, day })) is not none)
+}
+
+pub fn prices_open_to(stairs: Staircase, index: Size) -> List<Price> {
+  step = stairs.steps[index]
+  ladder.prices_for(stairs)
+    .filter(price => stairs.after(:move(index, Step { ..step, price })) is not none)
+}
+
+fn with_step_nudged(stairs: Staircase, index: Size, by: Notches) -> Staircase {
+  step = stairs.steps[index]
+  (goal_day, goal_price) = (step.day + by.right, step.price + ladder.spacing * by.up)
+  day = days_open_to(stairs, index).min_by(open => (open - goal_day).abs()) else step.day
+  price =
+    prices_open_to(stairs, index).min_by(open => (open - goal_price).units.abs()) else step.price
+  stairs.after(:move(index, Step { day, price })) else panic("both the day and the price are open")
+}
+
+fn with_floor_nudged(stairs: Staircase, rungs: Int) -> Staircase {
+  goal: Usd = stairs.rules.floor + ladder.spacing * rungs
+  floor = min(max(goal, money.lowest_price), money.highest_price)
+  stairs.under(Rules { ..stairs.rules, floor })
+}

@@ -1,0 +1,51 @@
+import ./examples { SeasonParts, round_season, stairs_of }
+
+fn step_after(index: Size, right: Int = 0, up: Int = 0) -> Step {
+  nudged(round_season(), :corner(index), Notches { right, up }).stairs.steps[index]
+}
+
+test "a step moves by days, and its price snaps to the ladder" {
+  expect step_after(1, right: 3, up: -2) == Step { day: 23, price: 149.99 }
+  expect step_after(1, up: 1) == Step { day: 20, price: 164.99 }
+}
+
+test "a price that's off the ladder is kept while only the day moves" {
+  expect step_after(1, right: -1) == Step { day: 19, price: 160 }
+}
+
+test "a step stops at its neighbors, the floor and the ends of the season" {
+  expect step_after(1, right: 99, up: -99) == Step { day: 33, price: 124.99 }
+  expect step_after(1, right: -99, up: 99) == Step { day: 7, price: 199.99 }
+  expect step_after(2, right: 99, up: -99) == Step { day: 55, price: 80 }
+  expect step_after(0, right: 5, up: 5) == Step { day: 0, price: 200 }
+}
+
+test "a rising floor lifts the steps that it meets" {
+  stairs = nudged(round_season(), :floor, Notches { up: 10 }).stairs
+  expect stairs.rules.floor == 130
+  expect stairs.steps == stairs_of([(0, 200), (20, 160), (40, 130)]).steps
+  expect nudged(round_season(), :floor, Notches { up: -99 }).stairs.rules.floor == 40
+}
+
+test "traffic and shares stay on their charts" {
+  expect nudged(round_season(), :week(2), Notches { up: 4 }).market.traffic[1..4] == [700, 800, 700]
+  expect nudged(round_season(), :week(2), Notches { up: -99 }).market.traffic[2] == 0
+  expect nudged(round_season(), :week(2), Notches { up: 999 }).market.traffic[2] == 3000
+  expect nudged(round_season(), :knot(0), Notches { right: 99 }).market.curve.percents[0] == 100
+}
+
+test "a tread ignores sideways movement, and a riser ignores height" {
+  expect Grip.corner(1).notches(2.6, -740.0) == Notches { right: 3, up: -1 }
+  expect Grip.tread(1).notches(2.6, -740.0) == Notches { up: -1 }
+  expect Grip.riser(1).notches(2.6, -740.0) == Notches { right: 3 }
+}
+
+test "moving a step leaves the rest of the season alone" (parts: SeasonParts, right: i8, up: i8) {
+  season = parts.build()
+  for index in 0..season.stairs.steps.size {
+    expect nudged(season, :corner(index), Notches {}) == season
+    moved = nudged(season, :corner(index), Notches { right, up })
+    restored = moved.stairs.after(:move(index, season.stairs.steps[index]))
+    expect restored == season.stairs and moved.market == season.market
+  }
+}
