@@ -50,6 +50,7 @@ main {
 }
 
 .masthead hgroup { flex: 1 1 16rem }
+.toolbar { --gap: 0.25rem }
 
 h1 {
   margin: 0;

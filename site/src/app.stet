@@ -1,17 +1,39 @@
 // A planner for a season of markdowns on one shipment of headphones.
 import icons { Icon }
+import widgets/shortcuts { Command }
+import ./planner
 import ./price_chart { PriceChart }
 import ./stock_chart { StockChart }
 import ./summary { Summary }
+import ./toolbar { Toolbar }
+
+type Shortcut = undo | redo | cancel
 
 view Page() {
-  <main>
+  var listener = shortcuts.Listener()
+  live commands = [
+    Command { id: Shortcut.undo, label: "Undo", keys: "mod+z" },
+    Command { id: Shortcut.redo, label: "Redo", keys: "mod+shift+z" },
+    Command { id: Shortcut.cancel, label: "Cancel a drag", keys: "escape" },
+  ]
+
+  <main
+    on.keydown={
+      shortcut = @listener.press(event, @commands) else return
+      match shortcut {
+        :undo => planner.undo_change()
+        :redo => planner.redo_change()
+        :cancel => planner.cancel()
+      }
+    }
+  >
     <header class="masthead">
       <Icon name={icons.headphones}/>
       <hgroup>
         <h1>"Holiday Markdown Staircase"</h1>
         <p>"One shipment of headphones, eight weeks to New Year. When do you cut the price?"</p>
       </hgroup>
+      <Toolbar/>
     </header>
     <div class="board">
       <Summary/>

@@ -14,6 +14,11 @@ pub fn Frame.height(self) -> F64 { @top - @bottom }
 pub fn Frame.percent_across(self, x: F64) -> F64 { 100.0 * x / @right }
 pub fn Frame.percent_up(self, y: F64) -> F64 { 100.0 * (y - @bottom) / @height() }
 
+// Where a pointer is, given an event from the element that the chart fills.
+pub fn Frame.point_of(self, event: PointerEvent) -> Point {
+  Point { x: @right * event.x / event.width, y: @top - @height() * event.y / event.height }
+}
+
 // A round distance between grid lines, such that two of them reach `largest`.
 pub fn grid_spacing(largest: Int) -> Int {
   var power = 1

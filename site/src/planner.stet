@@ -1,9 +1,79 @@
 // The page's state: the season that's being planned, which is saved in the browser.
 import storage
+import extra/undo
+import ./frame { Point }
+import ./grips { Grip, Notches }
 import ./presets
+import ./season { Season }
 
-live store = storage.slot("season", presets.early_cuts())
+live store = storage.slot("season", presets.early_cuts(), on.outside_change: forget_history())
+var history = undo.History<Season>.new()
 
-pub live current = @store.value
+// The season as it would be if the gesture that's under way ended now. It isn't saved until then,
+// so that a whole drag is one step to undo, and an interrupted one leaves no trace.
+var draft: Season? = none
+
+// A drag is measured from where it began, so dragging back undoes whatever it has pushed aside.
+data Drag { grip: Grip, pointer: Int, origin: Season, start: Point? = none }
+var drag: Drag? = none
+
+pub live settled = @store.value
+pub live current = @draft else @settled
 pub live forecast = @current.forecast()
 pub live waiting_bill = @current.waiting_bill()
+pub live held = @drag?.grip
+pub live can_undo = @history.can_undo()
+pub live can_redo = @history.can_redo()
+
+// Makes a change as one step, and ends any gesture.
+pub fn change(take next: Season) {
+  cancel()
+  if next == @settled { return }
+  @history.record(@settled)
+  @store.set(next)
+}
+
+pub fn cancel() { (@draft, @drag) = (none, none) }
+
+pub fn nudge(grip: Grip, by: Notches) { change(grips.nudged(@current, grip, by)) }
+
+// While one finger is dragging, any other is ignored.
+pub fn grab(grip: Grip, pointer: Int) {
+  if @drag is none { @drag = Drag { grip, pointer, origin: @current } }
+}
+
+pub fn drag_to(point: Point, pointer: Int) {
+  if edit @drag is some(drag) and drag.pointer == pointer {
+    start = drag.start else point
+    drag.start = start
+    @draft =
+      grips.nudged(drag.origin, drag.grip, drag.grip.notches(point.x - start.x, point.y - start.y))
+  }
+}
+
+pub fn release(pointer: Int) {
+  if @drag?.pointer == pointer { change(@current) }
+}
+
+pub fn interrupt(pointer: Int) {
+  if @drag?.pointer == pointer { cancel() }
+}
+
+// In the middle of a gesture, it's the gesture that's undone.
+pub fn undo_change() {
+  var restored = copy @settled
+  if @current == @settled and @history.undo(edit restored) { @store.set(restored) }
+  cancel()
+}
+
+pub fn redo_change() {
+  var restored = copy @settled
+  if @history.redo(edit restored) { @store.set(restored) }
+  cancel()
+}
+
+// Another tab has changed the season, and undoing here would erase its work.
+fn forget_history() {
+  cancel()
+  @history.clear()
+}

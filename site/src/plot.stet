@@ -2,8 +2,20 @@
 // stretches to fit. Words and handles are HTML on top of it, so they keep their size on any screen.
 import ./calendar
 import ./frame { Frame }
+import ./planner
 
-pub view Plot(frame: Frame, children: view(), ...div) {<div class="plot" ...>children()</div>}
+pub view Plot(frame: Frame, children: view(), ...div) {
+  <div
+    class="plot"
+    on.pointerdown={planner.drag_to(frame.point_of(event), event.id)}
+    on.pointermove={planner.drag_to(frame.point_of(event), event.id)}
+    on.pointerup={planner.release(event.id)}
+    on.pointercancel={planner.interrupt(event.id)}
+    ...
+  >
+    children()
+  </div>
+}
 
 // The drawing is flipped, so that larger numbers are higher up.
 pub view Drawing(frame: Frame, label: Str, children: view()) {

@@ -1,4 +1,7 @@
-.prices { --plot-height: var(--price-axis-height) }
+.prices {
+  --plot-height: var(--price-axis-height);
+  --handle-color: var(--price);
+}
 
 .stairs {
   fill: none;
@@ -47,6 +50,9 @@
   color: var(--card);
   font-size: 0.8125rem;
   font-weight: 600;
+  cursor: grab;
+  pointer-events: auto;
+  touch-action: none;
 }
 
 .ticket.near-end {
@@ -54,4 +60,39 @@
   left: auto;
   padding-inline: 0.4rem 0.7rem;
   clip-path: polygon(0 0, calc(100% - 0.5rem) 0, 100% 50%, calc(100% - 0.5rem) 100%, 0 100%);
+}
+
+.date {
+  position: absolute;
+  top: 0.85rem;
+  color: var(--price);
+  font-weight: 700;
+}
+
+.tread,
+.riser {
+  fill: none;
+  stroke: transparent;
+  stroke-width: 16;
+}
+
+.tread { cursor: ns-resize }
+.riser { cursor: ew-resize }
+
+.tread:hover,
+.riser:hover { stroke: color-mix(in srgb, var(--price) 15%, transparent) }
+
+/* On a touch screen, a finger on the lines scrolls the page, and only the handles drag. */
+@media (pointer: coarse) {
+  .tread,
+  .riser { display: none }
+}
+
+.floor-marker { --handle-color: var(--muted-foreground) }
+
+.floor-label {
+  position: absolute;
+  bottom: 0.15rem;
+  left: 0.8rem;
+  color: var(--muted-foreground);
 }

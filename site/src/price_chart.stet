@@ -1,6 +1,7 @@
 // The staircase of prices over the season.
 import ./calendar { Day }
 import ./frame
+import ./handle { Handle, grab }
 import ./money { Usd, dollars }
 import ./planner
 import ./plot { Drawing, GridLine, Pin, Plot, Weeks }
@@ -16,7 +17,7 @@ pub view PriceChart() {
     <header>
       <hgroup>
         <h2>"Price staircase"</h2>
-        <p>"The price on each day of the season."</p>
+        <p>"Drag a step to change its day or its price."</p>
       </hgroup>
     </header>
     <Plot frame={area}>
@@ -29,10 +30,12 @@ pub view PriceChart() {
         <Floor price={@stairs.rules.floor}/>
         if planner.forecast.sold_out_on() is some(day) { <EmptyShelf after={day}/> }
         <path class="stairs" d={outline(@stairs)}/>
+        for index in 0..@stairs.steps.size { <StepEdges stairs={@stairs} index={index}/> }
       </Drawing>
+      <FloorMarker price={@stairs.rules.floor}/>
       <Holiday day={calendar.black_friday} name="Black Friday"/>
       <Holiday day={calendar.christmas} name="Christmas"/>
-      for index, step in @stairs.steps key index { <StepMarker step={step}/> }
+      for index, step in @stairs.steps key index { <StepMarker index={index} step={step}/> }
     </Plot>
   </section>
 }
@@ -71,8 +74,58 @@ view Holiday(day: Day, name: Str) {
   </Pin>
 }
 
-view StepMarker(step: Step) {
+// Wide, unseen lines over a step's tread and riser, by which it can be dragged along one axis.
+view StepEdges(stairs: Staircase, index: Size) {
+  step = stairs.steps.get(index) else return
+  corner = "M {step.day} {step.price.units}"
+
+  <path
+    class="tread"
+    d="{corner} H {stairs.end_of(index)}"
+    on.pointerdown={grab(:tread(index), event)}
+  />
+  if index > 0 {
+    <path
+      class="riser"
+      d="{corner} V {stairs.steps[index - 1].price.units}"
+      on.pointerdown={grab(:riser(index), event)}
+    />
+  }
+}
+
+view StepMarker(index: Size, step: Step) {
   <Pin frame={area} x={F64(step.day)} y={F64(step.price.units)}>
-    <span class="ticket" class.near-end={step.day > 50}>{dollars(step.price)}</span>
+    <span
+      class="ticket"
+      class.near-end={step.day > 50}
+      on.pointerdown={grab(:corner(index), event)}
+    >
+      {dollars(step.price)}
+    </span>
+    if planner.held?.step() == index { <span class="date">{calendar.label(step.day)}</span> }
+    <Handle
+      grip={:corner(index)}
+      label={step_name(index)}
+      value={step.price.units}
+      most={money.highest_price.units}
+      reading="{dollars(step.price)} from {calendar.label(step.day)}"
+    />
+  </Pin>
+}
+
+pub fn step_name(index: Size) -> Text {
+  if index == 0 { "Opening price" } else { "Cut {index}" }
+}
+
+view FloorMarker(price: Usd) {
+  <Pin frame={area} x={1.5} y={F64(price.units)} class="floor-marker">
+    <span class="floor-label">"Floor {dollars(price)}"</span>
+    <Handle
+      grip={:floor}
+      label="Floor line"
+      value={price.units}
+      most={money.highest_price.units}
+      reading={dollars(price)}
+    />
   </Pin>
 }

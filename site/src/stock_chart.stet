@@ -31,6 +31,7 @@ pub view StockChart() {
       <DailySales/>
       <div
         class="pointing"
+        role="presentation"
         on.pointermove={point(event)}
         on.click={point(event)}
         on.pointerleave={@pointed_at = none}

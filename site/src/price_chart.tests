@@ -1,0 +1,114 @@
+import test_tabs { BrowserTab, css, open_tab }
+import ./examples { round_season }
+import ./pages { hold, margin, open_with, point_in, shape }
+
+with test_tabs
+
+const untouched = "M 0 20000 H 20 V 16000 H 40 V 12000 H 56"
+
+fn stairs(tab: BrowserTab) -> Text { shape(tab, ".stairs") }
+
+test "the figures follow a dragged step, and the whole drag is one step to undo" {
+  tab = open_with(round_season())
+  hold(tab, "Cut 1", ".prices", 30.0, 14000.0)
+  expect stairs(tab) == "M 0 20000 H 30 V 13999 H 40 V 12000 H 56"
+  expect tab.texts(css(".date")) == ["Dec 6"] and margin(tab) != "$117,160.00"
+  point_in(tab, ".prices", 21.0, 16000.0)
+  tab.pointer_up()
+
+  // A day's wait swaps 30 sales at $160 for 10 at $200, and sends 20 more units to clearance.
+  expect margin(tab) == "$114,960.00"
+  tab.click("Undo")
+  expect stairs(tab) == untouched and tab.is_disabled("Undo")
+  tab.click("Redo")
+  tab.reload()
+  expect stairs(tab) == "M 0 20000 H 21 V 16000 H 40 V 12000 H 56"
+}
+
+test "a step that's dragged off the chart stops at the floor and the minimum gap" {
+  tab = open_with(round_season())
+  hold(tab, "Cut 2", ".prices", 2.0, 3000.0)
+  tab.pointer_up()
+  expect stairs(tab) == "M 0 20000 H 20 V 16000 H 27 V 8000 H 56"
+}
+
+test "a tread changes only the price, and a riser only the day" {
+  tab = open_with(round_season())
+  point_in(tab, ".prices", 32.0, 16000.0)
+  tab.pointer_down()
+  point_in(tab, ".prices", 25.0, 15000.0)
+  tab.pointer_up()
+  point_in(tab, ".prices", 40.0, 14000.0)
+  tab.pointer_down()
+  point_in(tab, ".prices", 45.0, 9000.0)
+  tab.pointer_up()
+  expect stairs(tab) == "M 0 20000 H 20 V 14999 H 45 V 12000 H 56"
+}
+
+test "a click on a step changes nothing" {
+  tab = open_with(round_season())
+  tab.click("Cut 1")
+  expect stairs(tab) == untouched and tab.is_disabled("Undo")
+}
+
+test "Escape or Undo drops a drag, and the rest of it is ignored" {
+  key = each("escape", "ctrl+z")
+  tab = open_with(round_season())
+  hold(tab, "Cut 1", ".prices", 30.0, 14000.0)
+  tab.press(key)
+  point_in(tab, ".prices", 31.0, 14000.0)
+  tab.pointer_up()
+  expect stairs(tab) == untouched and tab.is_disabled("Undo")
+}
+
+test "a second finger is ignored, and an interrupted touch leaves no trace" {
+  tab = open_with(round_season())
+  chart = css(".prices .plot > svg")
+  tab.finger_down("Cut 1", 14.0, 14.0)
+  tab.finger_down("Cut 2", 14.0, 14.0, finger: 2)
+  tab.finger_move(chart, 25.0, -16000.0)
+  tab.finger_move(chart, 50.0, -9000.0, finger: 2)
+  tab.finger_up(finger: 2)
+  expect stairs(tab) == "M 0 20000 H 25 V 16000 H 40 V 12000 H 56"
+  tab.cancel_touch()
+  expect stairs(tab) == untouched
+}
+
+test "the floor pushes steps up, and they come back if it's lowered in the same drag" {
+  tab = open_with(round_season())
+  hold(tab, "Floor line", ".prices", 1.5, 17000.0)
+  expect stairs(tab) == "M 0 20000 H 20 V 17000 H 56"
+  point_in(tab, ".prices", 1.5, 10000.0)
+  tab.pointer_up()
+  expect stairs(tab) == untouched and shape(tab, "path.floor") == "M 0 10000 H 56"
+  expect tab.texts(css(".floor-label")) == ["Floor $100.00"]
+}
+
+test "the arrow keys move a step, and Shift moves it further" {
+  tab = open_with(round_season())
+  tab.press_in("Cut 1", "shift+right")
+  tab.press("down")
+  expect tab.attribute("Cut 1", "aria-valuetext") == "$154.99 from Dec 1"
+  tab.press("ctrl+z")
+  tab.press("ctrl+z")
+  tab.press("ctrl+shift+z")
+  expect tab.attribute("Cut 1", "aria-valuetext") == "$160.00 from Dec 1"
+}
+
+test "a change in another tab ends this one's drag, and can't be undone from here" {
+  tab = open_with(round_season())
+  other = open_tab("/")
+  tab.press_in("Cut 1", "right")
+  hold(tab, "Cut 1", ".prices", 30.0, 14000.0)
+  other.press_in("Cut 2", "right")
+  tab.pointer_up()
+  expect stairs(tab) == "M 0 20000 H 21 V 16000 H 41 V 12000 H 56" and tab.is_disabled("Undo")
+}
+
+test "the page goes on working when the browser can't save" {
+  tab = open_with(round_season())
+  tab.set_storage_full(true)
+  tab.press_in("Cut 1", "right")
+  tab.press("right")
+  expect stairs(tab) == "M 0 20000 H 22 V 16000 H 40 V 12000 H 56"
+}
