@@ -1,11 +1,13 @@
 // A planner for a season of markdowns on one shipment of headphones.
 import icons { Icon }
 import widgets/shortcuts { Command }
+import ./demand_chart { DemandChart }
 import ./planner
 import ./price_chart { PriceChart }
 import ./stock_chart { StockChart }
 import ./summary { Summary }
 import ./toolbar { Toolbar }
+import ./traffic_chart { TrafficChart }
 
 type Shortcut = undo | redo | cancel
 
@@ -39,7 +41,9 @@ view Page() {
       <Summary/>
       <div class="panels">
         <PriceChart/>
+        <DemandChart/>
         <StockChart/>
+        <TrafficChart/>
       </div>
     </div>
   </main>

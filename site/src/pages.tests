@@ -7,6 +7,7 @@ import ./season { Season }
 pub fn open_with(season: Season) -> BrowserTab {
   tab = open_blank_tab()
   tab.store(:local, "season", json.encode(season))
+  tab.resize(1280, 1800)  // Everything is in reach of the pointer without scrolling.
   tab.visit("/")
   tab
 }

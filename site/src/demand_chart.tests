@@ -1,0 +1,30 @@
+import test_tabs { css }
+import ./examples { round_season, stairs_of }
+import ./pages { hold, open_with, shape }
+import ./season { Season }
+
+with test_tabs
+
+test "each step is shown under the curve, with the share who would pay it" {
+  tab = open_with(Season { ..round_season(), stairs: stairs_of([(0, 200), (20, 155)]) })
+  expect tab.texts(css(".reach")) == ["10.0% at $200.00", "32.5% at $155.00"]
+  expect shape(tab, ".won") == "M 0 4000 V 20000 H 10.00 V 15500 H 32.50 V 4000 Z"
+  expect shape(tab, ".curve").starts_with("M 90 4000 L 80 6000 L 70 8000 ")
+}
+
+test "dragging a knot pushes its neighbors, so the curve never bends back" {
+  tab = open_with(round_season())
+  hold(tab, "Share who would pay $160.00", ".demand", 55.0, 16000.0)
+  tab.pointer_up()
+  expect shape(tab, ".curve")
+    .ends_with("60 10000 L 55 12000 L 55 14000 L 55 16000 L 20 18000 L 10 20000")
+  expect tab.texts(css(".reach")) == ["10.0% at $200.00", "55.0% at $160.00", "55.0% at $120.00"]
+}
+
+test "a knot takes the arrow keys" {
+  tab = open_with(round_season())
+  tab.press_in("Share who would pay $120.00", "right")
+
+  // One more of each hundred buys on 16 days, and half as many come back from the 7 before.
+  expect tab.texts(css(".summary .leftovers dd"))[0] == "241 units"
+}
