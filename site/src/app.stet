@@ -1,6 +1,7 @@
 // A planner for a season of markdowns on one shipment of headphones.
 import icons { Icon }
 import widgets/shortcuts { Command }
+import ./advice_panel { AdvicePanel }
 import ./demand_chart { DemandChart }
 import ./planner
 import ./price_chart { PriceChart }
@@ -43,6 +44,7 @@ view Page() {
         <PriceChart/>
         <DemandChart/>
         <StockChart/>
+        <AdvicePanel/>
         <TrafficChart/>
       </div>
     </div>

@@ -1,6 +1,7 @@
 // The page's state: the season that's being planned, which is saved in the browser.
 import storage
 import extra/undo
+import ./advice
 import ./frame { Point }
 import ./grips { Grip, Notches }
 import ./presets
@@ -21,9 +22,13 @@ pub live settled = @store.value
 pub live current = @draft else @settled
 pub live forecast = @current.forecast()
 pub live waiting_bill = @current.waiting_bill()
+pub live is_changing = @current != @settled
 pub live held = @drag?.grip
 pub live can_undo = @history.can_undo()
 pub live can_redo = @history.can_redo()
+
+// The search plays thousands of seasons, so it's left until a gesture ends.
+pub live suggestion = advice.suggest(@settled)
 
 // Makes a change as one step, and ends any gesture.
 pub fn change(take next: Season) {
@@ -34,6 +39,10 @@ pub fn change(take next: Season) {
 }
 
 pub fn cancel() { (@draft, @drag) = (none, none) }
+
+pub fn take_advice() {
+  if @suggestion is some(best) { change(Season { ..@settled, stairs: best.stairs }) }
+}
 
 pub fn nudge(grip: Grip, by: Notches) { change(grips.nudged(@current, grip, by)) }
 
@@ -62,7 +71,7 @@ pub fn interrupt(pointer: Int) {
 // In the middle of a gesture, it's the gesture that's undone.
 pub fn undo_change() {
   var restored = copy @settled
-  if @current == @settled and @history.undo(edit restored) { @store.set(restored) }
+  if not @is_changing and @history.undo(edit restored) { @store.set(restored) }
   cancel()
 }
 

@@ -10,6 +10,13 @@
   stroke-linejoin: round;
 }
 
+.suggested {
+  fill: none;
+  stroke: var(--stock);
+  stroke-width: 2;
+  stroke-dasharray: 5 4;
+}
+
 .under-stairs { fill: color-mix(in srgb, var(--price) 8%, transparent) }
 .under-floor { fill: color-mix(in srgb, var(--foreground) 7%, transparent) }
 .empty-shelf { fill: color-mix(in srgb, var(--card) 60%, transparent) }

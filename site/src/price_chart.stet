@@ -6,6 +6,7 @@ import ./money { Usd, dollars }
 import ./planner
 import ./plot { Drawing, GridLine, Pin, Plot, Weeks }
 import ./staircase { Staircase, Step }
+import ./wording { step_name }
 
 // The chart's units are days and cents.
 const area = frame.over_season(money.highest_price.units, bottom: money.lowest_price.units)
@@ -17,7 +18,7 @@ pub view PriceChart() {
     <header>
       <hgroup>
         <h2>"Price staircase"</h2>
-        <p>"Drag a step to change its day or its price."</p>
+        <p>"Drag a step to change its day or its price. The green line is the suggestion."</p>
       </hgroup>
     </header>
     <Plot frame={area}>
@@ -29,6 +30,9 @@ pub view PriceChart() {
         <path class="under-stairs" d="{outline(@stairs)} V {area.bottom} H 0 Z"/>
         <Floor price={@stairs.rules.floor}/>
         if planner.forecast.sold_out_on() is some(day) { <EmptyShelf after={day}/> }
+        if not planner.is_changing and planner.suggestion is some(best) {
+          <path class="suggested" d={outline(best.stairs)}/>
+        }
         <path class="stairs" d={outline(@stairs)}/>
         for index in 0..@stairs.steps.size { <StepEdges stairs={@stairs} index={index}/> }
       </Drawing>
@@ -111,10 +115,6 @@ view StepMarker(index: Size, step: Step) {
       reading="{dollars(step.price)} from {calendar.label(step.day)}"
     />
   </Pin>
-}
-
-pub fn step_name(index: Size) -> Text {
-  if index == 0 { "Opening price" } else { "Cut {index}" }
 }
 
 view FloorMarker(price: Usd) {

@@ -1,0 +1,59 @@
+// The suggested change, and what it would do.
+import icons { Icon }
+import ./advice { Suggestion }
+import ./calendar
+import ./money { dollars }
+import ./planner
+import ./season { Forecast, Season }
+import ./wording
+
+pub view AdvicePanel() {
+  // The advice is for the season as it was before the gesture, so it's dimmed until that ends.
+  <section class="panel advice" class.stale={planner.is_changing} tabindex="-1">
+    <header>
+      <h2><Icon name={icons.sparkles}/>"Best single change"</h2>
+    </header>
+    if planner.suggestion is some(best) { <Proposal best={best}/> } else { <NothingHelps/> }
+  </section>
+}
+
+view Proposal(best: Suggestion) {
+  live now = planner.settled.forecast()
+  live then = Season { ..planner.settled, stairs: best.stairs }.forecast()
+
+  <p class="instruction">{wording.instruction(planner.settled.stairs, best.change)}</p>
+  <p class="gain"><strong>{money.signed(best.gain)}</strong>" of margin"</p>
+  <dl>
+    <Effect label="Margin" now={dollars(@now.margin)} then={dollars(@then.margin)}/>
+    <Effect label="Stock runs out" now={sell_out(@now)} then={sell_out(@then)}/>
+    <Effect label="Units left" now={@now.left.with_commas()} then={@then.left.with_commas()}/>
+  </dl>
+  <div class="row buttons">
+    <button class="primary" disabled={planner.is_changing} on.click={planner.take_advice()}>
+      "Apply"
+    </button>
+  </div>
+}
+
+fn sell_out(forecast: Forecast) -> Text {
+  calendar.label(forecast.sold_out_on() else return "Never")
+}
+
+view Effect(label: Str, now: Str, then: Str) {
+  <div>
+    <dt>{label}</dt>
+    <dd>
+      if now != then { <span class="muted">"{now} → "</span> } {then}
+    </dd>
+  </div>
+}
+
+view NothingHelps() {
+  <div class="nothing-helps">
+    <Icon name={icons.badge_check}/>
+    <p class="instruction">"No single change helps."</p>
+    <p class="muted">
+      "Every step has been tried on every day, at every price that it snaps to. Changing two at once might still do better."
+    </p>
+  </div>
+}
