@@ -106,6 +106,33 @@ hgroup p {
   padding-bottom: 0.875rem;
 }
 
+/* A column of amounts, whose last line is their total. */
+.sum {
+  display: block;
+  margin: auto 0 0;
+  font-size: 0.875rem;
+}
+
+.sum div {
+  display: flex;
+  justify-content: space-between;
+  gap: 1rem;
+  padding-block: 0.125rem;
+}
+
+.sum :is(dt, dd) { margin: 0 }
+.sum dd { white-space: nowrap }
+
+.sum div:last-child {
+  margin-top: 0.125rem;
+  border-top: 1px solid var(--foreground);
+}
+
+.sum div:last-child > * {
+  color: var(--foreground);
+  font-weight: 700;
+}
+
 @media (width < 60rem) {
   .panels { grid-template-columns: minmax(0, 1fr) }
   .panel:nth-child(n + 2) { border-top: 1px solid var(--border) }

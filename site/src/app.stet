@@ -9,6 +9,7 @@ import ./stock_chart { StockChart }
 import ./summary { Summary }
 import ./toolbar { Toolbar }
 import ./traffic_chart { TrafficChart }
+import ./waiting_panel { WaitingPanel }
 
 type Shortcut = undo | redo | cancel
 
@@ -46,6 +47,7 @@ view Page() {
         <StockChart/>
         <AdvicePanel/>
         <TrafficChart/>
+        <WaitingPanel/>
       </div>
     </div>
   </main>

@@ -38,6 +38,10 @@ pub fn change(take next: Season) {
   @store.set(next)
 }
 
+pub fn preview(take next: Season) { (@draft, @drag) = (next, none) }
+
+pub fn finish() { change(@current) }
+
 pub fn cancel() { (@draft, @drag) = (none, none) }
 
 pub fn take_advice() {
@@ -61,7 +65,7 @@ pub fn drag_to(point: Point, pointer: Int) {
 }
 
 pub fn release(pointer: Int) {
-  if @drag?.pointer == pointer { change(@current) }
+  if @drag?.pointer == pointer { finish() }
 }
 
 pub fn interrupt(pointer: Int) {

@@ -1,0 +1,36 @@
+import test_tabs { BrowserTab, css }
+import ./examples { round_season }
+import ./pages { margin, open_with }
+
+with test_tabs
+
+fn bill(tab: BrowserTab) -> List<Text> { tab.texts(css(".waiting-panel dd")) }
+
+test "the bill leads from a season without waiting to the real margin" {
+  expect bill(open_with(round_season()))
+    == ["$104,000.00", "+$15,400.00", "−$2,240.00", "$117,160.00"]
+}
+
+test "each slider changes its own line of the bill" {
+  tab = open_with(round_season())
+  tab.type("Could afford it, but hold out", "100")
+  expect bill(tab) == ["$104,000.00", "+$15,400.00", "−$11,200.00", "$108,200.00"]
+  tab.type("Can't afford it yet, but come back", "100")
+  expect bill(tab) == ["$104,000.00", "+$30,800.00", "−$11,200.00", "$123,600.00"]
+  tab.type("Longest they'll wait for a cut", "0")
+  expect bill(tab) == ["$104,000.00", "$0.00", "$0.00", "$104,000.00"]
+  expect tab.texts(css(".waiting-panel strong")) == ["100%", "100%", "0 days"]
+}
+
+test "a slide is one step to undo" {
+  tab = open_with(round_season())
+  slider = "Could afford it, but hold out"
+  tab.point_at(slider, 100.0, 8.0)
+  tab.pointer_down()
+  tab.point_at(slider, 200.0, 8.0)
+  expect margin(tab) != "$117,160.00"
+  tab.point_at(slider, 250.0, 8.0)
+  tab.pointer_up()
+  tab.click("Undo")
+  expect tab.value(slider) == "20" and tab.is_disabled("Undo")
+}
