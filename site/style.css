@@ -68,6 +68,8 @@ hgroup p {
   font-size: 0.8125rem;
 }
 
+input:invalid { border-color: var(--destructive) }
+
 .board {
   border-radius: var(--radius);
   background: var(--card);

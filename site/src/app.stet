@@ -1,12 +1,14 @@
 // A planner for a season of markdowns on one shipment of headphones.
 import icons { Icon }
 import widgets/shortcuts { Command }
+import widgets/toasts
 import ./advice_panel { AdvicePanel }
 import ./demand_chart { DemandChart }
 import ./planner
 import ./price_chart { PriceChart }
 import ./stock_chart { StockChart }
 import ./summary { Summary }
+import ./terms_panel { TermsPanel }
 import ./toolbar { Toolbar }
 import ./traffic_chart { TrafficChart }
 import ./waiting_panel { WaitingPanel }
@@ -48,7 +50,9 @@ view Page() {
         <AdvicePanel/>
         <TrafficChart/>
         <WaitingPanel/>
+        <TermsPanel/>
       </div>
     </div>
+    <toasts.ToastList/>
   </main>
 }

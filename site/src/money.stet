@@ -6,7 +6,7 @@ pub type Usd = Decimal(2)
 pub const lowest_price: Usd = 40.00
 pub const highest_price: Usd = 200.00
 
-pub type Price = Usd where lowest_price <= it <= highest_price, "Enter a price from $40 to $200."
+pub type Price = Usd where lowest_price <= it <= highest_price
 
 // An amount such as "$1,204.50" or "−$3.00".
 pub fn dollars(amount: Usd) -> Text {

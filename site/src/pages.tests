@@ -29,3 +29,8 @@ pub fn hold(tab: BrowserTab, handle: Str, panel: Str, x: F64, y: F64) {
   tab.pointer_down()
   point_in(tab, panel, x, y)
 }
+
+pub fn enter(tab: BrowserTab, field: Str, text: Str) {
+  tab.type(field, text)
+  tab.press("enter")
+}

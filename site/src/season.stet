@@ -5,8 +5,8 @@ import ./money { Price, Usd }
 import ./shoppers { Count, Crowd, Market }
 import ./staircase { Staircase }
 
-pub type Units = Int where 1 <= it <= 20_000, "Enter 1 to 20,000 units."
-pub type UnitValue = Usd where 0 <= it <= money.highest_price, "Enter an amount from $0 to $200."
+pub type Units = Int where 1 <= it <= 20_000
+pub type UnitValue = Usd where 0 <= it <= money.highest_price
 
 // Every unit is paid for at `cost`, and each that's left at New Year fetches `clearance`.
 pub data Shipment { units: Units, cost: UnitValue, clearance: UnitValue }

@@ -6,7 +6,7 @@ import ./money { Price }
 // The opening price and seven cuts are as many as the chart can label.
 pub const max_steps = 8
 
-pub type MinDays = Int where 1 <= it <= 28, "Enter 1 to 28 days."
+pub type MinDays = Int where 1 <= it <= 28
 pub data Rules { floor: Price, min_days: MinDays }
 
 // A price, and the day on which it starts. It lasts until the next step.

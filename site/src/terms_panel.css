@@ -1,0 +1,19 @@
+.terms { gap: 0.5rem }
+small + header { margin-top: 0.75rem }
+
+.fields {
+  display: grid;
+  grid-auto-columns: minmax(0, 1fr);
+  grid-auto-flow: column;
+  gap: 0.625rem;
+}
+
+label {
+  font-size: 0.8125rem;
+  font-weight: 400;
+}
+
+input {
+  width: 100%;
+  min-width: 0;
+}

@@ -1,0 +1,57 @@
+import test_tabs { css }
+import ./examples { round_season }
+import ./pages { enter, margin, open_with, shape }
+
+with test_tabs
+
+const refit_notice = "The staircase was changed to fit the new rule."
+
+test "the shipment's size, cost and clearance each reach the margin" {
+  tab = open_with(round_season())
+  enter(tab, "Cost each, $", "70.01")
+  expect margin(tab) == "$117,140.00"
+  enter(tab, "Clearance, $", "0")
+  expect margin(tab) == "$109,340.00"
+  enter(tab, "Units", "2001")
+  expect margin(tab) == "$109,269.99"
+}
+
+test "a rule that the staircase keeps already changes nothing else" {
+  tab = open_with(round_season())
+  enter(tab, "Price floor, $", "120")
+  enter(tab, "Days between cuts", "20")
+  expect margin(tab) == "$117,160.00" and not tab.is_visible(refit_notice)
+}
+
+test "a rule that it breaks moves it, and says so" {
+  tab = open_with(round_season())
+  enter(tab, "Days between cuts", "25")
+  expect tab.is_visible(refit_notice)
+  enter(tab, "Price floor, $", "125.50")
+  expect shape(tab, ".stairs") == "M 0 20000 H 25 V 16000 H 50 V 12550 H 56"
+  tab.click("Undo")
+  expect tab.value("Price floor, $") == "80.00"
+}
+
+test "an entry that makes no sense is turned down, with a reason" {
+  (field, text, reason) = each(
+    ("Units", "0", "A shipment is 1 to 20,000 units."),
+    ("Cost each, $", "-1", "A unit's cost is from $0 to $200."),
+    ("Clearance, $", "201", "Clearance is from $0 to $200."),
+    ("Price floor, $", "200.01", "The floor is from $40 to $200."),
+    ("Days between cuts", "0", "The gap between cuts is 1 to 28 days."),
+  )
+  tab = open_with(round_season())
+  before = tab.value(field)
+  tab.type(field, text)
+  tab.press("tab")
+  expect tab.has_text(css("body"), reason)
+  expect tab.value(field) == before and tab.is_disabled("Undo")
+}
+
+test "an entry that's left half done isn't lost to a click on the chart" {
+  tab = open_with(round_season())
+  tab.type("Units", "2001")
+  tab.click("Cut 1")
+  expect margin(tab) == "$117,120.00"
+}
