@@ -4,6 +4,7 @@ import widgets/shortcuts { Command }
 import widgets/toasts
 import ./advice_panel { AdvicePanel }
 import ./demand_chart { DemandChart }
+import ./ledger_panel { LedgerPanel }
 import ./planner
 import ./price_chart { PriceChart }
 import ./stock_chart { StockChart }
@@ -50,6 +51,7 @@ view Page() {
         <AdvicePanel/>
         <TrafficChart/>
         <WaitingPanel/>
+        <LedgerPanel/>
         <TermsPanel/>
       </div>
     </div>

@@ -6,6 +6,7 @@ import ./frame { Point }
 import ./grips { Grip, Notches }
 import ./presets
 import ./season { Season }
+import ./staircase { Change }
 
 live store = storage.slot("season", presets.early_cuts(), on.outside_change: forget_history())
 var history = undo.History<Season>.new()
@@ -43,6 +44,11 @@ pub fn preview(take next: Season) { (@draft, @drag) = (next, none) }
 pub fn finish() { change(@current) }
 
 pub fn cancel() { (@draft, @drag) = (none, none) }
+
+// Does nothing if the rules forbid the change.
+pub fn change_step(step_change: Change) {
+  if @current.stairs.after(step_change) is some(stairs) { change(Season { ..@current, stairs }) }
+}
 
 pub fn take_advice() {
   if @suggestion is some(best) { change(Season { ..@settled, stairs: best.stairs }) }

@@ -1,6 +1,6 @@
-// Puts a change to the staircase into words.
+// Puts changes to the staircase, and refusals of them, into words.
 import ./calendar
-import ./money { dollars }
+import ./money { Usd, dollars }
 import ./staircase { Change, Staircase, Step }
 
 pub fn step_name(index: Size) -> Text {
@@ -30,4 +30,21 @@ fn move_instruction(from: Step, to: Step) -> Text {
   }
 
   if to.price == from.price { "{moved}." } else { "{moved}, and make it {price}." }
+}
+
+// Why a step can't have this price.
+pub fn price_refusal(stairs: Staircase, index: Size, price: Usd) -> Text {
+  if price < stairs.rules.floor {
+    return "That's under the floor of {dollars(stairs.rules.floor)}."
+  }
+
+  if stairs.steps.get(index + 1) is some(next) and price <= next.price {
+    return "It has to be more than the {dollars(next.price)} that comes after it."
+  }
+
+  if index == 0 {
+    return "The demand curve only goes up to {dollars(money.highest_price)}."
+  }
+
+  "It has to be less than the {dollars(stairs.steps[index - 1].price)} that comes before it."
 }
