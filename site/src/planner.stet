@@ -4,6 +4,7 @@ import extra/undo
 import ./advice
 import ./frame { Point }
 import ./grips { Grip, Notches }
+import ./new_cuts { NewCut }
 import ./presets
 import ./season { Season }
 import ./staircase { Change }
@@ -59,6 +60,14 @@ pub fn nudge(grip: Grip, by: Notches) { change(grips.nudged(@current, grip, by))
 // While one finger is dragging, any other is ignored.
 pub fn grab(grip: Grip, pointer: Int) {
   if @drag is none { @drag = Drag { grip, pointer, origin: @current } }
+}
+
+// Adds a cut and picks it up, as one gesture.
+pub fn grab_new(cut: NewCut, pointer: Int) {
+  if @drag is none and @current.stairs.after(:add(cut.index, cut.step)) is some(stairs) {
+    @draft = Season { ..@current, stairs }
+    grab(:corner(cut.index), pointer)
+  }
 }
 
 pub fn drag_to(point: Point, pointer: Int) {

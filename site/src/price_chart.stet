@@ -1,8 +1,10 @@
 // The staircase of prices over the season.
+import icons { Icon }
 import ./calendar { Day }
-import ./frame
+import ./frame { Point }
 import ./handle { Handle, grab }
 import ./money { Usd, dollars }
+import ./new_cuts { NewCut }
 import ./planner
 import ./plot { Drawing, GridLine, Pin, Plot, Weeks }
 import ./staircase { Staircase, Step }
@@ -12,14 +14,16 @@ import ./wording { step_name }
 const area = frame.over_season(money.highest_price.units, bottom: money.lowest_price.units)
 
 pub view PriceChart() {
+  var pointer: Point? = none
   live stairs = planner.current.stairs
 
   <section class="panel prices">
     <header>
       <hgroup>
         <h2>"Price staircase"</h2>
-        <p>"Drag a step to change its day or its price. The green line is the suggestion."</p>
+        <p>"Drag a step, or click under one to add a cut. The green dashes are the suggestion."</p>
       </hgroup>
+      <AddButton/>
     </header>
     <Plot frame={area}>
       <Weeks/>
@@ -34,14 +38,61 @@ pub view PriceChart() {
           <path class="suggested" d={outline(best.stairs)}/>
         }
         <path class="stairs" d={outline(@stairs)}/>
+        <rect
+          class="open-space"
+          y={area.bottom}
+          width={area.right}
+          height={area.height()}
+          on.pointerdown={add_cut_at(event)}
+          on.pointermove={@pointer = if event.touch { none } else { area.point_of(event) }}
+          on.pointerleave={@pointer = none}
+        />
         for index in 0..@stairs.steps.size { <StepEdges stairs={@stairs} index={index}/> }
       </Drawing>
+      if planner.held is none
+          and @pointer is some(point)
+          and new_cuts.at(@stairs, point) is some(cut) {
+        <Offer step={cut.step}/>
+      }
       <FloorMarker price={@stairs.rules.floor}/>
       <Holiday day={calendar.black_friday} name="Black Friday"/>
       <Holiday day={calendar.christmas} name="Christmas"/>
       for index, step in @stairs.steps key index { <StepMarker index={index} step={step}/> }
     </Plot>
   </section>
+}
+
+view AddButton() {
+  live cut = new_cuts.anywhere(planner.settled.stairs)
+
+  fn add() {
+    NewCut { index, step } = @cut else return
+    planner.change_step(:add(index, step))
+  }
+
+  <button
+    class="small"
+    disabled={@cut is none}
+    title={if @cut is none { "There's no room for another cut." } else { none }}
+    on.click={add()}
+  >
+    <Icon name={icons.plus}/>"Add a cut"
+  </button>
+}
+
+// A finger on the open chart is left to scroll the page.
+fn add_cut_at(event: PointerEvent) {
+  if event.touch or event.button != 0 { return }
+  cut = new_cuts.at(planner.current.stairs, area.point_of(event)) else return
+  planner.grab_new(cut, event.id)
+}
+
+// Shows the cut that a click would add.
+view Offer(step: Step) {
+  <Pin frame={area} x={F64(step.day)} y={F64(step.price.units)}>
+    <span class="offer-dot"><Icon name={icons.plus}/></span>
+    <span class="date offer">"{dollars(step.price)} on {calendar.label(step.day)}"</span>
+  </Pin>
 }
 
 fn outline(stairs: Staircase) -> Text {
@@ -109,6 +160,7 @@ view StepMarker(index: Size, step: Step) {
     if planner.held?.step() == index { <span class="date">{calendar.label(step.day)}</span> }
     <Handle
       grip={:corner(index)}
+      on.keydown={if event.key is "Delete" | "Backspace" { planner.change_step(:remove(index)) }}
       label={step_name(index)}
       value={step.price.units}
       most={money.highest_price.units}
