@@ -26,6 +26,7 @@ pub live forecast = @current.forecast()
 pub live waiting_bill = @current.waiting_bill()
 pub live is_changing = @current != @settled
 pub live held = @drag?.grip
+pub live before_drag = @drag?.origin
 pub live can_undo = @history.can_undo()
 pub live can_redo = @history.can_redo()
 

@@ -3,6 +3,14 @@
   --handle-color: var(--price);
 }
 
+/* Both hints take up their room all the time, so that the chart can't shift under a drag. */
+hgroup { flex: 1 }
+.hints { display: grid }
+.hints span { grid-area: 1 / 1 }
+
+.hints:not(.holding) :last-child,
+.hints.holding :first-child { visibility: hidden }
+
 .stairs {
   fill: none;
   stroke: var(--price);
@@ -72,6 +80,9 @@
 .date {
   position: absolute;
   top: 0.85rem;
+  padding-inline: 0.25rem;
+  border-radius: 0.25rem;
+  background: var(--card);
   color: var(--price);
   font-weight: 700;
 }

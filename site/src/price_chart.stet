@@ -3,6 +3,7 @@ import icons { Icon }
 import ./calendar { Day }
 import ./frame { Point }
 import ./handle { Handle, grab }
+import ./heat_map { HeatMap }
 import ./money { Usd, dollars }
 import ./new_cuts { NewCut }
 import ./planner
@@ -21,7 +22,14 @@ pub view PriceChart() {
     <header>
       <hgroup>
         <h2>"Price staircase"</h2>
-        <p>"Drag a step, or click under one to add a cut. The green dashes are the suggestion."</p>
+        <p class="hints" class.holding={planner.held?.step() is not none}>
+          <span>
+            "Drag a step, or click under one to add a cut. The green dashes are the suggestion."
+          </span>
+          <span>
+            "The cells are where this step may go. The greener the cell, the more margin it adds."
+          </span>
+        </p>
       </hgroup>
       <AddButton/>
     </header>
@@ -34,7 +42,9 @@ pub view PriceChart() {
         <path class="under-stairs" d="{outline(@stairs)} V {area.bottom} H 0 Z"/>
         <Floor price={@stairs.rules.floor}/>
         if planner.forecast.sold_out_on() is some(day) { <EmptyShelf after={day}/> }
-        if not planner.is_changing and planner.suggestion is some(best) {
+        if planner.before_drag is some(season) and planner.held?.step() is some(index) {
+          <HeatMap season={season} index={index}/>
+        } else if not planner.is_changing and planner.suggestion is some(best) {
           <path class="suggested" d={outline(best.stairs)}/>
         }
         <path class="stairs" d={outline(@stairs)}/>

@@ -1,0 +1,22 @@
+import test_tabs { BrowserTab, css }
+import ./examples { round_season, stairs_of }
+import ./pages { hold, open_with, shape }
+
+with test_tabs
+
+fn shade_at(tab: BrowserTab, day: Int, cents: Int) -> Int? {
+  List
+    .filled_by(6, shade => shape(tab, ".shade-{shade}"))
+    .find_where(cells => cells.contains("M {day} {cents} "))
+}
+
+test "a held step shows where it may go, and where that pays" {
+  // All 500 would sell at $200, so the less that this cut does, the better.
+  tab = open_with(Season { ..round_season(units: 500), stairs: stairs_of([(0, 200), (20, 160)]) })
+  hold(tab, "Cut 1", ".prices", 30.0, 18000.0)
+  expect shade_at(tab, 20, 19999) == 5 and shade_at(tab, 20, 16499) == 1
+  expect shade_at(tab, 20, 15999) == 0 and shade_at(tab, 7, 8499) == 0
+  expect shade_at(tab, 6, 15999) is none and shade_at(tab, 20, 7999) is none
+  tab.pointer_up()
+  expect tab.count(css(".heat-map")) == 0
+}

@@ -1,0 +1,32 @@
+// What a step would gain in each place that it could be moved to.
+import ./advice
+import ./grips
+import ./money { Usd }
+import ./season { Season }
+import ./staircase { Step }
+
+pub const shades = 5
+const shade_thresholds = [40, 70, 88, 97]
+
+// A place that gains nothing has shade 0, and those nearest the best gain have the darkest.
+pub data Prospect { step: Step, shade: Int }
+
+pub fn for_step(season: Season, index: Size) -> List<Prospect> {
+  prices = grips.prices_open_to(season.stairs, index)
+  places = grips.days_open_to(season.stairs, index)
+    .flat_map(day => prices.map(price => Step { day, price }))
+  gains = places.map(
+    step => advice.gain_from(season, :move(index, step)) else panic("this place is open")
+  )
+  best = gains.max() else 0
+  List.filled_by(places.size, i => Prospect { step: places[i], shade: shade(gains[i], best) })
+}
+
+// Many places gain nearly as much as the best, so the shades are closest together at the top.
+fn shade(gain: Usd, best: Usd) -> Int {
+  if gain <= 0 { return 0 }
+  1 + shade_thresholds.count(percent => gain * 100 >= best * percent)
+}
+
+expect shade(-5, 0) == 0 and shade(0, 100) == 0 and shade(0.01, 100) == 1
+expect shade(96.99, 100) == 4 and shade(97, 100) == shades
