@@ -17,9 +17,12 @@ h2 :global(svg) { color: var(--stock) }
 p { margin: 0 }
 
 .instruction {
-  font-size: 1.125rem;
+  font-size: 1.0625rem;
   line-height: 1.3;
 }
+
+/* The button stays under the pointer from one suggestion to the next. */
+.advice > .instruction { min-height: 2lh }
 
 .gain { color: var(--stock) }
 

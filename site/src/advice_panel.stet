@@ -23,16 +23,16 @@ view Proposal(best: Suggestion) {
 
   <p class="instruction">{wording.instruction(planner.settled.stairs, best.change)}</p>
   <p class="gain"><strong>{money.signed(best.gain)}</strong>" of margin"</p>
-  <dl>
-    <Effect label="Margin" now={dollars(@now.margin)} then={dollars(@then.margin)}/>
-    <Effect label="Stock runs out" now={sell_out(@now)} then={sell_out(@then)}/>
-    <Effect label="Units left" now={@now.left.with_commas()} then={@then.left.with_commas()}/>
-  </dl>
   <div class="row buttons">
     <button class="primary" disabled={planner.is_changing} on.click={planner.take_advice()}>
       "Apply"
     </button>
   </div>
+  <dl>
+    <Effect label="Margin" now={dollars(@now.margin)} then={dollars(@then.margin)}/>
+    <Effect label="Stock runs out" now={sell_out(@now)} then={sell_out(@then)}/>
+    <Effect label="Units left" now={@now.left.with_commas()} then={@then.left.with_commas()}/>
+  </dl>
 }
 
 fn sell_out(forecast: Forecast) -> Text {

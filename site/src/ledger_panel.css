@@ -1,4 +1,7 @@
-.ledger { outline: none }
+.ledger {
+  --row-background: var(--card);
+  outline: none;
+}
 
 input,
 select {

@@ -14,6 +14,7 @@ test "the figures follow a dragged step, and the whole drag is one step to undo"
   expect stairs(tab) == "M 0 20000 H 30 V 13999 H 40 V 12000 H 56"
   expect tab.texts(css(".date")) == ["Dec 6"] and margin(tab) != "$117,160.00"
   point_in(tab, ".prices", 21.0, 16000.0)
+  expect tab.texts(css(".difference")) == ["−$2,200.00 from this move"]
   tab.pointer_up()
 
   // A day's wait swaps 30 sales at $160 for 10 at $200, and sends 20 more units to clearance.

@@ -15,12 +15,29 @@
   stroke-linejoin: round;
 }
 
+.overflow {
+  position: absolute;
+  bottom: 0;
+  color: var(--muted-foreground);
+}
+
+/* The label flies from a pole, which keeps it clear of the line. */
+.flagpole {
+  position: absolute;
+  bottom: 0;
+  width: 2px;
+  height: 2.25rem;
+  background: var(--stock);
+}
+
+.flagpole.tall { height: 4.75rem }
+
 .ending {
   position: absolute;
-  bottom: 0.5rem;
+  top: 0;
   left: 0;
   padding: 0.05rem 0.45rem;
-  border-radius: 0.25rem;
+  border-radius: 0 0.25rem 0.25rem 0;
   background: var(--stock);
   color: var(--card);
   font-weight: 600;
@@ -29,6 +46,7 @@
 .ending.near-end {
   right: 0;
   left: auto;
+  border-radius: 0.25rem 0 0 0.25rem;
 }
 
 .pointing {

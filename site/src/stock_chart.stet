@@ -84,7 +84,9 @@ fn stock_line(forecast: Forecast) -> Text {
 
 view Ending(frame: Frame, x: Int, y: Int, label: Str) {
   <Pin frame={frame} x={F64(x)} y={F64(y)}>
-    <span class="ending" class.near-end={x > 46}>{label}</span>
+    <span class="flagpole" class.tall={y == 0}>
+      <span class="ending" class.near-end={x > 46}>{label}</span>
+    </span>
   </Pin>
 }
 
@@ -106,12 +108,12 @@ fn Part.count(self, sales: SalesDay) -> Int {
 }
 
 // One part of every day's bar, as a single shape.
-fn Part.bars(self, days: [SalesDay]) -> Text {
+fn Part.bars(self, days: [SalesDay], top: Int) -> Text {
   var path = ""
   for day, sales in days {
-    if @count(sales) == 0 { continue }
     base = Part.all[..Int(self)].sum(below => below.count(sales))
-    path += "M {day}.1 {base} v {@count(sales)} h 0.8 V {base} Z "
+    height = min(@count(sales), top - base)
+    if height > 0 { path += "M {day}.1 {base} v {height} h 0.8 V {base} Z " }
   }
 
   path
@@ -119,7 +121,11 @@ fn Part.bars(self, days: [SalesDay]) -> Text {
 
 view DailySales() {
   live days = planner.forecast.days
-  live spacing = frame.grid_spacing(@days.map(day => day.wanted.total()).max() else 0)
+
+  // A crowd that comes back to an empty shelf would flatten every other bar. So it's cut off at the
+  // top of the chart, and given a number.
+  live tallest = @days.map(day => max(day.units(), day.wanted.walked_in)).max() else 0
+  live spacing = frame.grid_spacing(@tallest)
   live area = frame.over_season(2 * @spacing)
 
   <Plot frame={@area} class="daily-sales">
@@ -128,7 +134,16 @@ view DailySales() {
       <GridLine frame={@area} y={line * @spacing} label={(line * @spacing).with_commas()}/>
     }
     <Drawing frame={@area} label="The buyers on each day">
-      for part in Part.all { <path class="bars {part.name}" d={part.bars(@days)}/> }
+      for part in Part.all {
+        <path class="bars {part.name}" d={part.bars(@days, 2 * @spacing)}/>
+      }
     </Drawing>
+    for day, sales in @days key day {
+      if sales.wanted.total() > 2 * @spacing {
+        <Pin frame={@area} x={F64(day) + 0.5} y={@area.top}>
+          <span class="overflow">"↑{sales.wanted.total().with_commas()}"</span>
+        </Pin>
+      }
+    }
   </Plot>
 }

@@ -39,3 +39,10 @@ test "pointing at a day reads it out, until the pointer leaves" {
   tab.hover(css("h1"))
   expect tab.texts(css(".readout")) == ["Point at a day to read it."]
 }
+
+test "a crowd that's too tall for the chart is cut off, and given its number" {
+  // The best day sells 114, so the chart goes up to 120. On Dec 16, 162 find the shelf empty.
+  tab = open_with(round_season(units: 500))
+  expect shape(tab, ".bars.turned_away").contains("M 40.1 0 v 120 ")
+  expect tab.texts(css(".overflow")) == ["↑162"]
+}

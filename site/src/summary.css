@@ -10,7 +10,11 @@
   color: #f7f3e8;
 }
 
-.summary div { padding: 0.7rem var(--panel-padding) }
+.summary div {
+  min-width: 0;
+  padding: 0.7rem var(--panel-padding);
+}
+
 .summary div + div { border-left: 1px solid #ffffff1f }
 
 dt,
@@ -20,6 +24,10 @@ dd {
   font-size: 0.8125rem;
   font-weight: 400;
   line-height: 1.3;
+  /* A line that wrapped would move the charts under a drag. */
+  overflow: hidden;
+  text-overflow: ellipsis;
+  white-space: nowrap;
 }
 
 dt + dd {
@@ -30,7 +38,14 @@ dt + dd {
 }
 
 .waiting dt + dd { color: #f6c861 }
-.loss dt + dd { color: #ffa9a9 }
+
+.difference {
+  color: #8ff0c0;
+  font-weight: 600;
+}
+
+.loss dt + dd,
+.difference.worse { color: #ffa9a9 }
 
 @media (width < 60rem) {
   .summary { grid-template-columns: repeat(4, 1fr) }

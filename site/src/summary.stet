@@ -1,18 +1,25 @@
 // The season's headline figures, which stay in sight while the planner works.
 import ./calendar
-import ./money { dollars }
+import ./money { dollars, signed }
 import ./planner
 
 pub view Summary() {
   live forecast = planner.forecast
   live shipment = planner.current.shipment
+  live difference = @forecast.margin - planner.settled.margin()
   live holdouts = @forecast.days.sum(day => day.sold.held_out)
 
   <dl class="summary">
     <div class="margin" class.loss={@forecast.margin < 0}>
       <dt>"Margin"</dt>
       <dd>{dollars(@forecast.margin)}</dd>
-      <dd>"on {dollars(@forecast.revenue)} of revenue"</dd>
+      if planner.is_changing {
+        <dd class="difference" class.worse={@difference < 0}>
+          "{signed(@difference)} from this move"
+        </dd>
+      } else {
+        <dd>"on {dollars(@forecast.revenue)} of revenue"</dd>
+      }
     </div>
     <div class="sell-out">
       <dt>"Stock runs out"</dt>

@@ -1,4 +1,5 @@
 .terms { gap: 0.5rem }
+small { font-size: 0.8125rem }
 small + header { margin-top: 0.75rem }
 
 .fields {
@@ -16,4 +17,5 @@ label {
 input {
   width: 100%;
   min-width: 0;
+  font-size: 1rem;
 }

@@ -1,5 +1,5 @@
 .traffic {
-  --plot-height: 13rem;
+  --plot-height: 12.5rem;
   --handle-color: var(--shoppers);
   justify-content: space-between;
 }

@@ -8,11 +8,13 @@ label {
   font-weight: 400;
 }
 
+span { grid-area: 1 / 1 }
+strong { grid-area: 1 / 2 }
+
 input {
   grid-column: 1 / -1;
   width: 100%;
-  accent-color: var(--slider-color, var(--muted-foreground));
 }
 
-.came-back { --slider-color: var(--shoppers) }
-.held-out { --slider-color: var(--held-out) }
+.came-back input { --primary: var(--shoppers) }
+.held-out input { --primary: var(--held-out) }
