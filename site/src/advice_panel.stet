@@ -27,6 +27,16 @@ view Proposal(best: Suggestion) {
     <button class="primary" disabled={planner.is_changing} on.click={planner.take_advice()}>
       "Apply"
     </button>
+    <button
+      disabled={planner.is_changing}
+      on.click={if planner.is_climbing { planner.cancel() } else { planner.start_climbing() }}
+    >
+      if planner.is_climbing {
+        <Icon name={icons.square}/>"Stop"
+      } else {
+        <Icon name={icons.fast_forward}/>"Keep applying"
+      }
+    </button>
   </div>
   <dl>
     <Effect label="Margin" now={dollars(@now.margin)} then={dollars(@then.margin)}/>

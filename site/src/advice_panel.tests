@@ -1,4 +1,4 @@
-import test_tabs { css, open_tab }
+import test_tabs { becomes_true, css, open_tab, wait }
 import ./examples { round_season, stairs_of }
 import ./pages { hold, margin, open_with, shape }
 
@@ -39,4 +39,33 @@ test "each piece of advice in turn delivers the margin and the staircase that it
     tab.click("Apply")
     expect promise == "{before} → {margin(tab)}" and shape(tab, ".stairs") == suggested
   }
+}
+
+test "Keep applying goes on until no single change helps" {
+  tab = open_tab("/")
+  tab.click("Keep applying")
+  expect tab.is_visible("Stop")
+  expect becomes_true(30s, () => tab.is_visible("No single change helps."))
+
+  // It has stopped, so it doesn't take back the next change that's made by hand.
+  tab.press_in("Opening price", "up")
+  chosen = shape(tab, ".stairs")
+  wait(5s)
+  expect shape(tab, ".stairs") == chosen
+}
+
+test "Keep applying stops as soon as the planner steps in" {
+  tab = open_tab("/")
+  tab.click("Keep applying")
+  wait(100ms)
+  match each("stop", "undo", "grab", "escape") {
+    "stop" => tab.click("Stop")
+    "undo" => tab.click("Undo")
+    "grab" => tab.click("Cut 1")
+    else => tab.press("escape")
+  }
+
+  stopped_at = margin(tab)
+  wait(5s)
+  expect margin(tab) == stopped_at and tab.is_visible("Keep applying")
 }

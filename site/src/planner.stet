@@ -20,6 +20,9 @@ var draft: Season? = none
 data Drag { grip: Grip, pointer: Int, origin: Season, start: Point? = none }
 var drag: Drag? = none
 
+// Whether the page is taking its own advice, again and again. Any other change stops it.
+pub var is_climbing = false
+
 pub live settled = @store.value
 pub live current = @draft else @settled
 pub live forecast = @current.forecast()
@@ -36,16 +39,23 @@ pub live suggestion = advice.suggest(@settled)
 // Makes a change as one step, and ends any gesture.
 pub fn change(take next: Season) {
   cancel()
+  save(next)
+}
+
+fn save(take next: Season) {
   if next == @settled { return }
   @history.record(@settled)
   @store.set(next)
 }
 
-pub fn preview(take next: Season) { (@draft, @drag) = (next, none) }
+pub fn preview(take next: Season) {
+  cancel()
+  @draft = next
+}
 
 pub fn finish() { change(@current) }
 
-pub fn cancel() { (@draft, @drag) = (none, none) }
+pub fn cancel() { (@draft, @drag, @is_climbing) = (none, none, false) }
 
 // Does nothing if the rules forbid the change.
 pub fn change_step(step_change: Change) {
@@ -56,11 +66,31 @@ pub fn take_advice() {
   if @suggestion is some(best) { change(Season { ..@settled, stairs: best.stairs }) }
 }
 
+pub fn start_climbing() {
+  cancel()
+  @is_climbing = true
+}
+
+// This always ends, since each suggestion raises the margin.
+task climb {
+  run while @is_climbing
+
+  loop {
+    best = @suggestion else break
+    save(Season { ..@settled, stairs: best.stairs })
+    if @suggestion is not none { await sleep(800ms) }
+  }
+
+  @is_climbing = false
+}
+
 pub fn nudge(grip: Grip, by: Notches) { change(grips.nudged(@current, grip, by)) }
 
 // While one finger is dragging, any other is ignored.
 pub fn grab(grip: Grip, pointer: Int) {
-  if @drag is none { @drag = Drag { grip, pointer, origin: @current } }
+  if @drag is not none { return }
+  @is_climbing = false
+  @drag = Drag { grip, pointer, origin: @current }
 }
 
 // Adds a cut and picks it up, as one gesture.
