@@ -22,10 +22,10 @@ pub view DemandChart() {
     <header>
       <hgroup>
         <h2>"Who would pay it?"</h2>
-        <p>"Drag the dots to shape the demand curve."</p>
+        <p>"Drag the dots, or sketch a new demand curve."</p>
       </hgroup>
     </header>
-    <Plot frame={area}>
+    <Plot frame={area} pen={:curve}>
       for price in 40..=200 by 40 {
         <GridLine frame={area} y={price * 100} label="${price}"/>
       }

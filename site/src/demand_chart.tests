@@ -1,6 +1,6 @@
 import test_tabs { css }
 import ./examples { round_season, stairs_of }
-import ./pages { hold, open_with, shape }
+import ./pages { hold, open_with, point_in, shape }
 import ./season { Season }
 
 with test_tabs
@@ -27,4 +27,14 @@ test "a knot takes the arrow keys" {
 
   // One more of each hundred buys on 16 days, and half as many come back from the 7 before.
   expect tab.texts(css(".summary .leftovers dd"))[0] == "241 units"
+}
+
+test "the whole curve can be sketched in one stroke" {
+  tab = open_with(round_season())
+  point_in(tab, ".demand", 40.0, 19900.0)
+  tab.pointer_down()
+  point_in(tab, ".demand", 40.0, 20000.0)
+  point_in(tab, ".demand", 56.0, 4000.0)
+  tab.pointer_up()
+  expect tab.texts(css(".reach")) == ["40.0% at $200.00", "44.0% at $160.00", "48.0% at $120.00"]
 }

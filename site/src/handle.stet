@@ -24,7 +24,7 @@ pub view Handle(grip: Grip, label: Str, value: Int, most: Int, reading: Str, ...
 
 // The press goes on to the plot round it, which follows the pointer from there.
 pub fn grab(grip: Grip, event: PointerEvent) {
-  if event.button == 0 { planner.grab(grip, event.id) }
+  if event.button == 0 { planner.grab(:grip(grip), event.id) }
 }
 
 fn arrow(event: KeyEvent) -> Notches? {

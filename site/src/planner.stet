@@ -2,6 +2,7 @@
 import storage
 import extra/undo
 import ./advice
+import ./dragging { Drag, Tool }
 import ./frame { Point }
 import ./grips { Grip, Notches }
 import ./new_cuts { NewCut }
@@ -16,8 +17,6 @@ var history = undo.History<Season>.new()
 // so that a whole drag is one step to undo, and an interrupted one leaves no trace.
 var draft: Season? = none
 
-// A drag is measured from where it began, so dragging back undoes whatever it has pushed aside.
-data Drag { grip: Grip, pointer: Int, origin: Season, start: Point? = none }
 var drag: Drag? = none
 
 // Whether the page is taking its own advice, again and again. Any other change stops it.
@@ -28,7 +27,7 @@ pub live current = @draft else @settled
 pub live forecast = @current.forecast()
 pub live waiting_bill = @current.waiting_bill()
 pub live is_changing = @current != @settled
-pub live held = @drag?.grip
+pub live held = @drag?.grip()
 pub live before_drag = @drag?.origin
 pub live can_undo = @history.can_undo()
 pub live can_redo = @history.can_redo()
@@ -87,27 +86,23 @@ task climb {
 pub fn nudge(grip: Grip, by: Notches) { change(grips.nudged(@current, grip, by)) }
 
 // While one finger is dragging, any other is ignored.
-pub fn grab(grip: Grip, pointer: Int) {
+pub fn grab(tool: Tool, pointer: Int) {
   if @drag is not none { return }
   @is_climbing = false
-  @drag = Drag { grip, pointer, origin: @current }
+  @drag = Drag(tool, pointer, @current)
 }
 
 // Adds a cut and picks it up, as one gesture.
 pub fn grab_new(cut: NewCut, pointer: Int) {
   if @drag is none and @current.stairs.after(:add(cut.index, cut.step)) is some(stairs) {
     @draft = Season { ..@current, stairs }
-    grab(:corner(cut.index), pointer)
+    grab(:grip(:corner(cut.index)), pointer)
   }
 }
 
 pub fn drag_to(point: Point, pointer: Int) {
-  if edit @drag is some(drag) and drag.pointer == pointer {
-    start = drag.start else point
-    drag.start = start
-    @draft =
-      grips.nudged(drag.origin, drag.grip, drag.grip.notches(point.x - start.x, point.y - start.y))
-  }
+  so_far = copy @current
+  if edit @drag is some(drag) and drag.pointer == pointer { @draft = drag.move_to(point, so_far) }
 }
 
 pub fn release(pointer: Int) {

@@ -6,6 +6,8 @@
   user-select: none;
 }
 
+.sketchable { cursor: crosshair }
+
 svg {
   position: absolute;
   inset: 0;

@@ -3,11 +3,22 @@
 import ./calendar
 import ./frame { Frame }
 import ./planner
+import ./sketch { Pen }
 
-pub view Plot(frame: Frame, children: view(), ...div) {
+// With a pen, a press that misses the handles draws. A finger is left to scroll the page.
+pub view Plot(frame: Frame, pen: Pen? = none, children: view(), ...div) {
+  fn press(event: PointerEvent) {
+    if pen is some(chosen) and event.button == 0 and not event.touch {
+      planner.grab(:pen(chosen), event.id)
+    }
+
+    planner.drag_to(frame.point_of(event), event.id)
+  }
+
   <div
     class="plot"
-    on.pointerdown={planner.drag_to(frame.point_of(event), event.id)}
+    class.sketchable={pen is not none}
+    on.pointerdown={press(event)}
     on.pointermove={planner.drag_to(frame.point_of(event), event.id)}
     on.pointerup={planner.release(event.id)}
     on.pointercancel={planner.interrupt(event.id)}

@@ -16,11 +16,11 @@ pub view TrafficChart() {
     <header>
       <hgroup>
         <h2>"Store traffic"</h2>
-        <p>"Drag a week's dot to set how many shoppers look at the headphones."</p>
+        <p>"Shoppers who look at the headphones each week. Drag the dots, or sketch across."</p>
       </hgroup>
       <p class="total">"{@traffic.sum().with_commas()} in all"</p>
     </header>
-    <Plot frame={area}>
+    <Plot frame={area} pen={:traffic}>
       <Weeks/>
       for line in 0..=shoppers.max_traffic by 1000 {
         <GridLine frame={area} y={line} label={line.with_commas()}/>

@@ -1,6 +1,6 @@
 import test_tabs { css }
 import ./examples { round_season }
-import ./pages { hold, open_with, shape }
+import ./pages { hold, open_with, point_in, shape }
 
 with test_tabs
 
@@ -17,4 +17,23 @@ test "a week takes the arrow keys" {
   tab = open_with(round_season())
   tab.press_in("Shoppers in the week of Nov 13", "up")
   expect shape(tab, ".week:nth-child(2)") == "M 7.4 0 V 725 h 6.2 V 0"
+}
+
+test "a sketch across several weeks is one step to undo" {
+  tab = open_with(round_season())
+  point_in(tab, ".traffic", 3.5, 1500.0)
+  tab.pointer_down()
+  point_in(tab, ".traffic", 17.5, 2500.0)
+  point_in(tab, ".traffic", 24.5, 100.0)
+  tab.pointer_up()
+  expect tab.texts(css(".visitors"))[..5] == ["1,500", "2,000", "2,500", "100", "700"]
+  tab.click("Undo")
+  expect tab.texts(css(".traffic .total")) == ["5,600 in all"] and tab.is_disabled("Undo")
+}
+
+test "a finger on the open chart doesn't draw" {
+  tab = open_with(round_season())
+  tab.finger_down(css(".traffic .plot > svg"), 3.5, -2500.0)
+  tab.finger_up()
+  expect tab.texts(css(".traffic .total")) == ["5,600 in all"]
 }

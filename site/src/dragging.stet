@@ -1,0 +1,35 @@
+// One pointer's drag over a chart, from its press to its release.
+import ./frame { Point }
+import ./grips { Grip }
+import ./season { Season }
+import ./sketch { Pen }
+
+pub type Tool = grip(Grip) | pen(Pen)
+
+// `origin` is the season as it was at the press.
+pub type Drag {
+  tool: Tool,
+  pub readonly pointer: Int,
+  pub readonly origin: Season,
+  start: Point? = none,
+  latest: Point? = none,
+}
+
+pub fn Drag.new(tool: Tool, pointer: Int, take origin: Season) -> Drag {
+  Drag { tool, pointer, origin }
+}
+
+pub fn Drag.grip(self) -> Grip? {
+  if @tool is :grip(grip) { grip } else { none }
+}
+
+// Returns the season after this move. A pen adds to `so_far`. A grip starts again from the origin
+// each time, so dragging it back restores whatever it has pushed aside.
+pub fn Drag.move_to(edit self, point: Point, so_far: Season) -> Season {
+  (start, previous) = (@start else point, @latest else point)
+  (@start, @latest) = (start, point)
+  match @tool {
+    :grip(grip) => grips.nudged(@origin, grip, grip.notches(point.x - start.x, point.y - start.y))
+    :pen(pen) => Season { ..so_far, market: sketch.drawn(so_far.market, pen, previous, point) }
+  }
+}
