@@ -51,6 +51,7 @@ main {
 
 .masthead hgroup { flex: 1 1 16rem }
 .toolbar { --gap: 0.25rem }
+.examples small { display: block }
 
 h1 {
   margin: 0;

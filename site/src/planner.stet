@@ -6,11 +6,11 @@ import ./dragging { Drag, Tool }
 import ./frame { Point }
 import ./grips { Grip, Notches }
 import ./new_cuts { NewCut }
-import ./presets
+import ./presets { Preset }
 import ./season { Season }
 import ./staircase { Change }
 
-live store = storage.slot("season", presets.early_cuts(), on.outside_change: forget_history())
+live store = storage.slot("season", Preset.too_deep.season(), on.outside_change: forget_history())
 var history = undo.History<Season>.new()
 
 // The season as it would be if the gesture that's under way ended now. It isn't saved until then,

@@ -1,9 +1,13 @@
 // The buttons that act on the whole season.
 import icons { Icon }
+import widgets/menus
+import widgets/toasts
 import ./planner
+import ./presets { Preset }
 
 pub view Toolbar() {
   <div class="row toolbar">
+    <Examples/>
     <button
       class="ghost icon"
       aria-label="Undo"
@@ -23,4 +27,21 @@ pub view Toolbar() {
       <Icon name={icons.redo_2}/>
     </button>
   </div>
+}
+
+view Examples() {
+  <menus.Menu class="ghost" popup_class="examples">
+    view label() { "Examples" <Icon name={icons.chevron_down}/> }
+    for preset in Preset.all {
+      <menus.MenuItem aria-label={preset.title} on.click={open(preset)}>
+        <span>{preset.title} <small class="muted">{preset.story}</small></span>
+      </menus.MenuItem>
+    }
+  </menus.Menu>
+}
+
+fn open(preset: Preset) {
+  if preset.season() == planner.settled { return }
+  planner.change(preset.season())
+  toasts.show("Opened “{preset.title}”. Undo brings your season back.")
 }
