@@ -7,6 +7,7 @@ import ./demand_chart { DemandChart }
 import ./ledger_panel { LedgerPanel }
 import ./planner
 import ./price_chart { PriceChart }
+import ./sharing { LinkOpener }
 import ./stock_chart { StockChart }
 import ./summary { Summary }
 import ./terms_panel { TermsPanel }
@@ -55,6 +56,7 @@ view Page() {
         <TermsPanel/>
       </div>
     </div>
+    <LinkOpener/>
     <toasts.ToastList/>
   </main>
 }

@@ -8,6 +8,7 @@ import ./grips
 import ./ledger { Line }
 import ./money { Price, Usd, dollars, signed }
 import ./planner
+import ./sharing
 import ./staircase { Step }
 import ./wording { step_name }
 
@@ -43,6 +44,9 @@ pub view LedgerPanel() {
         <h2>"Ledger"</h2>
         <p>"Every unit and every cent. You can type an exact price here."</p>
       </hgroup>
+      <button class="small" on.click={sharing.download()}>
+        <Icon name={icons.download}/>"Download CSV"
+      </button>
     </header>
     <data_table.Table table={@table} label="Sales at each step">
       view cell(row, field) { <Cell row={row} field={field}/> }

@@ -4,10 +4,14 @@ import widgets/menus
 import widgets/toasts
 import ./planner
 import ./presets { Preset }
+import ./sharing
 
 pub view Toolbar() {
   <div class="row toolbar">
     <Examples/>
+    <button class="ghost" on.click={sharing.copy_link()}>
+      <Icon name={icons.link}/>"Copy link"
+    </button>
     <button
       class="ghost icon"
       aria-label="Undo"

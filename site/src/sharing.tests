@@ -1,0 +1,43 @@
+import test_tabs { open_tab }
+import ./examples { round_season }
+import ./pages { margin, open_with }
+
+with test_tabs
+
+test "a copied link opens the same season for someone else, whose changes outlast a reload" {
+  tab = open_with(round_season())
+  tab.click("Copy link")
+  (_, some(fragment)) = (tab.copied() else "").cut('#') else panic("no link was copied")
+  friend = open_tab("/#{fragment}", browser: "friend")
+  expect margin(friend) == "$117,160.00"
+
+  friend.press_in("Cut 1", "right")
+  friend.reload()
+  expect margin(friend) == "$114,960.00" and not friend.is_visible("Open the shared season?")
+}
+
+test "a link asks before it replaces a saved season" {
+  (answer, expected) = each(("Keep mine", "$117,160.00"), ("Open it", "$52,440.00"))
+  tab = open_with(round_season())
+  tab.visit("/#{export.fragment(round_season(units: 500))}")
+  expect tab.is_visible("Open the shared season?")
+  tab.click(answer)
+  expect margin(tab) == expected and not tab.address().contains("season")
+}
+
+test "a link that was cut short says so, and changes nothing" {
+  tab = open_with(round_season())
+  tab.visit("/#{export.fragment(round_season(units: 500)).first_bytes(60)}")
+  expect tab.is_visible("That link is damaged, so it wasn't opened.")
+  expect margin(tab) == "$117,160.00"
+}
+
+test "the download has a row for each day" {
+  tab = open_with(round_season(units: 500))
+  tab.click("Download CSV")
+  rows = tab.downloads()[0].text().lines()
+  expect rows.size == 57
+  expect rows[0] == "Date,Price,Sold,Came back,Held out,Turned away,Revenue,Left"
+  expect rows[21] == "2027-11-26,160.00,114,70,14,0,18240.00,200"
+  expect rows[56] == "2027-12-31,120.00,0,0,0,50,0.00,0"
+}
