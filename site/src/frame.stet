@@ -1,5 +1,6 @@
 // Converts between a chart's own units, such as days and cents, and places on the screen.
 import ./calendar
+import ./money
 
 pub data Point { x: F64, y: F64 }
 
@@ -9,6 +10,9 @@ pub data Frame { right: F64, bottom: F64 = 0.0, top: F64 }
 pub fn over_season(top: Int, bottom: Int = 0) -> Frame {
   Frame { right: F64(calendar.days), bottom: F64(bottom), top: F64(top) }
 }
+
+// The price chart's units are days and cents.
+pub const prices = over_season(money.highest_price.units, bottom: money.lowest_price.units)
 
 pub fn Frame.height(self) -> F64 { @top - @bottom }
 pub fn Frame.percent_across(self, x: F64) -> F64 { 100.0 * x / @right }

@@ -54,58 +54,6 @@ hgroup { flex: 1 }
   border-left: 2px solid;
 }
 
-/* Each price hangs on a ticket with a pointed end, as it would in the shop. */
-.ticket {
-  position: absolute;
-  bottom: 0.4rem;
-  left: 0.55rem;
-  padding: 0.05rem 0.4rem 0.05rem 0.7rem;
-  clip-path: polygon(0 50%, 0.5rem 0, 100% 0, 100% 100%, 0.5rem 100%);
-  background: var(--price);
-  color: var(--card);
-  font-size: 0.8125rem;
-  font-weight: 600;
-  cursor: grab;
-  pointer-events: auto;
-  touch-action: none;
-}
-
-.ticket.near-end {
-  right: 0.55rem;
-  left: auto;
-  padding-inline: 0.4rem 0.7rem;
-  clip-path: polygon(0 0, calc(100% - 0.5rem) 0, 100% 50%, calc(100% - 0.5rem) 100%, 0 100%);
-}
-
-.date {
-  position: absolute;
-  top: 0.85rem;
-  padding-inline: 0.25rem;
-  border-radius: 0.25rem;
-  background: var(--card);
-  color: var(--price);
-  font-weight: 700;
-}
-
-.tread,
-.riser {
-  fill: none;
-  stroke: transparent;
-  stroke-width: 16;
-}
-
-.tread { cursor: ns-resize }
-.riser { cursor: ew-resize }
-
-.tread:hover,
-.riser:hover { stroke: color-mix(in srgb, var(--price) 15%, transparent) }
-
-/* On a touch screen, a finger on the lines scrolls the page, and only the handles drag. */
-@media (pointer: coarse) {
-  .tread,
-  .riser { display: none }
-}
-
 .floor-marker { --handle-color: var(--muted-foreground) }
 
 .floor-label {
@@ -115,15 +63,13 @@ hgroup { flex: 1 }
   color: var(--muted-foreground);
 }
 
-.open-space { fill: transparent }
-.prices:has(.offer) .open-space { cursor: copy }
-
-.offer-dot {
+/* Words under a point of the chart. */
+.prices :global(.caption) {
   position: absolute;
-  display: flex;
-  padding: 1px;
-  border: 1.5px dashed;
-  border-radius: 50%;
+  top: 0.85rem;
+  padding-inline: 0.25rem;
+  border-radius: 0.25rem;
   background: var(--card);
   color: var(--price);
+  font-weight: 700;
 }

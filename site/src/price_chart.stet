@@ -1,21 +1,18 @@
 // The staircase of prices over the season.
-import icons { Icon }
 import ./calendar { Day }
-import ./frame { Point }
-import ./handle { Handle, grab }
+import ./cut_adder { AddButton, Offer, OpenSpace }
+import ./frame
+import ./handle { Handle }
 import ./heat_map { HeatMap }
 import ./money { Usd, dollars }
-import ./new_cuts { NewCut }
 import ./planner
 import ./plot { Drawing, GridLine, Pin, Plot, Weeks }
-import ./staircase { Staircase, Step }
-import ./wording { step_name }
+import ./staircase { Staircase }
+import ./step_marker { StepEdges, StepMarker }
 
-// The chart's units are days and cents.
-const area = frame.over_season(money.highest_price.units, bottom: money.lowest_price.units)
+const area = frame.prices
 
 pub view PriceChart() {
-  var pointer: Point? = none
   live stairs = planner.current.stairs
 
   <section class="panel prices">
@@ -48,61 +45,16 @@ pub view PriceChart() {
           <path class="suggested" d={outline(best.stairs)}/>
         }
         <path class="stairs" d={outline(@stairs)}/>
-        <rect
-          class="open-space"
-          y={area.bottom}
-          width={area.right}
-          height={area.height()}
-          on.pointerdown={add_cut_at(event)}
-          on.pointermove={@pointer = if event.touch { none } else { area.point_of(event) }}
-          on.pointerleave={@pointer = none}
-        />
+        <OpenSpace/>
         for index in 0..@stairs.steps.size { <StepEdges stairs={@stairs} index={index}/> }
       </Drawing>
-      if planner.held is none
-          and @pointer is some(point)
-          and new_cuts.at(@stairs, point) is some(cut) {
-        <Offer step={cut.step}/>
-      }
+      <Offer/>
       <FloorMarker price={@stairs.rules.floor}/>
       <Holiday day={calendar.black_friday} name="Black Friday"/>
       <Holiday day={calendar.christmas} name="Christmas"/>
       for index, step in @stairs.steps key index { <StepMarker index={index} step={step}/> }
     </Plot>
   </section>
-}
-
-view AddButton() {
-  live cut = new_cuts.anywhere(planner.settled.stairs)
-
-  fn add() {
-    NewCut { index, step } = @cut else return
-    planner.change_step(:add(index, step))
-  }
-
-  <button
-    class="small"
-    disabled={@cut is none}
-    title={if @cut is none { "There's no room for another cut." } else { none }}
-    on.click={add()}
-  >
-    <Icon name={icons.plus}/>"Add a cut"
-  </button>
-}
-
-// A finger on the open chart is left to scroll the page.
-fn add_cut_at(event: PointerEvent) {
-  if event.touch or event.button != 0 { return }
-  cut = new_cuts.at(planner.current.stairs, area.point_of(event)) else return
-  planner.grab_new(cut, event.id)
-}
-
-// Shows the cut that a click would add.
-view Offer(step: Step) {
-  <Pin frame={area} x={F64(step.day)} y={F64(step.price.units)}>
-    <span class="offer-dot"><Icon name={icons.plus}/></span>
-    <span class="date offer">"{dollars(step.price)} on {calendar.label(step.day)}"</span>
-  </Pin>
 }
 
 fn outline(stairs: Staircase) -> Text {
@@ -136,46 +88,6 @@ view EmptyShelf(after: Day) {
 view Holiday(day: Day, name: Str) {
   <Pin frame={area} x={F64(day) + 0.5} y={area.bottom}>
     <span class="holiday">{name}</span>
-  </Pin>
-}
-
-// Wide, unseen lines over a step's tread and riser, by which it can be dragged along one axis.
-view StepEdges(stairs: Staircase, index: Size) {
-  step = stairs.steps.get(index) else return
-  corner = "M {step.day} {step.price.units}"
-
-  <path
-    class="tread"
-    d="{corner} H {stairs.end_of(index)}"
-    on.pointerdown={grab(:tread(index), event)}
-  />
-  if index > 0 {
-    <path
-      class="riser"
-      d="{corner} V {stairs.steps[index - 1].price.units}"
-      on.pointerdown={grab(:riser(index), event)}
-    />
-  }
-}
-
-view StepMarker(index: Size, step: Step) {
-  <Pin frame={area} x={F64(step.day)} y={F64(step.price.units)}>
-    <span
-      class="ticket"
-      class.near-end={step.day > 50}
-      on.pointerdown={grab(:corner(index), event)}
-    >
-      {dollars(step.price)}
-    </span>
-    if planner.held?.step() == index { <span class="date">{calendar.label(step.day)}</span> }
-    <Handle
-      grip={:corner(index)}
-      on.keydown={if event.key is "Delete" | "Backspace" { planner.change_step(:remove(index)) }}
-      label={step_name(index)}
-      value={step.price.units}
-      most={money.highest_price.units}
-      reading="{dollars(step.price)} from {calendar.label(step.day)}"
-    />
   </Pin>
 }
 

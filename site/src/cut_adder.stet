@@ -1,0 +1,62 @@
+// The two ways to add a cut: a button, and a press on the open part of the price chart.
+import icons { Icon }
+import ./calendar
+import ./frame { Point }
+import ./money { dollars }
+import ./new_cuts { NewCut }
+import ./planner
+import ./plot { Pin }
+
+const area = frame.prices
+
+var pointer: Point? = none
+
+pub view AddButton() {
+  live cut = new_cuts.anywhere(planner.settled.stairs)
+
+  fn add() {
+    NewCut { index, step } = @cut else return
+    planner.change_step(:add(index, step))
+  }
+
+  <button
+    class="small"
+    disabled={@cut is none}
+    title={if @cut is none { "There's no room for another cut." } else { none }}
+    on.click={add()}
+  >
+    <Icon name={icons.plus}/>"Add a cut"
+  </button>
+}
+
+// A finger on the open chart is left to scroll the page.
+fn add_cut_at(event: PointerEvent) {
+  if event.touch or event.button != 0 { return }
+  cut = new_cuts.at(planner.current.stairs, area.point_of(event)) else return
+  planner.grab_new(cut, event.id)
+}
+
+pub view OpenSpace() {
+  <rect
+    class="open-space"
+    y={area.bottom}
+    width={area.right}
+    height={area.height()}
+    on.pointerdown={add_cut_at(event)}
+    on.pointermove={@pointer = if event.touch { none } else { area.point_of(event) }}
+    on.pointerleave={@pointer = none}
+  />
+}
+
+// Shows the cut that a press would add.
+pub view Offer() {
+  if planner.held is not none { return }
+
+  point = @pointer else return
+  step = new_cuts.at(planner.current.stairs, point)?.step else return
+
+  <Pin frame={area} x={F64(step.day)} y={F64(step.price.units)}>
+    <span class="offer-dot"><Icon name={icons.plus}/></span>
+    <span class="caption offer">"{dollars(step.price)} on {calendar.label(step.day)}"</span>
+  </Pin>
+}

@@ -1,0 +1,41 @@
+/* Each price hangs on a ticket with a pointed end, as it would in the shop. */
+.ticket {
+  position: absolute;
+  bottom: 0.4rem;
+  left: 0.55rem;
+  padding: 0.05rem 0.4rem 0.05rem 0.7rem;
+  clip-path: polygon(0 50%, 0.5rem 0, 100% 0, 100% 100%, 0.5rem 100%);
+  background: var(--price);
+  color: var(--card);
+  font-size: 0.8125rem;
+  font-weight: 600;
+  cursor: grab;
+  pointer-events: auto;
+  touch-action: none;
+}
+
+.ticket.near-end {
+  right: 0.55rem;
+  left: auto;
+  padding-inline: 0.4rem 0.7rem;
+  clip-path: polygon(0 0, calc(100% - 0.5rem) 0, 100% 50%, calc(100% - 0.5rem) 100%, 0 100%);
+}
+
+.tread,
+.riser {
+  fill: none;
+  stroke: transparent;
+  stroke-width: 16;
+}
+
+.tread { cursor: ns-resize }
+.riser { cursor: ew-resize }
+
+.tread:hover,
+.riser:hover { stroke: color-mix(in srgb, var(--price) 15%, transparent) }
+
+/* On a touch screen, a finger on the lines scrolls the page, and only the handles drag. */
+@media (pointer: coarse) {
+  .tread,
+  .riser { display: none }
+}

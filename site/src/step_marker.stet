@@ -1,0 +1,51 @@
+// The parts of a step that can be picked up.
+import ./calendar
+import ./frame
+import ./handle { Handle, grab }
+import ./money { dollars }
+import ./planner
+import ./plot { Pin }
+import ./staircase { Staircase, Step }
+import ./wording { step_name }
+
+// Wide, unseen lines over a step's tread and riser, by which it can be dragged along one axis.
+pub view StepEdges(stairs: Staircase, index: Size) {
+  step = stairs.steps.get(index) else return
+  corner = "M {step.day} {step.price.units}"
+
+  <path
+    class="tread"
+    d="{corner} H {stairs.end_of(index)}"
+    on.pointerdown={grab(:tread(index), event)}
+  />
+  if index > 0 {
+    <path
+      class="riser"
+      d="{corner} V {stairs.steps[index - 1].price.units}"
+      on.pointerdown={grab(:riser(index), event)}
+    />
+  }
+}
+
+pub view StepMarker(index: Size, step: Step) {
+  <Pin frame={frame.prices} x={F64(step.day)} y={F64(step.price.units)}>
+    <span
+      class="ticket"
+      class.near-end={step.day > 50}
+      on.pointerdown={grab(:corner(index), event)}
+    >
+      {dollars(step.price)}
+    </span>
+    if planner.held?.step() == index {
+      <span class="caption date">{calendar.label(step.day)}</span>
+    }
+    <Handle
+      grip={:corner(index)}
+      on.keydown={if event.key is "Delete" | "Backspace" { planner.change_step(:remove(index)) }}
+      label={step_name(index)}
+      value={step.price.units}
+      most={money.highest_price.units}
+      reading="{dollars(step.price)} from {calendar.label(step.day)}"
+    />
+  </Pin>
+}
