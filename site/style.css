@@ -51,6 +51,7 @@ main {
 
 .masthead hgroup { flex: 1 1 16rem }
 .toolbar { --gap: 0.25rem }
+.examples span { padding-block: 0.3rem }
 .examples small { display: block }
 
 h1 {
@@ -106,7 +107,7 @@ input:invalid { border-color: var(--destructive) }
 .prices > header,
 .demand > header {
   flex: 1;
-  padding-bottom: 0.875rem;
+  padding-bottom: 1.25rem;
 }
 
 /* A column of amounts, whose last line is their total. */

@@ -42,6 +42,11 @@ view Proposal(best: Suggestion) {
     <Effect label="Margin" now={dollars(@now.margin)} then={dollars(@then.margin)}/>
     <Effect label="Stock runs out" now={sell_out(@now)} then={sell_out(@then)}/>
     <Effect label="Units left" now={@now.left.with_commas()} then={@then.left.with_commas()}/>
+    <Effect
+      label="Buyers turned away"
+      now={@now.turned_away().with_commas()}
+      then={@then.turned_away().with_commas()}
+    />
   </dl>
 }
 

@@ -12,7 +12,8 @@ fn needless_cut() -> Season {
 test "the advice says what it will do, and applying it does just that" {
   tab = open_with(needless_cut())
   expect tab.texts(css(".advice > p")) == ["Drop the Nov 26 cut.", "+$12,560.00 of margin"]
-  expect tab.texts(css(".advice dd")) == ["$52,440.00 → $65,000.00", "Dec 3 → Dec 25", "0"]
+  expect tab.texts(css(".advice dd"))
+    == ["$52,440.00 → $65,000.00", "Dec 3 → Dec 25", "0", "850 → 60"]
   expect shape(tab, ".suggested") == "M 0 20000 H 56"
 
   tab.click("Apply")

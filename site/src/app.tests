@@ -1,7 +1,7 @@
 import json
 import test_tabs { css, open_tab }
-import ./examples { round_season }
-import ./pages { open_with }
+import ./examples { round_season, stairs_of }
+import ./pages { margin, open_with }
 
 with test_tabs
 
@@ -20,4 +20,21 @@ test "a saved season that breaks its own floor isn't loaded" {
   tab.store(:local, "season", json.encode(round_season()).replace("120.00", "79.00"))
   tab.reload()
   expect tab.texts(css(".ticket")) == ["$189.99", "$149.99", "$114.99", "$89.99"]
+}
+
+test "the page fits a phone, with cuts on the last days and the largest figures" {
+  var season = round_season(units: 20_000)
+  season.shipment.cost = 200
+  season.stairs = stairs_of([(0, 200), (42, 190), (each(49, 55), 180)])
+  tab = open_with(season)
+  tab.resize(each(360, 700, 1000), 800)
+  expect not tab.overflows_horizontally(css("html"))
+  expect not tab.overflows_horizontally(css(".summary dt + dd"))
+}
+
+test "a store with no shoppers at all can still be planned" {
+  var season = round_season()
+  season.market.traffic = List.filled(8, 0)
+  tab = open_with(season)
+  expect margin(tab) == "−$80,000.00" and tab.is_visible("No single change helps.")
 }

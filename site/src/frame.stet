@@ -27,7 +27,7 @@ pub fn Frame.point_of(self, event: PointerEvent) -> Point {
 pub fn grid_spacing(largest: Int) -> Int {
   var power = 1
   loop {
-    for multiple in [1, 2, 3, 4, 5, 6, 8] {
+    for multiple in [10, 15, 20, 25, 30, 40, 50, 60, 80] {
       if 2 * multiple * power >= largest { return multiple * power }
     }
 
@@ -37,4 +37,4 @@ pub fn grid_spacing(largest: Int) -> Int {
 
 expect over_season(300, bottom: 100).percent_up(150.0) == 25.0
 expect over_season(300).percent_across(14.0) == 25.0
-expect grid_spacing(0) == 1 and grid_spacing(1200) == 600 and grid_spacing(1201) == 800
+expect grid_spacing(0) == 10 and grid_spacing(1200) == 600 and grid_spacing(1201) == 800

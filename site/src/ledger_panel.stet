@@ -29,7 +29,7 @@ pub view LedgerPanel() {
     column("index", "Step", sortable: false, has_data: false),
     column("day", "From", sortable: false, has_data: false),
     column("line.price", "Price, $", sortable: false),
-    column("days", "Days", sortable: false),
+    column("days", "Days", sortable: false, cell_class: "wide-only"),
     column("line.units", "Sold", sortable: false),
     column("line.waited", "Had waited", sortable: false),
     column("line.revenue", "Revenue", sortable: false),

@@ -6,10 +6,10 @@
 /* Both hints take up their room all the time, so that the chart can't shift under a drag. */
 hgroup { flex: 1 }
 .hints { display: grid }
-.hints span { grid-area: 1 / 1 }
+.hints > span { grid-area: 1 / 1 }
 
-.hints:not(.holding) :last-child,
-.hints.holding :first-child { visibility: hidden }
+.hints:not(.holding) > :last-child,
+.hints.holding > :first-child { visibility: hidden }
 
 .stairs {
   fill: none;
@@ -36,8 +36,15 @@ hgroup { flex: 1 }
 }
 
 .sell-out {
-  stroke: var(--stock);
-  stroke-dasharray: 2 3;
+  stroke: var(--muted-foreground);
+  opacity: 0.5;
+}
+
+.no-stock {
+  position: absolute;
+  top: 0.2rem;
+  left: 0.35rem;
+  color: var(--muted-foreground);
 }
 
 .holiday {
@@ -72,4 +79,12 @@ hgroup { flex: 1 }
   background: var(--card);
   color: var(--price);
   font-weight: 700;
+}
+
+@media (pointer: coarse) {
+  .with-mouse { display: none }
+}
+
+@media (width < 40rem) {
+  .no-stock { display: none }
 }

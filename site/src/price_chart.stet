@@ -21,7 +21,8 @@ pub view PriceChart() {
         <h2>"Price staircase"</h2>
         <p class="hints" class.holding={planner.held?.step() is not none}>
           <span>
-            "Drag a step, or click under one to add a cut. The green dashes are the suggestion."
+            "Drag a step" <span class="with-mouse">", or click under one to add a cut"</span> "."
+            if planner.suggestion is not none { " The green dashes are the suggestion." }
           </span>
           <span>
             "The cells are where this step may go. The greener the cell, the more margin it adds."
@@ -50,6 +51,11 @@ pub view PriceChart() {
       </Drawing>
       <Offer/>
       <FloorMarker price={@stairs.rules.floor}/>
+      if planner.forecast.sold_out_on() is some(day) and day < 52 {
+        <Pin frame={area} x={F64(day + 1)} y={area.top}>
+          <span class="no-stock">"Sold out"</span>
+        </Pin>
+      }
       <Holiday day={calendar.black_friday} name="Black Friday"/>
       <Holiday day={calendar.christmas} name="Christmas"/>
       for index, step in @stairs.steps key index { <StepMarker index={index} step={step}/> }

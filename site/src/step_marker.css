@@ -14,11 +14,21 @@
   touch-action: none;
 }
 
-.ticket.near-end {
+/* Near the end of the chart, a ticket hangs to the left instead. */
+.ticket.last-days {
   right: 0.55rem;
   left: auto;
   padding-inline: 0.4rem 0.7rem;
   clip-path: polygon(0 0, calc(100% - 0.5rem) 0, 100% 50%, calc(100% - 0.5rem) 100%, 0 100%);
+}
+
+@media (width < 40rem) {
+  .ticket.late {
+    right: 0.55rem;
+    left: auto;
+    padding-inline: 0.4rem 0.7rem;
+    clip-path: polygon(0 0, calc(100% - 0.5rem) 0, 100% 50%, calc(100% - 0.5rem) 100%, 0 100%);
+  }
 }
 
 .tread,

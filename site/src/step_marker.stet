@@ -31,7 +31,8 @@ pub view StepMarker(index: Size, step: Step) {
   <Pin frame={frame.prices} x={F64(step.day)} y={F64(step.price.units)}>
     <span
       class="ticket"
-      class.near-end={step.day > 50}
+      class.late={step.day > 42}
+      class.last-days={step.day > 50}
       on.pointerdown={grab(:corner(index), event)}
     >
       {dollars(step.price)}

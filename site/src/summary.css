@@ -32,7 +32,7 @@ dd {
 
 dt + dd {
   color: inherit;
-  font-size: 1.75rem;
+  font-size: min(1.75rem, 2.2vw);
   font-weight: 650;
   letter-spacing: -0.02em;
 }
@@ -49,7 +49,6 @@ dt + dd {
 
 @media (width < 60rem) {
   .summary { grid-template-columns: repeat(4, 1fr) }
-  dt + dd { font-size: 1.25rem }
 }
 
 @media (width < 40rem) {

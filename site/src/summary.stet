@@ -39,7 +39,7 @@ pub view Summary() {
     <div class="waiting">
       <dt>"Cost of waiting shoppers"</dt>
       <dd>{dollars(planner.waiting_bill.holdout_cost)}</dd>
-      <dd>"{@holdouts.with_noun("buyer", "buyers")} held out and paid less"</dd>
+      <dd>"{@holdouts.with_commas()} held out and paid less"</dd>
     </div>
   </dl>
 }

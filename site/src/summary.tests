@@ -9,7 +9,7 @@ test "the figures for a season with stock to spare" {
     "Margin $117,160.00 on $249,360.00 of revenue",
     "Stock runs out Never it outlasts the season",
     "Left at New Year 260 units 1,740 of 2,000 sold",
-    "Cost of waiting shoppers $2,240.00 56 buyers held out and paid less",
+    "Cost of waiting shoppers $2,240.00 56 held out and paid less",
   ]
 }
 
@@ -19,7 +19,7 @@ test "the figures for a season that sells out" {
     "Margin $52,440.00 on $87,440.00 of revenue",
     "Stock runs out Dec 3 1,240 buyers turned away",
     "Left at New Year 0 units 500 of 500 sold",
-    "Cost of waiting shoppers $560.00 14 buyers held out and paid less",
+    "Cost of waiting shoppers $560.00 14 held out and paid less",
   ]
 }
 

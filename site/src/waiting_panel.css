@@ -16,5 +16,16 @@ input {
   width: 100%;
 }
 
-.came-back input { --primary: var(--shoppers) }
-.held-out input { --primary: var(--held-out) }
+/* These two have a swatch of the color that their shoppers have in the sales chart. */
+.came-back { --swatch: var(--shoppers) }
+.held-out { --swatch: var(--held-out) }
+
+:is(.came-back, .held-out) span::before {
+  content: "";
+  display: inline-block;
+  width: 0.6rem;
+  height: 0.6rem;
+  margin-right: 0.4rem;
+  border-radius: 2px;
+  background: var(--swatch);
+}
