@@ -38,3 +38,8 @@ test "a store with no shoppers at all can still be planned" {
   tab = open_with(season)
   expect margin(tab) == "−$80,000.00" and tab.is_visible("No single change helps.")
 }
+
+test "nothing that's done at random breaks the page" {
+  set_time_limit(120s)
+  open_tab("/").run_random_steps(120)
+}

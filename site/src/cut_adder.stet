@@ -2,6 +2,7 @@
 import icons { Icon }
 import ./calendar
 import ./frame { Point }
+import ./handle { is_main_press }
 import ./money { dollars }
 import ./new_cuts { NewCut }
 import ./planner
@@ -31,7 +32,7 @@ pub view AddButton() {
 
 // A finger on the open chart is left to scroll the page.
 fn add_cut_at(event: PointerEvent) {
-  if event.touch or event.button != 0 { return }
+  if event.touch or not is_main_press(event) { return }
   cut = new_cuts.at(planner.current.stairs, area.point_of(event)) else return
   planner.grab_new(cut, event.id)
 }

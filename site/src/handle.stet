@@ -24,8 +24,11 @@ pub view Handle(grip: Grip, label: Str, value: Int, most: Int, reading: Str, ...
 
 // The press goes on to the plot round it, which follows the pointer from there.
 pub fn grab(grip: Grip, event: PointerEvent) {
-  if event.button == 0 { planner.grab(:grip(grip), event.id) }
+  if is_main_press(event) { planner.grab(:grip(grip), event.id) }
 }
+
+// On a Mac, a press with Control opens a menu, and its release never comes.
+pub fn is_main_press(event: PointerEvent) -> Bool { event.button == 0 and not event.ctrl }
 
 fn arrow(event: KeyEvent) -> Notches? {
   if event.alt or event.ctrl or event.meta { return none }

@@ -114,6 +114,14 @@ pub fn interrupt(pointer: Int) {
   if @drag?.pointer == pointer { cancel() }
 }
 
+// A button that's let go in another window may never be reported.
+task drop_drag_on_leaving {
+  run while @drag is not none
+
+  await Window.wait_for(["blur"])
+  cancel()
+}
+
 // In the middle of a gesture, it's the gesture that's undone.
 pub fn undo_change() {
   var restored = copy @settled

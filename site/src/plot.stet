@@ -2,13 +2,14 @@
 // stretches to fit. Words and handles are HTML on top of it, so they keep their size on any screen.
 import ./calendar
 import ./frame { Frame }
+import ./handle { is_main_press }
 import ./planner
 import ./sketch { Pen }
 
 // With a pen, a press that misses the handles draws. A finger is left to scroll the page.
 pub view Plot(frame: Frame, pen: Pen? = none, children: view(), ...div) {
   fn press(event: PointerEvent) {
-    if pen is some(chosen) and event.button == 0 and not event.touch {
+    if pen is some(chosen) and is_main_press(event) and not event.touch {
       planner.grab(:pen(chosen), event.id)
     }
 
