@@ -148,3 +148,8 @@ input:invalid { border-color: var(--destructive) }
   main { padding-inline: 0.5rem }
   h1 { font-size: 1.3rem }
 }
+
+/* Words about what only a mouse or a keyboard can do. */
+@media (pointer: coarse) {
+  .with-mouse { display: none }
+}

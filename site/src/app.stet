@@ -4,6 +4,7 @@ import widgets/shortcuts { Command }
 import widgets/toasts
 import ./advice_panel { AdvicePanel }
 import ./demand_chart { DemandChart }
+import ./guide { Guide }
 import ./ledger_panel { LedgerPanel }
 import ./planner
 import ./price_chart { PriceChart }
@@ -56,6 +57,7 @@ view Page() {
         <TermsPanel/>
       </div>
     </div>
+    <Guide/>
     <LinkOpener/>
     <toasts.ToastList/>
   </main>

@@ -22,7 +22,9 @@ pub view DemandChart() {
     <header>
       <hgroup>
         <h2>"Who would pay it?"</h2>
-        <p>"Drag the dots, or sketch a new demand curve."</p>
+        <p>
+          "Drag the demand curve's dots" <span class="with-mouse">", or sketch a new one"</span> "."
+        </p>
       </hgroup>
     </header>
     <Plot frame={area} pen={:curve}>

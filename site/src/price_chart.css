@@ -65,10 +65,12 @@ hgroup { flex: 1 }
 
 .floor-label {
   position: absolute;
-  bottom: 0.15rem;
+  top: 0.15rem;
   left: 0.8rem;
   color: var(--muted-foreground);
 }
+
+.floor-label.above { top: -1.25rem }
 
 /* Words under a point of the chart. */
 .prices :global(.caption) {
@@ -79,10 +81,6 @@ hgroup { flex: 1 }
   background: var(--card);
   color: var(--price);
   font-weight: 700;
-}
-
-@media (pointer: coarse) {
-  .with-mouse { display: none }
 }
 
 @media (width < 40rem) {

@@ -98,8 +98,8 @@ view Holiday(day: Day, name: Str) {
 }
 
 view FloorMarker(price: Usd) {
-  <Pin frame={area} x={1.5} y={F64(price.units)} class="floor-marker">
-    <span class="floor-label">"Floor {dollars(price)}"</span>
+  <Pin frame={area} x={6.0} y={F64(price.units)} class="floor-marker">
+    <span class="floor-label" class.above={price < 50}>"Floor {dollars(price)}"</span>
     <Handle
       grip={:floor}
       label="Floor line"

@@ -77,9 +77,9 @@ test "a second finger is ignored, and an interrupted touch leaves no trace" {
 
 test "the floor pushes steps up, and they come back if it's lowered in the same drag" {
   tab = open_with(round_season())
-  hold(tab, "Floor line", ".prices", 1.5, 17000.0)
+  hold(tab, "Floor line", ".prices", 6.0, 17000.0)
   expect stairs(tab) == "M 0 20000 H 20 V 17000 H 56"
-  point_in(tab, ".prices", 1.5, 10000.0)
+  point_in(tab, ".prices", 6.0, 10000.0)
   tab.pointer_up()
   expect stairs(tab) == untouched and shape(tab, "path.floor") == "M 0 10000 H 56"
   expect tab.texts(css(".floor-label")) == ["Floor $100.00"]

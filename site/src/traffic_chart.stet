@@ -16,7 +16,10 @@ pub view TrafficChart() {
     <header>
       <hgroup>
         <h2>"Store traffic"</h2>
-        <p>"Shoppers who look at the headphones each week. Drag the dots, or sketch across."</p>
+        <p>
+          "Shoppers who look at the headphones each week. Drag the dots"
+          <span class="with-mouse">", or sketch across"</span> "."
+        </p>
       </hgroup>
       <p class="total">"{@traffic.sum().with_commas()} in all"</p>
     </header>
