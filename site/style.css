@@ -137,6 +137,15 @@ input:invalid { border-color: var(--destructive) }
   font-weight: 700;
 }
 
+/* The ledger needs the whole width sooner than the charts do. */
+@media (width < 75rem) {
+  .ledger,
+  .panel.terms:nth-child(even) {
+    grid-column: 1 / -1;
+    border-left: none;
+  }
+}
+
 @media (width < 60rem) {
   .panels { grid-template-columns: minmax(0, 1fr) }
   .panel:nth-child(n + 2) { border-top: 1px solid var(--border) }

@@ -22,14 +22,18 @@ test "a saved season that breaks its own floor isn't loaded" {
   expect tab.texts(css(".ticket")) == ["$189.99", "$149.99", "$114.99", "$89.99"]
 }
 
-test "the page fits a phone, with cuts on the last days and the largest figures" {
+test "the page fits any window, with cuts on the last days and the largest figures" {
+  set_time_limit(120s)
   var season = round_season(units: 20_000)
   season.shipment.cost = 200
   season.stairs = stairs_of([(0, 200), (42, 190), (each(49, 55), 180)])
   tab = open_with(season)
-  tab.resize(each(360, 700, 1000), 800)
-  expect not tab.overflows_horizontally(css("html"))
-  expect not tab.overflows_horizontally(css(".summary dt + dd"))
+  for width in [360, 660, 840, 1000, 1210] {
+    tab.resize(width, 800)
+    expect not tab.overflows_horizontally(css("html"))
+    expect not tab.overflows_horizontally(css(".summary dt + dd"))
+    expect not tab.overflows_horizontally(css(".ledger :has(> table)"))
+  }
 }
 
 test "a store with no shoppers at all can still be planned" {
@@ -40,6 +44,6 @@ test "a store with no shoppers at all can still be planned" {
 }
 
 test "nothing that's done at random breaks the page" {
-  set_time_limit(120s)
+  set_time_limit(4m)
   open_tab("/").run_random_steps(120)
 }

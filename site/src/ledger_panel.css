@@ -18,3 +18,8 @@ input { text-align: right }
   grid-template-columns: repeat(auto-fit, minmax(16rem, 1fr));
   gap: 1rem 3rem;
 }
+
+/* Until the rows become cards, the days and those who waited make way for the revenue. */
+@media (40rem <= width < 52rem) {
+  .ledger :global(tr > :is(:nth-child(4), :nth-child(6))) { display: none }
+}

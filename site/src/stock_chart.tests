@@ -46,3 +46,11 @@ test "a crowd that's too tall for the chart is cut off, and given its number" {
   expect shape(tab, ".bars.turned_away").contains("M 40.1 0 v 120 ")
   expect tab.texts(css(".overflow")) == ["↑162"]
 }
+
+test "the axes are numbered to the scale that the shapes are drawn in" {
+  tab = open_with(round_season())
+  expect tab.attribute(css(".stock-left svg"), "viewBox") == "0 -2000 56 2000"
+  expect tab.texts(css(".stock-left .grid-line span")) == ["0", "2,000"]
+  expect tab.attribute(css(".daily-sales svg"), "viewBox") == "0 -200 56 200"
+  expect tab.texts(css(".daily-sales .grid-line span")) == ["0", "100", "200"]
+}

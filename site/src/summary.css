@@ -47,7 +47,7 @@ dt + dd {
 .loss dt + dd,
 .difference.worse { color: #ffa9a9 }
 
-@media (width < 60rem) {
+@media (width < 75rem) {
   .summary { grid-template-columns: repeat(4, 1fr) }
 }
 
