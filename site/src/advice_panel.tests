@@ -70,3 +70,10 @@ test "Keep applying stops as soon as the planner steps in" {
   wait(5s)
   expect margin(tab) == stopped_at and tab.is_visible("Keep applying")
 }
+
+test "the advice foretells the leftovers" {
+  tab = open_with(round_season())
+  promise = tab.texts(css(".advice dd"))[2]
+  tab.click("Apply")
+  expect "{promise} units" == "260 → {tab.texts(css(".summary .leftovers dd"))[0]}"
+}

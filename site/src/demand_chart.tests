@@ -1,6 +1,6 @@
 import test_tabs { css }
 import ./examples { round_season, stairs_of }
-import ./pages { hold, open_with, point_in, shape }
+import ./pages { hold, is_at, open_with, point_in, shape }
 import ./season { Season }
 
 with test_tabs
@@ -37,4 +37,10 @@ test "the whole curve can be sketched in one stroke" {
   point_in(tab, ".demand", 56.0, 4000.0)
   tab.pointer_up()
   expect tab.texts(css(".reach")) == ["40.0% at $200.00", "44.0% at $160.00", "48.0% at $120.00"]
+}
+
+test "a knot is on the curve, and a step's guide is level with that step" {
+  tab = open_with(round_season())
+  expect is_at(tab, "Share who would pay $160.00", ".demand svg", x: 30.0, y: 16000.0)
+  expect is_at(tab, css(".reach", text: "30.0% at $160.00"), ".prices .plot > svg", y: 16000.0)
 }

@@ -34,3 +34,18 @@ pub fn enter(tab: BrowserTab, field: Str, text: Str) {
   tab.type(field, text)
   tab.press("enter")
 }
+
+// Whether the middle of an element is within two pixels of a point, in a chart's own units.
+pub fn is_at(tab: BrowserTab, target: Str, chart: Str, x: F64? = none, y: F64? = none) -> Bool {
+  view_box = (tab.attribute(css(chart), "viewBox") else "").split(' ').list()
+  [_, minus_top, width, height] =
+    view_box.filter_map(number => number.to_float()) else panic("that isn't a chart")
+  (plot, box) = (tab.bounding_box(css(chart)), tab.bounding_box(target))
+  if x is some(across)
+      and (plot.x + plot.width * across / width - box.x - box.width / 2.0).abs() > 2.0 {
+    return false
+  }
+
+  up = y else return true
+  (plot.y + plot.height * (-minus_top - up) / height - box.y - box.height / 2.0).abs() <= 2.0
+}

@@ -1,6 +1,6 @@
 import test_tabs { BrowserTab, css, open_tab }
 import ./examples { round_season }
-import ./pages { hold, margin, open_with, point_in, shape }
+import ./pages { hold, is_at, margin, open_with, point_in, shape }
 
 with test_tabs
 
@@ -172,4 +172,21 @@ test "leaving the window drops a drag" {
   tab.hide()
   tab.show()
   expect stairs(tab) == untouched
+}
+
+test "the dots and the holidays are where their days and prices say" {
+  tab = open_with(round_season())
+  chart = ".prices .plot > svg"
+  expect is_at(tab, "Cut 2", chart, x: 40.0, y: 12000.0)
+    and is_at(tab, "Floor line", chart, y: 8000.0)
+  expect is_at(tab, css(".holiday", text: "Black Friday"), chart, x: 20.5)
+  expect is_at(tab, css(".holiday", text: "Christmas"), chart, x: 49.5)
+}
+
+test "Undo in the middle of a drag leaves the change before it alone" {
+  tab = open_with(round_season())
+  tab.press_in("Cut 2", "right")
+  hold(tab, "Cut 1", ".prices", 30.0, 14000.0)
+  tab.press("ctrl+z")
+  expect stairs(tab) == "M 0 20000 H 20 V 16000 H 41 V 12000 H 56"
 }

@@ -1,6 +1,6 @@
 import test_tabs { css }
 import ./examples { round_season }
-import ./pages { open_with, shape }
+import ./pages { is_at, open_with, shape }
 
 with test_tabs
 
@@ -53,4 +53,9 @@ test "the axes are numbered to the scale that the shapes are drawn in" {
   expect tab.texts(css(".stock-left .grid-line span")) == ["0", "2,000"]
   expect tab.attribute(css(".daily-sales svg"), "viewBox") == "0 -200 56 200"
   expect tab.texts(css(".daily-sales .grid-line span")) == ["0", "100", "200"]
+}
+
+test "the sold-out flag stands where the line reaches zero" {
+  tab = open_with(round_season(units: 500))
+  expect is_at(tab, css(".flagpole"), ".stock-left svg", x: 28.0)
 }

@@ -1,6 +1,6 @@
 import test_tabs { css }
 import ./examples { round_season }
-import ./pages { hold, open_with, point_in, shape }
+import ./pages { hold, is_at, open_with, point_in, shape }
 
 with test_tabs
 
@@ -36,4 +36,9 @@ test "a finger on the open chart doesn't draw" {
   tab.finger_down(css(".traffic .plot > svg"), 3.5, -2500.0)
   tab.finger_up()
   expect tab.texts(css(".traffic .total")) == ["5,600 in all"]
+}
+
+test "a week's dot is on top of its bar" {
+  tab = open_with(round_season())
+  expect is_at(tab, "Shoppers in the week of Nov 13", ".traffic svg", x: 10.5, y: 700.0)
 }
