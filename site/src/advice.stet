@@ -12,11 +12,6 @@ pub fn margin_with(season: Season, stairs: Staircase) -> Usd {
   Season { ..season, stairs }.margin()
 }
 
-// Returns none if the rules don't allow the change.
-pub fn gain_from(season: Season, change: Change) -> Usd? {
-  margin_with(season, try season.stairs.after(change)) - season.margin()
-}
-
 pub fn suggest(season: Season) -> Suggestion? {
   // It's one change, it keeps the planner's rules, and it raises the margin by just what it says.
   claim if result is some(best) {

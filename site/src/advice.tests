@@ -1,4 +1,4 @@
-import ./examples { SeasonParts, round_season, stairs_of }
+import ./examples { round_season, stairs_of }
 
 test "scarce stock is best kept from the cut altogether" {
   // All 500 would sell at $200 by New Year, and any cut before then sells some for less.
@@ -20,9 +20,4 @@ test "a glut is cut to the floor itself, though lower would pay" {
   }) else panic("one price over the floor is allowed")
 
   expect suggest(season)?.change == :move(0, Step { day: 0, price: 151.25 })
-}
-
-test "a change that the rules forbid has no gain" {
-  expect gain_from(round_season(), :move(1, Step { day: 6, price: 160 })) is none
-  expect gain_from(round_season(), :move(1, Step { day: 20, price: 160 })) == 0
 }

@@ -1,6 +1,6 @@
 import test_tabs { BrowserTab, css }
 import ./examples { round_season, stairs_of }
-import ./pages { hold, open_with, shape }
+import ./pages { hold, open_with, point_in, shape }
 
 with test_tabs
 
@@ -19,4 +19,11 @@ test "a held step shows where it may go, and where that pays" {
   expect shade_at(tab, 6, 15999) is none and shade_at(tab, 20, 7999) is none
   tab.pointer_up()
   expect tab.count(css(".heat-map")) == 0
+}
+
+test "a new cut is green only where it beats having no cut" {
+  tab = open_with(Season { ..round_season(units: 500), stairs: stairs_of([(0, 200)]) })
+  point_in(tab, ".prices", 20.0, 12000.0)
+  tab.pointer_down()
+  expect shade_at(tab, 20, 19999) == 0 and shape(tab, ".shade-5") == ""
 }

@@ -125,7 +125,7 @@ task drop_drag_on_leaving {
 // In the middle of a gesture, it's the gesture that's undone.
 pub fn undo_change() {
   var restored = copy @settled
-  if not @is_changing and @history.undo(edit restored) { @store.set(restored) }
+  if @drag is none and not @is_changing and @history.undo(edit restored) { @store.set(restored) }
   cancel()
 }
 

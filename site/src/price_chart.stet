@@ -41,7 +41,7 @@ pub view PriceChart() {
         <Floor price={@stairs.rules.floor}/>
         if planner.forecast.sold_out_on() is some(day) { <EmptyShelf after={day}/> }
         if planner.before_drag is some(season) and planner.held?.step() is some(index) {
-          <HeatMap season={season} index={index}/>
+          <HeatMap season={season} index={index} baseline={planner.settled.margin()}/>
         } else if not planner.is_changing and planner.suggestion is some(best) {
           <path class="suggested" d={outline(best.stairs)}/>
         }

@@ -186,7 +186,7 @@ test "the dots and the holidays are where their days and prices say" {
 test "Undo in the middle of a drag leaves the change before it alone" {
   tab = open_with(round_season())
   tab.press_in("Cut 2", "right")
-  hold(tab, "Cut 1", ".prices", 30.0, 14000.0)
+  hold(tab, "Cut 1", ".prices", each(20.0, 30.0), 16000.0)
   tab.press("ctrl+z")
   expect stairs(tab) == "M 0 20000 H 20 V 16000 H 41 V 12000 H 56"
 }

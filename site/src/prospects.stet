@@ -11,13 +11,16 @@ const shade_thresholds = [40, 70, 88, 97]
 // A place that gains nothing has shade 0, and those nearest the best gain have the darkest.
 pub data Prospect { step: Step, shade: Int }
 
-pub fn for_step(season: Season, index: Size) -> List<Prospect> {
+// Gains are measured from `baseline`, since a cut that's being added has to beat not adding it.
+pub fn for_step(season: Season, index: Size, baseline: Usd) -> List<Prospect> {
   prices = grips.prices_open_to(season.stairs, index)
   places = grips.days_open_to(season.stairs, index)
     .flat_map(day => prices.map(price => Step { day, price }))
-  gains = places.map(
-    step => advice.gain_from(season, :move(index, step)) else panic("this place is open")
-  )
+  gains = places.map(step => {
+    moved = season.stairs.after(:move(index, step)) else panic("this place is open")
+    advice.margin_with(season, moved) - baseline
+  })
+
   best = gains.max() else 0
   List.filled_by(places.size, i => Prospect { step: places[i], shade: shade(gains[i], best) })
 }
