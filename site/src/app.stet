@@ -2,6 +2,7 @@
 import icons { Icon }
 import widgets/shortcuts { Command }
 import widgets/toasts
+import widgets/tooltips
 import ./advice_panel { AdvicePanel }
 import ./demand_chart { DemandChart }
 import ./guide { Guide }
@@ -60,5 +61,6 @@ view Page() {
     <Guide/>
     <LinkOpener/>
     <toasts.ToastList/>
+    <tooltips.Tooltips/>
   </main>
 }

@@ -23,7 +23,7 @@ pub view AddButton() {
   <button
     class="small"
     disabled={@cut is none}
-    title={if @cut is none { "There's no room for another cut." } else { none }}
+    data-tip={if @cut is none { "There's no room for another cut." } else { none }}
     on.click={add()}
   >
     <Icon name={icons.plus}/>"Add a cut"

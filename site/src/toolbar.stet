@@ -15,7 +15,7 @@ pub view Toolbar() {
     <button
       class="ghost icon"
       aria-label="Undo"
-      title="Undo"
+      data-tip="Undo"
       disabled={not planner.can_undo}
       on.click={planner.undo_change()}
     >
@@ -24,7 +24,7 @@ pub view Toolbar() {
     <button
       class="ghost icon"
       aria-label="Redo"
-      title="Redo"
+      data-tip="Redo"
       disabled={not planner.can_redo}
       on.click={planner.redo_change()}
     >

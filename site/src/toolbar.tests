@@ -1,4 +1,4 @@
-import test_tabs { css }
+import test_tabs { css, role, wait }
 import ./examples { round_season }
 import ./pages { margin, open_with }
 
@@ -12,4 +12,12 @@ test "an example replaces the season, and Undo brings it back" {
   expect tab.value("Units") == "3200" and tab.value("Price floor, $") == "60.00"
   tab.click("Undo")
   expect margin(tab) == "$117,160.00"
+}
+
+test "an icon button says what it does when the pointer rests on it" {
+  tab = open_with(round_season())
+  tab.press_in("Cut 1", "right")
+  tab.hover("Undo")
+  wait(2s)
+  expect tab.texts(role(:tooltip)) == ["Undo"]
 }
