@@ -1,6 +1,8 @@
-import test_tabs { becomes_true, css, open_tab, wait }
+import test_tabs { BrowserTab, becomes_true, css, open_tab, wait }
 import ./examples { round_season, stairs_of }
-import ./pages { hold, margin, open_with, shape }
+import ./money { Price }
+import ./pages { enter, hold, margin, open_with, shape }
+import ./presets { Preset }
 
 with test_tabs
 
@@ -76,4 +78,81 @@ test "the advice foretells the leftovers" {
   promise = tab.texts(css(".advice dd"))[2]
   tab.click("Apply")
   expect "{promise} units" == "260 → {tab.texts(css(".summary .leftovers dd"))[0]}"
+}
+
+fn advice_in(tab: BrowserTab) -> List<Text> { tab.texts(css(".advice > p")) }
+
+fn hit_with(steps: [(Int, Price)]) -> Season {
+  hit = Preset.hit.season()
+  Season { ..hit, stairs: stairs_of(steps).under(hit.stairs.rules) }
+}
+
+test "a cut that's moved past another is drawn, applied, renumbered and undone" {
+  tab = open_tab("/")
+  before = shape(tab, ".stairs")
+  after = "M 0 18999 H 5 V 15499 H 18 V 14999 H 49 V 8999 H 56"
+  expect advice_in(tab) == [
+    "Bring the Dec 11 cut forward to Nov 11, and make it $154.99 instead of $114.99.",
+    "+$9,890.00 of margin",
+  ]
+  expect shape(tab, ".suggested") == after
+  expect tab.texts(css(".advice dd"))[3].ends_with("→ 532")
+
+  tab.click("Apply")
+  expect margin(tab) == "$104,859.00" and shape(tab, ".stairs") == after
+  expect tab.texts(css(".summary .sell-out dd")) == ["Dec 25", "532 buyers turned away"]
+  expect tab.value("Opening price in dollars") == "189.99"
+  expect [1, 2, 3].map(cut => tab.value("Cut {cut} in dollars")) == ["154.99", "149.99", "89.99"]
+  expect [1, 2, 3].map(cut => tab.value("Day of cut {cut}")) == ["5", "18", "49"]
+
+  tab.click("Undo")
+  expect margin(tab) == "$94,969.00" and shape(tab, ".stairs") == before
+}
+
+test "a cut is only moved past another if the minimum days leave room for it" {
+  (days, date, price, gain) =
+    each(("7", "Nov 13", "$154.99", "+$9,680.00"), ("10", "Dec 4", "$134.99", "+$8,030.00"))
+  tab = open_tab("/")
+  enter(tab, "Days between cuts", days)
+  expect advice_in(tab) == [
+    "Bring the Dec 11 cut forward to {date}, and make it {price} instead of $114.99.",
+    "{gain} of margin",
+  ]
+}
+
+test "there's advice when all that helps is to bring a cut ahead of another" {
+  tab = open_with(hit_with([(0, 199.99), (15, 184.99), (51, 179.99)]))
+  expect margin(tab) == "$271,345.00"
+  expect advice_in(tab) == [
+    "Bring the Dec 27 cut forward to Nov 13, and make it $194.99 instead of $179.99.",
+    "+$325.01 of margin",
+  ]
+}
+
+test "there's advice when all that helps is to put a cut off until after another" {
+  tab = open_with(hit_with([(0, 194.99), (10, 189.99), (20, 184.99)]))
+  expect margin(tab) == "$272,215.00"
+  expect advice_in(tab) == [
+    "Put off the Nov 16 cut until Dec 29, and make it $174.99 instead of $189.99.",
+    "+$205.00 of margin",
+  ]
+
+  tab.click("Keep applying")
+  wait(100ms)
+  expect margin(tab) == "$272,420.00"
+  expect shape(tab, ".stairs") == "M 0 19499 H 20 V 18499 H 53 V 17499 H 56"
+}
+
+test "a cut may be moved past three others" {
+  expect advice_in(open_with(Preset.deal_hunters.season())) == [
+    "Bring the Dec 25 cut forward to Nov 10, and make it $189.99 instead of $94.99.",
+    "+$30,860.00 of margin",
+  ]
+}
+
+test "a cut stays between its neighbors when that's best" {
+  expect advice_in(open_with(Preset.overbought.season())) == [
+    "Bring the Nov 26 cut forward to Nov 13, and make it $104.99 instead of $139.99.",
+    "+$82,126.71 of margin",
+  ]
 }
