@@ -3,7 +3,7 @@ import ./calendar
 import ./ladder
 import ./money { Price, Usd }
 import ./season { Season }
-import ./staircase { Change, Staircase, Step }
+import ./staircase { Change, Staircase, Step, is_one_step_from }
 
 // `stairs` is the staircase once the change has been made.
 pub data Suggestion { change: Change, stairs: Staircase, gain: Usd }
@@ -21,9 +21,9 @@ pub fn suggest(season: Season) -> Suggestion? {
       and best.gain > 0
   }
 
-  // No change that's in the running does better, and if there's no suggestion, none helps at all.
-  claim every change: Change {
-    if is_in_the_running(season.stairs, change) and season.stairs.after(change) is some(other) {
+  // No staircase that's one step away does better, and if there's no suggestion, none helps at all.
+  claim every other: Staircase {
+    if is_rival(season.stairs, other) {
       margin_with(season, other) <= season.margin() + (result?.gain else 0)
     }
   }
@@ -44,6 +44,14 @@ pub fn suggest(season: Season) -> Suggestion? {
   }
 
   best
+}
+
+// The staircases that a suggestion has to match or beat. This mustn't rely on Change or `after`, or
+// it would leave out whatever they do.
+spec fn is_rival(mine: Staircase, other: Staircase) -> Bool {
+  other.rules == mine.rules
+    and is_one_step_from(mine.steps, other.steps)
+    and every step in other.steps { ladder.prices_for(mine).has(step.price) }
 }
 
 // Any step may be removed, and one may be moved or added to any day at any price on the ladder.

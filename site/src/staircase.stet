@@ -92,6 +92,17 @@ spec fn steps_after(steps: [Step], change: Change) -> [Step] {
   }
 }
 
+// One step has been removed, added or moved to anywhere, and all the rest are as they were.
+pub spec fn is_one_step_from(mine: [Step], other: [Step]) -> Bool {
+  (any i in 0..mine.size { without(mine, i) == other })
+    or (any j in 0..other.size { mine == without(other, j) })
+    or (any i in 0..mine.size {
+      any j in 0..other.size { without(mine, i) == without(other, j) }
+    })
+}
+
+spec fn without(steps: [Step], index: Int) -> [Step] { steps[..index] + steps[index + 1..] }
+
 // Fits the staircase to new rules. Prices are lifted to the floor and cuts are put off until
 // they're far enough apart. A cut is dropped if it then cuts nothing or comes after New Year.
 pub fn Staircase.under(self, rules: Rules) -> Staircase {
