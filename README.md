@@ -32,6 +32,9 @@ The brief left these open.
 - **A single change** moves one step (its day, its price or both), adds one or removes one. The
   prices that are tried are $44.99, $49.99 and so on, the floor, and those already in the staircase.
   A run of such changes can stop short of the best possible staircase.
+- **A suggestion may move a cut past others,** but only if that earns more than any other kind of
+  change. Cuts are always numbered in date order. Dragging, the arrow keys, the heat map and the
+  ledger keep a cut between its neighbors.
 - The season is November 6 to December 31, 2027. Prices run from $40 to $200, with at most seven
   cuts. A week has up to 3,000 shoppers, and a shipment up to 20,000 units.
 
@@ -47,7 +50,7 @@ These are proved for every season, of any calculation that finishes. That none p
 | Each line of the ledger is its price times its units, and the lines add up to the days' units and revenue. | ledger.stet |
 | No staircase goes under its floor, raises its price, or has cuts closer than the minimum. | staircase.stet |
 | A suggestion is one change that keeps those rules, and raises the margin by exactly the amount that it gives. | advice.stet |
-| No single change, at the prices that are tried, does better. If there's no suggestion, none of them helps. | advice.stet |
+| No allowed staircase that differs from yours by one step moved to any day, added or removed, at the prices that are tried, earns more than the suggested one. If there's no suggestion, none earns more than yours. | advice.stet |
 | The demand curve is never higher at a dearer dot than at a cheaper one. | demand.stet |
 
 The rest is only tested:
@@ -55,6 +58,7 @@ The rest is only tested:
 - How many shoppers want to buy each day. That's compared with seasons worked by hand, and with a
   separate model that doesn't round.
 - The sell-out day, and the cost of waiting, including that it's never negative.
+- Which change is suggested when several earn the same.
 - Where a drag lands, and how a staircase is fitted to new rules.
 - All that the page draws and says, and undo, saving, links and the CSV.
 

@@ -43,6 +43,15 @@ pub fn suggest(season: Season) -> Suggestion? {
     if gain > (best?.gain else 0) { best = Suggestion { change, stairs, gain } }
   }
 
+  prove every other: Staircase {
+    if is_rival(season.stairs, other) { margin_with(season, other) <= margin + (best?.gain else 0) }
+  } by {
+    change = staircase.change_between(season.stairs, other)
+    prove is_in_the_running(season.stairs, change)
+    prove season.stairs.after(change) == other
+    prove candidates.has(change)
+  }
+
   best
 }
 
@@ -62,7 +71,8 @@ spec fn is_in_the_running(stairs: Staircase, change: Change) -> Bool {
   }
 }
 
-// A tie goes to the earlier change, so the list begins with those that keep the staircase simple.
+// A tie goes to the earlier change, so the list begins with those that keep the staircase simple,
+// and ends with those that take a cut past another.
 fn changes(stairs: Staircase) -> List<Change> {
   claim every change: Change {
     if is_in_the_running(stairs, change) and stairs.after(change) is not none { result.has(change) }
@@ -90,7 +100,13 @@ fn changes(stairs: Staircase) -> List<Change> {
     }
   }
 
-  changes
+  changes.filter(change => not passes_a_step(stairs, change))
+    + changes.filter(change => passes_a_step(stairs, change))
+}
+
+fn passes_a_step(stairs: Staircase, change: Change) -> Bool {
+  :move(index, to) = change else return false
+  to.day > stairs.end_of(index) or (index > 0 and to.day < stairs.steps[index - 1].day)
 }
 
 fn removals(count: Size) -> List<Change> {

@@ -1,4 +1,5 @@
-import ./examples { round_season, stairs_of }
+import ./examples { SeasonParts, round_season, stairs_of }
+import ./presets { Preset }
 
 test "scarce stock is best kept from the cut altogether" {
   // All 500 would sell at $200 by New Year, and any cut before then sells some for less.
@@ -20,4 +21,67 @@ test "a glut is cut to the floor itself, though lower would pay" {
   }) else panic("one price over the floor is allowed")
 
   expect suggest(season)?.change == :move(0, Step { day: 0, price: 151.25 })
+}
+
+test "a cut can be moved past another when there's no room to add one" {
+  var season = Preset.too_deep.season()
+  last_cuts = [52, 53, 54, 55].map(day => Step { day, price: Usd.units(100 * (140 - day)) })
+  rules = staircase.Rules { floor: 75, min_days: 1 }
+  season.stairs = Staircase.of(season.stairs.steps + last_cuts, rules) else panic("seven cuts fit")
+
+  best = suggest(season) else panic("an early cut helps")
+  expect best.stairs.steps.map(step => step.day) == [0, 1, 18, 49, 52, 53, 54, 55]
+}
+
+test "a move past another cut gives way to any other change that earns as much" {
+  // With shoppers in just one week, the first cut does nothing, and could stand in for any other.
+  (week, last_price, expected, place) = each(
+    (
+      7,
+      Price(180),
+      Change.move(2, Step { day: 17, price: 124.99 }),
+      Step { day: 49, price: 124.99 },
+    ),
+    (
+      6,
+      Price(150),
+      Change.add(3, Step { day: 49, price: 104.99 }),
+      Step { day: 49, price: 104.99 },
+    ),
+  )
+  var season = round_season(units: 20_000)
+  season.market.traffic = List.filled_by(8, other => if other == week { 700 } else { 0 })
+  season.stairs = stairs_of([(0, 200), (10, 190), (20, last_price)])
+
+  best = suggest(season) else panic("a deeper cut helps")
+  passed = season.stairs.after(:move(1, place)) else panic("there's room after the last cut")
+  expect margin_with(season, passed) == margin_with(season, best.stairs)
+  expect best.change == expected
+}
+
+// Every single change that leaves the steps in their order, from the one that's preferred in a tie.
+fn orderly_changes(stairs: Staircase) -> List<Staircase> {
+  steps = stairs.steps
+  var lists = List.filled_by(steps.size, i => steps[..i] + steps[i + 1..])
+  prices = ladder.prices_for(stairs)
+  for replaced in [1, 0] {
+    for i in 0..=steps.size - replaced {
+      (before, after) = (steps[..i], steps[i + replaced..])
+      for day in (before.last()?.day else 0)..(after.first()?.day else calendar.days) {
+        for price in prices { lists.push(before + [Step { day, price }] + after) }
+      }
+    }
+  }
+
+  lists.filter_map(list => Staircase.of(list, stairs.rules))
+}
+
+test "the steps stay in their order unless passing one earns more" (parts: SeasonParts) {
+  season = parts.build()
+  best = suggest(season) else return
+  orderly = orderly_changes(season.stairs)
+  if orderly.first_where(other => margin_with(season, other) >= season.margin() + best.gain)
+      is some(as_good) {
+    expect best.stairs == as_good
+  }
 }

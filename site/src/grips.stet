@@ -60,7 +60,8 @@ pub fn nudged(season: Season, grip: Grip, by: Notches) -> Season {
   moved
 }
 
-// The days and the prices that a step could be moved to. Neither limits the other.
+// The days and the prices that a step could be moved to. Neither limits the other. They keep it
+// between its neighbors, since it would need a new day and a new price at once to pass one.
 pub fn days_open_to(stairs: Staircase, index: Size) -> List<Day> {
   step = stairs.steps[index]
   List

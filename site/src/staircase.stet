@@ -61,7 +61,8 @@ pub fn Staircase.step_on(self, day: Day) -> Step { @steps[@index_on(day)] }
 // The day after a step's last.
 pub fn Staircase.end_of(self, index: Size) -> Int { @steps.get(index + 1)?.day else calendar.days }
 
-// A change to a single step. An added step goes in before the one that now has its index.
+// A change to a single step. A moved step goes wherever its new day puts it, which may be past
+// others. An added step goes in before the one that now has its index.
 pub type Change = move(index: Size, to: Step) | add(index: Size, step: Step) | remove(index: Size)
 
 // Returns none if the change names a step that isn't there, or would break a rule.
@@ -74,7 +75,10 @@ pub fn Staircase.after(self, change: Change) -> Staircase? {
 
   var steps = copy @steps
   match change {
-    :move(index, to) if index < steps.size => steps[index] = to
+    :move(index, to) if index < steps.size => {
+      _ = steps.remove(index)
+      steps.insert(steps.find_where(step => step.day > to.day) else steps.size, to)
+    }
     :add(index, step) if index <= steps.size => steps.insert(index, step)
     :remove(index) if index < steps.size => _ = steps.remove(index)
     else => return none
@@ -85,11 +89,19 @@ pub fn Staircase.after(self, change: Change) -> Staircase? {
 
 spec fn steps_after(steps: [Step], change: Change) -> [Step] {
   match change {
-    :move(index, to) if index < steps.size => steps[..index] + [to] + steps[index + 1..]
+    :move(index, to) if index < steps.size => {
+      others = without(steps, index)
+      place = place_for(others, to.day)
+      others[..place] + [to] + others[place..]
+    }
     :add(index, step) if index <= steps.size => steps[..index] + [step] + steps[index..]
-    :remove(index) if index < steps.size => steps[..index] + steps[index + 1..]
+    :remove(index) if index < steps.size => without(steps, index)
     else => []
   }
+}
+
+spec fn place_for(steps: [Step], day: Day) -> Int {
+  steps.find_where(step => step.day > day) else steps.size
 }
 
 // One step has been removed, added or moved to anywhere, and all the rest are as they were.
@@ -102,6 +114,25 @@ pub spec fn is_one_step_from(mine: [Step], other: [Step]) -> Bool {
 }
 
 spec fn without(steps: [Step], index: Int) -> [Step] { steps[..index] + steps[index + 1..] }
+
+// Every staircase that's one step away is the result of some Change, which this finds.
+pub spec fn change_between(before: Staircase, after: Staircase) -> Change {
+  require is_one_step_from(before.steps, after.steps)
+  claim steps_after(before.steps, result) == after.steps
+  claim if result is :move(_, step) | :add(_, step) { after.steps.has(step) }
+
+  (mine, other) = (before.steps, after.steps)
+  (in_mine, in_other) = (range_list(0, mine.size), range_list(0, other.size))
+  if in_mine.first_where(i => without(mine, i) == other) is some(i) { return :remove(i) }
+  if in_other.first_where(j => mine == without(other, j)) is some(j) { return :add(j, other[j]) }
+
+  // A step has been moved, so both of these are found.
+  from = in_mine.first_where(i => in_other.any(j => without(mine, i) == without(other, j))) else 0
+  to = in_other.first_where(j => without(mine, from) == without(other, j)) else 0
+  prove without(mine, from) == without(other, to)
+  prove place_for(without(other, to), other[to].day) == to
+  :move(from, other[to])
+}
 
 // Fits the staircase to new rules. Prices are lifted to the floor and cuts are put off until
 // they're far enough apart. A cut is dropped if it then cuts nothing or comes after New Year.

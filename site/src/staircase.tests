@@ -39,6 +39,21 @@ test "the opening price can't be removed or put off" {
   expect not allows(:move(0, Step { day: 1, price: 199.99 }))
 }
 
+test "a cut that's moved past another takes its place in date order" {
+  expect three_steps().after(:move(2, Step { day: 13, price: 150 }))?.steps
+    == stairs_of([(0, 199.99), (13, 150), (20, 149.99)]).steps
+  expect three_steps().after(:move(1, Step { day: 47, price: 80 }))?.steps
+    == stairs_of([(0, 199.99), (40, 99.99), (47, 80)]).steps
+}
+
+test "a step can't pass another by breaking a rule" {
+  expect not allows(:move(2, Step { day: 14, price: 150 }))
+  expect not allows(:move(2, Step { day: 13, price: 149.99 }))
+  expect not allows(:move(1, Step { day: 47, price: 79.99 }))
+  expect not allows(:move(2, Step { day: 0, price: 200 }))
+  expect not allows(:move(0, Step { day: 30, price: 120 }))
+}
+
 test "a higher floor lifts the first price under it, and drops the cuts after that" {
   expect three_steps().under(Rules { floor: 150, min_days: 7 }).steps
     == stairs_of([(0, 199.99), (20, 150)]).steps
