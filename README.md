@@ -49,7 +49,7 @@ These are proved for every season, of any calculation that finishes. That none p
 | No day sells more than its buyers want, and no buyer is turned away while there's stock. | season.stet |
 | Each line of the ledger is its price times its units, and the lines add up to the days' units and revenue. | ledger.stet |
 | No staircase goes under its floor, raises its price, or has cuts closer than the minimum. | staircase.stet |
-| A suggestion is one change that keeps those rules, and raises the margin by exactly the amount that it gives. | advice.stet |
+| A suggestion moves, adds or removes one step and leaves the others as they are. It keeps those rules, and raises the margin by exactly the amount that it gives. | advice.stet |
 | No allowed staircase that differs from yours by one step moved to any day, added or removed, at the prices that are tried, earns more than the suggested one. If there's no suggestion, none earns more than yours. | advice.stet |
 | The demand curve is never higher at a dearer dot than at a cheaper one. | demand.stet |
 

@@ -13,9 +13,10 @@ pub fn margin_with(season: Season, stairs: Staircase) -> Usd {
 }
 
 pub fn suggest(season: Season) -> Suggestion? {
-  // It's one change, it keeps the planner's rules, and it raises the margin by just what it says.
+  // It changes one step, keeps the planner's rules, and raises the margin by just what it says.
   claim if result is some(best) {
     season.stairs.after(best.change) == best.stairs
+      and is_one_step_from(season.stairs.steps, best.stairs.steps)
       and staircase.keeps_rules(best.stairs.steps, season.stairs.rules)
       and margin_with(season, best.stairs) == season.margin() + best.gain
       and best.gain > 0

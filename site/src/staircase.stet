@@ -72,6 +72,9 @@ pub fn Staircase.after(self, change: Change) -> Staircase? {
   }
 
   claim (result is not none) == keeps_rules(steps_after(@steps, change), @rules)
+  claim if result is some(changed) { is_one_step_from(@steps, changed.steps) } by {
+    changes_one_step(@steps, change)
+  }
 
   var steps = copy @steps
   match change {
@@ -114,6 +117,20 @@ pub spec fn is_one_step_from(mine: [Step], other: [Step]) -> Bool {
 }
 
 spec fn without(steps: [Step], index: Int) -> [Step] { steps[..index] + steps[index + 1..] }
+
+// No Change touches more than one step.
+proof fn changes_one_step(steps: [Step], change: Change) {
+  spec changed = steps_after(steps, change)
+  claim changed.is_empty() or is_one_step_from(steps, changed)
+
+  match change {
+    :move(index, to) if index < steps.size => {
+      prove without(steps, index) == without(changed, place_for(without(steps, index), to.day))
+    }
+    :add(index, _) if index <= steps.size => { prove steps == without(changed, index) }
+    else => {}
+  }
+}
 
 // Every staircase that's one step away is the result of some Change, which this finds.
 pub spec fn change_between(before: Staircase, after: Staircase) -> Change {
