@@ -1,4 +1,6 @@
 // The demand curve, which is the share of shoppers who would pay each price.
+must not panic
+
 import json { Json }
 import ./money { Price, Usd }
 
@@ -22,6 +24,10 @@ pub type Curve { pub readonly percents: List<Percent> }
 pub Curve is Json
 
 pub fn Curve.of(take percents: List<Percent>) -> Curve? {
+  claim (result is not none)
+    == (percents.size == knots and every knot in 1..knots { percents[knot] <= percents[knot - 1] })
+  claim if result is some(curve) { curve.percents == percents }
+
   if percents.size != knots { return none }
   for knot in 1..knots {
     if percents[knot] > percents[knot - 1] { return none }
@@ -30,19 +36,48 @@ pub fn Curve.of(take percents: List<Percent>) -> Curve? {
   Curve { percents }
 }
 
-pub fn price_at(knot: Knot) -> Usd { money.lowest_price + knot_spacing * knot }
+pub fn price_at(knot: Knot) -> Usd {
+  claim result.units == 4000 + 2000 * knot
+
+  money.lowest_price + knot_spacing * knot
+}
 
 // How many of each `whole_share` shoppers would pay this price.
 pub fn Curve.share_at(self, price: Price) -> Int {
+  claim 0 <= result <= whole_share
+
+  // At a knot it's that knot's percent, and between two it's on the straight line that joins them.
+  claim every knot in 0..knots {
+    if price == price_at(knot) { 100 * result == @percents[knot] * whole_share }
+  }
+
+  claim every knot in 0..knots - 1 {
+    if price_at(knot) <= price <= price_at(knot + 1) {
+      result
+        == @percents[knot] * (price_at(knot + 1) - price).units
+          + @percents[knot + 1] * (price - price_at(knot)).units
+    }
+  }
+
   cents = (price - money.lowest_price).units
   below = min(cents / cents_between_knots, knots - 2)
   past = cents - below * cents_between_knots
   @percents[below] * (cents_between_knots - past) + @percents[below + 1] * past
 }
 
+// A cut never puts shoppers off, even by a cent between two knots.
+pub proof fn cheaper_sells_no_less(curve: Curve, cheaper: Price, dearer: Price) {
+  require cheaper <= dearer
+  claim curve.share_at(cheaper) >= curve.share_at(dearer)
+}
+
 // Moves one knot, which pushes along any others that are in its way.
 pub fn Curve.shaped(self, knot: Knot, percent: Percent) -> Curve {
   claim result.percents[knot] == percent
+  claim every other, before in @percents {
+    is_in_the_way = if other < knot { before < percent } else { other == knot or before > percent }
+    result.percents[other] == if is_in_the_way { percent } else { before }
+  }
 
   var percents = List<Percent>()
   for other, before in @percents {
@@ -59,25 +94,3 @@ pub fn Curve.shaped(self, knot: Knot, percent: Percent) -> Curve {
 
   Curve { percents }
 }
-
-fn example() -> Curve {
-  Curve.of([90, 80, 70, 60, 50, 40, 30, 20, 0]) else panic("this curve falls")
-}
-
-test "the curve passes through its knots, and runs straight between them" {
-  expect example().share_at(40.00) == whole_share * 90 / 100
-  expect example().share_at(180.00) == whole_share * 20 / 100
-  expect example().share_at(185.00) == whole_share * 15 / 100
-  expect example().share_at(199.99) == 20
-  expect example().share_at(200.00) == 0
-}
-
-test "a knot pushes only those that are in its way" {
-  expect example().shaped(4, 75).percents == [90, 80, 75, 75, 75, 40, 30, 20, 0]
-  expect example().shaped(4, 25).percents == [90, 80, 70, 60, 25, 25, 25, 20, 0]
-}
-
-expect Curve.of([90, 80, 70, 60, 50, 40, 30, 20, 21]) is none
-expect Curve.of([90, 80]) is none
-expect price_at(knots - 1) == money.highest_price
-expect knot_spacing.units == cents_between_knots and whole_share == 100 * cents_between_knots

@@ -10,9 +10,9 @@ pub type Price = Usd where lowest_price <= it <= highest_price
 
 // An amount such as "$1,204.50" or "−$3.00".
 pub fn dollars(amount: Usd) -> Text {
-  cents = amount.units.abs()
+  (whole, cents) = ((amount.units / 100).abs(), (amount.units % 100).abs())
   sign = if amount < 0 { "−" } else { "" }
-  "{sign}${(cents / 100).with_commas()}.{(cents % 100).zero_pad(2)}"
+  "{sign}${whole.with_commas()}.{cents.zero_pad(2)}"
 }
 
 // A difference, which has a plus sign if it's a gain.
@@ -21,4 +21,5 @@ pub fn signed(amount: Usd) -> Text {
 }
 
 expect dollars(1204.50) == "$1,204.50" and dollars(0) == "$0.00" and dollars(-0.05) == "−$0.05"
+expect dollars(-1204.50) == "−$1,204.50"
 expect signed(3) == "+$3.00" and signed(-3) == "−$3.00" and signed(0) == "$0.00"
