@@ -1,4 +1,6 @@
 // A season's prices, and the store's rules for cutting them.
+must not panic
+
 import json { Json }
 import ./calendar { Day }
 import ./money { Price }
@@ -56,10 +58,22 @@ pub fn Staircase.index_on(self, day: Day) -> Size {
   @steps.find_last_where(step => step.day <= day) else panic("the first step is on the first day")
 }
 
-pub fn Staircase.step_on(self, day: Day) -> Step { @steps[@index_on(day)] }
+pub fn Staircase.step_on(self, day: Day) -> Step {
+  // It's the latest step to have begun, and so the cheapest of them.
+  claim @steps.has(result) and result.day <= day
+  claim every step in @steps {
+    if step.day <= day { step.day <= result.day and step.price >= result.price }
+  }
+
+  @steps[@index_on(day)]
+}
 
 // The day after a step's last.
-pub fn Staircase.end_of(self, index: Size) -> Int { @steps.get(index + 1)?.day else calendar.days }
+pub fn Staircase.end_of(self, index: Size) -> Int {
+  claim result == if index + 1 < @steps.size { @steps[index + 1].day } else { calendar.days }
+
+  @steps.get(index + 1)?.day else calendar.days
+}
 
 // A change to a single step. A moved step goes wherever its new day puts it, which may be past
 // others. An added step goes in before the one that now has its index.
@@ -154,7 +168,25 @@ pub spec fn change_between(before: Staircase, after: Staircase) -> Change {
 // Fits the staircase to new rules. Prices are lifted to the floor and cuts are put off until
 // they're far enough apart. A cut is dropped if it then cuts nothing or comes after New Year.
 pub fn Staircase.under(self, rules: Rules) -> Staircase {
+  spec kept = result.steps
+  spec last = kept[kept.size - 1]
   claim result.rules == rules
+
+  // The steps that are kept are the first ones, and none is lifted or put off more than it must be.
+  claim kept.size <= @steps.size
+  claim every i in 0..kept.size { kept[i].price == max(@steps[i].price, rules.floor) }
+  claim every i in 1..kept.size {
+    kept[i].day == max(@steps[i].day, kept[i - 1].day + rules.min_days)
+  }
+
+  // A cut is only dropped if no other could follow the last that's kept.
+  claim if kept.size < @steps.size {
+    last.price == rules.floor or last.day + rules.min_days > calendar.last_day
+  }
+
+  // A new rule never spoils a plan that keeps it already, or makes any day cheaper than planned.
+  claim if keeps_rules(@steps, rules) { kept == @steps }
+  claim every day: Day { result.step_on(day).price >= @step_on(day).price }
 
   opening = Step { day: 0, price: max(@steps[0].price, rules.floor) }
   var fitted = Staircase { steps: [opening], rules }
