@@ -26,6 +26,12 @@ The brief left these open.
   adds sales. Some who can afford it hold out anyway. Both know the plan, and come on the day of the
   deepest cut that's within their patience. The *cost of waiting shoppers* is the margin without the
   holdouts, less the margin with them.
+- **Shoppers are whole, and fractions are carried forward.** A day has a seventh of its week's
+  visitors. Those willing to pay its price are added to a running total, and the day gets the whole
+  shoppers by which that total, rounded down, has grown. So 3/7 of a shopper a day comes to 0, 0, 1,
+  0, 1, 0, 1. Holdouts are a share of each day's whole willing shoppers, and those who come back are
+  a share of its visitors who could pay the cut but not that day's price. Each of those has a running
+  total of its own, which carries on from one cut to the next. A fraction left at New Year is lost.
 - **Margin** is revenue, plus a clearance value for each leftover, less the whole shipment's cost.
 - **The minimum days between cuts** also runs from opening day to the first cut. Tightening a rule
   lifts, delays or drops the steps that break it.

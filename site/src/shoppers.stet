@@ -1,6 +1,9 @@
 // Who comes to the shelf each day wanting to buy, whether or not there's any stock.
+must not panic
+
 import ./calendar { Day }
 import ./demand { Curve, Percent }
+import ./headcount { Headcount }
 import ./staircase { Staircase }
 
 pub const max_traffic = 3000
@@ -23,7 +26,8 @@ pub data Waiting {
 pub data Market { traffic: List<Visitors>, curve: Curve, waiting: Waiting }
   where traffic.size == calendar.weeks
 
-pub type Count = Int where it >= 0
+// No count of shoppers can be more than the busiest season has.
+pub type Count = Int where 0 <= it <= calendar.weeks * max_traffic
 
 // One day's would-be buyers, or those of them who got a unit.
 pub data Crowd { walked_in: Count = 0, came_back: Count = 0, held_out: Count = 0 }
@@ -32,9 +36,10 @@ pub fn Crowd.total(self) -> Int { @walked_in + @came_back + @held_out }
 
 // Turns fractions of shoppers into whole ones. What's left over is carried to the next day, so that
 // rounding loses less than one shopper in the whole season.
-type Tally { parts_per_shopper: Int, carried: Int = 0 }
+type Tally { parts_per_shopper: Size, carried: Int = 0 }
+  claim 0 <= @carried < @parts_per_shopper
 
-fn Tally.add(edit self, parts: Int) -> Int {
+fn Tally.add(edit self, parts: Size) -> Int {
   total = @carried + parts
   @carried = total % @parts_per_shopper
   total / @parts_per_shopper
@@ -42,7 +47,15 @@ fn Tally.add(edit self, parts: Int) -> Int {
 
 // The crowd on each day of the season.
 pub fn crowds(market: Market, stairs: Staircase) -> List<Crowd> {
+  spec rule = Headcount { market, stairs }
   claim result.size == calendar.days
+
+  // Each kind of buyer is counted exactly, on every day.
+  claim every day in 0..calendar.days {
+    result[day].walked_in == rule.willing(day) - rule.holdouts(day)
+      and result[day].held_out == rule.holdouts_due(day, calendar.days)
+      and result[day].came_back == rule.comebacks_due(day, calendar.days)
+  }
 
   // A week's visitors times a share is a day's shoppers, in these parts.
   parts = 7 * demand.whole_share
@@ -52,18 +65,39 @@ pub fn crowds(market: Market, stairs: Staircase) -> List<Crowd> {
 
   var crowds = List.filled(calendar.days, Crowd {})
   for day in 0..calendar.days {
+    invariant willing.carried == rule.willing_parts_before(day) % parts
+    invariant holding_out.carried == rule.holdout_parts_before(day) % 100
+    invariant coming_back.carried == rule.comeback_parts_before(day) % (100 * parts)
+    invariant every done in 0..day {
+      crowds[done].walked_in == rule.willing(done) - rule.holdouts(done)
+    }
+
+    invariant every due in 0..calendar.days { crowds[due].held_out == rule.holdouts_due(due, day) }
+    invariant every due in 0..calendar.days {
+      crowds[due].came_back == rule.comebacks_due(due, day)
+    }
+
+    invariant every crowd in crowds { crowd.held_out <= rule.willing_parts_before(day) / parts }
+    invariant every crowd in crowds {
+      crowd.came_back <= rule.comeback_parts_before(day) / (100 * parts)
+    }
+
+    proof headcount.one_more_day(rule, day)
     visitors = market.traffic[day / 7]
     share = market.curve.share_at(stairs.step_on(day).price)
     crowds[day].walked_in = willing.add(visitors * share)
 
     awaited = stairs.step_on(min(day + market.waiting.days, calendar.last_day))
+    prove crowds[day].walked_in == rule.willing(day) and awaited == rule.awaited(day)
     if awaited.day <= day { continue }
 
     holdouts = holding_out.add(crowds[day].walked_in * market.waiting.hold_out)
+    prove holdouts == rule.holdouts(day)
     crowds[day].walked_in -= holdouts
     crowds[awaited.day].held_out += holdouts
 
     priced_out = visitors * (market.curve.share_at(awaited.price) - share)
+    prove priced_out * market.waiting.come_back == rule.comeback_parts(day)
     crowds[awaited.day].came_back += coming_back.add(priced_out * market.waiting.come_back)
   }
 

@@ -26,6 +26,25 @@ test "a trickle of shoppers isn't rounded away" {
   expect crowds(market, stairs_of([(0, 200)])).sum(crowd => crowd.total()) == 5
 }
 
+test "a shopper is counted on the day that the fractions add up to a whole one" {
+  // Three sevenths of a shopper would pay $200 on each day of the first week, and none after that.
+  market = Market { ..round_market(), traffic: [30, 0, 0, 0, 0, 0, 0, 0] }
+  expect crowds(market, stairs_of([(0, 200)]))[..8].map(crowd => crowd.walked_in)
+    == [0, 0, 1, 0, 1, 0, 1, 0]
+}
+
+test "the fraction of a shopper who'd have waited for one cut is carried on to the next" {
+  found = crowds(round_market(come_back: 34, hold_out: 15), round_stairs())
+
+  // A shopper and a half hold out each day before the first cut, and four and a half before the
+  // next.
+  expect found[13..20].map(crowd => crowd.walked_in) == [9, 8, 9, 8, 9, 8, 9]
+  expect found[20].held_out == 10 and found[40].held_out == 32
+
+  // Each cut brings back 47.6 shoppers.
+  expect found[20].came_back == 47 and found[40].came_back == 48
+}
+
 test "holding out moves buyers later, and loses none" (market: MarketParts, stairs: StairsParts) {
   patient = market.build()
   eager = Market { ..patient, waiting: Waiting { ..patient.waiting, hold_out: 0 } }
