@@ -5,6 +5,8 @@ import ./demand { whole_share }
 import ./shoppers { Market, max_traffic }
 import ./staircase { Staircase, Step }
 
+part proofs/headcount
+
 pub spec data Headcount { market: Market, stairs: Staircase }
 
 // Fractions of a shopper are counted exactly, in parts. A day has a seventh of its week's visitors.
@@ -111,12 +113,23 @@ pub spec fn Headcount.comebacks_due(self, due: Int, until: Int) -> Int {
   range_list(0, until).sum(day => if @awaited(day).day == due { @comebacks(day) } else { 0 })
 }
 
-pub proof fn one_more_day(rule: Headcount, day: Int) {
-  require day >= 0
-  claim rule.willing_parts_before(day + 1)
-    == rule.willing_parts_before(day) + rule.willing_parts(day)
-  claim rule.holdout_parts_before(day + 1)
-    == rule.holdout_parts_before(day) + rule.holdout_parts(day)
-  claim rule.comeback_parts_before(day + 1)
-    == rule.comeback_parts_before(day) + rule.comeback_parts(day)
+// Everyone who's at the shelf on a day.
+pub spec fn Headcount.buyers(self, day: Int) -> Int {
+  opaque
+
+  @willing(day)
+    - @holdouts(day)
+    + @holdouts_due(day, calendar.days)
+    + @comebacks_due(day, calendar.days)
+}
+
+pub spec fn Headcount.buyers_before(self, day: Int) -> Int {
+  opaque
+
+  range_list(0, day).sum(earlier => @buyers(earlier))
+}
+
+// In sevenths of a visitor.
+pub spec fn Headcount.visitors_before(self, day: Int) -> Int {
+  range_list(0, day).sum(earlier => @weekly_visitors(earlier))
 }

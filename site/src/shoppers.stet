@@ -103,3 +103,41 @@ pub fn crowds(market: Market, stairs: Staircase) -> List<Crowd> {
 
   crowds
 }
+
+// By the end of any day, no more shoppers have wanted a unit than have visited the store.
+pub proof fn buyers_never_outnumber_visitors(market: Market, stairs: Staircase, last: Day) {
+  spec found = crowds(market, stairs)
+  claim 7 * found[..last + 1].sum(crowd => crowd.total())
+    <= range_list(0, last + 1).sum(day => market.traffic[day / 7])
+  claim found.sum(crowd => crowd.total()) <= market.traffic.sum()
+
+  spec rule = Headcount { market, stairs }
+  crowds_add_up(market, stairs, last + 1)
+  headcount.buyers_fit_visitors(rule, last + 1)
+  sum_same(
+    range_list(0, last + 1),
+    day => market.traffic[day / 7],
+    day => rule.weekly_visitors(day),
+  )
+  crowds_add_up(market, stairs, calendar.days)
+  headcount.buyers_fit_visitors(rule, calendar.days)
+  headcount.visitors_in_weeks(rule, calendar.weeks)
+}
+
+// Nobody who waited turns up on a day that has no cut.
+pub proof fn returns_need_a_cut(market: Market, stairs: Staircase, day: Day) {
+  require not stairs.steps[1..].any(cut => cut.day == day)
+
+  spec crowd = crowds(market, stairs)[day]
+  claim crowd.held_out == 0 and crowd.came_back == 0
+
+  headcount.returns_are_on_cut_days(Headcount { market, stairs }, day, calendar.days)
+}
+
+pub proof fn crowds_add_up(market: Market, stairs: Staircase, days: Int) {
+  require 0 <= days <= calendar.days
+  claim crowds(market, stairs)[..days].sum(crowd => crowd.total())
+    == Headcount { market, stairs }.buyers_before(days)
+
+  if days > 0 { crowds_add_up(market, stairs, days - 1) }
+}
