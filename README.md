@@ -32,6 +32,9 @@ The brief left these open.
   0, 1, 0, 1. Holdouts are a share of each day's whole willing shoppers, and those who come back are
   a share of its visitors who could pay the cut but not that day's price. Each of those has a running
   total of its own, which carries on from one cut to the next. A fraction left at New Year is lost.
+- **On the day that the stock runs out,** holdouts are served first, then those who came back, and
+  then that day's own visitors. They all pay the same price, so the order changes how many sales are
+  put down to waiting, and not the margin. Anyone who finds the shelf empty doesn't come again.
 - **Margin** is revenue, plus a clearance value for each leftover, less the whole shipment's cost.
 - **The minimum days between cuts** also runs from opening day to the first cut. Tightening a rule
   lifts, delays or drops the steps that break it.

@@ -1,4 +1,6 @@
 // Plays a season out, a day at a time, and adds up what it earns.
+must not panic
+
 import json { Json }
 import ./calendar { Day }
 import ./money { Price, Usd }
@@ -23,10 +25,20 @@ pub fn SalesDay.revenue(self) -> Usd { @price * @units() }
 pub fn SalesDay.turned_away(self) -> Int { @wanted.total() - @units() }
 
 pub data Forecast { days: List<SalesDay>, sold: Count, left: Count, revenue: Usd, margin: Usd }
+  where days.size == calendar.days
 
 // Those who waited are at the door when it opens, so on the day that stock runs out they're first.
+spec fn is_served_in_turn(wanted: Crowd, sold: Crowd) -> Bool {
+  sold.held_out <= wanted.held_out
+    and sold.came_back <= wanted.came_back
+    and sold.walked_in <= wanted.walked_in
+    and (sold.held_out == wanted.held_out or sold.came_back + sold.walked_in == 0)
+    and (sold.came_back == wanted.came_back or sold.walked_in == 0)
+}
+
 fn serve(wanted: Crowd, stock: Count) -> Crowd {
   claim result.total() == min(wanted.total(), stock)
+  claim is_served_in_turn(wanted, result)
 
   held_out = min(wanted.held_out, stock)
   came_back = min(wanted.came_back, stock - held_out)
@@ -36,11 +48,11 @@ fn serve(wanted: Crowd, stock: Count) -> Crowd {
 
 pub fn Season.forecast(self) -> Forecast {
   spec days = result.days
+  spec crowds = shoppers.crowds(@market, @stairs)
 
   // Units sold plus units left equal the shipment, at New Year and at the close of every day.
   claim result.sold + result.left == @shipment.units
   claim result.sold == days.sum(day => day.units())
-  claim days.size == calendar.days
   claim every i in 0..days.size {
     days[..i + 1].sum(day => day.units()) + days[i].left == @shipment.units
   }
@@ -50,6 +62,13 @@ pub fn Season.forecast(self) -> Forecast {
   claim result.revenue == days.sum(day => day.price * day.units())
   claim result.margin
     == result.revenue + @shipment.clearance * result.left - @shipment.cost * @shipment.units
+  claim result.margin.units.abs() <= 20_000 * money.highest_price.units
+
+  // The buyers are the market's, and holdouts are served first, and then those who came back.
+  claim every i in 0..calendar.days { days[i].wanted == crowds[i] }
+  claim every day in days { is_served_in_turn(day.wanted, day.sold) }
+  claim result.sold == min(crowds.sum(crowd => crowd.total()), @shipment.units)
+  claim result.turned_away() == crowds.sum(crowd => crowd.total()) - result.sold
 
   // Nothing is sold to nobody or under the floor, and nobody is turned away from a stocked shelf.
   claim every day in days { day.turned_away() >= 0 and day.price >= @stairs.rules.floor }
@@ -57,6 +76,8 @@ pub fn Season.forecast(self) -> Forecast {
 
   var sales = List<SalesDay>(), left: Count = @shipment.units, revenue: Usd = 0
   for day, wanted in shoppers.crowds(@market, @stairs) {
+    invariant 0 <= revenue <= money.highest_price * (@shipment.units - left)
+
     price = @stairs.step_on(day).price
     sold = serve(wanted, left)
     left -= sold.total()
@@ -68,7 +89,11 @@ pub fn Season.forecast(self) -> Forecast {
   Forecast { days: sales, sold: @shipment.units - left, left, revenue, margin }
 }
 
-pub fn Season.margin(self) -> Usd { @forecast().margin }
+pub fn Season.margin(self) -> Usd {
+  claim result == @forecast().margin
+
+  @forecast().margin
+}
 
 // The day on which the last unit goes, if it does.
 pub fn Forecast.sold_out_on(self) -> Day? { Day.of(try @days.find_where(day => day.left == 0)) }

@@ -14,6 +14,16 @@ test "when the stock runs out on the day of a cut, those who waited are served f
   expect forecast.days[40].sold == Crowd { held_out: 42, came_back: 8 }
 }
 
+test "on that day holdouts come first, then those who came back, and then those who walk in" {
+  // On the day of the second cut, 42 have held out, 70 come back and 50 walk in.
+  (stock, served) = each(
+    (41, Crowd { held_out: 41 }),
+    (42 + 70, Crowd { held_out: 42, came_back: 70 }),
+    (42 + 70 + 1, Crowd { held_out: 42, came_back: 70, walked_in: 1 }),
+  )
+  expect round_season(units: 186 + 642 + stock).forecast().days[40].sold == served
+}
+
 test "selling the last unit to the last shopper is selling out" {
   forecast = round_season(units: 1740).forecast()
   expect forecast.sold_out_on() == 55 and forecast.turned_away() == 0
