@@ -67,6 +67,10 @@ pub fn Season.forecast(self) -> Forecast {
   // The buyers are the market's, and holdouts are served first, and then those who came back.
   claim every i in 0..calendar.days { days[i].wanted == crowds[i] }
   claim every day in days { is_served_in_turn(day.wanted, day.sold) }
+  claim every i in 0..calendar.days {
+    days[i].left == max(@shipment.units - crowds[..i + 1].sum(crowd => crowd.total()), 0)
+  }
+
   claim result.sold == min(crowds.sum(crowd => crowd.total()), @shipment.units)
   claim result.turned_away() == crowds.sum(crowd => crowd.total()) - result.sold
 
@@ -96,7 +100,38 @@ pub fn Season.margin(self) -> Usd {
 }
 
 // The day on which the last unit goes, if it does.
-pub fn Forecast.sold_out_on(self) -> Day? { Day.of(try @days.find_where(day => day.left == 0)) }
+pub fn Forecast.sold_out_on(self) -> Day? {
+  claim (result is none) == every day in @days { day.left > 0 }
+  claim if result is some(last) {
+    @days[last].left == 0 and every earlier in 0..last { @days[earlier].left > 0 }
+  }
+
+  Day.of(try @days.find_where(day => day.left == 0))
+}
+
+// What a planner relies on when she reads that day, or reads that there's none.
+pub proof fn sell_out_day_is_right(season: Season) {
+  spec forecast = season.forecast()
+  spec days = forecast.days
+  spec crowds = shoppers.crowds(season.market, season.stairs)
+
+  // There's no such day just when something is left at New Year, and then nobody is turned away.
+  claim (forecast.sold_out_on() is none) == (forecast.left > 0)
+  claim if forecast.left > 0 { forecast.turned_away() == 0 }
+
+  // It's the day on which the buyers so far reach the shipment.
+  claim if forecast.sold_out_on() is some(last) {
+    crowds[..last].sum(crowd => crowd.total()) < season.shipment.units
+      and crowds[..last + 1].sum(crowd => crowd.total()) >= season.shipment.units
+  }
+
+  // Nobody is turned away before it, something is sold on it, and nothing is sold after it.
+  claim if forecast.sold_out_on() is some(last) {
+    (every earlier in 0..last { days[earlier].turned_away() == 0 })
+      and days[last].units() > 0
+      and every later in last + 1..calendar.days { days[later].units() == 0 }
+  }
+}
 
 pub fn Forecast.turned_away(self) -> Int { @days.sum(day => day.turned_away()) }
 
