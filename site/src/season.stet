@@ -3,9 +3,13 @@ must not panic
 
 import json { Json }
 import ./calendar { Day }
+import ./demand { Percent }
+import ./headcount { Headcount }
 import ./money { Price, Usd }
-import ./shoppers { Count, Crowd, Market }
+import ./shoppers { Count, Crowd, Market, Waiting }
 import ./staircase { Staircase }
+
+part proofs/season
 
 pub type Units = Int where 1 <= it <= 20_000
 pub type UnitValue = Usd where 0 <= it <= money.highest_price
@@ -139,7 +143,15 @@ pub fn Forecast.turned_away(self) -> Int { @days.sum(day => day.turned_away()) }
 pub data WaitingBill { if_nobody_waited: Usd, comeback_gain: Usd, holdout_cost: Usd }
 
 pub fn Season.waiting_bill(self) -> WaitingBill {
+  spec come_back = @market.waiting.come_back
+  spec if_none_held_out = @with_waiting(come_back, 0).margin()
+  claim result.if_nobody_waited == @with_waiting(0, 0).margin()
+  claim result.comeback_gain == if_none_held_out - @with_waiting(0, 0).margin()
+  claim result.holdout_cost == if_none_held_out - @margin()
   claim result.if_nobody_waited + result.comeback_gain - result.holdout_cost == @margin()
+
+  // Holding out never earns the store anything, whatever the rounding and however scarce the stock.
+  claim result.holdout_cost >= 0 by { holdouts_never_pay(self) }
 
   var imagined = copy self
   imagined.market.waiting.hold_out = 0
@@ -151,5 +163,12 @@ pub fn Season.waiting_bill(self) -> WaitingBill {
     if_nobody_waited,
     comeback_gain: without_holdouts - if_nobody_waited,
     holdout_cost: without_holdouts - @margin(),
+  }
+}
+
+spec fn Season.with_waiting(self, come_back: Percent, hold_out: Percent) -> Season {
+  Season {
+    ..self,
+    market: Market { ..@market, waiting: Waiting { ..@market.waiting, come_back, hold_out } },
   }
 }

@@ -134,6 +134,15 @@ pub proof fn returns_need_a_cut(market: Market, stairs: Staircase, day: Day) {
   headcount.returns_are_on_cut_days(Headcount { market, stairs }, day, calendar.days)
 }
 
+// The bill for waiting relies on this, since it takes a kind of waiting away by setting it to 0%.
+pub proof fn zero_percent_is_nobody(market: Market, stairs: Staircase, day: Day) {
+  spec crowd = crowds(market, stairs)[day]
+  claim if market.waiting.hold_out == 0 { crowd.held_out == 0 }
+  claim if market.waiting.come_back == 0 { crowd.came_back == 0 }
+
+  headcount.nobody_is_due_at_zero(Headcount { market, stairs }, day, calendar.days)
+}
+
 pub proof fn crowds_add_up(market: Market, stairs: Staircase, days: Int) {
   require 0 <= days <= calendar.days
   claim crowds(market, stairs)[..days].sum(crowd => crowd.total())

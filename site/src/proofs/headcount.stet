@@ -114,3 +114,64 @@ pub proof fn returns_are_on_cut_days(rule: Headcount, due: Int, until: Int) {
     only_wait_for_a_cut(rule, until - 1)
   }
 }
+
+// The two differ only in that nobody in `eager` holds out.
+pub spec fn is_without_holdouts(eager: Headcount, rule: Headcount) -> Bool {
+  eager.stairs == rule.stairs
+    and eager.market
+      == Market { ..rule.market, waiting: shoppers.Waiting { ..rule.market.waiting, hold_out: 0 } }
+}
+
+proof fn totals_without_holdouts(rule: Headcount, eager: Headcount, day: Int) {
+  require is_without_holdouts(eager, rule), day >= 0
+  claim eager.willing_parts_before(day) == rule.willing_parts_before(day)
+  claim eager.comeback_parts_before(day) == rule.comeback_parts_before(day)
+  claim eager.holdout_parts_before(day) == 0
+
+  if day > 0 {
+    totals_without_holdouts(rule, eager, day - 1)
+    one_more_day(rule, day - 1)
+    one_more_day(eager, day - 1)
+  }
+}
+
+proof fn comebacks_without_holdouts(rule: Headcount, eager: Headcount, by: Int, until: Int) {
+  require is_without_holdouts(eager, rule), until >= 0
+  claim eager.comebacks_back(by, until) == rule.comebacks_back(by, until)
+
+  if until > 0 {
+    comebacks_without_holdouts(rule, eager, by, until - 1)
+    totals_without_holdouts(rule, eager, until - 1)
+    totals_without_holdouts(rule, eager, until)
+  }
+}
+
+// Holding out moves buyers later, and neither loses nor adds any.
+pub proof fn holding_out_only_delays(rule: Headcount, eager: Headcount, day: Int) {
+  require is_without_holdouts(eager, rule), 0 <= day <= calendar.days
+  claim rule.buyers_before(day) <= eager.buyers_before(day)
+  claim if day == calendar.days { rule.buyers_before(day) == eager.buyers_before(day) }
+
+  buyers_so_far(rule, day)
+  buyers_so_far(eager, day)
+  returns_follow_waits(rule, day, calendar.days)
+  returns_follow_waits(eager, day, calendar.days)
+  totals_without_holdouts(rule, eager, day)
+  comebacks_without_holdouts(rule, eager, day, calendar.days)
+}
+
+pub proof fn nobody_is_due_at_zero(rule: Headcount, due: Int, until: Int) {
+  require until >= 0
+  claim if rule.market.waiting.hold_out == 0 {
+    rule.holdout_parts_before(until) == 0 and rule.holdouts_due(due, until) == 0
+  }
+
+  claim if rule.market.waiting.come_back == 0 {
+    rule.comeback_parts_before(until) == 0 and rule.comebacks_due(due, until) == 0
+  }
+
+  if until > 0 {
+    nobody_is_due_at_zero(rule, due, until - 1)
+    one_more_day(rule, until - 1)
+  }
+}
