@@ -36,7 +36,7 @@ pub view LedgerPanel() {
     data_table.actions_column("Remove"),
   ]
   live table =
-    data_table.table(rows(ledger.lines(planner.forecast.days)), row => "{row.index}", @columns)
+    data_table.table(rows(ledger.lines(planner.forecast)), row => "{row.index}", @columns)
 
   <section class="panel ledger" tabindex="-1">
     <header>

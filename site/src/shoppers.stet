@@ -7,6 +7,7 @@ import ./headcount { Headcount }
 import ./staircase { Staircase }
 
 pub const max_traffic = 3000
+pub const max_shoppers = calendar.weeks * max_traffic
 pub const max_wait = 28
 
 pub type Visitors = Int where 0 <= it <= max_traffic
@@ -27,7 +28,7 @@ pub data Market { traffic: List<Visitors>, curve: Curve, waiting: Waiting }
   where traffic.size == calendar.weeks
 
 // No count of shoppers can be more than the busiest season has.
-pub type Count = Int where 0 <= it <= calendar.weeks * max_traffic
+pub type Count = Int where 0 <= it <= max_shoppers
 
 // One day's would-be buyers, or those of them who got a unit.
 pub data Crowd { walked_in: Count = 0, came_back: Count = 0, held_out: Count = 0 }
