@@ -1,5 +1,7 @@
 // The things on the charts that can be moved, and what moving them does to the season. A drag and
 // an arrow key both come down to a number of notches, so they can't disagree.
+must not panic
+
 import ./calendar { Day, Week }
 import ./demand { Knot }
 import ./ladder
@@ -20,7 +22,14 @@ pub fn Grip.step(self) -> Size? {
   }
 }
 
-pub data Notches { right: Int = 0, up: Int = 0 }
+// Whether the grip is part of this staircase, if it's part of a step.
+pub fn Grip.is_on(self, stairs: Staircase) -> Bool { (@step() else 0) < stairs.steps.size }
+
+// A thousand notches is past the edge of every chart.
+const most_notches = 1000
+
+pub type NotchCount = Int where -most_notches <= it <= most_notches
+pub data Notches { right: NotchCount = 0, up: NotchCount = 0 }
 
 // How many notches a drag has covered, given its length in the units of the grip's chart.
 pub fn Grip.notches(self, x: F64, y: F64) -> Notches {
@@ -33,11 +42,26 @@ pub fn Grip.notches(self, x: F64, y: F64) -> Notches {
   }
 }
 
-// A thousand notches is past the edge of every chart.
-fn nearest(notches: F64) -> Int { notches.round().to_int_clamped(-1000, 1000) }
+fn nearest(notches: F64) -> NotchCount {
+  notches.round().to_int_clamped(-most_notches, most_notches)
+}
 
 // Moves a grip as far toward its goal as the rules allow.
 pub fn nudged(season: Season, grip: Grip, by: Notches) -> Season {
+  require grip.is_on(season.stairs)
+
+  // A grip on the price chart leaves the market alone, and any other leaves the staircase alone.
+  claim result.shipment == season.shipment and result.market.waiting == season.market.waiting
+  claim if grip is :week(_) | :knot(_) {
+    result.stairs == season.stairs
+  } else {
+    result.market == season.market
+  }
+
+  claim if grip.step() is some(index) {
+    result.stairs == with_step_nudged(season.stairs, index, by)
+  }
+
   var moved = copy season
 
   // A grip that moves along one line takes either pair of arrow keys.
@@ -63,6 +87,11 @@ pub fn nudged(season: Season, grip: Grip, by: Notches) -> Season {
 // The days and the prices that a step could be moved to. Neither limits the other. They keep it
 // between its neighbors, since it would need a new day and a new price at once to pass one.
 pub fn days_open_to(stairs: Staircase, index: Size) -> List<Day> {
+  require index < stairs.steps.size
+  claim every day: Day { result.has(day) == stairs.has_room_on(index, day) } by {
+    staircase.passing_takes_both(stairs, index, Step { ..stairs.steps[index], day })
+  }
+
   step = stairs.steps[index]
   List
     .filled_by(calendar.days, day => Day(day))
@@ -70,21 +99,54 @@ pub fn days_open_to(stairs: Staircase, index: Size) -> List<Day> {
 }
 
 pub fn prices_open_to(stairs: Staircase, index: Size) -> List<Price> {
+  require index < stairs.steps.size
+  claim every price: Price {
+    result.has(price) == (ladder.prices_for(stairs).has(price) and stairs.has_room_at(index, price))
+  } by {
+    staircase.passing_takes_both(stairs, index, Step { ..stairs.steps[index], price })
+  }
+
   step = stairs.steps[index]
   ladder.prices_for(stairs)
     .filter(price => stairs.after(:move(index, Step { ..step, price })) is not none)
 }
 
 fn with_step_nudged(stairs: Staircase, index: Size, by: Notches) -> Staircase {
+  proved require index < stairs.steps.size
+  spec from = stairs.steps[index]
+  spec to = result.steps[index]
+
+  // Only that step moves, and it keeps its place among the others.
+  claim result.rules == stairs.rules and result.steps.size == stairs.steps.size
+  claim result.steps == stairs.steps.with_item_at(index, to)
+
+  // No open day is nearer to where it was sent, and nor is any open price on the ladder.
+  claim every day: Day {
+    if stairs.has_room_on(index, day) {
+      (to.day - from.day - by.right).abs() <= (day - from.day - by.right).abs()
+    }
+  }
+
+  claim ladder.prices_for(stairs).has(to.price)
+  claim every price in ladder.prices_for(stairs) {
+    goal = from.price + ladder.spacing * by.up
+    if stairs.has_room_at(index, price) {
+      (to.price - goal).units.abs() <= (price - goal).units.abs()
+    }
+  }
+
   step = stairs.steps[index]
   (goal_day, goal_price) = (step.day + by.right, step.price + ladder.spacing * by.up)
   day = days_open_to(stairs, index).min_by(open => (open - goal_day).abs()) else step.day
   price =
     prices_open_to(stairs, index).min_by(open => (open - goal_price).units.abs()) else step.price
+  proof staircase.moves_in_place(stairs, index, Step { day, price })
   stairs.after(:move(index, Step { day, price })) else panic("both the day and the price are open")
 }
 
 fn with_floor_nudged(stairs: Staircase, rungs: Int) -> Staircase {
+  proved require rungs.abs() <= 2 * most_notches
+
   goal: Usd = stairs.rules.floor + ladder.spacing * rungs
   floor = min(max(goal, money.lowest_price), money.highest_price)
   stairs.under(Rules { ..stairs.rules, floor })

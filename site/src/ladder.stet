@@ -8,18 +8,21 @@ const rung_count = 32
 
 pub fn is_rung(price: Price) -> Bool { price.units % 500 == 499 }
 
-fn rung(number: Int) -> Price { money.lowest_price + spacing * (number + 1) - 0.01 }
+fn rung(number: Int) -> Price {
+  require 0 <= number < rung_count
+
+  money.lowest_price + spacing * (number + 1) - 0.01
+}
 
 pub const rungs: List<Price> = List.filled_by(rung_count, number => rung(number))
 
 // The rungs, the floor itself, and any price that has been typed for a step.
 pub fn prices_for(stairs: Staircase) -> List<Price> {
   claim every price: Price {
-    if is_rung(price)
+    result.has(price)
+      == (price.units % 500 == 499
         or price == stairs.rules.floor
-        or stairs.steps.any(step => step.price == price) {
-      result.has(price)
-    }
+        or stairs.steps.any(step => step.price == price))
   }
 
   var prices = copy rungs

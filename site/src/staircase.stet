@@ -165,6 +165,52 @@ pub spec fn change_between(before: Staircase, after: Staircase) -> Change {
   :move(from, other[to])
 }
 
+// The days and the prices that keep a step within the rules, and between its neighbors.
+pub spec fn Staircase.has_room_on(self, index: Size, day: Day) -> Bool {
+  require index < @steps.size
+
+  (if index == 0 { day == 0 } else { day >= @steps[index - 1].day + @rules.min_days })
+    and (index + 1 == @steps.size or day <= @steps[index + 1].day - @rules.min_days)
+}
+
+pub spec fn Staircase.has_room_at(self, index: Size, price: Price) -> Bool {
+  require index < @steps.size
+
+  price >= @rules.floor
+    and (index == 0 or price < @steps[index - 1].price)
+    and (index + 1 == @steps.size or price > @steps[index + 1].price)
+}
+
+// Any such day goes with any such price, and the step keeps its place.
+pub proof fn moves_in_place(stairs: Staircase, index: Size, to: Step) {
+  require index < stairs.steps.size
+  require stairs.has_room_on(index, to.day), stairs.has_room_at(index, to.price)
+  claim stairs.after(:move(index, to)) is some(moved)
+    and moved.steps == stairs.steps.with_item_at(index, to)
+
+  prove place_for(without(stairs.steps, index), to.day) == index
+  prove steps_after(stairs.steps, :move(index, to)) == stairs.steps.with_item_at(index, to)
+}
+
+// A step can't pass another while it keeps its day or its price.
+pub proof fn passing_takes_both(stairs: Staircase, index: Size, to: Step) {
+  require index < stairs.steps.size
+  require to.day == stairs.steps[index].day or to.price == stairs.steps[index].price
+  claim (stairs.after(:move(index, to)) is not none)
+    == (stairs.has_room_on(index, to.day) and stairs.has_room_at(index, to.price))
+
+  if stairs.has_room_on(index, to.day) and stairs.has_room_at(index, to.price) {
+    moves_in_place(stairs, index, to)
+  } else if stairs.after(:move(index, to)) is some(moved) {
+    place = place_for(without(stairs.steps, index), to.day)
+    prove moved.steps[place] == to
+    prove if place < index { moved.steps[place + 1] == stairs.steps[place] }
+    prove if place > index { moved.steps[place - 1] == stairs.steps[place] }
+    prove place == index
+    prove moved.steps == stairs.steps.with_item_at(index, to)
+  }
+}
+
 // Fits the staircase to new rules. Prices are lifted to the floor and cuts are put off until
 // they're far enough apart. A cut is dropped if it then cuts nothing or comes after New Year.
 pub fn Staircase.under(self, rules: Rules) -> Staircase {
