@@ -1,18 +1,25 @@
 // Finds the one change to the staircase that raises the margin most, by trying them all.
+must not panic
+
 import ./calendar
 import ./ladder
 import ./money { Price, Usd }
-import ./season { Season }
+import ./season { Margin, Season }
 import ./staircase { Change, Staircase, Step, is_one_step_from }
 
 // `stairs` is the staircase once the change has been made.
 pub data Suggestion { change: Change, stairs: Staircase, gain: Usd }
 
-pub fn margin_with(season: Season, stairs: Staircase) -> Usd {
+pub fn margin_with(season: Season, stairs: Staircase) -> Margin {
+  claim result
+    == Season { shipment: season.shipment, market: season.market, stairs }.forecast().margin
+
   Season { ..season, stairs }.margin()
 }
 
 pub fn suggest(season: Season) -> Suggestion? {
+  claim terminates
+
   // It changes one step, keeps the planner's rules, and raises the margin by just what it says.
   claim if result is some(best) {
     season.stairs.after(best.change) == best.stairs
@@ -21,6 +28,9 @@ pub fn suggest(season: Season) -> Suggestion? {
       and margin_with(season, best.stairs) == season.margin() + best.gain
       and best.gain > 0
   }
+
+  // It's at a price that's tried.
+  claim if result is some(best) { is_rival(season.stairs, best.stairs) }
 
   // No staircase that's one step away does better, and if there's no suggestion, none helps at all.
   claim every other: Staircase {
@@ -40,6 +50,7 @@ pub fn suggest(season: Season) -> Suggestion? {
     }
 
     stairs = season.stairs.after(change) else continue
+    prove is_in_the_running(season.stairs, change) and is_rival(season.stairs, stairs)
     gain = margin_with(season, stairs) - margin
     if gain > (best?.gain else 0) { best = Suggestion { change, stairs, gain } }
   }
@@ -79,6 +90,8 @@ fn changes(stairs: Staircase) -> List<Change> {
     if is_in_the_running(stairs, change) and stairs.after(change) is not none { result.has(change) }
   }
 
+  claim every change in result { is_in_the_running(stairs, change) }
+
   places = every_place(ladder.prices_for(stairs))
   count = stairs.steps.size
   changes = removals(count) + moves(count, places) + additions(count, places)
@@ -107,11 +120,13 @@ fn changes(stairs: Staircase) -> List<Change> {
 
 fn passes_a_step(stairs: Staircase, change: Change) -> Bool {
   :move(index, to) = change else return false
-  to.day > stairs.end_of(index) or (index > 0 and to.day < stairs.steps[index - 1].day)
+  to.day > stairs.end_of(index)
+    or (stairs.steps.get(index - 1) is some(earlier) and to.day < earlier.day)
 }
 
 fn removals(count: Size) -> List<Change> {
   claim every index in 0..count { result.has(:remove(index)) }
+  claim every change in result { change is :remove(_) }
 
   var changes = List<Change>()
   for index in 0..count { changes.push(:remove(index)) }
@@ -122,6 +137,8 @@ fn moves(count: Size, places: [Step]) -> List<Change> {
   claim every index in 0..count {
     every step in places { result.has(:move(index, step)) }
   }
+
+  claim every change in result { change is :move(_, step) and places.has(step) }
 
   var changes = List<Change>()
   for index in 0..count { changes.append(places.map(step => Change.move(index, step))) }
@@ -134,6 +151,8 @@ fn additions(count: Size, places: [Step]) -> List<Change> {
     every step in places { result.has(:add(index, step)) }
   }
 
+  claim every change in result { change is :add(_, step) and places.has(step) }
+
   var changes = List<Change>()
   for index in 1..count + 1 { changes.append(places.map(step => Change.add(index, step))) }
   changes
@@ -143,6 +162,8 @@ fn every_place(prices: [Price]) -> List<Step> {
   claim every step: Step {
     if prices.has(step.price) { result.has(step) }
   }
+
+  claim every step in result { prices.has(step.price) }
 
   var places = List<Step>()
   for day in 0..calendar.days {

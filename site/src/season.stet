@@ -14,6 +14,9 @@ part proofs/season
 pub type Units = Int where 1 <= it <= 20_000
 pub type UnitValue = Usd where 0 <= it <= money.highest_price
 
+// The largest shipment could at best be had for nothing and sold at $200, and at worst the reverse.
+pub type Margin = Usd where -4_000_000 <= it <= 4_000_000
+
 // Every unit is paid for at `cost`, and each that's left at New Year fetches `clearance`.
 pub data Shipment { units: Units, cost: UnitValue, clearance: UnitValue }
 
@@ -28,7 +31,7 @@ pub fn SalesDay.units(self) -> Int { @sold.total() }
 pub fn SalesDay.revenue(self) -> Usd { @price * @units() }
 pub fn SalesDay.turned_away(self) -> Int { @wanted.total() - @units() }
 
-pub data Forecast { days: List<SalesDay>, sold: Count, left: Count, revenue: Usd, margin: Usd }
+pub data Forecast { days: List<SalesDay>, sold: Count, left: Count, revenue: Usd, margin: Margin }
   where days.size == calendar.days
 
 // Those who waited are at the door when it opens, so on the day that stock runs out they're first.
@@ -66,7 +69,6 @@ pub fn Season.forecast(self) -> Forecast {
   claim result.revenue == days.sum(day => day.price * day.units())
   claim result.margin
     == result.revenue + @shipment.clearance * result.left - @shipment.cost * @shipment.units
-  claim result.margin.units.abs() <= 20_000 * money.highest_price.units
 
   // The buyers are the market's, and holdouts are served first, and then those who came back.
   claim every i in 0..calendar.days { days[i].wanted == crowds[i] }
@@ -97,7 +99,7 @@ pub fn Season.forecast(self) -> Forecast {
   Forecast { days: sales, sold: @shipment.units - left, left, revenue, margin }
 }
 
-pub fn Season.margin(self) -> Usd {
+pub fn Season.margin(self) -> Margin {
   claim result == @forecast().margin
 
   @forecast().margin
