@@ -1,10 +1,16 @@
 // One pointer's drag over a chart, from its press to its release.
+must not panic
+
 import ./frame { Point }
 import ./grips { Grip }
 import ./season { Season }
 import ./sketch { Pen }
 
 pub type Tool = grip(Grip) | pen(Pen)
+
+fn Tool.is_on(self, season: Season) -> Bool {
+  if self is :grip(grip) { grip.is_on(season.stairs) } else { true }
+}
 
 // `origin` is the season as it was at the press.
 pub type Drag {
@@ -14,8 +20,11 @@ pub type Drag {
   start: Point? = none,
   latest: Point? = none,
 }
+  claim @tool.is_on(@origin)
 
 pub fn Drag.new(tool: Tool, pointer: Int, take origin: Season) -> Drag {
+  require tool.is_on(origin)
+
   Drag { tool, pointer, origin }
 }
 

@@ -1,4 +1,6 @@
 // The ways that a season leaves the page: in a link, and as a spreadsheet.
+must not panic
+
 import codec
 import csv
 import json

@@ -1,4 +1,6 @@
 // Converts between a chart's own units, such as days and cents, and places on the screen.
+must not panic
+
 import ./calendar
 import ./money
 
@@ -24,9 +26,11 @@ pub fn Frame.point_of(self, event: PointerEvent) -> Point {
 }
 
 // A round distance between grid lines, such that two of them reach `largest`.
-pub fn grid_spacing(largest: Int) -> Int {
+pub fn grid_spacing(largest: Size) -> Int {
   var power = 1
   loop {
+    invariant power == 1 or 1 < 16 * power < largest
+
     for multiple in [10, 15, 20, 25, 30, 40, 50, 60, 80] {
       if 2 * multiple * power >= largest { return multiple * power }
     }

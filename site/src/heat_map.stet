@@ -1,11 +1,10 @@
 // While a step is held, this shows where it may go, and in green, where it would earn more.
 import ./ladder
-import ./money { Usd }
 import ./prospects { Prospect }
-import ./season { Season }
+import ./season { Margin, Season }
 
 // `season` is from before the drag, so the map is worked out just once.
-pub view HeatMap(season: Season, index: Size, baseline: Usd) {
+pub view HeatMap(season: Season, index: Size, baseline: Margin) {
   live places = prospects.for_step(season, index, baseline)
 
   <g class="heat-map">

@@ -1,8 +1,10 @@
 // What a step would gain in each place that it could be moved to.
+must not panic
+
 import ./advice
 import ./grips
 import ./money { Usd }
-import ./season { Season }
+import ./season { Margin, Season }
 import ./staircase { Step }
 
 pub const shades = 5
@@ -12,10 +14,26 @@ const shade_thresholds = [40, 70, 88, 97]
 pub data Prospect { step: Step, shade: Int }
 
 // Gains are measured from `baseline`, since a cut that's being added has to beat not adding it.
-pub fn for_step(season: Season, index: Size, baseline: Usd) -> List<Prospect> {
+pub fn for_step(season: Season, index: Size, baseline: Margin) -> List<Prospect> {
+  require index < season.stairs.steps.size
+
+  // Each place is between the step's neighbors, and is shaded just if it beats the baseline.
+  claim every place in result {
+    season.stairs.after(:move(index, place.step)) is some(moved)
+      and moved.steps == season.stairs.steps.with_item_at(index, place.step)
+      and (place.shade > 0) == (advice.margin_with(season, moved) > baseline)
+  }
+
   prices = grips.prices_open_to(season.stairs, index)
   places = grips.days_open_to(season.stairs, index)
     .flat_map(day => prices.map(price => Step { day, price }))
+  prove every step in places {
+    season.stairs.after(:move(index, step)) is some(moved)
+      and moved.steps == season.stairs.steps.with_item_at(index, step)
+  } by {
+    staircase.moves_in_place(season.stairs, index, step)
+  }
+
   gains = places.map(step => {
     moved = season.stairs.after(:move(index, step)) else panic("this place is open")
     advice.margin_with(season, moved) - baseline
@@ -27,6 +45,8 @@ pub fn for_step(season: Season, index: Size, baseline: Usd) -> List<Prospect> {
 
 // Many places gain nearly as much as the best, so the shades are closest together at the top.
 fn shade(gain: Usd, best: Usd) -> Int {
+  proved require -8_000_000 <= gain <= best <= 8_000_000
+
   if gain <= 0 { return 0 }
   1 + shade_thresholds.count(percent => gain * 100 >= best * percent)
 }

@@ -1,4 +1,6 @@
 // Redraws the traffic or the demand curve along a stroke of the pointer.
+must not panic
+
 import ./calendar
 import ./demand
 import ./frame { Point }
@@ -37,6 +39,8 @@ fn by_knot(point: Point) -> Mark {
 // The place where the stretch ends, and any that it jumped over, each with the stroke's value
 // there.
 fn crossings(from: Mark, to: Mark, count: Int) -> List<(Int, F64)> {
+  require count > 0
+
   first = from.place.round().to_int_clamped(0, count - 1)
   last = to.place.round().to_int_clamped(0, count - 1)
   var found = List<(Int, F64)>()

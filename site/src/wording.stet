@@ -1,4 +1,6 @@
 // Puts changes to the staircase, and refusals of them, into words.
+must not panic
+
 import ./calendar
 import ./money { Usd, dollars }
 import ./staircase { Change, Staircase, Step }
@@ -9,6 +11,8 @@ pub fn step_name(index: Size) -> Text {
 
 // `stairs` is the staircase before the change.
 pub fn instruction(stairs: Staircase, change: Change) -> Text {
+  require if change is :move(index, _) | :remove(index) { index < stairs.steps.size }
+
   match change {
     :add(_, step) => "Add a cut to {dollars(step.price)} on {calendar.label(step.day)}."
     :remove(index) => "Drop the {calendar.label(stairs.steps[index].day)} cut."
@@ -34,6 +38,8 @@ fn move_instruction(from: Step, to: Step) -> Text {
 
 // Why a step can't have this price.
 pub fn price_refusal(stairs: Staircase, index: Size, price: Usd) -> Text {
+  require index < stairs.steps.size
+
   if price < stairs.rules.floor {
     return "That's under the floor of {dollars(stairs.rules.floor)}."
   }
