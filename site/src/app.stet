@@ -1,4 +1,6 @@
 // A planner for a season of markdowns on one shipment of headphones.
+must be proved
+
 import icons { Icon }
 import widgets/shortcuts { Command }
 import widgets/toasts

@@ -27,8 +27,12 @@ pub fn Frame.point_of(self, event: PointerEvent) -> Point {
 
 // A round distance between grid lines, such that two of them reach `largest`.
 pub fn grid_spacing(largest: Size) -> Int {
+  claim terminates
+  claim 2 * result >= largest
+
   var power = 1
   loop {
+    decreases largest - power + 1
     invariant power == 1 or 1 < 16 * power < largest
 
     for multiple in [10, 15, 20, 25, 30, 40, 50, 60, 80] {
