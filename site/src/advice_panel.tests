@@ -156,3 +156,14 @@ test "a cut stays between its neighbors when that's best" {
     "+$82,126.71 of margin",
   ]
 }
+
+test "the advice's figures stay those of the season before a drag" {
+  tab = open_with(needless_cut())
+  before = tab.texts(css(".advice dd"))
+  hold(tab, "Cut 1", ".prices", 25.0, 16000.0)
+  expect margin(tab) != "$52,440.00" and tab.texts(css(".advice dd")) == before
+}
+
+test "the advice says so if the stock would never run out" {
+  expect open_with(round_season(units: 20_000)).texts(css(".advice dd"))[1] == "Never"
+}

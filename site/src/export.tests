@@ -1,4 +1,5 @@
 import ./examples { SeasonParts, round_season }
+import ./money { Usd }
 
 test "any season comes back from its link" (parts: SeasonParts) {
   expect from_fragment(fragment(parts.build())) == parts.build()
@@ -15,4 +16,28 @@ test "a link that has been edited to break a rule is refused" {
   text = json.encode(round_season())
   expect text.contains(honest)
   expect from_fragment(link_prefix + codec.base64_url(text.replace(honest, edited))) is none
+}
+
+test "the sell-out day's row counts only the waiters who were served, and the rest as turned away" {
+  // Of that day's 162 buyers, 42 held out and 70 came back.
+  (stock, row) = each(
+    (30, "2027-12-16,120.00,30,0,30,132,3600.00,0"),
+    (50, "2027-12-16,120.00,50,8,42,112,6000.00,0"),
+  )
+  expect spreadsheet(round_season(units: 186 + 642 + stock).forecast()).lines()[41] == row
+}
+
+test "any season's spreadsheet accounts for every unit and every cent" (parts: SeasonParts) {
+  season = parts.build()
+  var stock: Int = season.shipment.units, revenue: Usd = 0
+  for row in spreadsheet(season.forecast()).lines()[1..] {
+    [_, price, sold, _, _, _, takings, left] = row.split(',').list() else panic("a row is short")
+    units = sold.to_int() else panic("that isn't a count")
+    earned = (Usd.read(price) else panic("that isn't a price")) * units
+    stock -= units
+    revenue += earned
+    expect Usd.read(takings) == earned and left.to_int() == stock
+  }
+
+  expect stock == season.forecast().left and revenue == season.forecast().revenue
 }

@@ -56,3 +56,8 @@ test "cuts can be removed until only the opening price is left" {
   tab.click("Remove cut 1")
   expect figures(tab, 7) == ["$112,000.00"] and tab.count(css(".ledger tbody button")) == 0
 }
+
+test "the totals show a loss as one" {
+  expect open_with(round_season(units: 5000)).texts(css(".totals .money div")).last()
+    == "Margin −$2,840.00"
+}

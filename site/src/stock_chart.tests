@@ -59,3 +59,12 @@ test "the sold-out flag stands where the line reaches zero" {
   tab = open_with(round_season(units: 500))
   expect is_at(tab, css(".flagpole"), ".stock-left svg", x: 28.0)
 }
+
+test "a tap on the sell-out day counts only the waiters who were served" {
+  tab = open_with(round_season(units: 186 + 642 + 50))
+  day_width = tab.bounding_box(css(".pointing")).width / 56.0
+  tab.finger_down(css(".pointing"), 40.5 * day_width, 10.0)
+  tab.finger_up()
+  expect tab.texts(css(".readout"))
+    == ["Dec 16 at $120.00: 50 sold (50 had waited), 112 turned away, 0 left"]
+}

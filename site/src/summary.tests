@@ -1,6 +1,8 @@
 import test_tabs { css }
-import ./examples { round_season }
-import ./pages { open_with }
+import ./examples { round_season, stairs_of }
+import ./pages { hold, margin, open_with }
+import ./season { Shipment }
+import ./shoppers { Waiting }
 
 with test_tabs
 
@@ -26,4 +28,44 @@ test "the figures for a season that sells out" {
 test "a loss is shown as one" {
   tab = open_with(round_season(units: 5000))
   expect tab.texts(css(".summary .loss dd"))[0] == "−$2,840.00"
+}
+
+test "breaking even isn't a loss" {
+  var season = round_season()
+  season.shipment.cost = 128.58
+  tab = open_with(season)
+  expect margin(tab) == "$0.00" and tab.count(css(".summary .loss")) == 0
+}
+
+test "the cost of waiting follows a drag before it's let go" {
+  tab = open_with(round_season())
+  hold(tab, "Cut 2", ".prices", 40.0, 8000.0)
+
+  // Fourteen holdouts save $40 each, and the next 42 now save $80.
+  expect tab.texts(css(".summary .waiting dd"))[0] == "$3,920.00"
+}
+
+test "a move is marked as worse just when it loses margin" {
+  (day, difference, marks) = each((19.0, "+$2,200.00", 0), (21.0, "−$2,200.00", 1))
+  tab = open_with(round_season())
+  hold(tab, "Cut 1", ".prices", day, 16000.0)
+  expect tab.texts(css(".difference")) == ["{difference} from this move"]
+  expect tab.count(css(".difference.worse")) == marks
+}
+
+test "the figures for the busiest season are exact in the browser's arithmetic" {
+  var season = round_season()
+  season.shipment = Shipment { units: 20_000, cost: 0.01, clearance: 0 }
+  season.market.traffic = List.filled(8, 3000)
+  season.market.curve = season.market.curve.shaped(8, 100)
+  season.market.waiting = Waiting { come_back: 100, hold_out: 100, days: 28 }
+  season.stairs = stairs_of([(0, 199.99), (28, 80.01)])
+
+  // All 12,000 of the first four weeks hold out, and 8,000 more have come in the next 19 days.
+  expect open_with(season).texts(css(".summary > div")) == [
+    "Margin $1,600,000.00 on $1,600,200.00 of revenue",
+    "Stock runs out Dec 22 4,000 buyers turned away",
+    "Left at New Year 0 units 20,000 of 20,000 sold",
+    "Cost of waiting shoppers $1,439,760.00 12,000 held out and paid less",
+  ]
 }

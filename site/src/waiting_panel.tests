@@ -1,6 +1,7 @@
 import test_tabs { BrowserTab, css }
 import ./examples { round_season }
 import ./pages { margin, open_with }
+import ./season { Shipment }
 
 with test_tabs
 
@@ -33,4 +34,12 @@ test "a slide is one step to undo" {
   tab.pointer_up()
   tab.click("Undo")
   expect tab.value(slider) == "20" and tab.is_disabled("Undo")
+}
+
+test "a loss is shown as one, and so are comebacks who pay less than clearance would" {
+  var season = round_season()
+  season.shipment = Shipment { units: 2000, cost: 200, clearance: 150 }
+
+  // Seventy come back for $10 over clearance, and seventy for $30 under it.
+  expect bill(open_with(season)) == ["−$108,000.00", "−$1,400.00", "−$2,240.00", "−$111,640.00"]
 }
