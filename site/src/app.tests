@@ -1,6 +1,10 @@
 import json
 import test_tabs { css, open_tab }
-import ./examples { round_season, stairs_of }
+import ./advice
+import ./calendar
+import ./examples { SeasonParts, round_season, stairs_of }
+import ./ledger
+import ./money { dollars, signed }
 import ./pages { margin, open_with }
 
 with test_tabs
@@ -46,4 +50,28 @@ test "a store with no shoppers at all can still be planned" {
 test "nothing that's done at random breaks the page" {
   set_time_limit(4m)
   open_tab("/").run_random_steps(120)
+}
+
+test "any season's figures reach the page, and each step gets its own row" (parts: SeasonParts) {
+  set_time_limit(120s)
+  season = parts.build()
+  (forecast, bill) = (season.forecast(), season.waiting_bill())
+  tab = open_with(season)
+  expect tab.texts(css(".summary dt + dd")) == [
+    dollars(forecast.margin),
+    forecast.sold_out_on().map(day => calendar.label(day)) else "Never",
+    forecast.left.with_noun("unit", "units"),
+    dollars(bill.holdout_cost),
+  ]
+  expect tab.texts(css(".waiting-panel dd")) == [
+    dollars(bill.if_nobody_waited),
+    signed(bill.comeback_gain),
+    signed(-bill.holdout_cost),
+    dollars(forecast.margin),
+  ]
+  expect tab.texts(css(".ledger tbody td:nth-child(7)"))
+    == ledger.lines(forecast).map(line => dollars(line.revenue))
+  expect tab.texts(css(".ticket")) == season.stairs.steps.map(step => dollars(step.price))
+  expect tab.texts(css(".advice .gain strong")).first()
+    == advice.suggest(season).map(best => signed(best.gain))
 }

@@ -62,6 +62,16 @@ pub fn nudged(season: Season, grip: Grip, by: Notches) -> Season {
     result.stairs == with_step_nudged(season.stairs, index, by)
   }
 
+  // Only the floor's own grip changes a rule, and it goes as far as it's sent, within the chart.
+  spec floor_goal = season.stairs.rules.floor + ladder.spacing * (by.right + by.up)
+  claim result.stairs.rules.min_days == season.stairs.rules.min_days
+  claim if grip is :floor {
+    result.stairs.rules.floor == max(money.lowest_price, min(floor_goal, money.highest_price))
+      and result.stairs == season.stairs.under(result.stairs.rules)
+  } else {
+    result.stairs.rules == season.stairs.rules
+  }
+
   var moved = copy season
 
   // A grip that moves along one line takes either pair of arrow keys.

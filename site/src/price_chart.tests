@@ -96,6 +96,13 @@ test "the arrow keys move a step, and Shift moves it further" {
   expect tab.attribute("Cut 1", "aria-valuetext") == "$160.00 from Dec 1"
 }
 
+test "the left arrow brings a cut forward, unless it's part of the browser's own shortcut" {
+  tab = open_with(round_season())
+  tab.press_in("Cut 1", "left")
+  tab.press("ctrl+left")
+  expect tab.attribute("Cut 1", "aria-valuetext") == "$160.00 from Nov 25"
+}
+
 test "a change in another tab ends this one's drag, and can't be undone from here" {
   tab = open_with(round_season())
   other = open_tab("/")
@@ -189,4 +196,11 @@ test "Undo in the middle of a drag leaves the change before it alone" {
   hold(tab, "Cut 1", ".prices", each(20.0, 30.0), 16000.0)
   tab.press("ctrl+z")
   expect stairs(tab) == "M 0 20000 H 20 V 16000 H 41 V 12000 H 56"
+}
+
+test "a finger on the open chart adds no cut" {
+  tab = open_with(round_season())
+  tab.finger_down(css(".prices .plot > svg"), 30.0, -14000.0)
+  tab.finger_up()
+  expect stairs(tab) == untouched
 }

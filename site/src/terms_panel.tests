@@ -33,6 +33,15 @@ test "a rule that it breaks moves it, and says so" {
   expect tab.value("Price floor, $") == "80.00"
 }
 
+test "setting one rule leaves the other as it was" {
+  tab = open_with(round_season())
+  enter(tab, "Price floor, $", "95.50")
+  enter(tab, "Days between cuts", "12")
+  expect tab.value("Price floor, $") == "95.50"
+  enter(tab, "Price floor, $", "96")
+  expect tab.value("Days between cuts") == "12"
+}
+
 test "an entry that makes no sense is turned down, with a reason" {
   (field, text, reason) = each(
     ("Units", "0", "A shipment is 1 to 20,000 units."),

@@ -1,0 +1,69 @@
+// The rules' files are proved not to panic for a step that's on the staircase. These tests change
+// the staircase under a step that's being held, which is where the page could name one that isn't.
+import json
+import test_tabs { BrowserTab, css }
+import ./examples { round_season, stairs_of }
+import ./pages { enter, hold, margin, open_with, point_in, shape }
+
+with test_tabs
+
+// Moves the pointer on and lets go. None of that may count, since the drag is over.
+fn finish_drag(tab: BrowserTab, expected: Str) {
+  point_in(tab, ".prices", 50.0, 9000.0)
+  expect tab.count(css(".heat-map")) == 0
+  tab.pointer_up()
+  expect shape(tab, ".stairs") == expected
+
+  shown = margin(tab)
+  tab.reload()
+  expect shape(tab, ".stairs") == expected and margin(tab) == shown
+}
+
+const one_cut = "M 0 20000 H 20 V 16000 H 56"
+
+test "deleting the held step ends its drag" {
+  tab = open_with(round_season())
+  hold(tab, "Cut 2", ".prices", 45.0, 12000.0)
+  tab.press_in("Cut 2", "delete")
+  finish_drag(tab, one_cut)
+}
+
+test "a Redo that removes the held step ends its drag" {
+  tab = open_with(round_season())
+  tab.click("Remove cut 2")
+  tab.click("Undo")
+  hold(tab, "Cut 2", ".prices", 45.0, 12000.0)
+  tab.press("ctrl+shift+z")
+  finish_drag(tab, one_cut)
+}
+
+test "a floor that drops the held step ends its drag" {
+  tab = open_with(round_season())
+  hold(tab, "Cut 2", ".prices", 45.0, 12000.0)
+  enter(tab, "Price floor, $", "160")
+  finish_drag(tab, one_cut)
+}
+
+test "another tab that removes the held step ends its drag" {
+  tab = open_with(round_season())
+  hold(tab, "Cut 2", ".prices", 45.0, 12000.0)
+  shorter = Season { ..round_season(), stairs: stairs_of([(0, 200), (20, 160)]) }
+  tab.store(:local, "season", json.encode(shorter))
+  finish_drag(tab, one_cut)
+}
+
+test "an arrow key moves a cut that's still being added, and ends its drag" {
+  tab = open_with(round_season())
+  point_in(tab, ".prices", 50.0, 10000.0)
+  tab.pointer_down()
+  tab.press_in("Cut 3", "right")
+  finish_drag(tab, "M 0 20000 H 20 V 16000 H 40 V 12000 H 51 V 9999 H 56")
+}
+
+test "a slider stops Keep applying as soon as it's moved" {
+  tab = open_with(Preset.too_deep.season())
+  tab.click("Keep applying")
+  tab.point_at("Could afford it, but hold out", 200.0, 8.0)
+  tab.pointer_down()
+  expect tab.is_visible("Keep applying") and not tab.is_visible("Stop")
+}
