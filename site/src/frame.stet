@@ -33,7 +33,6 @@ pub fn grid_spacing(largest: Size) -> Int {
   var power = 1
   loop {
     decreases largest - power + 1
-    invariant power == 1 or 1 < 16 * power < largest
 
     for multiple in [10, 15, 20, 25, 30, 40, 50, 60, 80] {
       if 2 * multiple * power >= largest { return multiple * power }

@@ -1,5 +1,6 @@
 // How many shoppers want to buy on each day, as README.md defines it. Nothing here runs. It's what
-// `shoppers.crowds` is proved to count, so the two mustn't share any of their working.
+// `shoppers.crowds` is proved to count, so the two mustn't share any of their working. They both
+// use `step_on` and `share_at`, which have claims of their own.
 import ./calendar
 import ./demand { whole_share }
 import ./shoppers { Market, max_traffic }
@@ -129,7 +130,7 @@ pub spec fn Headcount.buyers_before(self, day: Int) -> Int {
   range_list(0, day).sum(earlier => @buyers(earlier))
 }
 
-// In sevenths of a visitor.
+// The store's visitors so far, in sevenths.
 pub spec fn Headcount.visitors_before(self, day: Int) -> Int {
   range_list(0, day).sum(earlier => @weekly_visitors(earlier))
 }

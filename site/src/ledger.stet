@@ -75,6 +75,4 @@ pub proof fn has_a_line_for_each_step(season: Season) {
       and found[i].units == own.sum(day => day.units())
       and found[i].waited == own.sum(day => day.sold.held_out + day.sold.came_back)
   }
-
-  prove is_priced_by(days, season.stairs)
 }

@@ -113,6 +113,8 @@ pub proof fn buyers_never_outnumber_visitors(market: Market, stairs: Staircase, 
   claim found.sum(crowd => crowd.total()) <= market.traffic.sum()
 
   spec rule = Headcount { market, stairs }
+
+  // The crowds are the headcount's buyers, who fit in the visitors by that day and by New Year.
   crowds_add_up(market, stairs, last + 1)
   headcount.buyers_fit_visitors(rule, last + 1)
   sum_same(
@@ -144,6 +146,7 @@ pub proof fn zero_percent_is_nobody(market: Market, stairs: Staircase, day: Day)
   headcount.nobody_is_due_at_zero(Headcount { market, stairs }, day, calendar.days)
 }
 
+// This carries what's proved of the headcount's running totals over to the crowds.
 pub proof fn crowds_add_up(market: Market, stairs: Staircase, days: Int) {
   require 0 <= days <= calendar.days
   claim crowds(market, stairs)[..days].sum(crowd => crowd.total())

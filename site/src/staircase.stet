@@ -188,7 +188,6 @@ pub proof fn moves_in_place(stairs: Staircase, index: Size, to: Step) {
   claim stairs.after(:move(index, to)) is some(moved)
     and moved.steps == stairs.steps.with_item_at(index, to)
 
-  prove place_for(without(stairs.steps, index), to.day) == index
   prove steps_after(stairs.steps, :move(index, to)) == stairs.steps.with_item_at(index, to)
 }
 
@@ -203,11 +202,11 @@ pub proof fn passing_takes_both(stairs: Staircase, index: Size, to: Step) {
     moves_in_place(stairs, index, to)
   } else if stairs.after(:move(index, to)) is some(moved) {
     place = place_for(without(stairs.steps, index), to.day)
-    prove moved.steps[place] == to
+
+    // Had it passed a step, either way, it would be out of order with that one by day or by price.
     prove if place < index { moved.steps[place + 1] == stairs.steps[place] }
     prove if place > index { moved.steps[place - 1] == stairs.steps[place] }
     prove place == index
-    prove moved.steps == stairs.steps.with_item_at(index, to)
   }
 }
 

@@ -71,15 +71,13 @@ proof fn buyers_so_far(rule: Headcount, day: Int) {
   }
 }
 
+// No visitor is both willing on the day and priced out.
 proof fn parts_fit_visitors(rule: Headcount, day: Int) {
   require day >= 0
   claim 100 * rule.willing_parts_before(day) + rule.comeback_parts_before(day)
     <= 100 * whole_share * rule.visitors_before(day)
 
-  if day > 0 {
-    parts_fit_visitors(rule, day - 1)
-    one_more_day(rule, day - 1)
-  }
+  if day > 0 { parts_fit_visitors(rule, day - 1) }
 }
 
 pub proof fn buyers_fit_visitors(rule: Headcount, day: Int) {
@@ -91,6 +89,7 @@ pub proof fn buyers_fit_visitors(rule: Headcount, day: Int) {
   parts_fit_visitors(rule, day)
 }
 
+// A week's seven days have all of its traffic.
 pub proof fn visitors_in_weeks(rule: Headcount, weeks: Int) {
   require 0 <= weeks <= calendar.weeks
   claim rule.visitors_before(7 * weeks) == 7 * rule.market.traffic[..weeks].sum()
@@ -130,19 +129,7 @@ proof fn totals_without_holdouts(rule: Headcount, eager: Headcount, day: Int) {
 
   if day > 0 {
     totals_without_holdouts(rule, eager, day - 1)
-    one_more_day(rule, day - 1)
     one_more_day(eager, day - 1)
-  }
-}
-
-proof fn comebacks_without_holdouts(rule: Headcount, eager: Headcount, by: Int, until: Int) {
-  require is_without_holdouts(eager, rule), until >= 0
-  claim eager.comebacks_back(by, until) == rule.comebacks_back(by, until)
-
-  if until > 0 {
-    comebacks_without_holdouts(rule, eager, by, until - 1)
-    totals_without_holdouts(rule, eager, until - 1)
-    totals_without_holdouts(rule, eager, until)
   }
 }
 
@@ -157,7 +144,6 @@ pub proof fn holding_out_only_delays(rule: Headcount, eager: Headcount, day: Int
   returns_follow_waits(rule, day, calendar.days)
   returns_follow_waits(eager, day, calendar.days)
   totals_without_holdouts(rule, eager, day)
-  comebacks_without_holdouts(rule, eager, day, calendar.days)
 }
 
 pub proof fn nobody_is_due_at_zero(rule: Headcount, due: Int, until: Int) {
