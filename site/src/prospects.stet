@@ -3,9 +3,10 @@ must not panic
 
 import ./advice
 import ./grips
+import ./ladder
 import ./money { Usd }
 import ./season { Margin, Season }
-import ./staircase { Step }
+import ./staircase { Staircase, Step }
 
 pub const shades = 5
 const shade_thresholds = [40, 70, 88, 97]
@@ -24,9 +25,10 @@ pub fn for_step(season: Season, index: Size, baseline: Margin) -> List<Prospect>
       and (place.shade > 0) == (advice.margin_with(season, moved) > baseline)
   }
 
-  prices = grips.prices_open_to(season.stairs, index)
-  places = grips.days_open_to(season.stairs, index)
-    .flat_map(day => prices.map(price => Step { day, price }))
+  // The places are each of the step's open days at each of its open prices.
+  claim result.map(place => place.step) == open_places(season.stairs, index)
+
+  places = open_places(season.stairs, index)
   prove every step in places {
     season.stairs.after(:move(index, step)) is some(moved)
       and moved.steps == season.stairs.steps.with_item_at(index, step)
@@ -41,6 +43,19 @@ pub fn for_step(season: Season, index: Size, baseline: Margin) -> List<Prospect>
 
   best = gains.max() else 0
   List.filled_by(places.size, i => Prospect { step: places[i], shade: shade(gains[i], best) })
+}
+
+fn open_places(stairs: Staircase, index: Size) -> List<Step> {
+  require index < stairs.steps.size
+  claim every step: Step {
+    result.has(step)
+      == (stairs.has_room_on(index, step.day)
+        and stairs.has_room_at(index, step.price)
+        and ladder.prices_for(stairs).has(step.price))
+  }
+
+  prices = grips.prices_open_to(stairs, index)
+  grips.days_open_to(stairs, index).flat_map(day => prices.map(price => Step { day, price }))
 }
 
 // Many places gain nearly as much as the best, so the shades are closest together at the top.
