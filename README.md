@@ -34,7 +34,8 @@ The brief left these open.
   total of its own, which carries on from one cut to the next. A fraction left at New Year is lost.
 - **On the day that the stock runs out,** holdouts are served first, then those who came back, and
   then that day's own visitors. They all pay the same price, so the order changes how many sales are
-  put down to waiting, and not the margin. Anyone who finds the shelf empty doesn't come again.
+  put down to waiting, and not the margin. Shoppers don't know the stock, so they go on waiting for
+  cuts after it has gone, and are counted as turned away on the day that they return.
 - **Margin** is revenue, plus a clearance value for each leftover, less the whole shipment's cost.
 - **The minimum days between cuts** also runs from opening day to the first cut. Tightening a rule
   lifts, delays or drops the steps that break it.
@@ -49,32 +50,55 @@ The brief left these open.
 
 ## The rules, and what's proved
 
-These are proved for every season, of any calculation that finishes. That none panics is only tested.
+These are proved for every season.
 
 | Rule | In site/src |
 |-|-|
 | Whole units sold plus units left equal the shipment, at New Year and at the end of every day. | season.stet |
 | Revenue is each day's units times the staircase's price for that day, to the cent, and the margin is as defined above. | season.stet |
-| No day sells more than its buyers want, and no buyer is turned away while there's stock. | season.stet |
-| Each line of the ledger is its price times its units, and the lines add up to the days' units and revenue. | ledger.stet |
+| The demand curve passes through its dots and runs straight between them. A lower price never has a smaller share. | demand.stet |
+| Each day's walk-ins, holdouts and comebacks are exactly those that the rules above give, rounding included. Those who wait only return on the day of a cut. | shoppers.stet, headcount.stet |
+| By the end of any day, the buyers so far don't outnumber the store's visitors so far. | shoppers.stet |
+| No day sells more than those buyers want, no buyer is turned away while there's stock, and they're served in the order above. | season.stet |
+| The sell-out day is the one on which the buyers so far reach the shipment. There's none just when something is left at New Year. | season.stet |
+| The cost of waiting is the margin with no holdouts less the real one, and is never negative. The bill's other two lines are the margin if nobody waited, and what comebacks alone add to that. | season.stet |
+| The ledger has one line for each step, in order, with that step's price and its own days' units and waiters. A line's revenue is its price times its units, and the lines add up to the season's. | ledger.stet |
 | No staircase goes under its floor, raises its price, or has cuts closer than the minimum. | staircase.stet |
-| A suggestion moves, adds or removes one step and leaves the others as they are. It keeps those rules, and raises the margin by exactly the amount that it gives. | advice.stet |
+| A new rule lifts or delays each step no more than it must, and drops a cut only if none could follow the last that's kept. It makes no day cheaper, and leaves alone a staircase that keeps it. | staircase.stet |
+| A suggestion moves, adds or removes one step, at a price that's tried, and leaves the others as they are. It keeps the floor and the minimum days, and raises the margin by exactly the amount that it gives. | advice.stet |
 | No allowed staircase that differs from yours by one step moved to any day, added or removed, at the prices that are tried, earns more than the suggested one. If there's no suggestion, none earns more than yours. | advice.stet |
-| The demand curve is never higher at a dearer dot than at a cheaper one. | demand.stet |
+| A step that's dragged or moved by the arrow keys stays between its neighbors, and lands on the allowed day and tried price that are nearest to where it's sent. No other step or rule changes. | grips.stet |
+| The heat map's places are all the days and tried prices that are open to the step, and one is shaded just if it beats the margin that the map is given. | prospects.stet |
+| The forecast and the search for a suggestion always end. | advice.stet |
+| Nothing panics in the files that hold the rules, apart from presets.stet, if what's checked at run time below holds. That includes reading a link. | `must not panic`, in each file or one that imports it |
 
-The rest is only tested:
+**Where the proofs stop.** They're about the figures, and not about which of them a view draws, or
+which season planner.stet passes in. headcount.stet says a second time what this page says of
+shoppers, so the proof shows that the code follows that rule, and not that real shoppers do.
 
-- How many shoppers want to buy each day. That's compared with seasons worked by hand, and with a
-  separate model that doesn't round.
-- The sell-out day, and the cost of waiting, including that it's never negative.
+**Checked at run time:**
+
+- That a step which the page moves, holds or describes is on the staircase. Tests remove a step in
+  several ways while it's being held.
+- That a slider's value is in range, and the charts' own indexes and arithmetic.
+- That a saved season or a link keeps every limit and rule. One that doesn't is refused.
+
+**Only tested:**
+
+- All that the page draws and says, and that the views don't panic. The main figures are read back
+  for seasons worked by hand, and for generated ones.
+- Undo, saving, Keep applying, the CSV's rows, and that a link gives back the same season.
+- That setting one of the store's rules in its field leaves the other.
+- That the four examples keep the rules.
 - Which change is suggested when several earn the same.
-- Where a drag lands, and how a staircase is fitted to new rules.
-- All that the page draws and says, and undo, saving, links and the CSV.
+- How a pointer's travel becomes days and prices, where a new cut or a sketch goes, how far a week
+  or a dot of the curve moves, and how dark a cell of the heat map is.
 
 ## The code
 
 The files with no vars or views hold the rules. planner.stet has the state, and the charts and
-panels draw it. The ledger is extra/data_table, Undo is extra/undo, and the menu, dialog, toasts,
-tooltips, shortcuts and icons are Stet's too. Two parts were left: extra/gestures pans and zooms,
-which these charts don't, and `dialog.confirm` withdraws its question when a link is pasted into an
-open tab, so sharing.stet draws a `dialog.AlertDialog` instead.
+panels draw it. headcount.stet and the lemmas in site/src/proofs never run, and proofs/found keeps
+the proofs that took a long search. The ledger is extra/data_table, Undo is extra/undo, and the
+menu, dialog, toasts, tooltips, shortcuts and icons are Stet's too. Two parts were left:
+extra/gestures pans and zooms, which these charts don't, and `dialog.confirm` withdraws its question
+when a link is pasted into an open tab, so sharing.stet draws a `dialog.AlertDialog` instead.
