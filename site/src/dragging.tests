@@ -14,3 +14,35 @@ test "a demand curve that's sketched slowly lies on the line that was drawn, up 
   stroke = if each(true, false) { down } else { down.reversed() }
   expect sketched(:curve, stroke).curve.percents == [84, 76, 68, 60, 52, 44, 36, 28, 20]
 }
+
+type Hundredth = Int where 0 <= it <= 100
+type Slope = Int where -5 <= it <= 5
+
+// A straight stroke that's heard at its two ends, and at these hundredths of the way along.
+fn straight(from: Point, to: Point, heard_at: [Hundredth], is_backward: Bool) -> List<Point> {
+  between = heard_at.sorted().map(hundredths => {
+    along = F64(hundredths) / 100.0
+    Point { x: from.x + along * (to.x - from.x), y: from.y + along * (to.y - from.y) }
+  })
+
+  stroke = [from] + between + [to]
+  if is_backward { stroke.reversed() } else { stroke }
+}
+
+test "a straight sketch puts every dot on its line, whatever its speed and direction" (
+  slope: Slope,
+  heard_at: List<Hundredth>,
+  is_backward: Bool,
+) {
+  // Each stroke goes a little past the first and the last dot.
+  fall = slope.abs()
+  cheap = Point { x: 70.0 + 0.25 * F64(fall), y: 3500.0 }
+  dear = Point { x: 70.0 - 8.25 * F64(fall), y: 20_500.0 }
+  expect sketched(:curve, straight(cheap, dear, heard_at, is_backward)).curve.percents
+    == List.filled_by(9, knot => 70 - fall * knot)
+
+  opening = Point { x: 0.0, y: 2000.0 - 12.5 * F64(slope) }
+  closing = Point { x: 56.0, y: 2000.0 + 187.5 * F64(slope) }
+  expect sketched(:traffic, straight(opening, closing, heard_at, is_backward)).traffic
+    == List.filled_by(8, week => 2000 + 25 * slope * week)
+}
