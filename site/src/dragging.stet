@@ -17,8 +17,7 @@ pub type Drag {
   tool: Tool,
   pub readonly pointer: Int,
   pub readonly origin: Season,
-  start: Point? = none,
-  latest: Point? = none,
+  path: List<Point> = [],
 }
   claim @tool.is_on(@origin)
 
@@ -32,13 +31,13 @@ pub fn Drag.grip(self) -> Grip? {
   if @tool is :grip(grip) { grip } else { none }
 }
 
-// Returns the season after this move. A pen adds to `so_far`. A grip starts again from the origin
-// each time, so dragging it back restores whatever it has pushed aside.
-pub fn Drag.move_to(edit self, point: Point, so_far: Season) -> Season {
-  (start, previous) = (@start else point, @latest else point)
-  (@start, @latest) = (start, point)
+// Returns the season after this move. It starts again from the origin each time, so going back
+// restores whatever has been pushed aside.
+pub fn Drag.move_to(edit self, point: Point) -> Season {
+  @path.push(point)
+  start = @path[0]
   match @tool {
     :grip(grip) => grips.nudged(@origin, grip, grip.notches(point.x - start.x, point.y - start.y))
-    :pen(pen) => Season { ..so_far, market: sketch.drawn(so_far.market, pen, previous, point) }
+    :pen(pen) => Season { ..@origin, market: sketch.drawn(@origin.market, pen, @path) }
   }
 }

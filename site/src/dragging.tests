@@ -4,7 +4,7 @@ import ./shoppers { Market }
 fn sketched(pen: Pen, stroke: [Point]) -> Market {
   var season = round_season()
   var drag = Drag(:pen(pen), 1, season)
-  for point in stroke { season = drag.move_to(point, season) }
+  for point in stroke { season = drag.move_to(point) }
   season.market
 }
 

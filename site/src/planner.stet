@@ -102,8 +102,7 @@ pub fn grab_new(cut: NewCut, pointer: Int) {
 }
 
 pub fn drag_to(point: Point, pointer: Int) {
-  so_far = copy @current
-  if edit @drag is some(drag) and drag.pointer == pointer { @draft = drag.move_to(point, so_far) }
+  if edit @drag is some(drag) and drag.pointer == pointer { @draft = drag.move_to(point) }
 }
 
 pub fn release(pointer: Int) {

@@ -10,15 +10,15 @@ import ./shoppers { Market }
 
 pub type Pen = traffic | curve
 
-// `from` and `to` are the ends of the stroke's latest stretch, in the units of the pen's chart.
-pub fn drawn(take market: Market, pen: Pen, from: Point, to: Point) -> Market {
+// `stroke` is the pointer's whole path, in the units of the pen's chart.
+pub fn drawn(take market: Market, pen: Pen, stroke: [Point]) -> Market {
   match pen {
-    :traffic => for (week, visitors) in crossings(by_week(from), by_week(to), calendar.weeks) {
+    :traffic => for (week, visitors) in readings(stroke.map(by_week), calendar.weeks) {
       notches = (visitors / F64(traffic_notch)).round()
         .to_int_clamped(0, shoppers.max_traffic / traffic_notch)
       market.traffic[week] = notches * traffic_notch
     }
-    :curve => for (knot, percent) in crossings(by_knot(from), by_knot(to), demand.knots) {
+    :curve => for (knot, percent) in readings(stroke.map(by_knot), demand.knots) {
       market.curve = market.curve.shaped(knot, percent.round().to_int_clamped(0, 100))
     }
   }
@@ -36,19 +36,45 @@ fn by_knot(point: Point) -> Mark {
   Mark { place, value: point.x }
 }
 
-// The place where the stretch ends, and any that it jumped over, each with the stroke's value
-// there.
-fn crossings(from: Mark, to: Mark, count: Int) -> List<(Int, F64)> {
+// Each place that the stroke has reached, with the stroke's value there. They close in on the
+// pointer, so that its place wins where the demand curve would bend back.
+fn readings(stroke: [Mark], count: Int) -> List<(Int, F64)> {
+  require count > 0
+  claim every reading in result { 0 <= reading.0 < count }
+
+  pointer = stroke.last() else return []
+  current = pointer.nearest_place(count)
+  visited = stroke.map(mark => mark.nearest_place(count))
+  (first, last) = (visited.min() else current, visited.max() else current)
+
+  // A stroke that keeps to one place is dragging that dot.
+  if first == last { return [(first, pointer.value)] }
+
+  before = List.filled_by(current - first, i => first + i)
+  after = List.filled_by(last - current, i => last - i)
+  (before + after + [current]).map(place => (place, value_at(stroke, F64(place))))
+}
+
+fn Mark.nearest_place(self, count: Int) -> Int {
   require count > 0
 
-  first = from.place.round().to_int_clamped(0, count - 1)
-  last = to.place.round().to_int_clamped(0, count - 1)
-  var found = List<(Int, F64)>()
-  for place in min(first, last) + 1..max(first, last) {
-    along = (F64(place) - from.place) / (to.place - from.place)
-    found.push((place, from.value + along * (to.value - from.value)))
+  @place.round().to_int_clamped(0, count - 1)
+}
+
+// The value where the stroke last crossed a place, or if it never has, where it came nearest.
+fn value_at(stroke: [Mark], place: F64) -> F64 {
+  require not stroke.is_empty()
+
+  var nearest = stroke[0]
+  for i in 1..stroke.size {
+    (from, to) = (stroke[i - 1], stroke[i])
+    if min(from.place, to.place) < place < max(from.place, to.place) {
+      along = (place - from.place) / (to.place - from.place)
+      nearest = Mark { place, value: from.value + along * (to.value - from.value) }
+    } else if (to.place - place).abs() <= (nearest.place - place).abs() {
+      nearest = to
+    }
   }
 
-  found.push((last, to.value))
-  found
+  nearest.value
 }
