@@ -67,3 +67,16 @@ test "a slider stops Keep applying as soon as it's moved" {
   tab.pointer_down()
   expect tab.is_visible("Keep applying") and not tab.is_visible("Stop")
 }
+
+// A tab that's frozen, or in the back/forward cache, doesn't hear of another's saves.
+fn save_unheard(tab: BrowserTab, season: Season) {
+  tab.store(:local, "season", json.encode(season), is_heard: false)
+}
+
+test "a key in a tab that has missed another's work doesn't erase it" {
+  tab = open_with(round_season())
+  save_unheard(tab, round_season(units: 777))
+  tab.press_in("Cut 1", "right")
+  tab.reload()
+  expect tab.value("Units") == "777"
+}
