@@ -1,7 +1,7 @@
 // The rules' files are proved not to panic for a step that's on the staircase. These tests change
 // the staircase under a step that's being held, which is where the page could name one that isn't.
 import json
-import test_tabs { BrowserTab, css }
+import test_tabs { BrowserTab, css, wait }
 import ./examples { round_season, stairs_of }
 import ./pages { enter, hold, margin, open_with, point_in, shape }
 
@@ -79,4 +79,48 @@ test "a key in a tab that has missed another's work doesn't erase it" {
   tab.press_in("Cut 1", "right")
   tab.reload()
   expect tab.value("Units") == "777"
+}
+
+const missed_notice = "Another tab had changed the season, so here it is. Try that again."
+
+type Edit = key | drag | slider | field | ledger | add | remove | apply | climb | undo | redo
+
+fn make(tab: BrowserTab, kind: Edit) {
+  match kind {
+    :key => tab.press_in("Shoppers in the week of Nov 13", "up")
+    :drag => {
+      hold(tab, "Cut 1", ".prices", 30.0, 14000.0)
+      tab.pointer_up()
+    }
+    :slider => tab.type("Could afford it, but hold out", "100")
+    :field => enter(tab, "Cost each, $", "71")
+    :ledger => enter(tab, "Cut 1 in dollars", "150")
+    :add => tab.click("Add a cut")
+    :remove => tab.click("Remove cut 1")
+    :apply => tab.click("Apply")
+    :climb => tab.click("Keep applying")
+    :undo => tab.click("Undo")
+    :redo => tab.click("Redo")
+  }
+
+  wait(2s)
+}
+
+test "a change is saved just if it's made to the newest season, which is otherwise shown" {
+  (kind, has_missed) = (Edit.all[each(0..Edit.all.size)], each(true, false))
+  tab = open_with(round_season())
+
+  // These leave something to undo and something to redo.
+  tab.press_in("Cut 2", "right")
+  tab.press("right")
+  tab.click("Undo")
+
+  if has_missed { save_unheard(tab, round_season(units: 777)) }
+  before = tab.stored(:local, "season")
+  make(tab, kind)
+  expect (tab.stored(:local, "season") == before) == has_missed
+  expect tab.is_visible(missed_notice) == has_missed
+  if has_missed {
+    expect tab.value("Units") == "777" and tab.is_disabled("Undo") and tab.is_disabled("Redo")
+  }
 }
