@@ -1,6 +1,7 @@
 // The page's state: the season that's being planned, which is saved in the browser.
 import storage
 import extra/undo
+import widgets/toasts
 import ./advice
 import ./dragging { Drag, Tool }
 import ./frame { Point }
@@ -45,7 +46,22 @@ pub fn change(take next: Season) {
 fn save(take next: Season) {
   if next == @settled { return }
   @history.record(@settled)
-  @store.set(next)
+  write(next)
+}
+
+// A tab that the browser has frozen misses what others save, so every write checks that it replaces
+// the season that it was made from. If it doesn't, the slot has just run `forget_history`.
+fn write(take next: Season) {
+  seen = copy @settled
+  @store.read_again()
+  if @store.found is some(newest) and newest != seen {
+    toasts.show(
+      "Another tab had changed the season, so here it is. Try that again.",
+      kind: :warning,
+    )
+  } else {
+    @store.set(next)
+  }
 }
 
 pub fn preview(take next: Season) {
@@ -124,13 +140,13 @@ task drop_drag_on_leaving {
 // In the middle of a gesture, it's the gesture that's undone.
 pub fn undo_change() {
   var restored = copy @settled
-  if @drag is none and not @is_changing and @history.undo(edit restored) { @store.set(restored) }
+  if @drag is none and not @is_changing and @history.undo(edit restored) { write(restored) }
   cancel()
 }
 
 pub fn redo_change() {
   var restored = copy @settled
-  if @history.redo(edit restored) { @store.set(restored) }
+  if @history.redo(edit restored) { write(restored) }
   cancel()
 }
 

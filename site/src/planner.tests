@@ -106,8 +106,7 @@ fn make(tab: BrowserTab, kind: Edit) {
   wait(2s)
 }
 
-test "a change is saved just if it's made to the newest season, which is otherwise shown" {
-  (kind, has_missed) = (Edit.all[each(0..Edit.all.size)], each(true, false))
+fn expect_saved_unless_behind(kind: Edit, has_missed: Bool) {
   tab = open_with(round_season())
 
   // These leave something to undo and something to redo.
@@ -123,4 +122,35 @@ test "a change is saved just if it's made to the newest season, which is otherwi
   if has_missed {
     expect tab.value("Units") == "777" and tab.is_disabled("Undo") and tab.is_disabled("Redo")
   }
+}
+
+test "a change is saved just if it's made to the newest season, which is otherwise shown" {
+  set_time_limit(120s)
+  kinds = Edit.all.filter(kind => kind != :drag)
+  expect_saved_unless_behind(kinds[each(0..kinds.size)], each(true, false))
+}
+
+// A drag needs Chromium, which would make all the others slow.
+test "a drag is saved just if it's made to the newest season" {
+  expect_saved_unless_behind(:drag, each(true, false))
+}
+
+test "the season on the screen is saved again if the browser's storage has been emptied" {
+  tab = open_with(round_season())
+  tab.store(:local, "season", none, is_heard: false)
+  tab.press_in("Cut 1", "right")
+  tab.reload()
+  expect margin(tab) == "$114,960.00"
+}
+
+test "changes that couldn't be saved aren't taken for another tab's" {
+  tab = open_with(round_season())
+  tab.set_storage_full(true)
+  tab.press_in("Cut 1", "right")
+  tab.press("right")
+  tab.click("Undo")
+  tab.set_storage_full(false)
+  tab.press_in("Cut 2", "right")
+  tab.reload()
+  expect shape(tab, ".stairs") == "M 0 20000 H 21 V 16000 H 41 V 12000 H 56"
 }
