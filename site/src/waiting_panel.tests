@@ -43,3 +43,13 @@ test "a loss is shown as one, and so are comebacks who pay less than clearance w
   // Seventy come back for $10 over clearance, and seventy for $30 under it.
   expect bill(open_with(season)) == ["−$108,000.00", "−$1,400.00", "−$2,240.00", "−$111,640.00"]
 }
+
+test "a slide that's interrupted by a call leaves no trace" {
+  tab = open_with(round_season())
+  slider = "Could afford it, but hold out"
+  tab.finger_down(slider, 66.0, 8.0)
+  tab.finger_move(slider, 200.0, 8.0)
+  expect margin(tab) != "$117,160.00"
+  tab.cancel_touch()
+  expect tab.value(slider) == "20" and margin(tab) == "$117,160.00" and tab.is_enabled("Apply")
+}
