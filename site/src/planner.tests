@@ -3,6 +3,7 @@
 import json
 import test_tabs { BrowserTab, css, wait }
 import ./examples { round_season, stairs_of }
+import ./money { dollars }
 import ./pages { enter, hold, margin, open_with, point_in, shape }
 
 with test_tabs
@@ -153,4 +154,44 @@ test "changes that couldn't be saved aren't taken for another tab's" {
   tab.press_in("Cut 2", "right")
   tab.reload()
   expect shape(tab, ".stairs") == "M 0 20000 H 21 V 16000 H 41 V 12000 H 56"
+}
+
+type Control = step | floor | knot | week | slider
+type Ending = let_go | call | leave
+
+// Puts a finger on a control, and moves it far enough to change the margin.
+fn slide(tab: BrowserTab, control: Control) {
+  (target, x, y) = match control {
+    :step => ("Cut 1", 80.0, 14.0)
+    :floor => ("Floor line", 14.0, -140.0)
+    :knot => ("Share who would pay $160.00", 60.0, 14.0)
+    :week => ("Shoppers in the week of Nov 13", 14.0, -40.0)
+    :slider => ("Could afford it, but hold out", 200.0, 8.0)
+  }
+
+  tab.finger_down(target, 14.0, 10.0)
+  tab.finger_move(target, x, y)
+}
+
+test "however a gesture ends, it's either saved or dropped, and the advice can be taken" {
+  set_time_limit(4m)
+  (control, ending) = (Control.all[each(0..Control.all.size)], Ending.all[each(0..Ending.all.size)])
+  tab = open_with(round_season())
+  before = margin(tab)
+  slide(tab, control)
+  during = margin(tab)
+  expect during != before
+  match ending {
+    :let_go => tab.finger_up()
+    :call => tab.cancel_touch()
+    :leave => {
+      tab.hide()
+      tab.show()
+    }
+  }
+
+  expected = if ending == :let_go { during } else { before }
+  expect margin(tab) == expected and tab.is_enabled("Apply")
+  saved = json.try_decode<Season>(tab.stored(:local, "season") else "")
+  expect saved.map(season => dollars(season.margin())) == expected
 }
