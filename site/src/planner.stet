@@ -69,6 +69,11 @@ pub fn preview(take next: Season) {
   @draft = next
 }
 
+// A drag has a draft too, which belongs to its own pointer.
+pub fn drop_preview() {
+  if @drag is none { @draft = none }
+}
+
 pub fn finish() { change(@current) }
 
 pub fn cancel() { (@draft, @drag, @is_climbing) = (none, none, false) }
@@ -130,8 +135,8 @@ pub fn interrupt(pointer: Int) {
 }
 
 // A button that's let go in another window may never be reported.
-task drop_drag_on_leaving {
-  run while @drag is not none
+task drop_gesture_on_leaving {
+  run while @drag is not none or @draft is not none
 
   await Window.wait_for(["blur"])
   cancel()

@@ -60,6 +60,7 @@ view Slider(name: Str, amount: Int, most: Int, reading: Str, on.slide: Int, ...l
       value={amount}
       on.input={on.slide(value)}
       on.change={planner.finish()}
+      on.pointercancel={planner.drop_preview()}
     />
   </label>
 }

@@ -53,3 +53,20 @@ test "a slide that's interrupted by a call leaves no trace" {
   tab.cancel_touch()
   expect tab.value(slider) == "20" and margin(tab) == "$117,160.00" and tab.is_enabled("Apply")
 }
+
+test "a finger that lands on a slider and scrolls the page leaves it as it was" {
+  tab = open_with(round_season())
+  tab.resize(390, 800)
+  slider = "Could afford it, but hold out"
+  tab.finger_down(slider, 200.0, 8.0)
+  tab.finger_move(slider, 200.0, -150.0)
+  tab.finger_up()
+  expect tab.value(slider) == "20" and tab.is_disabled("Undo")
+}
+
+test "a slider takes the arrow keys, and each is saved" {
+  tab = open_with(round_season())
+  tab.press_in("Could afford it, but hold out", "right")
+  tab.reload()
+  expect tab.value("Could afford it, but hold out") == "21"
+}
