@@ -195,3 +195,13 @@ test "however a gesture ends, it's either saved or dropped, and the advice can b
   saved = json.try_decode<Season>(tab.stored(:local, "season") else "")
   expect saved.map(season => dollars(season.margin())) == expected
 }
+
+test "a finger that's interrupted doesn't end another pointer's drag" {
+  tab = open_with(round_season())
+  hold(tab, "Cut 1", ".prices", 25.0, 16000.0)
+  tab.finger_down("Cut 2", 14.0, 14.0)
+  tab.cancel_touch()
+  point_in(tab, ".prices", 27.0, 16000.0)
+  tab.pointer_up()
+  expect shape(tab, ".stairs") == "M 0 20000 H 27 V 16000 H 40 V 12000 H 56"
+}
