@@ -21,3 +21,11 @@ test "an icon button says what it does when the pointer rests on it" {
   wait(2s)
   expect tab.texts(role(:tooltip)) == ["Undo"]
 }
+
+test "looking at an example and reloading doesn't cost the planner her season" {
+  tab = open_with(round_season())
+  tab.click("Examples")
+  tab.click("Overbought")
+  tab.reload()
+  expect margin(tab) == "$117,160.00"
+}
