@@ -1,6 +1,8 @@
-import test_tabs { open_tab }
+import json
+import test_tabs { open_tab, role }
 import ./examples { round_season }
 import ./pages { margin, open_with }
+import ./presets { Preset }
 
 with test_tabs
 
@@ -23,6 +25,28 @@ test "a link asks before it replaces a saved season" {
   expect tab.is_visible("Open the shared season?")
   tab.click(answer)
   expect margin(tab) == expected and not tab.address().contains("season")
+}
+
+test "no link or example replaces the planner's own work until she agrees" {
+  set_time_limit(120s)
+  example = Preset.all[each(0..Preset.all.size)]
+  (is_link, answer) = (each(true, false), each("Keep mine", "Open it"))
+
+  // One changed figure is enough to make an example her own.
+  var mine = example.season()
+  mine.shipment.units += 1
+  tab = open_with(mine)
+  if is_link {
+    tab.visit("/#{export.fragment(example.season())}")
+  } else {
+    tab.click("Examples")
+    tab.click(example.title)
+  }
+
+  expect tab.stored(:local, "season") == json.encode(mine) and tab.count(role(:dialog)) == 1
+  tab.click(answer)
+  kept = if answer == "Open it" { example.season() } else { mine }
+  expect tab.stored(:local, "season") == json.encode(kept) and tab.count(role(:dialog)) == 0
 }
 
 test "a link that was cut short says so, and changes nothing" {
