@@ -101,4 +101,4 @@ panels draw it. headcount.stet and the lemmas in site/src/proofs never run, and 
 the proofs that took a long search. The ledger is extra/data_table, Undo is extra/undo, and the
 menu, dialog, toasts, tooltips, shortcuts and icons are Stet's too. Two parts were left:
 extra/gestures pans and zooms, which these charts don't, and `dialog.confirm` withdraws its question
-when a link is pasted into an open tab, so sharing.stet draws a `dialog.AlertDialog` instead.
+when a link is pasted into an open tab, so opening.stet draws a `dialog.AlertDialog` instead.

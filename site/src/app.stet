@@ -9,9 +9,9 @@ import ./advice_panel { AdvicePanel }
 import ./demand_chart { DemandChart }
 import ./guide { Guide }
 import ./ledger_panel { LedgerPanel }
+import ./opening { OpeningQuestion }
 import ./planner
 import ./price_chart { PriceChart }
-import ./sharing { LinkOpener }
 import ./stock_chart { StockChart }
 import ./summary { Summary }
 import ./terms_panel { TermsPanel }
@@ -61,7 +61,7 @@ view Page() {
       </div>
     </div>
     <Guide/>
-    <LinkOpener/>
+    <OpeningQuestion/>
     <toasts.ToastList/>
     <tooltips.Tooltips/>
   </main>

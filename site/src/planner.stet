@@ -24,7 +24,6 @@ var drag: Drag? = none
 pub var is_climbing = false
 
 pub live settled = @store.value
-pub live has_saved = @store.found is not none
 pub live current = @draft else @settled
 pub live forecast = @current.forecast()
 pub live waiting_bill = @current.waiting_bill()

@@ -27,6 +27,12 @@ test "a link asks before it replaces a saved season" {
   expect margin(tab) == expected and not tab.address().contains("season")
 }
 
+test "a link that's opened in a new tab asks too" {
+  tab = open_with(round_season())
+  other = open_tab("/#{export.fragment(round_season(units: 500))}")
+  expect other.is_visible("Open the shared season?") and margin(tab) == "$117,160.00"
+}
+
 test "no link or example replaces the planner's own work until she agrees" {
   set_time_limit(120s)
   example = Preset.all[each(0..Preset.all.size)]

@@ -1,7 +1,7 @@
 // The buttons that act on the whole season.
 import icons { Icon }
 import widgets/menus
-import widgets/toasts
+import ./opening
 import ./planner
 import ./presets { Preset }
 import ./sharing
@@ -37,15 +37,12 @@ view Examples() {
   <menus.Menu class="ghost" popup_class="examples">
     view label() { "Examples" <Icon name={icons.chevron_down}/> }
     for preset in Preset.all {
-      <menus.MenuItem aria-label={preset.title} on.click={open(preset)}>
+      <menus.MenuItem
+        aria-label={preset.title}
+        on.click={opening.open("“{preset.title}”", preset.season())}
+      >
         <span>{preset.title} <small class="muted">{preset.story}</small></span>
       </menus.MenuItem>
     }
   </menus.Menu>
-}
-
-fn open(preset: Preset) {
-  if preset.season() == planner.settled { return }
-  planner.change(preset.season())
-  toasts.show("Opened “{preset.title}”. Undo brings your season back.")
 }

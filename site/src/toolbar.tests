@@ -1,4 +1,4 @@
-import test_tabs { css, role, wait }
+import test_tabs { css, open_tab, role, wait }
 import ./examples { round_season }
 import ./pages { margin, open_with }
 
@@ -8,6 +8,9 @@ test "an example replaces the season, and Undo brings it back" {
   tab = open_with(round_season())
   tab.click("Examples")
   tab.click("Overbought")
+  expect tab.is_visible("Open “Overbought”?")
+  tab.click("Open it")
+  expect tab.is_focused("Examples")
   expect tab.texts(css(".ticket")) == ["$179.99", "$139.99", "$99.99"]
   expect tab.value("Units") == "3200" and tab.value("Price floor, $") == "60.00"
   tab.click("Undo")
@@ -28,4 +31,13 @@ test "looking at an example and reloading doesn't cost the planner her season" {
   tab.click("Overbought")
   tab.reload()
   expect margin(tab) == "$117,160.00"
+}
+
+test "one example opens over another without a question" {
+  tab = open_tab("/")
+  for (title, units) in [("Overbought", "3200"), ("Deal hunters", "2600")] {
+    tab.click("Examples")
+    tab.click(title)
+    expect tab.value("Units") == units
+  }
 }
