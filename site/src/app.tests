@@ -75,3 +75,13 @@ test "any season's figures reach the page, and each step gets its own row" (part
   expect tab.texts(css(".advice .gain strong")).first()
     == advice.suggest(season).map(best => signed(best.gain))
 }
+
+const unreadable_notice = "The season that was saved here couldn't be read, so this is an example."
+
+test "the page says so if it shows an example because the saved season can't be read" {
+  tab = open_with(round_season())
+  expect not tab.is_visible(unreadable_notice)
+  tab.store(:local, "season", json.encode(round_season()).first_bytes(100))
+  tab.reload()
+  expect tab.is_visible(unreadable_notice)
+}
