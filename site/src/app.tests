@@ -80,8 +80,19 @@ const unreadable_notice = "The season that was saved here couldn't be read, so t
 
 test "the page says so if it shows an example because the saved season can't be read" {
   tab = open_with(round_season())
-  expect not tab.is_visible(unreadable_notice)
   tab.store(:local, "season", json.encode(round_season()).first_bytes(100))
+  expect margin(tab) == "$117,160.00" and not tab.is_visible(unreadable_notice)
   tab.reload()
   expect tab.is_visible(unreadable_notice)
+}
+
+test "a saved season that can't be read is set aside by the next change, and not erased" {
+  damaged = json.encode(round_season()).first_bytes(100)
+  tab = open_with(round_season())
+  tab.store(:local, "season", damaged)
+  tab.reload()
+  tab.press_in("Cut 1", "right")
+  expect tab.stored(:local, "season.unread") == damaged
+  tab.reload()
+  expect tab.value("Day of cut 1") == "19" and not tab.is_visible(unreadable_notice)
 }

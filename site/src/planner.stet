@@ -36,6 +36,13 @@ pub live can_redo = @history.can_redo()
 // The search plays thousands of seasons, so it's left until a gesture ends.
 pub live suggestion = advice.suggest(@settled)
 
+// A page that's open already keeps the season that it has.
+task report_unreadable {
+  run while @store.is_unreadable and @store.found is none
+
+  toasts.show("The season that was saved here couldn't be read, so this is an example.", kind: :error)
+}
+
 // Makes a change as one step, and ends any gesture.
 pub fn change(take next: Season) {
   cancel()
