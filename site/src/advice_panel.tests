@@ -73,6 +73,18 @@ test "Keep applying stops as soon as the planner steps in" {
   expect margin(tab) == stopped_at and tab.is_visible("Keep applying")
 }
 
+test "Keep applying changes no step while one of that step's controls has the focus" {
+  control = each("Cut 3", "Cut 3 in dollars", "Day of cut 3", "Remove cut 3")
+  tab = open_tab("/")
+  tab.click("Keep applying")
+  wait(100ms)
+  expect tab.is_visible("Stop")
+  tab.focus(control)
+  stopped_at = shape(tab, ".stairs")
+  wait(5s)
+  expect shape(tab, ".stairs") == stopped_at and tab.is_visible("Keep applying")
+}
+
 test "the advice foretells the leftovers" {
   tab = open_with(round_season())
   promise = tab.texts(css(".advice dd"))[2]
