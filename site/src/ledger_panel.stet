@@ -38,7 +38,7 @@ pub view LedgerPanel() {
   live table =
     data_table.table(rows(ledger.lines(planner.forecast)), row => "{row.index}", @columns)
 
-  <section class="panel ledger" tabindex="-1">
+  <section class="panel ledger" tabindex="-1" on.focusin={planner.stop_climbing()}>
     <header>
       <hgroup>
         <h2>"Ledger"</h2>

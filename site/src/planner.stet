@@ -98,6 +98,9 @@ pub fn start_climbing() {
   @is_climbing = true
 }
 
+// A step's controls call this as they take the focus, or it could be renumbered under them.
+pub fn stop_climbing() { @is_climbing = false }
+
 // This always ends, since each suggestion raises the margin.
 task climb {
   run while @is_climbing
@@ -116,7 +119,7 @@ pub fn nudge(grip: Grip, by: Notches) { change(grips.nudged(@current, grip, by))
 // While one finger is dragging, any other is ignored.
 pub fn grab(tool: Tool, pointer: Int) {
   if @drag is not none { return }
-  @is_climbing = false
+  stop_climbing()
   @drag = Drag(tool, pointer, @current)
 }
 

@@ -42,6 +42,7 @@ pub view StepMarker(index: Size, step: Step) {
     }
     <Handle
       grip={:corner(index)}
+      on.focus={planner.stop_climbing()}
       on.keydown={if event.key is "Delete" | "Backspace" { planner.change_step(:remove(index)) }}
       label={step_name(index)}
       value={step.price.units}
