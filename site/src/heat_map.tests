@@ -27,3 +27,11 @@ test "a new cut is green only where it beats having no cut" {
   tab.pointer_down()
   expect shade_at(tab, 20, 19999) == 0 and shape(tab, ".shade-5") == ""
 }
+
+test "Space shows a step's heat map, and hides it again" {
+  tab = open_with(round_season())
+  tab.press_in("Cut 1", "space")
+  expect tab.count(css(".heat-map")) == 1 and tab.texts(css(".date")) == ["Nov 26"]
+  tab.press("space")
+  expect tab.count(css(".heat-map")) == 0 and tab.count(css(".suggested")) == 1
+}
