@@ -4,10 +4,12 @@ import ./pages { hold, open_with, point_in, shape }
 
 with test_tabs
 
+fn all_cells(tab: BrowserTab) -> List<Text> {
+  List.filled_by(6, shade => shape(tab, ".shade-{shade}"))
+}
+
 fn shade_at(tab: BrowserTab, day: Int, cents: Int) -> Int? {
-  List
-    .filled_by(6, shade => shape(tab, ".shade-{shade}"))
-    .find_where(cells => cells.contains("M {day} {cents} "))
+  all_cells(tab).find_where(cells => cells.contains("M {day} {cents} "))
 }
 
 test "a held step shows where it may go, and where that pays" {
@@ -34,4 +36,18 @@ test "Space shows a step's heat map, and hides it again" {
   expect tab.count(css(".heat-map")) == 1 and tab.texts(css(".date")) == ["Nov 26"]
   tab.press("space")
   expect tab.count(css(".heat-map")) == 0 and tab.count(css(".suggested")) == 1
+}
+
+test "the keyboard gets the same map as the mouse, for each step and after it has moved" {
+  step = each("Opening price", "Cut 1", "Cut 2")
+  tab = open_with(round_season())
+  tab.press_in(step, "space")
+  tab.press("down")
+  by_keyboard = all_cells(tab)
+  tab.press("tab")
+  expect tab.count(css(".heat-map")) == 0
+
+  tab.hover(step)
+  tab.pointer_down()
+  expect all_cells(tab) == by_keyboard
 }
