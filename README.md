@@ -15,8 +15,8 @@ It's written in Stet, whose pages are experimental. It has only been tried in Ch
   go and where it would earn more. Click under a step to add a cut, or type a price in the ledger.
 - **Shape the demand curve and the weekly traffic** by their dots, or sketch them with a mouse.
 - **Apply** the suggestion, or **Keep applying** until no single change helps.
-- Every dot takes the arrow keys, and Escape drops a drag. There's Undo, four examples, a link that
-  holds the whole season, and a CSV of each day's sales.
+- Every dot takes the arrow keys, Space shows a step's heat map, and Escape drops a dot's drag.
+  There's Undo, four examples, a link that holds the whole season, and a CSV of each day's sales.
 
 ## What was decided
 

@@ -23,8 +23,8 @@ pub view Guide() {
     <section class="with-mouse">
       <h2>"Keys"</h2>
       <p>
-        "Tab to any dot and move it with the arrows, holding Shift to go further. Delete removes a "
-        "cut, Escape drops a drag, and " <KeyCaps keys="mod+z"/> " undoes a change."
+        "Tab to any dot and move it with the arrows, holding Shift to go further. Space shows where "
+        "a step would earn more, Delete removes a cut, Escape drops a drag, and " <KeyCaps keys="mod+z"/> " undoes a change."
       </p>
     </section>
   </footer>

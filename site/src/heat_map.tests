@@ -1,6 +1,7 @@
 import test_tabs { BrowserTab, css }
 import ./examples { round_season, stairs_of }
 import ./pages { hold, open_with, point_in, shape }
+import ./season { Season }
 
 with test_tabs
 
@@ -50,4 +51,13 @@ test "the keyboard gets the same map as the mouse, for each step and after it ha
   tab.hover(step)
   tab.pointer_down()
   expect all_cells(tab) == by_keyboard
+}
+
+test "the map goes with a step that's removed, and doesn't come back with it" {
+  tab = open_with(round_season())
+  tab.press_in("Cut 2", "space")
+  tab.press("delete")
+  expect tab.count(css(".heat-map")) == 0
+  tab.press("ctrl+z")
+  expect tab.is_visible("Cut 2") and tab.count(css(".heat-map")) == 0
 }

@@ -19,7 +19,7 @@ pub view PriceChart() {
     <header>
       <hgroup>
         <h2>"Price staircase"</h2>
-        <p class="hints" class.holding={planner.held?.step() is not none}>
+        <p class="hints" class.holding={heat_map.shown_for is not none}>
           <span>
             "Drag a step" <span class="with-mouse">", or click under one to add a cut"</span> "."
             if planner.suggestion is not none { " The green dashes are the suggestion." }
@@ -40,8 +40,8 @@ pub view PriceChart() {
         <path class="under-stairs" d="{outline(@stairs)} V {area.bottom} H 0 Z"/>
         <Floor price={@stairs.rules.floor}/>
         if planner.forecast.sold_out_on() is some(day) { <EmptyShelf after={day}/> }
-        if planner.before_drag is some(season) and planner.held?.step() is some(index) {
-          <HeatMap season={season} index={index} baseline={planner.settled.margin()}/>
+        if heat_map.shown_for is some(index) {
+          <HeatMap index={index}/>
         } else if not planner.is_changing and planner.suggestion is some(best) {
           <path class="suggested" d={outline(best.stairs)}/>
         }

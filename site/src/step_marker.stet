@@ -2,6 +2,7 @@
 import ./calendar
 import ./frame
 import ./handle { Handle, grab }
+import ./heat_map
 import ./money { dollars }
 import ./planner
 import ./plot { Pin }
@@ -28,6 +29,17 @@ pub view StepEdges(stairs: Staircase, index: Size) {
 }
 
 pub view StepMarker(index: Size, step: Step) {
+  fn press(event: KeyEvent) {
+    match event.key {
+      "Delete" | "Backspace" => planner.change_step(:remove(index))
+      " " => {
+        event.prevent_default()
+        if not event.repeat { heat_map.toggle(index) }
+      }
+      else => {}
+    }
+  }
+
   <Pin frame={frame.prices} x={F64(step.day)} y={F64(step.price.units)}>
     <span
       class="ticket"
@@ -37,13 +49,14 @@ pub view StepMarker(index: Size, step: Step) {
     >
       {dollars(step.price)}
     </span>
-    if planner.held?.step() == index {
+    if heat_map.shown_for == index {
       <span class="caption date">{calendar.label(step.day)}</span>
     }
     <Handle
       grip={:corner(index)}
       on.focus={planner.stop_climbing()}
-      on.keydown={if event.key is "Delete" | "Backspace" { planner.change_step(:remove(index)) }}
+      on.blur={heat_map.hide()}
+      on.keydown={press(event)}
       label={step_name(index)}
       value={step.price.units}
       most={money.highest_price.units}
