@@ -1,7 +1,9 @@
 import test_tabs { BrowserTab, css }
 import ./examples { round_season, stairs_of }
 import ./pages { hold, open_with, point_in, shape }
+import ./presets { Preset }
 import ./season { Season }
+import ./staircase { Rules }
 
 with test_tabs
 
@@ -60,4 +62,15 @@ test "the map goes with a step that's removed, and doesn't come back with it" {
   expect tab.count(css(".heat-map")) == 0
   tab.press("ctrl+z")
   expect tab.is_visible("Cut 2") and tab.count(css(".heat-map")) == 0
+}
+
+test "the floor has its row of cells, so the best place isn't left off the map" {
+  var season = Preset.overbought.season()
+  season.stairs = stairs_of([(0, 200), (20, 154)]).under(Rules { floor: 151.25, min_days: 7 })
+  tab = open_with(season)
+  expect tab.is_visible(
+    "Bring the Nov 26 cut forward to Nov 13, and make it $151.25 instead of $154.00."
+  )
+  tab.press_in("Cut 1", "space")
+  expect shade_at(tab, 7, 15125) == 5
 }
