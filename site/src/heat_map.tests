@@ -1,9 +1,10 @@
 import test_tabs { BrowserTab, css }
-import ./examples { round_season, stairs_of }
+import ./examples { StairsParts, round_season, stairs_of }
 import ./pages { hold, open_with, point_in, shape }
 import ./presets { Preset }
 import ./season { Season }
 import ./staircase { Rules }
+import ./wording
 
 with test_tabs
 
@@ -73,4 +74,48 @@ test "the floor has its row of cells, so the best place isn't left off the map" 
   )
   tab.press_in("Cut 1", "space")
   expect shade_at(tab, 7, 15125) == 5
+}
+
+// A cell as it's drawn, with its bottom and top in cents.
+data Drawn { day: Int, cents: Int, shade: Int, bottom: F64, top: F64 }
+
+fn drawn_cells(tab: BrowserTab) -> List<Drawn> {
+  var found = List<Drawn>()
+  for shade, path in all_cells(tab) {
+    for cell in path.split('Z') {
+      if cell.is_blank() { continue }
+      [day, cents, _, offset, _, height, _] =
+        cell.words().list().filter_map(word => word.to_float()) else panic("that isn't a cell")
+      found.push(Drawn {
+        day: day.to_int() else panic("that isn't a day"),
+        cents: cents.to_int() else panic("that isn't a price"),
+        shade,
+        bottom: cents + offset,
+        top: cents + offset + height,
+      })
+    }
+  }
+
+  found.sorted_by(cell => (cell.day, cell.cents))
+}
+
+test "any step's map draws each open place once, in its shade, and no two cells overlap" (
+  parts: StairsParts,
+  pick: u8,
+) {
+  set_time_limit(4m)
+  season = Season { ..round_season(), stairs: parts.build() }
+  index = Int(pick) % season.stairs.steps.size
+  tab = open_with(season)
+  tab.press_in(wording.step_name(index), "space")
+
+  drawn = drawn_cells(tab)
+  expect drawn.map(cell => (cell.day, cell.cents, cell.shade))
+    == prospects.for_step(season, index, season.margin())
+      .map(place => (Int(place.step.day), place.step.price.units, place.shade))
+      .sorted()
+  for i, cell in drawn {
+    expect cell.bottom < F64(cell.cents) < cell.top
+    if drawn.get(i + 1) is some(next) and next.day == cell.day { expect cell.top <= next.bottom }
+  }
 }
