@@ -1,5 +1,7 @@
 // While a step is held, this shows where it may go, and in green, where it would earn more.
+import ./grips
 import ./ladder
+import ./money { Price, Usd }
 import ./planner
 import ./prospects { Prospect }
 
@@ -35,22 +37,31 @@ task forget_removed_step {
 
 pub view HeatMap(index: Size) {
   live places = prospects.for_step(@mapped_season, index, planner.settled.margin())
+  live prices = grips.prices_open_to(@mapped_season.stairs, index)
 
   <g class="heat-map">
     for shade in 0..=prospects.shades {
-      <path class="shade-{shade}" d={cells(@places.filter(place => place.shade == shade))}/>
+      <path
+        class="shade-{shade}"
+        d={cells(@places.filter(place => place.shade == shade), @prices)}
+      />
     }
   </g>
 }
 
-// Only rungs get a cell, since the cell of any other price would overlap theirs.
-fn cells(places: [Prospect]) -> Text {
-  height = ladder.spacing.units
-  var path = ""
-  for place in places {
-    if not ladder.is_rung(place.step.price) { continue }
-    path += "M {place.step.day} {place.step.price.units} m -0.45 -{height / 2 - 30} h 0.9 v {height - 60} h -0.9 Z "
-  }
-
-  path
+fn cells(places: [Prospect], prices: [Price]) -> Text {
+  outlines = Map.of(prices, price => (price, outline(price, prices)))
+  places
+    .map(place => "M {place.step.day} {place.step.price.units} {outlines[place.step.price]}")
+    .join("")
 }
+
+// A cell reaches nearly halfway to the next price each way. That's less than half a rung beside the
+// floor or a typed price.
+fn outline(price: Price, prices: [Price]) -> Text {
+  below = reach(prices.filter(other => other < price).map(other => price - other))
+  above = reach(prices.filter(other => other > price).map(other => other - price))
+  "m -0.45 -{below.to_fixed(2)} h 0.9 v {(below + above).to_fixed(2)} h -0.9 Z "
+}
+
+fn reach(gaps: [Usd]) -> F64 { 0.44 * F64((gaps.min() else ladder.spacing).units) }

@@ -6,8 +6,6 @@ import ./staircase { Staircase }
 pub const spacing: Usd = 5.00
 const rung_count = 32
 
-pub fn is_rung(price: Price) -> Bool { price.units % 500 == 499 }
-
 fn rung(number: Int) -> Price {
   require 0 <= number < rung_count
 
@@ -34,4 +32,4 @@ pub fn prices_for(stairs: Staircase) -> List<Price> {
   prices
 }
 
-expect rungs.first() == 44.99 and rungs.last() == 199.99 and rungs.all(is_rung)
+expect rungs.first() == 44.99 and rungs.last() == 199.99 and rungs.all(price => price.units % 500 == 499)
