@@ -1,6 +1,7 @@
 import test_tabs { css }
 import ./examples { round_season }
 import ./pages { hold, is_at, open_with, point_in, shape }
+import ./presets { Preset }
 
 with test_tabs
 
@@ -41,4 +42,13 @@ test "a finger on the open chart doesn't draw" {
 test "a week's dot is on top of its bar" {
   tab = open_with(round_season())
   expect is_at(tab, "Shoppers in the week of Nov 13", ".traffic svg", x: 10.5, y: 700.0)
+}
+
+test "the chart stays still when a drag takes the total under 10,000" {
+  tab = open_with(Preset.too_deep.season())
+  tab.resize(662, 3500)
+  before = tab.bounding_box(css(".traffic .plot > svg"))
+  hold(tab, "Shoppers in the week of Dec 18", ".traffic", 45.5, 100.0)
+  expect tab.bounding_box(css(".traffic .plot > svg")) == before
+  expect tab.texts(css(".traffic .total")) == ["8,950 in all"]
 }
