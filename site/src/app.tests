@@ -1,11 +1,11 @@
 import json
-import test_tabs { css, open_tab }
+import test_tabs { BrowserTab, css, open_tab }
 import ./advice
 import ./calendar
 import ./examples { SeasonParts, round_season, stairs_of }
 import ./ledger
 import ./money { dollars, signed }
-import ./pages { margin, open_with }
+import ./pages { hold, margin, open_with }
 
 with test_tabs
 
@@ -95,4 +95,26 @@ test "a saved season that can't be read is set aside by the next change, and not
   expect tab.stored(:local, "season.unread") == damaged
   tab.reload()
   expect tab.value("Day of cut 1") == "19" and not tab.is_visible(unreadable_notice)
+}
+
+// Where a panel's chart is, in windows of each width. A digit is wider than the step between them.
+fn tops(tab: BrowserTab, panel: Str) -> List<(Int, F64)> {
+  List.filled_by(84, i => 360 + 8 * i).map(width => {
+    tab.resize(width, 3500)
+    (width, tab.bounding_box(css("{panel} .plot > svg")).y)
+  })
+}
+
+test "no chart moves while one of its dots is dragged, at any width" {
+  set_time_limit(4m)
+  (dot, panel, x, y) = each(
+    ("Cut 1", ".prices", 30.0, 13_000.0),
+    ("Share who would pay $160.00", ".demand", 100.0, 16_000.0),
+    ("Shoppers in the week of Dec 18", ".traffic", 45.5, 0.0),
+  )
+  tab = open_tab("/")
+  at_rest = tops(tab, panel)
+  hold(tab, dot, panel, x, y)
+  expect tops(tab, panel).filter(top => not at_rest.has(top)) == []
+  expect tab.count(css(".held.handle")) == 1
 }
