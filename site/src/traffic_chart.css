@@ -5,9 +5,14 @@
 }
 
 .traffic header { padding-bottom: 1rem }
+hgroup { flex: 1 }
 
+/* It has room for the largest total, or a new digit could rewrap the heading under a drag. */
 .total {
+  width: 7rem;
   margin: 0;
+  white-space: nowrap;
+  text-align: end;
   color: var(--shoppers);
   font-weight: 600;
 }
