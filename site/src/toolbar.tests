@@ -41,3 +41,11 @@ test "one example opens over another without a question" {
     expect tab.value("Units") == units
   }
 }
+
+test "the question's title is clear of its text" {
+  tab = open_with(round_season())
+  tab.click("Examples")
+  tab.click("Overbought")
+  wait(1s)
+  expect not tab.bounding_box(css("dialog h2")).overlaps(tab.bounding_box(css("dialog p")))
+}
