@@ -5,6 +5,18 @@ test "any season comes back from its link" (parts: SeasonParts) {
   expect from_fragment(fragment(parts.build())) == parts.build()
 }
 
+test "a link that has already been sent to someone still opens" {
+  sent = [
+    "season-eyJzaGlwbWVudCI6eyJ1bml0cyI6MjAwMCwiY29zdCI6NzAuMDAsImNsZWFyYW5jZSI6MzAuMDB9LCJtY",
+    "XJrZXQiOnsidHJhZmZpYyI6WzcwMCw3MDAsNzAwLDcwMCw3MDAsNzAwLDcwMCw3MDBdLCJjdXJ2ZSI6eyJwZXJjZ",
+    "W50cyI6WzkwLDgwLDcwLDYwLDUwLDQwLDMwLDIwLDEwXX0sIndhaXRpbmciOnsiY29tZV9iYWNrIjo1MCwiaG9sZ",
+    "F9vdXQiOjIwLCJkYXlzIjo3fX0sInN0YWlycyI6eyJzdGVwcyI6W3siZGF5IjowLCJwcmljZSI6MjAwLjAwfSx7I",
+    "mRheSI6MjAsInByaWNlIjoxNjAuMDB9LHsiZGF5Ijo0MCwicHJpY2UiOjEyMC4wMH1dLCJydWxlcyI6eyJmbG9vc",
+    "iI6ODAuMDAsIm1pbl9kYXlzIjo3fX19",
+  ]
+  expect from_fragment(sent.join("")) == round_season()
+}
+
 test "a link that has been edited to break a rule is refused" {
   (honest, edited) = each(
     (`"floor":80.00`, `"floor":130.00`),
@@ -12,6 +24,12 @@ test "a link that has been edited to break a rule is refused" {
     ("[90,80,", "[70,80,"),
     ("[700,", "["),
     (`"units":2000`, `"units":-1`),
+    ("[90,80,", "[80,"),
+    (`"day":0`, `"day":1`),
+    (`"day":40`, `"day":56`),
+    (`"price":160.00`, `"price":160.005`),
+    (`"hold_out":20`, `"hold_out":101`),
+    (`"days":7`, `"days":29`),
   )
   text = json.encode(round_season())
   expect text.contains(honest)
