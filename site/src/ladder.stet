@@ -32,4 +32,6 @@ pub fn prices_for(stairs: Staircase) -> List<Price> {
   prices
 }
 
-expect rungs.first() == 44.99 and rungs.last() == 199.99 and rungs.all(price => price.units % 500 == 499)
+expect rungs.first() == 44.99
+  and rungs.last() == 199.99
+  and rungs.all(price => price.units % 500 == 499)

@@ -40,7 +40,10 @@ pub live suggestion = advice.suggest(@settled)
 task report_unreadable {
   run while @store.is_unreadable and @store.found is none
 
-  toasts.show("The season that was saved here couldn't be read, so this is an example.", kind: :error)
+  toasts.show(
+    "The season that was saved here couldn't be read, so this is an example.",
+    kind: :error,
+  )
 }
 
 // Makes a change as one step, and ends any gesture.
