@@ -68,7 +68,8 @@ view NothingHelps() {
     <Icon name={icons.badge_check}/>
     <p class="instruction">"No single change helps."</p>
     <p class="muted">
-      "Every step has been tried on every day, at every price that it snaps to. Changing two at once might still do better."
+      "Every step has been tried on every day, at every price that it snaps to. Typing a price "
+      "between those, or changing two steps at once, might still do better."
     </p>
   </div>
 }
