@@ -62,6 +62,15 @@ pub fn nudged(season: Season, grip: Grip, by: Notches) -> Season {
     result.stairs == with_step_nudged(season.stairs, index, by)
   }
 
+  // A week's dot changes only that week, and a knot leaves the traffic alone.
+  claim if grip is :week(week) {
+    result.market.curve == season.market.curve
+      and result.market.traffic
+        == season.market.traffic.with_item_at(week, result.market.traffic[week])
+  }
+
+  claim if grip is :knot(_) { result.market.traffic == season.market.traffic }
+
   // Only the floor's own grip changes a rule, and it goes as far as it's sent, within the chart.
   spec floor_goal = season.stairs.rules.floor + ladder.spacing * (by.right + by.up)
   claim result.stairs.rules.min_days == season.stairs.rules.min_days

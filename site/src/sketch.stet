@@ -12,6 +12,14 @@ pub type Pen = traffic | curve
 
 // `stroke` is the pointer's whole path, in the units of the pen's chart.
 pub fn drawn(take market: Market, pen: Pen, stroke: [Point]) -> Market {
+  // A sketch on one chart leaves the other, and how shoppers wait, as they were.
+  claim result.waiting == (old market).waiting
+  claim if pen is :traffic {
+    result.curve == (old market).curve
+  } else {
+    result.traffic == (old market).traffic
+  }
+
   match pen {
     :traffic => for (week, visitors) in readings(stroke.map(by_week), calendar.weeks) {
       notches = (visitors / F64(traffic_notch)).round()
