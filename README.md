@@ -9,6 +9,23 @@ It's written in Stet, whose pages are experimental. It has only been tried in Ch
     stet run --watch    # serves it at http://127.0.0.1:8080
     stet prove --thorough && stet test --thorough --scripts
 
+## Questions for the owner
+
+Each is built as described here, and the proofs permit what it costs.
+
+1. **Should the suggestion try prices between the $5 rungs?** It doesn't, so a typed price can beat
+   it. On the four examples, once no single change helps, that's worth $16 to $98. On a demand curve
+   that falls from 100% to 0% in $20, it was worth $69,498, or 5% of the margin. Trying every dollar
+   would make the search five times as long, and suggest prices such as $142.99.
+2. **Should shoppers who find the shelf empty still wait for a cut?** They do. That can't change the
+   margin, but those who come back swell "buyers turned away".
+3. **Should the minimum days apply before the first cut?** They do, though the brief only says
+   between cuts. So an earlier first cut is refused, and never suggested.
+4. **Should "Cost of waiting shoppers" be net of those who come back?** It counts only holdouts. The
+   first example shows $4,080, where waiting as a whole costs $2,330.
+5. **Should the season outlast a crash of the browser?** One that's killed can lose its last minute
+   of saves. Stet has a storage area that doesn't, but saved seasons would have to be moved to it.
+
 ## Using it
 
 - **Drag a step** to change its day or its price. While you hold it, a heat map shows where it may
@@ -45,6 +62,14 @@ The brief left these open.
 - **A suggestion may move a cut past others,** but only if that earns more than any other kind of
   change. Cuts are always numbered in date order. Dragging, the arrow keys, the heat map and the
   ledger keep a cut between its neighbors.
+- **A step moves in fives of dollars from its own price,** and then snaps. So its first move from a
+  typed price passes over the rung that's nearest to that price.
+- **A sketch** sets each dot to the value where the stroke last crossed it, or else came nearest. A
+  stroke that keeps to one dot drags it.
+- **One season is saved, for all tabs.** A link or an example asks before it replaces anything but
+  an untouched example. Undo lasts until a reload, or a change in another tab. A tab that has missed
+  another's save shows that season in place of making its own change, and says so.
+- **Keep applying** stops at any other change, or when the ledger or a step's dot takes the focus.
 - The season is November 6 to December 31, 2027. Prices run from $40 to $200, with at most seven
   cuts. A week has up to 3,000 shoppers, and a shipment up to 20,000 units.
 
@@ -68,7 +93,8 @@ These are proved for every season.
 | A suggestion moves, adds or removes one step, at a price that's tried, and leaves the others as they are. It keeps the floor and the minimum days, and raises the margin by exactly the amount that it gives. | advice.stet |
 | No allowed staircase that differs from yours by one step moved to any day, added or removed, at the prices that are tried, earns more than the suggested one. If there's no suggestion, none earns more than yours. | advice.stet |
 | A step that's dragged or moved by the arrow keys stays between its neighbors, and lands on the allowed day and tried price that are nearest to where it's sent. No other step or rule changes. | grips.stet |
-| The heat map's places are all the days and tried prices that are open to the step, and one is shaded just if it beats the margin that the map is given. | prospects.stet |
+| Shaping the traffic leaves the demand curve alone, and the reverse. A week's dot changes no other week. | grips.stet, sketch.stet |
+| The places that are worked out for the heat map are all the days and tried prices that are open to the step, and one is shaded just if it beats the margin that the map is given. Drawing them is only tested. | prospects.stet |
 | The forecast and the search for a suggestion always end. | advice.stet |
 | Nothing panics in the files that hold the rules, apart from presets.stet, if what's checked at run time below holds. That includes reading a link. | `must not panic`, in each file or one that imports it |
 
@@ -81,13 +107,16 @@ shoppers, so the proof shows that the code follows that rule, and not that real 
 - That a step which the page moves, holds or describes is on the staircase. Tests remove a step in
   several ways while it's being held.
 - That a slider's value is in range, and the charts' own indexes and arithmetic.
-- That a saved season or a link keeps every limit and rule. One that doesn't is refused.
+- That a saved season or a link keeps every limit and rule. One that doesn't is refused, and the
+  page says so.
 
 **Only tested:**
 
 - All that the page draws and says, and that the views don't panic. The main figures are read back
   for seasons worked by hand, and for generated ones.
 - Undo, saving, Keep applying, the CSV's rows, and that a link gives back the same season.
+- That no change erases another tab's work, that no link or example replaces the planner's own
+  unasked, and that an interrupted drag or slide leaves no trace.
 - That setting one of the store's rules in its field leaves the other.
 - That the four examples keep the rules.
 - Which change is suggested when several earn the same.
