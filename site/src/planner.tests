@@ -1,7 +1,7 @@
 // The rules' files are proved not to panic for a step that's on the staircase. These tests change
 // the staircase under a step that's being held, which is where the page could name one that isn't.
 import json
-import test_tabs { BrowserTab, css, wait }
+import test_tabs { BrowserTab, css, open_blank_tab, wait }
 import ./examples { round_season, stairs_of }
 import ./money { dollars }
 import ./pages { enter, hold, margin, open_with, point_in, shape }
@@ -204,4 +204,16 @@ test "a finger that's interrupted doesn't end another pointer's drag" {
   point_in(tab, ".prices", 27.0, 16000.0)
   tab.pointer_up()
   expect shape(tab, ".stairs") == "M 0 20000 H 27 V 16000 H 40 V 12000 H 56"
+}
+
+test "Undo works in a browser that has never been able to save" {
+  tab = open_blank_tab()
+  tab.set_storage_full(true)
+  tab.visit("/")
+  tab.press_in("Cut 1", "right")
+  tab.press("right")
+  tab.press("right")
+  tab.click("Undo")
+  tab.click("Undo")
+  expect tab.value("Day of cut 1") == "19" and not tab.is_visible(missed_notice)
 }
