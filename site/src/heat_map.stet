@@ -3,7 +3,9 @@ import ./grips
 import ./ladder
 import ./money { Price, Usd }
 import ./planner
-import ./prospects { Prospect }
+import ./prospects
+import ./season { Margin, Season }
+import ./staircase { Step }
 
 // The keyboard's way to hold a step is to press Space on its dot.
 var asked_for: Size? = none
@@ -36,24 +38,24 @@ task forget_removed_step {
 }
 
 pub view HeatMap(index: Size) {
-  live places = prospects.for_step(@mapped_season, index, planner.settled.margin())
-  live prices = grips.prices_open_to(@mapped_season.stairs, index)
+  live paths = shapes(@mapped_season, index, planner.settled.margin())
 
   <g class="heat-map">
-    for shade in 0..=prospects.shades {
-      <path
-        class="shade-{shade}"
-        d={cells(@places.filter(place => place.shade == shade), @prices)}
-      />
-    }
+    for shade, path in @paths key shade { <path class="shade-{shade}" d={path}/> }
   </g>
 }
 
-fn cells(places: [Prospect], prices: [Price]) -> Text {
+// The cells of each shade, as a single shape.
+fn shapes(season: Season, index: Size, baseline: Margin) -> List<Text> {
+  prices = grips.prices_open_to(season.stairs, index)
   outlines = Map.of(prices, price => (price, outline(price, prices)))
-  places
-    .map(place => "M {place.step.day} {place.step.price.units} {outlines[place.step.price]}")
-    .join("")
+  var paths: List<Text> = List.filled(prospects.shades + 1, "")
+  for place in prospects.for_step(season, index, baseline) {
+    Step { day, price } = place.step
+    paths[place.shade] += "M {day} {price.units} {outlines[price]}"
+  }
+
+  paths
 }
 
 // A cell reaches nearly halfway to the next price each way. That's less than half a rung beside the

@@ -2,9 +2,7 @@ import test_tabs { BrowserTab, css }
 import ./examples { StairsParts, round_season, stairs_of }
 import ./pages { hold, open_with, point_in, shape }
 import ./presets { Preset }
-import ./season { Season }
 import ./staircase { Rules }
-import ./wording
 
 with test_tabs
 
@@ -73,15 +71,15 @@ test "the floor has its row of cells, so the best place isn't left off the map" 
     "Bring the Nov 26 cut forward to Nov 13, and make it $151.25 instead of $154.00."
   )
   tab.press_in("Cut 1", "space")
-  expect shade_at(tab, 7, 15125) == 5
+  expect shade_at(tab, 7, 15125) == 5 and all_cells(tab) == shapes(season, 1, season.margin())
 }
 
 // A cell as it's drawn, with its bottom and top in cents.
 data Drawn { day: Int, cents: Int, shade: Int, bottom: F64, top: F64 }
 
-fn drawn_cells(tab: BrowserTab) -> List<Drawn> {
+fn drawn_cells(paths: [Text]) -> List<Drawn> {
   var found = List<Drawn>()
-  for shade, path in all_cells(tab) {
+  for shade, path in paths {
     for cell in path.split('Z') {
       if cell.is_blank() { continue }
       [day, cents, _, offset, _, height, _] =
@@ -103,13 +101,9 @@ test "any step's map draws each open place once, in its shade, and no two cells 
   parts: StairsParts,
   pick: u8,
 ) {
-  set_time_limit(4m)
   season = Season { ..round_season(), stairs: parts.build() }
   index = Int(pick) % season.stairs.steps.size
-  tab = open_with(season)
-  tab.press_in(wording.step_name(index), "space")
-
-  drawn = drawn_cells(tab)
+  drawn = drawn_cells(shapes(season, index, season.margin()))
   expect drawn.map(cell => (cell.day, cell.cents, cell.shade))
     == prospects.for_step(season, index, season.margin())
       .map(place => (Int(place.step.day), place.step.price.units, place.shade))
