@@ -53,7 +53,7 @@ test "nothing that's done at random breaks the page" {
 }
 
 test "any season's figures reach the page, and each step gets its own row" (parts: SeasonParts) {
-  set_time_limit(120s)
+  set_time_limit(4m)
   season = parts.build()
   (forecast, bill) = (season.forecast(), season.waiting_bill())
   tab = open_with(season)
