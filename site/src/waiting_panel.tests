@@ -1,6 +1,7 @@
 import test_tabs { BrowserTab, css }
 import ./examples { round_season }
 import ./pages { margin, open_with }
+import ./presets { Preset }
 import ./season { Shipment }
 
 with test_tabs
@@ -69,4 +70,62 @@ test "a slider takes the arrow keys, and each is saved" {
   tab.press_in("Could afford it, but hold out", "right")
   tab.reload()
   expect tab.value("Could afford it, but hold out") == "21"
+}
+
+const come_back = "Can't afford it yet, but come back"
+const hold_out = "Could afford it, but hold out"
+const patience = "Longest they'll wait for a cut"
+
+// The thumb is 16 pixels wide, and stays inside the slider.
+fn point_along(tab: BrowserTab, slider: Str, percent: Int) {
+  tab.point_at(slider, 8.0 + (tab.bounding_box(slider).width - 16.0) * F64(percent) / 100.0, 8.0)
+}
+
+fn slide(tab: BrowserTab, slider: Str, from: Int, to: Int) {
+  point_along(tab, slider, from)
+  tab.pointer_down()
+  point_along(tab, slider, to)
+}
+
+fn expect_first_screen(tab: BrowserTab) {
+  expect [come_back, hold_out, patience].map(slider => tab.value(slider)) == ["35", "30", "10"]
+  expect tab.texts(css(".waiting-panel strong")) == ["35%", "30%", "10 days"]
+  expect margin(tab) == "$94,969.00" and tab.is_disabled("Undo")
+}
+
+fn drop_a_slide(slider: Str, key: Str) -> BrowserTab {
+  tab = open_with(Preset.too_deep.season())
+  slide(tab, slider, 30, 62)
+  expect margin(tab) != "$94,969.00"
+  tab.press(key)
+  expect_first_screen(tab)
+  point_along(tab, slider, 70)
+  expect_first_screen(tab)
+  tab.pointer_up()
+  expect_first_screen(tab)
+  tab
+}
+
+test "Escape drops a slide, and the rest of it is ignored" {
+  set_time_limit(120s)
+  tab = drop_a_slide(each(come_back, hold_out, patience), "escape")
+  tab.reload()
+  expect_first_screen(tab)
+}
+
+test "Undo drops a slide, and the next arrow key is saved" {
+  tab = drop_a_slide(hold_out, "ctrl+z")
+  tab.press("right")
+  expect tab.value(hold_out) == "31" and margin(tab) == "$94,859.00"
+  tab.reload()
+  expect tab.value(hold_out) == "31" and margin(tab) == "$94,859.00"
+}
+
+test "the slide after a dropped one is one step to undo" {
+  tab = drop_a_slide(hold_out, "escape")
+  slide(tab, hold_out, 30, 62)
+  tab.pointer_up()
+  expect tab.value(hold_out) == "62" and margin(tab) == "$86,179.00"
+  tab.click("Undo")
+  expect_first_screen(tab)
 }
