@@ -2,7 +2,7 @@
 // the staircase under a step that's being held, which is where the page could name one that isn't.
 import json
 import test_tabs { BrowserTab, css, open_blank_tab, wait }
-import ./examples { round_season, stairs_of }
+import ./examples { round_market, round_season, stairs_of }
 import ./money { dollars }
 import ./pages { enter, hold, margin, open_with, point_in, shape }
 
@@ -159,18 +159,35 @@ test "changes that couldn't be saved aren't taken for another tab's" {
 type Control = step | floor | knot | week | slider
 type Ending = let_go | call | leave
 
-// Puts a finger on a control, and moves it far enough to change the margin.
-fn slide(tab: BrowserTab, control: Control) {
-  (target, x, y) = match control {
-    :step => ("Cut 1", 80.0, 14.0)
-    :floor => ("Floor line", 14.0, -140.0)
-    :knot => ("Share who would pay $160.00", 60.0, 14.0)
-    :week => ("Shoppers in the week of Nov 13", 14.0, -40.0)
-    :slider => ("Could afford it, but hold out", 200.0, 8.0)
-  }
+// A control's label, and a point that's far enough from its corner to change the margin.
+table place(control: Control) -> (Str, F64, F64) {
+  :step   => ("Cut 1", 80.0, 14.0)
+  :floor  => ("Floor line", 14.0, -140.0)
+  :knot   => ("Share who would pay $160.00", 60.0, 14.0)
+  :week   => ("Shoppers in the week of Nov 13", 14.0, -40.0)
+  :slider => ("Could afford it, but hold out", 200.0, 8.0)
+}
 
-  tab.finger_down(target, 14.0, 10.0)
-  tab.finger_move(target, x, y)
+type Pointer = mouse | finger
+
+fn Pointer.press(self, tab: BrowserTab, target: Str, x: F64 = 14.0) {
+  if self == :finger { return tab.finger_down(target, x, 10.0) }
+  tab.point_at(target, x, 10.0)
+  tab.pointer_down()
+}
+
+fn Pointer.move(self, tab: BrowserTab, target: Str, x: F64, y: F64) {
+  if self == :finger { tab.finger_move(target, x, y) } else { tab.point_at(target, x, y) }
+}
+
+fn Pointer.let_go(self, tab: BrowserTab) {
+  if self == :finger { tab.finger_up() } else { tab.pointer_up() }
+}
+
+fn slide(tab: BrowserTab, control: Control, pointer: Pointer = :finger) {
+  (target, x, y) = place(control)
+  pointer.press(tab, target)
+  pointer.move(tab, target, x, y)
 }
 
 test "however a gesture ends, it's either saved or dropped, and the advice can be taken" {
@@ -194,6 +211,94 @@ test "however a gesture ends, it's either saved or dropped, and the advice can b
   expect margin(tab) == expected and tab.is_enabled("Apply")
   saved = json.try_decode<Season>(tab.stored(:local, "season") else "")
   expect saved.map(season => dollars(season.margin())) == expected
+}
+
+type Drop = escape | undo | redo | leave
+
+fn drop_by(tab: BrowserTab, means: Drop) {
+  match means {
+    :escape => tab.press("escape")
+    :undo => tab.press("ctrl+z")
+    :redo => tab.press("ctrl+shift+z")
+    :leave => {
+      tab.hide()
+      tab.show()
+    }
+  }
+}
+
+// The figures, the sliders' readings and thumbs, and what's saved.
+fn traces(tab: BrowserTab) -> List<Text> {
+  tab.texts(css(".summary dd, .waiting-panel strong"))
+    + List.filled_by(3, i => tab.value(css(".waiting-panel label:nth-of-type({i + 1}) input")))
+    + [tab.stored(:local, "season") else ""]
+}
+
+// Moves on and lets go, and expects none of that to show.
+fn expect_ignored(tab: BrowserTab, control: Control, pointer: Pointer, expected: [Text]) {
+  (target, x, y) = place(control)
+  expect traces(tab) == expected
+  pointer.move(tab, target, x + 30.0, y)
+  expect traces(tab) == expected
+  pointer.let_go(tab)
+  expect traces(tab) == expected
+}
+
+test "however a gesture is dropped, the rest of its press leaves no trace, and the next counts" {
+  set_time_limit(4m)
+  (control, pointer) = (Control.all[each(0..Control.all.size)], each(Pointer.mouse, Pointer.finger))
+  tab = open_with(round_season())
+  enter(tab, "Cost each, $", "71")
+  tab.focus("Copy link")
+  before = traces(tab)
+  for means in Drop.all {
+    slide(tab, control, pointer)
+    expect traces(tab) != before
+    drop_by(tab, means)
+    expect_ignored(tab, control, pointer, before)
+
+    // This press hasn't changed anything yet, since it's on a dot or on the slider's thumb.
+    pointer.press(tab, place(control).0, x: if control == :slider { 70.0 } else { 14.0 })
+    expect traces(tab) == before
+    drop_by(tab, means)
+    expect_ignored(tab, control, pointer, before)
+  }
+
+  slide(tab, control, pointer)
+  pointer.let_go(tab)
+  expect traces(tab).last() != before.last()
+  tab.click("Undo")
+  expect traces(tab) == before
+  tab.click("Undo")
+  expect margin(tab) == "$117,160.00" and tab.is_disabled("Undo")
+}
+
+test "another tab's season drops any gesture, and the rest of its press leaves that season alone" {
+  set_time_limit(4m)
+  (control, pointer) = (Control.all[each(0..Control.all.size)], each(Pointer.mouse, Pointer.finger))
+  newer = Season { ..round_season(), market: round_market(hold_out: 45) }
+  tab = open_with(newer)
+  expected = traces(tab)
+  tab.store(:local, "season", json.encode(round_season()))
+  slide(tab, control, pointer)
+  tab.store(:local, "season", json.encode(newer))
+  expect_ignored(tab, control, pointer, expected)
+}
+
+test "a second pointer can't save a gesture that's then dropped" {
+  set_time_limit(4m)
+  first = Control.all[each(0..Control.all.size)]
+  tab = open_with(round_season())
+  before = traces(tab)
+  for other in Control.all.filter(control => control != first) {
+    slide(tab, first, :mouse)
+    during = traces(tab)
+    slide(tab, other, :finger)
+    tab.finger_up()
+    expect traces(tab) == during
+    tab.press("escape")
+    expect_ignored(tab, first, :mouse, before)
+  }
 }
 
 test "a finger that's interrupted doesn't end another pointer's drag" {
