@@ -32,7 +32,7 @@ Each is built as described here, and the proofs permit what it costs.
   go and where it would earn more. Click under a step to add a cut, or type a price in the ledger.
 - **Shape the demand curve and the weekly traffic** by their dots, or sketch them with a mouse.
 - **Apply** the suggestion, or **Keep applying** until no single change helps.
-- Every dot takes the arrow keys, Space shows a step's heat map, and Escape drops a dot's drag.
+- Every dot takes the arrow keys, Space shows a step's heat map, and Escape drops a drag or a slide.
   There's Undo, four examples, a link that holds the whole season, and a CSV of each day's sales.
 
 ## What was decided
@@ -64,6 +64,9 @@ The brief left these open.
   ledger keep a cut between its neighbors.
 - **A step moves in fives of dollars from its own price,** and then snaps. So its first move from a
   typed price passes over the rung that's nearest to that price.
+- **A drag or a slide is dropped** by Escape, Undo, Redo, an interrupted touch, leaving the window
+  or another tab's save. The rest of that press then changes nothing, and there's nothing to undo.
+  While one pointer holds a dot or a slider, a second can't pick up another.
 - **A sketch** sets each dot to the value where the stroke last crossed it, or else came nearest. A
   stroke that keeps to one dot drags it.
 - **One season is saved, for all tabs.** A link or an example asks before it replaces anything but
@@ -116,7 +119,7 @@ shoppers, so the proof shows that the code follows that rule, and not that real 
   for seasons worked by hand, and for generated ones.
 - Undo, saving, Keep applying, the CSV's rows, and that a link gives back the same season.
 - That no change erases another tab's work, that no link or example replaces the planner's own
-  unasked, and that an interrupted drag or slide leaves no trace.
+  unasked, and that a dropped drag or slide leaves no trace, whatever the pointer does next.
 - That setting one of the store's rules in its field leaves the other.
 - That the four examples keep the rules.
 - Which change is suggested when several earn the same.

@@ -20,6 +20,10 @@ var draft: Season? = none
 
 var drag: Drag? = none
 
+// A press on the slider with this id. Like a drag, it counts until it's let go or dropped.
+data Slide { slider: Text, pointer: Int }
+var sliding: Slide? = none
+
 // Whether the page is taking its own advice, again and again. Any other change stops it.
 pub var is_climbing = false
 
@@ -28,7 +32,9 @@ pub live current = @draft else @settled
 pub live forecast = @current.forecast()
 pub live waiting_bill = @current.waiting_bill()
 pub live is_changing = @current != @settled
+live is_mid_gesture = @drag is not none or @sliding is not none or @draft is not none
 pub live held = @drag?.grip()
+pub live held_slider = @sliding?.slider
 pub live before_drag = @drag?.origin
 pub live can_undo = @history.can_undo()
 pub live can_redo = @history.can_redo()
@@ -73,19 +79,9 @@ fn write(take next: Season) {
   }
 }
 
-pub fn preview(take next: Season) {
-  cancel()
-  @draft = next
+pub fn cancel() {
+  (@draft, @drag, @sliding, @is_climbing) = (none, none, none, false)
 }
-
-// A drag has a draft too, which belongs to its own pointer.
-pub fn drop_preview() {
-  if @drag is none { @draft = none }
-}
-
-pub fn finish() { change(@current) }
-
-pub fn cancel() { (@draft, @drag, @is_climbing) = (none, none, false) }
 
 // Does nothing if the rules forbid the change.
 pub fn change_step(step_change: Change) {
@@ -119,16 +115,21 @@ task climb {
 
 pub fn nudge(grip: Grip, by: Notches) { change(grips.nudged(@current, grip, by)) }
 
-// While one finger is dragging, any other is ignored.
+// While one pointer is dragging or sliding, any other is ignored. A slide doesn't shut out its own,
+// since a press that opens a menu is never let go.
+fn may_grab(pointer: Int) -> Bool {
+  @drag is none and (@sliding?.pointer else pointer) == pointer
+}
+
 pub fn grab(tool: Tool, pointer: Int) {
-  if @drag is not none { return }
+  if not may_grab(pointer) { return }
   stop_climbing()
   @drag = Drag(tool, pointer, @current)
 }
 
 // Adds a cut and picks it up, as one gesture.
 pub fn grab_new(cut: NewCut, pointer: Int) {
-  if @drag is none and @current.stairs.after(:add(cut.index, cut.step)) is some(stairs) {
+  if may_grab(pointer) and @current.stairs.after(:add(cut.index, cut.step)) is some(stairs) {
     @draft = Season { ..@current, stairs }
     grab(:grip(:corner(cut.index)), pointer)
   }
@@ -139,16 +140,37 @@ pub fn drag_to(point: Point, pointer: Int) {
 }
 
 pub fn release(pointer: Int) {
-  if @drag?.pointer == pointer { finish() }
+  if @drag?.pointer == pointer { change(@current) }
 }
 
 pub fn interrupt(pointer: Int) {
   if @drag?.pointer == pointer { cancel() }
 }
 
+pub fn grab_slider(slider: Str, pointer: Int) {
+  if may_grab(pointer) { @sliding = Slide { slider, pointer } }
+}
+
+pub fn preview(take next: Season) { (@draft, @drag, @is_climbing) = (next, none, false) }
+
+// A drag has a draft too, which belongs to its own pointer.
+pub fn save_preview() {
+  if @drag is none and @draft.take() is some(next) { save(next) }
+}
+
+pub fn release_slider(pointer: Int) {
+  if @sliding?.pointer != pointer { return }
+  @sliding = none
+  save_preview()
+}
+
+pub fn interrupt_slider(pointer: Int) {
+  if @sliding?.pointer == pointer { (@draft, @sliding) = (none, none) }
+}
+
 // A button that's let go in another window may never be reported.
 task drop_gesture_on_leaving {
-  run while @drag is not none or @draft is not none
+  run while @is_mid_gesture
 
   await Window.wait_for(["blur"])
   cancel()
@@ -157,7 +179,7 @@ task drop_gesture_on_leaving {
 // In the middle of a gesture, it's the gesture that's undone.
 pub fn undo_change() {
   var restored = copy @settled
-  if @drag is none and not @is_changing and @history.undo(edit restored) { write(restored) }
+  if not @is_mid_gesture and @history.undo(edit restored) { write(restored) }
   cancel()
 }
 

@@ -10,6 +10,7 @@ pub view WaitingPanel() {
   <section class="panel waiting-panel">
     <header><h2>"Shoppers who wait"</h2></header>
     <Slider
+      id="come-back"
       class="came-back"
       name="Can't afford it yet, but come back"
       amount={@waiting.come_back}
@@ -18,6 +19,7 @@ pub view WaitingPanel() {
       on.slide={preview(Waiting { ..@waiting, come_back: value })}
     />
     <Slider
+      id="hold-out"
       class="held-out"
       name="Could afford it, but hold out"
       amount={@waiting.hold_out}
@@ -26,6 +28,7 @@ pub view WaitingPanel() {
       on.slide={preview(Waiting { ..@waiting, hold_out: value })}
     />
     <Slider
+      id="patience"
       name="Longest they'll wait for a cut"
       amount={@waiting.days}
       most={shoppers.max_wait}
@@ -47,11 +50,30 @@ fn preview(waiting: Waiting) {
   planner.preview(next)
 }
 
-view Slider(name: Str, amount: Int, most: Int, reading: Str, on.slide: Int, ...label) {
+view Slider(
+  id: HtmlName,
+  name: Str,
+  amount: Int,
+  most: Int,
+  reading: Str,
+  on.slide: Int,
+  ...label,
+) {
+  live is_held = planner.held_slider == id
+
+  // A dropped slide's thumb would stay under the pointer, since Stet holds back a slider's new
+  // value until it hears `change`.
+  task put_thumb_back {
+    run while not @is_held
+
+    Window.report_change(id)
+  }
+
   <label ...>
     <span>{name}</span>
     <strong aria-hidden="true">{reading}</strong>
     <input
+      id={id}
       type="range"
       min="0"
       max={most}
@@ -59,8 +81,15 @@ view Slider(name: Str, amount: Int, most: Int, reading: Str, on.slide: Int, ...l
       aria-valuetext={reading}
       value={amount}
       on.input={on.slide(value)}
-      on.change={planner.finish()}
-      on.pointercancel={planner.drop_preview()}
+      on.change={planner.save_preview()}
+      on.pointerdown={if event.button == 0 { planner.grab_slider(id, event.id) }}
+      on.pointerup={planner.release_slider(event.id)}
+      on.pointercancel={planner.interrupt_slider(event.id)}
+      // The browser moves the thumb at these four events, even for a press that has been dropped.
+      on.mousedown={if not @is_held { event.prevent_default() }}
+      on.mousemove={if not @is_held { event.prevent_default() }}
+      on.touchstart={if not @is_held { event.prevent_default() }}
+      on.touchmove={if not @is_held { event.prevent_default() }}
     />
   </label>
 }

@@ -129,3 +129,52 @@ test "the slide after a dropped one is one step to undo" {
   tab.click("Undo")
   expect_first_screen(tab)
 }
+
+test "an arrow key works while a dropped slide is still held, and doesn't bring the slide back" {
+  tab = open_with(Preset.too_deep.season())
+  slide(tab, hold_out, 30, 62)
+  tab.press("escape")
+  tab.press("right")
+  point_along(tab, hold_out, 70)
+  tab.pointer_up()
+  expect tab.value(hold_out) == "31" and margin(tab) == "$94,859.00"
+  tab.click("Undo")
+  expect_first_screen(tab)
+}
+
+test "a screen reader, which sends no key or press, can set a slider after a dropped slide" {
+  tab = drop_a_slide(hold_out, "escape")
+  tab.type(hold_out, "62")
+  tab.reload()
+  expect margin(tab) == "$86,179.00"
+}
+
+test "a finger that only lands on a slider's track can be dropped too" {
+  tab = open_with(Preset.too_deep.season())
+  tab.finger_down(hold_out, 200.0, 8.0)
+  expect margin(tab) != "$94,969.00"
+  tab.press("escape")
+  tab.finger_up()
+  expect_first_screen(tab)
+}
+
+test "a slide that takes the focus from a field saves what was typed, and goes on" {
+  tab = open_with(Preset.too_deep.season())
+  tab.type("Cost each, $", "73.50")
+  slide(tab, hold_out, 50, 62)
+  tab.pointer_up()
+  expect margin(tab) == "$84,579.00"
+  tab.click("Undo")
+  expect tab.value(hold_out) == "30" and margin(tab) == "$93,369.00"
+}
+
+test "a slide that's let go away from its slider ends there, even if it changed nothing" {
+  tab = open_with(Preset.too_deep.season())
+  tab.press_in(hold_out, "right")
+  slide(tab, hold_out, 31, 62)
+  tab.point_at(hold_out, 104.0, -100.0)
+  tab.pointer_up()
+  expect tab.value(hold_out) == "31"
+  tab.press("ctrl+z")
+  expect_first_screen(tab)
+}
