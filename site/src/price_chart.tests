@@ -1,6 +1,7 @@
 import test_tabs { BrowserTab, css, open_tab }
 import ./examples { round_season }
-import ./pages { hold, is_at, margin, open_with, point_in, shape }
+import ./pages { enter, hold, is_at, margin, open_with, point_in, shape }
+import ./presets { Preset }
 
 with test_tabs
 
@@ -203,4 +204,61 @@ test "a finger on the open chart adds no cut" {
   tab.finger_down(css(".prices .plot > svg"), 30.0, -14000.0)
   tab.finger_up()
   expect stairs(tab) == untouched
+}
+
+fn with_cut_2_at(price: Str) -> BrowserTab {
+  tab = open_with(Preset.too_deep.season())
+  enter(tab, "Cut 2 in dollars", price)
+  tab
+}
+
+fn cut_2(tab: BrowserTab) -> (Text, Text) { (tab.texts(css(".ticket"))[2], margin(tab)) }
+
+test "Up takes a typed price to the rung just above it, and Shift stops under the cut before" {
+  tab = with_cut_2_at("133")
+  tab.press_in("Cut 2", "up")
+  expect cut_2(tab) == ("$134.99", "$102,594.00")
+  tab.press("up")
+  expect cut_2(tab) == ("$139.99", "$101,944.00")
+  tab.press("shift+up")
+  expect cut_2(tab) == ("$144.99", "$101,939.00")
+}
+
+test "Down takes a typed price to the rung below it, even if that's a cent away" {
+  tab = with_cut_2_at("130")
+  tab.press_in("Cut 2", "down")
+  expect cut_2(tab) == ("$129.99", "$102,444.00")
+  tab.press("down")
+  expect cut_2(tab) == ("$124.99", "$101,444.00")
+}
+
+test "a drag from a typed price moves one open price for each $5, and can come back to it" {
+  tab = with_cut_2_at("133")
+  hold(tab, "Cut 2", ".prices", 35.0, 13800.0)
+  expect cut_2(tab).0 == "$134.99"
+  point_in(tab, ".prices", 35.0, 14300.0)
+  expect cut_2(tab).0 == "$139.99"
+  point_in(tab, ".prices", 35.0, 12800.0)
+  expect cut_2(tab).0 == "$129.99"
+  point_in(tab, ".prices", 35.0, 13300.0)
+  tab.pointer_up()
+  expect cut_2(tab) == ("$133.00", "$102,643.44")
+}
+
+test "a drag that's nearly sideways keeps a typed price" {
+  tab = with_cut_2_at("133")
+  hold(tab, "Cut 2", ".prices", 37.0, 13400.0)
+  tab.pointer_up()
+  expect tab.attribute("Cut 2", "aria-valuetext") == "$133.00 from Dec 13"
+  expect margin(tab) == "$102,517.49"
+}
+
+test "a step on the floor goes up to the first rung, and back down no further than the floor" {
+  tab = open_with(Preset.too_deep.season())
+  enter(tab, "Price floor, $", "73")
+  enter(tab, "Cut 3 in dollars", "73")
+  for (key, price) in [("up", "$74.99"), ("down", "$73.00"), ("down", "$73.00")] {
+    tab.press_in("Cut 3", key)
+    expect tab.texts(css(".ticket"))[3] == price
+  }
 }
