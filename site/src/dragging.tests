@@ -1,4 +1,5 @@
-import ./examples { round_season }
+import ./examples { StairsParts, round_season }
+import ./prospects
 import ./shoppers { Market }
 
 fn sketched(pen: Pen, stroke: [Point]) -> Market {
@@ -45,4 +46,27 @@ test "a straight sketch puts every dot on its line, whatever its speed and direc
   closing = Point { x: 56.0, y: 2000.0 + 187.5 * F64(slope) }
   expect sketched(:traffic, straight(opening, closing, heard_at, is_backward)).traffic
     == List.filled_by(8, week => 2000 + 25 * slope * week)
+}
+
+test "one drag reaches each price that a step's heat map offers, in order, on any of its days" (
+  parts: StairsParts,
+  step_pick: u8,
+  place_pick: u16,
+) {
+  season = Season { ..round_season(), stairs: parts.build() }
+  index = Int(step_pick) % season.stairs.steps.size
+  offered = prospects.for_step(season, index, season.margin()).map(place => place.step)
+  day = offered[Int(place_pick) % offered.size].day
+
+  from = season.stairs.steps[index]
+  var drag = Drag(:grip(:corner(index)), 1, season)
+  _ = drag.move_to(Point { x: F64(from.day), y: F64(from.price.units) })
+
+  // The pointer sweeps up that day, from $5 under the chart to $5 over it.
+  reached = List.filled_by(69, i => {
+    drag.move_to(Point { x: F64(day), y: 3500.0 + 250.0 * F64(i) }).stairs.steps[index]
+  })
+
+  expect Set.of(reached).keys()
+    == offered.filter(step => step.day == day).sorted_by(step => step.price)
 }

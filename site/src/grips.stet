@@ -154,6 +154,11 @@ fn with_step_nudged(stairs: Staircase, index: Size, by: Notches) -> Staircase {
     }
   }
 
+  // One notch never passes over a price that's open to the step.
+  claim every price in prices_open_to(stairs, index) {
+    if by.up.abs() <= 1 { not (from.price < price < to.price or to.price < price < from.price) }
+  }
+
   step = stairs.steps[index]
   (goal_day, goal_price) = (step.day + by.right, step.price + ladder.spacing * by.up)
   day = days_open_to(stairs, index).min_by(open => (open - goal_day).abs()) else step.day
