@@ -62,8 +62,11 @@ The brief left these open.
 - **A suggestion may move a cut past others,** but only if that earns more than any other kind of
   change. Cuts are always numbered in date order. Dragging, the arrow keys, the heat map and the
   ledger keep a cut between its neighbors.
-- **A step moves in fives of dollars from its own price,** and then snaps. So its first move from a
-  typed price passes over the rung that's nearest to that price.
+- **A step moves through its open prices:** the $5 rungs, the floor and its own price, so far as the
+  floor and its neighbors allow. Up or Down takes it to the next, however near, and with Shift it
+  moves five. It stops at the last. A drag moves it one for each $5 that the pointer has gone since
+  the press, to the nearest $5, so a drag that goes sideways or comes back keeps a typed price. From
+  a typed price or the floor, the dot can thus be a few dollars behind the pointer.
 - **A drag or a slide is dropped** by Escape, Undo, Redo, an interrupted touch, leaving the window
   or another tab's save. The rest of that press then changes nothing, and there's nothing to undo.
   While one pointer holds a dot or a slider, a second can't pick up another.
@@ -95,7 +98,8 @@ These are proved for every season.
 | A new rule lifts or delays each step no more than it must, and drops a cut only if none could follow the last that's kept. It makes no day cheaper, and leaves alone a staircase that keeps it. | staircase.stet |
 | A suggestion moves, adds or removes one step, at a price that's tried, and leaves the others as they are. It keeps the floor and the minimum days, and raises the margin by exactly the amount that it gives. | advice.stet |
 | No allowed staircase that differs from yours by one step moved to any day, added or removed, at the prices that are tried, earns more than the suggested one. If there's no suggestion, none earns more than yours. | advice.stet |
-| A step that's dragged or moved by the arrow keys stays between its neighbors, and lands on the allowed day and tried price that are nearest to where it's sent. No other step or rule changes. | grips.stet |
+| A step that's dragged or moved by the arrow keys stays between its neighbors, and lands on the allowed day that's nearest to where it's sent. No other step or rule changes. | grips.stet |
+| A step that's sent up or down some number of prices moves just that many of its open prices, or stops at the last, so a move of one skips none. From a rung, that comes to $5 for each, and then the nearest open price. | grips.stet |
 | Shaping the traffic leaves the demand curve alone, and the reverse. A week's dot changes no other week. | grips.stet, sketch.stet |
 | The places that are worked out for the heat map are all the days and tried prices that are open to the step, and one is shaded just if it beats the margin that the map is given. Drawing them is only tested. | prospects.stet |
 | The forecast and the search for a suggestion always end. | advice.stet |
@@ -123,8 +127,10 @@ shoppers, so the proof shows that the code follows that rule, and not that real 
 - That setting one of the store's rules in its field leaves the other.
 - That the four examples keep the rules.
 - Which change is suggested when several earn the same.
-- How a pointer's travel becomes days and prices, where a new cut or a sketch goes, how far a week
-  or a dot of the curve moves, and how dark a cell of the heat map is.
+- How a key or a pointer's travel becomes days and prices, and that one drag reaches any place on the
+  step's heat map.
+- Where a new cut or a sketch goes, how far a week or a dot of the curve moves, and how dark a cell
+  of the heat map is.
 
 ## The code
 

@@ -10,6 +10,8 @@ import ./season { Season }
 import ./shoppers
 import ./staircase { Rules, Staircase, Step }
 
+part proofs/grips
+
 pub const traffic_notch = 25
 
 // A step's corner moves both ways. Its tread changes only the price, and its riser only the day.
@@ -125,9 +127,13 @@ pub fn prices_open_to(stairs: Staircase, index: Size) -> List<Price> {
     staircase.passing_takes_both(stairs, index, Step { ..stairs.steps[index], price })
   }
 
+  // They run from the cheapest up, and none comes twice.
+  claim result.strictly_sorted((a, b) => a < b)
+
   step = stairs.steps[index]
   ladder.prices_for(stairs)
     .filter(price => stairs.after(:move(index, Step { ..step, price })) is not none)
+    .sorted()
 }
 
 fn with_step_nudged(stairs: Staircase, index: Size, by: Notches) -> Staircase {
@@ -139,31 +145,42 @@ fn with_step_nudged(stairs: Staircase, index: Size, by: Notches) -> Staircase {
   claim result.rules == stairs.rules and result.steps.size == stairs.steps.size
   claim result.steps == stairs.steps.with_item_at(index, to)
 
-  // No open day is nearer to where it was sent, and nor is any open price on the ladder.
+  // No open day is nearer to where it was sent.
   claim every day: Day {
     if stairs.has_room_on(index, day) {
       (to.day - from.day - by.right).abs() <= (day - from.day - by.right).abs()
     }
   }
 
+  // It moves one open price for each notch, or stops at the last.
+  spec open_prices = prices_open_to(stairs, index)
   claim ladder.prices_for(stairs).has(to.price)
-  claim every price in ladder.prices_for(stairs) {
-    goal = from.price + ladder.spacing * by.up
-    if stairs.has_room_at(index, price) {
-      (to.price - goal).units.abs() <= (price - goal).units.abs()
+  claim every own in 0..open_prices.size {
+    if open_prices[own] == from.price {
+      to.price == open_prices[max(0, min(own + by.up, open_prices.size - 1))]
     }
   }
 
   // One notch never passes over a price that's open to the step.
-  claim every price in prices_open_to(stairs, index) {
-    if by.up.abs() <= 1 { not (from.price < price < to.price or to.price < price < from.price) }
+  claim every price in open_prices {
+    if by.up.abs() <= 1 {
+      not (from.price < price < to.price or to.price < price < from.price)
+    }
+  }
+
+  // From a rung a notch is $5, and no open price is nearer to where that sends it.
+  claim every price in open_prices {
+    goal = from.price + ladder.spacing * by.up
+    if ladder.rungs.has(from.price) { (to.price - goal).units.abs() <= (price - goal).units.abs() }
   }
 
   step = stairs.steps[index]
-  (goal_day, goal_price) = (step.day + by.right, step.price + ladder.spacing * by.up)
+  goal_day = step.day + by.right
   day = days_open_to(stairs, index).min_by(open => (open - goal_day).abs()) else step.day
-  price =
-    prices_open_to(stairs, index).min_by(open => (open - goal_price).units.abs()) else step.price
+  prices = prices_open_to(stairs, index)
+  place = prices.find(step.price) else panic("a step's own price is open to it")
+  price = prices[(place + by.up).clamp(0, prices.size - 1)]
+  proof if ladder.rungs.has(step.price) { counting_is_snapping(prices, place, by.up) }
   proof staircase.moves_in_place(stairs, index, Step { day, price })
   stairs.after(:move(index, Step { day, price })) else panic("both the day and the price are open")
 }

@@ -5,7 +5,7 @@ fn step_after(index: Size, right: Int = 0, up: Int = 0) -> Step {
 }
 
 test "a step moves by days, and its price snaps to the ladder" {
-  expect step_after(1, right: 3, up: -2) == Step { day: 23, price: 149.99 }
+  expect step_after(1, right: 3, up: -2) == Step { day: 23, price: 154.99 }
   expect step_after(1, up: 1) == Step { day: 20, price: 164.99 }
 }
 

@@ -23,6 +23,11 @@ pub fn prices_for(stairs: Staircase) -> List<Price> {
         or stairs.steps.any(step => step.price == price))
   }
 
+  // None comes twice.
+  claim every later in 0..result.size {
+    every earlier in 0..later { result[earlier] != result[later] }
+  }
+
   var prices = copy rungs
   if not prices.has(stairs.rules.floor) { prices.push(stairs.rules.floor) }
   for step in stairs.steps {

@@ -1,7 +1,8 @@
 import test_tabs { BrowserTab, css, open_tab }
-import ./examples { round_season }
+import ./examples { round_season, stairs_of }
 import ./pages { enter, hold, is_at, margin, open_with, point_in, shape }
 import ./presets { Preset }
+import ./season { Season }
 
 with test_tabs
 
@@ -12,7 +13,7 @@ fn stairs(tab: BrowserTab) -> Text { shape(tab, ".stairs") }
 test "the figures follow a dragged step, and the whole drag is one step to undo" {
   tab = open_with(round_season())
   hold(tab, "Cut 1", ".prices", 30.0, 14000.0)
-  expect stairs(tab) == "M 0 20000 H 30 V 13999 H 40 V 12000 H 56"
+  expect stairs(tab) == "M 0 20000 H 30 V 14499 H 40 V 12000 H 56"
   expect tab.texts(css(".date")) == ["Dec 6"] and margin(tab) != "$117,160.00"
   point_in(tab, ".prices", 21.0, 16000.0)
   expect tab.texts(css(".difference")) == ["−$2,200.00 from this move"]
@@ -44,7 +45,7 @@ test "a tread changes only the price, and a riser only the day" {
   tab.pointer_down()
   point_in(tab, ".prices", 45.0, 9000.0)
   tab.pointer_up()
-  expect stairs(tab) == "M 0 20000 H 20 V 14999 H 45 V 12000 H 56"
+  expect stairs(tab) == "M 0 20000 H 20 V 15499 H 45 V 12000 H 56"
 }
 
 test "a click on a step changes nothing" {
@@ -90,7 +91,7 @@ test "the arrow keys move a step, and Shift moves it further" {
   tab = open_with(round_season())
   tab.press_in("Cut 1", "shift+right")
   tab.press("down")
-  expect tab.attribute("Cut 1", "aria-valuetext") == "$154.99 from Dec 1"
+  expect tab.attribute("Cut 1", "aria-valuetext") == "$159.99 from Dec 1"
   tab.press("ctrl+z")
   tab.press("ctrl+z")
   tab.press("ctrl+shift+z")
@@ -232,6 +233,12 @@ test "Down takes a typed price to the rung below it, even if that's a cent away"
   expect cut_2(tab) == ("$124.99", "$101,444.00")
 }
 
+test "Shift moves a typed price by five open prices, counting the nearest" {
+  tab = with_cut_2_at("133")
+  tab.press_in("Cut 2", "shift+down")
+  expect cut_2(tab).0 == "$109.99"
+}
+
 test "a drag from a typed price moves one open price for each $5, and can come back to it" {
   tab = with_cut_2_at("133")
   hold(tab, "Cut 2", ".prices", 35.0, 13800.0)
@@ -261,4 +268,14 @@ test "a step on the floor goes up to the first rung, and back down no further th
     tab.press_in("Cut 3", key)
     expect tab.texts(css(".ticket"))[3] == price
   }
+}
+
+test "one drag reaches the far end of the heat map, though the pointer has to leave the chart" {
+  (from, pointer, to) = each(("200", 3600.0, "$40.00"), ("44.98", 20_400.0, "$199.99"))
+  tab = open_with(Season { ..round_season(), stairs: stairs_of([(0, 200)]) })
+  enter(tab, "Price floor, $", "40")
+  enter(tab, "Opening price in dollars", from)
+  hold(tab, "Opening price", ".prices", 0.0, pointer)
+  tab.pointer_up()
+  expect tab.texts(css(".ticket")) == [to]
 }
