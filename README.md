@@ -9,23 +9,6 @@ It's written in Stet, whose pages are experimental. It has only been tried in Ch
     stet run --watch    # serves it at http://127.0.0.1:8080
     stet prove --thorough && stet test --thorough --scripts
 
-## Questions for the owner
-
-Each is built as described here, and the proofs permit what it costs.
-
-1. **Should the suggestion try prices between the $5 rungs?** It doesn't, so a typed price can beat
-   it. On the four examples, once no single change helps, that's worth $16 to $98. On a demand curve
-   that falls from 100% to 0% in $20, it was worth $69,498, or 5% of the margin. Trying every dollar
-   would make the search five times as long, and suggest prices such as $142.99.
-2. **Should shoppers who find the shelf empty still wait for a cut?** They do. That can't change the
-   margin, but those who come back swell "buyers turned away".
-3. **Should the minimum days apply before the first cut?** They do, though the brief only says
-   between cuts. So an earlier first cut is refused, and never suggested.
-4. **Should "Cost of waiting shoppers" be net of those who come back?** It counts only holdouts. The
-   first example shows $4,080, where waiting as a whole costs $2,330.
-5. **Should the season outlast a crash of the browser?** One that's killed can lose its last minute
-   of saves. Stet has a storage area that doesn't, but saved seasons would have to be moved to it.
-
 ## Using it
 
 - **Drag a step** to change its day or its price. While you hold it, a heat map shows where it may
@@ -37,12 +20,14 @@ Each is built as described here, and the proofs permit what it costs.
 
 ## What was decided
 
-The brief left these open.
+The brief left these open. No question is waiting for the owner.
 
 - **Two kinds of shopper wait.** Some who can't afford today's price come back for a cut, which
   adds sales. Some who can afford it hold out anyway. Both know the plan, and come on the day of the
-  deepest cut that's within their patience. The *cost of waiting shoppers* is the margin without the
-  holdouts, less the margin with them.
+  deepest cut that's within their patience.
+- **The cost of waiting shoppers counts holdouts only.** It's the margin without them, less the
+  margin with them. So the first example shows $4,080, where waiting as a whole costs $2,330. The
+  bill under the sliders shows what comebacks add.
 - **Shoppers are whole, and fractions are carried forward.** A day has a seventh of its week's
   visitors. Those willing to pay its price are added to a running total, and the day gets the whole
   shoppers by which that total, rounded down, has grown. So 3/7 of a shopper a day comes to 0, 0, 1,
@@ -51,14 +36,22 @@ The brief left these open.
   total of its own, which carries on from one cut to the next. A fraction left at New Year is lost.
 - **On the day that the stock runs out,** holdouts are served first, then those who came back, and
   then that day's own visitors. They all pay the same price, so the order changes how many sales are
-  put down to waiting, and not the margin. Shoppers don't know the stock, so they go on waiting for
-  cuts after it has gone, and are counted as turned away on the day that they return.
+  put down to waiting, and not the margin.
+- **Shoppers don't know the stock,** so they go on waiting for cuts after it has gone, and are
+  counted as turned away on the day that they return. *Turned away* is how many more units this plan
+  would have sold, given enough stock. It includes some who'd have given up at the sight of an empty
+  shelf, which can't change the margin.
 - **Margin** is revenue, plus a clearance value for each leftover, less the whole shipment's cost.
-- **The minimum days between cuts** also runs from opening day to the first cut. Tightening a rule
-  lifts, delays or drops the steps that break it.
-- **A single change** moves one step (its day, its price or both), adds one or removes one. The
-  prices that are tried are $44.99, $49.99 and so on, the floor, and those already in the staircase.
-  A run of such changes can stop short of the best possible staircase.
+- **The minimum days between cuts** also runs from opening day to the first cut, since a store
+  wouldn't cut on its second day unless its rule allowed that. So an earlier first cut is refused,
+  and never suggested. Tightening a rule lifts, delays or drops the steps that break it.
+- **A single change** moves one step (its day, its price or both), adds one or removes one. A
+  run of such changes can stop short of the best possible staircase.
+- **The suggestion keeps to price points,** since a store tickets at them. It tries the $5 rungs
+  ($44.99, $49.99 and so on), the floor, and the prices already in the staircase. So a typed price
+  may do better, and the page warns of that. On the four examples, once no single change helps, it's
+  worth $16 to $98. On a demand curve that falls from 100% to 0% in $20, it was worth $69,498, or 5%
+  of the margin.
 - **A suggestion may move a cut past others,** but only if that earns more than any other kind of
   change. Cuts are always numbered in date order. Dragging, the arrow keys, the heat map and the
   ledger keep a cut between its neighbors.
@@ -75,6 +68,7 @@ The brief left these open.
 - **One season is saved, for all tabs.** A link or an example asks before it replaces anything but
   an untouched example. Undo lasts until a reload, or a change in another tab. A tab that has missed
   another's save shows that season in place of making its own change, and says so.
+- **A crash of the browser can lose the last minute's saves,** which is acceptable.
 - **Keep applying** stops at any other change, or when the ledger or a step's dot takes the focus.
 - The season is November 6 to December 31, 2027. Prices run from $40 to $200, with at most seven
   cuts. A week has up to 3,000 shoppers, and a shipment up to 20,000 units.
