@@ -41,8 +41,8 @@ test "the cost of waiting follows a drag before it's let go" {
   tab = open_with(round_season())
   hold(tab, "Cut 2", ".prices", 40.0, 8000.0)
 
-  // Fourteen holdouts save $40 each, and the next 42 now save $80.
-  expect tab.texts(css(".summary .waiting dd"))[0] == "$3,920.00"
+  // Eight prices under $120 is $84.99. Fourteen holdouts save $40 each, and the next 42 now $75.01.
+  expect tab.texts(css(".summary .waiting dd"))[0] == "$3,710.42"
 }
 
 test "a move is marked as worse just when it loses margin" {
