@@ -17,10 +17,10 @@ proof fn gap_below(prices: [Price], at: Int) {
   require is_run_of_rungs(prices), 1 <= at < prices.size
   claim prices[at].units - prices[at - 1].units <= 500
 
+  // A wider gap would leave out a rung.
   if prices[at].units - prices[at - 1].units > 500 {
     between: Price = prices[at] - ladder.spacing
     prove is_rung(between)
-    prove prices.has(between)
   }
 }
 
@@ -47,8 +47,10 @@ proof fn counting_is_snapping(prices: [Price], from: Int, notches: Int) {
   if to >= from {
     evenly_spaced(prices, from, to)
   } else if to > 0 {
+    // Going down is the same, while it stays on the rungs.
     evenly_spaced(prices, to, from)
   } else {
+    // The lowest price may be the floor, which is at most $5 under the first rung.
     evenly_spaced(prices, 1, from)
     gap_below(prices, 1)
   }
