@@ -24,7 +24,7 @@ pub view Guide() {
       <h2>"Keys"</h2>
       <p>
         "Tab to any dot and move it with the arrows, holding Shift to go further. Space shows where "
-        "a step would earn more, Delete removes a cut, Escape drops a drag, and "
+        "a step would earn more, Delete removes a cut, Escape drops a drag or a slide, and "
         <KeyCaps keys="mod+z"/>
         " undoes a change."
       </p>
