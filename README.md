@@ -59,7 +59,7 @@ The brief left these open. No question is waiting for the owner.
   floor and its neighbors allow. Up or Down takes it to the next, however near, and with Shift it
   moves five. It stops at the last. A drag moves it one for each $5 that the pointer has gone since
   the press, to the nearest $5, so a drag that goes sideways or comes back keeps a typed price. From
-  a typed price or the floor, the dot can thus be a few dollars behind the pointer.
+  a typed price or the floor, the dot can thus trail the pointer by up to $7.50.
 - **A drag or a slide is dropped** by Escape, Undo, Redo, an interrupted touch, leaving the window
   or another tab's save. The rest of that press then changes nothing, and there's nothing to undo.
   While one pointer holds a dot or a slider, a second can't pick up another.
@@ -121,8 +121,8 @@ shoppers, so the proof shows that the code follows that rule, and not that real 
 - That setting one of the store's rules in its field leaves the other.
 - That the four examples keep the rules.
 - Which change is suggested when several earn the same.
-- How a key or a pointer's travel becomes days and prices, and that one drag reaches any place on the
-  step's heat map.
+- How a key or a pointer's travel becomes days and prices, and that one drag reaches any place on
+  the step's heat map.
 - Where a new cut or a sketch goes, how far a week or a dot of the curve moves, and how dark a cell
   of the heat map is.
 
