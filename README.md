@@ -15,8 +15,46 @@ It's written in Stet, whose pages are experimental. It has only been tried in Ch
   go and where it would earn more. Click under a step to add a cut, or type a price in the ledger.
 - **Shape the demand curve and the weekly traffic** by their dots, or sketch them with a mouse.
 - **Apply** the suggestion, or **Keep applying** until no single change helps.
+- **Enter actual sales** once the season opens, replan the days that are left, and **Match traffic
+  to sales** if your guess was off.
 - Every dot takes the arrow keys, Space shows a step's heat map, and Escape drops a drag or a slide.
   There's Undo, four examples, a link that holds the whole season, and a CSV of each day's sales.
+
+## Once the season has opened
+
+- **Actual sales** takes each day's units, one whole number to a line, from Nov 6. Confirming
+  *closes* those days, and the next is *today*, whatever the clock says. Any line can be corrected,
+  and deleting the last ones reopens their days. Closed days are saved, and travel in the link.
+- **An entry is refused whole,** with the first line at fault, if a line isn't a whole number, is
+  the 57th, or takes the total over the shipment. A number is digits alone, so `+5` and `1,000` are
+  refused. Spaces round it and blank lines at the end are ignored. A shipment under the total is
+  refused too.
+- **The box keeps unconfirmed text** until a reload, or until the closed days' sales change some
+  other way, as by Undo or in another tab. Then it shows those.
+- **A closed day sells what was entered,** at its staircase price, even if that's more than its
+  traffic. It has no kinds of buyer, and turns nobody away. Open days sell the stock that's left.
+  The CSV's last column says which days are `actual` and which are `forecast`.
+- **The past is locked.** A step that began on a closed day can't be moved, repriced or removed, and
+  no cut can be added on a closed day or moved to one. The heat map and the suggestion keep to that.
+  A floor or a minimum of days that would change a closed day's price is refused, and the floor's
+  line stops at the last closed day's price.
+- **A closed day remembers the cut that its visitors were waiting for,** if any, until it's
+  reopened. Correcting its number doesn't change that. Its holdouts and comebacks are counted as on
+  any day, from the traffic, the curve and the two shares as they are now, but for that cut. They
+  return on its day, whatever has since been done to the staircase or their patience. Holdouts then
+  pay that day's price. Comebacks buy only if it's at or under the one that they waited for, and
+  otherwise vanish without counting as turned away. Whoever is due on a closed day is taken to be
+  in its actual sales.
+- **The cost of waiting and its bill** take waiting away only from those who first visit on open
+  days, and the holdouts that are counted under that cost are theirs too.
+- **The pace** is the units sold on closed days, as a percentage of the buyers that these rules
+  expect on them given enough stock. It's shown to the nearest tenth, or as a dash if none were
+  expected.
+- **Match traffic to sales** multiplies all eight weeks by that exact ratio, to the nearest shopper
+  with halves up, and says so if it caps any at 3,000. It's disabled if either number is zero, or
+  actual sales have used up the shipment. **Its limit is that it blames traffic for the whole miss,**
+  though the demand curve or the shoppers who wait may be what's wrong.
+- Each confirmed entry or match is one step to undo.
 
 ## What was decided
 
