@@ -12,7 +12,7 @@ pub data Suggestion { change: Change, stairs: Staircase, gain: Usd }
 
 pub fn margin_with(season: Season, stairs: Staircase) -> Margin {
   claim result
-    == Season { shipment: season.shipment, market: season.market, stairs }.forecast().margin
+    == Season { shipment: season.shipment, market: season.market, stairs, closed: season.closed }.forecast().margin
 
   Season { ..season, stairs }.margin()
 }

@@ -1,8 +1,9 @@
 // Seasons for the other tests: one that's easy to work by hand, and any at all from plain values.
 import ./demand { Curve, Percent }
 import ./money { Price }
+import ./presets { Preset }
 import ./season { Season, Shipment, Units }
-import ./shoppers { Market, Visitors, Waiting }
+import ./shoppers { Count, Market, Visitors, Waiting }
 import ./staircase { Rules, Staircase, Step }
 
 // A hundred people visit each day. A tenth would pay $200, and another tenth for each $20 off.
@@ -60,4 +61,20 @@ pub data SeasonParts { shipment: Shipment, market: MarketParts, stairs: StairsPa
 
 pub fn SeasonParts.build(self) -> Season {
   Season { shipment: @shipment, market: @market.build(), stairs: @stairs.build() }
+}
+
+// The first screen's season, after two weeks that sold 62 where 80 were expected.
+pub const slow_fortnight: List<Count> = [5, 4, 5, 4, 5, 5, 5, 6, 4, 4, 3, 4, 4, 4]
+
+pub fn slow_season() -> Season { Preset.too_deep.season().with_sales(slow_fortnight) }
+
+// A season that has opened. Its sales come round in turn until `today`, while the stock lasts.
+type Today = Int where 0 <= it <= 56
+pub data OpenedParts { season: SeasonParts, today: Today, sales: [u8; 5] }
+
+pub fn OpenedParts.build(self) -> Season {
+  season = @season.build()
+  var sales = List<Count>()
+  for day in 0..@today { sales.push(min(Int(@sales[day % 5]), season.shipment.units - sales.sum())) }
+  season.with_sales(sales)
 }

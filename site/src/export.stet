@@ -21,7 +21,7 @@ pub fn from_fragment(text: Str) -> Season? {
 pub fn spreadsheet(forecast: Forecast) -> Text {
   var writer = csv.Writer.for_programs(',')
   writer.write_row([
-    "Date", "Price", "Sold", "Came back", "Held out", "Turned away", "Revenue", "Left",
+    "Date", "Price", "Sold", "Came back", "Held out", "Turned away", "Revenue", "Left", "Status",
   ])
   for day, sales in forecast.days {
     writer.write_row([
@@ -33,6 +33,7 @@ pub fn spreadsheet(forecast: Forecast) -> Text {
       "{sales.turned_away()}",
       "{sales.revenue()}",
       "{sales.left}",
+      if day < forecast.today { "actual" } else { "forecast" },
     ])
   }
 

@@ -1,7 +1,11 @@
-import ./examples { SeasonParts, round_season }
+import ./examples { OpenedParts, SeasonParts, round_season, slow_season }
 import ./money { Usd }
 
 test "any season comes back from its link" (parts: SeasonParts) {
+  expect from_fragment(fragment(parts.build())) == parts.build()
+}
+
+test "closed days come back from a link" (parts: OpenedParts) {
   expect from_fragment(fragment(parts.build())) == parts.build()
 }
 
@@ -36,25 +40,54 @@ test "a link that has been edited to break a rule is refused" {
   expect from_fragment(link_prefix + codec.base64_url(text.replace(honest, edited))) is none
 }
 
+test "a link whose closed days don't fit its season is refused" {
+  (honest, edited) = each(
+    (`"units":1600`, `"units":61`),
+    (`"sold":6`, `"sold":-6`),
+    (`{"day":0,"price":189.99}`, `{"day":0,"price":184.99}`),
+    (`"awaited":{"day":18`, `"awaited":{"day":13`),
+    (`"awaited":{"day":18,"price":149.99`, `"awaited":{"day":18,"price":189.99`),
+  )
+  text = json.encode(slow_season())
+  expect text.contains(honest)
+  expect from_fragment(link_prefix + codec.base64_url(text.replace(honest, edited))) is none
+}
+
+test "a link can't close a 57th day" {
+  text = json.encode(round_season().with_sales(List.filled(56, 0)))
+  longer = text.replace("}]}", `},{"sold":0,"price":120.00}]}`)
+  expect json.try_decode<Season>(text) is not none and longer.ends_with(`120.00}]}`)
+  expect longer != text and from_fragment(link_prefix + codec.base64_url(longer)) is none
+}
+
+test "the rows of closed days are actual, and the rest are forecast from the stock that's left" {
+  rows = spreadsheet(slow_season().forecast()).lines()
+  expect rows[14] == "2027-11-19,189.99,4,0,0,0,759.96,1538,actual"
+  expect rows[15].ends_with(",forecast")
+  expect rows[19] == "2027-11-24,149.99,120,50,32,0,17998.80,1372,forecast"
+}
+
 test "the sell-out day's row counts only the waiters who were served, and the rest as turned away" {
   // Of that day's 162 buyers, 42 held out and 70 came back.
   (stock, row) = each(
-    (30, "2027-12-16,120.00,30,0,30,132,3600.00,0"),
-    (50, "2027-12-16,120.00,50,8,42,112,6000.00,0"),
+    (30, "2027-12-16,120.00,30,0,30,132,3600.00,0,forecast"),
+    (50, "2027-12-16,120.00,50,8,42,112,6000.00,0,forecast"),
   )
   expect spreadsheet(round_season(units: 186 + 642 + stock).forecast()).lines()[41] == row
 }
 
-test "any season's spreadsheet accounts for every unit and every cent" (parts: SeasonParts) {
+test "any season's spreadsheet accounts for every unit and every cent" (parts: OpenedParts) {
   season = parts.build()
   var stock: Int = season.shipment.units, revenue: Usd = 0
-  for row in spreadsheet(season.forecast()).lines()[1..] {
-    [_, price, sold, _, _, _, takings, left] = row.split(',').list() else panic("a row is short")
+  for day, row in spreadsheet(season.forecast()).lines()[1..] {
+    [_, price, sold, _, _, _, takings, left, status] =
+      row.split(',').list() else panic("a row is short")
     units = sold.to_int() else panic("that isn't a count")
     earned = (Usd.read(price) else panic("that isn't a price")) * units
     stock -= units
     revenue += earned
     expect Usd.read(takings) == earned and left.to_int() == stock
+    expect status == if day < season.today() { "actual" } else { "forecast" }
   }
 
   expect stock == season.forecast().left and revenue == season.forecast().revenue

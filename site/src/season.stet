@@ -3,6 +3,7 @@ must not panic
 
 import json { Json }
 import ./calendar { Day }
+import ./closed_days { ClosedDay }
 import ./demand { Percent }
 import ./headcount { Headcount }
 import ./money { Price, Usd }
@@ -20,9 +21,66 @@ pub type Margin = Usd where -4_000_000 <= it <= 4_000_000
 // Every unit is paid for at `cost`, and each that's left at New Year fetches `clearance`.
 pub data Shipment { units: Units, cost: UnitValue, clearance: UnitValue }
 
-// All that the planner chooses.
-pub data Season { shipment: Shipment, market: Market, stairs: Staircase }
+// All that the planner chooses, and the days that have gone. No season anywhere gives a closed day
+// another price than it closed at, or has sold more than its shipment.
+pub data Season {
+  shipment: Shipment,
+  market: Market,
+  stairs: Staircase,
+  closed: List<ClosedDay> = [],
+} where closed_days.fit(closed, stairs) and closed.sum(day => day.sold) <= shipment.units
+
 pub Season is Json
+
+// The first open day, which is past the last once the season is over.
+pub fn Season.today(self) -> Size { @closed.size }
+
+pub fn Season.sales(self) -> List<Count> { @closed.map(day => day.sold) }
+
+// Closes a day for each of these sales, and reopens any after them.
+pub fn Season.with_sales(self, sales: [Count]) -> Season {
+  require sales.size <= calendar.days, sales.sum() <= @shipment.units
+  claim result.sales() == sales
+  claim result.shipment == @shipment and result.market == @market and result.stairs == @stairs
+
+  // A day that stays closed keeps its cut, and one that closes now takes the plan's.
+  claim every day in 0..sales.size {
+    deepest = @stairs.step_on(min(day + @market.waiting.days, calendar.last_day))
+    result.closed[day].awaited
+      == if day < @today() {
+        @closed[day].awaited
+      } else if deepest.day > day {
+        some(deepest)
+      } else {
+        none
+      }
+  }
+
+  closed = List.filled_by(sales.size, day => {
+    if @closed.get(day) is some(past) { return ClosedDay { ..past, sold: sales[day] } }
+    ClosedDay {
+      sold: sales[day],
+      price: @stairs.step_on(day).price,
+      awaited: shoppers.cut_in_sight(@stairs, day, @market.waiting.days),
+    }
+  })
+
+  // allow(slow-guard): there are at most 56 closed days.
+  Season { ..self, closed }
+}
+
+// Who wants a unit on each day: those who bought on a closed one, and the market's on an open one.
+fn Season.buyers(self) -> List<Crowd> {
+  claim result.size == calendar.days
+  claim every day in 0..@today() { result[day] == Crowd { actual: @closed[day].sold } }
+  claim every day in @today()..calendar.days {
+    result[day] == shoppers.crowds(@market, @stairs)[day]
+  }
+
+  var crowds = shoppers.crowds(@market, @stairs)
+  for day, past in @closed { crowds[day] = Crowd { actual: past.sold } }
+  crowds
+}
 
 // `left` is the stock at closing time.
 pub data SalesDay { price: Price, wanted: Crowd, sold: Crowd, left: Count }
@@ -31,12 +89,20 @@ pub fn SalesDay.units(self) -> Int { @sold.total() }
 pub fn SalesDay.revenue(self) -> Usd { @price * @units() }
 pub fn SalesDay.turned_away(self) -> Int { @wanted.total() - @units() }
 
-pub data Forecast { days: List<SalesDay>, sold: Count, left: Count, revenue: Usd, margin: Margin }
-  where days.size == calendar.days
+// The days before `today` are actual.
+pub data Forecast {
+  days: List<SalesDay>,
+  today: Size,
+  sold: Count,
+  left: Count,
+  revenue: Usd,
+  margin: Margin,
+} where days.size == calendar.days
 
 // Those who waited are at the door when it opens, so on the day that stock runs out they're first.
 spec fn is_served_in_turn(wanted: Crowd, sold: Crowd) -> Bool {
-  sold.held_out <= wanted.held_out
+  sold.actual <= wanted.actual
+    and sold.held_out <= wanted.held_out
     and sold.came_back <= wanted.came_back
     and sold.walked_in <= wanted.walked_in
     and (sold.held_out == wanted.held_out or sold.came_back + sold.walked_in == 0)
@@ -50,12 +116,22 @@ fn serve(wanted: Crowd, stock: Count) -> Crowd {
   held_out = min(wanted.held_out, stock)
   came_back = min(wanted.came_back, stock - held_out)
   walked_in = min(wanted.walked_in, stock - held_out - came_back)
-  Crowd { walked_in, came_back, held_out }
+  actual = min(wanted.actual, stock - held_out - came_back - walked_in)
+  Crowd { walked_in, came_back, held_out, actual }
 }
 
 pub fn Season.forecast(self) -> Forecast {
   spec days = result.days
-  spec crowds = shoppers.crowds(@market, @stairs)
+  spec crowds = @buyers()
+
+  // A closed day sells just what was entered, at the price that it closed at, and turns nobody
+  // away.
+  claim result.today == @closed.size
+  claim every i, past in @closed {
+    days[i].sold == Crowd { actual: past.sold }
+      and days[i].price == past.price
+      and days[i].turned_away() == 0
+  }
 
   // Units sold plus units left equal the shipment, at New Year and at the close of every day.
   claim result.sold + result.left == @shipment.units
@@ -70,7 +146,8 @@ pub fn Season.forecast(self) -> Forecast {
   claim result.margin
     == result.revenue + @shipment.clearance * result.left - @shipment.cost * @shipment.units
 
-  // The buyers are the market's, and holdouts are served first, and then those who came back.
+  // On open days the buyers are the market's. Holdouts are served first, and then those who came
+  // back.
   claim every i in 0..calendar.days { days[i].wanted == crowds[i] }
   claim every day in days { is_served_in_turn(day.wanted, day.sold) }
   claim every i in 0..calendar.days {
@@ -85,7 +162,7 @@ pub fn Season.forecast(self) -> Forecast {
   claim every day in days { day.turned_away() == 0 or day.left == 0 }
 
   var sales = List<SalesDay>(), left: Count = @shipment.units, revenue: Usd = 0
-  for day, wanted in shoppers.crowds(@market, @stairs) {
+  for day, wanted in @buyers() {
     invariant 0 <= revenue <= money.highest_price * (@shipment.units - left)
 
     price = @stairs.step_on(day).price
@@ -96,7 +173,7 @@ pub fn Season.forecast(self) -> Forecast {
   }
 
   margin = revenue + @shipment.clearance * left - @shipment.cost * @shipment.units
-  Forecast { days: sales, sold: @shipment.units - left, left, revenue, margin }
+  Forecast { days: sales, today: @today(), sold: @shipment.units - left, left, revenue, margin }
 }
 
 pub fn Season.margin(self) -> Margin {
@@ -119,7 +196,7 @@ pub fn Forecast.sold_out_on(self) -> Day? {
 pub proof fn sell_out_day_is_right(season: Season) {
   spec forecast = season.forecast()
   spec days = forecast.days
-  spec crowds = shoppers.crowds(season.market, season.stairs)
+  spec crowds = season.buyers()
 
   // There's no such day just when something is left at New Year, and then nobody is turned away.
   claim (forecast.sold_out_on() is none) == (forecast.left > 0)

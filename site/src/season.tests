@@ -1,4 +1,4 @@
-import ./examples { SeasonParts, round_season, stairs_of }
+import ./examples { SeasonParts, round_season, slow_season, stairs_of }
 
 test "a season with stock to spare" {
   forecast = round_season().forecast()
@@ -50,4 +50,31 @@ test "holdouts cost the cut that they waited for, and comebacks save units from 
 
 test "shoppers who hold out never raise the margin" (parts: SeasonParts) {
   expect parts.build().waiting_bill().holdout_cost >= 0
+}
+
+test "a closed day sells what was entered, even over its traffic, and has no kinds of buyer" {
+  // A hundred visit each day, and on the day of the first cut 84 of them would have waited.
+  forecast = round_season().with_sales(List.filled(20, 0) + [500]).forecast()
+  crowd = Crowd { actual: 500 }
+  expect forecast.days[20] == SalesDay { price: 160, wanted: crowd, sold: crowd, left: 1500 }
+  expect forecast.days[19].units() == 0 and forecast.days[21].sold == Crowd { walked_in: 30 }
+
+  // The rest of that step has 30 a day, of whom 42 in all hold out and are among the next
+  // one's 912.
+  expect forecast.turned_away() == 0 and forecast.sold == 500 + 19 * 30 - 42 + 912
+}
+
+test "a shipment that actual sales have used up ran out on the last day that sold" {
+  forecast = round_season(units: 30).with_sales([10, 20, 0]).forecast()
+  expect forecast.sold_out_on() == 1 and forecast.revenue == 6000
+  expect forecast.days[2].turned_away() == 0 and forecast.days[3].turned_away() == 10
+}
+
+test "a day remembers the cut that its visitors could see as it closed" {
+  awaited = slow_season().closed.map(day => day.awaited?.day)
+  expect awaited[7] is none and awaited[8] == 18 and awaited[13] == 18
+}
+
+test "reopening every day gives back the season as it was" {
+  expect slow_season().margin() == 93_619 and slow_season().with_sales([]).margin() == 94_969
 }

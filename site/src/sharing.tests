@@ -67,7 +67,7 @@ test "the download has a row for each day" {
   tab.click("Download CSV")
   rows = tab.downloads()[0].text().lines()
   expect rows.size == 57
-  expect rows[0] == "Date,Price,Sold,Came back,Held out,Turned away,Revenue,Left"
-  expect rows[21] == "2027-11-26,160.00,114,70,14,0,18240.00,200"
-  expect rows[56] == "2027-12-31,120.00,0,0,0,50,0.00,0"
+  expect rows[0] == "Date,Price,Sold,Came back,Held out,Turned away,Revenue,Left,Status"
+  expect rows[21] == "2027-11-26,160.00,114,70,14,0,18240.00,200,forecast"
+  expect rows[56] == "2027-12-31,120.00,0,0,0,50,0.00,0,forecast"
 }

@@ -4,7 +4,7 @@ must not panic
 import ./calendar { Day }
 import ./demand { Curve, Percent }
 import ./headcount { Headcount }
-import ./staircase { Staircase }
+import ./staircase { Staircase, Step }
 
 pub const max_traffic = 3000
 pub const max_shoppers = calendar.weeks * max_traffic
@@ -30,10 +30,16 @@ pub data Market { traffic: List<Visitors>, curve: Curve, waiting: Waiting }
 // No count of shoppers can be more than the busiest season has.
 pub type Count = Int where 0 <= it <= max_shoppers
 
-// One day's would-be buyers, or those of them who got a unit.
-pub data Crowd { walked_in: Count = 0, came_back: Count = 0, held_out: Count = 0 }
+// One day's would-be buyers, or those of them who got a unit. A closed day's are all `actual`,
+// since nobody knows what kind they were.
+pub data Crowd {
+  walked_in: Count = 0,
+  came_back: Count = 0,
+  held_out: Count = 0,
+  actual: Count = 0,
+}
 
-pub fn Crowd.total(self) -> Int { @walked_in + @came_back + @held_out }
+pub fn Crowd.total(self) -> Int { @walked_in + @came_back + @held_out + @actual }
 
 // Turns fractions of shoppers into whole ones. What's left over is carried to the next day, so that
 // rounding loses less than one shopper in the whole season.
@@ -46,6 +52,12 @@ fn Tally.add(edit self, parts: Size) -> Int {
   total / @parts_per_shopper
 }
 
+// The cut that a day's visitors would wait for, if there's one within their patience.
+pub fn cut_in_sight(stairs: Staircase, day: Day, patience: WaitDays) -> Step? {
+  deepest = stairs.step_on(min(day + patience, calendar.last_day))
+  if deepest.day > day { deepest } else { none }
+}
+
 // The crowd on each day of the season.
 pub fn crowds(market: Market, stairs: Staircase) -> List<Crowd> {
   spec rule = Headcount { market, stairs }
@@ -56,6 +68,7 @@ pub fn crowds(market: Market, stairs: Staircase) -> List<Crowd> {
     result[day].walked_in == rule.willing(day) - rule.holdouts(day)
       and result[day].held_out == rule.holdouts_due(day, calendar.days)
       and result[day].came_back == rule.comebacks_due(day, calendar.days)
+      and result[day].actual == 0
   }
 
   // A week's visitors times a share is a day's shoppers, in these parts.
@@ -88,9 +101,9 @@ pub fn crowds(market: Market, stairs: Staircase) -> List<Crowd> {
     share = market.curve.share_at(stairs.step_on(day).price)
     crowds[day].walked_in = willing.add(visitors * share)
 
-    awaited = stairs.step_on(min(day + market.waiting.days, calendar.last_day))
-    prove crowds[day].walked_in == rule.willing(day) and awaited == rule.awaited(day)
-    if awaited.day <= day { continue }
+    prove crowds[day].walked_in == rule.willing(day)
+    awaited = cut_in_sight(stairs, day, market.waiting.days) else continue
+    prove awaited == rule.awaited(day)
 
     holdouts = holding_out.add(crowds[day].walked_in * market.waiting.hold_out)
     prove holdouts == rule.holdouts(day)
