@@ -68,13 +68,25 @@ pub const slow_fortnight: List<Count> = [5, 4, 5, 4, 5, 5, 5, 6, 4, 4, 3, 4, 4, 
 
 pub fn slow_season() -> Season { Preset.too_deep.season().with_sales(slow_fortnight) }
 
-// A season that has opened. Its sales come round in turn until `today`, while the stock lasts.
+// A season that has opened, and been planned again since. Its sales come round in turn until
+// `today`, while the stock lasts.
 type Today = Int where 0 <= it <= 56
-pub data OpenedParts { season: SeasonParts, today: Today, sales: [u8; 5] }
+pub data OpenedParts { season: SeasonParts, today: Today, sales: [u8; 5], new_cuts: List<Step>, new_waiting: Waiting }
 
 pub fn OpenedParts.build(self) -> Season {
   season = @season.build()
   var sales = List<Count>()
   for day in 0..@today { sales.push(min(Int(@sales[day % 5]), season.shipment.units - sales.sum())) }
-  season.with_sales(sales)
+  var opened = season.with_sales(sales)
+  opened.market.waiting = @new_waiting
+
+  // The cuts that were still to come are dropped, unless there are no new ones.
+  if @new_cuts.is_empty() { return opened }
+  begun = season.stairs.steps.filter(step => step.day < max(@today, 1))
+  var stairs = Staircase.of(begun, season.stairs.rules) else panic("these kept the rules before")
+  for cut in @new_cuts.filter(step => step.day >= @today).sorted_by(step => step.day) {
+    stairs = stairs.after(:add(stairs.steps.size, cut)) else continue
+  }
+
+  Season { ..opened, stairs }
 }

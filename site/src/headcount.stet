@@ -2,13 +2,16 @@
 // `shoppers.crowds` is proved to count, so the two mustn't share any of their working. They both
 // use `step_on` and `share_at`, which have claims of their own.
 import ./calendar
+import ./closed_days { ClosedDay }
 import ./demand { whole_share }
-import ./shoppers { Market, max_traffic }
+import ./shoppers { Market, Waiting, max_traffic }
 import ./staircase { Staircase, Step }
 
 part proofs/headcount
 
-pub spec data Headcount { market: Market, stairs: Staircase }
+// `newcomers` is how those who first visit on an open day wait.
+pub spec data Headcount { market: Market, stairs: Staircase, closed: [ClosedDay], newcomers: Waiting }
+  where closed_days.fit(closed, stairs)
 
 // Fractions of a shopper are counted exactly, in parts. A day has a seventh of its week's visitors.
 const willing_shopper = 7 * whole_share
@@ -22,8 +25,21 @@ pub spec fn Headcount.weekly_visitors(self, day: Int) -> Int {
 
 spec fn Headcount.step(self, day: Int) -> Step { @stairs.step_on(day.clamp(0, calendar.last_day)) }
 
-// The deepest cut within a shopper's patience, or else the step that's in force already.
-pub spec fn Headcount.awaited(self, day: Int) -> Step { @step(day + @market.waiting.days) }
+spec fn Headcount.waiting(self, day: Int) -> Waiting {
+  if day < @closed.size { @market.waiting } else { @newcomers }
+}
+
+// The cut that a closed day remembers, or on an open day the deepest within a shopper's patience.
+// If there's none, it's the step that's in force already.
+pub spec fn Headcount.awaited(self, day: Int) -> Step {
+  if @closed.get(day) is some(past) { return past.awaited else @step(day) }
+  @step(day + @newcomers.days)
+}
+
+// Whether the price on the awaited cut's day is at or under the one that was awaited.
+pub spec fn Headcount.is_price_met(self, day: Int) -> Bool {
+  @step(@awaited(day).day).price <= @awaited(day).price
+}
 
 spec fn Headcount.share(self, step: Step) -> Int { @market.curve.share_at(step.price) }
 
@@ -40,7 +56,7 @@ pub spec fn Headcount.holdout_parts(self, day: Int) -> Int {
 
   claim 0 <= result <= 100 * @willing(day)
 
-  if @awaited(day).day > day { @willing(day) * @market.waiting.hold_out } else { 0 }
+  if @awaited(day).day > day { @willing(day) * @waiting(day).hold_out } else { 0 }
 }
 
 // Comebacks are a share of the day's visitors who could pay the awaited price, but not the day's.
@@ -51,7 +67,7 @@ pub spec fn Headcount.comeback_parts(self, day: Int) -> Int {
 
   if @awaited(day).day <= day { return 0 }
   proof demand.cheaper_sells_no_less(@market.curve, @awaited(day).price, @step(day).price)
-  @weekly_visitors(day) * (@share(@awaited(day)) - @share(@step(day))) * @market.waiting.come_back
+  @weekly_visitors(day) * (@share(@awaited(day)) - @share(@step(day))) * @waiting(day).come_back
 }
 
 // Each of the three kinds has a running total from opening day.
@@ -110,8 +126,9 @@ pub spec fn Headcount.holdouts_due(self, due: Int, until: Int) -> Int {
   range_list(0, until).sum(day => if @awaited(day).day == due { @holdouts(day) } else { 0 })
 }
 
+// Those who'd come back vanish if they find a higher price than they waited for.
 pub spec fn Headcount.comebacks_due(self, due: Int, until: Int) -> Int {
-  range_list(0, until).sum(day => if @awaited(day).day == due { @comebacks(day) } else { 0 })
+  range_list(0, until).sum(day => if @awaited(day).day == due and @is_price_met(day) { @comebacks(day) } else { 0 })
 }
 
 // Everyone who's at the shelf on a day.

@@ -70,14 +70,14 @@ pub fn Season.with_sales(self, sales: [Count]) -> Season {
 }
 
 // Who wants a unit on each day: those who bought on a closed one, and the market's on an open one.
-fn Season.buyers(self) -> List<Crowd> {
+fn Season.buyers(self, newcomers: Waiting) -> List<Crowd> {
   claim result.size == calendar.days
   claim every day in 0..@today() { result[day] == Crowd { actual: @closed[day].sold } }
   claim every day in @today()..calendar.days {
-    result[day] == shoppers.crowds(@market, @stairs)[day]
+    result[day] == shoppers.crowds(@market, @stairs, @closed, newcomers)[day]
   }
 
-  var crowds = shoppers.crowds(@market, @stairs)
+  var crowds = shoppers.crowds(@market, @stairs, @closed, newcomers)
   for day, past in @closed { crowds[day] = Crowd { actual: past.sold } }
   crowds
 }
@@ -121,8 +121,15 @@ fn serve(wanted: Crowd, stock: Count) -> Crowd {
 }
 
 pub fn Season.forecast(self) -> Forecast {
+  claim result == @played(@market.waiting)
+
+  @played(@market.waiting)
+}
+
+// The season, if those who first visit on open days wait as `newcomers` says.
+fn Season.played(self, newcomers: Waiting) -> Forecast {
   spec days = result.days
-  spec crowds = @buyers()
+  spec crowds = @buyers(newcomers)
 
   // A closed day sells just what was entered, at the price that it closed at, and turns nobody
   // away.
@@ -162,7 +169,7 @@ pub fn Season.forecast(self) -> Forecast {
   claim every day in days { day.turned_away() == 0 or day.left == 0 }
 
   var sales = List<SalesDay>(), left: Count = @shipment.units, revenue: Usd = 0
-  for day, wanted in @buyers() {
+  for day, wanted in @buyers(newcomers) {
     invariant 0 <= revenue <= money.highest_price * (@shipment.units - left)
 
     price = @stairs.step_on(day).price
@@ -196,7 +203,7 @@ pub fn Forecast.sold_out_on(self) -> Day? {
 pub proof fn sell_out_day_is_right(season: Season) {
   spec forecast = season.forecast()
   spec days = forecast.days
-  spec crowds = season.buyers()
+  spec crowds = season.buyers(season.market.waiting)
 
   // There's no such day just when something is left at New Year, and then nobody is turned away.
   claim (forecast.sold_out_on() is none) == (forecast.left > 0)
@@ -218,25 +225,26 @@ pub proof fn sell_out_day_is_right(season: Season) {
 
 pub fn Forecast.turned_away(self) -> Int { @days.sum(day => day.turned_away()) }
 
-// What each kind of waiting does to the margin, found by playing the season again without it.
+// What each kind of waiting does to the margin, found by playing the season again without it. It's
+// too late to take it away from those who first came on closed days.
 pub data WaitingBill { if_nobody_waited: Usd, comeback_gain: Usd, holdout_cost: Usd }
 
 pub fn Season.waiting_bill(self) -> WaitingBill {
   spec come_back = @market.waiting.come_back
-  spec if_none_held_out = @with_waiting(come_back, 0).margin()
-  claim result.if_nobody_waited == @with_waiting(0, 0).margin()
-  claim result.comeback_gain == if_none_held_out - @with_waiting(0, 0).margin()
+  spec if_none_held_out = @margin_if(come_back, 0)
+  claim result.if_nobody_waited == @margin_if(0, 0)
+  claim result.comeback_gain == if_none_held_out - @margin_if(0, 0)
   claim result.holdout_cost == if_none_held_out - @margin()
   claim result.if_nobody_waited + result.comeback_gain - result.holdout_cost == @margin()
 
   // Holding out never earns the store anything, whatever the rounding and however scarce the stock.
   claim result.holdout_cost >= 0 by { holdouts_never_pay(self) }
 
-  var imagined = copy self
-  imagined.market.waiting.hold_out = 0
-  without_holdouts = imagined.margin()
-  imagined.market.waiting.come_back = 0
-  if_nobody_waited = imagined.margin()
+  var imagined = @market.waiting
+  imagined.hold_out = 0
+  without_holdouts = @played(imagined).margin
+  imagined.come_back = 0
+  if_nobody_waited = @played(imagined).margin
 
   WaitingBill {
     if_nobody_waited,
@@ -245,9 +253,16 @@ pub fn Season.waiting_bill(self) -> WaitingBill {
   }
 }
 
-spec fn Season.with_waiting(self, come_back: Percent, hold_out: Percent) -> Season {
-  Season {
-    ..self,
-    market: Market { ..@market, waiting: Waiting { ..@market.waiting, come_back, hold_out } },
-  }
+spec fn Season.margin_if(self, come_back: Percent, hold_out: Percent) -> Margin {
+  @played(Waiting { ..@market.waiting, come_back, hold_out }).margin
+}
+
+// The holdouts whom the bill is about: those who first came on an open day, and got a unit. Any who
+// have waited since a closed day are served ahead of them.
+pub fn Season.billed_holdouts(self) -> Int {
+  days = @forecast().days
+  earlier = @buyers(Waiting { ..@market.waiting, hold_out: 0 })
+  List
+    .filled_by(calendar.days, day => max(days[day].sold.held_out - earlier[day].held_out, 0))
+    .sum()
 }

@@ -2,6 +2,7 @@
 must not panic
 
 import ./calendar { Day }
+import ./closed_days { ClosedDay }
 import ./demand { Curve, Percent }
 import ./headcount { Headcount }
 import ./staircase { Staircase, Step }
@@ -58,9 +59,17 @@ pub fn cut_in_sight(stairs: Staircase, day: Day, patience: WaitDays) -> Step? {
   if deepest.day > day { deepest } else { none }
 }
 
-// The crowd on each day of the season.
-pub fn crowds(market: Market, stairs: Staircase) -> List<Crowd> {
-  spec rule = Headcount { market, stairs }
+// The crowd that's expected on each day of the season, closed or open. Those who first visit on an
+// open day wait as `newcomers` says, which is the market's way unless it's being imagined
+// otherwise.
+pub fn crowds(
+  market: Market,
+  stairs: Staircase,
+  closed: [ClosedDay],
+  newcomers: Waiting,
+) -> List<Crowd> {
+  proved require closed_days.fit(closed, stairs)
+  spec rule = Headcount { market, stairs, closed, newcomers }
   claim result.size == calendar.days
 
   // Each kind of buyer is counted exactly, on every day.
@@ -102,68 +111,80 @@ pub fn crowds(market: Market, stairs: Staircase) -> List<Crowd> {
     crowds[day].walked_in = willing.add(visitors * share)
 
     prove crowds[day].walked_in == rule.willing(day)
-    awaited = cut_in_sight(stairs, day, market.waiting.days) else continue
+    is_closed = day < closed.size
+    waiting = if is_closed { market.waiting } else { newcomers }
+    cut = if is_closed { closed[day].awaited } else { cut_in_sight(stairs, day, waiting.days) }
+    awaited = cut else continue
     prove awaited == rule.awaited(day)
 
-    holdouts = holding_out.add(crowds[day].walked_in * market.waiting.hold_out)
+    holdouts = holding_out.add(crowds[day].walked_in * waiting.hold_out)
     prove holdouts == rule.holdouts(day)
     crowds[day].walked_in -= holdouts
     crowds[awaited.day].held_out += holdouts
 
     priced_out = visitors * (market.curve.share_at(awaited.price) - share)
-    prove priced_out * market.waiting.come_back == rule.comeback_parts(day)
-    crowds[awaited.day].came_back += coming_back.add(priced_out * market.waiting.come_back)
+    prove priced_out * waiting.come_back == rule.comeback_parts(day)
+    comebacks = coming_back.add(priced_out * waiting.come_back)
+
+    // Only a closed day's visitors can find a higher price than the one that they waited for.
+    if is_closed and stairs.step_on(awaited.day).price > awaited.price { continue }
+    crowds[awaited.day].came_back += comebacks
   }
 
   crowds
 }
 
-// By the end of any day, no more shoppers have wanted a unit than have visited the store.
-pub proof fn buyers_never_outnumber_visitors(market: Market, stairs: Staircase, last: Day) {
-  spec found = crowds(market, stairs)
-  claim 7 * found[..last + 1].sum(crowd => crowd.total())
-    <= range_list(0, last + 1).sum(day => market.traffic[day / 7])
-  claim found.sum(crowd => crowd.total()) <= market.traffic.sum()
+// The crowds for a headcount's season.
+spec fn counted(rule: Headcount) -> [Crowd] {
+  crowds(rule.market, rule.stairs, rule.closed, rule.newcomers)
+}
 
-  spec rule = Headcount { market, stairs }
+// By the end of any day, no more shoppers are expected to have wanted a unit than have visited.
+pub proof fn buyers_never_outnumber_visitors(rule: Headcount, last: Day) {
+  spec found = counted(rule)
+  claim 7 * found[..last + 1].sum(crowd => crowd.total())
+    <= range_list(0, last + 1).sum(day => rule.market.traffic[day / 7])
+  claim found.sum(crowd => crowd.total()) <= rule.market.traffic.sum()
 
   // The crowds are the headcount's buyers, who fit in the visitors by that day and by New Year.
-  crowds_add_up(market, stairs, last + 1)
+  crowds_add_up(rule, last + 1)
   headcount.buyers_fit_visitors(rule, last + 1)
   sum_same(
     range_list(0, last + 1),
-    day => market.traffic[day / 7],
+    day => rule.market.traffic[day / 7],
     day => rule.weekly_visitors(day),
   )
-  crowds_add_up(market, stairs, calendar.days)
+  crowds_add_up(rule, calendar.days)
   headcount.buyers_fit_visitors(rule, calendar.days)
   headcount.visitors_in_weeks(rule, calendar.weeks)
 }
 
-// Nobody who waited turns up on a day that has no cut.
-pub proof fn returns_need_a_cut(market: Market, stairs: Staircase, day: Day) {
-  require not stairs.steps[1..].any(cut => cut.day == day)
+// Nobody who waited turns up on a day that has no cut, unless a closed day remembers one then.
+pub proof fn returns_need_a_cut(rule: Headcount, day: Day) {
+  require not rule.stairs.steps[1..].any(cut => cut.day == day)
+  require not rule.closed.any(past => past.awaited?.day == day)
 
-  spec crowd = crowds(market, stairs)[day]
+  spec crowd = counted(rule)[day]
   claim crowd.held_out == 0 and crowd.came_back == 0
 
-  headcount.returns_are_on_cut_days(Headcount { market, stairs }, day, calendar.days)
+  headcount.returns_are_on_cut_days(rule, day, calendar.days)
 }
 
 // The bill for waiting relies on this, since it takes a kind of waiting away by setting it to 0%.
-pub proof fn zero_percent_is_nobody(market: Market, stairs: Staircase, day: Day) {
-  spec crowd = crowds(market, stairs)[day]
-  claim if market.waiting.hold_out == 0 { crowd.held_out == 0 }
-  claim if market.waiting.come_back == 0 { crowd.came_back == 0 }
+// That leaves just those who began to wait on closed days.
+pub proof fn zero_percent_is_nobody(rule: Headcount, day: Day) {
+  spec crowd = counted(rule)[day]
+  spec today = rule.closed.size
+  claim if rule.newcomers.hold_out == 0 { crowd.held_out == rule.holdouts_due(day, today) }
+  claim if rule.newcomers.come_back == 0 { crowd.came_back == rule.comebacks_due(day, today) }
 
-  headcount.nobody_is_due_at_zero(Headcount { market, stairs }, day, calendar.days)
+  headcount.nobody_is_due_at_zero(rule, day, calendar.days)
 }
 
 // This carries what's proved of the headcount's running totals over to the crowds.
-pub proof fn crowds_add_up(market: Market, stairs: Staircase, days: Int) {
+pub proof fn crowds_add_up(rule: Headcount, days: Int) {
   require 0 <= days <= calendar.days
-  claim crowds(market, stairs)[..days].sum(crowd => crowd.total())
-    == Headcount { market, stairs }.buyers_before(days)
+  claim counted(rule)[..days].sum(crowd => crowd.total()) == rule.buyers_before(days)
 
-  if days > 0 { crowds_add_up(market, stairs, days - 1) }
+  if days > 0 { crowds_add_up(rule, days - 1) }
 }

@@ -1,7 +1,11 @@
 import ./examples { MarketParts, StairsParts, round_market, round_stairs, stairs_of }
 
+fn before_opening(market: Market, stairs: Staircase) -> List<Crowd> {
+  crowds(market, stairs, [], market.waiting)
+}
+
 test "shoppers wait only in the last days before a cut, and come back on its day" {
-  found = crowds(round_market(), round_stairs())
+  found = before_opening(round_market(), round_stairs())
   expect found[12] == Crowd { walked_in: 10 }
   expect found[13] == Crowd { walked_in: 8 } and found[19] == Crowd { walked_in: 8 }
 
@@ -14,7 +18,7 @@ test "shoppers wait only in the last days before a cut, and come back on its day
 
 test "a shopper who can see two cuts waits for the deeper one" {
   market = Market { ..round_market(), waiting: Waiting { come_back: 50, hold_out: 20, days: 10 } }
-  found = crowds(market, stairs_of([(0, 200), (20, 160), (27, 120)]))
+  found = before_opening(market, stairs_of([(0, 200), (20, 160), (27, 120)]))
 
   // Days 10 to 16 see only the first cut. Days 17 to 19 see both, and 20 to 26 the second.
   expect found[20] == Crowd { walked_in: 24, came_back: 70, held_out: 14 }
@@ -23,18 +27,18 @@ test "a shopper who can see two cuts waits for the deeper one" {
 
 test "a trickle of shoppers isn't rounded away" {
   market = Market { ..round_market(), traffic: [10, 10, 10, 0, 0, 0, 0, 25] }
-  expect crowds(market, stairs_of([(0, 200)])).sum(crowd => crowd.total()) == 5
+  expect before_opening(market, stairs_of([(0, 200)])).sum(crowd => crowd.total()) == 5
 }
 
 test "a shopper is counted on the day that the fractions add up to a whole one" {
   // Three sevenths of a shopper would pay $200 on each day of the first week, and none after that.
   market = Market { ..round_market(), traffic: [30, 0, 0, 0, 0, 0, 0, 0] }
-  expect crowds(market, stairs_of([(0, 200)]))[..8].map(crowd => crowd.walked_in)
+  expect before_opening(market, stairs_of([(0, 200)]))[..8].map(crowd => crowd.walked_in)
     == [0, 0, 1, 0, 1, 0, 1, 0]
 }
 
 test "the fraction of a shopper who'd have waited for one cut is carried on to the next" {
-  found = crowds(round_market(come_back: 34, hold_out: 15), round_stairs())
+  found = before_opening(round_market(come_back: 34, hold_out: 15), round_stairs())
 
   // A shopper and a half hold out each day before the first cut, and four and a half before the
   // next.
@@ -48,7 +52,7 @@ test "the fraction of a shopper who'd have waited for one cut is carried on to t
 test "holding out moves buyers later, and loses none" (market: MarketParts, stairs: StairsParts) {
   patient = market.build()
   eager = Market { ..patient, waiting: Waiting { ..patient.waiting, hold_out: 0 } }
-  (later, sooner) = (crowds(patient, stairs.build()), crowds(eager, stairs.build()))
+  (later, sooner) = (before_opening(patient, stairs.build()), before_opening(eager, stairs.build()))
 
   expect later.sum(crowd => crowd.total()) == sooner.sum(crowd => crowd.total())
   for day in 0..calendar.days {
@@ -95,6 +99,6 @@ test "the crowds stay within three shoppers of a model that doesn't round" (
   last: Day,
 ) {
   // Each of the three tallies is out by less than one.
-  counted = crowds(market.build(), stairs.build())[..last + 1].sum(crowd => crowd.total())
+  counted = before_opening(market.build(), stairs.build())[..last + 1].sum(crowd => crowd.total())
   expect (F64(counted) - model_buyers_by(last, market.build(), stairs.build())).abs() < 3.0
 }

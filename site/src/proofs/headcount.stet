@@ -17,7 +17,7 @@ spec fn Headcount.holdouts_back(self, by: Int, until: Int) -> Int {
 }
 
 spec fn Headcount.comebacks_back(self, by: Int, until: Int) -> Int {
-  range_list(0, until).sum(day => if @awaited(day).day < by { @comebacks(day) } else { 0 })
+  range_list(0, until).sum(day => if @awaited(day).day < by and @is_price_met(day) { @comebacks(day) } else { 0 })
 }
 
 proof fn one_more_day_of_returns(rule: Headcount, by: Int, until: Int) {
@@ -106,6 +106,7 @@ pub proof fn visitors_in_weeks(rule: Headcount, weeks: Int) {
 pub proof fn returns_are_on_cut_days(rule: Headcount, due: Int, until: Int) {
   require until >= 0
   require not rule.stairs.steps[1..].any(cut => cut.day == due)
+  require not rule.closed.any(past => past.awaited?.day == due)
   claim rule.holdouts_due(due, until) == 0 and rule.comebacks_due(due, until) == 0
 
   if until > 0 {
@@ -114,18 +115,19 @@ pub proof fn returns_are_on_cut_days(rule: Headcount, due: Int, until: Int) {
   }
 }
 
-// The two differ only in that nobody in `eager` holds out.
+// The two differ only in that nobody in `eager` begins to hold out on an open day.
 pub spec fn is_without_holdouts(eager: Headcount, rule: Headcount) -> Bool {
   eager.stairs == rule.stairs
-    and eager.market
-      == Market { ..rule.market, waiting: shoppers.Waiting { ..rule.market.waiting, hold_out: 0 } }
+    and eager.market == rule.market
+    and eager.closed == rule.closed
+    and eager.newcomers == Waiting { ..rule.newcomers, hold_out: 0 }
 }
 
 proof fn totals_without_holdouts(rule: Headcount, eager: Headcount, day: Int) {
   require is_without_holdouts(eager, rule), day >= 0
   claim eager.willing_parts_before(day) == rule.willing_parts_before(day)
   claim eager.comeback_parts_before(day) == rule.comeback_parts_before(day)
-  claim eager.holdout_parts_before(day) == 0
+  claim eager.holdout_parts_before(day) == rule.holdout_parts_before(min(day, rule.closed.size))
 
   if day > 0 {
     totals_without_holdouts(rule, eager, day - 1)
@@ -133,11 +135,11 @@ proof fn totals_without_holdouts(rule: Headcount, eager: Headcount, day: Int) {
   }
 }
 
-// Holding out moves buyers later, and neither loses nor adds any.
+// Holding out moves buyers later, neither loses nor adds any, and leaves the closed days alone.
 pub proof fn holding_out_only_delays(rule: Headcount, eager: Headcount, day: Int) {
   require is_without_holdouts(eager, rule), 0 <= day <= calendar.days
   claim rule.buyers_before(day) <= eager.buyers_before(day)
-  claim if day == calendar.days { rule.buyers_before(day) == eager.buyers_before(day) }
+  claim if day <= rule.closed.size or day == calendar.days { rule.buyers_before(day) == eager.buyers_before(day) }
 
   buyers_so_far(rule, day)
   buyers_so_far(eager, day)
@@ -147,16 +149,12 @@ pub proof fn holding_out_only_delays(rule: Headcount, eager: Headcount, day: Int
 }
 
 pub proof fn nobody_is_due_at_zero(rule: Headcount, due: Int, until: Int) {
-  require until >= 0
-  claim if rule.market.waiting.hold_out == 0 {
-    rule.holdout_parts_before(until) == 0 and rule.holdouts_due(due, until) == 0
-  }
+  spec today = rule.closed.size
+  require until >= today
+  claim if rule.newcomers.hold_out == 0 { rule.holdouts_due(due, until) == rule.holdouts_due(due, today) }
+  claim if rule.newcomers.come_back == 0 { rule.comebacks_due(due, until) == rule.comebacks_due(due, today) }
 
-  claim if rule.market.waiting.come_back == 0 {
-    rule.comeback_parts_before(until) == 0 and rule.comebacks_due(due, until) == 0
-  }
-
-  if until > 0 {
+  if until > today {
     nobody_is_due_at_zero(rule, due, until - 1)
     one_more_day(rule, until - 1)
   }

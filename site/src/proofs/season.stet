@@ -2,21 +2,23 @@
 part of season
 
 proof fn holdouts_never_pay(season: Season) {
-  spec eager = season.with_waiting(season.market.waiting.come_back, 0)
-  claim season.margin() <= eager.margin()
+  spec real = season.market.waiting
+  spec eager = Waiting { ..real, hold_out: 0 }
+  claim season.margin() <= season.played(eager).margin
 
   spec later = season.forecast().days
-  spec sooner = eager.forecast().days
+  spec sooner = season.played(eager).days
   prove every count in 1..=calendar.days {
     units_in(later, count) <= units_in(sooner, count)
       and (count < calendar.days or units_in(later, count) == units_in(sooner, count))
   } by {
-    sales_follow_buyers(season, count)
-    sales_follow_buyers(eager, count)
+    sales_follow_buyers(season, real, count)
+    sales_follow_buyers(season, eager, count)
+    headcount.holding_out_only_delays(season.rule(real), season.rule(eager), count)
     headcount.holding_out_only_delays(
-      Headcount { market: season.market, stairs: season.stairs },
-      Headcount { market: eager.market, stairs: eager.stairs },
-      count,
+      season.rule(real),
+      season.rule(eager),
+      min(count, season.today()),
     )
   }
 
@@ -35,14 +37,22 @@ spec fn revenue_in(days: [SalesDay], count: Int) -> Usd {
   days[..count].sum(day => day.price * day.units())
 }
 
-proof fn sales_follow_buyers(season: Season, count: Int) {
+spec fn Season.rule(self, newcomers: Waiting) -> Headcount {
+  Headcount { market: @market, stairs: @stairs, closed: @closed, newcomers }
+}
+
+proof fn sales_follow_buyers(season: Season, newcomers: Waiting, count: Int) {
   require 1 <= count <= calendar.days
 
-  spec rule = Headcount { market: season.market, stairs: season.stairs }
-  claim units_in(season.forecast().days, count)
-    == min(rule.buyers_before(count), season.shipment.units)
+  spec rule = season.rule(newcomers)
+  spec past = min(count, season.today())
+  spec buyers = season.closed[..past].sum(day => day.sold)
+    + rule.buyers_before(count)
+    - rule.buyers_before(past)
+  claim units_in(season.played(newcomers).days, count) == min(buyers, season.shipment.units)
 
-  shoppers.crowds_add_up(season.market, season.stairs, count)
+  shoppers.crowds_add_up(rule, count)
+  shoppers.crowds_add_up(rule, past)
 }
 
 // While prices only fall, each unit of a lead in sales has earned at least the latest price.
