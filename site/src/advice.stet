@@ -11,30 +11,39 @@ import ./staircase { Change, Staircase, Step, is_one_step_from }
 pub data Suggestion { change: Change, stairs: Staircase, gain: Usd }
 
 pub fn margin_with(season: Season, stairs: Staircase) -> Margin {
+  proved require season.allows(stairs)
   claim result
-    == Season { shipment: season.shipment, market: season.market, stairs, closed: season.closed }.forecast().margin
+    == Season {
+      shipment: season.shipment,
+      market: season.market,
+      stairs,
+      closed: season.closed,
+    }.forecast().margin
 
+  // allow(slow-guard): there are at most 56 closed days.
   Season { ..season, stairs }.margin()
 }
 
 pub fn suggest(season: Season) -> Suggestion? {
   claim terminates
 
-  // It changes one step, keeps the planner's rules, and raises the margin by just what it says.
+  // It changes one step, keeps the planner's rules and the past, and raises the margin by just what
+  // it says.
   claim if result is some(best) {
     season.stairs.after(best.change) == best.stairs
       and is_one_step_from(season.stairs.steps, best.stairs.steps)
       and staircase.keeps_rules(best.stairs.steps, season.stairs.rules)
+      and season.allows(best.stairs)
       and margin_with(season, best.stairs) == season.margin() + best.gain
       and best.gain > 0
   }
 
   // It's at a price that's tried.
-  claim if result is some(best) { is_rival(season.stairs, best.stairs) }
+  claim if result is some(best) { is_rival(season, best.stairs) }
 
   // No staircase that's one step away does better, and if there's no suggestion, none helps at all.
   claim every other: Staircase {
-    if is_rival(season.stairs, other) {
+    if is_rival(season, other) {
       margin_with(season, other) <= season.margin() + (result?.gain else 0)
     }
   }
@@ -44,23 +53,23 @@ pub fn suggest(season: Season) -> Suggestion? {
   candidates = changes(season.stairs)
   for at, change in candidates {
     invariant every tried in candidates[..at] {
-      if season.stairs.after(tried) is some(other) {
+      if season.after(tried) is some(other) {
         margin_with(season, other) <= margin + (best?.gain else 0)
       }
     }
 
-    stairs = season.stairs.after(change) else continue
-    prove is_in_the_running(season.stairs, change) and is_rival(season.stairs, stairs)
+    stairs = season.after(change) else continue
+    prove is_in_the_running(season.stairs, change) and is_rival(season, stairs)
     gain = margin_with(season, stairs) - margin
     if gain > (best?.gain else 0) { best = Suggestion { change, stairs, gain } }
   }
 
   prove every other: Staircase {
-    if is_rival(season.stairs, other) { margin_with(season, other) <= margin + (best?.gain else 0) }
+    if is_rival(season, other) { margin_with(season, other) <= margin + (best?.gain else 0) }
   } by {
     change = staircase.change_between(season.stairs, other)
     prove is_in_the_running(season.stairs, change)
-    prove season.stairs.after(change) == other
+    prove season.stairs.after(change) == other and season.after(change) == other
     prove candidates.has(change)
   }
 
@@ -69,8 +78,10 @@ pub fn suggest(season: Season) -> Suggestion? {
 
 // The staircases that a suggestion has to match or beat. This mustn't rely on Change or `after`, or
 // it would leave out whatever they do.
-spec fn is_rival(mine: Staircase, other: Staircase) -> Bool {
+spec fn is_rival(season: Season, other: Staircase) -> Bool {
+  mine = season.stairs
   other.rules == mine.rules
+    and season.allows(other)
     and is_one_step_from(mine.steps, other.steps)
     and every step in other.steps { ladder.prices_for(mine).has(step.price) }
 }

@@ -1,4 +1,4 @@
-import ./examples { SeasonParts, round_season, stairs_of }
+import ./examples { OpenedParts, SeasonParts, round_season, stairs_of }
 import ./presets { Preset }
 
 test "scarce stock is best kept from the cut altogether" {
@@ -84,4 +84,30 @@ test "the steps stay in their order unless passing one earns more" (parts: Seaso
       is some(as_good) {
     expect best.stairs == as_good
   }
+}
+
+test "the suggestion is the best change that leaves the past alone" {
+  opening = Preset.too_deep.season()
+  expect suggest(opening)?.stairs.steps.any(step => step.day == 5) == true
+
+  best = suggest(opening.with_sales([6, 6, 6, 6, 6, 6, 6, 7, 5, 5, 6, 5, 5, 5]))
+    else panic("a change still helps")
+  expect best.change == :move(2, Step { day: 23, price: 134.99 }) and best.gain == 8285
+}
+
+test "a cut may be suggested for today, but nothing once the season is over" {
+  var season = round_season(units: 20_000)
+  season.shipment.clearance = 0
+  season.stairs = stairs_of([(0, 200)])
+  expect suggest(season.with_sales(List.filled(55, 0)))?.change
+    is some(:add(1, Step { day: 55, .. }))
+  expect suggest(season.with_sales(List.filled(56, 0))) is none
+}
+
+test "no suggestion changes what a closed day sold or earned" (parts: OpenedParts) {
+  season = parts.build()
+  best = suggest(season) else return
+  then = Season { ..season, stairs: best.stairs }.forecast()
+  expect then.days[..season.today()] == season.forecast().days[..season.today()]
+  expect then.margin == season.margin() + best.gain
 }

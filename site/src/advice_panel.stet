@@ -13,7 +13,13 @@ pub view AdvicePanel() {
     <header>
       <h2><Icon name={icons.sparkles}/>"Best single change"</h2>
     </header>
-    if planner.suggestion is some(best) { <Proposal best={best}/> } else { <NothingHelps/> }
+    if planner.suggestion is some(best) {
+      <Proposal best={best}/>
+    } else if planner.settled.is_over() {
+      <SeasonOver/>
+    } else {
+      <NothingHelps/>
+    }
   </section>
 }
 
@@ -68,8 +74,21 @@ view NothingHelps() {
     <Icon name={icons.badge_check}/>
     <p class="instruction">"No single change helps."</p>
     <p class="muted">
-      "Every step has been tried on every day, at every price that it snaps to. Typing a price "
-      "between those, or changing two steps at once, might still do better."
+      if planner.settled.today() == 0 {
+        "Every step has been tried on every day, "
+      } else {
+        "Every step that isn't locked has been tried on every open day, "
+      }
+      "at every price that it snaps to. Typing a price between those, or changing two steps at "
+      "once, might still do better."
     </p>
+  </div>
+}
+
+view SeasonOver() {
+  <div class="nothing-helps">
+    <Icon name={icons.calendar_check}/>
+    <p class="instruction">"The season is over."</p>
+    <p class="muted">"Every day is closed, so there's nothing left to change."</p>
   </div>
 }

@@ -1,5 +1,5 @@
 import test_tabs { BrowserTab, becomes_true, css, open_tab, wait }
-import ./examples { round_season, stairs_of }
+import ./examples { round_season, slow_season, stairs_of }
 import ./money { Price }
 import ./pages { enter, hold, margin, open_with, shape }
 import ./presets { Preset }
@@ -178,4 +178,12 @@ test "the advice's figures stay those of the season before a drag" {
 
 test "the advice says so if the stock would never run out" {
   expect open_with(round_season(units: 20_000)).texts(css(".advice dd"))[1] == "Never"
+}
+
+test "Keep applying leaves the closed days' prices alone" {
+  tab = open_with(slow_season().with_sales(List.filled(21, 5)))
+  tab.click("Keep applying")
+  expect becomes_true(1m, () => tab.is_visible("No single change helps."))
+  expect shape(tab, ".stairs").starts_with("M 0 18999 H 18 V 14999 H ")
+  expect tab.is_enabled("Undo") and tab.has_text(css(".advice"), "on every open day")
 }

@@ -83,9 +83,9 @@ pub fn cancel() {
   (@draft, @drag, @sliding, @is_climbing) = (none, none, none, false)
 }
 
-// Does nothing if the rules forbid the change.
+// Does nothing if the rules forbid the change, or it would change the past.
 pub fn change_step(step_change: Change) {
-  if @current.stairs.after(step_change) is some(stairs) { change(Season { ..@current, stairs }) }
+  if @current.after(step_change) is some(stairs) { change(Season { ..@current, stairs }) }
 }
 
 pub fn take_advice() {
@@ -129,7 +129,7 @@ pub fn grab(tool: Tool, pointer: Int) {
 
 // Adds a cut and picks it up, as one gesture.
 pub fn grab_new(cut: NewCut, pointer: Int) {
-  if may_grab(pointer) and @current.stairs.after(:add(cut.index, cut.step)) is some(stairs) {
+  if may_grab(pointer) and @current.after(:add(cut.index, cut.step)) is some(stairs) {
     @draft = Season { ..@current, stairs }
     grab(:grip(:corner(cut.index)), pointer)
   }

@@ -8,7 +8,7 @@ import ./demand { Percent }
 import ./headcount { Headcount }
 import ./money { Price, Usd }
 import ./shoppers { Count, Crowd, Market, Waiting }
-import ./staircase { Staircase }
+import ./staircase { Change, Staircase }
 
 part proofs/season
 
@@ -34,6 +34,8 @@ pub Season is Json
 
 // The first open day, which is past the last once the season is over.
 pub fn Season.today(self) -> Size { @closed.size }
+
+pub fn Season.is_over(self) -> Bool { @today() == calendar.days }
 
 pub fn Season.sales(self) -> List<Count> { @closed.map(day => day.sold) }
 
@@ -67,6 +69,38 @@ pub fn Season.with_sales(self, sales: [Count]) -> Season {
 
   // allow(slow-guard): there are at most 56 closed days.
   Season { ..self, closed }
+}
+
+// Whether this staircase could take the place of the season's.
+pub fn Season.allows(self, stairs: Staircase) -> Bool {
+  claim result == closed_days.fit(@closed, stairs)
+  claim result
+    == every day in 0..@today() { stairs.step_on(day).price == @stairs.step_on(day).price }
+
+  // That's just when the steps that began on closed days are as they were, and no other joins them.
+  claim result == have_same_past(@stairs, stairs, @today())
+
+  closed_days.fit(@closed, stairs)
+}
+
+pub spec fn have_same_past(mine: Staircase, other: Staircase, today: Int) -> Bool {
+  (every step in mine.steps { step.day >= today or other.steps.has(step) })
+    and (every step in other.steps { step.day >= today or mine.steps.has(step) })
+}
+
+pub fn Season.is_locked(self, index: Size) -> Bool {
+  require index < @stairs.steps.size
+
+  @stairs.steps[index].day < @today()
+}
+
+// The staircase after a change, or none if that would break a rule or change the past.
+pub fn Season.after(self, change: Change) -> Staircase? {
+  claim if result is some(stairs) { @stairs.after(change) == stairs and @allows(stairs) }
+  claim if @stairs.after(change) is some(stairs) and @allows(stairs) { result == stairs }
+
+  stairs = try @stairs.after(change)
+  if @allows(stairs) { stairs } else { none }
 }
 
 // Who wants a unit on each day: those who bought on a closed one, and the market's on an open one.

@@ -221,3 +221,16 @@ test "entering the forecast's own sales changes no day's units or stock" (
   expect after.days.map(day => day.left) == before.days.map(day => day.left)
   expect after.margin == before.margin and after.sold_out_on() == before.sold_out_on()
 }
+
+test "a step that began on a closed day can't be changed, and no other can go there, but today is open" {
+  season = round_season().with_sales(List.filled(30, 10))
+  expect season.is_locked(1) and not season.is_locked(2)
+  expect season.after(:move(0, Step { day: 0, price: 190 })) is none
+  expect season.after(:move(1, Step { day: 31, price: 160 })) is none
+  expect season.after(:remove(1)) is none and season.after(:remove(2)) is not none
+  expect season.after(:add(2, Step { day: 29, price: 150 })) is none
+  expect season.after(:add(2, Step { day: 30, price: 150 })) is not none
+  expect season.after(:move(2, Step { day: 29, price: 120 })) is none
+  expect season.after(:move(2, Step { day: 30, price: 120 })) is not none
+  expect not round_season().with_sales(List.filled(20, 10)).is_locked(1)
+}
