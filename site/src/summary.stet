@@ -7,7 +7,7 @@ pub view Summary() {
   live forecast = planner.forecast
   live shipment = planner.current.shipment
   live difference = @forecast.margin - planner.settled.margin()
-  live holdouts = @forecast.days.sum(day => day.sold.held_out)
+  live holdouts = planner.current.billed_holdouts()
 
   <dl class="summary">
     <div class="margin" class.loss={@forecast.margin < 0}>
@@ -39,7 +39,11 @@ pub view Summary() {
     <div class="waiting">
       <dt>"Cost of waiting shoppers"</dt>
       <dd>{dollars(planner.waiting_bill.holdout_cost)}</dd>
-      <dd>"{@holdouts.with_commas()} held out and paid less"</dd>
+      if @forecast.today == 0 {
+        <dd>"{@holdouts.with_commas()} held out and paid less"</dd>
+      } else {
+        <dd>"{@holdouts.with_commas()} held out on open days"</dd>
+      }
     </div>
   </dl>
 }

@@ -69,3 +69,18 @@ test "the figures for the busiest season are exact in the browser's arithmetic" 
     "Cost of waiting shoppers $1,439,760.00 12,000 held out and paid less",
   ]
 }
+
+test "the figures cover closed days too, but the cost of waiting leaves them out and says so" {
+  note = "This bill and the cost of waiting take waiting away only from those who first visit on open days."
+  expect not open_with(round_season()).is_visible(note)
+
+  // These 17 days sold 8 more than the forecast's 162, and 8 of the 56 holdouts came on them.
+  tab = open_with(round_season().with_sales(List.filled(17, 10)))
+  expect tab.is_visible(note)
+  expect tab.texts(css(".summary > div")) == [
+    "Margin $118,520.00 on $250,960.00 of revenue",
+    "Stock runs out Never it outlasts the season",
+    "Left at New Year 252 units 1,748 of 2,000 sold",
+    "Cost of waiting shoppers $1,920.00 48 held out on open days",
+  ]
+}

@@ -41,6 +41,11 @@ pub view WaitingPanel() {
       <div><dt>"Those who hold out"</dt><dd>{signed(-@bill.holdout_cost)}</dd></div>
       <div><dt>"Margin"</dt><dd>{dollars(planner.forecast.margin)}</dd></div>
     </dl>
+    if planner.forecast.today > 0 {
+      <small class="muted">
+        "This bill and the cost of waiting take waiting away only from those who first visit on open days."
+      </small>
+    }
   </section>
 }
 
