@@ -13,7 +13,13 @@ const area = frame.prices
 var pointer: Point? = none
 
 pub view AddButton() {
-  live cut = new_cuts.anywhere(planner.settled.stairs)
+  live cut = new_cuts.anywhere(planner.settled)
+
+  live obstacle = if planner.settled.is_over() {
+    "The season is over."
+  } else {
+    "There's no room for another cut."
+  }
 
   fn add() {
     NewCut { index, step } = @cut else return
@@ -23,7 +29,7 @@ pub view AddButton() {
   <button
     class="small"
     disabled={@cut is none}
-    data-tip={if @cut is none { "There's no room for another cut." } else { none }}
+    data-tip={if @cut is none { @obstacle } else { none }}
     on.click={add()}
   >
     <Icon name={icons.plus}/>"Add a cut"
@@ -33,7 +39,7 @@ pub view AddButton() {
 // A finger on the open chart is left to scroll the page.
 fn add_cut_at(event: PointerEvent) {
   if event.touch or not is_main_press(event) { return }
-  cut = new_cuts.at(planner.current.stairs, area.point_of(event)) else return
+  cut = new_cuts.at(planner.current, area.point_of(event)) else return
   planner.grab_new(cut, event.id)
 }
 
@@ -54,7 +60,7 @@ pub view Offer() {
   if planner.held is not none { return }
 
   point = @pointer else return
-  step = new_cuts.at(planner.current.stairs, point)?.step else return
+  step = new_cuts.at(planner.current, point)?.step else return
 
   <Pin frame={area} x={F64(step.day)} y={F64(step.price.units)}>
     <span class="offer-dot"><Icon name={icons.plus}/></span>

@@ -71,12 +71,22 @@ pub fn slow_season() -> Season { Preset.too_deep.season().with_sales(slow_fortni
 // A season that has opened, and been planned again since. Its sales come round in turn until
 // `today`, while the stock lasts.
 type Today = Int where 0 <= it <= 56
-pub data OpenedParts { season: SeasonParts, today: Today, sales: [u8; 5], new_cuts: List<Step>, new_waiting: Waiting }
+
+pub data OpenedParts {
+  season: SeasonParts,
+  today: Today,
+  sales: [u8; 5],
+  new_cuts: List<Step>,
+  new_waiting: Waiting,
+}
 
 pub fn OpenedParts.build(self) -> Season {
   season = @season.build()
   var sales = List<Count>()
-  for day in 0..@today { sales.push(min(Int(@sales[day % 5]), season.shipment.units - sales.sum())) }
+  for day in 0..@today {
+    sales.push(min(Int(@sales[day % 5]), season.shipment.units - sales.sum()))
+  }
+
   var opened = season.with_sales(sales)
   opened.market.waiting = @new_waiting
 

@@ -6,7 +6,7 @@ import ./calendar { Day, Week }
 import ./demand { Knot }
 import ./ladder
 import ./money { Price, Usd }
-import ./season { Season }
+import ./season { Season, moves_where_there_is_room }
 import ./shoppers
 import ./staircase { Rules, Staircase, Step }
 
@@ -49,10 +49,12 @@ fn nearest(notches: F64) -> NotchCount {
 }
 
 // Moves a grip as far toward its goal as the rules allow.
+// allow(slow-guard): there are at most 56 closed days.
 pub fn nudged(season: Season, grip: Grip, by: Notches) -> Season {
   require grip.is_on(season.stairs)
 
   // A grip on the price chart leaves the market alone, and any other leaves the staircase alone.
+  claim result.closed == season.closed
   claim result.shipment == season.shipment and result.market.waiting == season.market.waiting
   claim if grip is :week(_) | :knot(_) {
     result.stairs == season.stairs
@@ -60,9 +62,7 @@ pub fn nudged(season: Season, grip: Grip, by: Notches) -> Season {
     result.market == season.market
   }
 
-  claim if grip.step() is some(index) {
-    result.stairs == with_step_nudged(season.stairs, index, by)
-  }
+  claim if grip.step() is some(index) { result.stairs == with_step_nudged(season, index, by) }
 
   // A week's dot changes only that week, and a knot leaves the traffic alone.
   claim if grip is :week(week) {
@@ -89,7 +89,7 @@ pub fn nudged(season: Season, grip: Grip, by: Notches) -> Season {
   more = by.right + by.up
   match grip {
     :corner(index) | :tread(index) | :riser(index) => {
-      moved.stairs = with_step_nudged(season.stairs, index, by)
+      moved.stairs = with_step_nudged(season, index, by)
     }
     :floor => moved.stairs = with_floor_nudged(season.stairs, more)
     :week(week) => {
@@ -107,37 +107,42 @@ pub fn nudged(season: Season, grip: Grip, by: Notches) -> Season {
 
 // The days and the prices that a step could be moved to. Neither limits the other. They keep it
 // between its neighbors, since it would need a new day and a new price at once to pass one.
-pub fn days_open_to(stairs: Staircase, index: Size) -> List<Day> {
-  require index < stairs.steps.size
-  claim every day: Day { result.has(day) == stairs.has_room_on(index, day) } by {
+pub fn days_open_to(season: Season, index: Size) -> List<Day> {
+  spec stairs = season.stairs
+  require index < season.stairs.steps.size
+  claim every day: Day { result.has(day) == season.has_room_on(index, day) } by {
     staircase.passing_takes_both(stairs, index, Step { ..stairs.steps[index], day })
+    moves_where_there_is_room(season, index, Step { ..stairs.steps[index], day })
   }
 
-  step = stairs.steps[index]
+  step = season.stairs.steps[index]
   List
     .filled_by(calendar.days, day => Day(day))
-    .filter(day => stairs.after(:move(index, Step { ..step, day })) is not none)
+    .filter(day => season.after(:move(index, Step { ..step, day })) is not none)
 }
 
-pub fn prices_open_to(stairs: Staircase, index: Size) -> List<Price> {
-  require index < stairs.steps.size
+pub fn prices_open_to(season: Season, index: Size) -> List<Price> {
+  spec stairs = season.stairs
+  require index < season.stairs.steps.size
   claim every price: Price {
-    result.has(price) == (ladder.prices_for(stairs).has(price) and stairs.has_room_at(index, price))
+    result.has(price) == (ladder.prices_for(stairs).has(price) and season.has_room_at(index, price))
   } by {
     staircase.passing_takes_both(stairs, index, Step { ..stairs.steps[index], price })
+    moves_where_there_is_room(season, index, Step { ..stairs.steps[index], price })
   }
 
   // They run from the cheapest up, and none comes twice.
   claim result.strictly_sorted((a, b) => a < b)
 
-  step = stairs.steps[index]
-  ladder.prices_for(stairs)
-    .filter(price => stairs.after(:move(index, Step { ..step, price })) is not none)
+  step = season.stairs.steps[index]
+  ladder.prices_for(season.stairs)
+    .filter(price => season.after(:move(index, Step { ..step, price })) is not none)
     .sorted()
 }
 
-fn with_step_nudged(stairs: Staircase, index: Size, by: Notches) -> Staircase {
-  proved require index < stairs.steps.size
+fn with_step_nudged(season: Season, index: Size, by: Notches) -> Staircase {
+  proved require index < season.stairs.steps.size
+  spec stairs = season.stairs
   spec from = stairs.steps[index]
   spec to = result.steps[index]
 
@@ -145,15 +150,19 @@ fn with_step_nudged(stairs: Staircase, index: Size, by: Notches) -> Staircase {
   claim result.rules == stairs.rules and result.steps.size == stairs.steps.size
   claim result.steps == stairs.steps.with_item_at(index, to)
 
+  // A locked step stays where it is, and any other stays on open days.
+  claim season.allows(result)
+  claim if from.day < season.today() { to == from } else { to.day >= season.today() }
+
   // No open day is nearer to where it was sent.
   claim every day: Day {
-    if stairs.has_room_on(index, day) {
+    if season.has_room_on(index, day) {
       (to.day - from.day - by.right).abs() <= (day - from.day - by.right).abs()
     }
   }
 
   // It moves one open price for each notch, or stops at the last.
-  spec open_prices = prices_open_to(stairs, index)
+  spec open_prices = prices_open_to(season, index)
   claim ladder.prices_for(stairs).has(to.price)
   claim every own in 0..open_prices.size {
     if open_prices[own] == from.price {
@@ -174,15 +183,16 @@ fn with_step_nudged(stairs: Staircase, index: Size, by: Notches) -> Staircase {
     if ladder.rungs.has(from.price) { (to.price - goal).units.abs() <= (price - goal).units.abs() }
   }
 
-  step = stairs.steps[index]
+  step = season.stairs.steps[index]
   goal_day = step.day + by.right
-  day = days_open_to(stairs, index).min_by(open => (open - goal_day).abs()) else step.day
-  prices = prices_open_to(stairs, index)
+  day = days_open_to(season, index).min_by(open => (open - goal_day).abs()) else step.day
+  prices = prices_open_to(season, index)
   place = prices.find(step.price) else panic("a step's own price is open to it")
   price = prices[(place + by.up).clamp(0, prices.size - 1)]
   proof if ladder.rungs.has(step.price) { counting_is_snapping(prices, place, by.up) }
   proof staircase.moves_in_place(stairs, index, Step { day, price })
-  stairs.after(:move(index, Step { day, price })) else panic("both the day and the price are open")
+  proof moves_where_there_is_room(season, index, Step { day, price })
+  season.after(:move(index, Step { day, price })) else panic("both the day and the price are open")
 }
 
 fn with_floor_nudged(stairs: Staircase, rungs: Int) -> Staircase {

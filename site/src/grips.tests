@@ -1,4 +1,4 @@
-import ./examples { SeasonParts, round_season, stairs_of }
+import ./examples { OpenedParts, SeasonParts, round_season, stairs_of }
 
 fn step_after(index: Size, right: Int = 0, up: Int = 0) -> Step {
   nudged(round_season(), :corner(index), Notches { right, up }).stairs.steps[index]
@@ -47,5 +47,21 @@ test "moving a step leaves the rest of the season alone" (parts: SeasonParts, ri
     moved = nudged(season, :corner(index), Notches { right, up })
     restored = moved.stairs.after(:move(index, season.stairs.steps[index]))
     expect restored == season.stairs and moved.market == season.market
+  }
+}
+
+test "a locked step stays put, and an open one stops at today" {
+  season = round_season().with_sales(List.filled(30, 10))
+  expect nudged(season, :corner(1), Notches { right: 12, up: 2 }) == season
+  expect nudged(season, :tread(0), Notches { up: -1 }) == season
+  expect nudged(season, :corner(2), Notches { right: -99, up: 1 }).stairs.steps[2]
+    == Step { day: 30, price: 124.99 }
+}
+
+test "no step's move changes a closed day" (parts: OpenedParts, right: i8, up: i8) {
+  season = parts.build()
+  for index in 0..season.stairs.steps.size {
+    moved = nudged(season, :corner(index), Notches { right, up })
+    expect moved.forecast().days[..season.today()] == season.forecast().days[..season.today()]
   }
 }

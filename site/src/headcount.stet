@@ -10,8 +10,12 @@ import ./staircase { Staircase, Step }
 part proofs/headcount
 
 // `newcomers` is how those who first visit on an open day wait.
-pub spec data Headcount { market: Market, stairs: Staircase, closed: [ClosedDay], newcomers: Waiting }
-  where closed_days.fit(closed, stairs)
+pub spec data Headcount {
+  market: Market,
+  stairs: Staircase,
+  closed: [ClosedDay],
+  newcomers: Waiting,
+} where closed_days.fit(closed, stairs)
 
 // Fractions of a shopper are counted exactly, in parts. A day has a seventh of its week's visitors.
 const willing_shopper = 7 * whole_share
@@ -128,7 +132,8 @@ pub spec fn Headcount.holdouts_due(self, due: Int, until: Int) -> Int {
 
 // Those who'd come back vanish if they find a higher price than they waited for.
 pub spec fn Headcount.comebacks_due(self, due: Int, until: Int) -> Int {
-  range_list(0, until).sum(day => if @awaited(day).day == due and @is_price_met(day) { @comebacks(day) } else { 0 })
+  range_list(0, until)
+    .sum(day => if @awaited(day).day == due and @is_price_met(day) { @comebacks(day) } else { 0 })
 }
 
 // Everyone who's at the shelf on a day.

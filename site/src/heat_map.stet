@@ -13,7 +13,9 @@ var asked_for: Size? = none
 // During a drag this is the season at the press, so the map is worked out just once.
 live mapped_season = planner.before_drag else planner.settled
 
-live has_step_gone = @asked_for is some(index) and index >= planner.settled.stairs.steps.size
+// A step that's locked has nowhere to go, so it has no map either.
+live has_step_gone = @asked_for is some(index)
+  and (index >= planner.settled.stairs.steps.size or planner.settled.is_locked(index))
 
 // The step whose map is showing.
 pub live shown_for = if planner.before_drag is not none {
@@ -47,7 +49,7 @@ pub view HeatMap(index: Size) {
 
 // The cells of each shade, as a single shape.
 fn shapes(season: Season, index: Size, baseline: Margin) -> List<Text> {
-  prices = grips.prices_open_to(season.stairs, index)
+  prices = grips.prices_open_to(season, index)
   outlines = Map.of(prices, price => (price, outline(price, prices)))
   var paths: List<Text> = List.filled(prospects.shades + 1, "")
   for place in prospects.for_step(season, index, baseline) {

@@ -113,3 +113,11 @@ test "any step's map draws each open place once, in its shade, and no two cells 
     if drawn.get(i + 1) is some(next) and next.day == cell.day { expect cell.top <= next.bottom }
   }
 }
+
+test "a step's map begins at today, and a locked step has none" {
+  tab = open_with(round_season().with_sales(List.filled(30, 10)))
+  tab.press_in("Cut 2", "space")
+  expect shade_at(tab, 30, 11999) is not none and shade_at(tab, 29, 11999) is none
+  tab.press_in("Cut 1", "space")
+  expect tab.count(css(".heat-map")) == 0
+}

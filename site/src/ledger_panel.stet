@@ -89,7 +89,7 @@ view DayPicker(row: Row) {
     value={row.day}
     on.change={planner.change_step(:move(row.index, Step { day: value, price: row.line.price }))}
   >
-    for day in grips.days_open_to(@stairs, row.index) {
+    for day in grips.days_open_to(planner.current, row.index) {
       <option value="{day}">{calendar.label(day)}</option>
     }
   </select>
@@ -98,7 +98,7 @@ view DayPicker(row: Row) {
 fn set_price(row: Row, amount: Usd) {
   if Price.of(amount) is some(price) {
     change = staircase.Change.move(row.index, Step { day: row.day, price })
-    if @stairs.after(change) is not none { return planner.change_step(change) }
+    if planner.current.after(change) is not none { return planner.change_step(change) }
   }
 
   toasts.show(wording.price_refusal(@stairs, row.index, amount), kind: :warning)

@@ -5,8 +5,8 @@ import ./advice
 import ./grips
 import ./ladder
 import ./money { Usd }
-import ./season { Margin, Season }
-import ./staircase { Staircase, Step }
+import ./season { Margin, Season, moves_where_there_is_room }
+import ./staircase { Step }
 
 pub const shades = 5
 const shade_thresholds = [40, 70, 88, 97]
@@ -20,24 +20,25 @@ pub fn for_step(season: Season, index: Size, baseline: Margin) -> List<Prospect>
 
   // Each place is between the step's neighbors, and is shaded just if it beats the baseline.
   claim every place in result {
-    season.stairs.after(:move(index, place.step)) is some(moved)
+    season.after(:move(index, place.step)) is some(moved)
       and moved.steps == season.stairs.steps.with_item_at(index, place.step)
       and (place.shade > 0) == (advice.margin_with(season, moved) > baseline)
   }
 
   // The places are each of the step's open days at each of its open prices.
-  claim result.map(place => place.step) == open_places(season.stairs, index)
+  claim result.map(place => place.step) == open_places(season, index)
 
-  places = open_places(season.stairs, index)
+  places = open_places(season, index)
   prove every step in places {
-    season.stairs.after(:move(index, step)) is some(moved)
+    season.after(:move(index, step)) is some(moved)
       and moved.steps == season.stairs.steps.with_item_at(index, step)
   } by {
     staircase.moves_in_place(season.stairs, index, step)
+    moves_where_there_is_room(season, index, step)
   }
 
   gains = places.map(step => {
-    moved = season.stairs.after(:move(index, step)) else panic("this place is open")
+    moved = season.after(:move(index, step)) else panic("this place is open")
     advice.margin_with(season, moved) - baseline
   })
 
@@ -45,17 +46,17 @@ pub fn for_step(season: Season, index: Size, baseline: Margin) -> List<Prospect>
   List.filled_by(places.size, i => Prospect { step: places[i], shade: shade(gains[i], best) })
 }
 
-fn open_places(stairs: Staircase, index: Size) -> List<Step> {
-  require index < stairs.steps.size
+fn open_places(season: Season, index: Size) -> List<Step> {
+  require index < season.stairs.steps.size
   claim every step: Step {
     result.has(step)
-      == (stairs.has_room_on(index, step.day)
-        and stairs.has_room_at(index, step.price)
-        and ladder.prices_for(stairs).has(step.price))
+      == (season.has_room_on(index, step.day)
+        and season.has_room_at(index, step.price)
+        and ladder.prices_for(season.stairs).has(step.price))
   }
 
-  prices = grips.prices_open_to(stairs, index)
-  grips.days_open_to(stairs, index).flat_map(day => prices.map(price => Step { day, price }))
+  prices = grips.prices_open_to(season, index)
+  grips.days_open_to(season, index).flat_map(day => prices.map(price => Step { day, price }))
 }
 
 // Many places gain nearly as much as the best, so the shades are closest together at the top.

@@ -8,7 +8,7 @@ import ./demand { Percent }
 import ./headcount { Headcount }
 import ./money { Price, Usd }
 import ./shoppers { Count, Crowd, Market, Waiting }
-import ./staircase { Change, Staircase }
+import ./staircase { Change, Staircase, Step }
 
 part proofs/season
 
@@ -101,6 +101,35 @@ pub fn Season.after(self, change: Change) -> Staircase? {
 
   stairs = try @stairs.after(change)
   if @allows(stairs) { stairs } else { none }
+}
+
+// The days and the prices that a step could have between its neighbors. A locked one has just its
+// own, and any other keeps to open days.
+pub spec fn Season.has_room_on(self, index: Size, day: Day) -> Bool {
+  require index < @stairs.steps.size
+
+  own = @stairs.steps[index].day
+  @stairs.has_room_on(index, day) and if own < @today() { day == own } else { day >= @today() }
+}
+
+pub spec fn Season.has_room_at(self, index: Size, price: Price) -> Bool {
+  require index < @stairs.steps.size
+
+  own = @stairs.steps[index]
+  @stairs.has_room_at(index, price) and (own.day >= @today() or price == own.price)
+}
+
+// A move that keeps a step between its neighbors is allowed just if there's such room for it.
+pub proof fn moves_where_there_is_room(season: Season, index: Size, to: Step) {
+  require index < season.stairs.steps.size
+  claim if season.stairs.has_room_on(index, to.day) and season.stairs.has_room_at(index, to.price) {
+    (season.after(:move(index, to)) is not none)
+      == (season.has_room_on(index, to.day) and season.has_room_at(index, to.price))
+  }
+
+  if season.stairs.has_room_on(index, to.day) and season.stairs.has_room_at(index, to.price) {
+    staircase.moves_in_place(season.stairs, index, to)
+  }
 }
 
 // Who wants a unit on each day: those who bought on a closed one, and the market's on an open one.

@@ -1,4 +1,3 @@
-import ./staircase { Step }
 import ./examples { OpenedParts, SeasonParts, round_season, slow_season, stairs_of }
 
 test "a season with stock to spare" {

@@ -17,7 +17,8 @@ spec fn Headcount.holdouts_back(self, by: Int, until: Int) -> Int {
 }
 
 spec fn Headcount.comebacks_back(self, by: Int, until: Int) -> Int {
-  range_list(0, until).sum(day => if @awaited(day).day < by and @is_price_met(day) { @comebacks(day) } else { 0 })
+  range_list(0, until)
+    .sum(day => if @awaited(day).day < by and @is_price_met(day) { @comebacks(day) } else { 0 })
 }
 
 proof fn one_more_day_of_returns(rule: Headcount, by: Int, until: Int) {
@@ -139,7 +140,9 @@ proof fn totals_without_holdouts(rule: Headcount, eager: Headcount, day: Int) {
 pub proof fn holding_out_only_delays(rule: Headcount, eager: Headcount, day: Int) {
   require is_without_holdouts(eager, rule), 0 <= day <= calendar.days
   claim rule.buyers_before(day) <= eager.buyers_before(day)
-  claim if day <= rule.closed.size or day == calendar.days { rule.buyers_before(day) == eager.buyers_before(day) }
+  claim if day <= rule.closed.size or day == calendar.days {
+    rule.buyers_before(day) == eager.buyers_before(day)
+  }
 
   buyers_so_far(rule, day)
   buyers_so_far(eager, day)
@@ -150,9 +153,16 @@ pub proof fn holding_out_only_delays(rule: Headcount, eager: Headcount, day: Int
 
 pub proof fn nobody_is_due_at_zero(rule: Headcount, due: Int, until: Int) {
   spec today = rule.closed.size
+
   require until >= today
-  claim if rule.newcomers.hold_out == 0 { rule.holdouts_due(due, until) == rule.holdouts_due(due, today) }
-  claim if rule.newcomers.come_back == 0 { rule.comebacks_due(due, until) == rule.comebacks_due(due, today) }
+
+  claim if rule.newcomers.hold_out == 0 {
+    rule.holdouts_due(due, until) == rule.holdouts_due(due, today)
+  }
+
+  claim if rule.newcomers.come_back == 0 {
+    rule.comebacks_due(due, until) == rule.comebacks_due(due, today)
+  }
 
   if until > today {
     nobody_is_due_at_zero(rule, due, until - 1)
