@@ -68,6 +68,9 @@ pub const slow_fortnight: List<Count> = [5, 4, 5, 4, 5, 5, 5, 6, 4, 4, 3, 4, 4, 
 
 pub fn slow_season() -> Season { Preset.too_deep.season().with_sales(slow_fortnight) }
 
+// A week later, which takes in Cut 1 on Nov 24.
+pub const three_weeks: List<Count> = slow_fortnight + [10, 9, 10, 9, 100, 35, 36]
+
 // A season that has opened, and been planned again since. Its sales come round in turn until
 // `today`, while the stock lasts.
 type Today = Int where 0 <= it <= 56

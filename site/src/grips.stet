@@ -73,11 +73,12 @@ pub fn nudged(season: Season, grip: Grip, by: Notches) -> Season {
 
   claim if grip is :knot(_) { result.market.traffic == season.market.traffic }
 
-  // Only the floor's own grip changes a rule, and it goes as far as it's sent, within the chart.
+  // Only the floor's own grip changes a rule, and it goes as far as it's sent, within the chart
+  // and no higher than a closed day's price.
   spec floor_goal = season.stairs.rules.floor + ladder.spacing * (by.right + by.up)
   claim result.stairs.rules.min_days == season.stairs.rules.min_days
   claim if grip is :floor {
-    result.stairs.rules.floor == max(money.lowest_price, min(floor_goal, money.highest_price))
+    result.stairs.rules.floor == max(money.lowest_price, min(floor_goal, season.highest_floor()))
       and result.stairs == season.stairs.under(result.stairs.rules)
   } else {
     result.stairs.rules == season.stairs.rules
@@ -91,7 +92,7 @@ pub fn nudged(season: Season, grip: Grip, by: Notches) -> Season {
     :corner(index) | :tread(index) | :riser(index) => {
       moved.stairs = with_step_nudged(season, index, by)
     }
-    :floor => moved.stairs = with_floor_nudged(season.stairs, more)
+    :floor => moved.stairs = with_floor_nudged(season, more)
     :week(week) => {
       visitors = season.market.traffic[week] + more * traffic_notch
       moved.market.traffic[week] = visitors.clamp(0, shoppers.max_traffic)
@@ -195,10 +196,11 @@ fn with_step_nudged(season: Season, index: Size, by: Notches) -> Staircase {
   season.after(:move(index, Step { day, price })) else panic("both the day and the price are open")
 }
 
-fn with_floor_nudged(stairs: Staircase, rungs: Int) -> Staircase {
+fn with_floor_nudged(season: Season, rungs: Int) -> Staircase {
   proved require rungs.abs() <= 2 * most_notches
 
-  goal: Usd = stairs.rules.floor + ladder.spacing * rungs
-  floor = min(max(goal, money.lowest_price), money.highest_price)
-  stairs.under(Rules { ..stairs.rules, floor })
+  rules = season.stairs.rules
+  goal: Usd = rules.floor + ladder.spacing * rungs
+  floor = min(max(goal, money.lowest_price), season.highest_floor())
+  season.under(Rules { ..rules, floor }) else panic("no closed day's price is under this floor")
 }

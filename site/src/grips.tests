@@ -65,3 +65,9 @@ test "no step's move changes a closed day" (parts: OpenedParts, right: i8, up: i
     expect moved.forecast().days[..season.today()] == season.forecast().days[..season.today()]
   }
 }
+
+test "the floor's line stops at the last closed day's price" {
+  (today, floor) = each((0, Price(200)), (20, Price(200)), (21, Price(160)), (56, Price(120)))
+  season = round_season().with_sales(List.filled(today, 0))
+  expect nudged(season, :floor, Notches { up: 99 }).stairs.rules.floor == floor
+}

@@ -104,7 +104,7 @@ view FloorMarker(price: Usd) {
       grip={:floor}
       label="Floor line"
       value={price.units}
-      most={money.highest_price.units}
+      most={planner.current.highest_floor().units}
       reading={dollars(price)}
     />
   </Pin>

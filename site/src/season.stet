@@ -8,7 +8,7 @@ import ./demand { Percent }
 import ./headcount { Headcount }
 import ./money { Price, Usd }
 import ./shoppers { Count, Crowd, Market, Waiting }
-import ./staircase { Change, Staircase, Step }
+import ./staircase { Change, Rules, Staircase, Step }
 
 part proofs/season
 
@@ -101,6 +101,35 @@ pub fn Season.after(self, change: Change) -> Staircase? {
 
   stairs = try @stairs.after(change)
   if @allows(stairs) { stairs } else { none }
+}
+
+// The staircase fitted to new rules, or none if that would change a closed day's price.
+pub fn Season.under(self, rules: Rules) -> Staircase? {
+  spec steps = @stairs.steps
+  claim if result is some(stairs) { stairs == @stairs.under(rules) and @allows(stairs) }
+  claim (result is none) == not @allows(@stairs.under(rules))
+
+  // They're refused just if a step that began on a closed day breaks them.
+  claim (result is none) == any i in 0..steps.size {
+    steps[i].day < @today()
+      and (steps[i].price < rules.floor
+        or (i > 0 and steps[i].day - steps[i - 1].day < rules.min_days))
+  }
+
+  stairs = @stairs.under(rules)
+  if @allows(stairs) { stairs } else { none }
+}
+
+// Prices only fall, so the last closed day's is the lowest that can't be lifted.
+pub fn Season.highest_floor(self) -> Price {
+  claim every past in @closed { result <= past.price }
+  claim if @closed.is_empty() {
+    result == money.highest_price
+  } else {
+    @closed.any(past => past.price == result)
+  }
+
+  @closed.last()?.price else money.highest_price
 }
 
 // The days and the prices that a step could have between its neighbors. A locked one has just its

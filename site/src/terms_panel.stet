@@ -4,6 +4,7 @@ import ./money { Price, Usd }
 import ./planner
 import ./season { Season, Shipment, UnitValue, Units }
 import ./staircase { MinDays, Rules }
+import ./wording
 
 live shipment = planner.current.shipment
 live rules = planner.current.stairs.rules
@@ -38,6 +39,11 @@ view MoneyField(name: Str, amount: Usd, on.enter: Usd) {
 
 fn set_units(count: Int) {
   units = Units.of(count) else return refuse("A shipment is 1 to 20,000 units.")
+  sold = planner.current.sales().sum()
+  if units < sold {
+    return refuse("That's less than the {sold.with_commas()} that have already been sold.")
+  }
+
   set_shipment(Shipment { ..@shipment, units })
 }
 
@@ -66,7 +72,8 @@ fn refuse(reason: Str) { toasts.show(reason, kind: :warning) }
 fn set_shipment(next: Shipment) { planner.change(Season { ..planner.current, shipment: next }) }
 
 fn set_rules(next: Rules) {
-  stairs = planner.current.stairs.under(next)
+  stairs =
+    planner.current.under(next) else return refuse(wording.rules_refusal(planner.current, next))
   if stairs.steps != planner.current.stairs.steps {
     toasts.show("The staircase was changed to fit the new rule.")
   }

@@ -1,5 +1,5 @@
 import test_tabs { css }
-import ./examples { round_season }
+import ./examples { round_season, slow_season, three_weeks }
 import ./pages { enter, margin, open_with, shape }
 
 with test_tabs
@@ -63,4 +63,29 @@ test "an entry that's left half done isn't lost to a click on the chart" {
   tab.type("Units", "2001")
   tab.click("Cut 1")
   expect margin(tab) == "$117,120.00"
+}
+
+test "a rule or a shipment that the closed days break is turned down, with the reason" {
+  changes_past = "That would change a closed day's price."
+  (field, text, reason) = each(
+    ("Price floor, $", "150", "{changes_past} The floor can be at most $149.99."),
+    ("Days between cuts", "19", "{changes_past} The gap between cuts can be at most 18 days."),
+    ("Units", "270", "That's less than the 271 that have already been sold."),
+  )
+  tab = open_with(slow_season().with_sales(three_weeks))
+  before = tab.value(field)
+  enter(tab, field, text)
+  expect tab.is_visible(reason) and tab.value(field) == before
+  expect margin(tab) == "$92,144.00" and tab.is_disabled("Undo")
+}
+
+test "a rule that the closed days just keep moves or drops the cuts that are still to come" {
+  tab = open_with(slow_season().with_sales(three_weeks))
+  enter(tab, "Days between cuts", "18")
+  expect shape(tab, ".stairs") == "M 0 18999 H 18 V 14999 H 36 V 11499 H 54 V 8999 H 56"
+  expect margin(tab) == "$93,299.00"
+  tab.click("Undo")
+  enter(tab, "Price floor, $", "149.99")
+  expect shape(tab, ".stairs") == "M 0 18999 H 18 V 14999 H 56"
+  expect margin(tab) == "$99,121.51" and tab.texts(css(".summary .leftovers dd"))[0] == "251 units"
 }

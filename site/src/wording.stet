@@ -3,7 +3,8 @@ must not panic
 
 import ./calendar
 import ./money { Usd, dollars }
-import ./staircase { Change, Staircase, Step }
+import ./season { Season }
+import ./staircase { Change, Rules, Staircase, Step }
 
 pub fn step_name(index: Size) -> Text {
   if index == 0 { "Opening price" } else { "Cut {index}" }
@@ -53,4 +54,16 @@ pub fn price_refusal(stairs: Staircase, index: Size, price: Usd) -> Text {
   }
 
   "It has to be less than the {dollars(stairs.steps[index - 1].price)} that comes before it."
+}
+
+// Why the season can't take these rules, which would change a closed day's price.
+pub fn rules_refusal(season: Season, rules: Rules) -> Text {
+  if rules.floor > season.highest_floor() {
+    return "That would change a closed day's price. The floor can be at most {dollars(season.highest_floor())}."
+  }
+
+  locked = season.stairs.steps.filter(step => step.day < season.today())
+  var gap = calendar.days
+  for i in 1..locked.size { gap = min(gap, locked[i].day - locked[i - 1].day) }
+  "That would change a closed day's price. The gap between cuts can be at most {gap.with_noun("day", "days")}."
 }
