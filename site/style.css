@@ -15,6 +15,7 @@
   --spruce: light-dark(#143d2f, #16382c);
   --paper: light-dark(#f6f1e7, #121311);
   --grid: color-mix(in srgb, var(--foreground) 8%, transparent);
+  --closed: color-mix(in srgb, var(--foreground) 9%, transparent);
 
   --side-width: 23rem;
   --panel-padding: 1.25rem;

@@ -12,6 +12,7 @@ import ./ledger_panel { LedgerPanel }
 import ./opening { OpeningQuestion }
 import ./planner
 import ./price_chart { PriceChart }
+import ./sales_panel { SalesPanel }
 import ./stock_chart { StockChart }
 import ./summary { Summary }
 import ./terms_panel { TermsPanel }
@@ -58,6 +59,7 @@ view Page() {
         <WaitingPanel/>
         <LedgerPanel/>
         <TermsPanel/>
+        <SalesPanel/>
       </div>
     </div>
     <Guide/>

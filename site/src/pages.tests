@@ -2,6 +2,9 @@
 import json
 import test_tabs { BrowserTab, css, open_blank_tab }
 import ./season { Season }
+import ./shoppers { Count }
+
+pub const sales_box = "Actual sales"
 
 // Opens the page as someone would who had saved this season.
 pub fn open_with(season: Season) -> BrowserTab {
@@ -33,6 +36,15 @@ pub fn hold(tab: BrowserTab, handle: Str, panel: Str, x: F64, y: F64) {
 pub fn enter(tab: BrowserTab, field: Str, text: Str) {
   tab.type(field, text)
   tab.press("enter")
+}
+
+pub fn confirm_text(tab: BrowserTab, text: Str) {
+  tab.type(sales_box, text)
+  tab.click("Confirm sales")
+}
+
+pub fn confirm_sales(tab: BrowserTab, sales: [Count]) {
+  confirm_text(tab, sales.map(sold => "{sold}").join("\n"))
 }
 
 // Whether the middle of an element is within two pixels of a point, in a chart's own units.

@@ -2,8 +2,9 @@
 must not panic
 
 import ./calendar
+import ./entry { Refusal }
 import ./money { Usd, dollars }
-import ./season { Season }
+import ./season { Season, Units }
 import ./staircase { Change, Rules, Staircase, Step }
 
 pub fn step_name(index: Size) -> Text {
@@ -66,4 +67,14 @@ pub fn rules_refusal(season: Season, rules: Rules) -> Text {
   var gap = calendar.days
   for i in 1..locked.size { gap = min(gap, locked[i].day - locked[i - 1].day) }
   "That would change a closed day's price. The gap between cuts can be at most {gap.with_noun("day", "days")}."
+}
+
+pub fn entry_refusal(refusal: Refusal, shipment: Units) -> Text {
+  reason = match refusal.fault {
+    :past_new_year => "is past the season's {calendar.days} days"
+    :not_a_number => "has to be a whole number in plain digits, such as 0 or 12"
+    :over_shipment => "takes the total over the shipment of {shipment.with_commas()}"
+  }
+
+  "Line {refusal.line} {reason}. Nothing was changed."
 }

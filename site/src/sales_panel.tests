@@ -1,0 +1,150 @@
+import json
+import test_tabs { BrowserTab, css, open_tab, role }
+import ./examples { round_season, slow_fortnight }
+import ./pages { confirm_sales, confirm_text, enter, hold, margin, open_with, sales_box }
+
+with test_tabs
+
+fn standing_in(tab: BrowserTab) -> Text { tab.texts(css(".standing"))[0] }
+
+fn csv_row(tab: BrowserTab, date: Str) -> Text {
+  tab.click("Download CSV")
+  rows = (tab.downloads().last() else panic("nothing was downloaded")).text().lines()
+  rows.first_where(row => row.starts_with(date)) else panic("that day has no row")
+}
+
+test "entering the forecast's own sales keeps its figures, and changes the suggestion" {
+  tab = open_tab("/")
+  expect standing_in(tab) == "No day is closed yet."
+    and tab.has_text(css(".advice"), "forward to Nov 11")
+  confirm_sales(tab, [6, 6, 6, 6, 6, 6, 6, 7, 5, 5, 6, 5, 5, 5])
+  expect standing_in(tab) == "Today is Nov 20, and 14 days are closed."
+  expect tab.texts(css(".summary dt + dd")) == ["$94,969.00", "Dec 23", "0 units", "$3,560.00"]
+  expect tab.is_visible("964 buyers turned away")
+  expect tab.texts(css(".advice > p")) == [
+    "Bring the Dec 11 cut forward to Nov 29, and make it $134.99 instead of $114.99.",
+    "+$8,285.00 of margin",
+  ]
+}
+
+test "an entry is one step to undo, and the box follows" {
+  tab = open_tab("/")
+  confirm_text(tab, " 5\n4 \n\n")
+  tab.click("Confirm sales")
+  expect tab.value(sales_box) == "5\n4"
+  tab.click("Undo")
+  expect tab.value(sales_box) == "" and margin(tab) == "$94,969.00" and tab.is_disabled("Undo")
+  tab.click("Redo")
+  expect tab.value(sales_box) == "5\n4"
+}
+
+test "closed days remember their cut through a new plan, a reload, a link and a correction" {
+  tab = open_tab("/")
+  confirm_sales(tab, slow_fortnight)
+  tab.type("Day of cut 1", "Nov 26")
+  tab.reload()
+  tab.click("Copy link")
+  (_, some(fragment)) = (tab.copied() else "").cut('#') else panic("no link was copied")
+  for shown in [tab, open_tab("/#{fragment}", browser: "friend")] {
+    expect margin(shown) == "$93,374.00" and shown.value(sales_box) == entry.text_of(slow_fortnight)
+    expect csv_row(shown, "2027-11-24").starts_with("2027-11-24,189.99,24,0,13,0,")
+  }
+
+  confirm_sales(tab, slow_fortnight[..13] + [9])
+  expect margin(tab) == "$93,749.00"
+  expect csv_row(tab, "2027-11-24").starts_with("2027-11-24,189.99,24,0,13,0,")
+
+  confirm_text(tab, "")
+  expect standing_in(tab) == "No day is closed yet."
+  enter(tab, "Opening price in dollars", "180")
+  expect tab.texts(css(".ticket"))[0] == "$180.00"
+}
+
+test "a cut that's dragged as far left as it goes stops on today, and its waiters still come later" {
+  tab = open_tab("/")
+  confirm_sales(tab, slow_fortnight)
+  hold(tab, "Cut 1", ".prices", 0.0, 14_999.0)
+  tab.pointer_up()
+  expect tab.attribute("Cut 1", "aria-valuetext") == "$149.99 from Nov 20"
+  expect csv_row(tab, "2027-11-20").starts_with("2027-11-20,149.99,38,0,0,0,")
+  expect csv_row(tab, "2027-11-24").starts_with("2027-11-24,149.99,71,20,13,0,")
+  expect margin(tab) == "$93,809.00" and tab.texts(css(".summary .waiting dd"))[0] == "$2,765.00"
+}
+
+test "a refused entry names its first line at fault, changes nothing, and is kept" {
+  not_whole = "has to be a whole number in plain digits, such as 0 or 12."
+  (text, reason) = each(
+    ("5\n\n4", "Line 2 {not_whole}"),
+    ("5\n4\n-1", "Line 3 {not_whole}"),
+    ("2.5", "Line 1 {not_whole}"),
+    ("1000\n601", "Line 2 takes the total over the shipment of 1,600."),
+    ("0\n".repeat(57), "Line 57 is past the season's 56 days."),
+  )
+  tab = open_tab("/")
+  confirm_sales(tab, slow_fortnight)
+  saved = tab.stored(:local, "season")
+  confirm_text(tab, text)
+  expect tab.texts(css(".sales [role=alert]")) == ["{reason} Nothing was changed."]
+  expect tab.value(sales_box) == text and margin(tab) == "$93,619.00"
+  expect tab.stored(:local, "season") == saved
+
+  confirm_sales(tab, [5])
+  expect tab.count(css(".sales [role=alert]")) == 0
+  expect standing_in(tab) == "Today is Nov 7, and 1 day is closed."
+}
+
+test "the shipment can be as small as what has been sold, and no smaller" {
+  tab = open_tab("/")
+  confirm_sales(tab, slow_fortnight)
+  enter(tab, "Units", "61")
+  expect margin(tab) == "$93,619.00"
+  enter(tab, "Units", "62")
+  expect tab.texts(css(".summary dt + dd"))[..2] == ["$7,284.38", "Nov 19"]
+}
+
+test "once every day is closed, the season is over" {
+  tab = open_tab("/")
+  confirm_sales(tab, List.filled(56, 20))
+  expect tab.texts(css(".summary dt + dd")) == ["$64,988.80", "Never", "480 units", "$0.00"]
+  expect tab.is_visible("on $164,188.80 of revenue") and tab.is_visible("The season is over.")
+  expect standing_in(tab) == "The season is over, and all 56 days are closed."
+  expect tab.is_disabled("Add a cut") and not tab.is_visible("Apply")
+  expect tab.count(css(".suggested")) == 0
+}
+
+test "unconfirmed text outlasts other changes, but not another tab's sales" {
+  tab = open_with(round_season())
+  other = open_tab("/")
+  tab.type(sales_box, "7\n8")
+  tab.press_in("Cut 1", "right")
+  other.press_in("Cut 2", "right")
+  expect tab.value(sales_box) == "7\n8"
+  confirm_sales(other, [1, 2, 3])
+  expect tab.value(sales_box) == "1\n2\n3"
+}
+
+test "an entry in a tab that has missed another's work doesn't erase it, and can be tried again" {
+  tab = open_with(round_season())
+  tab.store(:local, "season", json.encode(round_season(units: 777)), is_heard: false)
+  confirm_sales(tab, [7, 8])
+  expect standing_in(tab) == "No day is closed yet." and tab.value(sales_box) == "7\n8"
+  tab.click("Confirm sales")
+  expect tab.stored(:local, "season") == json.encode(round_season(units: 777).with_sales([7, 8]))
+}
+
+test "a tab that hasn't heard that a day has closed can't change its price" {
+  tab = open_with(round_season())
+  closed = json.encode(round_season().with_sales([7]))
+  tab.store(:local, "season", closed, is_heard: false)
+  tab.press_in("Opening price", "down")
+  expect tab.stored(:local, "season") == closed and tab.value(sales_box) == "7"
+}
+
+test "a season that was saved before there were closed days opens with none" {
+  tab = open_with(round_season(units: 500))
+  before = json.encode(round_season()).replace(`,"closed":[]`, "")
+  tab.store(:local, "season", before)
+  tab.reload()
+  expect not before.contains("closed") and margin(tab) == "$117,160.00"
+  expect standing_in(tab) == "No day is closed yet."
+}
