@@ -10,6 +10,7 @@ import ./demand_chart { DemandChart }
 import ./guide { Guide }
 import ./ledger_panel { LedgerPanel }
 import ./opening { OpeningQuestion }
+import ./pace_panel { PacePanel }
 import ./planner
 import ./price_chart { PriceChart }
 import ./sales_panel { SalesPanel }
@@ -57,9 +58,10 @@ view Page() {
         <AdvicePanel/>
         <TrafficChart/>
         <WaitingPanel/>
+        <SalesPanel/>
+        <PacePanel/>
         <LedgerPanel/>
         <TermsPanel/>
-        <SalesPanel/>
       </div>
     </div>
     <Guide/>
