@@ -30,6 +30,18 @@
   scale: 1.2;
 }
 
+.handle[aria-readonly="true"] {
+  --handle-color: var(--muted-foreground);
+  cursor: not-allowed;
+  touch-action: auto;
+}
+
+.handle[aria-readonly="true"]::before {
+  border-radius: 0.2rem;
+  background: var(--handle-color);
+  scale: 0.8;
+}
+
 @media (pointer: coarse) {
   .handle {
     width: 2.25rem;

@@ -13,6 +13,15 @@ select {
 
 input { text-align: right }
 
+/* It takes the place of a row's Remove button. */
+.lock {
+  display: inline-grid;
+  place-items: center;
+  width: 1.875rem;
+  vertical-align: middle;
+  color: var(--muted-foreground);
+}
+
 .totals {
   display: grid;
   grid-template-columns: repeat(auto-fit, minmax(16rem, 1fr));

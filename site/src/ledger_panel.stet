@@ -12,7 +12,7 @@ import ./sharing
 import ./staircase { Step }
 import ./wording { step_name }
 
-data Row { index: Size, day: Day, days: Int, line: Line }
+data Row { index: Size, day: Day, days: Int, line: Line, is_locked: Bool }
 Row is fields.Fields
 
 live stairs = planner.current.stairs
@@ -20,7 +20,13 @@ live stairs = planner.current.stairs
 fn rows(lines: [Line]) -> List<Row> {
   List.filled_by(lines.size, index => {
     day = @stairs.steps[index].day
-    Row { index, day, days: @stairs.end_of(index) - day, line: lines[index] }
+    Row {
+      index,
+      day,
+      days: @stairs.end_of(index) - day,
+      line: lines[index],
+      is_locked: planner.current.is_locked(index),
+    }
   })
 }
 
@@ -62,6 +68,7 @@ view Cell(row: Row, field: Str) {
     "line.price" => <input
       inputmode="decimal"
       aria-label="{step_name(row.index)} in dollars"
+      disabled={row.is_locked}
       value={Usd(row.line.price)}
       on.change={set_price(row, value)}
     />
@@ -69,7 +76,16 @@ view Cell(row: Row, field: Str) {
     "line.units" => "{row.line.units.with_commas()}"
     "line.waited" => "{row.line.waited.with_commas()}"
     "line.revenue" => "{dollars(row.line.revenue)}"
-    else => if row.index > 0 {
+    else => if row.is_locked {
+      <span
+        class="lock"
+        role="img"
+        aria-label="{step_name(row.index)} is locked"
+        data-tip="It began on a closed day."
+      >
+        <Icon name={icons.lock}/>
+      </span>
+    } else if row.index > 0 {
       <button
         class="ghost icon small"
         aria-label="Remove cut {row.index}"
@@ -86,6 +102,7 @@ view DayPicker(row: Row) {
   if row.index >= @stairs.steps.size { return }
   <select
     aria-label="Day of cut {row.index}"
+    disabled={row.is_locked}
     value={row.day}
     on.change={planner.change_step(:move(row.index, Step { day: value, price: row.line.price }))}
   >

@@ -1,5 +1,5 @@
 import test_tabs { BrowserTab, css, open_tab, wait }
-import ./examples { round_season }
+import ./examples { round_season, slow_season, three_weeks }
 import ./pages { enter, open_with, shape }
 
 with test_tabs
@@ -71,4 +71,21 @@ test "a price that's typed during Keep applying goes to the cut that it was type
   wait(3s)
   tab.press("enter")
   expect shape(tab, ".stairs").ends_with("H 49 V 10000 H 56")
+}
+
+test "the ledger covers closed and open days, and a locked step's row can't be changed" {
+  tab = open_with(slow_season().with_sales(three_weeks))
+  expect figures(tab, 5)[0] == "100" and figures(tab, 7)[0] == "$18,999.00"
+  expect figures(tab, 6)[..2] == ["0", "0"]
+  for field in ["Opening price in dollars", "Cut 1 in dollars", "Day of cut 1"] {
+    expect tab.is_disabled(field)
+  }
+
+  expect tab.count(css(".ledger .lock")) == 2 and not tab.is_visible("Remove cut 1")
+  expect tab.is_enabled("Cut 2 in dollars") and tab.is_visible("Remove cut 2")
+}
+
+test "only open days are offered for a cut" {
+  offered = open_with(slow_season()).texts(css("[aria-label='Day of cut 1'] option"))
+  expect offered.first() == "Nov 20" and offered.last() == "Dec 6"
 }

@@ -10,7 +10,7 @@ pub const sales_box = "Actual sales"
 pub fn open_with(season: Season) -> BrowserTab {
   tab = open_blank_tab()
   tab.store(:local, "season", json.encode(season))
-  tab.resize(1280, 1800)  // Everything is in reach of the pointer without scrolling.
+  tab.resize(1280, 2200)  // Everything is in reach of the pointer without scrolling.
   tab.visit("/")
   tab
 }

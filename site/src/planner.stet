@@ -123,6 +123,7 @@ fn may_grab(pointer: Int) -> Bool {
 
 pub fn grab(tool: Tool, pointer: Int) {
   if not may_grab(pointer) { return }
+  if tool is :grip(grip) and grip.step() is some(index) and @current.is_locked(index) { return }
   stop_climbing()
   @drag = Drag(tool, pointer, @current)
 }

@@ -1,5 +1,5 @@
 import test_tabs { BrowserTab, css, open_tab }
-import ./examples { round_season, stairs_of }
+import ./examples { round_season, slow_season, stairs_of, three_weeks }
 import ./pages { enter, hold, is_at, margin, open_with, point_in, shape }
 import ./presets { Preset }
 import ./season { Season }
@@ -278,4 +278,47 @@ test "one drag reaches the far end of the heat map, though the pointer has to le
   hold(tab, "Opening price", ".prices", 0.0, pointer)
   tab.pointer_up()
   expect tab.texts(css(".ticket")) == [to]
+}
+
+test "a locked step looks it, and no key changes it" {
+  tab = open_with(slow_season().with_sales(three_weeks))
+  before = stairs(tab)
+  expect tab.texts(css(".ticket.locked")) == ["$189.99", "$149.99"]
+  expect tab.attribute("Cut 1", "aria-valuetext") == "$149.99 from Nov 24, locked"
+  for step in ["Opening price", "Cut 1"] {
+    for key in ["up", "down", "left", "right", "shift+right", "delete", "backspace"] {
+      tab.press_in(step, key)
+    }
+  }
+
+  expect stairs(tab) == before and tab.is_disabled("Undo")
+}
+
+test "a locked step can't be picked up by its dot or its edges, nor a cut added on a closed day" {
+  tab = open_with(slow_season().with_sales(three_weeks))
+  before = stairs(tab)
+  for dot in ["Opening price", "Cut 1"] {
+    hold(tab, dot, ".prices", 25.0, 13_500.0)
+    expect tab.count(css(".heat-map, .held")) == 0
+    tab.pointer_up()
+  }
+
+  // These are the two treads, the riser between them, and the space under the first.
+  for (x, y) in [(9.0, 18_999.0), (28.0, 14_999.0), (18.0, 17_000.0), (9.0, 17_000.0)] {
+    point_in(tab, ".prices", x, y)
+    tab.pointer_down()
+    point_in(tab, ".prices", x + 6.0, y - 1500.0)
+    expect tab.count(css(".heat-map, .held")) == 0
+    tab.pointer_up()
+  }
+
+  expect stairs(tab) == before and tab.is_disabled("Undo")
+}
+
+test "the floor's line stops at the last closed day's price" {
+  tab = open_with(slow_season().with_sales(three_weeks))
+  hold(tab, "Floor line", ".prices", 6.0, 19_000.0)
+  tab.pointer_up()
+  expect stairs(tab) == "M 0 18999 H 18 V 14999 H 56"
+    and shape(tab, "path.floor") == "M 0 14999 H 56"
 }

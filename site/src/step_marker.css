@@ -14,6 +14,18 @@
   touch-action: none;
 }
 
+.ticket.locked {
+  display: flex;
+  align-items: center;
+  gap: 0.2rem;
+  background: var(--muted-foreground);
+}
+
+.ticket :global(svg) {
+  width: 0.75rem;
+  height: 0.75rem;
+}
+
 /* Near the end of the chart, a ticket hangs to the left instead. */
 .ticket.last-days {
   right: 0.55rem;
@@ -41,8 +53,9 @@
 .tread { cursor: ns-resize }
 .riser { cursor: ew-resize }
 
-.tread:hover,
-.riser:hover { stroke: color-mix(in srgb, var(--price) 15%, transparent) }
+:is(.ticket, .tread, .riser).locked { cursor: not-allowed }
+
+:is(.tread, .riser):not(.locked):hover { stroke: color-mix(in srgb, var(--price) 15%, transparent) }
 
 /* On a touch screen, a finger on the lines scrolls the page, and only the handles drag. */
 @media (pointer: coarse) {

@@ -1,4 +1,5 @@
 // The parts of a step that can be picked up.
+import icons { Icon }
 import ./calendar
 import ./frame
 import ./handle { Handle, grab }
@@ -13,15 +14,18 @@ import ./wording { step_name }
 pub view StepEdges(stairs: Staircase, index: Size) {
   step = stairs.steps.get(index) else return
   corner = "M {step.day} {step.price.units}"
+  is_locked = step.day < planner.current.today()
 
   <path
     class="tread"
+    class.locked={is_locked}
     d="{corner} H {stairs.end_of(index)}"
     on.pointerdown={grab(:tread(index), event)}
   />
   if index > 0 {
     <path
       class="riser"
+      class.locked={is_locked}
       d="{corner} V {stairs.steps[index - 1].price.units}"
       on.pointerdown={grab(:riser(index), event)}
     />
@@ -29,6 +33,8 @@ pub view StepEdges(stairs: Staircase, index: Size) {
 }
 
 pub view StepMarker(index: Size, step: Step) {
+  live is_locked = step.day < planner.current.today()
+
   fn press(event: KeyEvent) {
     match event.key {
       "Delete" | "Backspace" => planner.change_step(:remove(index))
@@ -43,10 +49,12 @@ pub view StepMarker(index: Size, step: Step) {
   <Pin frame={frame.prices} x={F64(step.day)} y={F64(step.price.units)}>
     <span
       class="ticket"
+      class.locked={@is_locked}
       class.late={step.day > 42}
       class.last-days={step.day > 50}
       on.pointerdown={grab(:corner(index), event)}
     >
+      if @is_locked { <Icon name={icons.lock}/> }
       {dollars(step.price)}
     </span>
     if heat_map.shown_for == index {
@@ -54,13 +62,14 @@ pub view StepMarker(index: Size, step: Step) {
     }
     <Handle
       grip={:corner(index)}
+      aria-readonly={@is_locked}
       on.focus={planner.stop_climbing()}
       on.blur={heat_map.hide()}
       on.keydown={press(event)}
       label={step_name(index)}
       value={step.price.units}
       most={money.highest_price.units}
-      reading="{dollars(step.price)} from {calendar.label(step.day)}"
+      reading="{dollars(step.price)} from {calendar.label(step.day)}{if @is_locked { ", locked" } else { "" }}"
     />
   </Pin>
 }
