@@ -18,6 +18,7 @@ pub view Guide() {
         "They know your plan, and come back on the day of the deepest cut that they'll wait for. "
         "Those who couldn't afford it before are extra buyers. Those who could are the cost of "
         "waiting: the margin that you'd have made if they had bought at once, less the one that you make."
+        " Those who came on a closed day keep to the plan that they saw, and aren't in that cost."
       </p>
     </section>
     <section class="with-mouse">

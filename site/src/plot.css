@@ -63,6 +63,31 @@ svg :global(*) { vector-effect: non-scaling-stroke }
   white-space: nowrap;
 }
 
+.closed-days {
+  position: absolute;
+  inset-block: 0;
+  left: 0;
+  background: repeating-linear-gradient(135deg, var(--closed) 0 2px, transparent 2px 7px), var(--grid);
+  pointer-events: none;
+}
+
+.today {
+  position: absolute;
+  inset-block: 0;
+  left: calc(100% - 1px);
+  border-left: 2px solid var(--foreground);
+}
+
+.today span {
+  position: absolute;
+  bottom: 100%;
+  translate: calc(-50% - 1px);
+  font-weight: 700;
+  line-height: 1.25;
+}
+
+.today .near-end { translate: -100% }
+
 @media (width < 40rem) {
   .weeks div:nth-child(even) span { display: none }
 }

@@ -69,3 +69,18 @@ pub view Weeks(has_dates: Bool = true) {
     }
   </div>
 }
+
+// Shades a chart's closed days, and draws a line where today begins.
+pub view ClosedDays(has_label: Bool = true) {
+  today = planner.current.today()
+
+  if today == 0 { return }
+
+  <div class="closed-days" style.width="{100.0 * F64(today) / F64(calendar.days)}%">
+    if not planner.current.is_over() {
+      <div class="today">
+        if has_label { <span class.near-end={today > 52}>"Today"</span> }
+      </div>
+    }
+  </div>
+}

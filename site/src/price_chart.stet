@@ -6,7 +6,7 @@ import ./handle { Handle }
 import ./heat_map { HeatMap }
 import ./money { Usd, dollars }
 import ./planner
-import ./plot { Drawing, GridLine, Pin, Plot, Weeks }
+import ./plot { ClosedDays, Drawing, GridLine, Pin, Plot, Weeks }
 import ./staircase { Staircase }
 import ./step_marker { StepEdges, StepMarker }
 
@@ -33,6 +33,7 @@ pub view PriceChart() {
     </header>
     <Plot frame={area}>
       <Weeks/>
+      <ClosedDays/>
       for price in 40..=200 by 40 {
         <GridLine frame={area} y={price * 100} label="${price}"/>
       }

@@ -62,6 +62,7 @@
   pointer-events: none;
 }
 
+.actual { --part: color-mix(in srgb, var(--foreground) 80%, var(--card)) }
 .walked_in { --part: var(--stock) }
 .came_back { --part: var(--shoppers) }
 .held_out { --part: var(--held-out) }

@@ -3,7 +3,7 @@ import ./calendar { Day }
 import ./frame { Frame }
 import ./money { dollars }
 import ./planner
-import ./plot { Drawing, GridLine, Pin, Plot, Weeks }
+import ./plot { ClosedDays, Drawing, GridLine, Pin, Plot, Weeks }
 import ./season { Forecast, SalesDay }
 
 pub view StockChart() {
@@ -19,7 +19,7 @@ pub view StockChart() {
         <h2>"Stock and daily sales"</h2>
         <p class="readout">
           if @pointed_at is some(day) {
-            {describe(day, planner.forecast.days[day])}
+            {describe(day, planner.forecast)}
           } else {
             "Point at a day to read it."
           }
@@ -42,14 +42,18 @@ pub view StockChart() {
       </div>
     </div>
     <ul class="legend">
-      for part in Part.all { <li class={part.name}>{part.label}</li> }
+      for part in Part.all {
+        if part != :actual or planner.forecast.today > 0 { <li class={part.name}>{part.label}</li> }
+      }
     </ul>
   </section>
 }
 
-fn describe(day: Day, sales: SalesDay) -> Text {
+fn describe(day: Day, forecast: Forecast) -> Text {
+  sales = forecast.days[day]
   waited = sales.sold.came_back + sales.sold.held_out
   var text = "{calendar.label(day)} at {dollars(sales.price)}: {sales.units().with_commas()} sold"
+  if day < forecast.today { text += " (actual)" }
   if waited > 0 { text += " ({waited.with_commas()} had waited)" }
   if sales.turned_away() > 0 { text += ", {sales.turned_away().with_commas()} turned away" }
   "{text}, {sales.left.with_commas()} left"
@@ -61,6 +65,7 @@ view StockLeft() {
 
   <Plot frame={@area} class="stock-left">
     <Weeks has_dates={false}/>
+    <ClosedDays/>
     <GridLine frame={@area} y={0} label="0"/>
     <GridLine frame={@area} y={@units} label={@units.with_commas()}/>
     <Drawing frame={@area} label="The units in stock at the end of each day">
@@ -92,6 +97,7 @@ view Ending(frame: Frame, x: Int, y: Int, label: Str) {
 
 // The parts of a day's bar, from the bottom up.
 table Part    | label: Str {
+  actual      | "Actually sold"
   walked_in   | "Bought at once"
   came_back   | "Came back when they could afford it"
   held_out    | "Held out for a cut"
@@ -100,6 +106,7 @@ table Part    | label: Str {
 
 fn Part.count(self, sales: SalesDay) -> Int {
   match self {
+    :actual => sales.sold.actual
     :walked_in => sales.sold.walked_in
     :came_back => sales.sold.came_back
     :held_out => sales.sold.held_out
@@ -130,6 +137,7 @@ view DailySales() {
 
   <Plot frame={@area} class="daily-sales">
     <Weeks/>
+    <ClosedDays has_label={false}/>
     for line in 0..=2 {
       <GridLine frame={@area} y={line * @spacing} label={(line * @spacing).with_commas()}/>
     }

@@ -68,3 +68,33 @@ test "a tap on the sell-out day counts only the waiters who were served" {
   expect tab.texts(css(".readout"))
     == ["Dec 16 at $120.00: 50 sold (50 had waited), 112 turned away, 0 left"]
 }
+
+test "closed days have bars of their own, and read out as actual" {
+  tab = open_with(round_season().with_sales([150, 0, 7]))
+  expect shape(tab, ".bars.actual") == "M 0.1 0 v 150 h 0.8 V 0 Z M 2.1 0 v 7 h 0.8 V 0 Z "
+  expect shape(tab, ".bars.walked_in").starts_with("M 3.1 0 v 10 ")
+  expect shape(tab, ".stock-line").starts_with("M 0 2000 L 1 1850 L 2 1850 L 3 1843 L 4 1833 ")
+  expect tab.texts(css(".legend li"))[0] == "Actually sold"
+
+  day_width = tab.bounding_box(css(".pointing")).width / 56.0
+  tab.point_at(css(".pointing"), 2.5 * day_width, 10.0)
+  expect tab.texts(css(".readout")) == ["Nov 8 at $200.00: 7 sold (actual), 1,843 left"]
+  tab.point_at(css(".pointing"), 3.5 * day_width, 10.0)
+  expect tab.texts(css(".readout")) == ["Nov 9 at $200.00: 10 sold, 1,833 left"]
+}
+
+test "the price and stock charts shade the closed days, and mark today" {
+  tab = open_with(round_season().with_sales(List.filled(14, 5)))
+  expect tab.texts(css(".today span")) == ["Today", "Today"]
+  for chart in [".prices .plot", ".stock-left", ".daily-sales"] {
+    expect is_at(tab, css("{chart} .today"), "{chart} > svg", x: 14.0)
+    expect is_at(tab, css("{chart} .closed-days"), "{chart} > svg", x: 7.0)
+  }
+}
+
+test "there's no today to mark before the season opens, or once it's over" {
+  (today, shaded) = each((0, 0), (56, 3))
+  tab = open_with(round_season().with_sales(List.filled(today, 5)))
+  expect tab.count(css(".today")) == 0 and tab.count(css(".closed-days")) == shaded
+  expect tab.is_visible("Actually sold") == (today > 0)
+}
