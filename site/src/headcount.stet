@@ -15,7 +15,7 @@ pub spec data Headcount {
   stairs: Staircase,
   closed: [ClosedDay],
   newcomers: Waiting,
-} where closed_days.fit(closed, stairs)
+}
 
 // Fractions of a shopper are counted exactly, in parts. A day has a seventh of its week's visitors.
 const willing_shopper = 7 * whole_share
@@ -29,7 +29,7 @@ pub spec fn Headcount.weekly_visitors(self, day: Int) -> Int {
 
 spec fn Headcount.step(self, day: Int) -> Step { @stairs.step_on(day.clamp(0, calendar.last_day)) }
 
-spec fn Headcount.waiting(self, day: Int) -> Waiting {
+pub spec fn Headcount.waiting(self, day: Int) -> Waiting {
   if day < @closed.size { @market.waiting } else { @newcomers }
 }
 
@@ -69,7 +69,7 @@ pub spec fn Headcount.comeback_parts(self, day: Int) -> Int {
 
   claim 0 <= result <= 100 * (@weekly_visitors(day) * whole_share - @willing_parts(day))
 
-  if @awaited(day).day <= day { return 0 }
+  if @awaited(day).day <= day or @awaited(day).price > @step(day).price { return 0 }
   proof demand.cheaper_sells_no_less(@market.curve, @awaited(day).price, @step(day).price)
   @weekly_visitors(day) * (@share(@awaited(day)) - @share(@step(day))) * @waiting(day).come_back
 }

@@ -13,6 +13,13 @@ pub fn of(season: Season) -> Pace {
   claim result.expected == crowds[..season.today()].sum(crowd => crowd.total())
 
   found = shoppers.crowds(season.market, season.stairs, season.closed, season.market.waiting)
+  proof shoppers.buyers_never_outnumber_visitors(
+    season.market,
+    season.stairs,
+    season.closed,
+    season.market.waiting,
+    0,
+  )
   Pace { sold: season.sales().sum(), expected: found[..season.today()].sum(crowd => crowd.total()) }
 }
 

@@ -58,14 +58,16 @@ pub fn Season.with_sales(self, sales: [Count]) -> Season {
       }
   }
 
-  closed = List.filled_by(sales.size, day => {
-    if @closed.get(day) is some(past) { return ClosedDay { ..past, sold: sales[day] } }
-    ClosedDay {
-      sold: sales[day],
-      price: @stairs.step_on(day).price,
-      awaited: shoppers.cut_in_sight(@stairs, day, @market.waiting.days),
+  var closed = List<ClosedDay>()
+  for day, sold in sales {
+    awaited = if @closed.get(day) is some(past) {
+      past.awaited
+    } else {
+      shoppers.cut_in_sight(@stairs, day, @market.waiting.days)
     }
-  })
+
+    closed.push(ClosedDay { sold, price: @stairs.step_on(day).price, awaited })
+  }
 
   // allow(slow-guard): there are at most 56 closed days.
   Season { ..self, closed }
@@ -78,7 +80,10 @@ pub fn Season.allows(self, stairs: Staircase) -> Bool {
     == every day in 0..@today() { stairs.step_on(day).price == @stairs.step_on(day).price }
 
   // That's just when the steps that began on closed days are as they were, and no other joins them.
-  claim result == have_same_past(@stairs, stairs, @today())
+  claim result == have_same_past(@stairs, stairs, @today()) by {
+    prices_fix_the_steps(@stairs, stairs, @today())
+    prices_fix_the_steps(stairs, @stairs, @today())
+  }
 
   closed_days.fit(@closed, stairs)
 }
@@ -117,6 +122,7 @@ pub fn Season.under(self, rules: Rules) -> Staircase? {
   }
 
   stairs = @stairs.under(rules)
+  proof rules_that_are_kept_move_nothing(@stairs, rules, @today())
   if @allows(stairs) { stairs } else { none }
 }
 
@@ -212,11 +218,7 @@ fn serve(wanted: Crowd, stock: Count) -> Crowd {
   Crowd { walked_in, came_back, held_out, actual }
 }
 
-pub fn Season.forecast(self) -> Forecast {
-  claim result == @played(@market.waiting)
-
-  @played(@market.waiting)
-}
+pub fn Season.forecast(self) -> Forecast { @played(@market.waiting) }
 
 // The season, if those who first visit on open days wait as `newcomers` says.
 fn Season.played(self, newcomers: Waiting) -> Forecast {
@@ -262,6 +264,14 @@ fn Season.played(self, newcomers: Waiting) -> Forecast {
 
   var sales = List<SalesDay>(), left: Count = @shipment.units, revenue: Usd = 0
   for day, wanted in @buyers(newcomers) {
+    invariant if day <= @today() {
+      left == @shipment.units - @closed[..day].sum(past => past.sold)
+    }
+
+    invariant every i in 0..min(day, @today()) {
+      sales[i].sold == Crowd { actual: @closed[i].sold }
+    }
+
     invariant 0 <= revenue <= money.highest_price * (@shipment.units - left)
 
     price = @stairs.step_on(day).price
@@ -313,6 +323,41 @@ pub proof fn sell_out_day_is_right(season: Season) {
       and days[last].units() > 0
       and every later in last + 1..calendar.days { days[later].units() == 0 }
   }
+}
+
+// The forecast's own sales, for the closed days and any number of days after them.
+spec fn Season.are_own(self, sales: [Count]) -> Bool {
+  @today() <= sales.size <= calendar.days
+    and every day in 0..sales.size { sales[day] == @forecast().days[day].units() }
+}
+
+pub proof fn own_sales_are_accepted(season: Season, sales: [Count]) {
+  require season.are_own(sales)
+  claim sales.sum() <= season.shipment.units
+
+  prove sales.sum() == units_in(season.forecast().days, sales.size)
+}
+
+pub proof fn own_sales_change_nothing(season: Season, sales: [Count], entered: Season) {
+  require season.are_own(sales), sales.sum() <= season.shipment.units
+  require entered == season.with_sales(sales)
+
+  spec before = season.forecast()
+  spec after = entered.forecast()
+  claim after.margin == before.margin and after.left == before.left
+  claim after.sold_out_on() == before.sold_out_on()
+
+  prove entered.today() == sales.size
+  prove every day, past in entered.closed { past.sold == sales[day] }
+  spec rule = season.rule(season.market.waiting)
+  spec later = entered.rule(entered.market.waiting)
+  prove every day in 0..calendar.days { later.awaited(day) == rule.awaited(day) }
+  prove is_closed_as_forecast(entered, season)
+  prove every day in 0..calendar.days { after.days[day].left == before.days[day].left } by {
+    sells_as_forecast(entered, season, day + 1)
+  }
+
+  sells_as_forecast(entered, season, calendar.days)
 }
 
 pub fn Forecast.turned_away(self) -> Int { @days.sum(day => day.turned_away()) }

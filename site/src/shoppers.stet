@@ -114,77 +114,113 @@ pub fn crowds(
     is_closed = day < closed.size
     waiting = if is_closed { market.waiting } else { newcomers }
     cut = if is_closed { closed[day].awaited } else { cut_in_sight(stairs, day, waiting.days) }
+    prove (cut else stairs.step_on(day)) == rule.awaited(day) and waiting == rule.waiting(day)
+    prove (cut is none) == (rule.awaited(day).day <= day)
+    prove if cut is none { rule.holdouts(day) == 0 and rule.comebacks(day) == 0 }
     awaited = cut else continue
-    prove awaited == rule.awaited(day)
 
     holdouts = holding_out.add(crowds[day].walked_in * waiting.hold_out)
     prove holdouts == rule.holdouts(day)
     crowds[day].walked_in -= holdouts
     crowds[awaited.day].held_out += holdouts
 
+    proof demand.cheaper_sells_no_less(market.curve, awaited.price, stairs.step_on(day).price)
     priced_out = visitors * (market.curve.share_at(awaited.price) - share)
     prove priced_out * waiting.come_back == rule.comeback_parts(day)
     comebacks = coming_back.add(priced_out * waiting.come_back)
 
     // Only a closed day's visitors can find a higher price than the one that they waited for.
-    if is_closed and stairs.step_on(awaited.day).price > awaited.price { continue }
-    crowds[awaited.day].came_back += comebacks
+    is_let_down = is_closed and stairs.step_on(awaited.day).price > awaited.price
+    prove comebacks == rule.comebacks(day)
+    prove rule.is_price_met(day) == not is_let_down
+    if not is_let_down { crowds[awaited.day].came_back += comebacks }
   }
 
   crowds
 }
 
-// The crowds for a headcount's season.
-spec fn counted(rule: Headcount) -> [Crowd] {
-  crowds(rule.market, rule.stairs, rule.closed, rule.newcomers)
-}
-
 // By the end of any day, no more shoppers are expected to have wanted a unit than have visited.
-pub proof fn buyers_never_outnumber_visitors(rule: Headcount, last: Day) {
-  spec found = counted(rule)
+pub proof fn buyers_never_outnumber_visitors(
+  market: Market,
+  stairs: Staircase,
+  closed: [ClosedDay],
+  newcomers: Waiting,
+  last: Day,
+) {
+  require closed_days.fit(closed, stairs)
+
+  spec found = crowds(market, stairs, closed, newcomers)
   claim 7 * found[..last + 1].sum(crowd => crowd.total())
-    <= range_list(0, last + 1).sum(day => rule.market.traffic[day / 7])
-  claim found.sum(crowd => crowd.total()) <= rule.market.traffic.sum()
+    <= range_list(0, last + 1).sum(day => market.traffic[day / 7])
+  claim found.sum(crowd => crowd.total()) <= market.traffic.sum()
+
+  spec rule = Headcount { market, stairs, closed, newcomers }
 
   // The crowds are the headcount's buyers, who fit in the visitors by that day and by New Year.
-  crowds_add_up(rule, last + 1)
+  crowds_add_up(market, stairs, closed, newcomers, last + 1)
   headcount.buyers_fit_visitors(rule, last + 1)
   sum_same(
     range_list(0, last + 1),
-    day => rule.market.traffic[day / 7],
+    day => market.traffic[day / 7],
     day => rule.weekly_visitors(day),
   )
-  crowds_add_up(rule, calendar.days)
+  crowds_add_up(market, stairs, closed, newcomers, calendar.days)
   headcount.buyers_fit_visitors(rule, calendar.days)
   headcount.visitors_in_weeks(rule, calendar.weeks)
 }
 
 // Nobody who waited turns up on a day that has no cut, unless a closed day remembers one then.
-pub proof fn returns_need_a_cut(rule: Headcount, day: Day) {
-  require not rule.stairs.steps[1..].any(cut => cut.day == day)
-  require not rule.closed.any(past => past.awaited?.day == day)
+pub proof fn returns_need_a_cut(
+  market: Market,
+  stairs: Staircase,
+  closed: [ClosedDay],
+  newcomers: Waiting,
+  day: Day,
+) {
+  require closed_days.fit(closed, stairs)
+  require not stairs.steps[1..].any(cut => cut.day == day)
+  require not closed.any(past => past.awaited?.day == day)
 
-  spec crowd = counted(rule)[day]
+  spec crowd = crowds(market, stairs, closed, newcomers)[day]
   claim crowd.held_out == 0 and crowd.came_back == 0
 
-  headcount.returns_are_on_cut_days(rule, day, calendar.days)
+  headcount.returns_are_on_cut_days(
+    Headcount { market, stairs, closed, newcomers },
+    day,
+    calendar.days,
+  )
 }
 
 // The bill for waiting relies on this, since it takes a kind of waiting away by setting it to 0%.
 // That leaves just those who began to wait on closed days.
-pub proof fn zero_percent_is_nobody(rule: Headcount, day: Day) {
-  spec crowd = counted(rule)[day]
-  spec today = rule.closed.size
-  claim if rule.newcomers.hold_out == 0 { crowd.held_out == rule.holdouts_due(day, today) }
-  claim if rule.newcomers.come_back == 0 { crowd.came_back == rule.comebacks_due(day, today) }
+pub proof fn zero_percent_is_nobody(
+  market: Market,
+  stairs: Staircase,
+  closed: [ClosedDay],
+  newcomers: Waiting,
+  day: Day,
+) {
+  require closed_days.fit(closed, stairs)
+
+  spec rule = Headcount { market, stairs, closed, newcomers }
+  spec crowd = crowds(market, stairs, closed, newcomers)[day]
+  claim if newcomers.hold_out == 0 { crowd.held_out == rule.holdouts_due(day, closed.size) }
+  claim if newcomers.come_back == 0 { crowd.came_back == rule.comebacks_due(day, closed.size) }
 
   headcount.nobody_is_due_at_zero(rule, day, calendar.days)
 }
 
 // This carries what's proved of the headcount's running totals over to the crowds.
-pub proof fn crowds_add_up(rule: Headcount, days: Int) {
-  require 0 <= days <= calendar.days
-  claim counted(rule)[..days].sum(crowd => crowd.total()) == rule.buyers_before(days)
+pub proof fn crowds_add_up(
+  market: Market,
+  stairs: Staircase,
+  closed: [ClosedDay],
+  newcomers: Waiting,
+  days: Int,
+) {
+  require closed_days.fit(closed, stairs), 0 <= days <= calendar.days
+  claim crowds(market, stairs, closed, newcomers)[..days].sum(crowd => crowd.total())
+    == Headcount { market, stairs, closed, newcomers }.buyers_before(days)
 
-  if days > 0 { crowds_add_up(rule, days - 1) }
+  if days > 0 { crowds_add_up(market, stairs, closed, newcomers, days - 1) }
 }

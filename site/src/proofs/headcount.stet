@@ -136,6 +136,30 @@ proof fn totals_without_holdouts(rule: Headcount, eager: Headcount, day: Int) {
   }
 }
 
+// The holdouts that `eager` lacks are all from open days, and none is back before it has left.
+proof fn returns_without_holdouts(rule: Headcount, eager: Headcount, by: Int, until: Int) {
+  require is_without_holdouts(eager, rule), by >= 0, until >= 0
+
+  spec days = min(by, until)
+  claim eager.comebacks_back(by, until) == rule.comebacks_back(by, until)
+  claim 0
+    <= rule.holdouts_back(by, until) - eager.holdouts_back(by, until)
+    <= rule.holdout_parts_before(days) / 100 - eager.holdout_parts_before(days) / 100
+
+  if until > 0 {
+    returns_without_holdouts(rule, eager, by, until - 1)
+    totals_without_holdouts(rule, eager, until - 1)
+    totals_without_holdouts(rule, eager, until)
+    only_wait_for_a_cut(rule, until - 1)
+    only_wait_for_a_cut(eager, until - 1)
+    prove eager.awaited(until - 1) == rule.awaited(until - 1)
+    prove eager.is_price_met(until - 1) == rule.is_price_met(until - 1)
+    prove eager.comebacks(until - 1) == rule.comebacks(until - 1)
+    prove eager.holdouts(until - 1)
+      == if until <= rule.closed.size { rule.holdouts(until - 1) } else { 0 }
+  }
+}
+
 // Holding out moves buyers later, neither loses nor adds any, and leaves the closed days alone.
 pub proof fn holding_out_only_delays(rule: Headcount, eager: Headcount, day: Int) {
   require is_without_holdouts(eager, rule), 0 <= day <= calendar.days
@@ -149,6 +173,7 @@ pub proof fn holding_out_only_delays(rule: Headcount, eager: Headcount, day: Int
   returns_follow_waits(rule, day, calendar.days)
   returns_follow_waits(eager, day, calendar.days)
   totals_without_holdouts(rule, eager, day)
+  returns_without_holdouts(rule, eager, day, calendar.days)
 }
 
 pub proof fn nobody_is_due_at_zero(rule: Headcount, due: Int, until: Int) {
@@ -168,4 +193,56 @@ pub proof fn nobody_is_due_at_zero(rule: Headcount, due: Int, until: Int) {
     nobody_is_due_at_zero(rule, due, until - 1)
     one_more_day(rule, until - 1)
   }
+}
+
+// The two may have closed different days, but each day's visitors wait for the same cut in both.
+pub spec fn wait_alike(rule: Headcount, other: Headcount) -> Bool {
+  other.stairs == rule.stairs
+    and other.market == rule.market
+    and rule.newcomers == rule.market.waiting
+    and other.newcomers == rule.market.waiting
+    and every day in 0..calendar.days { other.awaited(day) == rule.awaited(day) }
+}
+
+pub proof fn alike_totals(rule: Headcount, other: Headcount, day: Int) {
+  require wait_alike(rule, other), 0 <= day <= calendar.days
+  claim other.willing_parts_before(day) == rule.willing_parts_before(day)
+  claim other.holdout_parts_before(day) == rule.holdout_parts_before(day)
+  claim other.comeback_parts_before(day) == rule.comeback_parts_before(day)
+
+  if day > 0 {
+    alike_totals(rule, other, day - 1)
+    one_more_day(rule, day - 1)
+    one_more_day(other, day - 1)
+    prove other.awaited(day - 1) == rule.awaited(day - 1)
+    prove other.willing_parts(day - 1) == rule.willing_parts(day - 1)
+    prove other.willing(day - 1) == rule.willing(day - 1)
+    prove other.holdout_parts(day - 1) == rule.holdout_parts(day - 1)
+    prove other.comeback_parts(day - 1) == rule.comeback_parts(day - 1)
+  }
+}
+
+proof fn alike_returns(rule: Headcount, other: Headcount, due: Int, until: Int) {
+  require wait_alike(rule, other), 0 <= until <= calendar.days
+  claim other.holdouts_due(due, until) == rule.holdouts_due(due, until)
+  claim other.comebacks_due(due, until) == rule.comebacks_due(due, until)
+
+  if until > 0 {
+    alike_returns(rule, other, due, until - 1)
+    alike_totals(rule, other, until - 1)
+    alike_totals(rule, other, until)
+    prove other.awaited(until - 1) == rule.awaited(until - 1)
+    prove other.is_price_met(until - 1) == rule.is_price_met(until - 1)
+    prove other.holdouts(until - 1) == rule.holdouts(until - 1)
+    prove other.comebacks(until - 1) == rule.comebacks(until - 1)
+  }
+}
+
+pub proof fn alike_buyers(rule: Headcount, other: Headcount, day: Int) {
+  require wait_alike(rule, other), 0 <= day < calendar.days
+  claim other.buyers(day) == rule.buyers(day)
+
+  alike_totals(rule, other, day)
+  alike_totals(rule, other, day + 1)
+  alike_returns(rule, other, day, calendar.days)
 }

@@ -1,6 +1,7 @@
-// Why holdouts never raise the margin: the same units are sold, but later, and so for no more.
+// Lemmas about a season's sales, and about its closed days.
 part of season
 
+// The same units are sold, but later, and so for no more.
 proof fn holdouts_never_pay(season: Season) {
   spec real = season.market.waiting
   spec eager = Waiting { ..real, hold_out: 0 }
@@ -51,8 +52,13 @@ proof fn sales_follow_buyers(season: Season, newcomers: Waiting, count: Int) {
     - rule.buyers_before(past)
   claim units_in(season.played(newcomers).days, count) == min(buyers, season.shipment.units)
 
-  shoppers.crowds_add_up(rule, count)
-  shoppers.crowds_add_up(rule, past)
+  spec wanted = season.buyers(newcomers)
+  spec expected = shoppers.crowds(season.market, season.stairs, season.closed, newcomers)
+  shoppers.crowds_add_up(season.market, season.stairs, season.closed, newcomers, count)
+  shoppers.crowds_add_up(season.market, season.stairs, season.closed, newcomers, past)
+  prove wanted[past..count] == expected[past..count]
+  prove wanted[..past].sum(crowd => crowd.total()) == season.closed[..past].sum(day => day.sold)
+  prove wanted[..count].sum(crowd => crowd.total()) == buyers
 }
 
 // While prices only fall, each unit of a lead in sales has earned at least the latest price.
@@ -65,4 +71,117 @@ proof fn selling_sooner_pays(later: [SalesDay], sooner: [SalesDay], count: Int) 
     >= later[count - 1].price * (units_in(sooner, count) - units_in(later, count))
 
   if count > 1 { selling_sooner_pays(later, sooner, count - 1) }
+}
+
+// A staircase never repeats a price, so its prices up to a day say where its steps are.
+proof fn prices_fix_the_steps(mine: Staircase, other: Staircase, today: Int) {
+  require 0 <= today <= calendar.days
+
+  spec is_priced_alike = every day in 0..today {
+    other.step_on(day).price == mine.step_on(day).price
+  }
+
+  claim if is_priced_alike {
+    every step in mine.steps { step.day >= today or other.steps.has(step) }
+  }
+
+  if is_priced_alike {
+    prove every i in 0..mine.steps.size {
+      mine.steps[i].day >= today or other.steps.has(mine.steps[i])
+    } by {
+      step = mine.steps[i]
+      if step.day < today {
+        found = other.step_on(step.day)
+        prove mine.step_on(step.day) == step
+        prove found.price == step.price
+        prove other.step_on(found.day) == found
+        prove mine.step_on(found.day).price == step.price
+        prove found == step
+      }
+    }
+  }
+}
+
+spec fn is_kept_before(steps: [Step], rules: Rules, today: Int) -> Bool {
+  every i in 0..steps.size {
+    steps[i].day >= today
+      or (steps[i].price >= rules.floor
+        and (i == 0 or steps[i].day - steps[i - 1].day >= rules.min_days))
+  }
+}
+
+proof fn rules_that_are_kept_move_nothing(stairs: Staircase, rules: Rules, today: Int) {
+  spec fitted = stairs.under(rules)
+  claim if is_kept_before(stairs.steps, rules, today) { have_same_past(stairs, fitted, today) }
+
+  if is_kept_before(stairs.steps, rules, today) {
+    prove every i in 0..stairs.steps.size {
+      if stairs.steps[i].day < today {
+        i < fitted.steps.size and fitted.steps[i] == stairs.steps[i]
+      }
+    } by {
+      kept_step_stays(stairs, rules, today, i)
+    }
+  }
+}
+
+proof fn kept_step_stays(stairs: Staircase, rules: Rules, today: Int, i: Int) {
+  require is_kept_before(stairs.steps, rules, today),
+    0 <= i < stairs.steps.size,
+    stairs.steps[i].day < today
+
+  spec fitted = stairs.under(rules)
+  claim i < fitted.steps.size and fitted.steps[i] == stairs.steps[i]
+
+  if i > 0 { kept_step_stays(stairs, rules, today, i - 1) }
+}
+
+// `entered` is the season with more days closed, each with the units and the cut that were
+// forecast.
+spec fn is_closed_as_forecast(entered: Season, season: Season) -> Bool {
+  entered.shipment == season.shipment
+    and entered.today() >= season.today()
+    and headcount.wait_alike(
+      season.rule(season.market.waiting),
+      entered.rule(entered.market.waiting),
+    )
+    and every day, past in entered.closed { past.sold == season.forecast().days[day].units() }
+}
+
+proof fn open_day_sells(season: Season, day: Int) {
+  require season.today() <= day < calendar.days
+
+  spec days = season.forecast().days
+  spec rule = season.rule(season.market.waiting)
+  claim days[day].units() == min(rule.buyers(day), season.shipment.units - units_in(days, day))
+
+  spec wanted = season.buyers(season.market.waiting)
+  prove wanted[day].total() == rule.buyers(day)
+  prove days[day].wanted == wanted[day]
+  prove units_in(days, day) + days[day].units() + days[day].left == season.shipment.units
+}
+
+proof fn sells_as_forecast(entered: Season, season: Season, count: Int) {
+  require is_closed_as_forecast(entered, season), 0 <= count <= calendar.days
+
+  spec before = season.forecast().days
+  spec after = entered.forecast().days
+  claim units_in(after, count) == units_in(before, count)
+  claim revenue_in(after, count) == revenue_in(before, count)
+
+  if count > 0 {
+    day = count - 1
+    sells_as_forecast(entered, season, day)
+    if day >= entered.today() {
+      open_day_sells(season, day)
+      open_day_sells(entered, day)
+      headcount.alike_buyers(
+        season.rule(season.market.waiting),
+        entered.rule(entered.market.waiting),
+        day,
+      )
+    }
+
+    prove after[day].units() == before[day].units() and after[day].price == before[day].price
+  }
 }
