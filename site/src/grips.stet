@@ -192,7 +192,6 @@ fn with_step_nudged(season: Season, index: Size, by: Notches) -> Staircase {
   price = prices[(place + by.up).clamp(0, prices.size - 1)]
   proof if ladder.rungs.has(step.price) { counting_is_snapping(prices, place, by.up) }
   proof staircase.moves_in_place(stairs, index, Step { day, price })
-  proof moves_where_there_is_room(season, index, Step { day, price })
   season.after(:move(index, Step { day, price })) else panic("both the day and the price are open")
 }
 

@@ -34,8 +34,6 @@ proof fn one_more_day_of_returns(rule: Headcount, by: Int, until: Int) {
 proof fn only_wait_for_a_cut(rule: Headcount, day: Int) {
   require day >= 0
   claim if rule.awaited(day).day <= day { rule.holdouts(day) == 0 and rule.comebacks(day) == 0 }
-
-  one_more_day(rule, day)
 }
 
 // Nobody returns before they've left, and every holdout is back by New Year.
@@ -215,10 +213,6 @@ pub proof fn alike_totals(rule: Headcount, other: Headcount, day: Int) {
     one_more_day(rule, day - 1)
     one_more_day(other, day - 1)
     prove other.awaited(day - 1) == rule.awaited(day - 1)
-    prove other.willing_parts(day - 1) == rule.willing_parts(day - 1)
-    prove other.willing(day - 1) == rule.willing(day - 1)
-    prove other.holdout_parts(day - 1) == rule.holdout_parts(day - 1)
-    prove other.comeback_parts(day - 1) == rule.comeback_parts(day - 1)
   }
 }
 

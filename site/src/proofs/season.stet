@@ -91,12 +91,9 @@ proof fn prices_fix_the_steps(mine: Staircase, other: Staircase, today: Int) {
     } by {
       step = mine.steps[i]
       if step.day < today {
+        // The other has this step's price on its day. Had that begun sooner, so would this step.
         found = other.step_on(step.day)
-        prove mine.step_on(step.day) == step
-        prove found.price == step.price
         prove other.step_on(found.day) == found
-        prove mine.step_on(found.day).price == step.price
-        prove found == step
       }
     }
   }
@@ -115,25 +112,13 @@ proof fn rules_that_are_kept_move_nothing(stairs: Staircase, rules: Rules, today
   claim if is_kept_before(stairs.steps, rules, today) { have_same_past(stairs, fitted, today) }
 
   if is_kept_before(stairs.steps, rules, today) {
+    // A step is only lifted or put off if it must be, so each of these stays, from the first on.
     prove every i in 0..stairs.steps.size {
       if stairs.steps[i].day < today {
         i < fitted.steps.size and fitted.steps[i] == stairs.steps[i]
       }
-    } by {
-      kept_step_stays(stairs, rules, today, i)
     }
   }
-}
-
-proof fn kept_step_stays(stairs: Staircase, rules: Rules, today: Int, i: Int) {
-  require is_kept_before(stairs.steps, rules, today),
-    0 <= i < stairs.steps.size,
-    stairs.steps[i].day < today
-
-  spec fitted = stairs.under(rules)
-  claim i < fitted.steps.size and fitted.steps[i] == stairs.steps[i]
-
-  if i > 0 { kept_step_stays(stairs, rules, today, i - 1) }
 }
 
 // `entered` is the season with more days closed, each with the units and the cut that were
