@@ -42,7 +42,7 @@ pub view Summary() {
       if @forecast.today == 0 {
         <dd>"{@holdouts.with_commas()} held out and paid less"</dd>
       } else {
-        <dd>"{@holdouts.with_commas()} held out on open days"</dd>
+        <dd>"Open days only: {@holdouts.with_commas()} held out"</dd>
       }
     </div>
   </dl>

@@ -81,6 +81,6 @@ test "the figures cover closed days too, but the cost of waiting leaves them out
     "Margin $118,520.00 on $250,960.00 of revenue",
     "Stock runs out Never it outlasts the season",
     "Left at New Year 252 units 1,748 of 2,000 sold",
-    "Cost of waiting shoppers $1,920.00 48 held out on open days",
+    "Cost of waiting shoppers $1,920.00 Open days only: 48 held out",
   ]
 }
