@@ -2,10 +2,13 @@ import json
 import test_tabs { BrowserTab, css, open_tab }
 import ./advice
 import ./calendar
-import ./examples { SeasonParts, round_season, stairs_of }
+import ./examples { OpenedParts, SeasonParts, round_season, slow_season, stairs_of, three_weeks }
 import ./ledger
 import ./money { dollars, signed }
+import ./pace
 import ./pages { hold, margin, open_with }
+import ./season { Season }
+import ./shoppers { Count }
 
 with test_tabs
 
@@ -40,6 +43,19 @@ test "the page fits any window, with cuts on the last days and the largest figur
   }
 }
 
+test "the page fits any window with closed days, and the largest sales" {
+  set_time_limit(120s)
+  sales = List.filled_by(each(1, 55, 56), day => Count(if day == 0 { 20_000 } else { 0 }))
+  tab = open_with(round_season(units: 20_000).with_sales(sales))
+  for width in [360, 660, 840, 1000, 1210] {
+    tab.resize(width, 800)
+    expect not tab.overflows_horizontally(css("html"))
+    expect not tab.overflows_horizontally(css(".sales"))
+    expect not tab.overflows_horizontally(css(".summary dt + dd"))
+    expect not tab.overflows_horizontally(css(".ledger :has(> table)"))
+  }
+}
+
 test "a store with no shoppers at all can still be planned" {
   var season = round_season()
   season.market.traffic = List.filled(8, 0)
@@ -52,11 +68,32 @@ test "nothing that's done at random breaks the page" {
   open_tab("/").run_random_steps(120)
 }
 
+test "nothing that's done at random breaks a season that has opened" {
+  set_time_limit(4m)
+  open_with(slow_season().with_sales(three_weeks)).run_random_steps(120)
+}
+
 test "any season's figures reach the page, and each step gets its own row" (parts: SeasonParts) {
   set_time_limit(4m)
   season = parts.build()
+  expect_figures(open_with(season), season)
+}
+
+test "they reach it once the season has opened too, along with the pace and the locks" (
+  parts: OpenedParts,
+) {
+  set_time_limit(4m)
+  season = parts.build()
+  (tab, so_far) = (open_with(season), pace.of(season))
+  expect_figures(tab, season)
+  expect tab.texts(css(".pace dd"))
+    == [so_far.sold.with_commas(), so_far.expected.with_commas(), so_far.percentage()]
+  expect tab.count(css(".ticket.locked"))
+    == season.stairs.steps.count(step => step.day < season.today())
+}
+
+fn expect_figures(tab: BrowserTab, season: Season) {
   (forecast, bill) = (season.forecast(), season.waiting_bill())
-  tab = open_with(season)
   expect tab.texts(css(".summary dt + dd")) == [
     dollars(forecast.margin),
     forecast.sold_out_on().map(day => calendar.label(day)) else "Never",
