@@ -37,7 +37,8 @@ It's written in Stet, whose pages are experimental. It has only been tried in Ch
 - **The past is locked.** A step that began on a closed day can't be moved, repriced or removed, and
   no cut can be added on a closed day or moved to one. The heat map and the suggestion keep to that.
   A floor or a minimum of days that would change a closed day's price is refused, and the floor's
-  line stops at the last closed day's price.
+  line stops at the last closed day's price. A link or an example replaces the whole season, closed
+  days and all, once you agree.
 - **A closed day remembers the cut that its visitors were waiting for,** if any, until it's
   reopened. Correcting its number doesn't change that. Its holdouts and comebacks are counted as on
   any day, from the traffic, the curve and the two shares as they are now, but for that cut. They
@@ -46,7 +47,8 @@ It's written in Stet, whose pages are experimental. It has only been tried in Ch
   otherwise vanish without counting as turned away. Whoever is due on a closed day is taken to be
   in its actual sales.
 - **The cost of waiting and its bill** take waiting away only from those who first visit on open
-  days, and the holdouts that are counted under that cost are theirs too.
+  days. The number of holdouts under that cost is theirs too, and if the stock runs out, those who
+  have held out since a closed day are served before them.
 - **The pace** is the units sold on closed days, as a percentage of the buyers that these rules
   expect on them given enough stock. It's shown to the nearest tenth, or as a dash if none were
   expected.
@@ -58,7 +60,8 @@ It's written in Stet, whose pages are experimental. It has only been tried in Ch
 
 ## What was decided
 
-The brief left these open. No question is waiting for the owner.
+The brief left these open. No question is waiting for the owner. Where closed days make a difference,
+the section above says how.
 
 - **Two kinds of shopper wait.** Some who can't afford today's price come back for a cut, which
   adds sales. Some who can afford it hold out anyway. Both know the plan, and come on the day of the
@@ -117,20 +120,27 @@ These are proved for every season.
 
 | Rule | In site/src |
 |-|-|
-| Whole units sold plus units left equal the shipment, at New Year and at the end of every day. | season.stet |
+| Whole units sold plus units left equal the shipment, at New Year and at the end of every day, actual or forecast. | season.stet |
 | Revenue is each day's units times the staircase's price for that day, to the cent, and the margin is as defined above. | season.stet |
+| A closed day sells just the number that's kept for it, at the price that it closed at. It has no kinds of buyer, and turns nobody away. | season.stet |
+| An entry closes a day for each of its numbers, and changes nothing else. A day that stays closed keeps its cut, and one that closes takes the deepest within its visitors' patience. | season.stet |
+| The forecast's own sales, for the closed days and any number after them, are within the shipment. Entering them leaves the margin, the sell-out day and the leftovers unchanged. | season.stet |
+| Lines are accepted just if each is a number, there are at most 56 and their total is within the shipment. If not, the first at fault is named. Splitting the text into lines and reading their digits is only tested. | entry.stet |
+| A change to a step is refused just if it breaks a rule or changes a closed day's price. That's just when it moves, reprices or removes a step that began on a closed day, or puts another on one. | season.stet |
+| A floor or a minimum of days is refused just if it would change a closed day's price. The floor's line goes as far as it's sent, up to the lowest of those prices. | season.stet, grips.stet |
+| The pace's two numbers are the closed days' units, and the buyers that the rules expect on them. Matching rounds and caps each week as above, reports a cap just if there's one, and changes nothing else. It's refused just if either number is zero or the shipment is used up. | pace.stet |
 | The demand curve passes through its dots and runs straight between them. A lower price never has a smaller share. | demand.stet |
-| Each day's walk-ins, holdouts and comebacks are exactly those that the rules above give, rounding included. Those who wait only return on the day of a cut. | shoppers.stet, headcount.stet |
-| By the end of any day, the buyers so far don't outnumber the store's visitors so far. | shoppers.stet |
-| No day sells more than those buyers want, no buyer is turned away while there's stock, and they're served in the order above. | season.stet |
-| The sell-out day is the one on which the buyers so far reach the shipment. There's none just when something is left at New Year. | season.stet |
-| The cost of waiting is the margin with no holdouts less the real one, and is never negative. The bill's other two lines are the margin if nobody waited, and what comebacks alone add to that. | season.stet |
+| Each day's walk-ins, holdouts and comebacks are exactly those that the rules above give, with the rounding, the remembered cuts and the comebacks who vanish. Those who wait only return on the day of a cut that's planned or remembered. | shoppers.stet, headcount.stet |
+| By the end of any day, the buyers that are expected so far don't outnumber the store's visitors so far. Actual sales may. | shoppers.stet |
+| No open day sells more than those buyers want, no buyer is turned away while there's stock, and they're served in the order above. | season.stet |
+| The sell-out day is the one on which the buyers so far, actual and then forecast, reach the shipment. There's none just when something is left at New Year. | season.stet |
+| The cost of waiting is the margin if no open day's visitor held out, less the real one, and is never negative. The bill's other two lines are the margin if none of those waited, and what comebacks alone add to that. | season.stet |
 | The ledger has one line for each step, in order, with that step's price and its own days' units and waiters. A line's revenue is its price times its units, and the lines add up to the season's. | ledger.stet |
 | No staircase goes under its floor, raises its price, or has cuts closer than the minimum. | staircase.stet |
 | A new rule lifts or delays each step no more than it must, and drops a cut only if none could follow the last that's kept. It makes no day cheaper, and leaves alone a staircase that keeps it. | staircase.stet |
-| A suggestion moves, adds or removes one step, at a price that's tried, and leaves the others as they are. It keeps the floor and the minimum days, and raises the margin by exactly the amount that it gives. | advice.stet |
+| A suggestion moves, adds or removes one step, at a price that's tried, and leaves the others as they are. It keeps the floor, the minimum days and every closed day's price, and raises the margin by exactly the amount that it gives. | advice.stet |
 | No allowed staircase that differs from yours by one step moved to any day, added or removed, at the prices that are tried, earns more than the suggested one. If there's no suggestion, none earns more than yours. | advice.stet |
-| A step that's dragged or moved by the arrow keys stays between its neighbors, and lands on the allowed day that's nearest to where it's sent. No other step or rule changes. | grips.stet |
+| A step that's dragged or moved by the arrow keys stays between its neighbors, and lands on the allowed day that's nearest to where it's sent. A locked one stays put, and any other stays on open days. No other step or rule changes. | grips.stet |
 | A step that's sent up or down some number of prices moves just that many of its open prices, or stops at the last, so a move of one skips none. From a rung, that comes to $5 for each, and then the nearest open price. | grips.stet |
 | Shaping the traffic leaves the demand curve alone, and the reverse. A week's dot changes no other week. | grips.stet, sketch.stet |
 | The places that are worked out for the heat map are all the days and tried prices that are open to the step, and one is shaded just if it beats the margin that the map is given. Drawing them is only tested. | prospects.stet |
@@ -145,6 +155,9 @@ shoppers, so the proof shows that the code follows that rule, and not that real 
 
 - That a step which the page moves, holds or describes is on the staircase. Tests remove a step in
   several ways while it's being held.
+- That each closed day has the price that it closed at, and that they haven't sold more than the
+  shipment, whenever a panel or planner.stet makes a season. That's part of the type `Season`, so a
+  slip there would stop that change, and not be saved.
 - That a slider's value is in range, and the charts' own indexes and arithmetic.
 - That a saved season or a link keeps every limit and rule. One that doesn't is refused, and the
   page says so.
@@ -156,6 +169,8 @@ shoppers, so the proof shows that the code follows that rule, and not that real 
 - Undo, saving, Keep applying, the CSV's rows, and that a link gives back the same season.
 - That no change erases another tab's work, that no link or example replaces the planner's own
   unasked, and that a dropped drag or slide leaves no trace, whatever the pointer does next.
+- That the box follows the season and keeps refused text, that a shipment under the actual sales is
+  refused with a reason, the pace's percentage, and the number of holdouts under the cost of waiting.
 - That setting one of the store's rules in its field leaves the other.
 - That the four examples keep the rules.
 - Which change is suggested when several earn the same.
@@ -169,6 +184,8 @@ shoppers, so the proof shows that the code follows that rule, and not that real 
 The files with no vars or views hold the rules. planner.stet has the state, and the charts and
 panels draw it. headcount.stet and the lemmas in site/src/proofs never run, and proofs/found keeps
 the proofs that took a long search. The ledger is extra/data_table, Undo is extra/undo, and the
-menu, dialog, toasts, tooltips, shortcuts and icons are Stet's too. Two parts were left:
-extra/gestures pans and zooms, which these charts don't, and `dialog.confirm` withdraws its question
-when a link is pasted into an open tab, so opening.stet draws a `dialog.AlertDialog` instead.
+menu, dialog, toasts, tooltips, shortcuts and icons are Stet's too. Three parts were left.
+extra/gestures pans and zooms, which these charts don't. `dialog.confirm` withdraws its question
+when a link is pasted into an open tab, so opening.stet draws a `dialog.AlertDialog` instead. And
+extra/code_view's `CodeField` takes Tab for indenting and can't put a date beside a line, so Actual
+sales is a plain textarea.
