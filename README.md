@@ -126,7 +126,7 @@ These are proved for every season.
 | An entry closes a day for each of its numbers, and changes nothing else. A day that stays closed keeps its cut, and one that closes takes the deepest within its visitors' patience. | season.stet |
 | The forecast's own sales, for the closed days and any number after them, are within the shipment. Entering them leaves the margin, the sell-out day and the leftovers unchanged. | season.stet |
 | Lines are accepted just if each is a number, there are at most 56 and their total is within the shipment. If not, the first at fault is named. Splitting the text into lines and reading their digits is only tested. | entry.stet |
-| A change to a step is refused just if it breaks a rule or changes a closed day's price. That's just when it moves, reprices or removes a step that began on a closed day, or puts another on one. | season.stet |
+| A change to a step is refused just if it breaks a rule or changes a closed day's price. It changes one just when it moves, reprices or removes a step that began on a closed day, or puts another on one. | season.stet |
 | A floor or a minimum of days is refused just if it would change a closed day's price. The floor's line goes as far as it's sent, up to the lowest of those prices. | season.stet, grips.stet |
 | The pace's two numbers are the closed days' units, and the buyers that the rules expect on them. Matching rounds and caps each week as above, reports a cap just if there's one, and changes nothing else. It's refused just if either number is zero or the shipment is used up. | pace.stet |
 | The demand curve passes through its dots and runs straight between them. A lower price never has a smaller share. | demand.stet |

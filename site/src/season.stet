@@ -218,7 +218,12 @@ fn serve(wanted: Crowd, stock: Count) -> Crowd {
   Crowd { walked_in, came_back, held_out, actual }
 }
 
-pub fn Season.forecast(self) -> Forecast { @played(@market.waiting) }
+pub fn Season.forecast(self) -> Forecast {
+  // So it has all of `played`'s claims.
+  claim result == @played(@market.waiting)
+
+  @played(@market.waiting)
+}
 
 // The season, if those who first visit on open days wait as `newcomers` says.
 fn Season.played(self, newcomers: Waiting) -> Forecast {
@@ -323,6 +328,9 @@ pub proof fn sell_out_day_is_right(season: Season) {
       and days[last].units() > 0
       and every later in last + 1..calendar.days { days[later].units() == 0 }
   }
+
+  // What's left at New Year is the last day's stock.
+  prove days[..calendar.days] == days and forecast.left == days[calendar.last_day].left
 }
 
 // The forecast's own sales, for the closed days and any number of days after them.
