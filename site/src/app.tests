@@ -46,7 +46,8 @@ test "the page fits any window, with cuts on the last days and the largest figur
 test "the page fits any window with closed days, and the largest sales" {
   set_time_limit(120s)
   sales = List.filled_by(each(1, 55, 56), day => Count(if day == 0 { 20_000 } else { 0 }))
-  tab = open_with(round_season(units: 20_000).with_sales(sales))
+  stairs = stairs_of([(0, 200), (42, 190), (50, 180)])
+  tab = open_with(Season { ..round_season(units: 20_000), stairs }.with_sales(sales))
   for width in [360, 660, 840, 1000, 1210] {
     tab.resize(width, 800)
     expect not tab.overflows_horizontally(css("html"))

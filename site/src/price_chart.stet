@@ -21,7 +21,11 @@ pub view PriceChart() {
         <h2>"Price staircase"</h2>
         <p class="hints" class.holding={heat_map.shown_for is not none}>
           <span>
-            "Drag a step" <span class="with-mouse">", or click under one to add a cut"</span> "."
+            if planner.settled.is_over() {
+              "Every day is closed, so every step is locked."
+            } else {
+              "Drag a step" <span class="with-mouse">", or click under one to add a cut"</span> "."
+            }
             if planner.suggestion is not none { " The green dashes are the suggestion." }
           </span>
           <span>

@@ -110,6 +110,7 @@ test "once every day is closed, the season is over" {
   expect standing_in(tab) == "The season is over, and all 56 days are closed."
   expect tab.is_disabled("Add a cut") and not tab.is_visible("Apply")
   expect tab.count(css(".suggested")) == 0
+  expect tab.is_visible("Every day is closed, so every step is locked.")
 }
 
 test "unconfirmed text outlasts other changes, but not another tab's sales" {
