@@ -13,6 +13,7 @@ It's written in Stet, whose pages are experimental. It has only been tried in Ch
 
 - **Drag a step** to change its day or its price. While you hold it, a heat map shows where it may
   go and where it would earn more. Click under a step to add a cut, or type a price in the ledger.
+- **Cuts earlier** and **Cuts later** move all your planned cuts by a day, at their exact prices.
 - **Shape the demand curve and the weekly traffic** by their dots, or sketch them with a mouse.
 - **Apply** the suggestion, or **Keep applying** until no single change helps.
 - **Enter actual sales** once the season opens, replan the days that are left, and **Match traffic
@@ -39,6 +40,8 @@ It's written in Stet, whose pages are experimental. It has only been tried in Ch
   A floor or a minimum of days that would change a closed day's price is refused, and the floor's
   line stops at the last closed day's price. A link or an example replaces the whole season, closed
   days and all, once you agree.
+- **Cuts earlier and Cuts later leave locked cuts where they are,** and move those from today on.
+  Remembered cuts don't move either.
 - **A closed day remembers the cut that its visitors were waiting for,** if any, until it's
   reopened. Correcting its number doesn't change that. Its holdouts and comebacks are counted as on
   any day, from the traffic, the curve and the two shares as they are now, but for that cut. They
@@ -101,6 +104,14 @@ the section above says how.
   moves five. It stops at the last. A drag moves it one for each $5 that the pointer has gone since
   the press, to the nearest $5, so a drag that goes sideways or comes back keeps a typed price. From
   a typed price or the floor, the dot can thus trail the pointer by up to $7.50.
+- **Cuts earlier and Cuts later move every planned cut by one day, or else none.** A *planned* cut
+  is one that isn't locked. No price changes, no step is added or lost, and the other button gives
+  back the same season. A press that moves them is saved, and is one step to undo. Like an arrow
+  key, it ends a drag or a slide that's under way, and takes that into the same step.
+- **Such a press is refused** if there's no planned cut, or one would fall after Dec 31, on a closed
+  day, or under the minimum days from opening day or a locked cut. Then nothing changes, not even
+  Redo or Keep applying. The reason takes the place of the hint under the buttons until the season
+  next changes, or Keep applying ends. The buttons are never disabled, so they keep the focus.
 - **A drag or a slide is dropped** by Escape, Undo, Redo, an interrupted touch, leaving the window
   or another tab's save. The rest of that press then changes nothing, and there's nothing to undo.
   While one pointer holds a dot or a slider, a second can't pick up another.
