@@ -47,6 +47,12 @@ pub fn confirm_sales(tab: BrowserTab, sales: [Count]) {
   confirm_text(tab, sales.map(sold => "{sold}").join("\n"))
 }
 
+pub fn csv_row(tab: BrowserTab, date: Str) -> Text {
+  tab.click("Download CSV")
+  rows = (tab.downloads().last() else panic("nothing was downloaded")).text().lines()
+  rows.first_where(row => row.starts_with(date)) else panic("that day has no row")
+}
+
 // Whether the middle of an element is within two pixels of a point, in a chart's own units.
 pub fn is_at(tab: BrowserTab, target: Str, chart: Str, x: F64? = none, y: F64? = none) -> Bool {
   view_box = (tab.attribute(css(chart), "viewBox") else "").split(' ').list()

@@ -84,7 +84,19 @@ test "a key in a tab that has missed another's work doesn't erase it" {
 
 const missed_notice = "Another tab had changed the season, so here it is. Try that again."
 
-type Edit = key | drag | slider | field | ledger | add | remove | apply | climb | undo | redo
+type Edit =
+  | key
+  | drag
+  | slider
+  | field
+  | ledger
+  | add
+  | remove
+  | shift
+  | apply
+  | climb
+  | undo
+  | redo
 
 fn make(tab: BrowserTab, kind: Edit) {
   match kind {
@@ -98,6 +110,7 @@ fn make(tab: BrowserTab, kind: Edit) {
     :ledger => enter(tab, "Cut 1 in dollars", "150")
     :add => tab.click("Add a cut")
     :remove => tab.click("Remove cut 1")
+    :shift => tab.click("Cuts later")
     :apply => tab.click("Apply")
     :climb => tab.click("Keep applying")
     :undo => tab.click("Undo")

@@ -3,13 +3,34 @@
   --handle-color: var(--price);
 }
 
+/* The buttons are above all the words that change, so that they stay under the pointer. */
+.prices > header {
+  align-content: start;
+  column-gap: 0.5rem;
+}
+
+h2 { flex: auto }
+
+/* Two quick taps are two presses, and not a zoom. */
+.row {
+  --gap: 0.5rem;
+  touch-action: manipulation;
+}
+
 /* Both hints take up their room all the time, so that the chart can't shift under a drag. */
-hgroup { flex: 1 }
-.hints { display: grid }
+.hints {
+  display: grid;
+  width: 100%;
+  margin: 0;
+  color: var(--muted-foreground);
+  font-size: 0.8125rem;
+}
+
 .hints > span { grid-area: 1 / 1 }
 
-.hints:not(.holding) > :last-child,
-.hints.holding > :first-child { visibility: hidden }
+.hints:not(.holding) > .while-held,
+.hints.holding > .at-rest,
+.hints.refusing > :not([role="status"]) { visibility: hidden }
 
 .stairs {
   fill: none;

@@ -1,6 +1,7 @@
 // The staircase of prices over the season.
 import ./calendar { Day }
 import ./cut_adder { AddButton, Offer, OpenSpace }
+import ./cut_shifter { ShiftButtons }
 import ./frame
 import ./handle { Handle }
 import ./heat_map { HeatMap }
@@ -17,23 +18,27 @@ pub view PriceChart() {
 
   <section class="panel prices">
     <header>
-      <hgroup>
-        <h2>"Price staircase"</h2>
-        <p class="hints" class.holding={heat_map.shown_for is not none}>
-          <span>
-            if planner.settled.is_over() {
-              "Every day is closed, so every step is locked."
-            } else {
-              "Drag a step" <span class="with-mouse">", or click under one to add a cut"</span> "."
-            }
-            if planner.suggestion is not none { " The green dashes are the suggestion." }
-          </span>
-          <span>
-            "The cells are where this step may go. The greener the cell, the more margin it adds."
-          </span>
-        </p>
-      </hgroup>
+      <h2>"Price staircase"</h2>
       <AddButton/>
+      <div class="row"><ShiftButtons/></div>
+      <p
+        class="hints"
+        class.holding={heat_map.shown_for is not none}
+        class.refusing={cut_shifter.refusal is not none}
+      >
+        <span class="at-rest">
+          if planner.settled.is_over() {
+            "Every day is closed, so every step is locked."
+          } else {
+            "Drag a step" <span class="with-mouse">", or click under one to add a cut"</span> "."
+          }
+          if planner.suggestion is not none { " The green dashes are the suggestion." }
+        </span>
+        <span class="while-held">
+          "The cells are where this step may go. The greener the cell, the more margin it adds."
+        </span>
+        <span class="danger" role="status">{cut_shifter.refusal else ""}</span>
+      </p>
     </header>
     <Plot frame={area}>
       <Weeks/>

@@ -1,17 +1,11 @@
 import json
 import test_tabs { BrowserTab, css, open_tab, role }
 import ./examples { round_season, slow_fortnight }
-import ./pages { confirm_sales, confirm_text, enter, hold, margin, open_with, sales_box }
+import ./pages { confirm_sales, confirm_text, csv_row, enter, hold, margin, open_with, sales_box }
 
 with test_tabs
 
 fn standing_in(tab: BrowserTab) -> Text { tab.texts(css(".standing"))[0] }
-
-fn csv_row(tab: BrowserTab, date: Str) -> Text {
-  tab.click("Download CSV")
-  rows = (tab.downloads().last() else panic("nothing was downloaded")).text().lines()
-  rows.first_where(row => row.starts_with(date)) else panic("that day has no row")
-}
 
 test "entering the forecast's own sales keeps its figures, and changes the suggestion" {
   tab = open_tab("/")

@@ -5,6 +5,7 @@ import ./calendar
 import ./entry { Refusal }
 import ./money { Usd, dollars }
 import ./season { Season, Units }
+import ./shifting { Obstacle }
 import ./staircase { Change, Rules, Staircase, Step }
 
 pub fn step_name(index: Size) -> Text {
@@ -67,6 +68,19 @@ pub fn rules_refusal(season: Season, rules: Rules) -> Text {
   var gap = calendar.days
   for i in 1..locked.size { gap = min(gap, locked[i].day - locked[i - 1].day) }
   "That would change a closed day's price. The gap between cuts can be at most {gap.with_noun("day", "days")}."
+}
+
+// Why the planned cuts can't all move by a day.
+pub fn shift_refusal(season: Season, obstacle: Obstacle) -> Text {
+  gap = season.stairs.rules.min_days.with_noun("day", "days")
+  match obstacle {
+    :no_cut if season.stairs.steps.size == 1 => "There's no cut to move."
+    :no_cut => "There's no cut to move, since every cut is locked."
+    :new_year(index) => "{step_name(index)} would fall after {calendar.label(calendar.last_day)}."
+    :closed_day(index) => "{step_name(index)} would fall on a closed day."
+    :min_days(1) => "Cut 1 has to be at least {gap} after opening day."
+    :min_days(index) => "{step_name(index)} has to be at least {gap} after the last locked cut."
+  }
 }
 
 pub fn entry_refusal(refusal: Refusal, shipment: Units) -> Text {

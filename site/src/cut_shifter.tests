@@ -1,0 +1,156 @@
+import test_tabs { BrowserTab, css, open_tab, wait }
+import ./calendar
+import ./examples { round_season, slow_season, stairs_of, three_weeks }
+import ./pages { confirm_sales, csv_row, enter, margin, open_with, shape }
+import ./season { Season }
+
+with test_tabs
+
+const earlier = "Cuts earlier"
+const later = "Cuts later"
+
+// The cuts' dates, as the ledger has them.
+fn dates(tab: BrowserTab) -> List<Text> {
+  List.filled_by(tab.count(css(".ledger select")), index => {
+    calendar.label(tab.value("Day of cut {index + 1}").to_int() else panic("that isn't a day"))
+  })
+}
+
+fn reason(tab: BrowserTab) -> Text { tab.texts(css(".prices [role=status]")).join("") }
+
+fn expect_refused(tab: BrowserTab, button: Str, why: Str) {
+  before = (shape(tab, ".stairs"), margin(tab), tab.stored(:local, "season"))
+  tab.click(button)
+  expect tab.is_visible(why) and tab.is_focused(button)
+  expect (shape(tab, ".stairs"), margin(tab), tab.stored(:local, "season")) == before
+}
+
+fn expect_a_day_late(tab: BrowserTab) {
+  expect dates(tab) == ["Nov 25", "Dec 12", "Dec 26"]
+  expect shape(tab, ".stairs") == "M 0 18999 H 19 V 14999 H 36 V 11499 H 50 V 8999 H 56"
+  expect margin(tab) == "$96,049.00" and tab.texts(css(".summary .waiting dd"))[0] == "$4,235.00"
+  expect tab.texts(css(".advice .gain strong")) == ["+$10,150.00"]
+  expect csv_row(tab, "2027-11-24") == "2027-11-24,189.99,11,0,0,0,2089.89,1461,forecast"
+  expect csv_row(tab, "2027-11-25") == "2027-11-25,149.99,128,55,35,0,19198.72,1333,forecast"
+}
+
+test "the chart, the figures, the advice and the CSV follow a press, which is saved" {
+  tab = open_tab("/")
+  tab.click(later)
+  expect_a_day_late(tab)
+  tab.reload()
+  expect_a_day_late(tab)
+}
+
+test "the other button gives the season back, and each press is one step to undo" {
+  tab = open_tab("/")
+  tab.click(earlier)
+  expect dates(tab) == ["Nov 23", "Dec 10", "Dec 24"] and margin(tab) == "$94,094.00"
+  tab.click(later)
+  expect dates(tab) == ["Nov 24", "Dec 11", "Dec 25"] and margin(tab) == "$94,969.00"
+  tab.click("Undo")
+  expect margin(tab) == "$94,094.00"
+  tab.click("Undo")
+  expect margin(tab) == "$94,969.00" and tab.is_disabled("Undo")
+}
+
+test "Enter moves the cuts again and again, until one would fall after New Year's Eve" {
+  tab = open_tab("/")
+  tab.focus(later)
+  for _ in 0..6 { tab.press("enter") }
+  expect dates(tab) == ["Nov 30", "Dec 17", "Dec 31"] and reason(tab) == ""
+  expect tab.texts(css(".summary dt + dd"))[..2] == ["$101,324.00", "Dec 26"]
+
+  tab.press("enter")
+  expect tab.is_visible("Cut 3 would fall after Dec 31.") and tab.is_focused(later)
+  expect dates(tab) == ["Nov 30", "Dec 17", "Dec 31"] and margin(tab) == "$101,324.00"
+  tab.click("Undo")
+  expect dates(tab) == ["Nov 29", "Dec 16", "Dec 30"] and reason(tab) == ""
+}
+
+test "a typed price moves with its cut, even if it's the press that leaves its field" {
+  tab = open_tab("/")
+  tab.type("Cut 1 in dollars", "142.50")
+  if each(true, false) {
+    tab.press("enter")
+    expect margin(tab) == "$93,472.33"
+  }
+
+  tab.click(later)
+  expect tab.value("Cut 1 in dollars") == "142.50" and dates(tab)[0] == "Nov 25"
+  expect margin(tab) == "$94,529.86"
+}
+
+test "seven clicks in one place start Overbought's cuts a week sooner" {
+  tab = open_tab("/")
+  tab.click("Examples")
+  tab.click("Overbought")
+  expect margin(tab) == "$80,136.29" and tab.texts(css(".leftovers dd"))[0] == "1,329 units"
+  place = tab.bounding_box(earlier)
+  tab.hover(earlier)
+  for _ in 0..7 {
+    tab.pointer_down()
+    tab.pointer_up()
+  }
+
+  expect dates(tab) == ["Nov 19", "Dec 18"] and tab.bounding_box(earlier) == place
+  expect margin(tab) == "$105,022.19" and tab.texts(css(".leftovers dd"))[0] == "919 units"
+}
+
+test "the page says so if there's no cut to move" {
+  tab = open_tab("/")
+  for _ in 0..3 { tab.click("Remove cut 1") }
+  expect margin(tab) == "$43,688.31"
+  expect_refused(tab, each(earlier, later), "There's no cut to move.")
+  tab.click("Undo")
+  expect dates(tab) == ["Dec 25"]
+}
+
+test "a refused press names the rule in its way, and leaves nothing to undo" {
+  (cut, today, why) = each(
+    (7, 0, "Cut 1 has to be at least 7 days after opening day."),
+    (20, 20, "Cut 1 would fall on a closed day."),
+    (33, 34, "Cut 2 has to be at least 7 days after the last locked cut."),
+    (20, 41, "There's no cut to move, since every cut is locked."),
+    (20, 56, "There's no cut to move, since every cut is locked."),
+  )
+  stairs = stairs_of([(0, 200), (cut, 160), (40, 120)])
+  tab = open_with(Season { ..round_season(), stairs }.with_sales(List.filled(today, 0)))
+  expect_refused(tab, earlier, why)
+  expect tab.is_disabled("Undo")
+}
+
+test "a locked cut stays while the others move, and the closed days keep their rows" {
+  tab = open_with(slow_season())
+  confirm_sales(tab, three_weeks)
+  row = csv_row(tab, "2027-11-24")
+  tab.click(later)
+  expect dates(tab) == ["Nov 24", "Dec 12", "Dec 26"] and csv_row(tab, "2027-11-24") == row
+  tab.click(earlier)
+  expect dates(tab) == ["Nov 24", "Dec 11", "Dec 25"] and margin(tab) == "$92,144.00"
+}
+
+test "a refused press keeps what there is to redo" {
+  tab = open_tab("/")
+  enter(tab, "Days between cuts", "18")
+  tab.click("Remove cut 2")
+  tab.click("Undo")
+  expect_refused(tab, earlier, "Cut 1 has to be at least 18 days after opening day.")
+  expect tab.is_enabled("Redo")
+}
+
+test "a press stops Keep applying just if it moves the cuts" {
+  tab = open_tab("/")
+  tab.click("Keep applying")
+  wait(100ms)
+  why = "Cut 1 has to be at least 5 days after opening day."
+  expect_refused(tab, earlier, why)
+  refused_at = margin(tab)
+  wait(1s)
+  expect margin(tab) != refused_at and tab.is_visible("Stop") and tab.is_visible(why)
+
+  tab.click(later)
+  stopped_at = margin(tab)
+  wait(5s)
+  expect margin(tab) == stopped_at and tab.is_visible("Keep applying") and reason(tab) == ""
+}
