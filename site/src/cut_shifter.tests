@@ -1,7 +1,7 @@
-import test_tabs { BrowserTab, css, open_tab, wait }
+import test_tabs { BrowserTab, becomes_true, css, open_tab, wait }
 import ./calendar
 import ./examples { round_season, slow_season, stairs_of, three_weeks }
-import ./pages { confirm_sales, csv_row, enter, margin, open_with, shape }
+import ./pages { confirm_sales, csv_row, enter, hold, margin, open_with, point_in, shape }
 import ./season { Season }
 
 with test_tabs
@@ -153,4 +153,51 @@ test "a press stops Keep applying just if it moves the cuts" {
   stopped_at = margin(tab)
   wait(5s)
   expect margin(tab) == stopped_at and tab.is_visible("Keep applying") and reason(tab) == ""
+}
+
+test "a press in the middle of a drag moves the cuts that are drawn, and ends the drag" {
+  tab = open_with(round_season())
+  hold(tab, "Cut 1", ".prices", 25.0, 16000.0)
+  tab.press_in(later, "enter")
+  point_in(tab, ".prices", 30.0, 14000.0)
+  tab.pointer_up()
+  expect shape(tab, ".stairs") == "M 0 20000 H 26 V 16000 H 41 V 12000 H 56"
+  tab.click("Undo")
+  expect margin(tab) == "$117,160.00" and tab.is_disabled("Undo")
+}
+
+// Where the buttons are, in windows of each width. Both have to be inside it.
+fn places(tab: BrowserTab) -> List<(Int, F64, F64)> {
+  List.filled_by(41, i => 320 + 24 * i).flat_map(width => {
+    tab.resize(width, 800)
+    [earlier, later].map(button => {
+      box = tab.bounding_box(button)
+      expect box.x >= 0.0 and box.x + box.width <= F64(width)
+      (width, box.x, box.y)
+    })
+  })
+}
+
+test "the buttons fit any window, and don't move when a press brings a suggestion or a reason" {
+  set_time_limit(4m)
+  tab = open_tab("/")
+  tab.click("Keep applying")
+  expect becomes_true(1m, () => tab.is_visible("No single change helps."))
+  at_rest = places(tab)
+
+  tab.click(later)
+  expect tab.is_visible("Apply") and places(tab) == at_rest
+  while reason(tab) == "" { tab.click(later) }
+  expect places(tab) == at_rest
+}
+
+test "however often a press is refused on a small phone, nothing covers the other button" {
+  tab = open_with(Season { ..round_season(), stairs: stairs_of([(0, 200), (55, 160)]) })
+  tab.resize(320, 420)
+  chart = tab.bounding_box(css(".prices .plot > svg"))
+  for _ in 0..10 { tab.tap(later) }
+  expect tab.is_visible("Cut 1 would fall after Dec 31.")
+  expect tab.bounding_box(css(".prices .plot > svg")) == chart
+  tab.tap(earlier)
+  expect dates(tab) == ["Dec 30"] and reason(tab) == ""
 }
