@@ -111,7 +111,8 @@ the section above says how.
 - **Such a press is refused** if there's no planned cut, or one would fall after Dec 31, on a closed
   day, or under the minimum days from opening day or a locked cut. Then nothing changes, not even
   Redo or Keep applying. The reason takes the place of the hint under the buttons until the season
-  next changes, or Keep applying ends. The buttons are never disabled, so they keep the focus.
+  next changes, though it stays while Keep applying runs. The buttons are never disabled, so they
+  keep the focus.
 - **A drag or a slide is dropped** by Escape, Undo, Redo, an interrupted touch, leaving the window
   or another tab's save. The rest of that press then changes nothing, and there's nothing to undo.
   While one pointer holds a dot or a slider, a second can't pick up another.
@@ -153,6 +154,9 @@ These are proved for every season.
 | No allowed staircase that differs from yours by one step moved to any day, added or removed, at the prices that are tried, earns more than the suggested one. If there's no suggestion, none earns more than yours. | advice.stet |
 | A step that's dragged or moved by the arrow keys stays between its neighbors, and lands on the allowed day that's nearest to where it's sent. A locked one stays put, and any other stays on open days. No other step or rule changes. | grips.stet |
 | A step that's sent up or down some number of prices moves just that many of its open prices, or stops at the last, so a move of one skips none. From a rung, that comes to $5 for each, and then the nearest open price. | grips.stet |
+| Cuts earlier or Cuts later moves every planned cut exactly one day, that way. No price changes, no step is added or lost, and the opening price, the locked cuts and the rest of the season stay as they are. | shifting.stet |
+| Such a press is refused just if there's no planned cut, or one would fall after Dec 31, on a closed day or under the minimum days from the step that stays before it. The reason that's found is a true one. Putting it into words is only tested. | shifting.stet |
+| After a press that moved the cuts, the other is never refused, and gives back the very same season, from which all the figures come. | shifting.stet |
 | Shaping the traffic leaves the demand curve alone, and the reverse. A week's dot changes no other week. | grips.stet, sketch.stet |
 | The places that are worked out for the heat map are all the days and tried prices that are open to the step, and one is shaded just if it beats the margin that the map is given. Drawing them is only tested. | prospects.stet |
 | The forecast and the search for a suggestion always end. | advice.stet |
@@ -182,6 +186,8 @@ shoppers, so the proof shows that the code follows that rule, and not that real 
   unasked, and that a dropped drag or slide leaves no trace, whatever the pointer does next.
 - That the box follows the season and keeps refused text, that a shipment under the actual sales is
   refused with a reason, the pace's percentage, and the number of holdouts under the cost of waiting.
+- That Cuts earlier and Cuts later each go their own way, keep their place and the focus, and save
+  nothing when they're refused.
 - That setting one of the store's rules in its field leaves the other.
 - That the four examples keep the rules.
 - Which change is suggested when several earn the same.
@@ -199,4 +205,5 @@ menu, dialog, toasts, tooltips, shortcuts and icons are Stet's too. Three parts 
 extra/gestures pans and zooms, which these charts don't. `dialog.confirm` withdraws its question
 when a link is pasted into an open tab, so opening.stet draws a `dialog.AlertDialog` instead. And
 extra/code_view's `CodeField` takes Tab for indenting and can't put a date beside a line, so Actual
-sales is a plain textarea.
+sales is a plain textarea. The reason for a refused Cuts earlier or Cuts later isn't a toast, since
+warnings pile up with each press, and on a phone would cover the buttons.
