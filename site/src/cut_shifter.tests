@@ -3,6 +3,8 @@ import ./calendar
 import ./examples { round_season, slow_season, stairs_of, three_weeks }
 import ./pages { confirm_sales, csv_row, enter, hold, margin, open_with, point_in, shape }
 import ./season { Season }
+import ./staircase { Rules, Staircase, Step }
+import ./money
 
 with test_tabs
 
@@ -164,6 +166,20 @@ test "a press in the middle of a drag moves the cuts that are drawn, and ends th
   expect shape(tab, ".stairs") == "M 0 20000 H 26 V 16000 H 41 V 12000 H 56"
   tab.click("Undo")
   expect margin(tab) == "$117,160.00" and tab.is_disabled("Undo")
+}
+
+test "the largest season's seven cuts, a day apart, go from the second day to the last" {
+  set_time_limit(120s)
+  var season = round_season(units: 20_000)
+  season.market.traffic = List.filled(8, 3000)
+  steps = List.filled_by(8, day => Step { day, price: 200 - money.Usd.units(2001 * day) })
+  season.stairs = Staircase.of(steps, Rules { floor: 40, min_days: 1 }) else panic("these fall")
+  tab = open_with(season)
+  tickets = tab.texts(css(".ticket"))
+  expect_refused(tab, earlier, "Cut 1 has to be at least 1 day after opening day.")
+  for _ in 0..48 { tab.click(later) }
+  expect_refused(tab, later, "Cut 7 would fall after Dec 31.")
+  expect dates(tab)[0] == "Dec 25" and tab.texts(css(".ticket")) == tickets
 }
 
 // Where the buttons are, in windows of each width. Both have to be inside it.
