@@ -128,67 +128,82 @@ the section above says how.
 
 ## The rules, and what's proved
 
-These are proved for every season.
+The rules in these tables are proved for every season. The proofs are about the arithmetic. That the
+page hands it the right season, and shows its answers in the right places and words, is only tested.
+They show that the forecast follows the rules above, and not that real shoppers do.
 
-| Rule | In site/src |
+| Stock and money | In site/src |
 |-|-|
 | Whole units sold plus units left equal the shipment, at New Year and at the end of every day, actual or forecast. | season.stet |
 | Revenue is each day's units times the staircase's price for that day, to the cent, and the margin is as defined above. | season.stet |
-| A closed day sells just the number that's kept for it, at the price that it closed at. It has no kinds of buyer, and turns nobody away. | season.stet |
-| An entry closes a day for each of its numbers, and changes nothing else. A day that stays closed keeps its cut, and one that closes takes the deepest within its visitors' patience. | season.stet |
-| The forecast's own sales, for the closed days and any number after them, are within the shipment. Entering them leaves the margin, the sell-out day and the leftovers unchanged. | season.stet |
-| Lines are accepted just if each is a number, there are at most 56 and their total is within the shipment. If not, the first at fault is named. Splitting the text into lines and reading their digits is only tested. | entry.stet |
-| A change to a step is refused just if it breaks a rule or changes a closed day's price. It changes one just when it moves, reprices or removes a step that began on a closed day, or puts another on one. | season.stet |
-| A floor or a minimum of days is refused just if it would change a closed day's price. The floor's line goes as far as it's sent, up to the lowest of those prices. | season.stet, grips.stet |
-| The pace's two numbers are the closed days' units, and the buyers that the rules expect on them. Matching rounds and caps each week as above, reports a cap just if there's one, and changes nothing else. It's refused just if either number is zero or the shipment is used up. | pace.stet |
+| An open day sells a unit to each of its buyers while the stock lasts, and to nobody else. They're served in the order above. | season.stet |
+| The sell-out day is the one on which the buyers so far, actual and then forecast, reach the shipment. If anything is left at New Year, there's no such day, and otherwise there is. | season.stet |
+| The ledger has one line for each step, in order, with its price, the units sold on its days, and how many went to shoppers who had waited. A line's revenue is its price times its units, and the lines add up to the season's. | ledger.stet |
+
+| Shoppers | In site/src |
+|-|-|
 | The demand curve passes through its dots and runs straight between them. A lower price never has a smaller share. | demand.stet |
-| Each day's walk-ins, holdouts and comebacks are exactly those that the rules above give, with the rounding, the remembered cuts and the comebacks who vanish. Those who wait only return on the day of a cut that's planned or remembered. | shoppers.stet, headcount.stet |
-| By the end of any day, the buyers that are expected so far don't outnumber the store's visitors so far. Actual sales may. | shoppers.stet |
-| No open day sells more than those buyers want, no buyer is turned away while there's stock, and they're served in the order above. | season.stet |
-| The sell-out day is the one on which the buyers so far, actual and then forecast, reach the shipment. There's none just when something is left at New Year. | season.stet |
-| The cost of waiting is the margin if no open day's visitor held out, less the real one, and is never negative. The bill's other two lines are the margin if none of those waited, and what comebacks alone add to that. | season.stet |
-| The ledger has one line for each step, in order, with that step's price and its own days' units and waiters. A line's revenue is its price times its units, and the lines add up to the season's. | ledger.stet |
-| No staircase goes under its floor, raises its price, or has cuts closer than the minimum. | staircase.stet |
-| A new rule lifts or delays each step no more than it must, and drops a cut only if none could follow the last that's kept. It makes no day cheaper, and leaves alone a staircase that keeps it. | staircase.stet |
-| A suggestion moves, adds or removes one step, at a price that's tried, and leaves the others as they are. It keeps the floor, the minimum days and every closed day's price, and raises the margin by exactly the amount that it gives. | advice.stet |
-| No allowed staircase that differs from yours by one step moved to any day, added or removed, at the prices that are tried, earns more than the suggested one. If there's no suggestion, none earns more than yours. | advice.stet |
-| A step that's dragged or moved by the arrow keys stays between its neighbors, and lands on the allowed day that's nearest to where it's sent. A locked one stays put, and any other stays on open days. No other step or rule changes. | grips.stet |
-| A step that's sent up or down some number of prices moves just that many of its open prices, or stops at the last, so a move of one skips none. From a rung, that comes to $5 for each, and then the nearest open price. | grips.stet |
-| Cuts earlier or Cuts later moves every planned cut exactly one day, that way. No price changes, no step is added or lost, and the opening price, the locked cuts and the rest of the season stay as they are. | shifting.stet |
-| Such a press is refused just if there's no planned cut, or one would fall after Dec 31, on a closed day or under the minimum days from the step that stays before it. The reason that's found is a true one. Putting it into words is only tested. | shifting.stet |
-| After a press that moved the cuts, the other is never refused, and gives back the very same season, from which all the figures come. | shifting.stet |
+| Each day's walk-ins, holdouts and comebacks are counted exactly as described above, rounding included. Those who wait only return on the day of a cut that's planned or remembered. | shoppers.stet, headcount.stet |
+| By the end of any day, the buyers expected so far don't outnumber the store's visitors so far. Actual sales may. | shoppers.stet |
+| The cost of waiting is how much higher the margin would be if no open day's visitor held out, and is never negative. The bill's other two lines are the margin if none of those visitors waited, and what comebacks alone add to that. | season.stet |
 | Shaping the traffic leaves the demand curve alone, and the reverse. A week's dot changes no other week. | grips.stet, sketch.stet |
-| The places that are worked out for the heat map are all the days and tried prices that are open to the step, and one is shaded just if it beats the margin that the map is given. Drawing them is only tested. | prospects.stet |
-| The forecast and the search for a suggestion always end. | advice.stet |
-| Nothing panics in the files that hold the rules, apart from presets.stet, if what's checked at run time below holds. That includes reading a link. | `must not panic`, in each file or one that imports it |
 
-**Where the proofs stop.** They're about the figures, and not about which of them a view draws, or
-which season planner.stet passes in. headcount.stet says a second time what this page says of
-shoppers, so the proof shows that the code follows that rule, and not that real shoppers do.
+| Changing the staircase | In site/src |
+|-|-|
+| No staircase goes under its floor, raises its price, or has cuts closer than the minimum. | staircase.stet |
+| Moving, adding or removing a step is refused if it would break those rules, make an eighth cut, leave Nov 6 without a price or change a closed day's price, and for no other reason. | staircase.stet, season.stet |
+| A new floor or minimum of days lifts or delays each step no more than it must. It drops a cut only if there's no room for it, makes no day cheaper, and leaves alone a staircase that already keeps it. | staircase.stet |
+| A step that's dragged or moved by the arrow keys stays between its neighbors, and lands on the allowed day that's nearest to where it's sent. No other step or rule changes. | grips.stet |
+| A step goes up or down by just as many of its open prices as it's sent, or stops at the last, so a move of one skips none. From a $5 rung, that's $5 at a time, except onto the floor. | grips.stet |
+| Cuts earlier or Cuts later moves every planned cut exactly one day, that way. No price changes, no step is added or lost, and the rest of the season stays as it is. | shifting.stet |
+| Such a press is refused in the cases listed above, and in no others. The reason that's found is a true one. | shifting.stet |
+| Straight after a press that moved the cuts, the other button is never refused, and gives back the very same season, and so the same figures. | shifting.stet |
 
-**Checked at run time:**
+| The suggestion and the heat map | In site/src |
+|-|-|
+| A suggestion moves, adds or removes one step, and leaves the others as they are. It keeps the floor, the minimum days and every closed day's price, and raises the margin by exactly the amount that it gives. | advice.stet |
+| No other allowed change to one step, on any day, earns more. If there's no suggestion, none helps. This covers just the $5 rungs, the floor and the prices already in the staircase, so a typed price may do better. | advice.stet |
+| The heat map has a place for each of a step's open prices on each day that it may go to. A place is green just when it beats the margin that it's compared with. That this is your margin before the move is only tested. | prospects.stet |
+
+| Once the season has opened | In site/src |
+|-|-|
+| An entry is accepted just when each line is a number, there are at most 56, and their total is within the shipment. Otherwise the first line at fault is named. Splitting the text into lines and reading their digits is only tested. | entry.stet |
+| An entry closes a day for each of its numbers, reopens any after them, and changes nothing else. A newly closed day remembers the cut that its visitors were waiting for, and keeps it while it stays closed. | season.stet |
+| A closed day sells just the number entered, at the price that it closed at. It has no kinds of buyer, and turns nobody away. | season.stet |
+| A step that began on a closed day can't be moved, repriced or removed, and no other can be put on a closed day. | season.stet, grips.stet |
+| A floor or a minimum of days that's in range is refused just when it would change a closed day's price. The floor's line stops at the lowest of those prices. | season.stet, grips.stet |
+| If the next days sell just what was forecast, those sales fit the shipment, and entering them leaves the margin, the sell-out day and the leftovers unchanged. | season.stet |
+| The pace's two numbers are the units sold on closed days, and the buyers expected on them. | pace.stet |
+| Matching traffic scales, rounds and caps each week as above, reports whether it capped any, and changes nothing else. It's refused just when either of the pace's numbers is zero, or actual sales have used up the shipment. | pace.stet |
+
+It's also proved that the forecast and the search for a suggestion always end, and that neither these
+calculations nor reading a link can crash, given what's checked at run time below. That's the line
+`must not panic` in their files. It doesn't cover the views, planner.stet or the four examples.
+
+**Checked at run time,** where a slip in the code would stop a change or blank part of the page:
 
 - That a step which the page moves, holds or describes is on the staircase. Tests remove a step in
   several ways while it's being held.
-- That each closed day has the price that it closed at, and that they haven't sold more than the
-  shipment, whenever a panel or planner.stet makes a season. That's part of the type `Season`, so a
-  slip there would stop that change, and not be saved.
+- That each closed day keeps the price that it closed at, and that actual sales are within the
+  shipment, whenever the page changes the season. A change that broke either wouldn't be saved.
 - That a slider's value is in range, and the charts' own indexes and arithmetic.
-- That a saved season or a link keeps every limit and rule. One that doesn't is refused, and the
-  page says so.
+
+A saved season or a link is checked against every limit and rule as it's read. One that breaks any
+is refused, and the page says so.
 
 **Only tested:**
 
-- All that the page draws and says, and that the views don't panic. The main figures are read back
+- All that the page draws and says, and that the views don't crash. The main figures are read back
   for seasons worked by hand, and for generated ones.
 - Undo, saving, Keep applying, the CSV's rows, and that a link gives back the same season.
 - That no change erases another tab's work, that no link or example replaces the planner's own
   unasked, and that a dropped drag or slide leaves no trace, whatever the pointer does next.
-- That the box follows the season and keeps refused text, that a shipment under the actual sales is
-  refused with a reason, the pace's percentage, and the number of holdouts under the cost of waiting.
-- That Cuts earlier and Cuts later each go their own way, keep their place and the focus, and save
-  nothing when they're refused.
-- That setting one of the store's rules in its field leaves the other.
+- That the Actual sales box follows the season and keeps refused text, and that a shipment under the
+  actual sales is refused with a reason.
+- The pace's percentage, and the number of holdouts under the cost of waiting.
+- That the Cuts earlier and Cuts later buttons aren't swapped, keep their place and the focus, and
+  save nothing when a press is refused.
+- That typing a floor leaves the minimum days alone, and the reverse.
 - That the four examples keep the rules.
 - Which change is suggested when several earn the same.
 - How a key or a pointer's travel becomes days and prices, and that one drag reaches any place on
@@ -199,11 +214,12 @@ shoppers, so the proof shows that the code follows that rule, and not that real 
 ## The code
 
 The files with no vars or views hold the rules. planner.stet has the state, and the charts and
-panels draw it. headcount.stet and the lemmas in site/src/proofs never run, and proofs/found keeps
-the proofs that took a long search. The ledger is extra/data_table, Undo is extra/undo, and the
-menu, dialog, toasts, tooltips, shortcuts and icons are Stet's too. Three parts were left.
-extra/gestures pans and zooms, which these charts don't. `dialog.confirm` withdraws its question
-when a link is pasted into an open tab, so opening.stet draws a `dialog.AlertDialog` instead. And
-extra/code_view's `CodeField` takes Tab for indenting and can't put a date beside a line, so Actual
-sales is a plain textarea. The reason for a refused Cuts earlier or Cuts later isn't a toast, since
-warnings pile up with each press, and on a phone would cover the buttons.
+panels draw it. headcount.stet restates the rules for shoppers, for the forecast to be proved
+against. It and the lemmas in site/src/proofs never run, and proofs/found keeps the proofs that took
+a long search. The ledger is extra/data_table, Undo is extra/undo, and the menu, dialog, toasts,
+tooltips, shortcuts and icons are Stet's too. Three parts were left. extra/gestures pans and zooms,
+which these charts don't. `dialog.confirm` withdraws its question when a link is pasted into an open
+tab, so opening.stet draws a `dialog.AlertDialog` instead. And extra/code_view's `CodeField` takes
+Tab for indenting and can't put a date beside a line, so Actual sales is a plain textarea. The
+reason for a refused Cuts earlier or Cuts later isn't a toast, since warnings pile up with each
+press, and on a phone would cover the buttons.
