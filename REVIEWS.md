@@ -56,3 +56,70 @@ All of it was on the built page in Chromium, with real mouse, key and touch even
   German, and a click elsewhere while a field was still being edited.
 - **Saving and sharing:** a reload, two tabs, full storage, a link opened twice, links edited to
   break a rule, a deeply nested link, and the CSV's revenue against the page's.
+
+## 2027-01-09, a second look, of 2127073
+
+I looked where the review above didn't, and found two bugs, both in how the page takes input. I
+found no wrong arithmetic. The code hasn't changed since that review, so its bug is still open.
+
+### Bug 1: pasted sales stand beside the wrong dates, so a correction goes to the wrong day
+
+- **Input.** On the first screen, paste a spreadsheet's column of 56 days into Actual sales, with
+  the numbers 1 to 20 in its first 20 cells and the rest empty. Each cell ends in a line break, as a
+  spreadsheet copies it. Scroll the box to the top with the wheel, and back down to Nov 23. Change
+  the number beside Nov 23 to 90, and confirm.
+- **Right answer.** Nov 23 is line 18, so 18 stands beside it. That day then sells 90 at $189.99,
+  and the margin is $99,579.00. The box says "Type or paste", and README.md says that blank lines at
+  the end are ignored and any line can be corrected.
+- **What it did.** Every number stood one line too high, so 19 was beside Nov 23. The 90 was saved
+  as Nov 24's sales, at $149.99, and the margin was $96,664.00. The page gave no warning. The lines
+  only matched their dates again once the entry was accepted.
+- **A refusal marks the wrong number too.** Paste a full column of 56, with `n/a` as the 52nd, and
+  confirm. No scrolling is needed. The red mark for line 52 is beside the 53rd number. Typing over
+  that loses a good day's sales, and leaves the `n/a`.
+
+### Bug 2: on a phone, a finger on one cut's dot drags the next cut
+
+- **Input.** On the first screen, set Days between cuts to 3, type 144.99 as Cut 2's price, and move
+  Cut 2 to Nov 27. On a touch screen 390 px wide, put a finger on the very middle of Cut 1's dot,
+  and drag it 30 px down.
+- **Right answer.** Cut 1 is held, since its dot is in plain sight and clear of the other. It has
+  no lower price open to it, so nothing changes.
+- **What it did.** Cut 2 fell to $129.99, and the margin went from $102,279.00 to $101,464.00. A
+  drag to the left takes Cut 2 as well. With cuts $5 apart, I saw this at gaps of one to three days,
+  at 360 and 390 px, and not at four. Undo mends it, and the ledger can still change Cut 1.
+
+### For the owner to decide
+
+I saw each of these. None is in the list above.
+
+1. **Ctrl+Z in one field takes back typing in another,** though the page says that it "undoes a
+   change". Type 1700 as Units, press Cuts later, click in Cut 1's price, press Ctrl+Z and click
+   away. The cuts stay late, and Units is saved as 1,600. After pasting and confirming sales, Ctrl+Z
+   in Units empties the Actual sales box, and confirming that reopens every day.
+2. **The floor's arrow keys drop cuts for good, and say nothing.** On the first screen's floor line,
+   press Shift+Up twice and Shift+Down twice. The floor is $75 again, but Cut 3 is gone and Cut 2 is
+   $125.00. A drag up and back restores them, and a typed floor says that the staircase changed.
+3. **Holding Delete on a cut's dot removes the cuts after it too,** one for each repeat.
+4. **A refusal of sales outlasts its reason.** Confirm `1600` and `1`, and then set Units to 2000.
+   The page still says that line 2 takes the total "over the shipment of 1,600".
+5. **Labels cover each other when prices are $5 apart.** Apply every suggestion on Deal hunters, at
+   390 px. Cut 1's ticket hides half of the opening price, and their two shares overprint on the
+   demand chart.
+
+### What I tried
+
+All of it was on the built page in Chromium, with a phone's touch screen emulated.
+
+- **What's drawn and said, on 30 random seasons,** half of them with closed days. In 156 drags, the
+  dot's cell of the heat map was green just when the drop raised the margin. 71 suggestions, carried
+  out from their words alone, gave the staircase that Apply did, and the margin, sell-out day and
+  leftovers that they foretold. 300 days' readouts and bars matched the CSV, whose rows added up.
+  Each season came back whole from its link.
+- **Coming back to the page** by Back after another tab's changes, with and without the browser's
+  page cache, and a browser that blocks storage. Nothing was overwritten, and the block is reported.
+- **Ctrl+Z from each kind of control,** a drag that ends outside the window or meets a right click,
+  and a touch drag while a price is half typed.
+- **Numbers typed in six locales,** with commas, points and Arabic digits. None was misread.
+- **The sales box's dates** at four screen scales and with larger fonts, and dark mode.
+- **Speed.** An arrow key took about 0.1 s on the largest season, and 0.4 s at a sixth of the speed.
