@@ -143,3 +143,66 @@ test "a season that was saved before there were closed days opens with none" {
   expect not before.contains("closed") and margin(tab) == "$117,160.00"
   expect standing_in(tab) == "No day is closed yet."
 }
+
+// A spreadsheet ends each cell with a line break, even the last.
+fn column_of(cells: [Text]) -> Text { cells.map(cell => "{cell}\n").join("") }
+
+fn open_with_column(cells: [Text], is_pasted: Bool) -> BrowserTab {
+  tab = open_tab("/")
+  tab.resize(1280, 2200)
+  if is_pasted {
+    tab.paste(sales_box, column_of(cells))
+  } else {
+    tab.type(sales_box, column_of(cells))
+  }
+
+  tab
+}
+
+const sheet = css(".sheet")
+
+fn date_of(line: Int) -> Text { css(".sheet li:nth-child({line})") }
+
+// Clicks in the box, level with a date that's in sight.
+fn click_beside(tab: BrowserTab, date: Str) {
+  (frame, row) = (tab.bounding_box(sheet), tab.bounding_box(date))
+  tab.point_at(sheet, row.width + 30.0, row.y + row.height / 2.0 - frame.y)
+  tab.pointer_down()
+  tab.pointer_up()
+}
+
+fn retype_beside(tab: BrowserTab, date: Str, keys: [Str]) {
+  click_beside(tab, date)
+  for key in ["end", "shift+home"] { tab.press(key) }
+  for key in keys { tab.press(key) }
+}
+
+fn scroll_down_to(tab: BrowserTab, date: Str) {
+  tab.scroll_by(sheet, 0.0, tab.bounding_box(date).y - tab.bounding_box(sheet).y - 60.0)
+}
+
+test "a correction in a spreadsheet's column goes to the date beside it" {
+  set_time_limit(120s)
+  cells = List.filled_by(56, day => if day < 20 { "{day + 1}" } else { "" })
+  tab = open_with_column(cells, each(true, false))
+  tab.scroll_by(sheet, 0.0, -5000.0)
+  expect tab.has_text(date_of(18), "Nov 23")
+  scroll_down_to(tab, date_of(18))
+  retype_beside(tab, date_of(18), ["9", "0"])
+  tab.click("Confirm sales")
+  expect margin(tab) == "$99,579.00"
+  expect csv_row(tab, "2027-11-23") == "2027-11-23,189.99,90,0,0,0,17099.10,1357,actual"
+}
+
+test "a refusal's mark is beside the line at fault, in a full column" {
+  set_time_limit(120s)
+  cells = List.filled_by(56, day => if day == 51 { "n/a" } else { "{day + 1}" })
+  tab = open_with_column(cells, each(true, false))
+  tab.click("Confirm sales")
+  expect tab.has_text(role(:alert), "Line 52 ") and tab.has_text(css(".at-fault"), "Dec 27")
+  scroll_down_to(tab, css(".at-fault"))
+  retype_beside(tab, css(".at-fault"), ["5", "2"])
+  tab.click("Confirm sales")
+  expect tab.is_visible("The season is over.") and margin(tab) == "$87,279.04"
+  expect tab.texts(css(".summary .leftovers dd"))[0] == "4 units"
+}
