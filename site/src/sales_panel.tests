@@ -1,4 +1,5 @@
 import json
+import random
 import test_tabs { BrowserTab, css, open_tab, role }
 import ./examples { round_season, slow_fortnight }
 import ./pages { confirm_sales, confirm_text, csv_row, enter, hold, margin, open_with, sales_box }
@@ -205,4 +206,73 @@ test "a refusal's mark is beside the line at fault, in a full column" {
   tab.click("Confirm sales")
   expect tab.is_visible("The season is over.") and margin(tab) == "$87,279.04"
   expect tab.texts(css(".summary .leftovers dd"))[0] == "4 units"
+}
+
+// Which line, counted from one, a key goes to after a click at this height in the box.
+fn line_at(tab: BrowserTab, y: F64) -> Int? {
+  frame = tab.bounding_box(sheet)
+  tab.point_at(sheet, frame.width - 40.0, y - frame.y)
+  tab.pointer_down()
+  tab.pointer_up()
+  tab.press("x")
+  found = tab.value(sales_box).lines().find_where(line => line.has('x'))
+  tab.press("backspace")
+  found.map(index => index + 1)
+}
+
+// The top and the bottom of a date's row both have to be on its line, so that half a slip shows.
+fn expect_beside_its_date(tab: BrowserTab, line: Int) {
+  scroll_down_to(tab, date_of(line))
+  row = tab.bounding_box(date_of(line))
+  expect line_at(tab, row.y + 3.0) == line and line_at(tab, row.y + row.height - 3.0) == line
+}
+
+type Cell = number | blank | word | wide | tall | separated
+
+table text_in(cell: Cell) -> Text {
+  :number    => "12"
+  :blank     => ""
+  :word      => "n/a"
+  :wide      => "1234567890 ".repeat(20)
+  :tall      => "売上 🎧"
+  :separated => "1\u{2028}2\t3"
+}
+
+type Move = wheel_up | wheel_down | wheel_right | to_start | to_end | page_down | new_line | confirm
+
+fn make(tab: BrowserTab, move: Move) {
+  match move {
+    :wheel_up => tab.scroll_by(sheet, 0.0, -700.0)
+    :wheel_down => tab.scroll_by(sheet, 0.0, 5000.0)
+    :wheel_right => tab.scroll_by(sheet, 300.0, 0.0)
+    :to_start => tab.press_in(sales_box, "ctrl+home")
+    :to_end => tab.press_in(sales_box, "ctrl+end")
+    :page_down => tab.press_in(sales_box, "pagedown")
+    :new_line => tab.press_in(sales_box, "enter")
+    :confirm => tab.click("Confirm sales")
+  }
+}
+
+test "each line is beside its own date, whatever the text and however it's scrolled" {
+  set_time_limit(4m)
+  cell = Cell.all[each(0..Cell.all.size)]
+  var rng = random.new(Int(cell))
+  tab = open_with_column([], true)
+  for count in [1 + rng.below(54), 55, 56, 57 + rng.below(100)] {
+    cells = List.filled_by(count, _ => text_in(if rng.chance(0.5) { cell } else { :number }))
+    tab.press_in(sales_box, "ctrl+a")
+    tab.paste(sales_box, column_of(cells))
+    for move in rng.sample(Move.all, 4) { make(tab, move) }
+    expect_beside_its_date(tab, 1 + rng.below(min(tab.value(sales_box).lines().size, 56)))
+  }
+}
+
+test "lines past the last date can be reached, and leave the others where they are" {
+  set_time_limit(120s)
+  count = each(57, 58, 3000)
+  tab = open_with_column(List.filled(count - 1, "1"), true)
+  tab.scroll_by(sheet, 0.0, 100_000.0)
+  frame = tab.bounding_box(sheet)
+  expect line_at(tab, frame.y + frame.height - 8.0) == count
+  for line in [56, 1] { expect_beside_its_date(tab, line) }
 }
