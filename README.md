@@ -30,6 +30,8 @@ It's written in Stet, whose pages are experimental. It has only been tried in Ch
   the 57th, or takes the total over the shipment. A number is digits alone, so `+5` and `1,000` are
   refused. Spaces round it and blank lines at the end are ignored. A shipment under the total is
   refused too.
+- **Each line stays beside its own date,** since the box grows with its text, and scrolls as one with
+  the dates. Lines past the 56th have none.
 - **The box keeps unconfirmed text** until a reload, or until the closed days' sales change some
   other way, as by Undo or in another tab. Then it shows those.
 - **A closed day sells what was entered,** at its staircase price, even if that's more than its

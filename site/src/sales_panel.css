@@ -8,6 +8,7 @@ form {
 .sheet {
   display: grid;
   grid-template-columns: auto minmax(0, 1fr);
+  grid-template-rows: max-content;
   height: 11.25rem;
   overflow-y: auto;
   border: 1px solid var(--border);
@@ -48,10 +49,13 @@ li.at-fault {
   color: var(--card);
 }
 
+/* It has a row for every line, and no scrollbar to take up room, so it can't slip past the dates. */
 textarea {
+  field-sizing: fixed;
   width: 100%;
-  min-height: 100%;
   max-height: none;
+  overflow-y: hidden;
+  scrollbar-width: none;
   padding: 0 0.625rem;
   border: none;
   border-radius: 0;

@@ -53,7 +53,7 @@ pub view SalesPanel() {
         <textarea
           aria-label="Actual sales"
           aria-invalid={@refusal is not none}
-          rows={calendar.days}
+          rows={max(calendar.days, @text.count("\n") + 1)}
           wrap="off"
           spellcheck="false"
           value={edit @text}
