@@ -118,6 +118,11 @@ the section above says how.
 - **A drag or a slide is dropped** by Escape, Undo, Redo, an interrupted touch, leaving the window
   or another tab's save. The rest of that press then changes nothing, and there's nothing to undo.
   While one pointer holds a dot or a slider, a second can't pick up another.
+- **Ctrl+Z and Ctrl+Shift+Z take back and restore a field's unconfirmed typing,** a key or a paste at
+  a time. They stop at either end of it, so one press too many can't change the season. In any other
+  field they're Undo and Redo. A number's typing is over at Enter, unless it isn't a number, or when
+  you leave the field. In Actual sales it's over when the entry is accepted, when other sales replace
+  it, or when you leave the box reading as it's saved.
 - **A sketch** sets each dot to the value where the stroke last crossed it, or else came nearest. A
   stroke that keeps to one dot drags it.
 - **One season is saved, for all tabs.** A link or an example asks before it replaces anything but

@@ -33,7 +33,10 @@ view Page() {
 
   <main
     on.keydown={
-      shortcut = @listener.press(event, @commands) else return
+      // A field keeps these keys while it has typing to take back, and otherwise they're the
+      // page's.
+      key = KeyEvent { ..event, in_text_field: false }
+      shortcut = @listener.press(key, @commands) else return
       match shortcut {
         :undo => planner.undo_change()
         :redo => planner.redo_change()

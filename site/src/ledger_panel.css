@@ -3,7 +3,7 @@
   outline: none;
 }
 
-input,
+.ledger :global(input),
 select {
   width: 6rem;
   min-height: 1.875rem;
@@ -11,7 +11,7 @@ select {
   padding-block: 0;
 }
 
-input { text-align: right }
+.ledger :global(input) { text-align: right }
 
 /* It takes the place of a row's Remove button. */
 .lock {

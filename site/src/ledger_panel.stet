@@ -10,6 +10,7 @@ import ./money { Price, Usd, dollars, signed }
 import ./planner
 import ./sharing
 import ./staircase { Step }
+import ./typing { Field }
 import ./wording { step_name }
 
 data Row { index: Size, day: Day, days: Int, line: Line, is_locked: Bool }
@@ -65,7 +66,7 @@ view Cell(row: Row, field: Str) {
   match field {
     "index" => "{step_name(row.index)}"
     "day" => if row.index == 0 { {calendar.label(0)} } else { <DayPicker row={row}/> }
-    "line.price" => <input
+    "line.price" => <Field
       inputmode="decimal"
       aria-label="{step_name(row.index)} in dollars"
       disabled={row.is_locked}

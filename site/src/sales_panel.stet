@@ -1,8 +1,10 @@
 // The box where each day's actual sales are entered.
+import browser
 import ./calendar
 import ./entry { Refusal }
 import ./planner
 import ./season { Season }
+import ./typing { typing_history }
 import ./wording
 
 live saved_text = entry.text_of(planner.settled.sales())
@@ -10,12 +12,14 @@ live saved_text = entry.text_of(planner.settled.sales())
 pub view SalesPanel() {
   var text = @saved_text
   var refusal: (Int, Text)? = none
+  live typed = typing_history()
 
   // Text that was typed over other sales is out of date, and confirming it would erase these.
   task follow_season {
     restart on @saved_text
 
     (@text, @refusal) = (@saved_text, none)
+    @typed.forget()
   }
 
   fn confirm() {
@@ -27,6 +31,7 @@ pub view SalesPanel() {
 
     @refusal = none
     planner.change(season.with_sales(sales))
+    if planner.settled.sales() == sales { @typed.forget() }
   }
 
   <section class="panel sales">
@@ -43,6 +48,7 @@ pub view SalesPanel() {
         <ol aria-hidden="true">
           for day in 0..calendar.days {
             <li
+              id="day-{day}"
               class.closed={day < planner.settled.today()}
               class.at-fault={@refusal?.0 == day + 1}
             >
@@ -58,6 +64,9 @@ pub view SalesPanel() {
           spellcheck="false"
           value={edit @text}
           on.input={@refusal = none}
+          on.mount={@typed.watch(element)}
+          on.keydown={if @typed.press(event) is some(line) { Window.scroll_into_view("day-{line}") }}
+          on.blur={if @text == @saved_text { @typed.forget() }}
         ></textarea>
       </div>
       <div class="beside">

@@ -14,7 +14,7 @@ label {
   font-weight: 400;
 }
 
-input {
+label :global(input) {
   width: 100%;
   min-width: 0;
   font-size: 1rem;

@@ -4,6 +4,7 @@ import ./money { Price, Usd }
 import ./planner
 import ./season { Season, Shipment, UnitValue, Units }
 import ./staircase { MinDays, Rules }
+import ./typing { Field }
 import ./wording
 
 live shipment = planner.current.shipment
@@ -30,11 +31,11 @@ pub view TermsPanel() {
 }
 
 view CountField(name: Str, count: Int, on.enter: Int) {
-  <label>{name} <input inputmode="numeric" value={count} on.change={on.enter(value)}/></label>
+  <label>{name} <Field inputmode="numeric" value={count} on.change={on.enter(value)}/></label>
 }
 
 view MoneyField(name: Str, amount: Usd, on.enter: Usd) {
-  <label>{name} <input inputmode="decimal" value={amount} on.change={on.enter(value)}/></label>
+  <label>{name} <Field inputmode="decimal" value={amount} on.change={on.enter(value)}/></label>
 }
 
 fn set_units(count: Int) {

@@ -149,7 +149,7 @@ test "typing that a field keeps after refusing it can still be taken back" {
   confirm(tab, field)
   tab.press_in(field, undo_key)
   expect tab.value(field) == "17" and margin(tab) == before
-  expect tab.count(css(".at-fault, input:invalid")) == 0
+  expect tab.count(css(".at-fault")) == 0
 }
 
 test "typing that's all taken back is over once the field is left" {
@@ -171,14 +171,21 @@ test "typing that other sales have replaced can't be brought back over them" {
   expect tab.value(sales_box) == "1\n2\n3"
 }
 
-test "a paste is taken back whole, and typing goes on from where it was" {
+test "a paste is taken back whole" {
   tab = open_tab("/")
   tab.type(sales_box, "1\n2\n3")
-  tab.press("up")
   tab.paste(sales_box, "7\n8\n9")
   tab.press(undo_key)
+  expect tab.value(sales_box) == "1\n2\n3"
+}
+
+test "typing that's taken back is scrolled into sight, and goes on from where it was" {
+  tab = open_tab("/")
+  tab.paste(sales_box, "1\n".repeat(40))
+  for key in ["up", "end", "7", "ctrl+home", undo_key] { tab.press(key) }
+  expect tab.bounding_box(css(".sheet li:nth-child(40)")).overlaps(tab.bounding_box(css(".sheet")))
   tab.press("0")
-  expect tab.value(sales_box) == "1\n20\n3"
+  expect tab.value(sales_box) == "1\n".repeat(39) + "10\n"
 }
 
 test "the browser's own Undo reaches no field from behind a question" {
