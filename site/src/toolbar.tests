@@ -1,6 +1,6 @@
 import test_tabs { css, open_tab, role, wait }
 import ./examples { round_season }
-import ./pages { margin, open_with }
+import ./pages { enter, margin, open_with }
 
 with test_tabs
 
@@ -48,4 +48,39 @@ test "the question's title is clear of its text" {
   tab.click("Overbought")
   wait(1s)
   expect not tab.bounding_box(css("dialog h2")).overlaps(tab.bounding_box(css("dialog p")))
+}
+
+test "the question says that a reload or another tab's change ends Undo" {
+  tab = open_with(round_season())
+  tab.click("Examples")
+  tab.click("Overbought")
+  expect tab.has_text(
+    css("dialog"),
+    "until you close or reload this page, or make a change in another tab",
+  )
+}
+
+test "Undo brings back a replaced season after a thousand more changes, and Redo reaches the last" {
+  set_time_limit(15m)
+  tab = open_tab("/")
+  enter(tab, "Cut 1 in dollars", "142.50")
+  tab.click("Examples")
+  tab.click("Overbought")
+  tab.click("Open it")
+  tab.focus("Cut 1")
+  for _ in 0..500 {
+    tab.press("left")
+    tab.press("right")
+  }
+
+  for _ in 0..1000 { tab.press("ctrl+z") }
+  for expected in ["$80,136.29", "$93,472.33", "$94,969.00"] {
+    expect margin(tab) == expected
+    tab.press("ctrl+z")
+  }
+
+  for _ in 0..1001 { tab.press("ctrl+shift+z") }
+  expect tab.attribute("Cut 1", "aria-valuetext") == "$139.99 from Nov 25"
+  tab.click("Redo")
+  expect margin(tab) == "$80,136.29" and tab.is_disabled("Redo")
 }
