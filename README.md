@@ -126,8 +126,10 @@ the section above says how.
 - **A sketch** sets each dot to the value where the stroke last crossed it, or else came nearest. A
   stroke that keeps to one dot drags it.
 - **One season is saved, for all tabs.** A link or an example asks before it replaces anything but
-  an untouched example. Undo lasts until a reload, or a change in another tab. A tab that has missed
-  another's save shows that season in place of making its own change, and says so.
+  an untouched example. A tab that has missed another's save shows that season in place of making
+  its own change, and says so.
+- **Undo and Redo reach every step,** however many there are, until a reload or a change in another
+  tab. A new change after an Undo takes the place of the steps that could have been redone.
 - **A crash of the browser can lose the last minute's saves,** which is acceptable.
 - **Keep applying** stops at any other change, or when the ledger or a step's dot takes the focus.
 - The season is November 6 to December 31, 2027. Prices run from $40 to $200, with at most seven

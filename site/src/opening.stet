@@ -31,7 +31,8 @@ pub view OpeningQuestion() {
     <h2 id="opening-title">"Open {offer.name}?"</h2>
     <p>
       "It will replace the season that's saved in this browser. Undo can bring yours back until you "
-      "close or reload this page. To keep it for longer, copy its link first."
+      "close or reload this page, or make a change in another tab. To keep it for longer, copy its "
+      "link first."
     </p>
     <div class="confirm-buttons">
       <button on.click={@offered = none}>"Keep mine"</button>

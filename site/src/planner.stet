@@ -12,7 +12,7 @@ import ./season { Season }
 import ./staircase { Change }
 
 live store = storage.slot("season", Preset.too_deep.season(), on.outside_change: forget_history())
-var history = undo.History<Season>.new()
+var history = undo.History<Season>.new(max_steps: Size.largest())
 
 // The season as it would be if the gesture that's under way ended now. It isn't saved until then,
 // so that a whole drag is one step to undo, and an interrupted one leaves no trace.
