@@ -1,6 +1,15 @@
+import json
+import random
 import test_tabs { BoundingBox, BrowserTab, css, open_blank_tab }
+import ./calendar
+import ./demand { Curve }
+import ./examples { round_season }
 import ./frame { Point }
+import ./money { Usd }
 import ./pages { enter, margin, shape }
+import ./season { Season }
+import ./staircase { Rules, Staircase, Step }
+import ./wording { step_name }
 
 with test_tabs
 
@@ -38,4 +47,91 @@ test "on a phone, a finger on the middle of a cut's dot drags that cut, and not 
   swipe(tab, "Cut 2", 0.0, 15.0 * dollar)
   expect tab.attribute("Cut 2", "aria-valuetext") == "$129.99 from Nov 27"
   expect margin(tab) == "$101,464.00"
+}
+
+// The steps are a day or two apart and just over the floor's dot, and the first two may be locked.
+// The other charts' dots are nearly in line, which is as close as they come.
+fn crowded_season(edit rng: random.Rng, today: Int) -> Season {
+  var steps = [Step { day: 0, price: 130 }].list()
+  for i in 0..5 {
+    steps.push(Step { day: 4 + 2 * i + rng.below(2), price: Usd.units(11_600 - 300 * i) })
+  }
+
+  var season = round_season()
+  season.stairs =
+    Staircase.of(steps, Rules { floor: 104, min_days: 1 }) else panic("these are in order")
+  season.market.traffic = List.filled_by(8, _ => 700 + 25 * rng.below(4))
+  season.market.curve =
+    Curve.of([58, 57, 56, 55, 54, 53, 52, 51, 50]) else panic("this curve falls")
+  season.with_sales(List.filled(today, 1))
+}
+
+fn distance(a: Point, b: Point) -> F64 {
+  ((a.x - b.x) * (a.x - b.x) + (a.y - b.y) * (a.y - b.y)).sqrt()
+}
+
+fn held_dots(tab: BrowserTab) -> List<Text> {
+  if tab.count(css(".handle.held")) == 0 { [] } else { [tab.name_of(css(".handle.held"))] }
+}
+
+test "a press in reach of several dots takes the nearest, unless that's locked, on every chart" {
+  set_time_limit(4m)
+  (panel, today) = each((".prices", 0), (".prices", 8), (".demand", 0), (".traffic", 0))
+  is_finger = each(true, false)
+  var rng = random.new(today)
+  season = crowded_season(edit rng, today)
+  tab = open_blank_tab()
+  if is_finger { tab.add_touch_screen() }
+  tab.store(:local, "season", json.encode(season))
+  tab.resize(320, 750)
+  tab.visit("/")
+
+  labels = match panel {
+    ".prices" => ["Floor line"] + List.filled_by(6, index => step_name(index))
+    ".demand" => List.filled_by(9, knot => "Share who would pay ${40 + 20 * knot}.00")
+    else => List.filled_by(8, week => "Shoppers in the week of {calendar.label(week * 7)}")
+  }
+
+  expect tab.count(css("{panel} .handle")) == labels.size
+  for aim in labels + labels + labels {
+    // This brings the dot into sight.
+    tab.focus(aim)
+    (box, corner) = (tab.bounding_box(aim), tab.bounding_box(css(panel)))
+    (angle, away) = (6.28 * rng.float(), (box.width / 2.0 - 1.5) * rng.float().sqrt())
+    at = Point {
+      x: (middle(box).x + away * angle.cos()).round(),
+      y: (middle(box).y + away * angle.sin()).round(),
+    }
+
+    dots = labels
+      .map(label => (distance(at, middle(tab.bounding_box(label))), label))
+      .sorted_by(dot => (100.0 * dot.0).to_int_clamped(0, 1_000_000))
+    if dots[1].0 - dots[0].0 < 0.5 { continue }
+    nearest = dots[0].1
+    expected: List<Text> = if tab.attribute(nearest, "aria-readonly") == "true" {
+      []
+    } else {
+      [nearest]
+    }
+
+    // A click or a tap gives it the keys, and a drag holds it.
+    (x, y) = (at.x - corner.x, at.y - corner.y)
+    if is_finger {
+      tab.finger_down(css(panel), x, y)
+      tab.finger_up()
+      expect tab.is_focused(nearest)
+      tab.finger_down(css(panel), x, y)
+      tab.finger_move(css(panel), x, y + 30.0)
+      expect held_dots(tab) == expected
+      tab.cancel_touch()
+    } else {
+      tab.point_at(css(panel), x, y)
+      expect tab.name_of(css(".handle:hover")) == nearest
+      tab.pointer_down()
+      expect held_dots(tab) == expected and tab.is_focused(nearest)
+      tab.pointer_up()
+    }
+
+    expect tab.is_disabled("Undo")
+  }
 }
