@@ -123,6 +123,8 @@ the section above says how.
   field they're Undo and Redo. A number's typing is over at Enter, unless it isn't a number, or when
   you leave the field. In Actual sales it's over when the entry is accepted, when other sales replace
   it, or when you leave the box reading as it's saved.
+- **A press in reach of several dots** goes to the one whose middle is nearest, and so does the focus.
+  If that one is locked, nothing moves.
 - **A sketch** sets each dot to the value where the stroke last crossed it, or else came nearest. A
   stroke that keeps to one dot drags it.
 - **One season is saved, for all tabs.** A link or an example asks before it replaces anything but

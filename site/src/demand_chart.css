@@ -56,7 +56,7 @@
 .knot-reading {
   position: absolute;
   bottom: 0.75rem;
-  z-index: 3;
+  z-index: 4;
   display: none;
   padding-inline: 0.35rem;
   border-radius: 0.25rem;

@@ -30,8 +30,10 @@
   scale: 1.2;
 }
 
+/* A finger on a locked dot scrolls the page, so it has to be under any dot that can be dragged. */
 .handle[aria-readonly="true"] {
   --handle-color: var(--muted-foreground);
+  z-index: 1;
   cursor: not-allowed;
   touch-action: auto;
 }
@@ -40,6 +42,10 @@
   border-radius: 0.2rem;
   background: var(--handle-color);
   scale: 0.8;
+}
+
+@media not (pointer: coarse) {
+  .handle.pointed-at { z-index: 3 }
 }
 
 @media (pointer: coarse) {

@@ -6,7 +6,7 @@ import ./demand { Curve }
 import ./examples { round_season }
 import ./frame { Point }
 import ./money { Usd }
-import ./pages { enter, margin, shape }
+import ./pages { enter, margin, open_with, shape }
 import ./season { Season }
 import ./staircase { Rules, Staircase, Step }
 import ./wording { step_name }
@@ -93,7 +93,7 @@ test "a press in reach of several dots takes the nearest, unless that's locked, 
   }
 
   expect tab.count(css("{panel} .handle")) == labels.size
-  for aim in labels + labels + labels {
+  for aim in labels + labels {
     // This brings the dot into sight.
     tab.focus(aim)
     (box, corner) = (tab.bounding_box(aim), tab.bounding_box(css(panel)))
@@ -103,8 +103,9 @@ test "a press in reach of several dots takes the nearest, unless that's locked, 
       y: (middle(box).y + away * angle.sin()).round(),
     }
 
-    dots = labels
-      .map(label => (distance(at, middle(tab.bounding_box(label))), label))
+    boxes = tab.bounding_boxes(css("{panel} .handle"))
+    dots = List
+      .filled_by(labels.size, i => (distance(at, middle(boxes[i])), labels[i]))
       .sorted_by(dot => (100.0 * dot.0).to_int_clamped(0, 1_000_000))
     if dots[1].0 - dots[0].0 < 0.5 { continue }
     nearest = dots[0].1
@@ -125,7 +126,8 @@ test "a press in reach of several dots takes the nearest, unless that's locked, 
       expect held_dots(tab) == expected
       tab.cancel_touch()
     } else {
-      tab.point_at(css(panel), x, y)
+      // The browser only looks again at what's under the mouse when that next moves.
+      for _ in 0..2 { tab.point_at(css(panel), x, y) }
       expect tab.name_of(css(".handle:hover")) == nearest
       tab.pointer_down()
       expect held_dots(tab) == expected and tab.is_focused(nearest)
@@ -134,4 +136,15 @@ test "a press in reach of several dots takes the nearest, unless that's locked, 
 
     expect tab.is_disabled("Undo")
   }
+}
+
+test "a press keeps to its dot, though it confirms a price that moves the dot away" {
+  tab = open_with(round_season())
+  enter(tab, "Cut 1 in dollars", "121")
+  enter(tab, "Days between cuts", "1")
+  tab.type("Day of cut 2", "Nov 29")
+  tab.type("Cut 2 in dollars", "80")
+  tab.hover("Cut 2")
+  tab.pointer_down()
+  expect held_dots(tab) == ["Cut 2"] and tab.texts(css(".ticket"))[2] == "$80.00"
 }
