@@ -6,7 +6,7 @@ import ./demand { Curve }
 import ./examples { round_season }
 import ./frame { Point }
 import ./money { Usd }
-import ./pages { enter, margin, open_with, shape }
+import ./pages { enter, margin, open_with, point_in, shape }
 import ./season { Season }
 import ./staircase { Rules, Staircase, Step }
 import ./wording { step_name }
@@ -147,4 +147,23 @@ test "a press keeps to its dot, though it confirms a price that moves the dot aw
   tab.hover("Cut 2")
   tab.pointer_down()
   expect held_dots(tab) == ["Cut 2"] and tab.texts(css(".ticket"))[2] == "$80.00"
+}
+
+test "a press on any part of a step does nothing if it confirms a rule that drops the step" {
+  set_time_limit(120s)
+  (field, text) = each(("Price floor, $", "160"), ("Days between cuts", "28"))
+  tab = open_with(round_season())
+  tab.type(field, text)
+  match each("dot", "ticket", "tread", "riser", "remove") {
+    "dot" => tab.hover("Cut 2")
+    "ticket" => tab.hover(css(".ticket", text: "$120.00"))
+    "tread" => point_in(tab, ".prices", 50.0, 12_000.0)
+    "riser" => point_in(tab, ".prices", 40.0, 14_500.0)
+    else => tab.hover("Remove cut 2")
+  }
+
+  tab.pointer_down()
+  expect held_dots(tab) == []
+  tab.pointer_up()
+  expect tab.texts(css(".ticket")) == ["$200.00", "$160.00"]
 }
