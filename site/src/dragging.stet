@@ -22,7 +22,7 @@ pub type Drag {
   claim @tool.is_on(@origin)
 
 pub fn Drag.new(tool: Tool, pointer: Int, take origin: Season) -> Drag {
-  require tool.is_on(origin)
+  proved require tool.is_on(origin)
 
   Drag { tool, pointer, origin }
 }
