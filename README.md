@@ -193,8 +193,8 @@ calculations nor reading a link can crash, given what's checked at run time belo
 
 **Checked at run time,** where a slip in the code would stop a change or blank part of the page:
 
-- That a step which the page moves, holds or describes is on the staircase. Tests remove a step in
-  several ways while it's being held.
+- That a step which the page moves by a key, or describes, is on the staircase. For the step that a
+  drag picks up, that's proved. Tests remove a step in several ways while it's being held.
 - That each closed day keeps the price that it closed at, and that actual sales are within the
   shipment, whenever the page changes the season. A change that broke either wouldn't be saved.
 - That a slider's value is in range, and the charts' own indexes and arithmetic.

@@ -8,7 +8,7 @@ import ./sketch { Pen }
 
 pub type Tool = grip(Grip) | pen(Pen)
 
-fn Tool.is_on(self, season: Season) -> Bool {
+pub fn Tool.is_on(self, season: Season) -> Bool {
   if self is :grip(grip) { grip.is_on(season.stairs) } else { true }
 }
 

@@ -122,10 +122,13 @@ fn may_grab(pointer: Int) -> Bool {
 }
 
 pub fn grab(tool: Tool, pointer: Int) {
-  if not may_grab(pointer) { return }
-  if tool is :grip(grip) and grip.step() is some(index) and @current.is_locked(index) { return }
+  origin = @current
+
+  // A press first confirms any typing, which may have dropped the step.
+  if not may_grab(pointer) or not tool.is_on(origin) { return }
+  if tool is :grip(grip) and grip.step() is some(index) and origin.is_locked(index) { return }
   stop_climbing()
-  @drag = Drag(tool, pointer, @current)
+  @drag = Drag(tool, pointer, origin)
 }
 
 // Adds a cut and picks it up, as one gesture.
