@@ -1,7 +1,7 @@
 import test_tabs { BrowserTab, becomes_true, css, open_tab, wait }
 import ./examples { round_season, slow_season, stairs_of }
 import ./money { Price }
-import ./pages { enter, hold, margin, open_with, shape }
+import ./pages { enter, hold, margin, open_with, sales_box, shape }
 import ./presets { Preset }
 
 with test_tabs
@@ -186,4 +186,36 @@ test "Keep applying leaves the closed days' prices alone" {
   expect becomes_true(1m, () => tab.is_visible("No single change helps."))
   expect shape(tab, ".stairs").starts_with("M 0 18999 H 18 V 14999 H ")
   expect tab.is_enabled("Undo") and tab.has_text(css(".advice"), "on every open day")
+}
+
+const not_applied = css(".advice [role=alert]")
+
+test "Apply keeps a price that it confirms, and applies nothing until the next press" {
+  tab = open_tab("/")
+  tab.type("Cut 1 in dollars", "142.50")
+  tab.click("Apply")
+  expect shape(tab, ".stairs") == "M 0 18999 H 18 V 14250 H 35 V 11499 H 49 V 8999 H 56"
+  expect margin(tab) == "$93,472.33"
+  expect advice_in(tab) == [
+    "Bring the Dec 11 cut forward to Nov 11, and make it $144.99 instead of $114.99.",
+    "+$13,008.37 of margin",
+    "Nothing was applied, since what you typed changed the season. This is the new suggestion.",
+  ]
+
+  tab.click("Apply")
+  expect margin(tab) == "$106,480.70" and tab.count(not_applied) == 0
+}
+
+test "Apply works at once if the typing that it confirms changes nothing" {
+  (field, text) = each(
+    ("Cut 1 in dollars", "149.99"),
+    ("Cut 1 in dollars", "149.990"),
+    ("Cut 1 in dollars", "10"),
+    ("Units", "many"),
+    (sales_box, "5\n4"),
+  )
+  tab = open_tab("/")
+  tab.type(field, text)
+  tab.click("Apply")
+  expect margin(tab) == "$104,859.00" and tab.count(not_applied) == 0
 }
