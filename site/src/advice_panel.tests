@@ -1,7 +1,7 @@
 import test_tabs { BrowserTab, becomes_true, css, open_tab, wait }
 import ./examples { round_season, slow_season, stairs_of }
 import ./money { Price }
-import ./pages { enter, hold, margin, open_with, sales_box, shape }
+import ./pages { enter, entries, hold, margin, open_with, sales_box, shape }
 import ./presets { Preset }
 
 with test_tabs
@@ -218,4 +218,70 @@ test "Apply works at once if the typing that it confirms changes nothing" {
   tab.type(field, text)
   tab.click("Apply")
   expect margin(tab) == "$104,859.00" and tab.count(not_applied) == 0
+}
+
+fn press_apply(tab: BrowserTab, is_finger: Bool) {
+  if is_finger { tab.tap("Apply") } else { tab.click("Apply") }
+}
+
+test "whatever field is being typed in, a press applies what it showed, or nothing and says so" {
+  set_time_limit(4m)
+  is_finger = each(false, true)
+  for (field, text) in entries.filter(entry => entry.0 != sales_box) {
+    // This is the season that the typing makes by itself.
+    confirmed = open_tab("/", browser: "confirmed {field}")
+    enter(confirmed, field, text)
+
+    tab = open_tab("/", browser: field)
+    tab.type(field, text)
+    press_apply(tab, is_finger)
+    expect tab.stored(:local, "season") == confirmed.stored(:local, "season")
+    expect tab.has_text(not_applied, "what you typed")
+
+    shown = shape(tab, ".suggested")
+    press_apply(tab, is_finger)
+    expect shape(tab, ".stairs") == shown and tab.count(not_applied) == 0
+    tab.close()
+    confirmed.close()
+  }
+}
+
+test "typing that was confirmed before the press doesn't hold up Apply" {
+  tab = open_tab("/")
+  tab.type("Cut 1 in dollars", "142.50")
+  tab.hover("Apply")
+  tab.press(each("enter", "tab"))
+  if each(true, false) { tab.click("Apply") } else { tab.press_in("Apply", "enter") }
+  expect margin(tab) == "$106,480.70"
+}
+
+test "Apply says why nothing was applied, even if the typing leaves no suggestion" {
+  tab = open_with(Season { ..needless_cut(), stairs: stairs_of([(0, 190)]) })
+  tab.type("Opening price in dollars", "200")
+  tab.hover("Apply")
+  tab.pointer_down()
+  tab.pointer_up()
+  expect tab.is_visible("No single change helps.")
+  expect tab.texts(not_applied) == ["Nothing was applied, since what you typed changed the season."]
+}
+
+test "Apply makes no change that Keep applying came up with during the press" {
+  tab = open_tab("/")
+  tab.click("Keep applying")
+  wait(100ms)
+  tab.hover("Apply")
+  tab.pointer_down()
+  wait(1s)
+  reached = shape(tab, ".stairs")
+  tab.pointer_up()
+  wait(2s)
+  expect shape(tab, ".stairs") == reached and tab.has_text(not_applied, "as you pressed")
+}
+
+test "Keep applying starts from the typing that it confirms" {
+  tab = open_tab("/")
+  tab.type("Cut 1 in dollars", "142.50")
+  tab.click("Keep applying")
+  wait(100ms)
+  expect margin(tab) == "$106,480.70" and tab.is_visible("Stop")
 }

@@ -6,6 +6,20 @@ import ./shoppers { Count }
 
 pub const sales_box = "Actual sales"
 
+// Every text field of the first screen, with an entry that changes the season.
+pub const entries: List<(Text, Text)> = [
+  ("Opening price in dollars", "195.50"),
+  ("Cut 1 in dollars", "142.50"),
+  ("Cut 2 in dollars", "120.25"),
+  ("Cut 3 in dollars", "95.75"),
+  ("Units", "1700"),
+  ("Cost each, $", "60.25"),
+  ("Clearance, $", "20.50"),
+  ("Price floor, $", "70.50"),
+  ("Days between cuts", "12"),
+  (sales_box, "5\n4"),
+]
+
 // Opens the page as someone would who had saved this season.
 pub fn open_with(season: Season) -> BrowserTab {
   tab = open_blank_tab()

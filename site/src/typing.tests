@@ -1,5 +1,5 @@
 import test_tabs { BrowserTab, css, open_tab }
-import ./pages { confirm_sales, enter, margin, sales_box, shape }
+import ./pages { confirm_sales, enter, entries, margin, sales_box, shape }
 
 with test_tabs
 
@@ -40,20 +40,6 @@ test "Ctrl+Z in Units doesn't empty Actual sales and leave its days closed" {
   tab.press_in("Units", undo_key)
   expect tab.value(sales_box) == "" and tab.is_visible("No day is closed yet.")
 }
-
-// Every text field of the first screen, with an entry that changes the season.
-const entries: List<(Text, Text)> = [
-  ("Opening price in dollars", "195.50"),
-  ("Cut 1 in dollars", "142.50"),
-  ("Cut 2 in dollars", "120.25"),
-  ("Cut 3 in dollars", "95.75"),
-  ("Units", "1700"),
-  ("Cost each, $", "60.25"),
-  ("Clearance, $", "20.50"),
-  ("Price floor, $", "70.50"),
-  ("Days between cuts", "12"),
-  (sales_box, "5\n4"),
-]
 
 test "no text field is left out of these tests" {
   expect open_tab("/").count(css("textarea, input:not([type=range])")) == entries.size
