@@ -133,6 +133,9 @@ the section above says how.
 - **Undo and Redo reach every step,** however many there are, until a reload or a change in another
   tab. A new change after an Undo takes the place of the steps that could have been redone.
 - **A crash of the browser can lose the last minute's saves,** which is acceptable.
+- **Apply makes only the change that was showing when the press began.** If the season changes during
+  the press, as when that confirms a typed number, nothing is applied. The reason stands under the
+  button until the season next changes. Apply doesn't confirm Actual sales.
 - **Keep applying** stops at any other change, or when the ledger or a step's dot takes the focus.
 - The season is November 6 to December 31, 2027. Prices run from $40 to $200, with at most seven
   cuts. A week has up to 3,000 shoppers, and a shipment up to 20,000 units.

@@ -49,6 +49,7 @@ dt,
 dd { margin: 0 }
 
 .buttons button { flex: 1 }
+.danger { font-size: 0.875rem }
 
 .nothing-helps {
   display: grid;

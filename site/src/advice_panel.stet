@@ -1,11 +1,55 @@
 // The suggested change, and what it would do.
+import browser
 import icons { Icon }
+import page
 import ./advice { Suggestion }
 import ./calendar
 import ./money { dollars }
 import ./planner
 import ./season { Forecast, Season }
 import ./wording
+
+// A press on Apply, and the season whose suggestion was showing when it began.
+data Press { season: Season, is_typing: Bool }
+var press: Press? = none
+
+// Why the last press applied nothing.
+var refusal: Text? = none
+
+task forget_refusal {
+  restart on planner.settled
+
+  @refusal = none
+}
+
+fn begin_press() {
+  is_typing = page.exists("input:focus") and not planner.is_climbing
+  @press = Press { season: planner.settled, is_typing }
+}
+
+// The click can't be left to say this, since a new suggestion may move the button, or remove it.
+action explain_press() {
+  restart if running
+
+  begun = @press else return
+  await Window.wait_for(["mouseup"])
+  if begun.season == planner.settled { return }
+  planner.stop_climbing()
+  @refusal = if begun.is_typing {
+    "what you typed changed the season"
+  } else {
+    "the season changed as you pressed"
+  }
+}
+
+// A key's click has no press before it, and confirms nothing.
+fn apply(event: PointerEvent) {
+  if @press.take() is some(begun) and event.click_count > 0 and begun.season != planner.settled {
+    return
+  }
+
+  planner.take_advice()
+}
 
 pub view AdvicePanel() {
   // The advice is for the season as it was before the gesture, so it's dimmed until that ends.
@@ -18,6 +62,7 @@ pub view AdvicePanel() {
     } else if planner.settled.is_over() {
       <SeasonOver/>
     } else {
+      <NotApplied/>
       <NothingHelps/>
     }
   </section>
@@ -30,7 +75,14 @@ view Proposal(best: Suggestion) {
   <p class="instruction">{wording.instruction(planner.settled.stairs, best.change)}</p>
   <p class="gain"><strong>{money.signed(best.gain)}</strong>" of margin"</p>
   <div class="row buttons">
-    <button class="primary" disabled={planner.is_changing} on.click={planner.take_advice()}>
+    <button
+      class="primary"
+      disabled={planner.is_changing}
+      // An `on.pointerdown` would be too late, since Stet confirms any typing before it runs one.
+      on.mount={element.on_pointerdown(_ => begin_press())}
+      on.mousedown={if event.button == 0 { explain_press() }}
+      on.click={apply(event)}
+    >
       "Apply"
     </button>
     <button
@@ -44,6 +96,7 @@ view Proposal(best: Suggestion) {
       }
     </button>
   </div>
+  <NotApplied more=" This is the new suggestion."/>
   <dl>
     <Effect label="Margin" now={dollars(@now.margin)} then={dollars(@then.margin)}/>
     <Effect label="Stock runs out" now={sell_out(@now)} then={sell_out(@then)}/>
@@ -54,6 +107,12 @@ view Proposal(best: Suggestion) {
       then={@then.turned_away().with_commas()}
     />
   </dl>
+}
+
+view NotApplied(more: Str = "") {
+  if @refusal is some(reason) {
+    <p class="danger" role="alert">"Nothing was applied, since {reason}.{more}"</p>
+  }
 }
 
 fn sell_out(forecast: Forecast) -> Text {
