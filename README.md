@@ -133,9 +133,9 @@ the section above says how.
 - **Undo and Redo reach every step,** however many there are, until a reload or a change in another
   tab. A new change after an Undo takes the place of the steps that could have been redone.
 - **A crash of the browser can lose the last minute's saves,** which is acceptable.
-- **Apply makes only the change that was showing when the press began.** If the season changes during
-  the press, as when that confirms a typed number, nothing is applied. The reason stands under the
-  button until the season next changes. Apply doesn't confirm Actual sales.
+- **A click or a tap on Apply makes only the change that was showing as it began.** If the season
+  changes during the press, as when that confirms a typed number, nothing is applied. The reason
+  stands under the button until the season next changes. Apply doesn't confirm Actual sales.
 - **Keep applying** stops at any other change, or when the ledger or a step's dot takes the focus.
 - The season is November 6 to December 31, 2027. Prices run from $40 to $200, with at most seven
   cuts. A week has up to 3,000 shoppers, and a shipment up to 20,000 units.
@@ -212,8 +212,10 @@ is refused, and the page says so.
 - Undo, saving, Keep applying, the CSV's rows, and that a link gives back the same season.
 - That no change erases another tab's work, that no link or example replaces the planner's own
   unasked, and that a dropped drag or slide leaves no trace, whatever the pointer does next.
-- That the Actual sales box follows the season and keeps refused text, and that a shipment under the
-  actual sales is refused with a reason.
+- That the Actual sales box follows the season, keeps refused text and keeps each line beside its
+  date, and that a shipment under the actual sales is refused with a reason.
+- That a press goes to the nearest dot, that Ctrl+Z takes back only its own field's typing or else
+  the last change, and that Apply makes only the change that it showed.
 - The pace's percentage, and the number of holdouts under the cost of waiting.
 - That the Cuts earlier and Cuts later buttons aren't swapped, keep their place and the focus, and
   save nothing when a press is refused.
@@ -228,7 +230,8 @@ is refused, and the page says so.
 ## The code
 
 The files with no vars or views hold the rules. planner.stet has the state, and the charts and
-panels draw it. headcount.stet restates the rules for shoppers, for the forecast to be proved
+panels draw it. A text field has to use typing.stet, since the browser's own Undo crosses from one
+field to another. headcount.stet restates the rules for shoppers, for the forecast to be proved
 against. It and the lemmas in site/src/proofs never run, and proofs/found keeps the proofs that took
 a long search. The ledger is extra/data_table, Undo is extra/undo, and the menu, dialog, toasts,
 tooltips, shortcuts and icons are Stet's too. Three parts were left. extra/gestures pans and zooms,

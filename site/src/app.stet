@@ -33,8 +33,7 @@ view Page() {
 
   <main
     on.keydown={
-      // A field keeps these keys while it has typing to take back, and otherwise they're the
-      // page's.
+      // A field that has typing to take back keeps these keys, so any that get here are ours.
       key = KeyEvent { ..event, in_text_field: false }
       shortcut = @listener.press(key, @commands) else return
       match shortcut {

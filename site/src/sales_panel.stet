@@ -65,7 +65,9 @@ pub view SalesPanel() {
           value={edit @text}
           on.input={@refusal = none}
           on.mount={@typed.watch(element)}
-          on.keydown={if @typed.press(event) is some(line) { Window.scroll_into_view("day-{line}") }}
+          on.keydown={
+            if @typed.press(event) is some(line) { Window.scroll_into_view("day-{line}") }
+          }
           on.blur={if @text == @saved_text { @typed.forget() }}
         ></textarea>
       </div>
