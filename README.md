@@ -119,10 +119,12 @@ the section above says how.
   or another tab's save. The rest of that press then changes nothing, and there's nothing to undo.
   While one pointer holds a dot or a slider, a second can't pick up another.
 - **Ctrl+Z and Ctrl+Shift+Z take back and restore a field's unconfirmed typing,** a key or a paste at
-  a time. They stop at either end of it, so one press too many can't change the season. In any other
+  a time, and Ctrl+Y restores it too. They stop at either end of it, so one press too many can't change the season. In any other
   field they're Undo and Redo. A number's typing is over at Enter, unless it isn't a number, or when
   you leave the field. In Actual sales it's over when the entry is accepted, when other sales replace
   it, or when you leave the box reading as it's saved.
+- **Moving the focus off a slider** that the mouse still holds saves the slide so far, as a step of
+  its own.
 - **A press in reach of several dots** goes to the one whose middle is nearest, and so does the focus.
   If that one is locked, nothing moves.
 - **A sketch** sets each dot to the value where the stroke last crossed it, or else came nearest. A
