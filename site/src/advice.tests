@@ -1,25 +1,20 @@
-import ./examples { OpenedParts, SeasonParts, round_season, stairs_of }
 import ./presets { Preset }
+import ./samples { OpenedParts, SeasonParts, needless_cut, season_of }
 
 test "scarce stock is best kept from the cut altogether" {
   // All 500 would sell at $200 by New Year, and any cut before then sells some for less.
-  best = suggest(Season { ..round_season(units: 500), stairs: stairs_of([(0, 200), (20, 160)]) })
-    else panic("dropping the cut helps")
+  best = suggest(needless_cut()) else panic("dropping the cut helps")
   expect best.change == :remove(1) and best.gain == Usd.units(100 * (500 - 186) * 40)
 }
 
 test "there's no advice when everything sells at the highest price" {
-  expect suggest(Season { ..round_season(units: 500), stairs: stairs_of([(0, 200)]) }) is none
+  expect suggest(season_of([(0, 200)], units: 500)) is none
 }
 
 test "a glut is cut to the floor itself, though lower would pay" {
-  var season = round_season(units: 20_000)
+  rules = staircase.Rules { floor: 151.25, min_days: 7 }
+  var season = season_of([(0, 200)], units: 20_000, rules: rules)
   season.shipment.clearance = 0
-  season.stairs = Staircase.of([Step { day: 0, price: 200 }], staircase.Rules {
-    floor: 151.25,
-    min_days: 7,
-  }) else panic("one price over the floor is allowed")
-
   expect suggest(season)?.change == :move(0, Step { day: 0, price: 151.25 })
 }
 
@@ -49,9 +44,8 @@ test "a move past another cut gives way to any other change that earns as much" 
       Step { day: 49, price: 104.99 },
     ),
   )
-  var season = round_season(units: 20_000)
+  var season = season_of([(0, 200), (10, 190), (20, last_price)], units: 20_000)
   season.market.traffic = List.filled_by(8, other => if other == week { 700 } else { 0 })
-  season.stairs = stairs_of([(0, 200), (10, 190), (20, last_price)])
 
   best = suggest(season) else panic("a deeper cut helps")
   passed = season.stairs.after(:move(1, place)) else panic("there's room after the last cut")
@@ -96,9 +90,8 @@ test "the suggestion is the best change that leaves the past alone" {
 }
 
 test "a cut may be suggested for today, but nothing once the season is over" {
-  var season = round_season(units: 20_000)
+  var season = season_of([(0, 200)], units: 20_000)
   season.shipment.clearance = 0
-  season.stairs = stairs_of([(0, 200)])
   expect suggest(season.with_sales(List.filled(55, 0)))?.change
     is some(:add(1, Step { day: 55, .. }))
   expect suggest(season.with_sales(List.filled(56, 0))) is none

@@ -1,15 +1,10 @@
 import test_tabs { BrowserTab, becomes_true, css, open_tab, wait }
-import ./examples { round_season, slow_season, stairs_of }
 import ./money { Price }
 import ./pages { enter, entries, hold, margin, open_with, sales_box, shape }
 import ./presets { Preset }
+import ./samples { needless_cut, round_season, season_of, slow_season, stairs_of }
 
 with test_tabs
-
-// All 500 would sell at $200, and the cut sells 314 of them for $40 less.
-fn needless_cut() -> Season {
-  Season { ..round_season(units: 500), stairs: stairs_of([(0, 200), (20, 160)]) }
-}
 
 test "the advice says what it will do, and applying it does just that" {
   tab = open_with(needless_cut())
@@ -96,7 +91,7 @@ fn advice_in(tab: BrowserTab) -> List<Text> { tab.texts(css(".advice > p")) }
 
 fn hit_with(steps: [(Int, Price)]) -> Season {
   hit = Preset.hit.season()
-  Season { ..hit, stairs: stairs_of(steps).under(hit.stairs.rules) }
+  Season { ..hit, stairs: stairs_of(steps, rules: hit.stairs.rules) }
 }
 
 test "a cut that's moved past another is drawn, applied, renumbered and undone" {
@@ -256,7 +251,7 @@ test "typing that was confirmed before the press doesn't hold up Apply" {
 }
 
 test "Apply says why nothing was applied, even if the typing leaves no suggestion" {
-  tab = open_with(Season { ..needless_cut(), stairs: stairs_of([(0, 190)]) })
+  tab = open_with(season_of([(0, 190)], units: 500))
   tab.type("Opening price in dollars", "200")
   tab.hover("Apply")
   tab.pointer_down()

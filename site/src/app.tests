@@ -2,11 +2,11 @@ import json
 import test_tabs { BrowserTab, css, open_tab }
 import ./advice
 import ./calendar
-import ./examples { OpenedParts, SeasonParts, round_season, slow_season, stairs_of, three_weeks }
 import ./ledger
 import ./money { dollars, signed }
 import ./pace
 import ./pages { hold, margin, open_with }
+import ./samples { OpenedParts, SeasonParts, round_season, season_of, slow_season, three_weeks }
 import ./season { Season }
 import ./shoppers { Count }
 
@@ -31,9 +31,8 @@ test "a saved season that breaks its own floor isn't loaded" {
 
 test "the page fits any window, with cuts on the last days and the largest figures" {
   set_time_limit(120s)
-  var season = round_season(units: 20_000)
+  var season = season_of([(0, 200), (42, 190), (each(49, 55), 180)], units: 20_000)
   season.shipment.cost = 200
-  season.stairs = stairs_of([(0, 200), (42, 190), (each(49, 55), 180)])
   tab = open_with(season)
   for width in [360, 660, 840, 1000, 1210] {
     tab.resize(width, 800)
@@ -46,8 +45,7 @@ test "the page fits any window, with cuts on the last days and the largest figur
 test "the page fits any window with closed days, and the largest sales" {
   set_time_limit(120s)
   sales = List.filled_by(each(1, 55, 56), day => Count(if day == 0 { 20_000 } else { 0 }))
-  stairs = stairs_of([(0, 200), (42, 190), (50, 180)])
-  tab = open_with(Season { ..round_season(units: 20_000), stairs }.with_sales(sales))
+  tab = open_with(season_of([(0, 200), (42, 190), (50, 180)], units: 20_000).with_sales(sales))
   for width in [360, 660, 840, 1000, 1210] {
     tab.resize(width, 800)
     expect not tab.overflows_horizontally(css("html"))

@@ -1,10 +1,9 @@
 import test_tabs { BrowserTab, becomes_true, css, open_tab, wait }
 import ./calendar
-import ./examples { round_season, slow_season, stairs_of, three_weeks }
+import ./money { Price, Usd }
 import ./pages { confirm_sales, csv_row, enter, hold, margin, open_with, point_in, shape }
-import ./season { Season }
-import ./staircase { Rules, Staircase, Step }
-import ./money
+import ./samples { round_season, season_of, slow_season, three_weeks }
+import ./staircase { Rules }
 
 with test_tabs
 
@@ -116,8 +115,7 @@ test "a refused press names the rule in its way, and leaves nothing to undo" {
     (20, 41, "There's no cut to move, since every cut is locked."),
     (20, 56, "There's no cut to move, since every cut is locked."),
   )
-  stairs = stairs_of([(0, 200), (cut, 160), (40, 120)])
-  tab = open_with(Season { ..round_season(), stairs }.with_sales(List.filled(today, 0)))
+  tab = open_with(season_of([(0, 200), (cut, 160), (40, 120)], today: today))
   expect_refused(tab, earlier, why)
   expect tab.is_disabled("Undo")
 }
@@ -170,10 +168,9 @@ test "a press in the middle of a drag moves the cuts that are drawn, and ends th
 
 test "the largest season's seven cuts, a day apart, go from the second day to the last" {
   set_time_limit(120s)
-  var season = round_season(units: 20_000)
+  steps = List.filled_by(8, day => (day, Price(200 - Usd.units(2001 * day))))
+  var season = season_of(steps, units: 20_000, rules: Rules { floor: 40, min_days: 1 })
   season.market.traffic = List.filled(8, 3000)
-  steps = List.filled_by(8, day => Step { day, price: 200 - money.Usd.units(2001 * day) })
-  season.stairs = Staircase.of(steps, Rules { floor: 40, min_days: 1 }) else panic("these fall")
   tab = open_with(season)
   tickets = tab.texts(css(".ticket"))
   expect_refused(tab, earlier, "Cut 1 has to be at least 1 day after opening day.")
@@ -208,7 +205,7 @@ test "the buttons fit any window, and don't move when a press brings a suggestio
 }
 
 test "however often a press is refused on a small phone, nothing covers the other button" {
-  tab = open_with(Season { ..round_season(), stairs: stairs_of([(0, 200), (55, 160)]) })
+  tab = open_with(season_of([(0, 200), (55, 160)]))
   tab.resize(320, 420)
   chart = tab.bounding_box(css(".prices .plot > svg"))
   for _ in 0..10 { tab.tap(later) }

@@ -1,12 +1,11 @@
 import test_tabs { css }
-import ./examples { round_season, stairs_of }
 import ./pages { hold, is_at, open_with, point_in, shape }
-import ./season { Season }
+import ./samples { round_season, season_of }
 
 with test_tabs
 
 test "each step is shown under the curve, with the share who would pay it" {
-  tab = open_with(Season { ..round_season(), stairs: stairs_of([(0, 200), (20, 155)]) })
+  tab = open_with(season_of([(0, 200), (20, 155)]))
   expect tab.texts(css(".reach")) == ["10.0% at $200.00", "32.5% at $155.00"]
   expect shape(tab, ".won") == "M 0 4000 V 20000 H 10.00 V 15500 H 32.50 V 4000 Z"
   expect shape(tab, ".curve").starts_with("M 90 4000 L 80 6000 L 70 8000 ")

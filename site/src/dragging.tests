@@ -1,5 +1,5 @@
-import ./examples { StairsParts, round_season }
 import ./prospects
+import ./samples { StairsParts, round_season }
 import ./shoppers { Market }
 
 fn sketched(pen: Pen, stroke: [Point]) -> Market {
@@ -53,7 +53,7 @@ test "one drag reaches each price that a step's heat map offers, in order, on an
   step_pick: u8,
   place_pick: u16,
 ) {
-  season = Season { ..round_season(), stairs: parts.build() }
+  season = parts.in_round_season()
   index = Int(step_pick) % season.stairs.steps.size
   offered = prospects.for_step(season, index, season.margin()).map(place => place.step)
   day = offered[Int(place_pick) % offered.size].day

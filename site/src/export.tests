@@ -1,5 +1,5 @@
-import ./examples { OpenedParts, SeasonParts, round_season, slow_season }
 import ./money { Usd }
+import ./samples { OpenedParts, SeasonParts, round_season, slow_season }
 
 test "any season comes back from its link" (parts: SeasonParts) {
   expect from_fragment(fragment(parts.build())) == parts.build()

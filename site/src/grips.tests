@@ -1,4 +1,4 @@
-import ./examples { OpenedParts, SeasonParts, round_season, stairs_of }
+import ./samples { OpenedParts, SeasonParts, round_season, stairs_of }
 
 fn step_after(index: Size, right: Int = 0, up: Int = 0) -> Step {
   nudged(round_season(), :corner(index), Notches { right, up }).stairs.steps[index]

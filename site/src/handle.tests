@@ -3,12 +3,12 @@ import random
 import test_tabs { BoundingBox, BrowserTab, css, open_blank_tab }
 import ./calendar
 import ./demand { Curve }
-import ./examples { round_season }
 import ./frame { Point }
-import ./money { Usd }
+import ./money { Price, Usd }
 import ./pages { enter, margin, open_with, point_in, shape }
+import ./samples { round_season, season_of }
 import ./season { Season }
-import ./staircase { Rules, Staircase, Step }
+import ./staircase { Rules }
 import ./wording { step_name }
 
 with test_tabs
@@ -52,14 +52,12 @@ test "on a phone, a finger on the middle of a cut's dot drags that cut, and not 
 // The steps are a day or two apart and just over the floor's dot, and the first two may be locked.
 // The other charts' dots are nearly in line, which is as close as they come.
 fn crowded_season(edit rng: random.Rng, today: Int) -> Season {
-  var steps = [Step { day: 0, price: 130 }].list()
+  var steps: List<(Int, Price)> = [(0, 130)]
   for i in 0..5 {
-    steps.push(Step { day: 4 + 2 * i + rng.below(2), price: Usd.units(11_600 - 300 * i) })
+    steps.push((4 + 2 * i + rng.below(2), Usd.units(11_600 - 300 * i)))
   }
 
-  var season = round_season()
-  season.stairs =
-    Staircase.of(steps, Rules { floor: 104, min_days: 1 }) else panic("these are in order")
+  var season = season_of(steps, rules: Rules { floor: 104, min_days: 1 })
   season.market.traffic = List.filled_by(8, _ => 700 + 25 * rng.below(4))
   season.market.curve =
     Curve.of([58, 57, 56, 55, 54, 53, 52, 51, 50]) else panic("this curve falls")

@@ -1,7 +1,7 @@
 import test_tabs { BrowserTab, css }
-import ./examples { StairsParts, round_season, stairs_of }
 import ./pages { hold, open_with, point_in, shape }
 import ./presets { Preset }
+import ./samples { StairsParts, needless_cut, round_season, season_of, stairs_of }
 import ./staircase { Rules }
 
 with test_tabs
@@ -16,7 +16,7 @@ fn shade_at(tab: BrowserTab, day: Int, cents: Int) -> Int? {
 
 test "a held step shows where it may go, and where that pays" {
   // All 500 would sell at $200, so the less that this cut does, the better.
-  tab = open_with(Season { ..round_season(units: 500), stairs: stairs_of([(0, 200), (20, 160)]) })
+  tab = open_with(needless_cut())
   hold(tab, "Cut 1", ".prices", 30.0, 18000.0)
   expect shade_at(tab, 20, 19999) == 5 and shade_at(tab, 20, 16499) == 1
   expect shade_at(tab, 20, 15999) == 0 and shade_at(tab, 7, 8499) == 0
@@ -26,7 +26,7 @@ test "a held step shows where it may go, and where that pays" {
 }
 
 test "a new cut is green only where it beats having no cut" {
-  tab = open_with(Season { ..round_season(units: 500), stairs: stairs_of([(0, 200)]) })
+  tab = open_with(season_of([(0, 200)], units: 500))
   point_in(tab, ".prices", 20.0, 12000.0)
   tab.pointer_down()
   expect shade_at(tab, 20, 19999) == 0 and shape(tab, ".shade-5") == ""
@@ -65,7 +65,7 @@ test "the map goes with a step that's removed, and doesn't come back with it" {
 
 test "the floor has its row of cells, so the best place isn't left off the map" {
   var season = Preset.overbought.season()
-  season.stairs = stairs_of([(0, 200), (20, 154)]).under(Rules { floor: 151.25, min_days: 7 })
+  season.stairs = stairs_of([(0, 200), (20, 154)], rules: Rules { floor: 151.25, min_days: 7 })
   tab = open_with(season)
   expect tab.is_visible(
     "Bring the Nov 26 cut forward to Nov 13, and make it $151.25 instead of $154.00."
@@ -101,7 +101,7 @@ test "any step's map draws each open place once, in its shade, and no two cells 
   parts: StairsParts,
   pick: u8,
 ) {
-  season = Season { ..round_season(), stairs: parts.build() }
+  season = parts.in_round_season()
   index = Int(pick) % season.stairs.steps.size
   drawn = drawn_cells(shapes(season, index, season.margin()))
   expect drawn.map(cell => (cell.day, cell.cents, cell.shade))

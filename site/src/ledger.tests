@@ -1,4 +1,4 @@
-import ./examples { SeasonParts, round_season }
+import ./samples { SeasonParts, round_season }
 
 test "each step has its own line, even one that comes after the stock has gone" {
   expect lines(round_season(units: 500).forecast()) == [

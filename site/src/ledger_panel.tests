@@ -1,6 +1,6 @@
 import test_tabs { BrowserTab, css, open_tab, wait }
-import ./examples { round_season, slow_season, three_weeks }
 import ./pages { enter, open_with, shape }
+import ./samples { round_season, slow_season, three_weeks }
 
 with test_tabs
 

@@ -1,9 +1,4 @@
-import ./examples { OpenedParts, StairsParts, round_season, stairs_of }
-import ./money { Price }
-
-fn season_of(steps: [(Int, Price)]) -> Season {
-  Season { ..round_season(), stairs: stairs_of(steps) }
-}
+import ./samples { OpenedParts, StairsParts, round_season, season_of }
 
 test "a point snaps to a day and a rung, if a cut is allowed there" {
   expect at(round_season(), Point { x: 29.6, y: 14100.0 })
@@ -26,7 +21,7 @@ test "without a point, the longest step is split" {
 
 test "only a step's open days count toward its length, and it's split no sooner than today" {
   (today, day) = each((22, 22), (26, 48), (55, 55))
-  season = season_of([(0, 200), (40, 120)]).with_sales(List.filled(today, 0))
+  season = season_of([(0, 200), (40, 120)], today: today)
   expect anywhere(season)?.step.day == day
 }
 
@@ -40,7 +35,7 @@ fn has_room(season: Season) -> Bool {
 }
 
 test "a cut is found whenever the ladder has room for one" (parts: StairsParts) {
-  season = Season { ..round_season(), stairs: parts.build() }
+  season = parts.in_round_season()
   expect (anywhere(season) is not none) == has_room(season)
 }
 

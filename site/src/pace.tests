@@ -1,4 +1,4 @@
-import ./examples { round_season, slow_season, three_weeks }
+import ./samples { round_season, slow_season, three_weeks }
 
 test "the expected buyers take in those who return on closed days, and ignore the stock" {
   expect of(slow_season().with_sales(three_weeks)) == Pace { sold: 271, expected: 322 }

@@ -1,6 +1,6 @@
 import test_tabs { BrowserTab, css, open_tab }
-import ./examples { slow_fortnight, slow_season, three_weeks }
 import ./pages { confirm_sales, enter, margin, open_with, sales_box }
+import ./samples { slow_fortnight, slow_season, three_weeks }
 
 with test_tabs
 

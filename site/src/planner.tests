@@ -2,9 +2,9 @@
 // the staircase under a step that's being held, which is where the page could name one that isn't.
 import json
 import test_tabs { BrowserTab, css, open_blank_tab, wait }
-import ./examples { round_market, round_season, stairs_of }
 import ./money { dollars }
 import ./pages { enter, hold, margin, open_with, point_in, shape }
+import ./samples { round_market, round_season, season_of }
 
 with test_tabs
 
@@ -48,7 +48,7 @@ test "a floor that drops the held step ends its drag" {
 test "another tab that removes the held step ends its drag" {
   tab = open_with(round_season())
   hold(tab, "Cut 2", ".prices", 45.0, 12000.0)
-  shorter = Season { ..round_season(), stairs: stairs_of([(0, 200), (20, 160)]) }
+  shorter = season_of([(0, 200), (20, 160)])
   tab.store(:local, "season", json.encode(shorter))
   finish_drag(tab, one_cut)
 }

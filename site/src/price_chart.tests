@@ -1,8 +1,7 @@
 import test_tabs { BrowserTab, css, open_tab }
-import ./examples { round_season, slow_season, stairs_of, three_weeks }
 import ./pages { enter, hold, is_at, margin, open_with, point_in, shape }
 import ./presets { Preset }
-import ./season { Season }
+import ./samples { round_season, season_of, slow_season, three_weeks }
 
 with test_tabs
 
@@ -272,7 +271,7 @@ test "a step on the floor goes up to the first rung, and back down no further th
 
 test "one drag reaches the far end of the heat map, though the pointer has to leave the chart" {
   (from, pointer, to) = each(("200", 3600.0, "$40.00"), ("44.98", 20_400.0, "$199.99"))
-  tab = open_with(Season { ..round_season(), stairs: stairs_of([(0, 200)]) })
+  tab = open_with(season_of([(0, 200)]))
   enter(tab, "Price floor, $", "40")
   enter(tab, "Opening price in dollars", from)
   hold(tab, "Opening price", ".prices", 0.0, pointer)

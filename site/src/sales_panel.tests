@@ -1,8 +1,8 @@
 import json
 import random
 import test_tabs { BrowserTab, css, open_tab, role }
-import ./examples { round_season, slow_fortnight }
 import ./pages { confirm_sales, confirm_text, csv_row, enter, hold, margin, open_with, sales_box }
+import ./samples { round_season, slow_fortnight }
 
 with test_tabs
 

@@ -1,4 +1,4 @@
-import ./examples { OpenedParts, SeasonParts, round_season, slow_season, stairs_of }
+import ./samples { OpenedParts, SeasonParts, round_season, season_of, slow_season, stairs_of }
 
 test "a season with stock to spare" {
   forecast = round_season().forecast()
@@ -30,7 +30,7 @@ test "selling the last unit to the last shopper is selling out" {
 }
 
 test "odd cents aren't lost" {
-  season = Season { ..round_season(units: 333), stairs: stairs_of([(0, 149.99)]) }
+  season = season_of([(0, 149.99)], units: 333)
   expect season.forecast().revenue == 49_946.67
 }
 

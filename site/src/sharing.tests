@@ -1,8 +1,8 @@
 import json
 import test_tabs { open_tab, role }
-import ./examples { round_season }
 import ./pages { margin, open_with }
 import ./presets { Preset }
+import ./samples { round_season }
 
 with test_tabs
 

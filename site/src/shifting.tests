@@ -1,12 +1,6 @@
-import ./examples { OpenedParts, round_season, stairs_of }
-import ./money { Price }
+import ./samples { OpenedParts, season_of, stairs_of }
 
-// Cuts have to be a week apart.
-fn season_of(steps: [(Int, Price)], today: Size = 0) -> Season {
-  Season { ..round_season(), stairs: stairs_of(steps) }.with_sales(List.filled(today, 0))
-}
-
-test "cuts that are just the minimum apart move together, at their exact prices" {
+test "cuts that are just the minimum of a week apart move together, at their exact prices" {
   season = season_of([(0, 200), (20, 142.50), (27, 80.01)])
   expect shifted(season, :earlier) == season_of([(0, 200), (19, 142.50), (26, 80.01)])
   expect shifted(season, :later) == season_of([(0, 200), (21, 142.50), (28, 80.01)])

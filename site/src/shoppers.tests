@@ -1,4 +1,4 @@
-import ./examples { MarketParts, StairsParts, round_market, round_stairs, stairs_of }
+import ./samples { MarketParts, StairsParts, round_market, round_stairs, stairs_of }
 
 fn before_opening(market: Market, stairs: Staircase) -> List<Crowd> {
   crowds(market, stairs, [], market.waiting)

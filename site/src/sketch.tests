@@ -1,4 +1,4 @@
-import ./examples { round_market }
+import ./samples { round_market }
 
 test "a quick stroke sets the weeks that it jumps over, in either direction" {
   (early, late) = (Point { x: 10.5, y: 1000.0 }, Point { x: 31.5, y: 2500.0 })

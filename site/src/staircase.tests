@@ -1,13 +1,6 @@
-import ./examples { StairsParts, stairs_of }
+import ./samples { StairsParts, stairs_of }
 
-fn three_steps() -> Staircase {
-  steps: List<Step> = [
-    Step { day: 0, price: 199.99 },
-    Step { day: 20, price: 149.99 },
-    Step { day: 40, price: 99.99 },
-  ]
-  Staircase.of(steps, Rules { floor: 80.00, min_days: 7 }) else panic("these keep the rules")
-}
+fn three_steps() -> Staircase { stairs_of([(0, 199.99), (20, 149.99), (40, 99.99)]) }
 
 fn allows(change: Change) -> Bool { three_steps().after(change) is not none }
 

@@ -1,6 +1,6 @@
 import test_tabs { css }
-import ./examples { round_season }
 import ./pages { is_at, open_with, shape }
+import ./samples { round_season }
 
 with test_tabs
 

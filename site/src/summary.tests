@@ -1,6 +1,6 @@
 import test_tabs { css }
-import ./examples { round_season, stairs_of }
 import ./pages { hold, margin, open_with }
+import ./samples { round_season, season_of }
 import ./season { Shipment }
 import ./shoppers { Waiting }
 
@@ -54,12 +54,11 @@ test "a move is marked as worse just when it loses margin" {
 }
 
 test "the figures for the busiest season are exact in the browser's arithmetic" {
-  var season = round_season()
+  var season = season_of([(0, 199.99), (28, 80.01)])
   season.shipment = Shipment { units: 20_000, cost: 0.01, clearance: 0 }
   season.market.traffic = List.filled(8, 3000)
   season.market.curve = season.market.curve.shaped(8, 100)
   season.market.waiting = Waiting { come_back: 100, hold_out: 100, days: 28 }
-  season.stairs = stairs_of([(0, 199.99), (28, 80.01)])
 
   // All 12,000 of the first four weeks hold out, and 8,000 more have come in the next 19 days.
   expect open_with(season).texts(css(".summary > div")) == [

@@ -1,6 +1,6 @@
 import test_tabs { css }
-import ./examples { round_season, slow_season, three_weeks }
 import ./pages { enter, margin, open_with, shape }
+import ./samples { round_season, slow_season, three_weeks }
 
 with test_tabs
 

@@ -1,6 +1,6 @@
 import test_tabs { css, open_tab, role, wait }
-import ./examples { round_season }
 import ./pages { enter, margin, open_with }
+import ./samples { round_season }
 
 with test_tabs
 

@@ -1,7 +1,7 @@
 import test_tabs { css }
-import ./examples { round_season }
 import ./pages { hold, is_at, open_with, point_in, shape }
 import ./presets { Preset }
+import ./samples { round_season }
 
 with test_tabs
 

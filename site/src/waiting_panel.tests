@@ -1,7 +1,7 @@
 import test_tabs { BrowserTab, css }
-import ./examples { round_season }
 import ./pages { margin, open_with }
 import ./presets { Preset }
+import ./samples { round_season }
 import ./season { Shipment }
 
 with test_tabs

@@ -1,4 +1,4 @@
-import ./examples { round_stairs }
+import ./samples { round_stairs }
 
 fn say(change: Change) -> Text { instruction(round_stairs(), change) }
 

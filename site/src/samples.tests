@@ -1,4 +1,5 @@
-// Seasons for the other tests: one that's easy to work by hand, and any at all from plain values.
+// Seasons for the other tests: some that are easy to work by hand, and any at all from plain
+// values.
 import ./demand { Curve, Percent }
 import ./money { Price }
 import ./presets { Preset }
@@ -15,13 +16,44 @@ pub fn round_market(come_back: Percent = 50, hold_out: Percent = 20) -> Market {
   }
 }
 
-// The floor is $80, and cuts are a week apart.
-pub fn stairs_of(steps: [(Int, Price)]) -> Staircase {
-  Staircase.of(steps.map(((day, price)) => Step { day, price }), Rules { floor: 80, min_days: 7 })
+const round_rules = Rules { floor: 80, min_days: 7 }
+const round_steps: List<(Int, Price)> = [(0, 200), (20, 160), (40, 120)]
+
+// Each step is a day and a price.
+pub fn stairs_of(steps: [(Int, Price)], rules: Rules = round_rules) -> Staircase {
+  Staircase.of(steps.map(((day, price)) => Step { day, price }), rules)
     else panic("these steps break the rules")
 }
 
-pub fn round_stairs() -> Staircase { stairs_of([(0, 200), (20, 160), (40, 120)]) }
+pub fn round_stairs() -> Staircase { stairs_of(round_steps) }
+
+// With enough stock it sells 186 at $200, 642 at $160 and 912 at $120, which is 1,740 in all.
+pub fn round_season(units: Units = 2000) -> Season { season_of(round_steps, units: units) }
+
+// The round season with other stairs. Nothing was sold on the days before `today`.
+pub fn season_of(
+  steps: [(Int, Price)],
+  units: Units = 2000,
+  rules: Rules = round_rules,
+  today: Size = 0,
+) -> Season {
+  Season {
+    shipment: Shipment { units, cost: 70, clearance: 30 },
+    market: round_market(),
+    stairs: stairs_of(steps, rules: rules),
+  }.with_sales(List.filled(today, 0))
+}
+
+// All 500 would sell at $200, and the cut sells 314 of them for $40 less.
+pub fn needless_cut() -> Season { season_of([(0, 200), (20, 160)], units: 500) }
+
+// The first screen's season, after two weeks that sold 62 where 80 were expected.
+pub const slow_fortnight: List<Count> = [5, 4, 5, 4, 5, 5, 5, 6, 4, 4, 3, 4, 4, 4]
+
+pub fn slow_season() -> Season { Preset.too_deep.season().with_sales(slow_fortnight) }
+
+// A week later, which takes in Cut 1 on Nov 24.
+pub const three_weeks: List<Count> = slow_fortnight + [10, 9, 10, 9, 100, 35, 36]
 
 // Generated curves seldom fall and generated steps seldom keep the rules, so these are generated
 // instead, and put in order.
@@ -48,14 +80,7 @@ pub fn StairsParts.build(self) -> Staircase {
   stairs
 }
 
-// With enough stock it sells 186 at $200, 642 at $160 and 912 at $120, which is 1,740 in all.
-pub fn round_season(units: Units = 2000) -> Season {
-  Season {
-    shipment: Shipment { units, cost: 70, clearance: 30 },
-    market: round_market(),
-    stairs: round_stairs(),
-  }
-}
+pub fn StairsParts.in_round_season(self) -> Season { Season { ..round_season(), stairs: @build() } }
 
 pub data SeasonParts { shipment: Shipment, market: MarketParts, stairs: StairsParts }
 
@@ -63,18 +88,10 @@ pub fn SeasonParts.build(self) -> Season {
   Season { shipment: @shipment, market: @market.build(), stairs: @stairs.build() }
 }
 
-// The first screen's season, after two weeks that sold 62 where 80 were expected.
-pub const slow_fortnight: List<Count> = [5, 4, 5, 4, 5, 5, 5, 6, 4, 4, 3, 4, 4, 4]
-
-pub fn slow_season() -> Season { Preset.too_deep.season().with_sales(slow_fortnight) }
-
-// A week later, which takes in Cut 1 on Nov 24.
-pub const three_weeks: List<Count> = slow_fortnight + [10, 9, 10, 9, 100, 35, 36]
+type Today = Int where 0 <= it <= 56
 
 // A season that has opened, and been planned again since. Its sales come round in turn until
 // `today`, while the stock lasts.
-type Today = Int where 0 <= it <= 56
-
 pub data OpenedParts {
   season: SeasonParts,
   today: Today,
