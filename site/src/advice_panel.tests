@@ -1,6 +1,8 @@
 import test_tabs { BrowserTab, becomes_true, css, open_tab, wait }
 import ./money { Price }
-import ./pages { enter, entries, hold, margin, open_with, sales_box, shape }
+import ./pages {
+  advice_in, enter, entries, hold, margin, open_with, sales_box, saved, shape, stairs_in,
+}
 import ./presets { Preset }
 import ./samples { needless_cut, round_season, season_of, slow_season, stairs_of }
 
@@ -8,13 +10,13 @@ with test_tabs
 
 test "the advice says what it will do, and applying it does just that" {
   tab = open_with(needless_cut())
-  expect tab.texts(css(".advice > p")) == ["Drop the Nov 26 cut.", "+$12,560.00 of margin"]
+  expect advice_in(tab) == ["Drop the Nov 26 cut.", "+$12,560.00 of margin"]
   expect tab.texts(css(".advice dd"))
     == ["$52,440.00 → $65,000.00", "Dec 3 → Dec 25", "0", "850 → 60"]
   expect shape(tab, ".suggested") == "M 0 20000 H 56"
 
   tab.click("Apply")
-  expect margin(tab) == "$65,000.00" and shape(tab, ".stairs") == "M 0 20000 H 56"
+  expect margin(tab) == "$65,000.00" and stairs_in(tab) == "M 0 20000 H 56"
   expect tab.is_visible("No single change helps.") and tab.count(css(".suggested")) == 0
 
   tab.click("Undo")
@@ -35,7 +37,7 @@ test "each piece of advice in turn delivers the margin and the staircase that it
     (before, promise) = (margin(tab), tab.texts(css(".advice dd"))[0])
     suggested = shape(tab, ".suggested")
     tab.click("Apply")
-    expect promise == "{before} → {margin(tab)}" and shape(tab, ".stairs") == suggested
+    expect promise == "{before} → {margin(tab)}" and stairs_in(tab) == suggested
   }
 }
 
@@ -47,9 +49,9 @@ test "Keep applying goes on until no single change helps" {
 
   // It has stopped, so it doesn't take back the next change that's made by hand.
   tab.press_in("Opening price", "up")
-  chosen = shape(tab, ".stairs")
+  chosen = stairs_in(tab)
   wait(5s)
-  expect shape(tab, ".stairs") == chosen
+  expect stairs_in(tab) == chosen
 }
 
 test "Keep applying stops as soon as the planner steps in" {
@@ -75,9 +77,9 @@ test "Keep applying changes no step while one of that step's controls has the fo
   wait(100ms)
   expect tab.is_visible("Stop")
   tab.focus(control)
-  stopped_at = shape(tab, ".stairs")
+  stopped_at = stairs_in(tab)
   wait(5s)
-  expect shape(tab, ".stairs") == stopped_at and tab.is_visible("Keep applying")
+  expect stairs_in(tab) == stopped_at and tab.is_visible("Keep applying")
 }
 
 test "the advice foretells the leftovers" {
@@ -87,8 +89,6 @@ test "the advice foretells the leftovers" {
   expect "{promise} units" == "260 → {tab.texts(css(".summary .leftovers dd"))[0]}"
 }
 
-fn advice_in(tab: BrowserTab) -> List<Text> { tab.texts(css(".advice > p")) }
-
 fn hit_with(steps: [(Int, Price)]) -> Season {
   hit = Preset.hit.season()
   Season { ..hit, stairs: stairs_of(steps, rules: hit.stairs.rules) }
@@ -96,7 +96,7 @@ fn hit_with(steps: [(Int, Price)]) -> Season {
 
 test "a cut that's moved past another is drawn, applied, renumbered and undone" {
   tab = open_tab("/")
-  before = shape(tab, ".stairs")
+  before = stairs_in(tab)
   after = "M 0 18999 H 5 V 15499 H 18 V 14999 H 49 V 8999 H 56"
   expect advice_in(tab) == [
     "Bring the Dec 11 cut forward to Nov 11, and make it $154.99 instead of $114.99.",
@@ -106,14 +106,14 @@ test "a cut that's moved past another is drawn, applied, renumbered and undone" 
   expect tab.texts(css(".advice dd"))[3].ends_with("→ 532")
 
   tab.click("Apply")
-  expect margin(tab) == "$104,859.00" and shape(tab, ".stairs") == after
+  expect margin(tab) == "$104,859.00" and stairs_in(tab) == after
   expect tab.texts(css(".summary .sell-out dd")) == ["Dec 25", "532 buyers turned away"]
   expect tab.value("Opening price in dollars") == "189.99"
   expect [1, 2, 3].map(cut => tab.value("Cut {cut} in dollars")) == ["154.99", "149.99", "89.99"]
   expect [1, 2, 3].map(cut => tab.value("Day of cut {cut}")) == ["5", "18", "49"]
 
   tab.click("Undo")
-  expect margin(tab) == "$94,969.00" and shape(tab, ".stairs") == before
+  expect margin(tab) == "$94,969.00" and stairs_in(tab) == before
 }
 
 test "a cut is only moved past another if the minimum days leave room for it" {
@@ -147,7 +147,7 @@ test "there's advice when all that helps is to put a cut off until after another
   tab.click("Keep applying")
   wait(100ms)
   expect margin(tab) == "$272,420.00"
-  expect shape(tab, ".stairs") == "M 0 19499 H 20 V 18499 H 53 V 17499 H 56"
+  expect stairs_in(tab) == "M 0 19499 H 20 V 18499 H 53 V 17499 H 56"
 }
 
 test "a cut may be moved past three others" {
@@ -179,7 +179,7 @@ test "Keep applying leaves the closed days' prices alone" {
   tab = open_with(slow_season().with_sales(List.filled(21, 5)))
   tab.click("Keep applying")
   expect becomes_true(1m, () => tab.is_visible("No single change helps."))
-  expect shape(tab, ".stairs").starts_with("M 0 18999 H 18 V 14999 H ")
+  expect stairs_in(tab).starts_with("M 0 18999 H 18 V 14999 H ")
   expect tab.is_enabled("Undo") and tab.has_text(css(".advice"), "on every open day")
 }
 
@@ -189,7 +189,7 @@ test "Apply keeps a price that it confirms, and applies nothing until the next p
   tab = open_tab("/")
   tab.type("Cut 1 in dollars", "142.50")
   tab.click("Apply")
-  expect shape(tab, ".stairs") == "M 0 18999 H 18 V 14250 H 35 V 11499 H 49 V 8999 H 56"
+  expect stairs_in(tab) == "M 0 18999 H 18 V 14250 H 35 V 11499 H 49 V 8999 H 56"
   expect margin(tab) == "$93,472.33"
   expect advice_in(tab) == [
     "Bring the Dec 11 cut forward to Nov 11, and make it $144.99 instead of $114.99.",
@@ -230,12 +230,12 @@ test "whatever field is being typed in, a press applies what it showed, or nothi
     tab = open_tab("/", browser: field)
     tab.type(field, text)
     press_apply(tab, is_finger)
-    expect tab.stored(:local, "season") == confirmed.stored(:local, "season")
+    expect saved(tab) == saved(confirmed)
     expect tab.has_text(not_applied, "what you typed")
 
     shown = shape(tab, ".suggested")
     press_apply(tab, is_finger)
-    expect shape(tab, ".stairs") == shown and tab.count(not_applied) == 0
+    expect stairs_in(tab) == shown and tab.count(not_applied) == 0
     tab.close()
     confirmed.close()
   }
@@ -267,10 +267,10 @@ test "Apply makes no change that Keep applying came up with during the press" {
   tab.hover("Apply")
   tab.pointer_down()
   wait(1s)
-  reached = shape(tab, ".stairs")
+  reached = stairs_in(tab)
   tab.pointer_up()
   wait(2s)
-  expect shape(tab, ".stairs") == reached and tab.has_text(not_applied, "as you pressed")
+  expect stairs_in(tab) == reached and tab.has_text(not_applied, "as you pressed")
 }
 
 test "Keep applying starts from the typing that it confirms" {

@@ -5,7 +5,7 @@ import ./calendar
 import ./ledger
 import ./money { dollars, signed }
 import ./pace
-import ./pages { hold, margin, open_with }
+import ./pages { hold, margin, open_with, stairs_in }
 import ./samples { OpenedParts, SeasonParts, round_season, season_of, slow_season, three_weeks }
 import ./season { Season }
 import ./shoppers { Count }
@@ -15,8 +15,7 @@ with test_tabs
 test "the page opens on a staircase that sells out before Christmas" {
   tab = open_tab("/")
   expect tab.texts(css(".ticket")) == ["$189.99", "$149.99", "$114.99", "$89.99"]
-  expect tab.attribute(css(".stairs"), "d")
-    == "M 0 18999 H 18 V 14999 H 35 V 11499 H 49 V 8999 H 56"
+  expect stairs_in(tab) == "M 0 18999 H 18 V 14999 H 35 V 11499 H 49 V 8999 H 56"
   expect tab.texts(css(".summary .sell-out dd"))[0] == "Dec 23"
   expect tab.texts(css(".summary .leftovers dd")) == ["0 units", "1,600 of 1,600 sold"]
 }

@@ -1,7 +1,10 @@
 import test_tabs { BrowserTab, becomes_true, css, open_tab, wait }
 import ./calendar
 import ./money { Price, Usd }
-import ./pages { confirm_sales, csv_row, enter, hold, margin, open_with, point_in, shape }
+import ./pages {
+  choose_example, confirm_sales, csv_row, enter, hold, margin, open_with, point_in, saved,
+  stairs_in,
+}
 import ./samples { round_season, season_of, slow_season, three_weeks }
 import ./staircase { Rules }
 
@@ -20,15 +23,15 @@ fn dates(tab: BrowserTab) -> List<Text> {
 fn reason(tab: BrowserTab) -> Text { tab.texts(css(".prices [role=status]")).join("") }
 
 fn expect_refused(tab: BrowserTab, button: Str, why: Str) {
-  before = (shape(tab, ".stairs"), margin(tab), tab.stored(:local, "season"))
+  before = (stairs_in(tab), margin(tab), saved(tab))
   tab.click(button)
   expect tab.is_visible(why) and tab.is_focused(button)
-  expect (shape(tab, ".stairs"), margin(tab), tab.stored(:local, "season")) == before
+  expect (stairs_in(tab), margin(tab), saved(tab)) == before
 }
 
 fn expect_a_day_late(tab: BrowserTab) {
   expect dates(tab) == ["Nov 25", "Dec 12", "Dec 26"]
-  expect shape(tab, ".stairs") == "M 0 18999 H 19 V 14999 H 36 V 11499 H 50 V 8999 H 56"
+  expect stairs_in(tab) == "M 0 18999 H 19 V 14999 H 36 V 11499 H 50 V 8999 H 56"
   expect margin(tab) == "$96,049.00" and tab.texts(css(".summary .waiting dd"))[0] == "$4,235.00"
   expect tab.texts(css(".advice .gain strong")) == ["+$10,150.00"]
   expect csv_row(tab, "2027-11-24") == "2027-11-24,189.99,11,0,0,0,2089.89,1461,forecast"
@@ -84,8 +87,7 @@ test "a typed price moves with its cut, even if it's the press that leaves its f
 
 test "seven clicks in one place start Overbought's cuts a week sooner" {
   tab = open_tab("/")
-  tab.click("Examples")
-  tab.click("Overbought")
+  choose_example(tab, "Overbought")
   expect margin(tab) == "$80,136.29" and tab.texts(css(".leftovers dd"))[0] == "1,329 units"
   place = tab.bounding_box(earlier)
   tab.hover(earlier)
@@ -161,7 +163,7 @@ test "a press in the middle of a drag moves the cuts that are drawn, and ends th
   tab.press_in(later, "enter")
   point_in(tab, ".prices", 30.0, 14000.0)
   tab.pointer_up()
-  expect shape(tab, ".stairs") == "M 0 20000 H 26 V 16000 H 41 V 12000 H 56"
+  expect stairs_in(tab) == "M 0 20000 H 26 V 16000 H 41 V 12000 H 56"
   tab.click("Undo")
   expect margin(tab) == "$117,160.00" and tab.is_disabled("Undo")
 }

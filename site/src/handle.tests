@@ -1,11 +1,10 @@
-import json
 import random
 import test_tabs { BoundingBox, BrowserTab, css, open_blank_tab }
 import ./calendar
 import ./demand { Curve }
 import ./frame { Point }
 import ./money { Price, Usd }
-import ./pages { enter, margin, open_with, point_in, shape }
+import ./pages { enter, margin, open_with, point_in, save_elsewhere, stairs_in }
 import ./samples { round_season, season_of }
 import ./season { Season }
 import ./staircase { Rules }
@@ -41,7 +40,7 @@ test "on a phone, a finger on the middle of a cut's dot drags that cut, and not 
   swipe(tab, "Cut 1", 0.0, 30.0)
   expect margin(tab) == "$102,279.00"
   swipe(tab, "Cut 1", -3.0 * day, 0.0)
-  expect shape(tab, ".stairs") == "M 0 18999 H 15 V 14999 H 21 V 14499 H 49 V 8999 H 56"
+  expect stairs_in(tab) == "M 0 18999 H 15 V 14999 H 21 V 14499 H 49 V 8999 H 56"
   expect margin(tab) == "$103,809.00"
   tab.press("ctrl+z")
   swipe(tab, "Cut 2", 0.0, 15.0 * dollar)
@@ -80,7 +79,7 @@ test "a press in reach of several dots takes the nearest, unless that's locked, 
   season = crowded_season(edit rng, today)
   tab = open_blank_tab()
   if is_finger { tab.add_touch_screen() }
-  tab.store(:local, "season", json.encode(season))
+  save_elsewhere(tab, season)
   tab.resize(320, 750)
   tab.visit("/")
 

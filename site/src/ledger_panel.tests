@@ -1,20 +1,20 @@
 import test_tabs { BrowserTab, css, open_tab, wait }
-import ./pages { enter, open_with, shape }
+import ./pages { enter, open_with, stairs_in }
 import ./samples { round_season, slow_season, three_weeks }
 
 with test_tabs
 
-fn figures(tab: BrowserTab, column: Int) -> List<Text> {
+fn cells_in(tab: BrowserTab, column: Int) -> List<Text> {
   tab.texts(css(".ledger tbody td:nth-child({column})"))
 }
 
 test "the ledger lists each step, and its totals lead to the shipment and the margin" {
   tab = open_with(round_season())
-  expect figures(tab, 1) == ["Opening price", "Cut 1", "Cut 2"]
-  expect figures(tab, 4) == ["20", "20", "16"]
-  expect figures(tab, 5) == ["186", "642", "912"]
-  expect figures(tab, 6) == ["0", "84", "112"]
-  expect figures(tab, 7) == ["$37,200.00", "$102,720.00", "$109,440.00"]
+  expect cells_in(tab, 1) == ["Opening price", "Cut 1", "Cut 2"]
+  expect cells_in(tab, 4) == ["20", "20", "16"]
+  expect cells_in(tab, 5) == ["186", "642", "912"]
+  expect cells_in(tab, 6) == ["0", "84", "112"]
+  expect cells_in(tab, 7) == ["$37,200.00", "$102,720.00", "$109,440.00"]
   expect tab.texts(css(".totals .sum div")) == [
     "Sold 1,740",
     "Left at New Year 260",
@@ -30,7 +30,7 @@ test "a price can be typed to the cent, and a day picked from those that are all
   tab = open_with(round_season())
   enter(tab, "Cut 1 in dollars", "157.37")
   tab.type("Day of cut 1", "Dec 1")
-  expect shape(tab, ".stairs") == "M 0 20000 H 25 V 15737 H 40 V 12000 H 56"
+  expect stairs_in(tab) == "M 0 20000 H 25 V 15737 H 40 V 12000 H 56"
   offered = tab.texts(css("[aria-label='Day of cut 1'] option"))
   expect offered.first() == "Nov 13" and offered.last() == "Dec 9"
 }
@@ -51,10 +51,10 @@ test "a price that breaks a rule is turned down, with the reason" {
 test "cuts can be removed until only the opening price is left" {
   tab = open_with(round_season())
   tab.click("Remove cut 1")
-  expect shape(tab, ".stairs") == "M 0 20000 H 40 V 12000 H 56"
+  expect stairs_in(tab) == "M 0 20000 H 40 V 12000 H 56"
   expect tab.value("Cut 1 in dollars") == "120.00" and tab.value("Day of cut 1") == "40"
   tab.click("Remove cut 1")
-  expect figures(tab, 7) == ["$112,000.00"] and tab.count(css(".ledger tbody button")) == 0
+  expect cells_in(tab, 7) == ["$112,000.00"] and tab.count(css(".ledger tbody button")) == 0
 }
 
 test "the totals show a loss as one" {
@@ -70,13 +70,13 @@ test "a price that's typed during Keep applying goes to the cut that it was type
   tab.type("Cut 3 in dollars", "100")
   wait(3s)
   tab.press("enter")
-  expect shape(tab, ".stairs").ends_with("H 49 V 10000 H 56")
+  expect stairs_in(tab).ends_with("H 49 V 10000 H 56")
 }
 
 test "the ledger covers closed and open days, and a locked step's row can't be changed" {
   tab = open_with(slow_season().with_sales(three_weeks))
-  expect figures(tab, 5)[0] == "100" and figures(tab, 7)[0] == "$18,999.00"
-  expect figures(tab, 6)[..2] == ["0", "0"]
+  expect cells_in(tab, 5)[0] == "100" and cells_in(tab, 7)[0] == "$18,999.00"
+  expect cells_in(tab, 6)[..2] == ["0", "0"]
   for field in ["Opening price in dollars", "Cut 1 in dollars", "Day of cut 1"] {
     expect tab.is_disabled(field)
   }

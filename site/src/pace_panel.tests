@@ -1,5 +1,5 @@
 import test_tabs { BrowserTab, css, open_tab }
-import ./pages { confirm_sales, enter, margin, open_with, sales_box }
+import ./pages { advice_in, confirm_sales, enter, margin, open_with, sales_box }
 import ./samples { slow_fortnight, slow_season, three_weeks }
 
 with test_tabs
@@ -7,28 +7,28 @@ with test_tabs
 const match_button = "Match traffic to sales"
 const cap_notice = "Some weeks were capped at 3,000 shoppers."
 
-fn figures(tab: BrowserTab) -> List<Text> { tab.texts(css(".pace dd")) }
+fn pace_in(tab: BrowserTab) -> List<Text> { tab.texts(css(".pace dd")) }
 fn weeks(tab: BrowserTab) -> Text { tab.texts(css(".traffic .visitors")).join(" ") }
 
 test "the pace follows the sales that are entered" {
   tab = open_tab("/")
-  expect figures(tab) == ["0", "0", "—"] and tab.is_disabled(match_button)
+  expect pace_in(tab) == ["0", "0", "—"] and tab.is_disabled(match_button)
   confirm_sales(tab, [6, 6, 6, 6, 6, 6, 6, 7, 5, 5, 6, 5, 5, 5])
-  expect figures(tab) == ["80", "80", "100%"]
+  expect pace_in(tab) == ["80", "80", "100%"]
   confirm_sales(tab, three_weeks)
-  expect figures(tab) == ["271", "322", "84.2%"] and margin(tab) == "$92,144.00"
+  expect pace_in(tab) == ["271", "322", "84.2%"] and margin(tab) == "$92,144.00"
   expect tab.is_visible("Today is Nov 27, and 21 days are closed.")
 }
 
 test "matching scales every week, and is one step to undo" {
   tab = open_tab("/")
   confirm_sales(tab, slow_fortnight)
-  expect margin(tab) == "$93,619.00" and figures(tab) == ["62", "80", "77.5%"]
+  expect margin(tab) == "$93,619.00" and pace_in(tab) == ["62", "80", "77.5%"]
 
   tab.click(match_button)
   expect weeks(tab) == "543 659 1,473 1,163 969 1,318 1,783 736" and not tab.is_visible(cap_notice)
-  expect margin(tab) == "$81,909.00" and figures(tab) == ["62", "62", "100%"]
-  expect tab.texts(css(".advice > p")) == ["Drop the Dec 25 cut.", "+$7,000.00 of margin"]
+  expect margin(tab) == "$81,909.00" and pace_in(tab) == ["62", "62", "100%"]
+  expect advice_in(tab) == ["Drop the Dec 25 cut.", "+$7,000.00 of margin"]
 
   tab.click("Undo")
   expect margin(tab) == "$93,619.00"
@@ -39,7 +39,7 @@ test "matching scales every week, and is one step to undo" {
 test "matching says so if it caps a week" {
   tab = open_tab("/")
   confirm_sales(tab, List.filled(7, 12))
-  expect figures(tab) == ["84", "42", "200%"]
+  expect pace_in(tab) == ["84", "42", "200%"]
   tab.click(match_button)
   expect weeks(tab) == "1,400 1,700 3,000 3,000 2,500 3,000 3,000 1,900"
     and tab.is_visible(cap_notice)

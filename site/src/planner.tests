@@ -3,7 +3,10 @@
 import json
 import test_tabs { BrowserTab, css, open_blank_tab, wait }
 import ./money { dollars }
-import ./pages { enter, hold, margin, open_with, point_in, shape }
+import ./pages {
+  enter, hold, hold_out_slider, margin, open_with, point_in, save_elsewhere, save_unheard, saved,
+  stairs_in,
+}
 import ./samples { round_market, round_season, season_of }
 
 with test_tabs
@@ -13,11 +16,11 @@ fn finish_drag(tab: BrowserTab, expected: Str) {
   point_in(tab, ".prices", 50.0, 9000.0)
   expect tab.count(css(".heat-map")) == 0
   tab.pointer_up()
-  expect shape(tab, ".stairs") == expected
+  expect stairs_in(tab) == expected
 
   shown = margin(tab)
   tab.reload()
-  expect shape(tab, ".stairs") == expected and margin(tab) == shown
+  expect stairs_in(tab) == expected and margin(tab) == shown
 }
 
 const one_cut = "M 0 20000 H 20 V 16000 H 56"
@@ -49,7 +52,7 @@ test "another tab that removes the held step ends its drag" {
   tab = open_with(round_season())
   hold(tab, "Cut 2", ".prices", 45.0, 12000.0)
   shorter = season_of([(0, 200), (20, 160)])
-  tab.store(:local, "season", json.encode(shorter))
+  save_elsewhere(tab, shorter)
   finish_drag(tab, one_cut)
 }
 
@@ -64,14 +67,9 @@ test "an arrow key moves a cut that's still being added, and ends its drag" {
 test "a slider stops Keep applying as soon as it's moved" {
   tab = open_with(Preset.too_deep.season())
   tab.click("Keep applying")
-  tab.point_at("Could afford it, but hold out", 200.0, 8.0)
+  tab.point_at(hold_out_slider, 200.0, 8.0)
   tab.pointer_down()
   expect tab.is_visible("Keep applying") and not tab.is_visible("Stop")
-}
-
-// A tab that's frozen, or in the back/forward cache, doesn't hear of another's saves.
-fn save_unheard(tab: BrowserTab, season: Season) {
-  tab.store(:local, "season", json.encode(season), is_heard: false)
 }
 
 test "a key in a tab that has missed another's work doesn't erase it" {
@@ -105,7 +103,7 @@ fn make(tab: BrowserTab, kind: Edit) {
       hold(tab, "Cut 1", ".prices", 30.0, 14000.0)
       tab.pointer_up()
     }
-    :slider => tab.type("Could afford it, but hold out", "100")
+    :slider => tab.type(hold_out_slider, "100")
     :field => enter(tab, "Cost each, $", "71")
     :ledger => enter(tab, "Cut 1 in dollars", "150")
     :add => tab.click("Add a cut")
@@ -129,9 +127,9 @@ fn expect_saved_unless_behind(kind: Edit, has_missed: Bool) {
   tab.click("Undo")
 
   if has_missed { save_unheard(tab, round_season(units: 777)) }
-  before = tab.stored(:local, "season")
+  before = saved(tab)
   make(tab, kind)
-  expect (tab.stored(:local, "season") == before) == has_missed
+  expect (saved(tab) == before) == has_missed
   expect tab.is_visible(missed_notice) == has_missed
   if has_missed {
     expect tab.value("Units") == "777" and tab.is_disabled("Undo") and tab.is_disabled("Redo")
@@ -166,7 +164,7 @@ test "changes that couldn't be saved aren't taken for another tab's" {
   tab.set_storage_full(false)
   tab.press_in("Cut 2", "right")
   tab.reload()
-  expect shape(tab, ".stairs") == "M 0 20000 H 21 V 16000 H 41 V 12000 H 56"
+  expect stairs_in(tab) == "M 0 20000 H 21 V 16000 H 41 V 12000 H 56"
 }
 
 type Control = step | floor | knot | week | slider
@@ -178,7 +176,7 @@ table place(control: Control) -> (Str, F64, F64) {
   :floor  => ("Floor line", 14.0, -140.0)
   :knot   => ("Share who would pay $160.00", 60.0, 14.0)
   :week   => ("Shoppers in the week of Nov 13", 14.0, -40.0)
-  :slider => ("Could afford it, but hold out", 200.0, 8.0)
+  :slider => (hold_out_slider, 200.0, 8.0)
 }
 
 type Pointer = mouse | finger
@@ -197,7 +195,7 @@ fn Pointer.let_go(self, tab: BrowserTab) {
   if self == :finger { tab.finger_up() } else { tab.pointer_up() }
 }
 
-fn slide(tab: BrowserTab, control: Control, pointer: Pointer = :finger) {
+fn start_moving(tab: BrowserTab, control: Control, pointer: Pointer = :finger) {
   (target, x, y) = place(control)
   pointer.press(tab, target)
   pointer.move(tab, target, x, y)
@@ -208,7 +206,7 @@ test "however a gesture ends, it's either saved or dropped, and the advice can b
   (control, ending) = (Control.all[each(0..Control.all.size)], Ending.all[each(0..Ending.all.size)])
   tab = open_with(round_season())
   before = margin(tab)
-  slide(tab, control)
+  start_moving(tab, control)
   during = margin(tab)
   expect during != before
   match ending {
@@ -222,8 +220,8 @@ test "however a gesture ends, it's either saved or dropped, and the advice can b
 
   expected = if ending == :let_go { during } else { before }
   expect margin(tab) == expected and tab.is_enabled("Apply")
-  saved = json.try_decode<Season>(tab.stored(:local, "season") else "")
-  expect saved.map(season => dollars(season.margin())) == expected
+  kept = json.try_decode<Season>(saved(tab) else "")
+  expect kept.map(season => dollars(season.margin())) == expected
 }
 
 type Drop = escape | undo | redo | leave
@@ -244,7 +242,7 @@ fn drop_by(tab: BrowserTab, means: Drop) {
 fn traces(tab: BrowserTab) -> List<Text> {
   tab.texts(css(".summary dd, .waiting-panel strong"))
     + List.filled_by(3, i => tab.value(css(".waiting-panel label:nth-of-type({i + 1}) input")))
-    + [tab.stored(:local, "season") else ""]
+    + [saved(tab) else ""]
 }
 
 // Moves on and lets go, and expects none of that to show.
@@ -265,7 +263,7 @@ test "however a gesture is dropped, the rest of its press leaves no trace, and t
   tab.focus("Copy link")
   before = traces(tab)
   for means in Drop.all {
-    slide(tab, control, pointer)
+    start_moving(tab, control, pointer)
     expect traces(tab) != before
     drop_by(tab, means)
     expect_ignored(tab, control, pointer, before)
@@ -277,7 +275,7 @@ test "however a gesture is dropped, the rest of its press leaves no trace, and t
     expect_ignored(tab, control, pointer, before)
   }
 
-  slide(tab, control, pointer)
+  start_moving(tab, control, pointer)
   pointer.let_go(tab)
   expect traces(tab).last() != before.last()
   tab.click("Undo")
@@ -292,9 +290,9 @@ test "another tab's season drops any gesture, and the rest of its press leaves t
   newer = Season { ..round_season(), market: round_market(hold_out: 45) }
   tab = open_with(newer)
   expected = traces(tab)
-  tab.store(:local, "season", json.encode(round_season()))
-  slide(tab, control, pointer)
-  tab.store(:local, "season", json.encode(newer))
+  save_elsewhere(tab, round_season())
+  start_moving(tab, control, pointer)
+  save_elsewhere(tab, newer)
   expect_ignored(tab, control, pointer, expected)
 }
 
@@ -304,9 +302,9 @@ test "a second pointer can't save a gesture that's then dropped" {
   tab = open_with(round_season())
   before = traces(tab)
   for other in Control.all.filter(control => control != first) {
-    slide(tab, first, :mouse)
+    start_moving(tab, first, :mouse)
     during = traces(tab)
-    slide(tab, other, :finger)
+    start_moving(tab, other, :finger)
     tab.finger_up()
     expect traces(tab) == during
     tab.press("escape")
@@ -321,7 +319,7 @@ test "a finger that's interrupted doesn't end another pointer's drag" {
   tab.cancel_touch()
   point_in(tab, ".prices", 27.0, 16000.0)
   tab.pointer_up()
-  expect shape(tab, ".stairs") == "M 0 20000 H 27 V 16000 H 40 V 12000 H 56"
+  expect stairs_in(tab) == "M 0 20000 H 27 V 16000 H 40 V 12000 H 56"
 }
 
 test "Undo works in a browser that has never been able to save" {

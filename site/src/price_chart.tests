@@ -1,5 +1,5 @@
 import test_tabs { BrowserTab, css, open_tab }
-import ./pages { enter, hold, is_at, margin, open_with, point_in, shape }
+import ./pages { enter, hold, is_at, margin, open_with, point_in, shape, stairs_in }
 import ./presets { Preset }
 import ./samples { round_season, season_of, slow_season, three_weeks }
 
@@ -7,12 +7,10 @@ with test_tabs
 
 const untouched = "M 0 20000 H 20 V 16000 H 40 V 12000 H 56"
 
-fn stairs(tab: BrowserTab) -> Text { shape(tab, ".stairs") }
-
 test "the figures follow a dragged step, and the whole drag is one step to undo" {
   tab = open_with(round_season())
   hold(tab, "Cut 1", ".prices", 30.0, 14000.0)
-  expect stairs(tab) == "M 0 20000 H 30 V 14499 H 40 V 12000 H 56"
+  expect stairs_in(tab) == "M 0 20000 H 30 V 14499 H 40 V 12000 H 56"
   expect tab.texts(css(".date")) == ["Dec 6"] and margin(tab) != "$117,160.00"
   point_in(tab, ".prices", 21.0, 16000.0)
   expect tab.texts(css(".difference")) == ["−$2,200.00 from this move"]
@@ -21,17 +19,17 @@ test "the figures follow a dragged step, and the whole drag is one step to undo"
   // A day's wait swaps 30 sales at $160 for 10 at $200, and sends 20 more units to clearance.
   expect margin(tab) == "$114,960.00"
   tab.click("Undo")
-  expect stairs(tab) == untouched and tab.is_disabled("Undo")
+  expect stairs_in(tab) == untouched and tab.is_disabled("Undo")
   tab.click("Redo")
   tab.reload()
-  expect stairs(tab) == "M 0 20000 H 21 V 16000 H 40 V 12000 H 56"
+  expect stairs_in(tab) == "M 0 20000 H 21 V 16000 H 40 V 12000 H 56"
 }
 
 test "a step that's dragged off the chart stops at the floor and the minimum gap" {
   tab = open_with(round_season())
   hold(tab, "Cut 2", ".prices", 2.0, 3000.0)
   tab.pointer_up()
-  expect stairs(tab) == "M 0 20000 H 20 V 16000 H 27 V 8000 H 56"
+  expect stairs_in(tab) == "M 0 20000 H 20 V 16000 H 27 V 8000 H 56"
 }
 
 test "a tread changes only the price, and a riser only the day" {
@@ -44,13 +42,13 @@ test "a tread changes only the price, and a riser only the day" {
   tab.pointer_down()
   point_in(tab, ".prices", 45.0, 9000.0)
   tab.pointer_up()
-  expect stairs(tab) == "M 0 20000 H 20 V 15499 H 45 V 12000 H 56"
+  expect stairs_in(tab) == "M 0 20000 H 20 V 15499 H 45 V 12000 H 56"
 }
 
 test "a click on a step changes nothing" {
   tab = open_with(round_season())
   tab.click("Cut 1")
-  expect stairs(tab) == untouched and tab.is_disabled("Undo")
+  expect stairs_in(tab) == untouched and tab.is_disabled("Undo")
 }
 
 test "Escape or Undo drops a drag, and the rest of it is ignored" {
@@ -60,7 +58,7 @@ test "Escape or Undo drops a drag, and the rest of it is ignored" {
   tab.press(key)
   point_in(tab, ".prices", 31.0, 14000.0)
   tab.pointer_up()
-  expect stairs(tab) == untouched and tab.is_disabled("Undo")
+  expect stairs_in(tab) == untouched and tab.is_disabled("Undo")
 }
 
 test "a second finger is ignored, and an interrupted touch leaves no trace" {
@@ -71,18 +69,18 @@ test "a second finger is ignored, and an interrupted touch leaves no trace" {
   tab.finger_move(chart, 25.0, -16000.0)
   tab.finger_move(chart, 50.0, -9000.0, finger: 2)
   tab.finger_up(finger: 2)
-  expect stairs(tab) == "M 0 20000 H 25 V 16000 H 40 V 12000 H 56"
+  expect stairs_in(tab) == "M 0 20000 H 25 V 16000 H 40 V 12000 H 56"
   tab.cancel_touch()
-  expect stairs(tab) == untouched
+  expect stairs_in(tab) == untouched
 }
 
 test "the floor pushes steps up, and they come back if it's lowered in the same drag" {
   tab = open_with(round_season())
   hold(tab, "Floor line", ".prices", 6.0, 17000.0)
-  expect stairs(tab) == "M 0 20000 H 20 V 17000 H 56"
+  expect stairs_in(tab) == "M 0 20000 H 20 V 17000 H 56"
   point_in(tab, ".prices", 6.0, 10000.0)
   tab.pointer_up()
-  expect stairs(tab) == untouched and shape(tab, "path.floor") == "M 0 10000 H 56"
+  expect stairs_in(tab) == untouched and shape(tab, "path.floor") == "M 0 10000 H 56"
   expect tab.texts(css(".floor-label")) == ["Floor $100.00"]
 }
 
@@ -111,7 +109,7 @@ test "a change in another tab ends this one's drag, and can't be undone from her
   hold(tab, "Cut 1", ".prices", 30.0, 14000.0)
   other.press_in("Cut 2", "right")
   tab.pointer_up()
-  expect stairs(tab) == "M 0 20000 H 21 V 16000 H 41 V 12000 H 56" and tab.is_disabled("Undo")
+  expect stairs_in(tab) == "M 0 20000 H 21 V 16000 H 41 V 12000 H 56" and tab.is_disabled("Undo")
 }
 
 test "the page goes on working when the browser can't save" {
@@ -119,7 +117,7 @@ test "the page goes on working when the browser can't save" {
   tab.set_storage_full(true)
   tab.press_in("Cut 1", "right")
   tab.press("right")
-  expect stairs(tab) == "M 0 20000 H 22 V 16000 H 40 V 12000 H 56"
+  expect stairs_in(tab) == "M 0 20000 H 22 V 16000 H 40 V 12000 H 56"
 }
 
 test "pressing under a step adds the cut that was offered, and dragging on is part of that" {
@@ -127,12 +125,12 @@ test "pressing under a step adds the cut that was offered, and dragging on is pa
   point_in(tab, ".prices", 30.0, 14000.0)
   expect tab.texts(css(".offer")) == ["$139.99 on Dec 6"]
   tab.pointer_down()
-  expect stairs(tab) == "M 0 20000 H 20 V 16000 H 30 V 13999 H 40 V 12000 H 56"
+  expect stairs_in(tab) == "M 0 20000 H 20 V 16000 H 30 V 13999 H 40 V 12000 H 56"
   point_in(tab, ".prices", 32.0, 13000.0)
   tab.pointer_up()
-  expect stairs(tab) == "M 0 20000 H 20 V 16000 H 32 V 12999 H 40 V 12000 H 56"
+  expect stairs_in(tab) == "M 0 20000 H 20 V 16000 H 32 V 12999 H 40 V 12000 H 56"
   tab.click("Undo")
-  expect stairs(tab) == untouched and tab.count(css(".offer")) == 0
+  expect stairs_in(tab) == untouched and tab.count(css(".offer")) == 0
 }
 
 test "nothing is offered or added where a cut would break a rule" {
@@ -142,7 +140,7 @@ test "nothing is offered or added where a cut would break a rule" {
   expect tab.count(css(".offer")) == 0
   tab.pointer_down()
   tab.pointer_up()
-  expect stairs(tab) == untouched
+  expect stairs_in(tab) == untouched
 }
 
 test "the button adds cuts until there's no room" {
@@ -160,9 +158,9 @@ test "the button adds cuts until there's no room" {
 test "Delete removes a cut, but not the opening price" {
   tab = open_with(round_season())
   tab.press_in("Opening price", "delete")
-  expect stairs(tab) == untouched
+  expect stairs_in(tab) == untouched
   tab.press_in("Cut 2", "delete")
-  expect stairs(tab) == "M 0 20000 H 20 V 16000 H 56"
+  expect stairs_in(tab) == "M 0 20000 H 20 V 16000 H 56"
 }
 
 test "a press with Control, or with the other button, picks nothing up" {
@@ -170,16 +168,16 @@ test "a press with Control, or with the other button, picks nothing up" {
   tab.right_click("Cut 1")
   tab.key_down("ctrl")
   hold(tab, "Cut 1", ".prices", 30.0, 14000.0)
-  expect stairs(tab) == untouched
+  expect stairs_in(tab) == untouched
 }
 
 test "leaving the window drops a drag" {
   tab = open_with(round_season())
   hold(tab, "Cut 1", ".prices", 30.0, 14000.0)
-  expect stairs(tab) != untouched
+  expect stairs_in(tab) != untouched
   tab.hide()
   tab.show()
-  expect stairs(tab) == untouched
+  expect stairs_in(tab) == untouched
 }
 
 test "the dots and the holidays are where their days and prices say" {
@@ -196,14 +194,14 @@ test "Undo in the middle of a drag leaves the change before it alone" {
   tab.press_in("Cut 2", "right")
   hold(tab, "Cut 1", ".prices", each(20.0, 30.0), 16000.0)
   tab.press("ctrl+z")
-  expect stairs(tab) == "M 0 20000 H 20 V 16000 H 41 V 12000 H 56"
+  expect stairs_in(tab) == "M 0 20000 H 20 V 16000 H 41 V 12000 H 56"
 }
 
 test "a finger on the open chart adds no cut" {
   tab = open_with(round_season())
   tab.finger_down(css(".prices .plot > svg"), 30.0, -14000.0)
   tab.finger_up()
-  expect stairs(tab) == untouched
+  expect stairs_in(tab) == untouched
 }
 
 fn with_cut_2_at(price: Str) -> BrowserTab {
@@ -281,7 +279,7 @@ test "one drag reaches the far end of the heat map, though the pointer has to le
 
 test "a locked step looks it, and no key changes it" {
   tab = open_with(slow_season().with_sales(three_weeks))
-  before = stairs(tab)
+  before = stairs_in(tab)
   expect tab.texts(css(".ticket.locked")) == ["$189.99", "$149.99"]
   expect tab.attribute("Cut 1", "aria-valuetext") == "$149.99 from Nov 24, locked"
   for step in ["Opening price", "Cut 1"] {
@@ -290,12 +288,12 @@ test "a locked step looks it, and no key changes it" {
     }
   }
 
-  expect stairs(tab) == before and tab.is_disabled("Undo")
+  expect stairs_in(tab) == before and tab.is_disabled("Undo")
 }
 
 test "a locked step can't be picked up by its dot or its edges, nor a cut added on a closed day" {
   tab = open_with(slow_season().with_sales(three_weeks))
-  before = stairs(tab)
+  before = stairs_in(tab)
   for dot in ["Opening price", "Cut 1"] {
     hold(tab, dot, ".prices", 25.0, 13_500.0)
     expect tab.count(css(".heat-map, .held")) == 0
@@ -311,13 +309,13 @@ test "a locked step can't be picked up by its dot or its edges, nor a cut added 
     tab.pointer_up()
   }
 
-  expect stairs(tab) == before and tab.is_disabled("Undo")
+  expect stairs_in(tab) == before and tab.is_disabled("Undo")
 }
 
 test "the floor's line stops at the last closed day's price" {
   tab = open_with(slow_season().with_sales(three_weeks))
   hold(tab, "Floor line", ".prices", 6.0, 19_000.0)
   tab.pointer_up()
-  expect stairs(tab) == "M 0 18999 H 18 V 14999 H 56"
+  expect stairs_in(tab) == "M 0 18999 H 18 V 14999 H 56"
     and shape(tab, "path.floor") == "M 0 14999 H 56"
 }

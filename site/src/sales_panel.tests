@@ -1,7 +1,10 @@
 import json
 import random
 import test_tabs { BrowserTab, css, open_tab, role }
-import ./pages { confirm_sales, confirm_text, csv_row, enter, hold, margin, open_with, sales_box }
+import ./pages {
+  advice_in, confirm_sales, confirm_text, copied_link, csv_row, enter, hold, margin, open_with,
+  sales_box, save_unheard, saved,
+}
 import ./samples { round_season, slow_fortnight }
 
 with test_tabs
@@ -16,7 +19,7 @@ test "entering the forecast's own sales keeps its figures, and changes the sugge
   expect standing_in(tab) == "Today is Nov 20, and 14 days are closed."
   expect tab.texts(css(".summary dt + dd")) == ["$94,969.00", "Dec 23", "0 units", "$3,560.00"]
   expect tab.is_visible("964 buyers turned away")
-  expect tab.texts(css(".advice > p")) == [
+  expect advice_in(tab) == [
     "Bring the Dec 11 cut forward to Nov 29, and make it $134.99 instead of $114.99.",
     "+$8,285.00 of margin",
   ]
@@ -38,9 +41,7 @@ test "closed days remember their cut through a new plan, a reload, a link and a 
   confirm_sales(tab, slow_fortnight)
   tab.type("Day of cut 1", "Nov 26")
   tab.reload()
-  tab.click("Copy link")
-  (_, some(fragment)) = (tab.copied() else "").cut('#') else panic("no link was copied")
-  for shown in [tab, open_tab("/#{fragment}", browser: "friend")] {
+  for shown in [tab, open_tab(copied_link(tab), browser: "friend")] {
     expect margin(shown) == "$93,374.00" and shown.value(sales_box) == entry.text_of(slow_fortnight)
     expect csv_row(shown, "2027-11-24").starts_with("2027-11-24,189.99,24,0,13,0,")
   }
@@ -77,11 +78,11 @@ test "a refused entry names its first line at fault, changes nothing, and is kep
   )
   tab = open_tab("/")
   confirm_sales(tab, slow_fortnight)
-  saved = tab.stored(:local, "season")
+  before = saved(tab)
   confirm_text(tab, text)
   expect tab.texts(css(".sales [role=alert]")) == ["{reason} Nothing was changed."]
   expect tab.value(sales_box) == text and margin(tab) == "$93,619.00"
-  expect tab.stored(:local, "season") == saved
+  expect saved(tab) == before
 
   confirm_sales(tab, [5])
   expect tab.count(css(".sales [role=alert]")) == 0
@@ -121,19 +122,19 @@ test "unconfirmed text outlasts other changes, but not another tab's sales" {
 
 test "an entry in a tab that has missed another's work doesn't erase it, and can be tried again" {
   tab = open_with(round_season())
-  tab.store(:local, "season", json.encode(round_season(units: 777)), is_heard: false)
+  save_unheard(tab, round_season(units: 777))
   confirm_sales(tab, [7, 8])
   expect standing_in(tab) == "No day is closed yet." and tab.value(sales_box) == "7\n8"
   tab.click("Confirm sales")
-  expect tab.stored(:local, "season") == json.encode(round_season(units: 777).with_sales([7, 8]))
+  expect saved(tab) == json.encode(round_season(units: 777).with_sales([7, 8]))
 }
 
 test "a tab that hasn't heard that a day has closed can't change its price" {
   tab = open_with(round_season())
-  closed = json.encode(round_season().with_sales([7]))
-  tab.store(:local, "season", closed, is_heard: false)
+  closed = round_season().with_sales([7])
+  save_unheard(tab, closed)
   tab.press_in("Opening price", "down")
-  expect tab.stored(:local, "season") == closed and tab.value(sales_box) == "7"
+  expect saved(tab) == json.encode(closed) and tab.value(sales_box) == "7"
 }
 
 test "a season that was saved before there were closed days opens with none" {

@@ -136,9 +136,9 @@ test "those who have held out since a closed day are served before the ones who 
   expect season.billed_holdouts() == billed
 }
 
-// The ticket's rules, played a day at a time with running totals. It shares no working with
-// `crowds`. Each day has its units sold, those of them who came back and who held out, and those
-// turned away.
+// README.md's rules for the forecast, played a day at a time with running totals. It shares no
+// working with `crowds`. Each day has its units sold, those of them who came back and who held out,
+// and those turned away.
 fn model(season: Season, are_newcomers_eager: Bool) -> List<(Int, Int, Int, Int)> {
   Season { shipment, market, stairs, closed } = season
   prices = List.filled_by(56, day => stairs.step_on(day).price)
@@ -193,7 +193,7 @@ fn model(season: Season, are_newcomers_eager: Bool) -> List<(Int, Int, Int, Int)
   days
 }
 
-fn figures(forecast: Forecast) -> List<(Int, Int, Int, Int)> {
+fn daily_counts(forecast: Forecast) -> List<(Int, Int, Int, Int)> {
   forecast.days.map(
     day => (day.units(), Int(day.sold.came_back), Int(day.sold.held_out), day.turned_away())
   )
@@ -204,8 +204,8 @@ test "a season that's under way sells as a plain model does, with or without new
 ) {
   season = parts.build()
   eager = season.played(Waiting { ..season.market.waiting, hold_out: 0 })
-  expect figures(season.forecast()) == model(season, false)
-  expect figures(eager) == model(season, true)
+  expect daily_counts(season.forecast()) == model(season, false)
+  expect daily_counts(eager) == model(season, true)
   expect season.waiting_bill().holdout_cost == eager.margin - season.margin()
 }
 

@@ -1,6 +1,6 @@
 import json
 import test_tabs { open_tab, role }
-import ./pages { margin, open_with }
+import ./pages { choose_example, copied_link, margin, open_with, saved }
 import ./presets { Preset }
 import ./samples { round_season }
 
@@ -8,9 +8,7 @@ with test_tabs
 
 test "a copied link opens the same season for someone else, whose changes outlast a reload" {
   tab = open_with(round_season())
-  tab.click("Copy link")
-  (_, some(fragment)) = (tab.copied() else "").cut('#') else panic("no link was copied")
-  friend = open_tab("/#{fragment}", browser: "friend")
+  friend = open_tab(copied_link(tab), browser: "friend")
   expect margin(friend) == "$117,160.00"
 
   friend.press_in("Cut 1", "right")
@@ -45,14 +43,13 @@ test "no link or example replaces the planner's own work until she agrees" {
   if is_link {
     tab.visit("/#{export.fragment(example.season())}")
   } else {
-    tab.click("Examples")
-    tab.click(example.title)
+    choose_example(tab, example.title)
   }
 
-  expect tab.stored(:local, "season") == json.encode(mine) and tab.count(role(:dialog)) == 1
+  expect saved(tab) == json.encode(mine) and tab.count(role(:dialog)) == 1
   tab.click(answer)
   kept = if answer == "Open it" { example.season() } else { mine }
-  expect tab.stored(:local, "season") == json.encode(kept) and tab.count(role(:dialog)) == 0
+  expect saved(tab) == json.encode(kept) and tab.count(role(:dialog)) == 0
 }
 
 test "a link that was cut short says so, and changes nothing" {

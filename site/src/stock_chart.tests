@@ -1,4 +1,4 @@
-import test_tabs { css }
+import test_tabs { BrowserTab, css }
 import ./pages { is_at, open_with, shape }
 import ./samples { round_season }
 
@@ -29,12 +29,18 @@ test "selling out is marked on both charts, and later buyers are turned away" {
   expect shape(tab, ".bars.turned_away").starts_with("M 27.1 20 v 10 h 0.8 V 20 Z M 28.1 0 v 30 ")
 }
 
+const pointing = css(".pointing")
+
+// How many pixels across the chart a day's middle is.
+fn middle_of(tab: BrowserTab, day: Int) -> F64 {
+  (F64(day) + 0.5) * tab.bounding_box(pointing).width / 56.0
+}
+
 test "pointing at a day reads it out, until the pointer leaves" {
   tab = open_with(round_season(units: 500))
-  day_width = tab.bounding_box(css(".pointing")).width / 56.0
-  tab.point_at(css(".pointing"), 20.5 * day_width, 10.0)
+  tab.point_at(pointing, middle_of(tab, 20), 10.0)
   expect tab.texts(css(".readout")) == ["Nov 26 at $160.00: 114 sold (84 had waited), 200 left"]
-  tab.point_at(css(".pointing"), 27.5 * day_width, 10.0)
+  tab.point_at(pointing, middle_of(tab, 27), 10.0)
   expect tab.texts(css(".readout")) == ["Dec 3 at $160.00: 20 sold, 10 turned away, 0 left"]
   tab.hover(css("h1"))
   expect tab.texts(css(".readout")) == ["Point at a day to read it."]
@@ -62,8 +68,7 @@ test "the sold-out flag stands where the line reaches zero" {
 
 test "a tap on the sell-out day counts only the waiters who were served" {
   tab = open_with(round_season(units: 186 + 642 + 50))
-  day_width = tab.bounding_box(css(".pointing")).width / 56.0
-  tab.finger_down(css(".pointing"), 40.5 * day_width, 10.0)
+  tab.finger_down(pointing, middle_of(tab, 40), 10.0)
   tab.finger_up()
   expect tab.texts(css(".readout"))
     == ["Dec 16 at $120.00: 50 sold (50 had waited), 112 turned away, 0 left"]
@@ -76,10 +81,9 @@ test "closed days have bars of their own, and read out as actual" {
   expect shape(tab, ".stock-line").starts_with("M 0 2000 L 1 1850 L 2 1850 L 3 1843 L 4 1833 ")
   expect tab.texts(css(".legend li"))[0] == "Actually sold"
 
-  day_width = tab.bounding_box(css(".pointing")).width / 56.0
-  tab.point_at(css(".pointing"), 2.5 * day_width, 10.0)
+  tab.point_at(pointing, middle_of(tab, 2), 10.0)
   expect tab.texts(css(".readout")) == ["Nov 8 at $200.00: 7 sold (actual), 1,843 left"]
-  tab.point_at(css(".pointing"), 3.5 * day_width, 10.0)
+  tab.point_at(pointing, middle_of(tab, 3), 10.0)
   expect tab.texts(css(".readout")) == ["Nov 9 at $200.00: 10 sold, 1,833 left"]
 }
 

@@ -1,5 +1,5 @@
 import test_tabs { css }
-import ./pages { enter, margin, open_with, shape }
+import ./pages { enter, margin, open_with, stairs_in }
 import ./samples { round_season, slow_season, three_weeks }
 
 with test_tabs
@@ -28,7 +28,7 @@ test "a rule that it breaks moves it, and says so" {
   enter(tab, "Days between cuts", "25")
   expect tab.is_visible(refit_notice)
   enter(tab, "Price floor, $", "125.50")
-  expect shape(tab, ".stairs") == "M 0 20000 H 25 V 16000 H 50 V 12550 H 56"
+  expect stairs_in(tab) == "M 0 20000 H 25 V 16000 H 50 V 12550 H 56"
   tab.click("Undo")
   expect tab.value("Price floor, $") == "80.00"
 }
@@ -82,10 +82,10 @@ test "a rule or a shipment that the closed days break is turned down, with the r
 test "a rule that the closed days just keep moves or drops the cuts that are still to come" {
   tab = open_with(slow_season().with_sales(three_weeks))
   enter(tab, "Days between cuts", "18")
-  expect shape(tab, ".stairs") == "M 0 18999 H 18 V 14999 H 36 V 11499 H 54 V 8999 H 56"
+  expect stairs_in(tab) == "M 0 18999 H 18 V 14999 H 36 V 11499 H 54 V 8999 H 56"
   expect margin(tab) == "$93,299.00"
   tab.click("Undo")
   enter(tab, "Price floor, $", "149.99")
-  expect shape(tab, ".stairs") == "M 0 18999 H 18 V 14999 H 56"
+  expect stairs_in(tab) == "M 0 18999 H 18 V 14999 H 56"
   expect margin(tab) == "$99,121.51" and tab.texts(css(".summary .leftovers dd"))[0] == "251 units"
 }

@@ -1,13 +1,12 @@
 import test_tabs { css, open_tab, role, wait }
-import ./pages { enter, margin, open_with }
+import ./pages { choose_example, enter, margin, open_with }
 import ./samples { round_season }
 
 with test_tabs
 
 test "an example replaces the season, and Undo brings it back" {
   tab = open_with(round_season())
-  tab.click("Examples")
-  tab.click("Overbought")
+  choose_example(tab, "Overbought")
   expect tab.is_visible("Open “Overbought”?")
   tab.click("Open it")
   expect tab.is_focused("Examples")
@@ -27,8 +26,7 @@ test "an icon button says what it does when the pointer rests on it" {
 
 test "looking at an example and reloading doesn't cost the planner her season" {
   tab = open_with(round_season())
-  tab.click("Examples")
-  tab.click("Overbought")
+  choose_example(tab, "Overbought")
   tab.reload()
   expect margin(tab) == "$117,160.00"
 }
@@ -36,24 +34,21 @@ test "looking at an example and reloading doesn't cost the planner her season" {
 test "one example opens over another without a question" {
   tab = open_tab("/")
   for (title, units) in [("Overbought", "3200"), ("Deal hunters", "2600")] {
-    tab.click("Examples")
-    tab.click(title)
+    choose_example(tab, title)
     expect tab.value("Units") == units
   }
 }
 
 test "the question's title is clear of its text" {
   tab = open_with(round_season())
-  tab.click("Examples")
-  tab.click("Overbought")
+  choose_example(tab, "Overbought")
   wait(1s)
   expect not tab.bounding_box(css("dialog h2")).overlaps(tab.bounding_box(css("dialog p")))
 }
 
 test "the question says that a reload or another tab's change ends Undo" {
   tab = open_with(round_season())
-  tab.click("Examples")
-  tab.click("Overbought")
+  choose_example(tab, "Overbought")
   expect tab.has_text(
     css("dialog"),
     "until you close or reload this page, or make a change in another tab",
@@ -64,8 +59,7 @@ test "Undo brings back a replaced season after a thousand more changes, and Redo
   set_time_limit(15m)
   tab = open_tab("/")
   enter(tab, "Cut 1 in dollars", "142.50")
-  tab.click("Examples")
-  tab.click("Overbought")
+  choose_example(tab, "Overbought")
   tab.click("Open it")
   tab.focus("Cut 1")
   for _ in 0..500 {

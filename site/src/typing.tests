@@ -1,5 +1,5 @@
 import test_tabs { BrowserTab, css, open_tab }
-import ./pages { confirm_sales, enter, entries, margin, sales_box, shape }
+import ./pages { choose_example, confirm_sales, enter, entries, margin, sales_box, stairs_in }
 
 with test_tabs
 
@@ -52,7 +52,7 @@ fn confirm(tab: BrowserTab, field: Str) {
 // What's in each field but one, and the season that's shown.
 fn shown(tab: BrowserTab, except: Str = "") -> List<Text> {
   entries.filter(entry => entry.0 != except).map(entry => tab.value(entry.0))
-    + [margin(tab), shape(tab, ".stairs")]
+    + [margin(tab), stairs_in(tab)]
 }
 
 test "in a field with no typing to confirm, the keys do just what Undo and Redo do" {
@@ -178,8 +178,7 @@ test "the browser's own Undo reaches no field from behind a question" {
   tab = open_tab("/")
   enter(tab, "Units", "1700")
   before = shown(tab)
-  tab.click("Examples")
-  tab.click("Overbought")
+  choose_example(tab, "Overbought")
   tab.press(undo_key)
   tab.click("Keep mine")
   expect shown(tab) == before
