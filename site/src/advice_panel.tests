@@ -222,22 +222,23 @@ fn press_apply(tab: BrowserTab, is_finger: Bool) {
 test "whatever field is being typed in, a press applies what it showed, or nothing and says so" {
   set_time_limit(4m)
   is_finger = each(false, true)
+  confirmed = open_tab("/", browser: "confirmed")
   for (field, text) in entries.filter(entry => entry.0 != sales_box) {
     // This is the season that the typing makes by itself.
-    confirmed = open_tab("/", browser: "confirmed {field}")
     enter(confirmed, field, text)
+    expected = saved(confirmed)
+    confirmed.click("Undo")
 
     tab = open_tab("/", browser: field)
     tab.type(field, text)
     press_apply(tab, is_finger)
-    expect saved(tab) == saved(confirmed)
+    expect saved(tab) == expected
     expect tab.has_text(not_applied, "what you typed")
 
     shown = shape(tab, ".suggested")
     press_apply(tab, is_finger)
     expect stairs_in(tab) == shown and tab.count(not_applied) == 0
     tab.close()
-    confirmed.close()
   }
 }
 

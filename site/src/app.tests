@@ -132,24 +132,31 @@ test "a saved season that can't be read is set aside by the next change, and not
   expect tab.value("Day of cut 1") == "19" and not tab.is_visible(unreadable_notice)
 }
 
-// Where a panel's chart is, in windows of each width. A digit is wider than the step between them.
-fn tops(tab: BrowserTab, panel: Str) -> List<(Int, F64)> {
+// Where the charts are, in windows of each width. A digit is wider than the step between them.
+fn tops(tab: BrowserTab) -> List<(Int, List<F64>)> {
   List.filled_by(84, i => 360 + 8 * i).map(width => {
     tab.resize(width, 3500)
-    (width, tab.bounding_box(css("{panel} .plot > svg")).y)
+    charts = tab.bounding_boxes(css(":is(.prices, .demand, .traffic) .plot > svg"))
+    (width, charts.map(chart => chart.y))
   })
 }
 
 test "no chart moves while one of its dots is dragged, at any width" {
   set_time_limit(4m)
-  (dot, panel, x, y) = each(
+  tab = open_tab("/")
+  at_rest = tops(tab)
+  for chart, (dot, panel, x, y) in [
     ("Cut 1", ".prices", 30.0, 13_000.0),
     ("Share who would pay $160.00", ".demand", 100.0, 16_000.0),
     ("Shoppers in the week of Dec 18", ".traffic", 45.5, 0.0),
-  )
-  tab = open_tab("/")
-  at_rest = tops(tab, panel)
-  hold(tab, dot, panel, x, y)
-  expect tops(tab, panel).filter(top => not at_rest.has(top)) == []
-  expect tab.count(css(".held.handle")) == 1
+  ] {
+    hold(tab, dot, panel, x, y)
+    for i, (width, held) in tops(tab) {
+      expect (width, held[chart]) == (width, at_rest[i].1[chart])
+    }
+
+    expect tab.count(css(".held.handle")) == 1
+    tab.press("escape")
+    tab.pointer_up()
+  }
 }

@@ -1,5 +1,5 @@
 import test_tabs { css, open_tab, role, wait }
-import ./pages { choose_example, enter, margin, open_with }
+import ./pages { choose_example, enter, margin, open_with, saved }
 import ./samples { round_season }
 
 with test_tabs
@@ -56,25 +56,32 @@ test "the question says that a reload or another tab's change ends Undo" {
 }
 
 test "Undo brings back a replaced season after a thousand more changes, and Redo reaches the last" {
-  set_time_limit(15m)
+  set_time_limit(4m)
+  week = "Shoppers in the week of Nov 6"
   tab = open_tab("/")
   enter(tab, "Cut 1 in dollars", "142.50")
   choose_example(tab, "Overbought")
   tab.click("Open it")
-  tab.focus("Cut 1")
+
+  // Each change starts a search for a suggestion, and this floor leaves it nothing to try.
+  enter(tab, "Price floor, $", "200")
+  last = saved(tab)
+  tab.focus(week)
   for _ in 0..500 {
-    tab.press("left")
-    tab.press("right")
+    tab.press("down")
+    tab.press("up")
   }
 
   for _ in 0..1000 { tab.press("ctrl+z") }
+  expect saved(tab) == last
   for expected in ["$80,136.29", "$93,472.33", "$94,969.00"] {
-    expect margin(tab) == expected
     tab.press("ctrl+z")
+    expect margin(tab) == expected
   }
 
-  for _ in 0..1001 { tab.press("ctrl+shift+z") }
-  expect tab.attribute("Cut 1", "aria-valuetext") == "$139.99 from Nov 25"
+  tab.press("ctrl+z")
+  for _ in 0..1002 { tab.press("ctrl+shift+z") }
+  expect tab.attribute(week, "aria-valuetext") == "575"
   tab.click("Redo")
-  expect margin(tab) == "$80,136.29" and tab.is_disabled("Redo")
+  expect saved(tab) == last and tab.is_disabled("Redo")
 }

@@ -57,28 +57,29 @@ fn shown(tab: BrowserTab, except: Str = "") -> List<Text> {
 
 test "in a field with no typing to confirm, the keys do just what Undo and Redo do" {
   set_time_limit(4m)
-  (field, _) = entries[each(0..entries.size)]
   tab = open_tab("/")
   var seasons = [shown(tab)].list()
-  for (other, text) in entries {
-    tab.type(other, text)
-    confirm(tab, other)
+  for (field, text) in entries {
+    tab.type(field, text)
+    confirm(tab, field)
     seasons.push(shown(tab))
   }
 
-  for earlier in reverse seasons[..entries.size] {
-    // The opening price is locked until the sales have been undone.
-    tab.press_in(if tab.is_enabled(field) { field } else { sales_box }, undo_key)
-    expect shown(tab) == earlier
-  }
+  for (field, _) in entries {
+    for earlier in reverse seasons[..entries.size] {
+      // The opening price is locked until the sales have been undone.
+      tab.press_in(if tab.is_enabled(field) { field } else { sales_box }, undo_key)
+      expect shown(tab) == earlier
+    }
 
-  for later in seasons[1..] {
-    tab.press(redo_key)
-    expect shown(tab) == later
-  }
+    for later in seasons[1..] {
+      tab.press(redo_key)
+      expect shown(tab) == later
+    }
 
-  tab.focus("Copy link")
-  expect shown(tab) == seasons[entries.size] and tab.is_disabled("Redo")
+    tab.focus("Copy link")
+    expect shown(tab) == seasons[entries.size] and tab.is_disabled("Redo")
+  }
 }
 
 test "in a field with typing to confirm, the keys take back and restore that, and nothing else" {
