@@ -201,6 +201,22 @@ test "Apply keeps a price that it confirms, and applies nothing until the next p
   expect margin(tab) == "$106,480.70" and tab.count(not_applied) == 0
 }
 
+test "the reason goes once Enter applies the new suggestion, or Undo takes back the price" {
+  tab = open_tab("/")
+  tab.type("Cut 1 in dollars", "142.50")
+  tab.click("Apply")
+  expect margin(tab) == "$93,472.33" and tab.count(not_applied) == 1
+  if each(true, false) {
+    tab.press("enter")
+    expect margin(tab) == "$106,480.70"
+  } else {
+    tab.click("Undo")
+    expect margin(tab) == "$94,969.00" and advice_in(tab)[1] == "+$9,890.00 of margin"
+  }
+
+  expect tab.count(not_applied) == 0
+}
+
 test "Apply works at once if the typing that it confirms changes nothing" {
   (field, text) = each(
     ("Cut 1 in dollars", "149.99"),

@@ -1,7 +1,10 @@
 import test_tabs { BrowserTab, becomes_true, css, open_tab, wait }
 import ./calendar
 import ./money { Price, Usd }
-import ./pages { choose_example, confirm_sales, csv_row, enter, hold, margin, open_with, point_in, saved, stairs_in }
+import ./pages {
+  choose_example, confirm_sales, csv_row, enter, hold, margin, open_with, point_in, saved,
+  stairs_in,
+}
 import ./samples { round_season, season_of, slow_season, three_weeks }
 import ./staircase { Rules }
 

@@ -81,9 +81,13 @@ pub fn hold(tab: BrowserTab, handle: Str, panel: Str, x: F64, y: F64) {
   point_in(tab, panel, x, y)
 }
 
-// The thumb is 16 pixels wide, and stays inside the slider.
+// How many pixels along a slider a value is. The thumb is 16 wide, and stays inside the slider.
+pub fn along(tab: BrowserTab, slider: Str, percent: Int) -> F64 {
+  8.0 + (tab.bounding_box(slider).width - 16.0) * F64(percent) / 100.0
+}
+
 pub fn point_along(tab: BrowserTab, slider: Str, percent: Int) {
-  tab.point_at(slider, 8.0 + (tab.bounding_box(slider).width - 16.0) * F64(percent) / 100.0, 8.0)
+  tab.point_at(slider, along(tab, slider, percent), 8.0)
 }
 
 // Presses a slider and moves along it, without letting go.

@@ -3,7 +3,10 @@
 import json
 import test_tabs { BrowserTab, css, open_blank_tab, wait }
 import ./money { dollars }
-import ./pages { enter, hold, hold_out_slider, margin, open_with, point_in, save_elsewhere, save_unheard, saved, stairs_in }
+import ./pages {
+  enter, hold, hold_out_slider, margin, open_with, point_in, save_elsewhere, save_unheard, saved,
+  stairs_in,
+}
 import ./samples { round_market, round_season, season_of }
 
 with test_tabs

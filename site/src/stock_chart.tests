@@ -1,5 +1,5 @@
-import test_tabs { BrowserTab, css }
-import ./pages { is_at, open_with, shape }
+import test_tabs { BrowserTab, css, open_tab }
+import ./pages { enter, is_at, margin, open_with, shape }
 import ./samples { round_season }
 
 with test_tabs
@@ -27,6 +27,16 @@ test "selling out is marked on both charts, and later buyers are turned away" {
   expect tab.texts(css(".ending")) == ["Sold out Dec 3"]
   expect shape(tab, "path.sell-out") == "M 28 4000 V 20000"
   expect shape(tab, ".bars.turned_away").starts_with("M 27.1 20 v 10 h 0.8 V 20 Z M 28.1 0 v 30 ")
+}
+
+test "the price chart leaves out its Sold out label once there's no room for it" {
+  tab = open_tab("/")
+  enter(tab, "Units", "2300")
+  expect margin(tab) == "$109,812.00" and tab.texts(css(".ending")) == ["Sold out Dec 27"]
+  expect tab.texts(css(".no-stock")) == ["Sold out"]
+  enter(tab, "Units", "2350")
+  expect margin(tab) == "$110,686.50" and tab.texts(css(".ending")) == ["Sold out Dec 28"]
+  expect tab.count(css(".no-stock")) == 0
 }
 
 const pointing = css(".pointing")

@@ -1,4 +1,4 @@
-import test_tabs { css }
+import test_tabs { css, open_tab }
 import ./pages { enter, margin, open_with, stairs_in }
 import ./samples { round_season, slow_season, three_weeks }
 
@@ -31,6 +31,14 @@ test "a rule that it breaks moves it, and says so" {
   expect stairs_in(tab) == "M 0 20000 H 25 V 16000 H 50 V 12550 H 56"
   tab.click("Undo")
   expect tab.value("Price floor, $") == "80.00"
+}
+
+test "the highest floor leaves one step, and no room for a cut" {
+  tab = open_tab("/")
+  enter(tab, "Price floor, $", "200")
+  expect tab.texts(css(".ticket")) == ["$200.00"] and margin(tab) == "$31,905.00"
+  expect tab.texts(css(".leftovers dd"))[0] == "1,043 units" and tab.is_disabled("Add a cut")
+  expect tab.attribute("Add a cut", "data-tip") == "There's no room for another cut."
 }
 
 test "setting one rule leaves the other as it was" {

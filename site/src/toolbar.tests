@@ -85,3 +85,14 @@ test "Undo brings back a replaced season after a thousand more changes, and Redo
   tab.click("Redo")
   expect saved(tab) == last and tab.is_disabled("Redo")
 }
+
+test "a new change after an Undo discards what could have been redone" {
+  tab = open_tab("/")
+  tab.press_in("Cut 2", "backspace")
+  expect tab.texts(css(".ticket")) == ["$189.99", "$149.99", "$89.99"]
+  expect margin(tab) == "$101,424.00"
+  tab.click("Undo")
+  expect tab.is_enabled("Redo")
+  tab.click("Cuts later")
+  expect margin(tab) == "$96,049.00" and tab.is_disabled("Redo")
+}

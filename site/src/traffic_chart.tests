@@ -1,5 +1,5 @@
-import test_tabs { css }
-import ./pages { hold, is_at, open_with, point_in, shape }
+import test_tabs { css, open_tab }
+import ./pages { hold, is_at, margin, open_with, point_in, shape }
 import ./presets { Preset }
 import ./samples { round_season }
 
@@ -18,6 +18,16 @@ test "a week takes the arrow keys" {
   tab = open_with(round_season())
   tab.press_in("Shoppers in the week of Nov 13", "up")
   expect shape(tab, ".week:nth-child(2)") == "M 7.4 0 V 725 h 6.2 V 0"
+}
+
+test "a week and a knot each take the other pair of arrow keys too" {
+  (week, knot) = ("Shoppers in the week of Nov 20", "Share who would pay $140.00")
+  tab = open_tab("/")
+  tab.press_in(week, "right")
+  expect tab.attribute(week, "aria-valuetext") == "1,925" and margin(tab) == "$95,109.00"
+  tab.click("Undo")
+  tab.press_in(knot, "up")
+  expect tab.attribute(knot, "aria-valuetext") == "18%" and margin(tab) == "$95,599.00"
 }
 
 test "a sketch across several weeks is one step to undo" {

@@ -105,6 +105,17 @@ test "in a field with typing to confirm, the keys take back and restore that, an
   expect tab.value(field) == text
 }
 
+test "Ctrl+Y restores typing too" {
+  tab = open_tab("/")
+  tab.type("Units", "1700")
+  tab.press(undo_key)
+  expect tab.value("Units") == "170"
+  tab.press("ctrl+y")
+  expect tab.value("Units") == "1700" and margin(tab) == "$94,969.00"
+  tab.press("enter")
+  expect margin(tab) == "$99,218.00"
+}
+
 test "typing that's partly taken back is confirmed as it stands, and then undone as a change" {
   tab = open_tab("/")
   tab.type("Units", "17005")

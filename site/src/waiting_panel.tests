@@ -1,5 +1,7 @@
 import test_tabs { BrowserTab, css }
-import ./pages { come_back_slider, hold_out_slider, margin, open_with, patience_slider, point_along, slide }
+import ./pages {
+  along, come_back_slider, hold_out_slider, margin, open_with, patience_slider, point_along, slide,
+}
 import ./presets { Preset }
 import ./samples { round_season }
 import ./season { Shipment }
@@ -151,6 +153,30 @@ test "a slide that takes the focus from a field saves what was typed, and goes o
   expect margin(tab) == "$84,579.00"
   tab.click("Undo")
   expect tab.value(hold_out_slider) == "30" and margin(tab) == "$93,369.00"
+}
+
+test "Cuts later takes a slide that a finger still holds into its own step" {
+  tab = open_with(Preset.too_deep.season())
+  tab.finger_down(hold_out_slider, along(tab, hold_out_slider, 30), 8.0)
+  tab.finger_move(hold_out_slider, along(tab, hold_out_slider, 62), 8.0)
+  expect tab.value(hold_out_slider) == "62" and margin(tab) == "$86,179.00"
+  tab.click("Cuts later")
+  expect margin(tab) == "$87,229.00"
+  tab.finger_up()
+  expect margin(tab) == "$87,229.00"
+  tab.click("Undo")
+  expect_first_screen(tab)
+}
+
+test "moving the focus off a held slider saves the slide so far, as a step of its own" {
+  tab = open_with(Preset.too_deep.season())
+  slide(tab, hold_out_slider, 30, 62)
+  tab.press("tab")
+  point_along(tab, hold_out_slider, 80)
+  tab.pointer_up()
+  expect margin(tab) == "$79,774.00"
+  tab.click("Undo")
+  expect tab.value(hold_out_slider) == "62" and margin(tab) == "$86,179.00"
 }
 
 test "a slide that's let go away from its slider ends there, even if it changed nothing" {
