@@ -1,12 +1,15 @@
 // The two ways to add a cut: a button, and a press on the open part of the price chart.
 import icons { Icon }
 import ./calendar
+import ./dragging { Drag }
 import ./frame { Point }
+import ./gesture
 import ./handle { is_main_press }
 import ./money { dollars }
 import ./new_cuts { NewCut }
 import ./planner
 import ./plot { Pin }
+import ./season { Season }
 
 const area = frame.prices
 
@@ -36,11 +39,14 @@ pub view AddButton() {
   </button>
 }
 
-// A finger on the open chart is left to scroll the page.
+// Adds a cut and picks it up, as one gesture. A finger on the open chart is left to scroll the
+// page.
 fn add_cut_at(event: PointerEvent) {
   if event.touch or not is_main_press(event) { return }
-  cut = new_cuts.at(planner.current, area.point_of(event)) else return
-  planner.grab_new(cut, event.id)
+  season = planner.current
+  cut = new_cuts.at(season, area.point_of(event)) else return
+  stairs = season.after(:add(cut.index, cut.step)) else panic("a new cut fits")
+  gesture.start_drag(Drag(:grip(:corner(cut.index)), event.id, Season { ..season, stairs }))
 }
 
 pub view OpenSpace() {
@@ -57,7 +63,7 @@ pub view OpenSpace() {
 
 // Shows the cut that a press would add.
 pub view Offer() {
-  if planner.held is not none { return }
+  if gesture.held_grip is not none { return }
 
   point = @pointer else return
   step = new_cuts.at(planner.current, point)?.step else return

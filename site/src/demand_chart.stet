@@ -1,6 +1,7 @@
 // The demand curve, drawn beside the staircase and against the same prices.
 import ./demand { Curve, Knot }
 import ./frame { Frame }
+import ./gesture
 import ./handle { Handle }
 import ./money { Price }
 import ./planner
@@ -42,7 +43,7 @@ pub view DemandChart() {
         <path class="curve" d={outline(@curve)}/>
       </Drawing>
       for index, step in @stairs.steps key index {
-        <Reach curve={@curve} price={step.price} is_held={planner.held?.step() == index}/>
+        <Reach curve={@curve} price={step.price} is_held={gesture.held_grip?.step() == index}/>
       }
       for knot in 0..demand.knots { <KnotMarker curve={@curve} knot={knot}/> }
     </Plot>

@@ -12,11 +12,12 @@ pub fn Tool.is_on(self, season: Season) -> Bool {
   if self is :grip(grip) { grip.is_on(season.stairs) } else { true }
 }
 
-// `origin` is the season as it was at the press.
+// `origin` is the season as it was at the press, and `draft` is what the drag has made of it.
 pub type Drag {
   tool: Tool,
   pub readonly pointer: Int,
   pub readonly origin: Season,
+  pub readonly draft: Season,
   path: List<Point> = [],
 }
   claim @tool.is_on(@origin)
@@ -24,19 +25,18 @@ pub type Drag {
 pub fn Drag.new(tool: Tool, pointer: Int, take origin: Season) -> Drag {
   proved require tool.is_on(origin)
 
-  Drag { tool, pointer, origin }
+  Drag { tool, pointer, origin, draft: origin }
 }
 
 pub fn Drag.grip(self) -> Grip? {
   if @tool is :grip(grip) { grip } else { none }
 }
 
-// Returns the season after this move. It starts again from the origin each time, so going back
-// restores whatever has been pushed aside.
-pub fn Drag.move_to(edit self, point: Point) -> Season {
+// Each move starts again from the origin, so going back restores whatever has been pushed aside.
+pub fn Drag.move_to(edit self, point: Point) {
   @path.push(point)
   start = @path[0]
-  match @tool {
+  @draft = match @tool {
     :grip(grip) => grips.nudged(@origin, grip, grip.notches(point.x - start.x, point.y - start.y))
     :pen(pen) => Season { ..@origin, market: sketch.drawn(@origin.market, pen, @path) }
   }

@@ -3,10 +3,9 @@ import ./samples { StairsParts, round_season }
 import ./shoppers { Market }
 
 fn sketched(pen: Pen, stroke: [Point]) -> Market {
-  var season = round_season()
-  var drag = Drag(:pen(pen), 1, season)
-  for point in stroke { season = drag.move_to(point) }
-  season.market
+  var drag = Drag(:pen(pen), 1, round_season())
+  for point in stroke { drag.move_to(point) }
+  drag.draft.market
 }
 
 test "a demand curve that's sketched slowly lies on the line that was drawn, up or down" {
@@ -60,11 +59,12 @@ test "one drag reaches each price that a step's heat map offers, in order, on an
 
   from = season.stairs.steps[index]
   var drag = Drag(:grip(:corner(index)), 1, season)
-  _ = drag.move_to(Point { x: F64(from.day), y: F64(from.price.units) })
+  drag.move_to(Point { x: F64(from.day), y: F64(from.price.units) })
 
   // The pointer sweeps up that day, from $5 under the chart to $5 over it.
   reached = List.filled_by(69, i => {
-    drag.move_to(Point { x: F64(day), y: 3500.0 + 250.0 * F64(i) }).stairs.steps[index]
+    drag.move_to(Point { x: F64(day), y: 3500.0 + 250.0 * F64(i) })
+    drag.draft.stairs.steps[index]
   })
 
   expect Set.of(reached).keys()

@@ -2,6 +2,8 @@
 import page
 import ./calendar
 import ./demand
+import ./dragging { Drag }
+import ./gesture
 import ./grips { Grip, Notches }
 import ./planner
 
@@ -19,7 +21,7 @@ pub view Handle(grip: Grip, label: Str, value: Int, most: Int, reading: Str, ...
     id={id_of(grip)}
     class="handle"
     class.pointed-at={@pointed_at == grip}
-    class.held={planner.held == grip}
+    class.held={gesture.held_grip == grip}
     role="slider"
     tabindex="0"
     aria-label={label}
@@ -82,7 +84,13 @@ fn distance_to(event: PointerEvent, dot: Grip) -> F64? {
 
 // The press goes on to the plot round it, which follows the pointer from there.
 pub fn grab(grip: Grip, event: PointerEvent) {
-  if is_main_press(event) { planner.grab(:grip(grip), event.id) }
+  if not is_main_press(event) { return }
+  origin = planner.current
+
+  // A press first confirms any typing, which may have dropped the step.
+  if not grip.is_on(origin.stairs) { return }
+  if grip.step() is some(index) and origin.is_locked(index) { return }
+  gesture.start_drag(Drag(:grip(grip), event.id, origin))
 }
 
 // On a Mac, a press with Control opens a menu, and its release never comes.

@@ -1,4 +1,5 @@
 // While a step is held, this shows where it may go, and in green, where it would earn more.
+import ./gesture
 import ./grips
 import ./ladder
 import ./money { Price, Usd }
@@ -11,15 +12,15 @@ import ./staircase { Step }
 var asked_for: Size? = none
 
 // During a drag this is the season at the press, so the map is worked out just once.
-live mapped_season = planner.before_drag else planner.settled
+live mapped_season = gesture.before_drag else planner.settled
 
 // A step that's locked has nowhere to go, so it has no map either.
 live has_step_gone = @asked_for is some(index)
   and (index >= planner.settled.stairs.steps.size or planner.settled.is_locked(index))
 
 // The step whose map is showing.
-pub live shown_for = if planner.before_drag is not none {
-  planner.held?.step()
+pub live shown_for = if gesture.before_drag is not none {
+  gesture.held_grip?.step()
 } else if @has_step_gone {
   none
 } else {

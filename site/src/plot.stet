@@ -1,7 +1,9 @@
 // The parts that every chart is made of. Shapes are drawn in the chart's own units, in an SVG that
 // stretches to fit. Words and handles are HTML on top of it, so they keep their size on any screen.
 import ./calendar
+import ./dragging { Drag }
 import ./frame { Frame }
+import ./gesture
 import ./handle { is_main_press }
 import ./planner
 import ./sketch { Pen }
@@ -10,19 +12,19 @@ import ./sketch { Pen }
 pub view Plot(frame: Frame, pen: Pen? = none, children: view(), ...div) {
   fn press(event: PointerEvent) {
     if pen is some(chosen) and is_main_press(event) and not event.touch {
-      planner.grab(:pen(chosen), event.id)
+      gesture.start_drag(Drag(:pen(chosen), event.id, planner.current))
     }
 
-    planner.drag_to(frame.point_of(event), event.id)
+    gesture.drag_to(frame.point_of(event), event.id)
   }
 
   <div
     class="plot"
     class.sketchable={pen is not none}
     on.pointerdown={press(event)}
-    on.pointermove={planner.drag_to(frame.point_of(event), event.id)}
-    on.pointerup={planner.release(event.id)}
-    on.pointercancel={planner.interrupt(event.id)}
+    on.pointermove={gesture.drag_to(frame.point_of(event), event.id)}
+    on.pointerup={gesture.release(event.id)}
+    on.pointercancel={gesture.interrupt(event.id)}
     ...
   >
     children()

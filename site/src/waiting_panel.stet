@@ -1,4 +1,5 @@
 // How shoppers wait for a cut, and what that does to the margin.
+import ./gesture
 import ./money { dollars, signed }
 import ./planner
 import ./shoppers { Waiting }
@@ -16,7 +17,7 @@ pub view WaitingPanel() {
       amount={@waiting.come_back}
       most={100}
       reading="{@waiting.come_back}%"
-      on.slide={preview(Waiting { ..@waiting, come_back: value })}
+      on.slide={slide_to(Waiting { ..@waiting, come_back: value })}
     />
     <Slider
       id="hold-out"
@@ -25,7 +26,7 @@ pub view WaitingPanel() {
       amount={@waiting.hold_out}
       most={100}
       reading="{@waiting.hold_out}%"
-      on.slide={preview(Waiting { ..@waiting, hold_out: value })}
+      on.slide={slide_to(Waiting { ..@waiting, hold_out: value })}
     />
     <Slider
       id="patience"
@@ -33,7 +34,7 @@ pub view WaitingPanel() {
       amount={@waiting.days}
       most={shoppers.max_wait}
       reading={@waiting.days.with_noun("day", "days")}
-      on.slide={preview(Waiting { ..@waiting, days: value })}
+      on.slide={slide_to(Waiting { ..@waiting, days: value })}
     />
     <dl class="sum">
       <div><dt>"Margin if nobody waited"</dt><dd>{dollars(@bill.if_nobody_waited)}</dd></div>
@@ -49,10 +50,10 @@ pub view WaitingPanel() {
   </section>
 }
 
-fn preview(waiting: Waiting) {
+fn slide_to(waiting: Waiting) {
   var next = copy planner.current
   next.market.waiting = waiting
-  planner.preview(next)
+  gesture.slide_to(next)
 }
 
 view Slider(
@@ -64,7 +65,7 @@ view Slider(
   on.slide: Int,
   ...label,
 ) {
-  live is_held = planner.held_slider == id
+  live is_held = gesture.held_slider == id
 
   // A dropped slide's thumb would stay under the pointer, since Stet holds back a slider's new
   // value until it hears `change`.
@@ -86,10 +87,10 @@ view Slider(
       aria-valuetext={reading}
       value={amount}
       on.input={on.slide(value)}
-      on.change={planner.save_preview()}
-      on.pointerdown={if event.button == 0 { planner.grab_slider(id, event.id) }}
-      on.pointerup={planner.release_slider(event.id)}
-      on.pointercancel={planner.interrupt_slider(event.id)}
+      on.change={gesture.save_slider_change()}
+      on.pointerdown={if event.button == 0 { gesture.start_slide(id, event.id) }}
+      on.pointerup={gesture.release(event.id)}
+      on.pointercancel={gesture.interrupt(event.id)}
       // The browser moves the thumb at these four events, even for a press that has been dropped.
       on.mousedown={if not @is_held { event.prevent_default() }}
       on.mousemove={if not @is_held { event.prevent_default() }}
