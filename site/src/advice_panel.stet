@@ -4,6 +4,7 @@ import icons { Icon }
 import page
 import ./advice { Suggestion }
 import ./calendar
+import ./keep_applying
 import ./money { dollars }
 import ./planner
 import ./season { Forecast, Season }
@@ -23,7 +24,7 @@ task forget_refusal {
 }
 
 fn begin_press() {
-  is_typing = page.exists("input:focus") and not planner.is_climbing
+  is_typing = page.exists("input:focus") and not keep_applying.is_running
   @press = Press { season: planner.settled, is_typing }
 }
 
@@ -34,7 +35,7 @@ action explain_press() {
   begun = @press else return
   await Window.wait_for(["mouseup"])
   if begun.season == planner.settled { return }
-  planner.stop_climbing()
+  keep_applying.stop()
   @refusal = if begun.is_typing {
     "what you typed changed the season"
   } else {
@@ -87,9 +88,9 @@ view Proposal(best: Suggestion) {
     </button>
     <button
       disabled={planner.is_changing}
-      on.click={if planner.is_climbing { planner.cancel() } else { planner.start_climbing() }}
+      on.click={if keep_applying.is_running { planner.cancel() } else { keep_applying.start() }}
     >
-      if planner.is_climbing {
+      if keep_applying.is_running {
         <Icon name={icons.square}/>"Stop"
       } else {
         <Icon name={icons.fast_forward}/>"Keep applying"

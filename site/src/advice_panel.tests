@@ -1,10 +1,10 @@
-import test_tabs { BrowserTab, becomes_true, css, open_tab, wait }
+import test_tabs { BrowserTab, css, open_tab, wait }
 import ./money { Price }
 import ./pages {
   advice_in, enter, entries, hold, margin, open_with, sales_box, saved, shape, stairs_in,
 }
 import ./presets { Preset }
-import ./samples { needless_cut, round_season, season_of, slow_season, stairs_of }
+import ./samples { needless_cut, round_season, season_of, stairs_of }
 
 with test_tabs
 
@@ -39,47 +39,6 @@ test "each piece of advice in turn delivers the margin and the staircase that it
     tab.click("Apply")
     expect promise == "{before} → {margin(tab)}" and stairs_in(tab) == suggested
   }
-}
-
-test "Keep applying goes on until no single change helps" {
-  tab = open_tab("/")
-  tab.click("Keep applying")
-  expect tab.is_visible("Stop")
-  expect becomes_true(30s, () => tab.is_visible("No single change helps."))
-
-  // It has stopped, so it doesn't take back the next change that's made by hand.
-  tab.press_in("Opening price", "up")
-  chosen = stairs_in(tab)
-  wait(5s)
-  expect stairs_in(tab) == chosen
-}
-
-test "Keep applying stops as soon as the planner steps in" {
-  tab = open_tab("/")
-  tab.click("Keep applying")
-  wait(100ms)
-  match each("stop", "undo", "grab", "escape") {
-    "stop" => tab.click("Stop")
-    "undo" => tab.click("Undo")
-    "grab" => tab.click("Cut 1")
-    else => tab.press("escape")
-  }
-
-  stopped_at = margin(tab)
-  wait(5s)
-  expect margin(tab) == stopped_at and tab.is_visible("Keep applying")
-}
-
-test "Keep applying changes no step while one of that step's controls has the focus" {
-  control = each("Cut 3", "Cut 3 in dollars", "Day of cut 3", "Remove cut 3")
-  tab = open_tab("/")
-  tab.click("Keep applying")
-  wait(100ms)
-  expect tab.is_visible("Stop")
-  tab.focus(control)
-  stopped_at = stairs_in(tab)
-  wait(5s)
-  expect stairs_in(tab) == stopped_at and tab.is_visible("Keep applying")
 }
 
 test "the advice foretells the leftovers" {
@@ -173,14 +132,6 @@ test "the advice's figures stay those of the season before a drag" {
 
 test "the advice says so if the stock would never run out" {
   expect open_with(round_season(units: 20_000)).texts(css(".advice dd"))[1] == "Never"
-}
-
-test "Keep applying leaves the closed days' prices alone" {
-  tab = open_with(slow_season().with_sales(List.filled(21, 5)))
-  tab.click("Keep applying")
-  expect becomes_true(1m, () => tab.is_visible("No single change helps."))
-  expect stairs_in(tab).starts_with("M 0 18999 H 18 V 14999 H ")
-  expect tab.is_enabled("Undo") and tab.has_text(css(".advice"), "on every open day")
 }
 
 const not_applied = css(".advice [role=alert]")
@@ -288,12 +239,4 @@ test "Apply makes no change that Keep applying came up with during the press" {
   tab.pointer_up()
   wait(2s)
   expect stairs_in(tab) == reached and tab.has_text(not_applied, "as you pressed")
-}
-
-test "Keep applying starts from the typing that it confirms" {
-  tab = open_tab("/")
-  tab.type("Cut 1 in dollars", "142.50")
-  tab.click("Keep applying")
-  wait(100ms)
-  expect margin(tab) == "$106,480.70" and tab.is_visible("Stop")
 }

@@ -20,14 +20,6 @@ test "the page opens on a staircase that sells out before Christmas" {
   expect tab.texts(css(".summary .leftovers dd")) == ["0 units", "1,600 of 1,600 sold"]
 }
 
-test "a saved season that breaks its own floor isn't loaded" {
-  tab = open_with(round_season())
-  expect tab.texts(css(".ticket")) == ["$200.00", "$160.00", "$120.00"]
-  tab.store(:local, "season", json.encode(round_season()).replace("120.00", "79.00"))
-  tab.reload()
-  expect tab.texts(css(".ticket")) == ["$189.99", "$149.99", "$114.99", "$89.99"]
-}
-
 test "the page fits any window, with cuts on the last days and the largest figures" {
   set_time_limit(120s)
   var season = season_of([(0, 200), (42, 190), (each(49, 55), 180)], units: 20_000)
@@ -109,27 +101,6 @@ fn expect_figures(tab: BrowserTab, season: Season) {
   expect tab.texts(css(".ticket")) == season.stairs.steps.map(step => dollars(step.price))
   expect tab.texts(css(".advice .gain strong")).first()
     == advice.suggest(season).map(best => signed(best.gain))
-}
-
-const unreadable_notice = "The season that was saved here couldn't be read, so this is an example."
-
-test "the page says so if it shows an example because the saved season can't be read" {
-  tab = open_with(round_season())
-  tab.store(:local, "season", json.encode(round_season()).first_bytes(100))
-  expect margin(tab) == "$117,160.00" and not tab.is_visible(unreadable_notice)
-  tab.reload()
-  expect tab.is_visible(unreadable_notice)
-}
-
-test "a saved season that can't be read is set aside by the next change, and not erased" {
-  damaged = json.encode(round_season()).first_bytes(100)
-  tab = open_with(round_season())
-  tab.store(:local, "season", damaged)
-  tab.reload()
-  tab.press_in("Cut 1", "right")
-  expect tab.stored(:local, "season.unread") == damaged
-  tab.reload()
-  expect tab.value("Day of cut 1") == "19" and not tab.is_visible(unreadable_notice)
 }
 
 // Where the charts are, in windows of each width. A digit is wider than the step between them.

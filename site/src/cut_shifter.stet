@@ -1,5 +1,6 @@
 // The buttons that move all the planned cuts by a day.
 import icons { Icon }
+import ./keep_applying
 import ./planner
 import ./shifting { Direction }
 import ./wording
@@ -9,9 +10,9 @@ pub var refusal: Text? = none
 
 // Keep applying changes the season too often for the reason to be read in between.
 task forget_refusal {
-  restart on planner.current, planner.is_climbing
+  restart on planner.current, keep_applying.is_running
 
-  if not planner.is_climbing { @refusal = none }
+  if not keep_applying.is_running { @refusal = none }
 }
 
 fn press(direction: Direction) {

@@ -2,6 +2,8 @@
 // gesture is one step to undo, and one that's dropped leaves no trace.
 import ./dragging { Drag }
 import ./frame { Point }
+import ./history
+import ./keep_applying
 import ./planner
 import ./season { Season }
 
@@ -25,7 +27,7 @@ pub live draft: Season? = match @state {
   :adjustment(draft) => draft
 }
 
-live pointer: Int? = match @state {
+live held_by: Int? = match @state {
   :idle | :adjustment(_) => none
   :drag(drag) => drag.pointer
   :slide(slide) => slide.pointer
@@ -48,7 +50,7 @@ fn may_start(pointer: Int) -> Bool {
 
 pub fn start_drag(take drag: Drag) {
   if not may_start(drag.pointer) { return }
-  planner.stop_climbing()
+  keep_applying.stop()
   @state = :drag(drag)
 }
 
@@ -62,7 +64,7 @@ pub fn drag_to(point: Point, pointer: Int) {
 
 // A slider that's moved by a key takes over from any drag.
 pub fn slide_to(take next: Season) {
-  planner.stop_climbing()
+  keep_applying.stop()
   if edit @state is :slide(slide) { slide.draft = next } else { @state = :adjustment(next) }
 }
 
@@ -77,11 +79,11 @@ pub fn save_slider_change() {
 }
 
 pub fn release(pointer: Int) {
-  if @pointer == pointer { save_draft() }
+  if @held_by == pointer { save_draft() }
 }
 
 pub fn interrupt(pointer: Int) {
-  if @pointer == pointer { drop() }
+  if @held_by == pointer { drop() }
 }
 
 pub fn drop() { @state = :idle }
@@ -90,7 +92,7 @@ pub fn drop() { @state = :idle }
 fn save_draft(take then: Gesture = :idle) {
   unsaved = copy @draft
   @state = then
-  if unsaved is some(next) { planner.save(next) }
+  if unsaved is some(next) { history.save(next) }
 }
 
 // A button that's let go in another window may never be reported.

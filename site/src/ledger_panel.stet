@@ -5,6 +5,7 @@ import extra/data_table { column }
 import widgets/toasts
 import ./calendar { Day }
 import ./grips
+import ./keep_applying
 import ./ledger { Line }
 import ./money { Price, Usd, dollars, signed }
 import ./planner
@@ -45,7 +46,7 @@ pub view LedgerPanel() {
   live table =
     data_table.table(rows(ledger.lines(planner.forecast)), row => "{row.index}", @columns)
 
-  <section class="panel ledger" tabindex="-1" on.focusin={planner.stop_climbing()}>
+  <section class="panel ledger" tabindex="-1" on.focusin={keep_applying.stop()}>
     <header>
       <hgroup>
         <h2>"Ledger"</h2>

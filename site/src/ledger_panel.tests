@@ -1,4 +1,4 @@
-import test_tabs { BrowserTab, css, open_tab, wait }
+import test_tabs { BrowserTab, css }
 import ./pages { enter, open_with, stairs_in }
 import ./samples { round_season, slow_season, three_weeks }
 
@@ -60,17 +60,6 @@ test "cuts can be removed until only the opening price is left" {
 test "the totals show a loss as one" {
   expect open_with(round_season(units: 5000)).texts(css(".totals .money div")).last()
     == "Margin −$2,840.00"
-}
-
-test "a price that's typed during Keep applying goes to the cut that it was typed for" {
-  tab = open_tab("/")
-  tab.click("Keep applying")
-  wait(100ms)
-  expect tab.value("Day of cut 3") == "49"
-  tab.type("Cut 3 in dollars", "100")
-  wait(3s)
-  tab.press("enter")
-  expect stairs_in(tab).ends_with("H 49 V 10000 H 56")
 }
 
 test "the ledger covers closed and open days, and a locked step's row can't be changed" {

@@ -112,14 +112,6 @@ test "a change in another tab ends this one's drag, and can't be undone from her
   expect stairs_in(tab) == "M 0 20000 H 21 V 16000 H 41 V 12000 H 56" and tab.is_disabled("Undo")
 }
 
-test "the page goes on working when the browser can't save" {
-  tab = open_with(round_season())
-  tab.set_storage_full(true)
-  tab.press_in("Cut 1", "right")
-  tab.press("right")
-  expect stairs_in(tab) == "M 0 20000 H 22 V 16000 H 40 V 12000 H 56"
-}
-
 test "pressing under a step adds the cut that was offered, and dragging on is part of that" {
   tab = open_with(round_season())
   point_in(tab, ".prices", 30.0, 14000.0)

@@ -4,6 +4,7 @@ import ./calendar
 import ./frame
 import ./handle { Handle, grab }
 import ./heat_map
+import ./keep_applying
 import ./money { dollars }
 import ./planner
 import ./plot { Pin }
@@ -63,7 +64,7 @@ pub view StepMarker(index: Size, step: Step) {
     <Handle
       grip={:corner(index)}
       aria-readonly={@is_locked}
-      on.focus={planner.stop_climbing()}
+      on.focus={keep_applying.stop()}
       on.blur={heat_map.hide()}
       on.keydown={press(event)}
       label={step_name(index)}

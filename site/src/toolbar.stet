@@ -1,6 +1,7 @@
 // The buttons that act on the whole season.
 import icons { Icon }
 import widgets/menus
+import ./history
 import ./opening
 import ./planner
 import ./presets { Preset }
@@ -16,7 +17,7 @@ pub view Toolbar() {
       class="ghost icon"
       aria-label="Undo"
       data-tip="Undo"
-      disabled={not planner.can_undo}
+      disabled={not history.can_undo}
       on.click={planner.undo_change()}
     >
       <Icon name={icons.undo_2}/>
@@ -25,7 +26,7 @@ pub view Toolbar() {
       class="ghost icon"
       aria-label="Redo"
       data-tip="Redo"
-      disabled={not planner.can_redo}
+      disabled={not history.can_redo}
       on.click={planner.redo_change()}
     >
       <Icon name={icons.redo_2}/>

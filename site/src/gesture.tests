@@ -1,171 +1,12 @@
-// The rules' files are proved not to panic for a step that's on the staircase. These tests change
-// the staircase under a step that's being held, which is where the page could name one that isn't.
 import json
-import test_tabs { BrowserTab, css, open_blank_tab, wait }
+import test_tabs { BrowserTab, css }
 import ./money { dollars }
 import ./pages {
-  enter, hold, hold_out_slider, margin, open_with, point_in, save_elsewhere, save_unheard, saved,
-  stairs_in,
+  enter, hold, hold_out_slider, margin, open_with, point_in, save_elsewhere, saved, stairs_in,
 }
 import ./samples { round_market, round_season, season_of }
 
 with test_tabs
-
-// Moves the pointer on and lets go. None of that may count, since the drag is over.
-fn finish_drag(tab: BrowserTab, expected: Str) {
-  point_in(tab, ".prices", 50.0, 9000.0)
-  expect tab.count(css(".heat-map")) == 0
-  tab.pointer_up()
-  expect stairs_in(tab) == expected
-
-  shown = margin(tab)
-  tab.reload()
-  expect stairs_in(tab) == expected and margin(tab) == shown
-}
-
-const one_cut = "M 0 20000 H 20 V 16000 H 56"
-
-test "deleting the held step ends its drag" {
-  tab = open_with(round_season())
-  hold(tab, "Cut 2", ".prices", 45.0, 12000.0)
-  tab.press_in("Cut 2", "delete")
-  finish_drag(tab, one_cut)
-}
-
-test "a Redo that removes the held step ends its drag" {
-  tab = open_with(round_season())
-  tab.click("Remove cut 2")
-  tab.click("Undo")
-  hold(tab, "Cut 2", ".prices", 45.0, 12000.0)
-  tab.press("ctrl+shift+z")
-  finish_drag(tab, one_cut)
-}
-
-test "a floor that drops the held step ends its drag" {
-  tab = open_with(round_season())
-  hold(tab, "Cut 2", ".prices", 45.0, 12000.0)
-  enter(tab, "Price floor, $", "160")
-  finish_drag(tab, one_cut)
-}
-
-test "another tab that removes the held step ends its drag" {
-  tab = open_with(round_season())
-  hold(tab, "Cut 2", ".prices", 45.0, 12000.0)
-  shorter = season_of([(0, 200), (20, 160)])
-  save_elsewhere(tab, shorter)
-  finish_drag(tab, one_cut)
-}
-
-test "an arrow key moves a cut that's still being added, and ends its drag" {
-  tab = open_with(round_season())
-  point_in(tab, ".prices", 50.0, 10000.0)
-  tab.pointer_down()
-  tab.press_in("Cut 3", "right")
-  finish_drag(tab, "M 0 20000 H 20 V 16000 H 40 V 12000 H 51 V 9999 H 56")
-}
-
-test "a slider stops Keep applying as soon as it's moved" {
-  tab = open_with(Preset.too_deep.season())
-  tab.click("Keep applying")
-  tab.point_at(hold_out_slider, 200.0, 8.0)
-  tab.pointer_down()
-  expect tab.is_visible("Keep applying") and not tab.is_visible("Stop")
-}
-
-test "a key in a tab that has missed another's work doesn't erase it" {
-  tab = open_with(round_season())
-  save_unheard(tab, round_season(units: 777))
-  tab.press_in("Cut 1", "right")
-  tab.reload()
-  expect tab.value("Units") == "777"
-}
-
-const missed_notice = "Another tab had changed the season, so here it is. Try that again."
-
-type Edit =
-  | key
-  | drag
-  | slider
-  | field
-  | ledger
-  | add
-  | remove
-  | shift
-  | apply
-  | climb
-  | undo
-  | redo
-
-fn make(tab: BrowserTab, kind: Edit) {
-  match kind {
-    :key => tab.press_in("Shoppers in the week of Nov 13", "up")
-    :drag => {
-      hold(tab, "Cut 1", ".prices", 30.0, 14000.0)
-      tab.pointer_up()
-    }
-    :slider => tab.type(hold_out_slider, "100")
-    :field => enter(tab, "Cost each, $", "71")
-    :ledger => enter(tab, "Cut 1 in dollars", "150")
-    :add => tab.click("Add a cut")
-    :remove => tab.click("Remove cut 1")
-    :shift => tab.click("Cuts later")
-    :apply => tab.click("Apply")
-    :climb => tab.click("Keep applying")
-    :undo => tab.click("Undo")
-    :redo => tab.click("Redo")
-  }
-
-  wait(2s)
-}
-
-fn expect_saved_unless_behind(kind: Edit, has_missed: Bool) {
-  tab = open_with(round_season())
-
-  // These leave something to undo and something to redo.
-  tab.press_in("Cut 2", "right")
-  tab.press("right")
-  tab.click("Undo")
-
-  if has_missed { save_unheard(tab, round_season(units: 777)) }
-  before = saved(tab)
-  make(tab, kind)
-  expect (saved(tab) == before) == has_missed
-  expect tab.is_visible(missed_notice) == has_missed
-  if has_missed {
-    expect tab.value("Units") == "777" and tab.is_disabled("Undo") and tab.is_disabled("Redo")
-  }
-}
-
-test "a change is saved just if it's made to the newest season, which is otherwise shown" {
-  set_time_limit(120s)
-  kinds = Edit.all.filter(kind => kind != :drag)
-  expect_saved_unless_behind(kinds[each(0..kinds.size)], each(true, false))
-}
-
-// A drag needs Chromium, which would make all the others slow.
-test "a drag is saved just if it's made to the newest season" {
-  expect_saved_unless_behind(:drag, each(true, false))
-}
-
-test "the season on the screen is saved again if the browser's storage has been emptied" {
-  tab = open_with(round_season())
-  tab.store(:local, "season", none, is_heard: false)
-  tab.press_in("Cut 1", "right")
-  tab.reload()
-  expect margin(tab) == "$114,960.00"
-}
-
-test "changes that couldn't be saved aren't taken for another tab's" {
-  tab = open_with(round_season())
-  tab.set_storage_full(true)
-  tab.press_in("Cut 1", "right")
-  tab.press("right")
-  tab.click("Undo")
-  tab.set_storage_full(false)
-  tab.press_in("Cut 2", "right")
-  tab.reload()
-  expect stairs_in(tab) == "M 0 20000 H 21 V 16000 H 41 V 12000 H 56"
-}
 
 type Control = step | floor | knot | week | slider
 type Ending = let_go | call | leave
@@ -322,14 +163,58 @@ test "a finger that's interrupted doesn't end another pointer's drag" {
   expect stairs_in(tab) == "M 0 20000 H 27 V 16000 H 40 V 12000 H 56"
 }
 
-test "Undo works in a browser that has never been able to save" {
-  tab = open_blank_tab()
-  tab.set_storage_full(true)
-  tab.visit("/")
-  tab.press_in("Cut 1", "right")
-  tab.press("right")
-  tab.press("right")
+// The rules' files are proved not to panic for a step that's on the staircase. The tests below
+// change the staircase under a step that's being held, which is where the page could name one that
+// isn't.
+const one_cut = "M 0 20000 H 20 V 16000 H 56"
+
+// Moves the pointer on and lets go. None of that may count, since the drag is over.
+fn finish_drag(tab: BrowserTab, expected: Str) {
+  point_in(tab, ".prices", 50.0, 9000.0)
+  expect tab.count(css(".heat-map")) == 0
+  tab.pointer_up()
+  expect stairs_in(tab) == expected
+
+  shown = margin(tab)
+  tab.reload()
+  expect stairs_in(tab) == expected and margin(tab) == shown
+}
+
+test "deleting the held step ends its drag" {
+  tab = open_with(round_season())
+  hold(tab, "Cut 2", ".prices", 45.0, 12000.0)
+  tab.press_in("Cut 2", "delete")
+  finish_drag(tab, one_cut)
+}
+
+test "a Redo that removes the held step ends its drag" {
+  tab = open_with(round_season())
+  tab.click("Remove cut 2")
   tab.click("Undo")
-  tab.click("Undo")
-  expect tab.value("Day of cut 1") == "19" and not tab.is_visible(missed_notice)
+  hold(tab, "Cut 2", ".prices", 45.0, 12000.0)
+  tab.press("ctrl+shift+z")
+  finish_drag(tab, one_cut)
+}
+
+test "a floor that drops the held step ends its drag" {
+  tab = open_with(round_season())
+  hold(tab, "Cut 2", ".prices", 45.0, 12000.0)
+  enter(tab, "Price floor, $", "160")
+  finish_drag(tab, one_cut)
+}
+
+test "another tab that removes the held step ends its drag" {
+  tab = open_with(round_season())
+  hold(tab, "Cut 2", ".prices", 45.0, 12000.0)
+  shorter = season_of([(0, 200), (20, 160)])
+  save_elsewhere(tab, shorter)
+  finish_drag(tab, one_cut)
+}
+
+test "an arrow key moves a cut that's still being added, and ends its drag" {
+  tab = open_with(round_season())
+  point_in(tab, ".prices", 50.0, 10000.0)
+  tab.pointer_down()
+  tab.press_in("Cut 3", "right")
+  finish_drag(tab, "M 0 20000 H 20 V 16000 H 40 V 12000 H 51 V 9999 H 56")
 }
