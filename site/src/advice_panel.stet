@@ -1,56 +1,14 @@
 // The suggested change, and what it would do.
 import browser
 import icons { Icon }
-import page
 import ./advice { Suggestion }
 import ./calendar
 import ./keep_applying
 import ./money { dollars }
 import ./planner
+import ./presses { Cause }
 import ./season { Forecast, Season }
 import ./wording
-
-// A press on Apply, and the season whose suggestion was showing when it began.
-data Press { season: Season, is_typing: Bool }
-var press: Press? = none
-
-// Why the last press applied nothing.
-var refusal: Text? = none
-
-task forget_refusal {
-  restart on planner.settled
-
-  @refusal = none
-}
-
-fn begin_press() {
-  is_typing = page.exists("input:focus") and not keep_applying.is_running
-  @press = Press { season: planner.settled, is_typing }
-}
-
-// The click can't be left to say this, since a new suggestion may move the button, or remove it.
-action explain_press() {
-  restart if running
-
-  begun = @press else return
-  await Window.wait_for(["mouseup"])
-  if begun.season == planner.settled { return }
-  keep_applying.stop()
-  @refusal = if begun.is_typing {
-    "what you typed changed the season"
-  } else {
-    "the season changed as you pressed"
-  }
-}
-
-// A key's click has no press before it, and confirms nothing.
-fn apply(event: PointerEvent) {
-  if @press.take() is some(begun) and event.click_count > 0 and begun.season != planner.settled {
-    return
-  }
-
-  planner.take_advice()
-}
 
 pub view AdvicePanel() {
   // The advice is for the season as it was before the gesture, so it's dimmed until that ends.
@@ -79,10 +37,8 @@ view Proposal(best: Suggestion) {
     <button
       class="primary"
       disabled={planner.is_changing}
-      // An `on.pointerdown` would be too late, since Stet confirms any typing before it runs one.
-      on.mount={element.on_pointerdown(_ => begin_press())}
-      on.mousedown={if event.button == 0 { explain_press() }}
-      on.click={apply(event)}
+      on.mount={presses.watch_apply(element)}
+      on.click={presses.click_apply(event)}
     >
       "Apply"
     </button>
@@ -111,9 +67,14 @@ view Proposal(best: Suggestion) {
 }
 
 view NotApplied(more: Str = "") {
-  if @refusal is some(reason) {
-    <p class="danger" role="alert">"Nothing was applied, since {reason}.{more}"</p>
+  if presses.refusal is some(cause) {
+    <p class="danger" role="alert">"Nothing was applied, since {reason(cause)}.{more}"</p>
   }
+}
+
+table reason(cause: Cause) -> Str {
+  :typing       => "what you typed changed the season"
+  :other_change => "the season changed as you pressed"
 }
 
 fn sell_out(forecast: Forecast) -> Text {

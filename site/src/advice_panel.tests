@@ -1,10 +1,8 @@
-import test_tabs { BrowserTab, css, open_tab, wait }
+import test_tabs { css, open_tab, wait }
 import ./money { Price }
-import ./pages {
-  advice_in, enter, entries, hold, margin, open_with, sales_box, saved, shape, stairs_in,
-}
+import ./pages { advice_in, enter, hold, margin, open_with, shape, stairs_in }
 import ./presets { Preset }
-import ./samples { needless_cut, round_season, season_of, stairs_of }
+import ./samples { needless_cut, round_season, stairs_of }
 
 with test_tabs
 
@@ -132,111 +130,4 @@ test "the advice's figures stay those of the season before a drag" {
 
 test "the advice says so if the stock would never run out" {
   expect open_with(round_season(units: 20_000)).texts(css(".advice dd"))[1] == "Never"
-}
-
-const not_applied = css(".advice [role=alert]")
-
-test "Apply keeps a price that it confirms, and applies nothing until the next press" {
-  tab = open_tab("/")
-  tab.type("Cut 1 in dollars", "142.50")
-  tab.click("Apply")
-  expect stairs_in(tab) == "M 0 18999 H 18 V 14250 H 35 V 11499 H 49 V 8999 H 56"
-  expect margin(tab) == "$93,472.33"
-  expect advice_in(tab) == [
-    "Bring the Dec 11 cut forward to Nov 11, and make it $144.99 instead of $114.99.",
-    "+$13,008.37 of margin",
-    "Nothing was applied, since what you typed changed the season. This is the new suggestion.",
-  ]
-
-  tab.click("Apply")
-  expect margin(tab) == "$106,480.70" and tab.count(not_applied) == 0
-}
-
-test "the reason goes once Enter applies the new suggestion, or Undo takes back the price" {
-  tab = open_tab("/")
-  tab.type("Cut 1 in dollars", "142.50")
-  tab.click("Apply")
-  expect margin(tab) == "$93,472.33" and tab.count(not_applied) == 1
-  if each(true, false) {
-    tab.press("enter")
-    expect margin(tab) == "$106,480.70"
-  } else {
-    tab.click("Undo")
-    expect margin(tab) == "$94,969.00" and advice_in(tab)[1] == "+$9,890.00 of margin"
-  }
-
-  expect tab.count(not_applied) == 0
-}
-
-test "Apply works at once if the typing that it confirms changes nothing" {
-  (field, text) = each(
-    ("Cut 1 in dollars", "149.99"),
-    ("Cut 1 in dollars", "149.990"),
-    ("Cut 1 in dollars", "10"),
-    ("Units", "many"),
-    (sales_box, "5\n4"),
-  )
-  tab = open_tab("/")
-  tab.type(field, text)
-  tab.click("Apply")
-  expect margin(tab) == "$104,859.00" and tab.count(not_applied) == 0
-}
-
-fn press_apply(tab: BrowserTab, is_finger: Bool) {
-  if is_finger { tab.tap("Apply") } else { tab.click("Apply") }
-}
-
-test "whatever field is being typed in, a press applies what it showed, or nothing and says so" {
-  set_time_limit(4m)
-  is_finger = each(false, true)
-  confirmed = open_tab("/", browser: "confirmed")
-  for (field, text) in entries.filter(entry => entry.0 != sales_box) {
-    // This is the season that the typing makes by itself.
-    enter(confirmed, field, text)
-    expected = saved(confirmed)
-    confirmed.click("Undo")
-
-    tab = open_tab("/", browser: field)
-    tab.type(field, text)
-    press_apply(tab, is_finger)
-    expect saved(tab) == expected
-    expect tab.has_text(not_applied, "what you typed")
-
-    shown = shape(tab, ".suggested")
-    press_apply(tab, is_finger)
-    expect stairs_in(tab) == shown and tab.count(not_applied) == 0
-    tab.close()
-  }
-}
-
-test "typing that was confirmed before the press doesn't hold up Apply" {
-  tab = open_tab("/")
-  tab.type("Cut 1 in dollars", "142.50")
-  tab.hover("Apply")
-  tab.press(each("enter", "tab"))
-  if each(true, false) { tab.click("Apply") } else { tab.press_in("Apply", "enter") }
-  expect margin(tab) == "$106,480.70"
-}
-
-test "Apply says why nothing was applied, even if the typing leaves no suggestion" {
-  tab = open_with(season_of([(0, 190)], units: 500))
-  tab.type("Opening price in dollars", "200")
-  tab.hover("Apply")
-  tab.pointer_down()
-  tab.pointer_up()
-  expect tab.is_visible("No single change helps.")
-  expect tab.texts(not_applied) == ["Nothing was applied, since what you typed changed the season."]
-}
-
-test "Apply makes no change that Keep applying came up with during the press" {
-  tab = open_tab("/")
-  tab.click("Keep applying")
-  wait(100ms)
-  tab.hover("Apply")
-  tab.pointer_down()
-  wait(1s)
-  reached = stairs_in(tab)
-  tab.pointer_up()
-  wait(2s)
-  expect stairs_in(tab) == reached and tab.has_text(not_applied, "as you pressed")
 }

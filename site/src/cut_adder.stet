@@ -4,11 +4,11 @@ import ./calendar
 import ./dragging { Drag }
 import ./frame { Point }
 import ./gesture
-import ./handle { is_main_press }
 import ./money { dollars }
 import ./new_cuts { NewCut }
 import ./planner
 import ./plot { Pin }
+import ./presses { is_main_press }
 import ./season { Season }
 
 const area = frame.prices

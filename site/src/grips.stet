@@ -24,6 +24,16 @@ pub fn Grip.step(self) -> Size? {
   }
 }
 
+pub type Chart = prices | demand | traffic
+
+pub fn Grip.chart(self) -> Chart {
+  match self {
+    :corner(_) | :tread(_) | :riser(_) | :floor => :prices
+    :knot(_) => :demand
+    :week(_) => :traffic
+  }
+}
+
 // Whether the grip is part of this staircase, if it's part of a step.
 pub fn Grip.is_on(self, stairs: Staircase) -> Bool { (@step() else 0) < stairs.steps.size }
 

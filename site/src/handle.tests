@@ -4,8 +4,8 @@ import ./calendar
 import ./demand { Curve }
 import ./frame { Point }
 import ./money { Price, Usd }
-import ./pages { enter, margin, open_with, point_in, save_elsewhere, stairs_in }
-import ./samples { round_season, season_of }
+import ./pages { enter, held_dots, margin, save_elsewhere, stairs_in }
+import ./samples { season_of }
 import ./season { Season }
 import ./staircase { Rules }
 import ./wording { step_name }
@@ -65,10 +65,6 @@ fn crowded_season(edit rng: random.Rng, today: Int) -> Season {
 
 fn distance(a: Point, b: Point) -> F64 {
   ((a.x - b.x) * (a.x - b.x) + (a.y - b.y) * (a.y - b.y)).sqrt()
-}
-
-fn held_dots(tab: BrowserTab) -> List<Text> {
-  if tab.count(css(".handle.held")) == 0 { [] } else { [tab.name_of(css(".handle.held"))] }
 }
 
 test "a press in reach of several dots takes the nearest, unless that's locked, on every chart" {
@@ -133,34 +129,4 @@ test "a press in reach of several dots takes the nearest, unless that's locked, 
 
     expect tab.is_disabled("Undo")
   }
-}
-
-test "a press keeps to its dot, though it confirms a price that moves the dot away" {
-  tab = open_with(round_season())
-  enter(tab, "Cut 1 in dollars", "121")
-  enter(tab, "Days between cuts", "1")
-  tab.type("Day of cut 2", "Nov 29")
-  tab.type("Cut 2 in dollars", "80")
-  tab.hover("Cut 2")
-  tab.pointer_down()
-  expect held_dots(tab) == ["Cut 2"] and tab.texts(css(".ticket"))[2] == "$80.00"
-}
-
-test "a press on any part of a step does nothing if it confirms a rule that drops the step" {
-  set_time_limit(120s)
-  (field, text) = each(("Price floor, $", "160"), ("Days between cuts", "28"))
-  tab = open_with(round_season())
-  tab.type(field, text)
-  match each("dot", "ticket", "tread", "riser", "remove") {
-    "dot" => tab.hover("Cut 2")
-    "ticket" => tab.hover(css(".ticket", text: "$120.00"))
-    "tread" => point_in(tab, ".prices", 50.0, 12_000.0)
-    "riser" => point_in(tab, ".prices", 40.0, 14_500.0)
-    else => tab.hover("Remove cut 2")
-  }
-
-  tab.pointer_down()
-  expect held_dots(tab) == []
-  tab.pointer_up()
-  expect tab.texts(css(".ticket")) == ["$200.00", "$160.00"]
 }

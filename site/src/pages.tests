@@ -81,6 +81,10 @@ pub fn hold(tab: BrowserTab, handle: Str, panel: Str, x: F64, y: F64) {
   point_in(tab, panel, x, y)
 }
 
+pub fn held_dots(tab: BrowserTab) -> List<Text> {
+  if tab.count(css(".handle.held")) == 0 { [] } else { [tab.name_of(css(".handle.held"))] }
+}
+
 // How many pixels along a slider a value is. The thumb is 16 wide, and stays inside the slider.
 pub fn along(tab: BrowserTab, slider: Str, percent: Int) -> F64 {
   8.0 + (tab.bounding_box(slider).width - 16.0) * F64(percent) / 100.0

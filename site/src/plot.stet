@@ -4,8 +4,8 @@ import ./calendar
 import ./dragging { Drag }
 import ./frame { Frame }
 import ./gesture
-import ./handle { is_main_press }
 import ./planner
+import ./presses { is_main_press }
 import ./sketch { Pen }
 
 // With a pen, a press that misses the handles draws. A finger is left to scroll the page.

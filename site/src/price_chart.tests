@@ -155,14 +155,6 @@ test "Delete removes a cut, but not the opening price" {
   expect stairs_in(tab) == "M 0 20000 H 20 V 16000 H 56"
 }
 
-test "a press with Control, or with the other button, picks nothing up" {
-  tab = open_with(round_season())
-  tab.right_click("Cut 1")
-  tab.key_down("ctrl")
-  hold(tab, "Cut 1", ".prices", 30.0, 14000.0)
-  expect stairs_in(tab) == untouched
-}
-
 test "leaving the window drops a drag" {
   tab = open_with(round_season())
   hold(tab, "Cut 1", ".prices", 30.0, 14000.0)

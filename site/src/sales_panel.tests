@@ -1,7 +1,10 @@
 import json
 import random
 import test_tabs { BrowserTab, css, open_tab, role }
-import ./pages { advice_in, confirm_sales, confirm_text, copied_link, csv_row, enter, hold, margin, open_with, sales_box, save_unheard, saved }
+import ./pages {
+  advice_in, confirm_sales, confirm_text, copied_link, csv_row, enter, hold, margin, open_with,
+  sales_box, save_unheard, saved,
+}
 import ./samples { round_season, slow_fortnight }
 
 with test_tabs

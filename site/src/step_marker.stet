@@ -2,12 +2,13 @@
 import icons { Icon }
 import ./calendar
 import ./frame
-import ./handle { Handle, grab }
+import ./handle { Handle }
 import ./heat_map
 import ./keep_applying
 import ./money { dollars }
 import ./planner
 import ./plot { Pin }
+import ./presses { grab }
 import ./staircase { Staircase, Step }
 import ./wording { step_name }
 

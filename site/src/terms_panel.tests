@@ -66,13 +66,6 @@ test "an entry that makes no sense is turned down, with a reason" {
   expect tab.value(field) == before and tab.is_disabled("Undo")
 }
 
-test "an entry that's left half done isn't lost to a click on the chart" {
-  tab = open_with(round_season())
-  tab.type("Units", "2001")
-  tab.click("Cut 1")
-  expect margin(tab) == "$117,120.00"
-}
-
 test "a rule or a shipment that the closed days break is turned down, with the reason" {
   changes_past = "That would change a closed day's price."
   (field, text, reason) = each(

@@ -1,5 +1,7 @@
 import test_tabs { BrowserTab, css }
-import ./pages { along, come_back_slider, hold_out_slider, margin, open_with, patience_slider, point_along, slide }
+import ./pages {
+  along, come_back_slider, hold_out_slider, margin, open_with, patience_slider, point_along, slide,
+}
 import ./presets { Preset }
 import ./samples { round_season }
 import ./season { Shipment }
