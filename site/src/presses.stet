@@ -33,13 +33,19 @@ pub fn has_dot_moved(event: PointerEvent, distance: F64) -> Bool {
 // What changed the season during a press on Apply.
 pub type Cause = typing | other_change
 
-// The season whose suggestion was showing, and what would be to blame if that changed.
+// The season whose suggestion was showing as a press began, and what would be to blame if it
+// changed.
 data Start { season: Season, suspect: Cause }
 
-// A press on Apply is noted as it begins, and judged as it's let go. Its click obeys that verdict.
-type ApplyPress = idle | begun(Start) | refused
+var apply_press: Start? = none
 
-var apply_press = ApplyPress.idle
+// What has changed the season since then, if anything. This alone decides whether a press is
+// refused.
+live upset: Cause? = if @apply_press is some(start) and start.season != planner.settled {
+  start.suspect
+} else {
+  none
+}
 
 // Why Apply last did nothing, until the season next changes.
 pub var refusal: Cause? = none
@@ -55,26 +61,26 @@ pub fn watch_apply(button: HTMLElement) {
   button.on_pointerdown(_ => {
     is_typing = page.exists("input:focus") and not keep_applying.is_running
     suspect = if is_typing { Cause.typing } else { Cause.other_change }
-    @apply_press = :begun(Start { season: planner.settled, suspect })
+    @apply_press = Start { season: planner.settled, suspect }
   })
 
-  // A finger that goes on to scroll sends no `mousedown`, and so is never judged.
-  button.on_mousedown(event => if event.button == 0 { judge_on_release() })
+  // A finger that goes on to scroll sends no `mousedown`, and needs no reason.
+  button.on_mousedown(event => if event.button == 0 { explain_on_release() })
 }
 
 // The click can't be left to do this, since a new suggestion may move the button, or remove it.
-action judge_on_release() {
+action explain_on_release() {
   restart if running
 
   await Window.wait_for(["mouseup"])
-  :begun(start) = replace(edit @apply_press, :idle) else return
-  if start.season == planner.settled { return }
-  (@apply_press, @refusal) = (:refused, start.suspect)
+  cause = @upset else return
+  @refusal = cause
   keep_applying.stop()
 }
 
-// A key's click has no press before it, and confirms nothing.
 pub fn click_apply(event: PointerEvent) {
-  is_refused = event.click_count > 0 and replace(edit @apply_press, :idle) is :refused
-  if not is_refused { planner.take_advice() }
+  // A key's click has no press before it, and confirms nothing.
+  if event.click_count == 0 { return planner.take_advice() }
+  if @upset is none { planner.take_advice() }
+  @apply_press = none
 }

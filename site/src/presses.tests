@@ -3,6 +3,7 @@ import ./pages {
   advice_in, enter, entries, held_dots, hold, margin, open_with, point_in, sales_box, saved, shape,
   stairs_in,
 }
+import ./presets { Preset }
 import ./samples { round_season, season_of }
 
 with test_tabs
@@ -167,4 +168,16 @@ test "Apply makes no change that Enter brought up while the mouse held it" {
   tab.press("enter")
   tab.pointer_up()
   expect margin(tab) == "$104,859.00" and tab.has_text(not_applied, "as you pressed")
+}
+
+test "a tap on Apply makes no new change, though another pointer's drag had disabled the button" {
+  tab = open_with(Preset.too_deep.season())
+  hold(tab, "Cut 1", ".prices", 18.0, 14_999.0)
+  tab.finger_down("Apply", 10.0, 10.0)
+  point_in(tab, ".prices", 20.0, 14_999.0)
+  tab.type("Units", "1700")
+  expect tab.is_disabled("Apply")
+  tab.finger_up()
+  expect tab.is_enabled("Apply") and tab.value("Units") == "1700"
+  expect stairs_in(tab) == "M 0 18999 H 20 V 14999 H 35 V 11499 H 49 V 8999 H 56"
 }
