@@ -1,5 +1,5 @@
 // How many shoppers want to buy on each day, as README.md defines it. Nothing here runs. It's what
-// `shoppers.crowds` is proved to count, so the two mustn't share any of their working. They both
+// `Outlook.crowds` is proved to count, so the two mustn't share any of their working. They both
 // use `step_on` and `share_at`, which have claims of their own.
 import ./calendar
 import ./closed_days { ClosedDay }

@@ -8,18 +8,14 @@ import ./shoppers { Count, Market, Visitors, max_traffic }
 pub data Pace { sold: Count, expected: Count }
 
 pub fn of(season: Season) -> Pace {
-  spec crowds = shoppers.crowds(season.market, season.stairs, season.closed, season.market.waiting)
+  spec crowds = season.outlook().crowds()
   claim result.sold == season.closed.sum(day => day.sold)
   claim result.expected == crowds[..season.today()].sum(crowd => crowd.total())
 
-  found = shoppers.crowds(season.market, season.stairs, season.closed, season.market.waiting)
-  proof shoppers.buyers_never_outnumber_visitors(
-    season.market,
-    season.stairs,
-    season.closed,
-    season.market.waiting,
-    0,
-  )
+  found = season.outlook().crowds()
+
+  // This is why their sum fits in a Count.
+  proof shoppers.buyers_fit_the_traffic(season.outlook())
   Pace { sold: season.sales().sum(), expected: found[..season.today()].sum(crowd => crowd.total()) }
 }
 

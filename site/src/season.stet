@@ -7,7 +7,7 @@ import ./closed_days { ClosedDay }
 import ./demand { Percent }
 import ./headcount { Headcount }
 import ./money { Price, Usd }
-import ./shoppers { Count, Crowd, Market, Waiting }
+import ./shoppers { Count, Crowd, Market, Outlook, Waiting }
 import ./staircase { Change, Rules, Staircase, Step }
 
 part proofs/season
@@ -167,15 +167,20 @@ pub proof fn moves_where_there_is_room(season: Season, index: Size, to: Step) {
   }
 }
 
+pub fn Season.outlook(self) -> Outlook { @outlook_if(@market.waiting) }
+
+// The outlook, if those who first visit on open days waited as `newcomers` says.
+pub fn Season.outlook_if(self, newcomers: Waiting) -> Outlook {
+  Outlook(@market, @stairs, @closed, newcomers)
+}
+
 // Who wants a unit on each day: those who bought on a closed one, and the market's on an open one.
 fn Season.buyers(self, newcomers: Waiting) -> List<Crowd> {
   claim result.size == calendar.days
   claim every day in 0..@today() { result[day] == Crowd { actual: @closed[day].sold } }
-  claim every day in @today()..calendar.days {
-    result[day] == shoppers.crowds(@market, @stairs, @closed, newcomers)[day]
-  }
+  claim every day in @today()..calendar.days { result[day] == @outlook_if(newcomers).crowds()[day] }
 
-  var crowds = shoppers.crowds(@market, @stairs, @closed, newcomers)
+  var crowds = @outlook_if(newcomers).crowds()
   for day, past in @closed { crowds[day] = Crowd { actual: past.sold } }
   crowds
 }
@@ -357,9 +362,9 @@ pub proof fn own_sales_change_nothing(season: Season, sales: [Count], entered: S
 
   prove entered.today() == sales.size
   prove every day, past in entered.closed { past.sold == sales[day] }
-  spec rule = season.rule(season.market.waiting)
-  spec later = entered.rule(entered.market.waiting)
-  prove every day in 0..calendar.days { later.awaited(day) == rule.awaited(day) }
+  spec heads = season.outlook().headcount()
+  spec later = entered.outlook().headcount()
+  prove every day in 0..calendar.days { later.awaited(day) == heads.awaited(day) }
   prove is_closed_as_forecast(entered, season)
   prove every day in 0..calendar.days { after.days[day].left == before.days[day].left } by {
     sells_as_forecast(entered, season, day + 1)

@@ -1,7 +1,7 @@
 import ./samples { MarketParts, StairsParts, round_market, round_stairs, stairs_of }
 
 fn before_opening(market: Market, stairs: Staircase) -> List<Crowd> {
-  crowds(market, stairs, [], market.waiting)
+  Outlook(market, stairs, [], market.waiting).crowds()
 }
 
 test "shoppers wait only in the last days before a cut, and come back on its day" {

@@ -15,10 +15,14 @@ proof fn holdouts_never_pay(season: Season) {
   } by {
     sales_follow_buyers(season, real, count)
     sales_follow_buyers(season, eager, count)
-    headcount.holding_out_only_delays(season.rule(real), season.rule(eager), count)
     headcount.holding_out_only_delays(
-      season.rule(real),
-      season.rule(eager),
+      season.outlook_if(real).headcount(),
+      season.outlook_if(eager).headcount(),
+      count,
+    )
+    headcount.holding_out_only_delays(
+      season.outlook_if(real).headcount(),
+      season.outlook_if(eager).headcount(),
       min(count, season.today()),
     )
   }
@@ -38,24 +42,20 @@ spec fn revenue_in(days: [SalesDay], count: Int) -> Usd {
   days[..count].sum(day => day.price * day.units())
 }
 
-spec fn Season.rule(self, newcomers: Waiting) -> Headcount {
-  Headcount { market: @market, stairs: @stairs, closed: @closed, newcomers }
-}
-
 proof fn sales_follow_buyers(season: Season, newcomers: Waiting, count: Int) {
   require 1 <= count <= calendar.days
 
-  spec rule = season.rule(newcomers)
+  spec heads = season.outlook_if(newcomers).headcount()
   spec past = min(count, season.today())
   spec buyers = season.closed[..past].sum(day => day.sold)
-    + rule.buyers_before(count)
-    - rule.buyers_before(past)
+    + heads.buyers_before(count)
+    - heads.buyers_before(past)
   claim units_in(season.played(newcomers).days, count) == min(buyers, season.shipment.units)
 
   spec wanted = season.buyers(newcomers)
-  spec expected = shoppers.crowds(season.market, season.stairs, season.closed, newcomers)
-  shoppers.crowds_add_up(season.market, season.stairs, season.closed, newcomers, count)
-  shoppers.crowds_add_up(season.market, season.stairs, season.closed, newcomers, past)
+  spec expected = season.outlook_if(newcomers).crowds()
+  shoppers.crowds_add_up(season.outlook_if(newcomers), count)
+  shoppers.crowds_add_up(season.outlook_if(newcomers), past)
   prove wanted[past..count] == expected[past..count]
   prove wanted[..past].sum(crowd => crowd.total()) == season.closed[..past].sum(day => day.sold)
   prove wanted[..count].sum(crowd => crowd.total()) == buyers
@@ -126,10 +126,7 @@ proof fn rules_that_are_kept_move_nothing(stairs: Staircase, rules: Rules, today
 spec fn is_closed_as_forecast(entered: Season, season: Season) -> Bool {
   entered.shipment == season.shipment
     and entered.today() >= season.today()
-    and headcount.wait_alike(
-      season.rule(season.market.waiting),
-      entered.rule(entered.market.waiting),
-    )
+    and headcount.wait_alike(season.outlook().headcount(), entered.outlook().headcount())
     and every day, past in entered.closed { past.sold == season.forecast().days[day].units() }
 }
 
@@ -137,11 +134,11 @@ proof fn open_day_sells(season: Season, day: Int) {
   require season.today() <= day < calendar.days
 
   spec days = season.forecast().days
-  spec rule = season.rule(season.market.waiting)
-  claim days[day].units() == min(rule.buyers(day), season.shipment.units - units_in(days, day))
+  spec heads = season.outlook().headcount()
+  claim days[day].units() == min(heads.buyers(day), season.shipment.units - units_in(days, day))
 
   spec wanted = season.buyers(season.market.waiting)
-  prove wanted[day].total() == rule.buyers(day)
+  prove wanted[day].total() == heads.buyers(day)
   prove days[day].wanted == wanted[day]
   prove units_in(days, day) + days[day].units() + days[day].left == season.shipment.units
 }
@@ -160,11 +157,7 @@ proof fn sells_as_forecast(entered: Season, season: Season, count: Int) {
     if day >= entered.today() {
       open_day_sells(season, day)
       open_day_sells(entered, day)
-      headcount.alike_buyers(
-        season.rule(season.market.waiting),
-        entered.rule(entered.market.waiting),
-        day,
-      )
+      headcount.alike_buyers(season.outlook().headcount(), entered.outlook().headcount(), day)
     }
 
     prove after[day].units() == before[day].units() and after[day].price == before[day].price
