@@ -2,9 +2,10 @@
 must not panic
 
 import ./calendar
+import ./forecasting { Margin, forecast_of, margin_of }
 import ./ladder
 import ./money { Price, Usd }
-import ./season { Margin, Season }
+import ./season { Season }
 import ./staircase { Change, Staircase, Step, is_one_step_from }
 
 // `stairs` is the staircase once the change has been made.
@@ -13,15 +14,15 @@ pub data Suggestion { change: Change, stairs: Staircase, gain: Usd }
 pub fn margin_with(season: Season, stairs: Staircase) -> Margin {
   proved require season.allows(stairs)
   claim result
-    == Season {
+    == forecast_of(Season {
       shipment: season.shipment,
       market: season.market,
       stairs,
       closed: season.closed,
-    }.forecast().margin
+    }).margin
 
   // allow(slow-guard): there are at most 56 closed days.
-  Season { ..season, stairs }.margin()
+  margin_of(Season { ..season, stairs })
 }
 
 pub fn suggest(season: Season) -> Suggestion? {
@@ -34,7 +35,7 @@ pub fn suggest(season: Season) -> Suggestion? {
       and is_one_step_from(season.stairs.steps, best.stairs.steps)
       and staircase.keeps_rules(best.stairs.steps, season.stairs.rules)
       and season.allows(best.stairs)
-      and margin_with(season, best.stairs) == season.margin() + best.gain
+      and margin_with(season, best.stairs) == margin_of(season) + best.gain
       and best.gain > 0
   }
 
@@ -44,11 +45,11 @@ pub fn suggest(season: Season) -> Suggestion? {
   // No staircase that's one step away does better, and if there's no suggestion, none helps at all.
   claim every other: Staircase {
     if is_rival(season, other) {
-      margin_with(season, other) <= season.margin() + (result?.gain else 0)
+      margin_with(season, other) <= margin_of(season) + (result?.gain else 0)
     }
   }
 
-  margin = season.margin()
+  margin = margin_of(season)
   var best: Suggestion? = none
   candidates = changes(season.stairs)
   for at, change in candidates {

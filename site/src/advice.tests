@@ -74,7 +74,7 @@ test "the steps stay in their order unless passing one earns more" (parts: Seaso
   season = parts.build()
   best = suggest(season) else return
   orderly = orderly_changes(season.stairs)
-  if orderly.first_where(other => margin_with(season, other) >= season.margin() + best.gain)
+  if orderly.first_where(other => margin_with(season, other) >= margin_of(season) + best.gain)
       is some(as_good) {
     expect best.stairs == as_good
   }
@@ -100,7 +100,7 @@ test "a cut may be suggested for today, but nothing once the season is over" {
 test "no suggestion changes what a closed day sold or earned" (parts: OpenedParts) {
   season = parts.build()
   best = suggest(season) else return
-  then = Season { ..season, stairs: best.stairs }.forecast()
-  expect then.days[..season.today()] == season.forecast().days[..season.today()]
-  expect then.margin == season.margin() + best.gain
+  then = forecast_of(Season { ..season, stairs: best.stairs })
+  expect then.days[..season.today()] == forecast_of(season).days[..season.today()]
+  expect then.margin == margin_of(season) + best.gain
 }

@@ -3,11 +3,12 @@ import browser
 import icons { Icon }
 import ./advice { Suggestion }
 import ./calendar
+import ./forecasting { Forecast, forecast_of }
 import ./keep_applying
 import ./money { dollars }
 import ./planner
 import ./presses { Cause }
-import ./season { Forecast, Season }
+import ./season { Season }
 import ./wording
 
 pub view AdvicePanel() {
@@ -28,8 +29,8 @@ pub view AdvicePanel() {
 }
 
 view Proposal(best: Suggestion) {
-  live now = planner.settled.forecast()
-  live then = Season { ..planner.settled, stairs: best.stairs }.forecast()
+  live now = forecast_of(planner.settled)
+  live then = forecast_of(Season { ..planner.settled, stairs: best.stairs })
 
   <p class="instruction">{wording.instruction(planner.settled.stairs, best.change)}</p>
   <p class="gain"><strong>{money.signed(best.gain)}</strong>" of margin"</p>

@@ -1,6 +1,7 @@
 import test_tabs { BrowserTab, css, open_tab }
 import ./advice
 import ./calendar
+import ./forecasting { forecast_of }
 import ./ledger
 import ./money { dollars, signed }
 import ./pace
@@ -8,6 +9,7 @@ import ./pages { hold, margin, open_with, stairs_in }
 import ./samples { OpenedParts, SeasonParts, round_season, season_of, slow_season, three_weeks }
 import ./season { Season }
 import ./shoppers { Count }
+import ./waiting_cost
 
 with test_tabs
 
@@ -82,7 +84,7 @@ test "they reach it once the season has opened too, along with the pace and the 
 }
 
 fn expect_figures(tab: BrowserTab, season: Season) {
-  (forecast, bill) = (season.forecast(), season.waiting_bill())
+  (forecast, bill) = (forecast_of(season), waiting_cost.bill(season))
   expect tab.texts(css(".summary dt + dd")) == [
     dollars(forecast.margin),
     forecast.sold_out_on().map(day => calendar.label(day)) else "Never",

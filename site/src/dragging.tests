@@ -1,3 +1,4 @@
+import ./forecasting { margin_of }
 import ./prospects
 import ./samples { StairsParts, round_season }
 import ./shoppers { Market }
@@ -54,7 +55,7 @@ test "one drag reaches each price that a step's heat map offers, in order, on an
 ) {
   season = parts.in_round_season()
   index = Int(step_pick) % season.stairs.steps.size
-  offered = prospects.for_step(season, index, season.margin()).map(place => place.step)
+  offered = prospects.for_step(season, index, margin_of(season)).map(place => place.step)
   day = offered[Int(place_pick) % offered.size].day
 
   from = season.stairs.steps[index]

@@ -5,7 +5,8 @@ import codec
 import csv
 import json
 import ./calendar
-import ./season { Forecast, Season }
+import ./forecasting { Forecast }
+import ./season { Season }
 
 pub const link_prefix = "season-"
 

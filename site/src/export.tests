@@ -1,3 +1,4 @@
+import ./forecasting { forecast_of }
 import ./money { Usd }
 import ./samples { OpenedParts, SeasonParts, round_season, slow_season }
 
@@ -61,7 +62,7 @@ test "a link can't close a 57th day" {
 }
 
 test "the rows of closed days are actual, and the rest are forecast from the stock that's left" {
-  rows = spreadsheet(slow_season().forecast()).lines()
+  rows = spreadsheet(forecast_of(slow_season())).lines()
   expect rows[14] == "2027-11-19,189.99,4,0,0,0,759.96,1538,actual"
   expect rows[15].ends_with(",forecast")
   expect rows[19] == "2027-11-24,149.99,120,50,32,0,17998.80,1372,forecast"
@@ -73,13 +74,13 @@ test "the sell-out day's row counts only the waiters who were served, and the re
     (30, "2027-12-16,120.00,30,0,30,132,3600.00,0,forecast"),
     (50, "2027-12-16,120.00,50,8,42,112,6000.00,0,forecast"),
   )
-  expect spreadsheet(round_season(units: 186 + 642 + stock).forecast()).lines()[41] == row
+  expect spreadsheet(forecast_of(round_season(units: 186 + 642 + stock))).lines()[41] == row
 }
 
 test "any season's spreadsheet accounts for every unit and every cent" (parts: OpenedParts) {
   season = parts.build()
   var stock: Int = season.shipment.units, revenue: Usd = 0
-  for day, row in spreadsheet(season.forecast()).lines()[1..] {
+  for day, row in spreadsheet(forecast_of(season)).lines()[1..] {
     [_, price, sold, _, _, _, takings, left, status] =
       row.split(',').list() else panic("a row is short")
     units = sold.to_int() else panic("that isn't a count")
@@ -90,5 +91,5 @@ test "any season's spreadsheet accounts for every unit and every cent" (parts: O
     expect status == if day < season.today() { "actual" } else { "forecast" }
   }
 
-  expect stock == season.forecast().left and revenue == season.forecast().revenue
+  expect stock == forecast_of(season).left and revenue == forecast_of(season).revenue
 }

@@ -1,5 +1,6 @@
 import json
 import test_tabs { BrowserTab, css }
+import ./forecasting { margin_of }
 import ./money { dollars }
 import ./pages {
   enter, hold, hold_out_slider, margin, open_with, point_in, save_elsewhere, saved, stairs_in,
@@ -62,7 +63,7 @@ test "however a gesture ends, it's either saved or dropped, and the advice can b
   expected = if ending == :let_go { during } else { before }
   expect margin(tab) == expected and tab.is_enabled("Apply")
   kept = json.try_decode<Season>(saved(tab) else "")
-  expect kept.map(season => dollars(season.margin())) == expected
+  expect kept.map(season => dollars(margin_of(season))) == expected
 }
 
 type Drop = escape | undo | redo | leave

@@ -1,3 +1,4 @@
+import ./forecasting { forecast_of }
 import ./samples { OpenedParts, SeasonParts, round_season, stairs_of }
 
 fn step_after(index: Size, right: Int = 0, up: Int = 0) -> Step {
@@ -62,7 +63,7 @@ test "no step's move changes a closed day" (parts: OpenedParts, right: i8, up: i
   season = parts.build()
   for index in 0..season.stairs.steps.size {
     moved = nudged(season, :corner(index), Notches { right, up })
-    expect moved.forecast().days[..season.today()] == season.forecast().days[..season.today()]
+    expect forecast_of(moved).days[..season.today()] == forecast_of(season).days[..season.today()]
   }
 }
 

@@ -1,11 +1,12 @@
 // While a step is held, this shows where it may go, and in green, where it would earn more.
+import ./forecasting { Margin, margin_of }
 import ./gesture
 import ./grips
 import ./ladder
 import ./money { Price, Usd }
 import ./planner
 import ./prospects
-import ./season { Margin, Season }
+import ./season { Season }
 import ./staircase { Step }
 
 // The keyboard's way to hold a step is to press Space on its dot.
@@ -41,7 +42,7 @@ task forget_removed_step {
 }
 
 pub view HeatMap(index: Size) {
-  live paths = shapes(@mapped_season, index, planner.settled.margin())
+  live paths = shapes(@mapped_season, index, margin_of(planner.settled))
 
   <g class="heat-map">
     for shade, path in @paths key shade { <path class="shade-{shade}" d={path}/> }

@@ -71,7 +71,7 @@ test "the floor has its row of cells, so the best place isn't left off the map" 
     "Bring the Nov 26 cut forward to Nov 13, and make it $151.25 instead of $154.00."
   )
   tab.press_in("Cut 1", "space")
-  expect shade_at(tab, 7, 15125) == 5 and all_cells(tab) == shapes(season, 1, season.margin())
+  expect shade_at(tab, 7, 15125) == 5 and all_cells(tab) == shapes(season, 1, margin_of(season))
 }
 
 // A cell as it's drawn, with its bottom and top in cents.
@@ -103,9 +103,9 @@ test "any step's map draws each open place once, in its shade, and no two cells 
 ) {
   season = parts.in_round_season()
   index = Int(pick) % season.stairs.steps.size
-  drawn = drawn_cells(shapes(season, index, season.margin()))
+  drawn = drawn_cells(shapes(season, index, margin_of(season)))
   expect drawn.map(cell => (cell.day, cell.cents, cell.shade))
-    == prospects.for_step(season, index, season.margin())
+    == prospects.for_step(season, index, margin_of(season))
       .map(place => (Int(place.step.day), place.step.price.units, place.shade))
       .sorted()
   for i, cell in drawn {

@@ -2,8 +2,9 @@
 must not panic
 
 import ./calendar
+import ./forecasting { Forecast, SalesDay, forecast_of }
 import ./money { Price, Usd }
-import ./season { Forecast, SalesDay, Season }
+import ./season { Season }
 import ./shoppers
 import ./staircase { Staircase }
 
@@ -66,8 +67,8 @@ spec fn are_own_lines(lines: [Line], stairs: Staircase, days: [SalesDay]) -> Boo
 
 // A season's ledger has a line for each step, in order, with its price and its own days' sales.
 pub proof fn has_a_line_for_each_step(season: Season) {
-  spec days = season.forecast().days
-  spec found = lines(season.forecast())
+  spec days = forecast_of(season).days
+  spec found = lines(forecast_of(season))
   claim found.size == season.stairs.steps.size
   claim every i, step in season.stairs.steps {
     own = days[step.day..season.stairs.end_of(i)]

@@ -1,5 +1,6 @@
 // The season that the page shows, and the changes that its controls make in one go.
 import ./advice
+import ./forecasting { forecast_of }
 import ./gesture
 import ./grips { Grip, Notches }
 import ./history
@@ -7,14 +8,15 @@ import ./keep_applying
 import ./saving
 import ./season { Season }
 import ./staircase { Change }
+import ./waiting_cost
 
 // The two differ only in the middle of a gesture.
 pub live settled = saving.latest
 pub live current = gesture.draft else @settled
 pub live is_changing = @current != @settled
 
-pub live forecast = @current.forecast()
-pub live waiting_bill = @current.waiting_bill()
+pub live forecast = forecast_of(@current)
+pub live waiting_bill = waiting_cost.bill(@current)
 
 // The search plays thousands of seasons, so it's left until a gesture ends.
 pub live suggestion = advice.suggest(@settled)

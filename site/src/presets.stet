@@ -1,10 +1,12 @@
 // Seasons to start from. Their numbers are made up.
 import ./calendar
 import ./demand { Curve, Percent }
+import ./forecasting { forecast_of }
 import ./money { Price }
 import ./season { Season, Shipment }
 import ./shoppers { Market, Waiting }
 import ./staircase { Rules, Staircase, Step }
+import ./waiting_cost
 
 pub table Preset | title: Str           | story: Str {
   too_deep       | "Too deep, too soon" | "The shelf is bare before Christmas."
@@ -84,8 +86,8 @@ fn stairs(steps: [(Int, Price)], rules: Rules) -> Staircase {
 }
 
 test "each preset plays out as its story says" {
-  expect too_deep().forecast().sold_out_on() is some(day) and day < calendar.christmas
-  expect overbought().forecast().left > 1000
-  expect hit().forecast().turned_away() > 1000
-  expect deal_hunters().waiting_bill().holdout_cost > 20_000
+  expect forecast_of(too_deep()).sold_out_on() is some(day) and day < calendar.christmas
+  expect forecast_of(overbought()).left > 1000
+  expect forecast_of(hit()).turned_away() > 1000
+  expect waiting_cost.bill(deal_hunters()).holdout_cost > 20_000
 }

@@ -2,10 +2,11 @@
 must not panic
 
 import ./advice
+import ./forecasting { Margin }
 import ./grips
 import ./ladder
 import ./money { Usd }
-import ./season { Margin, Season, moves_where_there_is_room }
+import ./season { Season, moves_where_there_is_room }
 import ./staircase { Step }
 
 pub const shades = 5

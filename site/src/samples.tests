@@ -47,6 +47,12 @@ pub fn season_of(
 // All 500 would sell at $200, and the cut sells 314 of them for $40 less.
 pub fn needless_cut() -> Season { season_of([(0, 200), (20, 160)], units: 500) }
 
+// Seventeen days have closed. On the last four, 8 held out for $160 on day 20, and 40 would come
+// back.
+pub fn replanned(steps: [(Int, Price)]) -> Season {
+  Season { ..round_season().with_sales(List.filled(17, 10)), stairs: stairs_of(steps) }
+}
+
 // The first screen's season, after two weeks that sold 62 where 80 were expected.
 pub const slow_fortnight: List<Count> = [5, 4, 5, 4, 5, 5, 5, 6, 4, 4, 3, 4, 4, 4]
 

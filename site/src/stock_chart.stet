@@ -1,10 +1,10 @@
 // What happens to the shipment: the stock that's left, and who buys it each day.
 import ./calendar { Day }
+import ./forecasting { Forecast, SalesDay }
 import ./frame { Frame }
 import ./money { dollars }
 import ./planner
 import ./plot { ClosedDays, Drawing, GridLine, Pin, Plot, Weeks }
-import ./season { Forecast, SalesDay }
 
 pub view StockChart() {
   var pointed_at: Day? = none

@@ -1,13 +1,15 @@
 // The season's headline figures, which stay in sight while the planner works.
 import ./calendar
+import ./forecasting { margin_of }
 import ./money { dollars, signed }
 import ./planner
+import ./waiting_cost
 
 pub view Summary() {
   live forecast = planner.forecast
   live shipment = planner.current.shipment
-  live difference = @forecast.margin - planner.settled.margin()
-  live holdouts = planner.current.billed_holdouts()
+  live difference = @forecast.margin - margin_of(planner.settled)
+  live holdouts = waiting_cost.billed_holdouts(planner.current)
 
   <dl class="summary">
     <div class="margin" class.loss={@forecast.margin < 0}>

@@ -1,76 +1,17 @@
-// Lemmas about a season's sales, and about its closed days.
+// Lemmas about what a season's closed days lock.
 part of season
 
-// The same units are sold, but later, and so for no more.
-proof fn holdouts_never_pay(season: Season) {
-  spec real = season.market.waiting
-  spec eager = Waiting { ..real, hold_out: 0 }
-  claim season.margin() <= season.played(eager).margin
-
-  spec later = season.forecast().days
-  spec sooner = season.played(eager).days
-  prove every count in 1..=calendar.days {
-    units_in(later, count) <= units_in(sooner, count)
-      and (count < calendar.days or units_in(later, count) == units_in(sooner, count))
-  } by {
-    sales_follow_buyers(season, real, count)
-    sales_follow_buyers(season, eager, count)
-    headcount.holding_out_only_delays(
-      season.outlook_if(real).headcount(),
-      season.outlook_if(eager).headcount(),
-      count,
-    )
-    headcount.holding_out_only_delays(
-      season.outlook_if(real).headcount(),
-      season.outlook_if(eager).headcount(),
-      min(count, season.today()),
-    )
+// A move that keeps a step between its neighbors is allowed just if there's such room for it.
+pub proof fn moves_where_there_is_room(season: Season, index: Size, to: Step) {
+  require index < season.stairs.steps.size
+  claim if season.stairs.has_room_on(index, to.day) and season.stairs.has_room_at(index, to.price) {
+    (season.after(:move(index, to)) is not none)
+      == (season.has_room_on(index, to.day) and season.has_room_at(index, to.price))
   }
 
-  selling_sooner_pays(later, sooner, calendar.days)
-}
-
-spec fn units_in(days: [SalesDay], count: Int) -> Int {
-  require 0 <= count <= days.size
-
-  days[..count].sum(day => day.units())
-}
-
-spec fn revenue_in(days: [SalesDay], count: Int) -> Usd {
-  require 0 <= count <= days.size
-
-  days[..count].sum(day => day.price * day.units())
-}
-
-proof fn sales_follow_buyers(season: Season, newcomers: Waiting, count: Int) {
-  require 1 <= count <= calendar.days
-
-  spec heads = season.outlook_if(newcomers).headcount()
-  spec past = min(count, season.today())
-  spec buyers = season.closed[..past].sum(day => day.sold)
-    + heads.buyers_before(count)
-    - heads.buyers_before(past)
-  claim units_in(season.played(newcomers).days, count) == min(buyers, season.shipment.units)
-
-  spec wanted = season.buyers(newcomers)
-  spec expected = season.outlook_if(newcomers).crowds()
-  shoppers.crowds_add_up(season.outlook_if(newcomers), count)
-  shoppers.crowds_add_up(season.outlook_if(newcomers), past)
-  prove wanted[past..count] == expected[past..count]
-  prove wanted[..past].sum(crowd => crowd.total()) == season.closed[..past].sum(day => day.sold)
-  prove wanted[..count].sum(crowd => crowd.total()) == buyers
-}
-
-// While prices only fall, each unit of a lead in sales has earned at least the latest price.
-proof fn selling_sooner_pays(later: [SalesDay], sooner: [SalesDay], count: Int) {
-  require 1 <= count <= later.size, later.size == sooner.size
-  require every i in 0..later.size { later[i].price == sooner[i].price }
-  require every i in 1..later.size { later[i].price <= later[i - 1].price }
-  require every n in 1..=later.size { units_in(later, n) <= units_in(sooner, n) }
-  claim revenue_in(sooner, count) - revenue_in(later, count)
-    >= later[count - 1].price * (units_in(sooner, count) - units_in(later, count))
-
-  if count > 1 { selling_sooner_pays(later, sooner, count - 1) }
+  if season.stairs.has_room_on(index, to.day) and season.stairs.has_room_at(index, to.price) {
+    staircase.moves_in_place(season.stairs, index, to)
+  }
 }
 
 // A staircase never repeats a price, so its prices up to a day say where its steps are.
@@ -118,48 +59,5 @@ proof fn rules_that_are_kept_move_nothing(stairs: Staircase, rules: Rules, today
         i < fitted.steps.size and fitted.steps[i] == stairs.steps[i]
       }
     }
-  }
-}
-
-// `entered` is the season with more days closed, each with the units and the cut that were
-// forecast.
-spec fn is_closed_as_forecast(entered: Season, season: Season) -> Bool {
-  entered.shipment == season.shipment
-    and entered.today() >= season.today()
-    and headcount.wait_alike(season.outlook().headcount(), entered.outlook().headcount())
-    and every day, past in entered.closed { past.sold == season.forecast().days[day].units() }
-}
-
-proof fn open_day_sells(season: Season, day: Int) {
-  require season.today() <= day < calendar.days
-
-  spec days = season.forecast().days
-  spec heads = season.outlook().headcount()
-  claim days[day].units() == min(heads.buyers(day), season.shipment.units - units_in(days, day))
-
-  spec wanted = season.buyers(season.market.waiting)
-  prove wanted[day].total() == heads.buyers(day)
-  prove days[day].wanted == wanted[day]
-  prove units_in(days, day) + days[day].units() + days[day].left == season.shipment.units
-}
-
-proof fn sells_as_forecast(entered: Season, season: Season, count: Int) {
-  require is_closed_as_forecast(entered, season), 0 <= count <= calendar.days
-
-  spec before = season.forecast().days
-  spec after = entered.forecast().days
-  claim units_in(after, count) == units_in(before, count)
-  claim revenue_in(after, count) == revenue_in(before, count)
-
-  if count > 0 {
-    day = count - 1
-    sells_as_forecast(entered, season, day)
-    if day >= entered.today() {
-      open_day_sells(season, day)
-      open_day_sells(entered, day)
-      headcount.alike_buyers(season.outlook().headcount(), entered.outlook().headcount(), day)
-    }
-
-    prove after[day].units() == before[day].units() and after[day].price == before[day].price
   }
 }
