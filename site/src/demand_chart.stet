@@ -1,19 +1,15 @@
 // The demand curve, drawn beside the staircase and against the same prices.
 import ./demand { Curve, Knot }
-import ./frame { Frame }
+import ./frame
 import ./gesture
 import ./handle { Handle }
 import ./money { Price }
 import ./planner
-import ./plot { Drawing, GridLine, Pin, Plot }
+import ./plot { Drawing, Pin, Plot, PriceLines }
 import ./staircase { Staircase }
 
 // The chart's units are percents of shoppers, and cents.
-const area = Frame {
-  right: 100.0,
-  bottom: F64(money.lowest_price.units),
-  top: F64(money.highest_price.units),
-}
+const area = frame.against_prices(100)
 
 pub view DemandChart() {
   live curve = planner.current.market.curve
@@ -29,9 +25,7 @@ pub view DemandChart() {
       </hgroup>
     </header>
     <Plot frame={area} pen={:curve}>
-      for price in 40..=200 by 40 {
-        <GridLine frame={area} y={price * 100} label="${price}"/>
-      }
+      <PriceLines frame={area}/>
       for percent in 0..=100 by 25 {
         <Pin frame={area} x={F64(percent)} y={area.bottom}>
           <span class="tick">"{percent}%"</span>

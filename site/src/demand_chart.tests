@@ -43,3 +43,12 @@ test "a knot is on the curve, and a step's guide is level with that step" {
   expect is_at(tab, "Share who would pay $160.00", ".demand svg", x: 30.0, y: 16000.0)
   expect is_at(tab, css(".reach", text: "30.0% at $160.00"), ".prices .plot > svg", y: 16000.0)
 }
+
+test "the price and demand charts have the same grid lines, level with each other" {
+  tab = open_with(round_season())
+  (left, right) = (css(".prices .grid-line"), css(".demand .grid-line"))
+  expect tab.texts(left) == ["$40", "$80", "$120", "$160", "$200"]
+  expect tab.texts(right) == tab.texts(left)
+  expect tab.bounding_boxes(right).map(line => line.y)
+    == tab.bounding_boxes(left).map(line => line.y)
+}

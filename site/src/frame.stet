@@ -9,12 +9,19 @@ pub data Point { x: F64, y: F64 }
 // A chart runs from zero to `right`, and from `bottom` up to `top`.
 pub data Frame { right: F64, bottom: F64 = 0.0, top: F64 }
 
-pub fn over_season(top: Int, bottom: Int = 0) -> Frame {
-  Frame { right: F64(calendar.days), bottom: F64(bottom), top: F64(top) }
+pub fn over_season(top: Int) -> Frame { Frame { right: F64(calendar.days), top: F64(top) } }
+
+// The price and demand charts stand side by side, and share this axis, which is in cents.
+pub fn against_prices(right: Int) -> Frame {
+  Frame {
+    right: F64(right),
+    bottom: F64(money.lowest_price.units),
+    top: F64(money.highest_price.units),
+  }
 }
 
 // The price chart's units are days and cents.
-pub const prices = over_season(money.highest_price.units, bottom: money.lowest_price.units)
+pub const prices = against_prices(calendar.days)
 
 pub fn Frame.height(self) -> F64 { @top - @bottom }
 pub fn Frame.percent_across(self, x: F64) -> F64 { 100.0 * x / @right }
@@ -42,6 +49,6 @@ pub fn grid_spacing(largest: Size) -> Int {
   }
 }
 
-expect over_season(300, bottom: 100).percent_up(150.0) == 25.0
+expect prices.percent_up(8000.0) == 25.0
 expect over_season(300).percent_across(14.0) == 25.0
 expect grid_spacing(0) == 10 and grid_spacing(1200) == 600 and grid_spacing(1201) == 800

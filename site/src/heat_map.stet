@@ -17,7 +17,7 @@ live mapped_season = gesture.before_drag else planner.settled
 
 // A step that's locked has nowhere to go, so it has no map either.
 live has_step_gone = @asked_for is some(index)
-  and (index >= planner.settled.stairs.steps.size or planner.settled.is_locked(index))
+  and (planner.settled.stairs.steps.get(index) is not some(step) or planner.settled.is_locked(step))
 
 // The step whose map is showing.
 pub live shown_for = if gesture.before_drag is not none {

@@ -43,7 +43,7 @@ pub fn lines(forecast: Forecast) -> List<Line> {
 
     edit line = lines[lines.size - 1]
     line.units += day.units()
-    line.waited += day.sold.came_back + day.sold.held_out
+    line.waited += day.sold.waited()
     line.revenue += day.revenue()
   }
 

@@ -21,13 +21,13 @@ live stairs = planner.current.stairs
 
 fn rows(lines: [Line]) -> List<Row> {
   List.filled_by(lines.size, index => {
-    day = @stairs.steps[index].day
+    step = @stairs.steps[index]
     Row {
       index,
-      day,
-      days: @stairs.end_of(index) - day,
+      day: step.day,
+      days: @stairs.end_of(index) - step.day,
       line: lines[index],
-      is_locked: planner.current.is_locked(index),
+      is_locked: planner.current.is_locked(step),
     }
   })
 }

@@ -4,6 +4,7 @@ import ./calendar
 import ./dragging { Drag }
 import ./frame { Frame }
 import ./gesture
+import ./money
 import ./planner
 import ./presses { is_main_press }
 import ./sketch { Pen }
@@ -61,6 +62,17 @@ pub view GridLine(frame: Frame, y: Int, label: Str) {
   </div>
 }
 
+const dollars_between_lines = 40
+
+// Rules a chart whose frame is `against_prices`.
+pub view PriceLines(frame: Frame) {
+  (lowest, highest) = (money.lowest_price.units / 100, money.highest_price.units / 100)
+
+  for price in lowest..=highest by dollars_between_lines {
+    <GridLine frame={frame} y={price * 100} label="${price}"/>
+  }
+}
+
 // Rules a chart of the season into weeks.
 pub view Weeks(has_dates: Bool = true) {
   <div class="weeks" aria-hidden="true">
@@ -73,12 +85,12 @@ pub view Weeks(has_dates: Bool = true) {
 }
 
 // Shades a chart's closed days, and draws a line where today begins.
-pub view ClosedDays(has_label: Bool = true) {
+pub view ClosedDays(frame: Frame, has_label: Bool = true) {
   today = planner.current.today()
 
   if today == 0 { return }
 
-  <div class="closed-days" style.width="{100.0 * F64(today) / F64(calendar.days)}%">
+  <div class="closed-days" style.width="{frame.percent_across(F64(today))}%">
     if not planner.current.is_over() {
       <div class="today">
         if has_label { <span class.near-end={today > 52}>"Today"</span> }

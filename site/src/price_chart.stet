@@ -7,7 +7,7 @@ import ./handle { Handle }
 import ./heat_map { HeatMap }
 import ./money { Usd, dollars }
 import ./planner
-import ./plot { ClosedDays, Drawing, GridLine, Pin, Plot, Weeks }
+import ./plot { ClosedDays, Drawing, Pin, Plot, PriceLines, Weeks }
 import ./staircase { Staircase }
 import ./step_marker { StepEdges, StepMarker }
 
@@ -42,10 +42,8 @@ pub view PriceChart() {
     </header>
     <Plot frame={area}>
       <Weeks/>
-      <ClosedDays/>
-      for price in 40..=200 by 40 {
-        <GridLine frame={area} y={price * 100} label="${price}"/>
-      }
+      <ClosedDays frame={area}/>
+      <PriceLines frame={area}/>
       <Drawing frame={area} label="The price on each day">
         <path class="under-stairs" d="{outline(@stairs)} V {area.bottom} H 0 Z"/>
         <Floor price={@stairs.rules.floor}/>

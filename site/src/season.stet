@@ -88,11 +88,8 @@ pub spec fn have_same_past(mine: Staircase, other: Staircase, today: Int) -> Boo
     and (every step in other.steps { step.day >= today or mine.steps.has(step) })
 }
 
-pub fn Season.is_locked(self, index: Size) -> Bool {
-  require index < @stairs.steps.size
-
-  @stairs.steps[index].day < @today()
-}
+// Whether a step began on a closed day.
+pub fn Season.is_locked(self, step: Step) -> Bool { step.day < @today() }
 
 // The staircase after a change, or none if that would break a rule or change the past.
 pub fn Season.after(self, change: Change) -> Staircase? {

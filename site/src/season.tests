@@ -21,7 +21,8 @@ test "reopening every day gives back the season as it was" {
 
 test "a step that began on a closed day can't be changed, and no other can go there, but today is open" {
   season = round_season().with_sales(List.filled(30, 10))
-  expect season.is_locked(1) and not season.is_locked(2)
+  steps = season.stairs.steps
+  expect season.is_locked(steps[1]) and not season.is_locked(steps[2])
   expect season.after(:move(0, Step { day: 0, price: 190 })) is none
   expect season.after(:move(1, Step { day: 31, price: 160 })) is none
   expect season.after(:remove(1)) is none and season.after(:remove(2)) is not none
@@ -29,5 +30,5 @@ test "a step that began on a closed day can't be changed, and no other can go th
   expect season.after(:add(2, Step { day: 30, price: 150 })) is not none
   expect season.after(:move(2, Step { day: 29, price: 120 })) is none
   expect season.after(:move(2, Step { day: 30, price: 120 })) is not none
-  expect not round_season().with_sales(List.filled(20, 10)).is_locked(1)
+  expect not round_season().with_sales(List.filled(20, 10)).is_locked(steps[1])
 }

@@ -61,7 +61,8 @@ pub fn shifted(season: Season, direction: Direction) -> Season fails Obstacle {
   claim if succeeds { season.allows(result.stairs) and result != season }
 
   steps = season.stairs.steps
-  first = steps.find_where(step => step.day >= max(season.today(), 1)) else fail Obstacle.no_cut
+  first =
+    steps.find_where(step => step.day > 0 and not season.is_locked(step)) else fail Obstacle.no_cut
   last = steps.size - 1
 
   // The gaps between the cuts that move don't change, so only the first or the last can be stopped.

@@ -43,7 +43,7 @@ test "a cut may come to today and leave it again, but can't go onto a closed day
 fn by_hand(season: Season, direction: Direction) -> Season? {
   planned = List
     .filled_by(season.stairs.steps.size, index => Size(index))
-    .filter(index => index > 0 and not season.is_locked(index))
+    .filter(index => index > 0 and not season.is_locked(season.stairs.steps[index]))
   if planned.is_empty() { return none }
 
   var moved = season

@@ -62,6 +62,7 @@ pub data Crowd {
 }
 
 pub fn Crowd.total(self) -> Int { @walked_in + @came_back + @held_out + @actual }
+pub fn Crowd.waited(self) -> Int { @came_back + @held_out }
 
 // Turns fractions of shoppers into whole ones. What's left over is carried to the next day, so that
 // rounding loses less than one shopper in the whole season.

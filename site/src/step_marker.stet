@@ -16,7 +16,7 @@ import ./wording { step_name }
 pub view StepEdges(stairs: Staircase, index: Size) {
   step = stairs.steps.get(index) else return
   corner = "M {step.day} {step.price.units}"
-  is_locked = step.day < planner.current.today()
+  is_locked = planner.current.is_locked(step)
 
   <path
     class="tread"
@@ -35,7 +35,7 @@ pub view StepEdges(stairs: Staircase, index: Size) {
 }
 
 pub view StepMarker(index: Size, step: Step) {
-  live is_locked = step.day < planner.current.today()
+  live is_locked = planner.current.is_locked(step)
 
   fn press(event: KeyEvent) {
     match event.key {

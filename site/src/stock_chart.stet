@@ -6,11 +6,14 @@ import ./money { dollars }
 import ./planner
 import ./plot { ClosedDays, Drawing, GridLine, Pin, Plot, Weeks }
 
+// The two plots share their days, so this frame also serves for pointing at either.
+live stock_area = frame.over_season(planner.current.shipment.units)
+
 pub view StockChart() {
   var pointed_at: Day? = none
 
   fn point(event: PointerEvent) {
-    @pointed_at = (F64(calendar.days) * event.x / event.width).to_int_clamped(0, calendar.last_day)
+    @pointed_at = @stock_area.point_of(event).x.to_int_clamped(0, calendar.last_day)
   }
 
   <section class="panel stock">
@@ -37,7 +40,7 @@ pub view StockChart() {
         on.pointerleave={@pointed_at = none}
       >
         if @pointed_at is some(day) {
-          <div class="cursor" style.left="{100.0 * F64(day) / F64(calendar.days)}%"></div>
+          <div class="cursor" style.left="{@stock_area.percent_across(F64(day))}%"></div>
         }
       </div>
     </div>
@@ -51,7 +54,7 @@ pub view StockChart() {
 
 fn describe(day: Day, forecast: Forecast) -> Text {
   sales = forecast.days[day]
-  waited = sales.sold.came_back + sales.sold.held_out
+  waited = sales.sold.waited()
   var text = "{calendar.label(day)} at {dollars(sales.price)}: {sales.units().with_commas()} sold"
   if day < forecast.today { text += " (actual)" }
   if waited > 0 { text += " ({waited.with_commas()} had waited)" }
@@ -61,22 +64,21 @@ fn describe(day: Day, forecast: Forecast) -> Text {
 
 view StockLeft() {
   live units = planner.current.shipment.units
-  live area = frame.over_season(@units)
 
-  <Plot frame={@area} class="stock-left">
+  <Plot frame={@stock_area} class="stock-left">
     <Weeks has_dates={false}/>
-    <ClosedDays/>
-    <GridLine frame={@area} y={0} label="0"/>
-    <GridLine frame={@area} y={@units} label={@units.with_commas()}/>
-    <Drawing frame={@area} label="The units in stock at the end of each day">
+    <ClosedDays frame={@stock_area}/>
+    <GridLine frame={@stock_area} y={0} label="0"/>
+    <GridLine frame={@stock_area} y={@units} label={@units.with_commas()}/>
+    <Drawing frame={@stock_area} label="The units in stock at the end of each day">
       <path class="under-stock" d="{stock_line(planner.forecast)} V 0 H 0 Z"/>
       <path class="stock-line" d={stock_line(planner.forecast)}/>
     </Drawing>
     if planner.forecast.sold_out_on() is some(day) {
-      <Ending frame={@area} x={day + 1} y={0} label="Sold out {calendar.label(day)}"/>
+      <Ending frame={@stock_area} x={day + 1} y={0} label="Sold out {calendar.label(day)}"/>
     } else {
       left = planner.forecast.left
-      <Ending frame={@area} x={calendar.days} y={left} label="{left.with_commas()} left"/>
+      <Ending frame={@stock_area} x={calendar.days} y={left} label="{left.with_commas()} left"/>
     }
   </Plot>
 }
@@ -137,7 +139,7 @@ view DailySales() {
 
   <Plot frame={@area} class="daily-sales">
     <Weeks/>
-    <ClosedDays has_label={false}/>
+    <ClosedDays frame={@area} has_label={false}/>
     for line in 0..=2 {
       <GridLine frame={@area} y={line * @spacing} label={(line * @spacing).with_commas()}/>
     }

@@ -64,7 +64,7 @@ pub fn rules_refusal(season: Season, rules: Rules) -> Text {
     return "That would change a closed day's price. The floor can be at most {dollars(season.highest_floor())}."
   }
 
-  locked = season.stairs.steps.filter(step => step.day < season.today())
+  locked = season.stairs.steps.filter(step => season.is_locked(step))
   var gap = calendar.days
   for i in 1..locked.size { gap = min(gap, locked[i].day - locked[i - 1].day) }
   "That would change a closed day's price. The gap between cuts can be at most {gap.with_noun("day", "days")}."
