@@ -64,12 +64,15 @@ fn shoppers_won(curve: Curve, stairs: Staircase) -> Text {
   "{path} V {area.bottom} Z"
 }
 
+// Past this share the curve would run under a label at the right, so that goes to the left.
+const most_percent_left_of_label = 60.0
+
 // Says how many shoppers would pay a step's price.
 view Reach(curve: Curve, price: Price, is_held: Bool) {
   live percent = percent_at(curve, price)
 
   <div class="guide" class.held={is_held} style.bottom="{area.percent_up(F64(price.units))}%">
-    <span class="reach" class.crowded={@percent > 60.0}>
+    <span class="reach" class.crowded={@percent > most_percent_left_of_label}>
       "{@percent.to_fixed(1)}% at {money.dollars(price)}"
     </span>
   </div>

@@ -8,8 +8,8 @@ import ./sketch { Pen }
 
 pub type Tool = grip(Grip) | pen(Pen)
 
-pub fn Tool.is_on(self, season: Season) -> Bool {
-  if self is :grip(grip) { grip.is_on(season.stairs) } else { true }
+pub fn Tool.exists_in(self, season: Season) -> Bool {
+  if self is :grip(grip) { grip.exists_in(season) } else { true }
 }
 
 // `origin` is the season as it was at the press, and `draft` is what the drag has made of it.
@@ -20,10 +20,10 @@ pub type Drag {
   pub readonly draft: Season,
   path: List<Point> = [],
 }
-  claim @tool.is_on(@origin)
+  claim @tool.exists_in(@origin)
 
 pub fn Drag.new(tool: Tool, pointer: Int, take origin: Season) -> Drag {
-  proved require tool.is_on(origin)
+  proved require tool.exists_in(origin)
 
   Drag { tool, pointer, origin, draft: origin }
 }

@@ -34,8 +34,10 @@ pub fn Grip.chart(self) -> Chart {
   }
 }
 
-// Whether the grip is part of this staircase, if it's part of a step.
-pub fn Grip.is_on(self, stairs: Staircase) -> Bool { (@step() else 0) < stairs.steps.size }
+// A step's grips come and go with it, and the others are always there.
+pub fn Grip.exists_in(self, season: Season) -> Bool {
+  if @step() is some(index) { index < season.stairs.steps.size } else { true }
+}
 
 // A thousand notches is past the edge of every chart.
 const most_notches = 1000
@@ -61,7 +63,7 @@ fn nearest(notches: F64) -> NotchCount {
 // Moves a grip as far toward its goal as the rules allow.
 // allow(slow-guard): there are at most 56 closed days.
 pub fn nudged(season: Season, grip: Grip, by: Notches) -> Season {
-  require grip.is_on(season.stairs)
+  require grip.exists_in(season)
 
   // A grip on the price chart leaves the market alone, and any other leaves the staircase alone.
   claim result.closed == season.closed

@@ -26,7 +26,7 @@ pub fn lines(forecast: Forecast) -> List<Line> {
   var lines = List<Line>()
   for at, day in forecast.days {
     invariant every line in lines {
-      0 <= line.waited <= line.units <= at * 4 * shoppers.max_shoppers
+      0 <= line.waited <= line.units <= at * shoppers.max_crowd
         and line.revenue == line.price * line.units
     }
 

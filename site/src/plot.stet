@@ -4,6 +4,7 @@ import ./calendar
 import ./dragging { Drag }
 import ./frame { Frame }
 import ./gesture
+import ./labels { Label }
 import ./money
 import ./planner
 import ./presses { is_main_press }
@@ -93,7 +94,9 @@ pub view ClosedDays(frame: Frame, has_label: Bool = true) {
   <div class="closed-days" style.width="{frame.percent_across(F64(today))}%">
     if not planner.current.is_over() {
       <div class="today">
-        if has_label { <span class.near-end={today > 52}>"Today"</span> }
+        if has_label {
+          <span class.near-end={Label.today.would_stick_out(today)}>"Today"</span>
+        }
       </div>
     }
   </div>

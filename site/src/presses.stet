@@ -17,7 +17,7 @@ pub fn is_main_press(event: PointerEvent) -> Bool { event.button == 0 and not ev
 // which follows the pointer from there.
 pub fn grab(grip: Grip, event: PointerEvent) {
   origin = planner.current
-  if not is_main_press(event) or not grip.is_on(origin.stairs) { return }
+  if not is_main_press(event) or not grip.exists_in(origin) { return }
   if grip.step() is some(index) and origin.is_locked(origin.stairs.steps[index]) { return }
   gesture.start_drag(Drag(:grip(grip), event.id, origin))
 }

@@ -5,6 +5,7 @@ import ./cut_shifter { ShiftButtons }
 import ./frame
 import ./handle { Handle }
 import ./heat_map { HeatMap }
+import ./labels { Label }
 import ./money { Usd, dollars }
 import ./planner
 import ./plot { ClosedDays, Drawing, Pin, Plot, PriceLines, Weeks }
@@ -59,7 +60,8 @@ pub view PriceChart() {
       </Drawing>
       <Offer/>
       <FloorMarker price={@stairs.rules.floor}/>
-      if planner.forecast.sold_out_on() is some(day) and day < 52 {
+      if planner.forecast.sold_out_on() is some(day)
+          and not Label.sold_out.would_stick_out(day + 1) {
         <Pin frame={area} x={F64(day + 1)} y={area.top}>
           <span class="no-stock">"Sold out"</span>
         </Pin>
@@ -105,9 +107,14 @@ view Holiday(day: Day, name: Str) {
   </Pin>
 }
 
+// A lower floor leaves its label no room between the line and the foot of the chart.
+const lowest_floor_over_label: Usd = 50
+
 view FloorMarker(price: Usd) {
   <Pin frame={area} x={6.0} y={F64(price.units)} class="floor-marker">
-    <span class="floor-label" class.above={price < 50}>"Floor {dollars(price)}"</span>
+    <span class="floor-label" class.above={price < lowest_floor_over_label}>
+      "Floor {dollars(price)}"
+    </span>
     <Handle
       grip={:floor}
       label="Floor line"

@@ -61,6 +61,9 @@ pub data Crowd {
   actual: Count = 0,
 }
 
+// A crowd has four kinds of buyer, and each is a Count.
+pub const max_crowd = 4 * max_shoppers
+
 pub fn Crowd.total(self) -> Int { @walked_in + @came_back + @held_out + @actual }
 pub fn Crowd.waited(self) -> Int { @came_back + @held_out }
 

@@ -5,6 +5,7 @@ import ./frame
 import ./handle { Handle }
 import ./heat_map
 import ./keep_applying
+import ./labels { Label }
 import ./money { dollars }
 import ./planner
 import ./plot { Pin }
@@ -52,8 +53,8 @@ pub view StepMarker(index: Size, step: Step) {
     <span
       class="ticket"
       class.locked={@is_locked}
-      class.late={step.day > 42}
-      class.last-days={step.day > 50}
+      class.late={Label.ticket_on_a_phone.would_stick_out(step.day)}
+      class.last-days={Label.ticket.would_stick_out(step.day)}
       on.pointerdown={grab(:corner(index), event)}
     >
       if @is_locked { <Icon name={icons.lock}/> }

@@ -2,6 +2,7 @@
 import ./calendar { Day }
 import ./forecasting { Forecast, SalesDay }
 import ./frame { Frame }
+import ./labels { Label }
 import ./money { dollars }
 import ./planner
 import ./plot { ClosedDays, Drawing, GridLine, Pin, Plot, Weeks }
@@ -92,7 +93,7 @@ fn stock_line(forecast: Forecast) -> Text {
 view Ending(frame: Frame, x: Int, y: Int, label: Str) {
   <Pin frame={frame} x={F64(x)} y={F64(y)}>
     <span class="flagpole" class.tall={y == 0}>
-      <span class="ending" class.near-end={x > 46}>{label}</span>
+      <span class="ending" class.near-end={Label.stock_flag.would_stick_out(x)}>{label}</span>
     </span>
   </Pin>
 }
