@@ -6,6 +6,11 @@ import ./samples { needless_cut, round_season, stairs_of }
 
 with test_tabs
 
+fn hit_with(steps: [(Int, Price)]) -> Season {
+  hit = Preset.hit.season()
+  Season { ..hit, stairs: stairs_of(steps, rules: hit.stairs.rules) }
+}
+
 test "the advice says what it will do, and applying it does just that" {
   tab = open_with(needless_cut())
   expect advice_in(tab) == ["Drop the Nov 26 cut.", "+$12,560.00 of margin"]
@@ -19,14 +24,6 @@ test "the advice says what it will do, and applying it does just that" {
 
   tab.click("Undo")
   expect margin(tab) == "$52,440.00" and tab.is_visible("Drop the Nov 26 cut.")
-}
-
-test "advice can't be applied in the middle of a drag, and is worked out again after it" {
-  tab = open_with(needless_cut())
-  hold(tab, "Cut 1", ".prices", 25.0, 16000.0)
-  expect tab.is_disabled("Apply") and tab.count(css(".suggested")) == 0
-  tab.pointer_up()
-  expect tab.is_enabled("Apply") and tab.is_visible("Drop the Dec 1 cut.")
 }
 
 test "each piece of advice in turn delivers the margin and the staircase that it showed" {
@@ -46,10 +43,26 @@ test "the advice foretells the leftovers" {
   expect "{promise} units" == "260 → {tab.texts(css(".summary .leftovers dd"))[0]}"
 }
 
-fn hit_with(steps: [(Int, Price)]) -> Season {
-  hit = Preset.hit.season()
-  Season { ..hit, stairs: stairs_of(steps, rules: hit.stairs.rules) }
+test "the advice says so if the stock would never run out" {
+  expect open_with(round_season(units: 20_000)).texts(css(".advice dd"))[1] == "Never"
 }
+
+test "advice can't be applied in the middle of a drag, and is worked out again after it" {
+  tab = open_with(needless_cut())
+  hold(tab, "Cut 1", ".prices", 25.0, 16000.0)
+  expect tab.is_disabled("Apply") and tab.count(css(".suggested")) == 0
+  tab.pointer_up()
+  expect tab.is_enabled("Apply") and tab.is_visible("Drop the Dec 1 cut.")
+}
+
+test "the advice's figures stay those of the season before a drag" {
+  tab = open_with(needless_cut())
+  before = tab.texts(css(".advice dd"))
+  hold(tab, "Cut 1", ".prices", 25.0, 16000.0)
+  expect margin(tab) != "$52,440.00" and tab.texts(css(".advice dd")) == before
+}
+
+// Moving a cut past another
 
 test "a cut that's moved past another is drawn, applied, renumbered and undone" {
   tab = open_tab("/")
@@ -119,15 +132,4 @@ test "a cut stays between its neighbors when that's best" {
     "Bring the Nov 26 cut forward to Nov 13, and make it $104.99 instead of $139.99.",
     "+$82,126.71 of margin",
   ]
-}
-
-test "the advice's figures stay those of the season before a drag" {
-  tab = open_with(needless_cut())
-  before = tab.texts(css(".advice dd"))
-  hold(tab, "Cut 1", ".prices", 25.0, 16000.0)
-  expect margin(tab) != "$52,440.00" and tab.texts(css(".advice dd")) == before
-}
-
-test "the advice says so if the stock would never run out" {
-  expect open_with(round_season(units: 20_000)).texts(css(".advice dd"))[1] == "Never"
 }

@@ -13,12 +13,59 @@ import ./waiting_cost
 
 with test_tabs
 
+fn expect_figures(tab: BrowserTab, season: Season) {
+  (forecast, bill) = (forecast_of(season), waiting_cost.bill(season))
+  expect tab.texts(css(".summary dt + dd")) == [
+    dollars(forecast.margin),
+    forecast.sold_out_on().map(day => calendar.label(day)) else "Never",
+    forecast.left.with_noun("unit", "units"),
+    dollars(bill.holdout_cost),
+  ]
+  expect tab.texts(css(".waiting-panel dd")) == [
+    dollars(bill.if_nobody_waited),
+    signed(bill.comeback_gain),
+    signed(-bill.holdout_cost),
+    dollars(forecast.margin),
+  ]
+  expect tab.texts(css(".ledger tbody td:nth-child(7)"))
+    == ledger.lines(forecast).map(line => dollars(line.revenue))
+  expect tab.texts(css(".ticket")) == season.stairs.steps.map(step => dollars(step.price))
+  expect tab.texts(css(".advice .gain strong")).first()
+    == advice.suggest(season).map(best => signed(best.gain))
+}
+
 test "the page opens on a staircase that sells out before Christmas" {
   tab = open_tab("/")
   expect tab.texts(css(".ticket")) == ["$189.99", "$149.99", "$114.99", "$89.99"]
   expect stairs_in(tab) == "M 0 18999 H 18 V 14999 H 35 V 11499 H 49 V 8999 H 56"
   expect tab.texts(css(".summary .sell-out dd"))[0] == "Dec 23"
   expect tab.texts(css(".summary .leftovers dd")) == ["0 units", "1,600 of 1,600 sold"]
+}
+
+test "a store with no shoppers at all can still be planned" {
+  var season = round_season()
+  season.market.traffic = List.filled(8, 0)
+  tab = open_with(season)
+  expect margin(tab) == "−$80,000.00" and tab.is_visible("No single change helps.")
+}
+
+test "any season's figures reach the page, and each step gets its own row" (parts: SeasonParts) {
+  set_time_limit(4m)
+  season = parts.build()
+  expect_figures(open_with(season), season)
+}
+
+test "they reach it once the season has opened too, along with the pace and the locks" (
+  parts: OpenedParts,
+) {
+  set_time_limit(4m)
+  season = parts.build()
+  (tab, so_far) = (open_with(season), pace.of(season))
+  expect_figures(tab, season)
+  expect tab.texts(css(".pace dd"))
+    == [so_far.sold.with_commas(), so_far.expected.with_commas(), so_far.percentage()]
+  expect tab.count(css(".ticket.locked"))
+    == season.stairs.steps.count(step => step.day < season.today())
 }
 
 test "the page fits any window, with cuts on the last days and the largest figures" {
@@ -45,63 +92,6 @@ test "the page fits any window with closed days, and the largest sales" {
     expect not tab.overflows_horizontally(css(".summary dt + dd"))
     expect not tab.overflows_horizontally(css(".ledger :has(> table)"))
   }
-}
-
-test "a store with no shoppers at all can still be planned" {
-  var season = round_season()
-  season.market.traffic = List.filled(8, 0)
-  tab = open_with(season)
-  expect margin(tab) == "−$80,000.00" and tab.is_visible("No single change helps.")
-}
-
-test "nothing that's done at random breaks the page" {
-  set_time_limit(4m)
-  open_tab("/").run_random_steps(120)
-}
-
-test "nothing that's done at random breaks a season that has opened" {
-  set_time_limit(4m)
-  open_with(slow_season().with_sales(three_weeks)).run_random_steps(120)
-}
-
-test "any season's figures reach the page, and each step gets its own row" (parts: SeasonParts) {
-  set_time_limit(4m)
-  season = parts.build()
-  expect_figures(open_with(season), season)
-}
-
-test "they reach it once the season has opened too, along with the pace and the locks" (
-  parts: OpenedParts,
-) {
-  set_time_limit(4m)
-  season = parts.build()
-  (tab, so_far) = (open_with(season), pace.of(season))
-  expect_figures(tab, season)
-  expect tab.texts(css(".pace dd"))
-    == [so_far.sold.with_commas(), so_far.expected.with_commas(), so_far.percentage()]
-  expect tab.count(css(".ticket.locked"))
-    == season.stairs.steps.count(step => step.day < season.today())
-}
-
-fn expect_figures(tab: BrowserTab, season: Season) {
-  (forecast, bill) = (forecast_of(season), waiting_cost.bill(season))
-  expect tab.texts(css(".summary dt + dd")) == [
-    dollars(forecast.margin),
-    forecast.sold_out_on().map(day => calendar.label(day)) else "Never",
-    forecast.left.with_noun("unit", "units"),
-    dollars(bill.holdout_cost),
-  ]
-  expect tab.texts(css(".waiting-panel dd")) == [
-    dollars(bill.if_nobody_waited),
-    signed(bill.comeback_gain),
-    signed(-bill.holdout_cost),
-    dollars(forecast.margin),
-  ]
-  expect tab.texts(css(".ledger tbody td:nth-child(7)"))
-    == ledger.lines(forecast).map(line => dollars(line.revenue))
-  expect tab.texts(css(".ticket")) == season.stairs.steps.map(step => dollars(step.price))
-  expect tab.texts(css(".advice .gain strong")).first()
-    == advice.suggest(season).map(best => signed(best.gain))
 }
 
 // Where the charts are, in windows of each width. A digit is wider than the step between them.
@@ -131,4 +121,14 @@ test "no chart moves while one of its dots is dragged, at any width" {
     tab.press("escape")
     tab.pointer_up()
   }
+}
+
+test "nothing that's done at random breaks the page" {
+  set_time_limit(4m)
+  open_tab("/").run_random_steps(120)
+}
+
+test "nothing that's done at random breaks a season that has opened" {
+  set_time_limit(4m)
+  open_with(slow_season().with_sales(three_weeks)).run_random_steps(120)
 }

@@ -1,9 +1,10 @@
 import json
-import test_tabs { BrowserTab, css }
+import test_tabs { BrowserTab, css, open_tab }
 import ./forecasting { margin_of }
 import ./money { dollars }
 import ./pages {
-  enter, hold, hold_out_slider, margin, open_with, point_in, save_elsewhere, saved, stairs_in,
+  enter, hold, hold_out_slider, margin, open_with, point_in, round_outline, save_elsewhere, saved,
+  stairs_in,
 }
 import ./samples { round_market, round_season, season_of }
 
@@ -43,29 +44,6 @@ fn start_moving(tab: BrowserTab, control: Control, pointer: Pointer = :finger) {
   pointer.move(tab, target, x, y)
 }
 
-test "however a gesture ends, it's either saved or dropped, and the advice can be taken" {
-  set_time_limit(4m)
-  (control, ending) = (Control.all[each(0..Control.all.size)], Ending.all[each(0..Ending.all.size)])
-  tab = open_with(round_season())
-  before = margin(tab)
-  start_moving(tab, control)
-  during = margin(tab)
-  expect during != before
-  match ending {
-    :let_go => tab.finger_up()
-    :call => tab.cancel_touch()
-    :leave => {
-      tab.hide()
-      tab.show()
-    }
-  }
-
-  expected = if ending == :let_go { during } else { before }
-  expect margin(tab) == expected and tab.is_enabled("Apply")
-  kept = json.try_decode<Season>(saved(tab) else "")
-  expect kept.map(season => dollars(margin_of(season))) == expected
-}
-
 type Drop = escape | undo | redo | leave
 
 fn drop_by(tab: BrowserTab, means: Drop) {
@@ -95,6 +73,31 @@ fn expect_ignored(tab: BrowserTab, control: Control, pointer: Pointer, expected:
   expect traces(tab) == expected
   pointer.let_go(tab)
   expect traces(tab) == expected
+}
+
+// Ending or dropping a gesture
+
+test "however a gesture ends, it's either saved or dropped, and the advice can be taken" {
+  set_time_limit(4m)
+  (control, ending) = (Control.all[each(0..Control.all.size)], Ending.all[each(0..Ending.all.size)])
+  tab = open_with(round_season())
+  before = margin(tab)
+  start_moving(tab, control)
+  during = margin(tab)
+  expect during != before
+  match ending {
+    :let_go => tab.finger_up()
+    :call => tab.cancel_touch()
+    :leave => {
+      tab.hide()
+      tab.show()
+    }
+  }
+
+  expected = if ending == :let_go { during } else { before }
+  expect margin(tab) == expected and tab.is_enabled("Apply")
+  kept = json.try_decode<Season>(saved(tab) else "")
+  expect kept.map(season => dollars(margin_of(season))) == expected
 }
 
 test "however a gesture is dropped, the rest of its press leaves no trace, and the next counts" {
@@ -138,6 +141,45 @@ test "another tab's season drops any gesture, and the rest of its press leaves t
   expect_ignored(tab, control, pointer, expected)
 }
 
+test "Escape or Undo drops a drag, and the rest of it is ignored" {
+  key = each("escape", "ctrl+z")
+  tab = open_with(round_season())
+  hold(tab, "Cut 1", ".prices", 30.0, 14000.0)
+  tab.press(key)
+  point_in(tab, ".prices", 31.0, 14000.0)
+  tab.pointer_up()
+  expect stairs_in(tab) == round_outline and tab.is_disabled("Undo")
+}
+
+test "Undo in the middle of a drag leaves the change before it alone" {
+  tab = open_with(round_season())
+  tab.press_in("Cut 2", "right")
+  hold(tab, "Cut 1", ".prices", each(20.0, 30.0), 16000.0)
+  tab.press("ctrl+z")
+  expect stairs_in(tab) == "M 0 20000 H 20 V 16000 H 41 V 12000 H 56"
+}
+
+test "leaving the window drops a drag" {
+  tab = open_with(round_season())
+  hold(tab, "Cut 1", ".prices", 30.0, 14000.0)
+  expect stairs_in(tab) != round_outline
+  tab.hide()
+  tab.show()
+  expect stairs_in(tab) == round_outline
+}
+
+test "a change in another tab ends this one's drag, and can't be undone from here" {
+  tab = open_with(round_season())
+  other = open_tab("/")
+  tab.press_in("Cut 1", "right")
+  hold(tab, "Cut 1", ".prices", 30.0, 14000.0)
+  other.press_in("Cut 2", "right")
+  tab.pointer_up()
+  expect stairs_in(tab) == "M 0 20000 H 21 V 16000 H 41 V 12000 H 56" and tab.is_disabled("Undo")
+}
+
+// A second pointer
+
 test "a second pointer can't save a gesture that's then dropped" {
   set_time_limit(4m)
   first = Control.all[each(0..Control.all.size)]
@@ -154,6 +196,19 @@ test "a second pointer can't save a gesture that's then dropped" {
   }
 }
 
+test "a second finger is ignored, and an interrupted touch leaves no trace" {
+  tab = open_with(round_season())
+  chart = css(".prices .plot > svg")
+  tab.finger_down("Cut 1", 14.0, 14.0)
+  tab.finger_down("Cut 2", 14.0, 14.0, finger: 2)
+  tab.finger_move(chart, 25.0, -16000.0)
+  tab.finger_move(chart, 50.0, -9000.0, finger: 2)
+  tab.finger_up(finger: 2)
+  expect stairs_in(tab) == "M 0 20000 H 25 V 16000 H 40 V 12000 H 56"
+  tab.cancel_touch()
+  expect stairs_in(tab) == round_outline
+}
+
 test "a finger that's interrupted doesn't end another pointer's drag" {
   tab = open_with(round_season())
   hold(tab, "Cut 1", ".prices", 25.0, 16000.0)
@@ -164,9 +219,8 @@ test "a finger that's interrupted doesn't end another pointer's drag" {
   expect stairs_in(tab) == "M 0 20000 H 27 V 16000 H 40 V 12000 H 56"
 }
 
-// The rules' files are proved not to panic for a step that's on the staircase. The tests below
-// change the staircase under a step that's being held, which is where the page could name one that
-// isn't.
+// Changing the staircase under a held step, which is where the page could name one that has gone
+
 const one_cut = "M 0 20000 H 20 V 16000 H 56"
 
 // Moves the pointer on and lets go. None of that may count, since the drag is over.

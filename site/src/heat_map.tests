@@ -74,6 +74,14 @@ test "the floor has its row of cells, so the best place isn't left off the map" 
   expect shade_at(tab, 7, 15125) == 5 and all_cells(tab) == shapes(season, 1, margin_of(season))
 }
 
+test "a step's map begins at today, and a locked step has none" {
+  tab = open_with(round_season().with_sales(List.filled(30, 10)))
+  tab.press_in("Cut 2", "space")
+  expect shade_at(tab, 30, 11999) is not none and shade_at(tab, 29, 11999) is none
+  tab.press_in("Cut 1", "space")
+  expect tab.count(css(".heat-map")) == 0
+}
+
 // A cell as it's drawn, with its bottom and top in cents.
 data Drawn { day: Int, cents: Int, shade: Int, bottom: F64, top: F64 }
 
@@ -112,12 +120,4 @@ test "any step's map draws each open place once, in its shade, and no two cells 
     expect cell.bottom < F64(cell.cents) < cell.top
     if drawn.get(i + 1) is some(next) and next.day == cell.day { expect cell.top <= next.bottom }
   }
-}
-
-test "a step's map begins at today, and a locked step has none" {
-  tab = open_with(round_season().with_sales(List.filled(30, 10)))
-  tab.press_in("Cut 2", "space")
-  expect shade_at(tab, 30, 11999) is not none and shade_at(tab, 29, 11999) is none
-  tab.press_in("Cut 1", "space")
-  expect tab.count(css(".heat-map")) == 0
 }

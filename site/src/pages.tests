@@ -9,6 +9,9 @@ pub const come_back_slider = "Can't afford it yet, but come back"
 pub const hold_out_slider = "Could afford it, but hold out"
 pub const patience_slider = "Longest they'll wait for a cut"
 
+// What `stairs_in` gives for the round season.
+pub const round_outline = "M 0 20000 H 20 V 16000 H 40 V 12000 H 56"
+
 // Every text field of the first screen, with an entry that changes the season.
 pub const entries: List<(Text, Text)> = [
   ("Opening price in dollars", "195.50"),

@@ -1,20 +1,27 @@
 import test_tabs { BrowserTab, css, open_tab, wait }
 import ./pages {
-  advice_in, enter, entries, held_dots, hold, margin, open_with, point_in, sales_box, saved, shape,
-  stairs_in,
+  advice_in, enter, entries, held_dots, hold, margin, open_with, point_in, round_outline, sales_box,
+  saved, shape, stairs_in,
 }
 import ./presets { Preset }
 import ./samples { round_season, season_of }
 
 with test_tabs
 
+const not_applied = css(".advice [role=alert]")
+
+fn press_apply(tab: BrowserTab, is_finger: Bool) {
+  if is_finger { tab.tap("Apply") } else { tab.click("Apply") }
+}
+
+// Pressing a chart
+
 test "a press with Control, or with the other button, picks nothing up" {
   tab = open_with(round_season())
-  before = stairs_in(tab)
   tab.right_click("Cut 1")
   tab.key_down("ctrl")
   hold(tab, "Cut 1", ".prices", 30.0, 14000.0)
-  expect stairs_in(tab) == before
+  expect stairs_in(tab) == round_outline
 }
 
 test "an entry that's left half done isn't lost to a click on the chart" {
@@ -54,7 +61,7 @@ test "a press on any part of a step does nothing if it confirms a rule that drop
   expect tab.texts(css(".ticket")) == ["$200.00", "$160.00"]
 }
 
-const not_applied = css(".advice [role=alert]")
+// Pressing Apply
 
 test "Apply keeps a price that it confirms, and applies nothing until the next press" {
   tab = open_tab("/")
@@ -100,10 +107,6 @@ test "Apply works at once if the typing that it confirms changes nothing" {
   tab.type(field, text)
   tab.click("Apply")
   expect margin(tab) == "$104,859.00" and tab.count(not_applied) == 0
-}
-
-fn press_apply(tab: BrowserTab, is_finger: Bool) {
-  if is_finger { tab.tap("Apply") } else { tab.click("Apply") }
 }
 
 test "whatever field is being typed in, a press applies what it showed, or nothing and says so" {

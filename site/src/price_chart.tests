@@ -1,11 +1,28 @@
-import test_tabs { BrowserTab, css, open_tab }
-import ./pages { enter, hold, is_at, margin, open_with, point_in, shape, stairs_in }
+import test_tabs { BrowserTab, css }
+import ./pages { enter, hold, is_at, margin, open_with, point_in, round_outline, shape, stairs_in }
 import ./presets { Preset }
 import ./samples { round_season, season_of, slow_season, three_weeks }
 
 with test_tabs
 
-const untouched = "M 0 20000 H 20 V 16000 H 40 V 12000 H 56"
+fn with_cut_2_at(price: Str) -> BrowserTab {
+  tab = open_with(Preset.too_deep.season())
+  enter(tab, "Cut 2 in dollars", price)
+  tab
+}
+
+fn cut_2(tab: BrowserTab) -> (Text, Text) { (tab.texts(css(".ticket"))[2], margin(tab)) }
+
+test "the dots and the holidays are where their days and prices say" {
+  tab = open_with(round_season())
+  chart = ".prices .plot > svg"
+  expect is_at(tab, "Cut 2", chart, x: 40.0, y: 12000.0)
+    and is_at(tab, "Floor line", chart, y: 8000.0)
+  expect is_at(tab, css(".holiday", text: "Black Friday"), chart, x: 20.5)
+  expect is_at(tab, css(".holiday", text: "Christmas"), chart, x: 49.5)
+}
+
+// Dragging
 
 test "the figures follow a dragged step, and the whole drag is one step to undo" {
   tab = open_with(round_season())
@@ -19,10 +36,16 @@ test "the figures follow a dragged step, and the whole drag is one step to undo"
   // A day's wait swaps 30 sales at $160 for 10 at $200, and sends 20 more units to clearance.
   expect margin(tab) == "$114,960.00"
   tab.click("Undo")
-  expect stairs_in(tab) == untouched and tab.is_disabled("Undo")
+  expect stairs_in(tab) == round_outline and tab.is_disabled("Undo")
   tab.click("Redo")
   tab.reload()
   expect stairs_in(tab) == "M 0 20000 H 21 V 16000 H 40 V 12000 H 56"
+}
+
+test "a click on a step changes nothing" {
+  tab = open_with(round_season())
+  tab.click("Cut 1")
+  expect stairs_in(tab) == round_outline and tab.is_disabled("Undo")
 }
 
 test "a step that's dragged off the chart stops at the floor and the minimum gap" {
@@ -45,44 +68,27 @@ test "a tread changes only the price, and a riser only the day" {
   expect stairs_in(tab) == "M 0 20000 H 20 V 15499 H 45 V 12000 H 56"
 }
 
-test "a click on a step changes nothing" {
-  tab = open_with(round_season())
-  tab.click("Cut 1")
-  expect stairs_in(tab) == untouched and tab.is_disabled("Undo")
-}
-
-test "Escape or Undo drops a drag, and the rest of it is ignored" {
-  key = each("escape", "ctrl+z")
-  tab = open_with(round_season())
-  hold(tab, "Cut 1", ".prices", 30.0, 14000.0)
-  tab.press(key)
-  point_in(tab, ".prices", 31.0, 14000.0)
-  tab.pointer_up()
-  expect stairs_in(tab) == untouched and tab.is_disabled("Undo")
-}
-
-test "a second finger is ignored, and an interrupted touch leaves no trace" {
-  tab = open_with(round_season())
-  chart = css(".prices .plot > svg")
-  tab.finger_down("Cut 1", 14.0, 14.0)
-  tab.finger_down("Cut 2", 14.0, 14.0, finger: 2)
-  tab.finger_move(chart, 25.0, -16000.0)
-  tab.finger_move(chart, 50.0, -9000.0, finger: 2)
-  tab.finger_up(finger: 2)
-  expect stairs_in(tab) == "M 0 20000 H 25 V 16000 H 40 V 12000 H 56"
-  tab.cancel_touch()
-  expect stairs_in(tab) == untouched
-}
-
 test "the floor pushes steps up, and they come back if it's lowered in the same drag" {
   tab = open_with(round_season())
   hold(tab, "Floor line", ".prices", 6.0, 17000.0)
   expect stairs_in(tab) == "M 0 20000 H 20 V 17000 H 56"
   point_in(tab, ".prices", 6.0, 10000.0)
   tab.pointer_up()
-  expect stairs_in(tab) == untouched and shape(tab, "path.floor") == "M 0 10000 H 56"
+  expect stairs_in(tab) == round_outline and shape(tab, "path.floor") == "M 0 10000 H 56"
   expect tab.texts(css(".floor-label")) == ["Floor $100.00"]
 }
+
+test "one drag reaches the far end of the heat map, though the pointer has to leave the chart" {
+  (from, pointer, to) = each(("200", 3600.0, "$40.00"), ("44.98", 20_400.0, "$199.99"))
+  tab = open_with(season_of([(0, 200)]))
+  enter(tab, "Price floor, $", "40")
+  enter(tab, "Opening price in dollars", from)
+  hold(tab, "Opening price", ".prices", 0.0, pointer)
+  tab.pointer_up()
+  expect tab.texts(css(".ticket")) == [to]
+}
+
+// Keys
 
 test "the arrow keys move a step, and Shift moves it further" {
   tab = open_with(round_season())
@@ -102,99 +108,25 @@ test "the left arrow brings a cut forward, unless it's part of the browser's own
   expect tab.attribute("Cut 1", "aria-valuetext") == "$160.00 from Nov 25"
 }
 
-test "a change in another tab ends this one's drag, and can't be undone from here" {
-  tab = open_with(round_season())
-  other = open_tab("/")
-  tab.press_in("Cut 1", "right")
-  hold(tab, "Cut 1", ".prices", 30.0, 14000.0)
-  other.press_in("Cut 2", "right")
-  tab.pointer_up()
-  expect stairs_in(tab) == "M 0 20000 H 21 V 16000 H 41 V 12000 H 56" and tab.is_disabled("Undo")
-}
-
-test "pressing under a step adds the cut that was offered, and dragging on is part of that" {
-  tab = open_with(round_season())
-  point_in(tab, ".prices", 30.0, 14000.0)
-  expect tab.texts(css(".offer")) == ["$139.99 on Dec 6"]
-  tab.pointer_down()
-  expect stairs_in(tab) == "M 0 20000 H 20 V 16000 H 30 V 13999 H 40 V 12000 H 56"
-  point_in(tab, ".prices", 32.0, 13000.0)
-  tab.pointer_up()
-  expect stairs_in(tab) == "M 0 20000 H 20 V 16000 H 32 V 12999 H 40 V 12000 H 56"
-  tab.click("Undo")
-  expect stairs_in(tab) == untouched and tab.count(css(".offer")) == 0
-}
-
-test "nothing is offered or added where a cut would break a rule" {
-  (day, cents) = each((23.0, 14000.0), (30.0, 18000.0), (50.0, 6000.0))
-  tab = open_with(round_season())
-  point_in(tab, ".prices", day, cents)
-  expect tab.count(css(".offer")) == 0
-  tab.pointer_down()
-  tab.pointer_up()
-  expect stairs_in(tab) == untouched
-}
-
-test "the button adds cuts until there's no room" {
-  tab = open_with(round_season())
-  for _ in 0..3 { tab.click("Add a cut") }
-  expect tab.texts(css(".ticket"))
-    == ["$200.00", "$179.99", "$160.00", "$139.99", "$120.00", "$99.99"]
-
-  // The last of those is on Dec 24, which just leaves room for one on New Year's Eve.
-  tab.click("Add a cut")
-  expect tab.attribute("Cut 6", "aria-valuetext") == "$89.99 from Dec 31"
-  expect tab.is_disabled("Add a cut")
+test "a step on the floor goes up to the first rung, and back down no further than the floor" {
+  tab = open_with(Preset.too_deep.season())
+  enter(tab, "Price floor, $", "73")
+  enter(tab, "Cut 3 in dollars", "73")
+  for (key, price) in [("up", "$74.99"), ("down", "$73.00"), ("down", "$73.00")] {
+    tab.press_in("Cut 3", key)
+    expect tab.texts(css(".ticket"))[3] == price
+  }
 }
 
 test "Delete removes a cut, but not the opening price" {
   tab = open_with(round_season())
   tab.press_in("Opening price", "delete")
-  expect stairs_in(tab) == untouched
+  expect stairs_in(tab) == round_outline
   tab.press_in("Cut 2", "delete")
   expect stairs_in(tab) == "M 0 20000 H 20 V 16000 H 56"
 }
 
-test "leaving the window drops a drag" {
-  tab = open_with(round_season())
-  hold(tab, "Cut 1", ".prices", 30.0, 14000.0)
-  expect stairs_in(tab) != untouched
-  tab.hide()
-  tab.show()
-  expect stairs_in(tab) == untouched
-}
-
-test "the dots and the holidays are where their days and prices say" {
-  tab = open_with(round_season())
-  chart = ".prices .plot > svg"
-  expect is_at(tab, "Cut 2", chart, x: 40.0, y: 12000.0)
-    and is_at(tab, "Floor line", chart, y: 8000.0)
-  expect is_at(tab, css(".holiday", text: "Black Friday"), chart, x: 20.5)
-  expect is_at(tab, css(".holiday", text: "Christmas"), chart, x: 49.5)
-}
-
-test "Undo in the middle of a drag leaves the change before it alone" {
-  tab = open_with(round_season())
-  tab.press_in("Cut 2", "right")
-  hold(tab, "Cut 1", ".prices", each(20.0, 30.0), 16000.0)
-  tab.press("ctrl+z")
-  expect stairs_in(tab) == "M 0 20000 H 20 V 16000 H 41 V 12000 H 56"
-}
-
-test "a finger on the open chart adds no cut" {
-  tab = open_with(round_season())
-  tab.finger_down(css(".prices .plot > svg"), 30.0, -14000.0)
-  tab.finger_up()
-  expect stairs_in(tab) == untouched
-}
-
-fn with_cut_2_at(price: Str) -> BrowserTab {
-  tab = open_with(Preset.too_deep.season())
-  enter(tab, "Cut 2 in dollars", price)
-  tab
-}
-
-fn cut_2(tab: BrowserTab) -> (Text, Text) { (tab.texts(css(".ticket"))[2], margin(tab)) }
+// Moving on from a typed price
 
 test "Up takes a typed price to the rung just above it, and Shift stops under the cut before" {
   tab = with_cut_2_at("133")
@@ -241,25 +173,7 @@ test "a drag that's nearly sideways keeps a typed price" {
   expect margin(tab) == "$102,517.49"
 }
 
-test "a step on the floor goes up to the first rung, and back down no further than the floor" {
-  tab = open_with(Preset.too_deep.season())
-  enter(tab, "Price floor, $", "73")
-  enter(tab, "Cut 3 in dollars", "73")
-  for (key, price) in [("up", "$74.99"), ("down", "$73.00"), ("down", "$73.00")] {
-    tab.press_in("Cut 3", key)
-    expect tab.texts(css(".ticket"))[3] == price
-  }
-}
-
-test "one drag reaches the far end of the heat map, though the pointer has to leave the chart" {
-  (from, pointer, to) = each(("200", 3600.0, "$40.00"), ("44.98", 20_400.0, "$199.99"))
-  tab = open_with(season_of([(0, 200)]))
-  enter(tab, "Price floor, $", "40")
-  enter(tab, "Opening price in dollars", from)
-  hold(tab, "Opening price", ".prices", 0.0, pointer)
-  tab.pointer_up()
-  expect tab.texts(css(".ticket")) == [to]
-}
+// Locked steps
 
 test "a locked step looks it, and no key changes it" {
   tab = open_with(slow_season().with_sales(three_weeks))

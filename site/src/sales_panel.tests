@@ -11,6 +11,8 @@ with test_tabs
 
 fn standing_in(tab: BrowserTab) -> Text { tab.texts(css(".standing"))[0] }
 
+// Closing days
+
 test "entering the forecast's own sales keeps its figures, and changes the suggestion" {
   tab = open_tab("/")
   expect standing_in(tab) == "No day is closed yet."
@@ -89,15 +91,6 @@ test "a refused entry names its first line at fault, changes nothing, and is kep
   expect standing_in(tab) == "Today is Nov 7, and 1 day is closed."
 }
 
-test "the shipment can be as small as what has been sold, and no smaller" {
-  tab = open_tab("/")
-  confirm_sales(tab, slow_fortnight)
-  enter(tab, "Units", "61")
-  expect margin(tab) == "$93,619.00"
-  enter(tab, "Units", "62")
-  expect tab.texts(css(".summary dt + dd"))[..2] == ["$7,284.38", "Nov 19"]
-}
-
 test "once every day is closed, the season is over" {
   tab = open_tab("/")
   confirm_sales(tab, List.filled(56, 20))
@@ -129,22 +122,9 @@ test "an entry in a tab that has missed another's work doesn't erase it, and can
   expect saved(tab) == json.encode(round_season(units: 777).with_sales([7, 8]))
 }
 
-test "a tab that hasn't heard that a day has closed can't change its price" {
-  tab = open_with(round_season())
-  closed = round_season().with_sales([7])
-  save_unheard(tab, closed)
-  tab.press_in("Opening price", "down")
-  expect saved(tab) == json.encode(closed) and tab.value(sales_box) == "7"
-}
+// Keeping each line beside its date
 
-test "a season that was saved before there were closed days opens with none" {
-  tab = open_with(round_season(units: 500))
-  before = json.encode(round_season()).replace(`,"closed":[]`, "")
-  tab.store(:local, "season", before)
-  tab.reload()
-  expect not before.contains("closed") and margin(tab) == "$117,160.00"
-  expect standing_in(tab) == "No day is closed yet."
-}
+const sheet = css(".sheet")
 
 // A spreadsheet ends each cell with a line break, even the last.
 fn column_of(cells: [Text]) -> Text { cells.map(cell => "{cell}\n").join("") }
@@ -160,8 +140,6 @@ fn open_with_column(cells: [Text], is_pasted: Bool) -> BrowserTab {
 
   tab
 }
-
-const sheet = css(".sheet")
 
 fn date_of(line: Int) -> Text { css(".sheet li:nth-child({line})") }
 
@@ -181,6 +159,25 @@ fn retype_beside(tab: BrowserTab, date: Str, keys: [Str]) {
 
 fn scroll_down_to(tab: BrowserTab, date: Str) {
   tab.scroll_by(sheet, 0.0, tab.bounding_box(date).y - tab.bounding_box(sheet).y - 60.0)
+}
+
+// Which line, counted from one, a key goes to after a click at this height in the box.
+fn line_at(tab: BrowserTab, y: F64) -> Int? {
+  frame = tab.bounding_box(sheet)
+  tab.point_at(sheet, frame.width - 40.0, y - frame.y)
+  tab.pointer_down()
+  tab.pointer_up()
+  tab.press("x")
+  found = tab.value(sales_box).lines().find_where(line => line.has('x'))
+  tab.press("backspace")
+  found.map(index => index + 1)
+}
+
+// The top and the bottom of a date's row both have to be on its line, so that half a slip shows.
+fn expect_beside_its_date(tab: BrowserTab, line: Int) {
+  scroll_down_to(tab, date_of(line))
+  row = tab.bounding_box(date_of(line))
+  expect line_at(tab, row.y + 3.0) == line and line_at(tab, row.y + row.height - 3.0) == line
 }
 
 test "a correction in a spreadsheet's column goes to the date beside it" {
@@ -207,25 +204,6 @@ test "a refusal's mark is beside the line at fault, in a full column" {
   tab.click("Confirm sales")
   expect tab.is_visible("The season is over.") and margin(tab) == "$87,279.04"
   expect tab.texts(css(".summary .leftovers dd"))[0] == "4 units"
-}
-
-// Which line, counted from one, a key goes to after a click at this height in the box.
-fn line_at(tab: BrowserTab, y: F64) -> Int? {
-  frame = tab.bounding_box(sheet)
-  tab.point_at(sheet, frame.width - 40.0, y - frame.y)
-  tab.pointer_down()
-  tab.pointer_up()
-  tab.press("x")
-  found = tab.value(sales_box).lines().find_where(line => line.has('x'))
-  tab.press("backspace")
-  found.map(index => index + 1)
-}
-
-// The top and the bottom of a date's row both have to be on its line, so that half a slip shows.
-fn expect_beside_its_date(tab: BrowserTab, line: Int) {
-  scroll_down_to(tab, date_of(line))
-  row = tab.bounding_box(date_of(line))
-  expect line_at(tab, row.y + 3.0) == line and line_at(tab, row.y + row.height - 3.0) == line
 }
 
 type Cell = number | blank | word | wide | tall | separated

@@ -1,12 +1,25 @@
 import json
 import test_tabs { BrowserTab, css, open_blank_tab, wait }
-import ./pages { enter, hold, hold_out_slider, margin, open_with, save_unheard, saved, stairs_in }
+import ./pages {
+  enter, hold, hold_out_slider, margin, open_with, sales_box, save_unheard, saved, stairs_in,
+}
 import ./samples { round_season }
 
 with test_tabs
 
 const missed_notice = "Another tab had changed the season, so here it is. Try that again."
 const unreadable_notice = "The season that was saved here couldn't be read, so this is an example."
+
+// Reading what was saved
+
+test "a season that was saved before there were closed days opens with none" {
+  tab = open_with(round_season(units: 500))
+  before = json.encode(round_season()).replace(`,"closed":[]`, "")
+  tab.store(:local, "season", before)
+  tab.reload()
+  expect not before.contains("closed") and margin(tab) == "$117,160.00"
+  expect tab.is_visible("No day is closed yet.")
+}
 
 test "a saved season that breaks its own floor isn't loaded" {
   tab = open_with(round_season())
@@ -35,12 +48,22 @@ test "a saved season that can't be read is set aside by the next change, and not
   expect tab.value("Day of cut 1") == "19" and not tab.is_visible(unreadable_notice)
 }
 
+// A tab that has missed another's save
+
 test "a key in a tab that has missed another's work doesn't erase it" {
   tab = open_with(round_season())
   save_unheard(tab, round_season(units: 777))
   tab.press_in("Cut 1", "right")
   tab.reload()
   expect tab.value("Units") == "777"
+}
+
+test "a tab that hasn't heard that a day has closed can't change its price" {
+  tab = open_with(round_season())
+  closed = round_season().with_sales([7])
+  save_unheard(tab, closed)
+  tab.press_in("Opening price", "down")
+  expect saved(tab) == json.encode(closed) and tab.value(sales_box) == "7"
 }
 
 type Edit =
@@ -107,6 +130,8 @@ test "a change is saved just if it's made to the newest season, which is otherwi
 test "a drag is saved just if it's made to the newest season" {
   expect_saved_unless_behind(:drag, each(true, false))
 }
+
+// Storage that's emptied or full
 
 test "the season on the screen is saved again if the browser's storage has been emptied" {
   tab = open_with(round_season())

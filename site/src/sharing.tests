@@ -1,7 +1,5 @@
-import json
-import test_tabs { open_tab, role }
-import ./pages { choose_example, copied_link, margin, open_with, saved }
-import ./presets { Preset }
+import test_tabs { open_tab }
+import ./pages { copied_link, margin, open_with }
 import ./samples { round_season }
 
 with test_tabs
@@ -14,42 +12,6 @@ test "a copied link opens the same season for someone else, whose changes outlas
   friend.press_in("Cut 1", "right")
   friend.reload()
   expect margin(friend) == "$114,960.00" and not friend.is_visible("Open the shared season?")
-}
-
-test "a link asks before it replaces a saved season" {
-  (answer, expected) = each(("Keep mine", "$117,160.00"), ("Open it", "$52,440.00"))
-  tab = open_with(round_season())
-  tab.visit("/#{export.fragment(round_season(units: 500))}")
-  expect tab.is_visible("Open the shared season?")
-  tab.click(answer)
-  expect margin(tab) == expected and not tab.address().contains("season")
-}
-
-test "a link that's opened in a new tab asks too" {
-  tab = open_with(round_season())
-  other = open_tab("/#{export.fragment(round_season(units: 500))}")
-  expect other.is_visible("Open the shared season?") and margin(tab) == "$117,160.00"
-}
-
-test "no link or example replaces the planner's own work until she agrees" {
-  set_time_limit(120s)
-  example = Preset.all[each(0..Preset.all.size)]
-  (is_link, answer) = (each(true, false), each("Keep mine", "Open it"))
-
-  // One changed figure is enough to make an example her own.
-  var mine = example.season()
-  mine.shipment.units += 1
-  tab = open_with(mine)
-  if is_link {
-    tab.visit("/#{export.fragment(example.season())}")
-  } else {
-    choose_example(tab, example.title)
-  }
-
-  expect saved(tab) == json.encode(mine) and tab.count(role(:dialog)) == 1
-  tab.click(answer)
-  kept = if answer == "Open it" { example.season() } else { mine }
-  expect saved(tab) == json.encode(kept) and tab.count(role(:dialog)) == 0
 }
 
 test "a link that was cut short says so, and changes nothing" {

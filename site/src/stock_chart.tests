@@ -4,6 +4,13 @@ import ./samples { round_season }
 
 with test_tabs
 
+const pointing = css(".pointing")
+
+// How many pixels across the chart a day's middle is.
+fn middle_of(tab: BrowserTab, day: Int) -> F64 {
+  (F64(day) + 0.5) * tab.bounding_box(pointing).width / 56.0
+}
+
 test "the stock line falls by each day's sales, and ends at the leftovers" {
   tab = open_with(round_season())
   line = shape(tab, ".stock-line")
@@ -22,40 +29,6 @@ test "a day's bar stacks its kinds of buyer" {
   expect shape(tab, ".bars.turned_away") == ""
 }
 
-test "selling out is marked on both charts, and later buyers are turned away" {
-  tab = open_with(round_season(units: 500))
-  expect tab.texts(css(".ending")) == ["Sold out Dec 3"]
-  expect shape(tab, "path.sell-out") == "M 28 4000 V 20000"
-  expect shape(tab, ".bars.turned_away").starts_with("M 27.1 20 v 10 h 0.8 V 20 Z M 28.1 0 v 30 ")
-}
-
-test "the price chart leaves out its Sold out label once there's no room for it" {
-  tab = open_tab("/")
-  enter(tab, "Units", "2300")
-  expect margin(tab) == "$109,812.00" and tab.texts(css(".ending")) == ["Sold out Dec 27"]
-  expect tab.texts(css(".no-stock")) == ["Sold out"]
-  enter(tab, "Units", "2350")
-  expect margin(tab) == "$110,686.50" and tab.texts(css(".ending")) == ["Sold out Dec 28"]
-  expect tab.count(css(".no-stock")) == 0
-}
-
-const pointing = css(".pointing")
-
-// How many pixels across the chart a day's middle is.
-fn middle_of(tab: BrowserTab, day: Int) -> F64 {
-  (F64(day) + 0.5) * tab.bounding_box(pointing).width / 56.0
-}
-
-test "pointing at a day reads it out, until the pointer leaves" {
-  tab = open_with(round_season(units: 500))
-  tab.point_at(pointing, middle_of(tab, 20), 10.0)
-  expect tab.texts(css(".readout")) == ["Nov 26 at $160.00: 114 sold (84 had waited), 200 left"]
-  tab.point_at(pointing, middle_of(tab, 27), 10.0)
-  expect tab.texts(css(".readout")) == ["Dec 3 at $160.00: 20 sold, 10 turned away, 0 left"]
-  tab.hover(css("h1"))
-  expect tab.texts(css(".readout")) == ["Point at a day to read it."]
-}
-
 test "a crowd that's too tall for the chart is cut off, and given its number" {
   // The best day sells 114, so the chart goes up to 120. On Dec 16, 162 find the shelf empty.
   tab = open_with(round_season(units: 500))
@@ -71,9 +44,36 @@ test "the axes are numbered to the scale that the shapes are drawn in" {
   expect tab.texts(css(".daily-sales .grid-line span")) == ["0", "100", "200"]
 }
 
+test "selling out is marked on both charts, and later buyers are turned away" {
+  tab = open_with(round_season(units: 500))
+  expect tab.texts(css(".ending")) == ["Sold out Dec 3"]
+  expect shape(tab, "path.sell-out") == "M 28 4000 V 20000"
+  expect shape(tab, ".bars.turned_away").starts_with("M 27.1 20 v 10 h 0.8 V 20 Z M 28.1 0 v 30 ")
+}
+
 test "the sold-out flag stands where the line reaches zero" {
   tab = open_with(round_season(units: 500))
   expect is_at(tab, css(".flagpole"), ".stock-left svg", x: 28.0)
+}
+
+test "the price chart leaves out its Sold out label once there's no room for it" {
+  tab = open_tab("/")
+  enter(tab, "Units", "2300")
+  expect margin(tab) == "$109,812.00" and tab.texts(css(".ending")) == ["Sold out Dec 27"]
+  expect tab.texts(css(".no-stock")) == ["Sold out"]
+  enter(tab, "Units", "2350")
+  expect margin(tab) == "$110,686.50" and tab.texts(css(".ending")) == ["Sold out Dec 28"]
+  expect tab.count(css(".no-stock")) == 0
+}
+
+test "pointing at a day reads it out, until the pointer leaves" {
+  tab = open_with(round_season(units: 500))
+  tab.point_at(pointing, middle_of(tab, 20), 10.0)
+  expect tab.texts(css(".readout")) == ["Nov 26 at $160.00: 114 sold (84 had waited), 200 left"]
+  tab.point_at(pointing, middle_of(tab, 27), 10.0)
+  expect tab.texts(css(".readout")) == ["Dec 3 at $160.00: 20 sold, 10 turned away, 0 left"]
+  tab.hover(css("h1"))
+  expect tab.texts(css(".readout")) == ["Point at a day to read it."]
 }
 
 test "a tap on the sell-out day counts only the waiters who were served" {

@@ -1,6 +1,6 @@
 import test_tabs { css, open_tab }
-import ./pages { enter, margin, open_with, stairs_in }
-import ./samples { round_season, slow_season, three_weeks }
+import ./pages { confirm_sales, enter, margin, open_with, stairs_in }
+import ./samples { round_season, slow_fortnight, slow_season, three_weeks }
 
 with test_tabs
 
@@ -64,6 +64,15 @@ test "an entry that makes no sense is turned down, with a reason" {
   tab.press("tab")
   expect tab.has_text(css("body"), reason)
   expect tab.value(field) == before and tab.is_disabled("Undo")
+}
+
+test "the shipment can be as small as what has been sold, and no smaller" {
+  tab = open_tab("/")
+  confirm_sales(tab, slow_fortnight)
+  enter(tab, "Units", "61")
+  expect margin(tab) == "$93,619.00"
+  enter(tab, "Units", "62")
+  expect tab.texts(css(".summary dt + dd"))[..2] == ["$7,284.38", "Nov 19"]
 }
 
 test "a rule or a shipment that the closed days break is turned down, with the reason" {

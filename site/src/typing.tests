@@ -6,6 +6,20 @@ with test_tabs
 const undo_key = "ctrl+z"
 const redo_key = "ctrl+shift+z"
 
+fn confirm(tab: BrowserTab, field: Str) {
+  if field == sales_box { tab.click("Confirm sales") } else { tab.press_in(field, "enter") }
+}
+
+// What's in each field but one, and the season that's shown.
+fn shown(tab: BrowserTab, except: Str = "") -> List<Text> {
+  entries.filter(entry => entry.0 != except).map(entry => tab.value(entry.0))
+    + [margin(tab), stairs_in(tab)]
+}
+
+test "no text field is left out of these tests" {
+  expect open_tab("/").count(css("textarea, input:not([type=range])")) == entries.size
+}
+
 test "Ctrl+Z in a field that hasn't been typed in undoes the last change" {
   tab = open_tab("/")
   enter(tab, "Units", "1700")
@@ -39,20 +53,6 @@ test "Ctrl+Z in Units doesn't empty Actual sales and leave its days closed" {
   confirm_sales(tab, [5, 4])
   tab.press_in("Units", undo_key)
   expect tab.value(sales_box) == "" and tab.is_visible("No day is closed yet.")
-}
-
-test "no text field is left out of these tests" {
-  expect open_tab("/").count(css("textarea, input:not([type=range])")) == entries.size
-}
-
-fn confirm(tab: BrowserTab, field: Str) {
-  if field == sales_box { tab.click("Confirm sales") } else { tab.press_in(field, "enter") }
-}
-
-// What's in each field but one, and the season that's shown.
-fn shown(tab: BrowserTab, except: Str = "") -> List<Text> {
-  entries.filter(entry => entry.0 != except).map(entry => tab.value(entry.0))
-    + [margin(tab), stairs_in(tab)]
 }
 
 test "in a field with no typing to confirm, the keys do just what Undo and Redo do" {
