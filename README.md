@@ -1,244 +1,258 @@
 # Holiday Markdown Staircase
 
-A web page for deciding when to cut the price of one shipment of headphones, over the eight weeks
-to New Year. It shows when the stock runs out, what's left, the margin and what waiting shoppers
-cost, and it suggests the single change that helps most. It has no server, and saves in the browser.
+This web page helps a retail planner decide when to cut the price of one shipment of headphones,
+over the eight weeks to New Year. You shape the demand and drag a staircase of prices. The page
+shows the margin, when the stock runs out and what waiting shoppers cost, and it suggests the single
+change that helps most. It has no server, and saves your season in the browser.
 
-It's written in Stet, whose pages are experimental. It has only been tried in Chromium.
+It's written in Stet, whose pages are experimental, and it has only been tried in Chromium.
 
     stet run --watch    # serves it at http://127.0.0.1:8080
     stet prove --thorough && stet test --thorough --scripts
 
-## Using it
+## An example
 
-- **Drag a step** to change its day or its price. While you hold it, a heat map shows where it may
-  go and where it would earn more. Click under a step to add a cut, or type a price in the ledger.
-- **Cuts earlier** and **Cuts later** move all your planned cuts by a day, at their exact prices.
-- **Shape the demand curve and the weekly traffic** by their dots, or sketch them with a mouse.
-- **Apply** the suggestion, or **Keep applying** until no single change helps.
-- **Enter actual sales** once the season opens, replan the days that are left, and **Match traffic
-  to sales** if your guess was off.
-- Every dot takes the arrow keys, Space shows a step's heat map, and Escape drops a drag or a slide.
-  There's Undo, four examples, a link that holds the whole season, and a CSV of each day's sales.
+1. **Read the first screen.** The price opens at $189.99 and is cut three times. The margin is
+   $94,969.00, but all 1,600 units have gone by Dec 23, and 964 buyers are turned away.
+2. **Press Apply.** That takes the suggestion, which is to bring the Dec 11 cut forward to Nov 11
+   and make it $154.99. The margin rises by $9,890.00, to $104,859.00.
+3. **Enter five days' sales.** Type 4, 3, 4, 3 and 4 in Actual sales, one to a line, and press
+   Confirm sales. Today is now Nov 11, and the margin is $104,559.00. You've sold 18 where 21 were
+   expected, which is a pace of 85.7%.
+4. **Replan.** Press Match traffic to sales, and the margin falls to $93,839.00. The suggestion is
+   now to bring the Dec 25 cut forward to Dec 5 and make it $134.99. Apply it, and the margin is
+   $108,889.01, with one unit left at New Year.
+
+If you've used the page before, begin by choosing Examples, and then "Too deep, too soon".
+
+## The forecast
+
+The season runs for 56 days, from November 6 to December 31, 2027. A shipment has 1 to 20,000 units.
+A unit's cost, and the clearance value of a leftover, are each from $0 to $200. The **margin** is
+the revenue, plus that value for each leftover, less the cost of the whole shipment.
+
+**Who buys.** A week has up to 3,000 visitors, and each day gets a seventh of them. The demand curve
+gives the share who are willing to pay a price. It has a dot every $20, runs straight between them,
+and never gives a lower price a smaller share. Each buyer takes one unit while the stock lasts.
+
+**Who waits.** Shoppers know your plan. Those who wait return on the day of the deepest cut within
+their patience, which is 0 to 28 days. *Holdouts* are a share of the day's whole willing shoppers,
+who could pay now but would rather pay less. *Comebacks* are a share of the visitors who could pay
+the cut's price but not the day's, so they add sales.
+
+**Shoppers are whole.** The willing, the holdouts and the comebacks each have a running total for
+the season, and a day gets the whole shoppers by which that total, rounded down, has grown. So 3/7
+of a shopper a day comes to 0, 0, 1, 0, 1, 0, 1. A fraction that's left at New Year is lost.
+
+**When the stock runs out,** that day's holdouts are served first, then its comebacks, and then its
+own visitors. They all pay the same price, so the order doesn't change the margin. Shoppers don't
+know the stock, so they go on waiting for cuts, and are *turned away* on the day that they return.
+The number turned away is how many more units the plan would have sold, given enough stock.
+
+**The cost of waiting shoppers** counts holdouts only. It's the margin without them, less the margin
+with them. The bill under the sliders also shows the margin if nobody waited, and what comebacks
+alone add to that.
+
+## The staircase
+
+A staircase has an opening price on Nov 6 and at most seven cuts, which are numbered in date order.
+Prices run from $40 to $200. Each is lower than the one before, and none is under the **floor**.
+Each is held for the **minimum days**, from 1 to 28, before the next cut, and that includes the
+opening price. A change to a step is refused if it would break these rules. A new floor or minimum
+instead lifts or delays the steps that break it, and drops any cut that then has no room.
+
+**The suggestion** is the single change that raises the margin most. A single change adds a step,
+removes one, or moves one to another day, price or both. It takes a cut past others only if that
+earns more than any other kind of change. It tries the $5 *rungs* ($44.99, $49.99 and so on), the
+floor and the prices already in the staircase, so a typed price may do better, and the page warns of
+that. Once no single change helps, typing gains under $100 on the four examples, but has gained 5%
+of the margin on a very steep curve. A run of single changes can also stop short of the best
+staircase.
 
 ## Once the season has opened
 
-- **Actual sales** takes each day's units, one whole number to a line, from Nov 6. Confirming
-  *closes* those days, and the next is *today*, whatever the clock says. Any line can be corrected,
-  and deleting the last ones reopens their days. Closed days are saved, and travel in the link.
-- **An entry is refused whole,** with the first line at fault, if a line isn't a whole number, is
-  the 57th, or takes the total over the shipment. A number is digits alone, so `+5` and `1,000` are
-  refused. Spaces round it and blank lines at the end are ignored. A shipment under the total is
-  refused too.
-- **Each line stays beside its own date,** since the box grows with its text, and scrolls as one with
-  the dates. Lines past the 56th have none.
-- **The box keeps unconfirmed text** until a reload, or until the closed days' sales change some
-  other way, as by Undo or in another tab. Then it shows those.
-- **A closed day sells what was entered,** at its staircase price, even if that's more than its
-  traffic. It has no kinds of buyer, and turns nobody away. Open days sell the stock that's left.
-  The CSV's last column says which days are `actual` and which are `forecast`.
-- **The past is locked.** A step that began on a closed day can't be moved, repriced or removed, and
-  no cut can be added on a closed day or moved to one. The heat map and the suggestion keep to that.
-  A floor or a minimum of days that would change a closed day's price is refused, and the floor's
-  line stops at the last closed day's price. A link or an example replaces the whole season, closed
-  days and all, once you agree.
-- **Cuts earlier and Cuts later leave locked cuts where they are,** and move those from today on.
-  Remembered cuts don't move either.
-- **A closed day remembers the cut that its visitors were waiting for,** if any, until it's
-  reopened. Correcting its number doesn't change that. Its holdouts and comebacks are counted as on
-  any day, from the traffic, the curve and the two shares as they are now, but for that cut. They
-  return on its day, whatever has since been done to the staircase or their patience. Holdouts then
-  pay that day's price. Comebacks buy only if it's at or under the one that they waited for, and
-  otherwise vanish without counting as turned away. Whoever is due on a closed day is taken to be
-  in its actual sales.
-- **The cost of waiting and its bill** take waiting away only from those who first visit on open
-  days. The number of holdouts under that cost is theirs too, and if the stock runs out, those who
-  have held out since a closed day are served before them.
-- **The pace** is the units sold on closed days, as a percentage of the buyers that these rules
-  expect on them given enough stock. It's shown to the nearest tenth, or as a dash if none were
-  expected.
-- **Match traffic to sales** multiplies all eight weeks by that exact ratio, to the nearest shopper
-  with halves up, and says so if it caps any at 3,000. It's disabled if either number is zero, or
-  actual sales have used up the shipment. **Its limit is that it blames traffic for the whole miss,**
-  though the demand curve or the shoppers who wait may be what's wrong.
-- Each confirmed entry or match is one step to undo.
+**Actual sales** takes each day's units, one to a line, from Nov 6. Confirming them *closes* those
+days, and the next is *today*, whatever the clock says. You can correct any line, or delete the last
+ones to reopen their days. A number is digits alone, so `+5` and `1,000` aren't numbers. Spaces
+round it and blank lines at the end are ignored. An entry is refused whole, with its first line at
+fault, if a line isn't a number, is the 57th, or takes the total over the shipment. A shipment under
+that total is refused too.
 
-## What was decided
+**A closed day sells what was entered,** at its staircase price, even if that's more than its
+traffic. It has no kinds of buyer, and turns nobody away. Open days sell the stock that's left.
 
-The brief left these open. No question is waiting for the owner. Where closed days make a difference,
-the section above says how.
+**The past is locked.** A step that began on a closed day can't be moved, repriced or removed, and
+no cut can be put on a closed day, whether by hand or by the suggestion. A floor or a minimum of
+days that would change a closed day's price is refused, and the floor's line stops at the last
+closed day's price.
 
-- **Two kinds of shopper wait.** Some who can't afford today's price come back for a cut, which
-  adds sales. Some who can afford it hold out anyway. Both know the plan, and come on the day of the
-  deepest cut that's within their patience.
-- **The cost of waiting shoppers counts holdouts only.** It's the margin without them, less the
-  margin with them. So the first example shows $4,080, where waiting as a whole costs $2,330. The
-  bill under the sliders shows what comebacks add.
-- **Shoppers are whole, and fractions are carried forward.** A day has a seventh of its week's
-  visitors. Those willing to pay its price are added to a running total, and the day gets the whole
-  shoppers by which that total, rounded down, has grown. So 3/7 of a shopper a day comes to 0, 0, 1,
-  0, 1, 0, 1. Holdouts are a share of each day's whole willing shoppers, and those who come back are
-  a share of its visitors who could pay the cut but not that day's price. Each of those has a running
-  total of its own, which carries on from one cut to the next. A fraction left at New Year is lost.
-- **On the day that the stock runs out,** holdouts are served first, then those who came back, and
-  then that day's own visitors. They all pay the same price, so the order changes how many sales are
-  put down to waiting, and not the margin.
-- **Shoppers don't know the stock,** so they go on waiting for cuts after it has gone, and are
-  counted as turned away on the day that they return. *Turned away* is how many more units this plan
-  would have sold, given enough stock. It includes some who'd have given up at the sight of an empty
-  shelf, which can't change the margin.
-- **Margin** is revenue, plus a clearance value for each leftover, less the whole shipment's cost.
-- **The minimum days between cuts** also runs from opening day to the first cut, since a store
-  wouldn't cut on its second day unless its rule allowed that. So an earlier first cut is refused,
-  and never suggested. Tightening a rule lifts, delays or drops the steps that break it.
-- **A single change** moves one step (its day, its price or both), adds one or removes one. A
-  run of such changes can stop short of the best possible staircase.
-- **The suggestion keeps to price points,** since a store tickets at them. It tries the $5 rungs
-  ($44.99, $49.99 and so on), the floor, and the prices already in the staircase. So a typed price
-  may do better, and the page warns of that. On the four examples, once no single change helps, it's
-  worth $16 to $98. On a demand curve that falls from 100% to 0% in $20, it was worth $69,498, or 5%
-  of the margin.
-- **A suggestion may move a cut past others,** but only if that earns more than any other kind of
-  change. Cuts are always numbered in date order. Dragging, the arrow keys, the heat map and the
-  ledger keep a cut between its neighbors.
-- **A step moves through its open prices:** the $5 rungs, the floor and its own price, so far as the
-  floor and its neighbors allow. Up or Down takes it to the next, however near, and with Shift it
-  moves five. It stops at the last. A drag moves it one for each $5 that the pointer has gone since
-  the press, to the nearest $5, so a drag that goes sideways or comes back keeps a typed price. From
-  a typed price or the floor, the dot can thus trail the pointer by up to $7.50.
-- **Cuts earlier and Cuts later move every planned cut by one day, or else none.** A *planned* cut
-  is one that isn't locked. No price changes, no step is added or lost, and the other button gives
-  back the same season. A press that moves them is saved, and is one step to undo. Like an arrow
-  key, it ends a drag or a slide that's under way, and takes that into the same step.
-- **Such a press is refused** if there's no planned cut, or one would fall after Dec 31, on a closed
-  day, or under the minimum days from opening day or a locked cut. Then nothing changes, not even
-  Redo or Keep applying. The reason takes the place of the hint under the buttons until the season
-  next changes, though it stays while Keep applying runs. The buttons are never disabled, so they
-  keep the focus.
-- **A drag or a slide is dropped** by Escape, Undo, Redo, an interrupted touch, leaving the window
-  or another tab's save. The rest of that press then changes nothing, and there's nothing to undo.
-  While one pointer holds a dot or a slider, a second can't pick up another.
-- **Ctrl+Z and Ctrl+Shift+Z take back and restore a field's unconfirmed typing,** a key or a paste at
-  a time, and Ctrl+Y restores it too. They stop at either end of it, so one press too many can't change the season. In any other
-  field they're Undo and Redo. A number's typing is over at Enter, unless it isn't a number, or when
-  you leave the field. In Actual sales it's over when the entry is accepted, when other sales replace
-  it, or when you leave the box reading as it's saved.
-- **Moving the focus off a slider** that the mouse still holds saves the slide so far, as a step of
-  its own.
-- **A press in reach of several dots** goes to the one whose middle is nearest, and so does the focus.
-  If that one is locked, nothing moves.
-- **A sketch** sets each dot to the value where the stroke last crossed it, or else came nearest. A
-  stroke that keeps to one dot drags it.
-- **One season is saved, for all tabs.** A link or an example asks before it replaces anything but
-  an untouched example. A tab that has missed another's save shows that season in place of making
-  its own change, and says so.
-- **Undo and Redo reach every step,** however many there are, until a reload or a change in another
-  tab. A new change after an Undo takes the place of the steps that could have been redone.
-- **A crash of the browser can lose the last minute's saves,** which is acceptable.
-- **A click or a tap on Apply makes only the change that was showing as it began.** If the season
-  changes during the press, as when that confirms a typed number, nothing is applied. The reason
-  stands under the button until the season next changes. Apply doesn't confirm Actual sales.
-- **Keep applying** stops at any other change, or when the ledger or a step's dot takes the focus.
-- The season is November 6 to December 31, 2027. Prices run from $40 to $200, with at most seven
-  cuts. A week has up to 3,000 shoppers, and a shipment up to 20,000 units.
+**A closed day remembers the cut that its visitors were waiting for,** if any, until it's reopened.
+Correcting its number doesn't change that. Its holdouts and comebacks are counted for that cut, from
+the traffic, the curve and the two shares as they are now. They return on its day, whatever has
+since been done to the staircase or their patience. Holdouts then pay that day's price. Comebacks
+buy only if it's at or under the one that they waited for, and otherwise vanish without counting as
+turned away. Whoever is due on a closed day is taken to be in its actual sales.
 
-## The rules, and what's proved
+**The cost of waiting, its number of holdouts and its bill** cover only those who first visit on
+open days. If the stock runs out, those who have held out since a closed day are served before them.
 
-The rules in these tables are proved for every season. The proofs are about the arithmetic. That the
-page hands it the right season, and shows its answers in the right places and words, is only tested.
-They show that the forecast follows the rules above, and not that real shoppers do.
+**The pace** is the units sold on closed days, as a percentage of the buyers expected on them given
+enough stock. It's shown to the nearest tenth, or as a dash if none were expected. **Match traffic
+to sales** multiplies all eight weeks by that exact ratio, to the nearest shopper with halves up,
+and says so if it caps any. It's disabled if either number is zero, or if actual sales have used up
+the shipment. It blames traffic for the whole miss, though the curve or the waiting may be at fault.
 
-| Stock and money | In site/src |
+## The controls
+
+**Moving a step.** Drag a step, use the arrow keys on its dot, or set its day and exact price in the
+ledger. All of these keep it between its neighbors. Its *open prices* are the rungs, the floor and
+its own price, so far as the rules allow. Up or Down takes it to the next, however near, and it
+stops at the last. A drag moves it by one for each $5 that the pointer has gone since the press, to
+the nearest $5. So a drag that goes sideways or comes back keeps a typed price, and from a typed
+price or the floor, the dot can trail the pointer by up to $7.50. While you hold a step, or after
+Space on its dot, a **heat map** shows where it may go, and is green where it would earn more.
+
+**Adding and removing cuts.** Click under a step, or press Add a cut. To remove one, press Delete or
+Backspace on its dot, or its × in the ledger.
+
+**Cuts earlier and Cuts later** move every *planned* cut, which is any that isn't locked, by one day
+at its exact price. Remembered cuts don't move. The press is refused if there's no planned cut, or
+if one would fall after Dec 31, on a closed day, or under the minimum days from opening day or a
+locked cut. Then nothing changes, not even Redo or Keep applying. The reason replaces the hint under
+the buttons until the season next changes, though it stays while Keep applying runs. The buttons are
+never disabled, so they keep the focus.
+
+**Dots.** Every dot can be dragged, and takes the arrow keys, which go five times as far with Shift.
+A press in reach of several goes to the one whose middle is nearest, and so does the focus. If that
+one is locked, nothing moves. With a mouse you can also **sketch** the demand curve or the traffic.
+That sets each dot to the value where the stroke last crossed it, or else came nearest, and a stroke
+that keeps to one dot drags it.
+
+**A drag or a slide** is saved when you let go. Cuts earlier, Cuts later or an arrow key on a dot
+ends it early, and takes it into the same change. Escape, Undo, Redo, an interrupted touch, leaving
+the window or another tab's save drops it, and the rest of that press then does nothing. Moving the
+focus off a slider that the mouse still holds saves the slide so far, as a change of its own. While
+one pointer holds a dot or a slider, a second can't pick up another.
+
+**Apply** makes only the change that was showing as your click or tap began. A press first confirms
+any typed number, though not Actual sales. If that or anything else changes the season during the
+press, nothing is applied, and the reason stands under the button until the season next changes.
+**Keep applying** takes suggestions until none helps. It stops at any other change, or when the
+ledger or a step's dot takes the focus.
+
+**Undo and Redo** go a change at a time, and a whole drag, entry of sales or match of traffic is one
+change. They reach every change until a reload, or a change in another tab. A new change after an
+Undo discards what could have been redone.
+
+**Ctrl+Z and Ctrl+Shift+Z** are Undo and Redo, except in a field with unconfirmed typing. There they
+take back and restore that typing, a key or a paste at a time, and Ctrl+Y restores it too. They stop
+at either end of it, so one press too many can't change the season. A number's typing is over when
+you leave its field, or at Enter unless it isn't a number. In Actual sales it's over when the entry
+is accepted, when other sales replace it, or when you leave the box reading as it's saved.
+
+**The Actual sales box** keeps each line beside its own date, and lines past the 56th have none. It
+keeps unconfirmed text until a reload, or until the closed days' sales change some other way, as by
+Undo or in another tab. Then it shows those.
+
+## Saving and sharing
+
+One season is saved for all tabs, with its closed days. A tab that has missed another's save shows
+that season in place of making its own change, and says so. A crash of the browser can lose the last
+minute's saves.
+
+**Copy link** gives a link that holds the whole season. A link or one of the four **Examples**
+replaces all of yours, closed days included, so the page asks first unless yours is an untouched
+example. **Download CSV** gives each day's sales, and its last column says `actual` or `forecast`.
+
+## What's proved, checked and tested
+
+### Proved
+
+These hold for every season. The proofs are about the arithmetic, and show that the forecast follows
+the rules above, and not that real shoppers do. The files are in site/src.
+
+| The forecast | Files |
 |-|-|
-| Whole units sold plus units left equal the shipment, at New Year and at the end of every day, actual or forecast. | season.stet |
-| Revenue is each day's units times the staircase's price for that day, to the cent, and the margin is as defined above. | season.stet |
-| An open day sells a unit to each of its buyers while the stock lasts, and to nobody else. They're served in the order above. | season.stet |
-| The sell-out day is the one on which the buyers so far, actual and then forecast, reach the shipment. If anything is left at New Year, there's no such day, and otherwise there is. | season.stet |
-| The ledger has one line for each step, in order, with its price, the units sold on its days, and how many went to shoppers who had waited. A line's revenue is its price times its units, and the lines add up to the season's. | ledger.stet |
+| Whole units sold plus units left equal the shipment, at the end of every day. | forecasting.stet |
+| Revenue is each day's units times the staircase's price, to the cent, and the margin is as defined. | forecasting.stet |
+| An open day sells to its own buyers only, in the order given, while the stock lasts. A closed day sells as described. | forecasting.stet |
+| The sell-out day is the one on which the buyers so far reach the shipment. There's none just when something is left. | proofs/forecasting.stet |
+| If the next days sell just what was forecast, those sales fit the shipment, and entering them leaves the margin, the sell-out day and the leftovers unchanged. | proofs/forecasting.stet |
+| The demand curve keeps its rules. | demand.stet |
+| Each day's buyers of each kind are counted exactly as described, rounding included. Those who wait only return on the day of a planned or remembered cut. | shoppers.stet, headcount.stet |
+| The buyers expected so far never outnumber the visitors so far, though actual sales may. | shoppers.stet |
+| The cost of waiting and the bill are as defined, and the cost is never negative. | waiting_cost.stet |
+| The ledger has a line for each step, in order, with its price, its days' units and how many of those had waited. A line's revenue is its price times its units, and the lines add up to the season's. | ledger.stet |
 
-| Shoppers | In site/src |
+| Changing the plan | Files |
 |-|-|
-| The demand curve passes through its dots and runs straight between them. A lower price never has a smaller share. | demand.stet |
-| Each day's walk-ins, holdouts and comebacks are counted exactly as described above, rounding included. Those who wait only return on the day of a cut that's planned or remembered. | shoppers.stet, headcount.stet |
-| By the end of any day, the buyers expected so far don't outnumber the store's visitors so far. Actual sales may. | shoppers.stet |
-| The cost of waiting is how much higher the margin would be if no open day's visitor held out, and is never negative. The bill's other two lines are the margin if none of those visitors waited, and what comebacks alone add to that. | season.stet |
-| Shaping the traffic leaves the demand curve alone, and the reverse. A week's dot changes no other week. | grips.stet, sketch.stet |
+| Every staircase keeps its rules. A change to a step is refused just when it would break them, or change a closed day's price, so the past stays locked. | staircase.stet, season.stet |
+| A new floor or minimum moves each step no more than it must, drops a cut only for lack of room, and makes no day cheaper. If it's in range, it's refused just when it would change a closed day's price, and the floor's line stops at the lowest of those prices. | staircase.stet, season.stet, grips.stet |
+| A step that's dragged or moved by a key stays between its neighbors, on the allowed day nearest to where it's sent. It moves by just as many open prices as it's sent, or stops at the last. From a rung that's $5 at a time, except onto the floor. Nothing else changes. | grips.stet |
+| Shaping the traffic leaves the curve alone, and the reverse. A week's dot changes no other week. | grips.stet, sketch.stet |
+| Cuts earlier and Cuts later move just the planned cuts, by exactly a day. They're refused in just the cases listed, for a true reason. After one has moved the cuts, the other always gives back the very same season. | shifting.stet |
+| A suggestion is a single change that keeps the floor, the minimum days and the past, and it raises the margin by exactly the amount that it gives. At the prices that are tried, no single change earns more, and if there's no suggestion, none helps. | advice.stet |
+| The heat map has a place for each open price on each day that the step may go to. A place is green just when it beats the margin that it's compared with. | prospects.stet |
 
-| Changing the staircase | In site/src |
+| Actual sales | Files |
 |-|-|
-| No staircase goes under its floor, raises its price, or has cuts closer than the minimum. | staircase.stet |
-| Moving, adding or removing a step is refused if it would break those rules, make an eighth cut, leave Nov 6 without a price or change a closed day's price, and for no other reason. | staircase.stet, season.stet |
-| A new floor or minimum of days lifts or delays each step no more than it must. It drops a cut only if there's no room for it, makes no day cheaper, and leaves alone a staircase that already keeps it. | staircase.stet |
-| A step that's dragged or moved by the arrow keys stays between its neighbors, and lands on the allowed day that's nearest to where it's sent. No other step or rule changes. | grips.stet |
-| A step goes up or down by just as many of its open prices as it's sent, or stops at the last, so a move of one skips none. From a $5 rung, that's $5 at a time, except onto the floor. | grips.stet |
-| Cuts earlier or Cuts later moves every planned cut exactly one day, that way. No price changes, no step is added or lost, and the rest of the season stays as it is. | shifting.stet |
-| Such a press is refused in the cases listed above, and in no others. The reason that's found is a true one. | shifting.stet |
-| Straight after a press that moved the cuts, the other button is never refused, and gives back the very same season, and so the same figures. | shifting.stet |
+| Once an entry's lines have been read, it's refused in just the cases listed, and the first line at fault is named. | entry.stet |
+| An entry closes a day for each number, reopens any after them, and changes nothing else. Closed days remember their cuts as described. | season.stet |
+| The pace's two numbers are as defined. Matching traffic scales, rounds, caps and refuses just as described, reports any cap, and changes nothing else. | pace.stet |
 
-| The suggestion and the heat map | In site/src |
-|-|-|
-| A suggestion moves, adds or removes one step, and leaves the others as they are. It keeps the floor, the minimum days and every closed day's price, and raises the margin by exactly the amount that it gives. | advice.stet |
-| No other allowed change to one step, on any day, earns more. If there's no suggestion, none helps. This covers just the $5 rungs, the floor and the prices already in the staircase, so a typed price may do better. | advice.stet |
-| The heat map has a place for each of a step's open prices on each day that it may go to. A place is green just when it beats the margin that it's compared with. That this is your margin before the move is only tested. | prospects.stet |
+It's also proved that the forecast and the search for a suggestion always end, and that a drag only
+picks up a step that's there (dragging.stet). Given the checks below, neither the calculations nor
+reading a link can crash. That's the line `must not panic` in their files, and it doesn't cover the
+views, the page's state or the four examples.
 
-| Once the season has opened | In site/src |
-|-|-|
-| An entry is accepted just when each line is a number, there are at most 56, and their total is within the shipment. Otherwise the first line at fault is named. Splitting the text into lines and reading their digits is only tested. | entry.stet |
-| An entry closes a day for each of its numbers, reopens any after them, and changes nothing else. A newly closed day remembers the cut that its visitors were waiting for, and keeps it while it stays closed. | season.stet |
-| A closed day sells just the number entered, at the price that it closed at. It has no kinds of buyer, and turns nobody away. | season.stet |
-| A step that began on a closed day can't be moved, repriced or removed, and no other can be put on a closed day. | season.stet, grips.stet |
-| A floor or a minimum of days that's in range is refused just when it would change a closed day's price. The floor's line stops at the lowest of those prices. | season.stet, grips.stet |
-| If the next days sell just what was forecast, those sales fit the shipment, and entering them leaves the margin, the sell-out day and the leftovers unchanged. | season.stet |
-| The pace's two numbers are the units sold on closed days, and the buyers expected on them. | pace.stet |
-| Matching traffic scales, rounds and caps each week as above, reports whether it capped any, and changes nothing else. It's refused just when either of the pace's numbers is zero, or actual sales have used up the shipment. | pace.stet |
-
-It's also proved that the forecast and the search for a suggestion always end, and that neither these
-calculations nor reading a link can crash, given what's checked at run time below. That's the line
-`must not panic` in their files. It doesn't cover the views, planner.stet or the four examples.
-
-**Checked at run time,** where a slip in the code would stop a change or blank part of the page:
-
-- That a step which the page moves by a key, or describes, is on the staircase. For the step that a
-  drag picks up, that's proved. Tests remove a step in several ways while it's being held.
-- That each closed day keeps the price that it closed at, and that actual sales are within the
-  shipment, whenever the page changes the season. A change that broke either wouldn't be saved.
-- That a slider's value is in range, and the charts' own indexes and arithmetic.
+### Checked at run time
 
 A saved season or a link is checked against every limit and rule as it's read. One that breaks any
-is refused, and the page says so.
+is refused, and the page says so. These are checked too, so a slip in the code would stop a change
+or blank part of the page:
 
-**Only tested:**
+- A step that the page describes, or moves by a key, is on the staircase.
+- Whenever the season changes, each closed day keeps its price, and actual sales fit the shipment.
+- A slider's value is in range, and so are the charts' own indexes and arithmetic.
 
-- All that the page draws and says, and that the views don't crash. The main figures are read back
-  for seasons worked by hand, and for generated ones.
-- Undo, saving, Keep applying, the CSV's rows, and that a link gives back the same season.
-- That no change erases another tab's work, that no link or example replaces the planner's own
-  unasked, and that a dropped drag or slide leaves no trace, whatever the pointer does next.
-- That the Actual sales box follows the season, keeps refused text and keeps each line beside its
-  date, and that a shipment under the actual sales is refused with a reason.
-- That a press goes to the nearest dot, that Ctrl+Z takes back only its own field's typing or else
-  the last change, and that Apply makes only the change that it showed.
-- The pace's percentage, and the number of holdouts under the cost of waiting.
-- That the Cuts earlier and Cuts later buttons aren't swapped, keep their place and the focus, and
-  save nothing when a press is refused.
-- That typing a floor leaves the minimum days alone, and the reverse.
-- That the four examples keep the rules.
-- Which change is suggested when several earn the same.
-- How a key or a pointer's travel becomes days and prices, and that one drag reaches any place on
-  the step's heat map.
-- Where a new cut or a sketch goes, how far a week or a dot of the curve moves, and how dark a cell
-  of the heat map is.
+### Only tested
+
+Everything else is only tested, with touch emulated. That includes these:
+
+- The page hands the arithmetic the right season, and shows its answers in the right places and
+  words. The main figures are read back for seasons worked by hand, for generated ones, and for the
+  example above.
+- The controls follow their rules for presses, typing, dropped gestures, Apply, Keep applying and
+  Undo, and the two buttons that move the cuts aren't swapped.
+- Saving, links and the CSV work, and no change erases another tab's work or replaces yours unasked.
+- Keys and the pointer's travel become the right days, prices, shares and traffic. One drag reaches
+  any place on the heat map, and a new cut or a sketch goes where it should.
+- The heat map compares with your margin before the move, and shades its cells by their gain.
+- The right change is suggested when several earn the same.
+- The text of Actual sales is split into lines and read as numbers correctly.
+- The pace's percentage and the number of holdouts under the cost of waiting are right.
+- Typing a floor leaves the minimum days alone, and the reverse. Too small a shipment gets a reason.
+- The four examples keep the rules.
 
 ## The code
 
-The files with no vars or views hold the rules. planner.stet has the state, and the charts and
-panels draw it. A text field has to use typing.stet, since the browser's own Undo crosses from one
-field to another. headcount.stet restates the rules for shoppers, for the forecast to be proved
-against. It and the lemmas in site/src/proofs never run, and proofs/found keeps the proofs that took
-a long search. The ledger is extra/data_table, Undo is extra/undo, and the menu, dialog, toasts,
-tooltips, shortcuts and icons are Stet's too. Three parts were left. extra/gestures pans and zooms,
-which these charts don't. `dialog.confirm` withdraws its question when a link is pasted into an open
-tab, so opening.stet draws a `dialog.AlertDialog` instead. And extra/code_view's `CodeField` takes
-Tab for indenting and can't put a date beside a line, so Actual sales is a plain textarea. The
-reason for a refused Cuts earlier or Cuts later isn't a toast, since warnings pile up with each
-press, and on a phone would cover the buttons.
+The files with no vars or views hold the rules, and the tables above name the main ones.
+headcount.stet restates the rules for shoppers, for the forecast to be proved against, so it shares
+none of the forecast's working. Neither it nor site/src/proofs ever runs. The folder proofs/found
+keeps the proofs that took a long search, and saved/ records the layout of a saved season.
+
+The charts and panels draw the season in planner.stet. Behind that, saving.stet stores it,
+history.stet has Undo, gesture.stet has the drag or slide that's under way, and keep_applying.stet
+takes suggestions. presses.stet deals with a press that confirms typing. A text field has to use
+typing.stet, since the browser's own Undo crosses from one field to another. The tests share the
+seasons in samples.tests and the helpers in pages.tests.
+
+The ledger is Stet's extra/data_table, Undo is extra/undo, and the menu, dialog, toasts, tooltips,
+shortcuts and icons are Stet's too. These parts were left:
+
+- extra/gestures pans and zooms, which these charts don't.
+- `dialog.confirm` withdraws its question when a link is pasted into an open tab, so opening.stet
+  draws a `dialog.AlertDialog`.
+- extra/code_view's `CodeField` takes Tab for indenting and can't put a date beside a line, so
+  Actual sales is a plain textarea.
+- Toasts would pile up over Cuts earlier and Cuts later on a phone, so their refusals are plain text.

@@ -5,7 +5,7 @@ import ./forecasting { forecast_of }
 import ./ledger
 import ./money { dollars, signed }
 import ./pace
-import ./pages { hold, margin, open_with, stairs_in }
+import ./pages { advice_in, confirm_sales, hold, margin, open_with, stairs_in }
 import ./samples { OpenedParts, SeasonParts, round_season, season_of, slow_season, three_weeks }
 import ./season { Season }
 import ./shoppers { Count }
@@ -40,6 +40,25 @@ test "the page opens on a staircase that sells out before Christmas" {
   expect stairs_in(tab) == "M 0 18999 H 18 V 14999 H 35 V 11499 H 49 V 8999 H 56"
   expect tab.texts(css(".summary .sell-out dd"))[0] == "Dec 23"
   expect tab.texts(css(".summary .leftovers dd")) == ["0 units", "1,600 of 1,600 sold"]
+}
+
+test "README.md's example runs as shown" {
+  tab = open_tab("/")
+  expect margin(tab) == "$94,969.00" and advice_in(tab)[1] == "+$9,890.00 of margin"
+  expect tab.texts(css(".summary .sell-out dd")) == ["Dec 23", "964 buyers turned away"]
+  tab.click("Apply")
+  expect margin(tab) == "$104,859.00"
+
+  confirm_sales(tab, [4, 3, 4, 3, 4])
+  expect tab.is_visible("Today is Nov 11, and 5 days are closed.") and margin(tab) == "$104,559.00"
+  expect tab.texts(css(".pace dd")) == ["18", "21", "85.7%"]
+
+  tab.click("Match traffic to sales")
+  expect margin(tab) == "$93,839.00"
+  expect advice_in(tab)[0]
+    == "Bring the Dec 25 cut forward to Dec 5, and make it $134.99 instead of $89.99."
+  tab.click("Apply")
+  expect margin(tab) == "$108,889.01" and tab.texts(css(".leftovers dd"))[0] == "1 unit"
 }
 
 test "a store with no shoppers at all can still be planned" {
