@@ -146,9 +146,17 @@ pub spec fn Season.has_room_at(self, index: Size, price: Price) -> Bool {
   @stairs.has_room_at(index, price) and (own.day >= @today() or price == own.price)
 }
 
-pub fn Season.outlook(self) -> Outlook { @outlook_if(@market.waiting) }
+pub fn Season.outlook(self) -> Outlook {
+  claim result == @outlook_if(@market.waiting)
+
+  @outlook_if(@market.waiting)
+}
 
 // The outlook, if those who first visit on open days waited as `newcomers` says.
 pub fn Season.outlook_if(self, newcomers: Waiting) -> Outlook {
+  // The forecast and its claims both use this, so it has to say whose parts they get.
+  claim result.market == @market and result.stairs == @stairs and result.closed == @closed
+  claim result.newcomers == newcomers
+
   Outlook(@market, @stairs, @closed, newcomers)
 }
