@@ -177,7 +177,6 @@ pub proof fn buyers_never_outnumber_visitors(outlook: Outlook, last: Day) {
   spec heads = outlook.headcount()
   crowds_add_up(outlook, last + 1)
   headcount.buyers_fit_visitors(heads, last + 1)
-  sum_same(range_list(0, last + 1), day => traffic[day / 7], day => heads.weekly_visitors(day))
 }
 
 // Nor are they over the whole season.
